@@ -1,0 +1,69 @@
+# Notes
+
+## Open questions
+1. **May a withdrawal take someone's second work down?** The brief brings in reserves, and also puts
+   every first work before any second. If a waiting member's first would fit in the freed space
+   together with that of the second works, we hang it, and second works give way. Nobody loses their
+   only place. The other reading, in which nothing ever comes down, could leave one member with three
+   works and another with none.
+2. **Is a member's "first" only their best-ranked painting?** We say no. If their best is too wide
+   for what's left, their next that fits is their first.
+3. **What makes a preference strong?** We use the winner's share of the ballots that ranked both
+   paintings, so 4–0 is as strong as 5–0. A margin would weaken a painting's wins just because its
+   painter stood aside.
+4. **What settles a tie?** The earlier entry. Of two equally strong preferences, the one whose winner
+   was entered earlier is locked first, and then the one whose loser was entered later.
+5. **Is there a quorum?** One ballot is enough. With very few, the order itself can show how someone
+   voted, so the secretary is warned before closing with fewer than five.
+
+## Rules that always hold
+
+### Who may see and do what
+- A **visitor** can only sign in. Accounts are by invitation, so a stranger can't vote.
+- A **member** sees every exhibition, painting and result, and how many ballots are in. They enter,
+  change and withdraw their own paintings, and cast and change their own ballot.
+- A **secretary** is a member who also sets up exhibitions, opens and closes the vote, sees who has
+  voted, and invites and disables members.
+- An **admin** is a secretary who also gives out roles.
+
+### Paintings
+- Only its painter can enter, change or withdraw a painting.
+- Nobody enters more paintings than the exhibition allows, or one that's wider than the wall.
+- Once the vote opens, no painting is added or changed. It can only be withdrawn, and that's final.
+
+### Ballots
+- Members see only their own ballots. That goes for the secretary and the admin too.
+- Each member has one ballot. Only they can cast or change it, and only while the vote is open.
+- A ballot ranks each of everyone else's paintings once, and never the member's own.
+- Standing aside never counts against a painting: two paintings are compared only on the ballots
+  that rank both.
+
+### The result
+- An exhibition goes from entries to the vote to the wall, and never back.
+- The strongest head-to-head preferences are locked in first, and one is skipped only if it would
+  form a circle with those that are locked. The jury's order follows every locked preference.
+- The same ballots always give the same selection, whoever cast theirs first.
+- Once the vote is closed, the jury's order and the wall's measurements never change.
+- Nobody gets a second work hung while another member's first would still fit, even if it would
+  only fit with every second work taken down.
+- The wall is never overfilled, and no reserve is left waiting that would fit in the space that's left.
+- A withdrawn painting is never hung, and someone else's withdrawal never leaves you off the wall.
+
+## Other rules
+- The wall is one row, measured in whole centimeters. The secretary sets a gap to leave between
+  neighbors, and none is needed at either end.
+- A painting's height and photo are optional, and play no part in the selection.
+- A painting that's too wide for what's left is passed over, and a narrower one below it may be hung.
+- After the first works, the rest are hung in the jury's order, be they seconds or thirds.
+- After a withdrawal, works that are hanging come before reserves of the same kind. So the wall
+  depends on the ballots and on the order of the withdrawals.
+- A painting that's withdrawn during the vote is left out of the count, and ballots that ranked it
+  still stand.
+- A ballot starts in a different order for each member, so that no entry is on top for everyone.
+- Head-to-head scores are never shown, since a 5–0 would tell how five people voted.
+- The vote opens only with two paintings or more. It closes only with a ballot, unless withdrawals
+  have left nothing to compare.
+- An opening day can't be set in the past, by the date in Haiti. It's only a notice, and closes nothing.
+- The wall can't be made narrower than an entry, nor the limit lower than what someone has entered.
+- An exhibition can be deleted only while it has no paintings.
+- A disabled member's paintings and ballot still count.
