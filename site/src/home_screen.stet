@@ -1,0 +1,42 @@
+// The first screen lists the exhibitions, newest first.
+import icons { Icon }
+import ../../src/account
+import ../../src/exhibitions { Summary }
+import ./layout { Shell }
+import ./plan_parts { PlanFacts, StageBadge }
+
+view Home() at "/" in Shell {
+  live summaries = await Server.exhibitions.list()
+  live is_secretary = await Server.account.is_secretary()
+
+  <title>"Exhibitions"</title>
+  <header>
+    <hgroup>
+      <h1>"Exhibitions"</h1>
+      <p>"We judge one another’s work, and stand aside from our own."</p>
+    </hgroup>
+    if @is_secretary {
+      <a class="button primary" href="/new-exhibition">
+        <Icon name={icons.plus}/>"Plan an exhibition"
+      </a>
+    }
+  </header>
+  if @summaries.is_empty() {
+    <div class="empty">
+      <Icon name={icons.images}/>
+      <h2>"No exhibitions yet"</h2>
+      <p>"Once the secretary has measured a wall, members can enter their paintings here."</p>
+    </div>
+  }
+  for summary in @summaries { <ExhibitionCard summary={summary}/> }
+}
+
+view ExhibitionCard(summary: Summary) {
+  <article class="card exhibition">
+    <div class="stack">
+      <StageBadge stage={summary.stage}/>
+      <h2>{summary.plan.title}</h2>
+      <PlanFacts plan={summary.plan}/>
+    </div>
+  </article>
+}
