@@ -4,53 +4,75 @@ import ../../share/measures { Length, Wall }
 pub data Work { id: Text, painter: Text, width: Length }
 
 // `firsts` has one work for each painter who's on the wall, and `extras` has their others.
-pub data Hanging { firsts: List<Work>, extras: List<Work> }
+pub type Hanging { wall: Wall, pub readonly firsts: List<Work>, pub readonly extras: List<Work> }
+  // The wall is never overfilled. The last work needs no gap after it.
+  claim span(@wall, @firsts) + span(@wall, @extras) - @wall.gap <= @wall.width
+  claim has_one_each(@firsts)
 
 pub fn Hanging.has(self, work: Work) -> Bool { @firsts.has(work) or @extras.has(work) }
 
-// The wall that some works take up, with a gap after each.
-spec fn span(wall: Wall, works: [Work]) -> Int { works.sum(work => work.width + wall.gap) }
+pub fn hang(wall: Wall, order: [Work]) -> Hanging {
+  claim result.wall == wall and result.is_fair_to(order)
 
-fn shows_painter(works: [Work], painter: Str) -> Bool { works.any(work => work.painter == painter) }
+  fill(wall, [], order)
+}
 
-// Goes down the queue twice, for each painter's first work and then for any others.
-pub fn hang(wall: Wall, queue: [Work]) -> Hanging {
-  // The wall is never overfilled. The last work needs no gap after it.
-  claim span(wall, result.firsts) + span(wall, result.extras) - wall.gap <= wall.width
-
-  // No painter has two among the firsts, and a painter who has none there has nothing that would
-  // fit, even with all the extras taken down.
-  claim has_one_each(result.firsts)
-  claim every work in queue {
-    shows_painter(result.firsts, work.painter)
-      or span(wall, result.firsts) + work.width > wall.width
+// `remaining` is the jury's order without the works that have been withdrawn. This keeps what it
+// can, since in a fresh hanging a wide reserve could push off a painter who's been told they're in.
+pub fn Hanging.refilled(self, remaining: [Work]) -> Hanging {
+  claim result.wall == @wall and result.is_fair_to(remaining)
+  claim every work in @firsts {
+    if remaining.has(work) { result.firsts.has(work) }
   }
 
-  // Whatever is left out doesn't fit, and whatever is hung was in the queue.
-  claim every work in queue {
-    result.has(work)
-      or span(wall, result.firsts) + span(wall, result.extras) + work.width > wall.width
-  }
+  hung = remaining.filter(work => @has(work))
+  reserves = remaining.filter(work => not @has(work))
+  fill(@wall, @firsts.filter(work => remaining.has(work)), hung + reserves)
+}
 
-  claim every work in result.firsts + result.extras { queue.has(work) }
+// Starts from the first works that are `kept`, and goes down the queue twice: for each other
+// painter's first work, and then for any more.
+fn fill(wall: Wall, kept: [Work], queue: [Work]) -> Hanging {
+  proved require span(wall, kept) - wall.gap <= wall.width and has_one_each(kept)
+  proved require every work in kept { queue.has(work) }
+  claim result.wall == wall and result.is_fair_to(queue)
+  claim every work in kept { result.firsts.has(work) }
 
-  var firsts = List<Work>(), extras = List<Work>(), free: Int = wall.width
-  for work in queue {
+  var firsts: List<Work> = kept, extras = List<Work>()
+  var free: Int = wall.width - kept.sum(work => work.width + wall.gap)
+  for at, work in queue {
+    invariant free == wall.width - span(wall, firsts)
+    invariant every passed in queue[..at] {
+      shows_painter(firsts, passed.painter) or passed.width > free
+    }
+
     if work.width <= free and not shows_painter(firsts, work.painter) {
       firsts.push(work)
       free -= work.width + wall.gap
     }
   }
 
-  for work in queue {
+  for at, work in queue {
+    invariant free == wall.width - span(wall, firsts) - span(wall, extras)
+    invariant every passed in queue[..at] {
+      firsts.has(passed) or extras.has(passed) or passed.width > free
+    }
+
     if work.width <= free and not firsts.has(work) {
       extras.push(work)
       free -= work.width + wall.gap
     }
   }
 
-  Hanging { firsts, extras }
+  Hanging { wall, firsts, extras }
 }
+
+fn shows_painter(works: [Work], painter: Str) -> Bool { works.any(work => work.painter == painter) }
+
+// ## What the claims mean
+
+// The wall that some works take up, with a gap after each.
+spec fn span(wall: Wall, works: [Work]) -> Int { works.sum(work => work.width + wall.gap) }
 
 spec fn has_one_each(works: [Work]) -> Bool {
   every j in 0..works.size {
@@ -58,21 +80,16 @@ spec fn has_one_each(works: [Work]) -> Bool {
   }
 }
 
-// `remaining` is the jury's order without the works that have been withdrawn. Those that are
-// hanging go to the front of the queue, or else a wide reserve could push off a painter who has
-// already been told that they're in.
-pub fn rehang(wall: Wall, before: Hanging, remaining: [Work]) -> Hanging {
-  claim span(wall, result.firsts) + span(wall, result.extras) - wall.gap <= wall.width
-  claim has_one_each(result.firsts)
-  claim every work in remaining {
-    shows_painter(result.firsts, work.painter)
-      or span(wall, result.firsts) + work.width > wall.width
+spec fn Hanging.is_fair_to(self, entries: [Work]) -> Bool {
+  beside_firsts = @wall.width - span(@wall, @firsts)
+  left_over = beside_firsts - span(@wall, @extras)
+
+  // A painter who's left out has nothing that would fit, even with all the extras taken down.
+  firsts_come_first = every work in entries {
+    work.width > beside_firsts or any first in @firsts { first.painter == work.painter }
   }
 
-  claim every work in result.firsts + result.extras { remaining.has(work) }
-
-  firsts = before.firsts.filter(work => remaining.has(work))
-  extras = remaining.filter(work => before.extras.has(work))
-  reserves = remaining.filter(work => not before.has(work))
-  hang(wall, firsts + extras + reserves)
+  is_full = every work in entries { @has(work) or work.width > left_over }
+  has_only_entries = every work in @firsts + @extras { entries.has(work) }
+  firsts_come_first and is_full and has_only_entries
 }

@@ -10,7 +10,7 @@ fn ids(hanging: Hanging) -> Text {
 }
 
 fn after_withdrawing(id: Str, wall: Wall, order: [Work]) -> Text {
-  ids(rehang(wall, hang(wall, order), order.filter(work => work.id != id)))
+  ids(hang(wall, order).refilled(order.filter(work => work.id != id)))
 }
 
 const bare = Wall { width: 300, gap: 0 }
@@ -61,7 +61,7 @@ test "through any run of withdrawals, the wall stays fair and nobody loses their
   var hanging = hang(wall, remaining)
   while not remaining.is_empty() {
     gone = remaining.remove(rng.below(remaining.size))
-    next = rehang(wall, hanging, remaining)
+    next = hanging.refilled(remaining)
     row = next.firsts + next.extras
     expect fits(wall, row) and Set.of(row.map(work => work.id)).size == row.size
     for work in remaining {

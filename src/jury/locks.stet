@@ -1,36 +1,94 @@
 // The preferences that have been locked in, with all that follows from them.
 
 // `above[a][b]` says that a chain of locked preferences leads from a down to b.
-pub type Locks { above: List<List<Bool>> }
-  claim every row in @above { row.size == @above.size }
+pub type Locks { pub readonly size: Size, above: List<List<Bool>> }
+  claim @above.size == @size and every row in @above { row.size == @size }
+  // Every chain is recorded, and none leads back to where it began.
+  claim every a in 0..@size {
+    every b in 0..@size {
+      every c in 0..@size {
+        if @above[a][b] and @above[b][c] { @above[a][c] }
+      }
+    }
+  }
+  claim every a in 0..@size { not @above[a][a] }
 
-pub fn Locks.new(paintings: Size) -> Locks {
-  Locks { above: List.filled(paintings, List.filled(paintings, false)) }
+pub spec fn Locks.puts_above(self, high: Int, low: Int) -> Bool {
+  0 <= high < @size and 0 <= low < @size and @above[high][low]
+}
+
+pub fn Locks.new(size: Size) -> Locks {
+  claim result.size == size
+  claim every a in 0..size {
+    every b in 0..size { not result.puts_above(a, b) }
+  }
+
+  Locks { size, above: List.filled(size, List.filled(size, false)) }
 }
 
 // Locks `winner` above `loser`, or returns false if that would form a circle.
 pub fn Locks.lock(edit self, winner: Size, loser: Size) -> Bool {
-  if winner == loser or @above[loser][winner] { return false }
+  require winner < @size and loser < @size and winner != loser
+  claim @size == old @size
+  claim result != (old self).puts_above(loser, winner)
+  claim every a in 0..@size {
+    every b in 0..@size {
+      @puts_above(a, b)
+        == ((old self).puts_above(a, b) or (result and (old self).would_join(a, winner, loser, b)))
+    }
+  }
+
+  if @above[loser][winner] { return false }
 
   beneath = copy @above[loser]
-  for high in 0..@above.size {
+  for high in 0..@size {
+    invariant @above.size == @size and every row in @above { row.size == @size }
+    invariant every a in 0..@size {
+      every b in 0..@size {
+        @above[a][b]
+          == ((old self).puts_above(a, b)
+            or (a < high and (old self).would_join(a, winner, loser, b)))
+      }
+    }
+
     // A painting that's above the loser already has nothing to gain.
     if (high == winner or @above[high][winner]) and not @above[high][loser] {
-      @above[high] = List.filled_by(beneath.size, low => @above[high][low] or low == loser or beneath[low])
+      @above[high] = List.filled_by(@size, low => @above[high][low] or low == loser or beneath[low])
     }
   }
 
   true
 }
 
+// Whether a new lock of `winner` above `loser` would complete a chain from `top` down to `bottom`.
+pub spec fn Locks.would_join(self, top: Int, winner: Int, loser: Int, bottom: Int) -> Bool {
+  (top == winner or @puts_above(top, winner)) and (bottom == loser or @puts_above(loser, bottom))
+}
+
 // Each place goes to the earliest entry that has none of the remaining ones locked above it.
 pub fn Locks.order(self) -> List<Size> {
-  var placed = List<Size>(), waiting: List<Size> = List.filled_by(@above.size, painting => painting)
+  claim result.size == @size and every painting in 0..@size { result.has(painting) }
+  claim @is_followed_by(result)
+
+  var placed = List<Size>(), waiting: List<Size> = List.filled_by(@size, painting => painting)
   while not waiting.is_empty() {
+    invariant placed.size + waiting.size == @size
+    invariant every painting in 0..@size { placed.has(painting) or waiting.has(painting) }
+    invariant @is_followed_by(placed)
+    invariant every high in placed {
+      every low in waiting { not @puts_above(low, high) }
+    }
+
     next = waiting.find_where(low => not waiting.any(high => @above[high][low]))
       else panic("without a circle, some painting is on top")
     placed.push(waiting.remove(next))
   }
 
   placed
+}
+
+pub spec fn Locks.is_followed_by(self, order: [Size]) -> Bool {
+  every j in 0..order.size {
+    every i in 0..j { not @puts_above(order[j], order[i]) }
+  }
 }

@@ -12,6 +12,11 @@ pub fn count(paintings: Size, ballots: [List<Size>]) -> Count {
 
   var held = Locks(paintings), locked = List<Preference>(), skipped = List<Preference>()
   for preference in preferences.strongest_first(paintings, ballots) {
+    invariant held.size == paintings
+    invariant every it in locked {
+      it.winner != it.loser and held.puts_above(it.winner, it.loser)
+    }
+
     if held.lock(preference.winner, preference.loser) {
       locked.push(preference)
     } else {
