@@ -3,7 +3,7 @@
 import calls
 import server/backend { User }
 import ./roles { Role }
-import ./state { Exhibition, State }
+import ./state { Exhibition, Painting, Stage, State }
 
 pub fn is_secretary(user: User) -> Bool { user.role >= Role.secretary.rank() }
 
@@ -13,4 +13,40 @@ pub fn is_secretary(user: User) -> Bool { user.role >= Role.secretary.rank() }
 // Newest first, each with its id.
 pub fn exhibitions(db: State) -> List<(Text, Exhibition)> {
   db.exhibitions.all().reversed().to_list()
+}
+
+pub fn exhibition(db: State, id: Str) -> Exhibition {
+  db.exhibitions.get(id) else fail calls.not_found("There's no such exhibition.")
+}
+
+// For something that can only be done at one stage.
+pub fn exhibition_at(db: State, id: Str, needed: Stage) -> Exhibition {
+  saved = exhibition(db, id)
+  if saved.stage != needed { fail calls.invalid(wrong_stage(needed, saved.stage)) }
+  saved
+}
+
+table wrong_stage(needed: Stage, actual: Stage) -> Str {
+  :entering | _         => "Entries have closed, and the paintings have gone to the jury."
+  _         | :entering => "The vote hasn't opened yet."
+  _         | :voting   => "The vote is still open."
+  _         | :closed   => "The secretary has closed the vote."
+}
+
+// ## Paintings
+// Every member may see every painting, but only its painter may change it.
+
+// In the order of entry, each with its id.
+pub fn paintings(db: State, exhibition_id: Str) -> List<(Text, Painting)> {
+  db.paintings.all_with_key(it => it.exhibition, exhibition_id).to_list()
+}
+
+pub fn painting(db: State, id: Str) -> Painting {
+  db.paintings.get(id) else fail calls.not_found("That painting has been removed.")
+}
+
+pub fn own_painting(db: State, member_id: Str, id: Str) -> Painting {
+  saved = painting(db, id)
+  if saved.painter_id != member_id { fail calls.forbidden("That isn't your painting.") }
+  saved
 }

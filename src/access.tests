@@ -1,9 +1,13 @@
+import calls { Edit, Seen }
 import server/access_test { Customer }
-import server/scenarios { anonymous }
+import server/scenarios { TestClient, anonymous }
 import server/two_worlds
 import ./account { joined, signed_in }
+import ./helpers { spring }
 import ./main { play }
+import ./paintings { Details }
 import ./people { invited }
+import ./exhibitions
 
 // This fails if a member can see or change what's another's, or use what's only for a secretary. It
 // finds each export by itself, so whatever the whole cooperative shares has to be listed.
@@ -13,6 +17,8 @@ test "each route keeps users apart" with scenarios {
     :shared("/_calls/account/join"),
     :shared("/_calls/reset/*"),
     :shared("/_calls/exhibitions/list"),
+    :shared("/_calls/exhibitions/one"),
+    :shared_input("POST /_calls/paintings/enter", "exhibition_id"),
   ])
 }
 
@@ -44,6 +50,7 @@ fn set_up_users(name: Str) -> Customer {
   expect signed_out.post("/_calls/sign_out", "").status() == 204
   ((clerk, _), (leaver, leaver_id)) =
     (invited("clerk-{name}", :secretary), invited("left-{name}", :secretary))
+  take_part(name, user, admin)
   Customer {
     people: [user],
     staff: [copy admin, copy clerk],  // They may see every user's data.
@@ -51,4 +58,16 @@ fn set_up_users(name: Str) -> Customer {
     refused: [(signed_out, "/_calls/account/my_name"), (clerk, only_for_admins)],
     leavers: [(leaver, admin.new_call(Server.people.set_disabled(leaver_id, true)))],
   }
+}
+
+// Shows the test a call that works for each export.
+fn take_part(name: Str, member: TestClient, secretary: TestClient) {
+  open_id = secretary.send(Server.exhibitions.create(spring))
+  details = Details { title: "By {name}", width: 50 }
+  (kept, removed) = (
+    member.send(Server.paintings.enter(open_id, details)),
+    member.send(Server.paintings.enter(open_id, details)),
+  )
+  _ = member.send(Server.paintings.change(kept, Edit.of(details, details)))
+  member.send(Server.paintings.remove(removed, Seen.of(details)))
 }

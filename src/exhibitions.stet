@@ -4,15 +4,25 @@ import time
 import tzdata
 import server/backend { Now, Staff, Tx, User }
 import ./access
+import ./paintings { Entry }
 import ./state { Exhibition, State }
 
 pub type Plan = state.Plan
 pub type Stage = state.Stage
 
-pub data Summary { key id: Text, plan: Plan, stage: Stage }
+// An exhibition as one member sees it.
+pub data Overview { key id: Text, plan: Plan, stage: Stage, entries: List<Entry> }
 
-export query list(_user: User, db: State) -> List<Summary> {
-  access.exhibitions(db).map(((id, saved)) => Summary { id, plan: saved.plan, stage: saved.stage })
+fn overview(db: State, user: User, id: Str, saved: Exhibition) -> Overview {
+  Overview { id, plan: saved.plan, stage: saved.stage, entries: paintings.entries(db, user, id) }
+}
+
+export query list(user: User, db: State) -> List<Overview> {
+  access.exhibitions(db).map(((id, saved)) => overview(db, user, id, saved))
+}
+
+export query one(user: User, db: State, id: Text) -> Overview {
+  overview(db, user, id, access.exhibition(db, id))
 }
 
 export mutation create(

@@ -1,10 +1,8 @@
 import test_tabs { css }
 import server/scenarios { anonymous, wait }
-import ../share/measures { Wall }
 import ./account { joined, signed_in }
+import ./helpers { spring }
 import ./main { play }
-
-const spring = Plan { title: "Spring", wall: Wall { width: 300 } }
 
 test "the secretary plans an exhibition, and members see it" with scenarios, test_tabs {
   play(() => {

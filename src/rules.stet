@@ -3,7 +3,7 @@
 // so that they can refuse in plain words.
 import server/saved_state { Tx }
 import ./roles { Role }
-import ./state { Stage, State }
+import ./state { Painting, Stage, State }
 
 pub fn for_names(before: State, after: State, edit tx: Tx) {
   only_own_name = after.names.all_changes(before.names, (id, _, _) => id == tx.user_id)
@@ -43,4 +43,48 @@ fn may_move(from: Stage?, to: Stage?) -> Bool {
     (some(:entering), some(:voting)) | (some(:voting), some(:closed)) => true
     else => from == to
   }
+}
+
+pub fn for_paintings(before: State, after: State, edit tx: Tx) {
+  only_own = after.paintings.all_old_rows(before.paintings, it => it.painter_id == tx.user_id)
+    and after.paintings.all_new_values(
+      before.paintings,
+      it => it.painter_id,
+      id => id == tx.user_id,
+    )
+  kept_painters = tx.keeps_rule("only its painter can enter or change a painting", only_own)
+  proved require kept_painters
+
+  are_fixed = after.paintings.all_changes(before.paintings, (_, was, now) => {
+    is_open_entry(before, was) and is_open_entry(before, now)
+  })
+
+  kept_entries = tx.keeps_rule("the entries are fixed once the vote opens", are_fixed)
+  proved require kept_entries
+}
+
+fn is_open_entry(db: State, row: Painting?) -> Bool {
+  painting = row else return true
+  db.stage_of(painting.exhibition_id) == :entering
+}
+
+pub fn for_entry_limits(before: State, after: State, edit tx: Tx) {
+  within_limit = after.paintings.all_new_values(
+    before.paintings,
+    it => (it.exhibition_id, it.painter_id),
+    ((id, painter_id)) => {
+      after.exhibitions.get(id) is some(show)
+        and after.entry_count(id, painter_id) <= show.plan.entry_limit
+    },
+  )
+  kept_limit = tx.keeps_rule("nobody enters more paintings than are allowed", within_limit)
+  proved require kept_limit
+
+  fits = after.paintings.all_new_values(
+    before.paintings,
+    it => (it.exhibition_id, it.details.width),
+    ((id, width)) => after.exhibitions.get(id) is some(show) and width <= show.plan.wall.width,
+  )
+  kept_widths = tx.keeps_rule("nobody enters a painting that's wider than the wall", fits)
+  proved require kept_widths
 }

@@ -1,14 +1,20 @@
 // These tests break each rule on purpose. The mutations never do, so nothing else would notice if a
 // rule were weakened or removed.
 import ../share/measures { Wall }
-import ./state { Exhibition, Plan }
+import ./state { Details, Exhibition, Plan }
 
-// One exhibition, "show", at the given stage.
+// One exhibition, "show", at the given stage, in which Ann has entered "sea" and Bo "hills".
 fn sample(stage: Stage) -> State {
   var db = State {}
   plan = Plan { title: "Spring", wall: Wall { width: 300 }, entry_limit: 2 }
   db.exhibitions.insert("show", Exhibition { plan, stage })
+  db.paintings.insert("sea", painting_by("ann"))
+  db.paintings.insert("hills", painting_by("bo"))
   db
+}
+
+fn painting_by(painter_id: Str, width: Int = 100) -> Painting {
+  Painting { exhibition_id: "show", painter_id, details: Details { title: "Untitled", width } }
 }
 
 // Whether the rules let this person make this edit to the sample. Only "secretary" has that role.
@@ -47,4 +53,31 @@ test "the wall doesn't change once the vote is closed" {
   (stage, wall) = (each(Stage.all), each(Wall { width: 400 }, Wall { width: 300, gap: 0 }))
   expect is_allowed("secretary", stage, db => edit_show(edit db, show => { show.plan.wall = wall }))
     == (stage != :closed)
+}
+
+test "only its painter can enter or change a painting" {
+  who = each("ann", "bo", "secretary")
+  expect is_allowed(who, :entering, db => db.paintings.remove("sea")) == (who == "ann")
+  expect is_allowed(who, :entering, db => db.paintings.put("sea", painting_by(who, 90)))
+    == (who == "ann")
+  expect is_allowed(who, :entering, db => db.paintings.put("new", painting_by("ann")))
+    == (who == "ann")
+}
+
+test "the entries are fixed once the vote opens" {
+  stage = each(Stage.voting, Stage.closed)
+  expect not is_allowed("ann", stage, db => db.paintings.remove("sea"))
+  expect not is_allowed(
+    "ann",
+    stage,
+    db => db.paintings.put(each("sea", "new"), painting_by("ann", 90)),
+  )
+}
+
+test "nobody enters too many paintings, or one that's wider than the wall" {
+  expect not is_allowed("ann", :entering, db => {
+    for id in ["second", "third"] { db.paintings.put(id, painting_by("ann")) }
+  })
+
+  expect not is_allowed("ann", :entering, db => db.paintings.put("sea", painting_by("ann", 301)))
 }

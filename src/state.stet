@@ -3,7 +3,7 @@ import time
 import server/members
 import server/saved_state
 import server/store
-import ../share/measures { Wall }
+import ../share/measures { Length, Wall }
 import ./roles { Role }
 import ./rules
 
@@ -30,13 +30,36 @@ pub type Stage = entering | voting | closed
 
 pub data Exhibition { plan: Plan, stage: Stage = :entering }
 
+// What a painter says of their painting. The height is only for drawing it.
+pub data Details { title: Title, width: Length, height: Length? = none }
+
+pub data Painting { exhibition_id: Text, painter_id: Text, details: Details }
+
+pub data PaintingIndexes { exhibition: store.Index<Text>, entrant: store.Index<(Text, Text)> }
+
+pub PaintingIndexes is store.Indexes<Text, Painting> {
+  fn add_keys(edit self, _id: Text, painting: Painting) {
+    @exhibition.add(painting.exhibition_id)
+    @entrant.add((painting.exhibition_id, painting.painter_id))
+  }
+}
+
 pub type State {
   // By user id. Show these to others, and not email addresses.
   pub names: store.Table<Text, UserName> = store.Table(),
   pub exhibitions: store.Table<Text, Exhibition> = store.Table(),  // by id
+
+  // By id. Ids sort in the order that they were made, so this is also the order of entry.
+  pub paintings: store.Table<Text, Painting, store.InMemory, PaintingIndexes> = store.Table(),
 }
 
 pub State is store.Tables
+
+pub fn State.stage_of(self, exhibition_id: Str) -> Stage? { @exhibitions.get(exhibition_id)?.stage }
+
+pub fn State.entry_count(self, exhibition_id: Str, painter_id: Str) -> Int {
+  @paintings.count_by(it => it.entrant, (exhibition_id, painter_id))
+}
 
 pub const database = saved_state.Database<State>.new()
 
@@ -60,8 +83,10 @@ pub State is saved_state.Stored {
   // saved.
   fn rules(before: State, after: State, edit tx: saved_state.Tx) {
     // A new table won't compile until it's listed here.
-    State { names: _, exhibitions: _ } = after
+    State { names: _, exhibitions: _, paintings: _ } = after
     rules.for_names(before, after, edit tx)
     rules.for_exhibitions(before, after, edit tx)
+    rules.for_paintings(before, after, edit tx)
+    rules.for_entry_limits(before, after, edit tx)
   }
 }

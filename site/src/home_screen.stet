@@ -1,12 +1,12 @@
 // The first screen lists the exhibitions, newest first.
 import icons { Icon }
 import ../../src/account
-import ../../src/exhibitions { Summary }
+import ../../src/exhibitions { Overview }
 import ./layout { Shell }
 import ./plan_parts { PlanFacts, StageBadge }
 
 view Home() at "/" in Shell {
-  live summaries = await Server.exhibitions.list()
+  live shows = await Server.exhibitions.list()
   live is_secretary = await Server.account.is_secretary()
 
   <title>"Exhibitions"</title>
@@ -21,22 +21,22 @@ view Home() at "/" in Shell {
       </a>
     }
   </header>
-  if @summaries.is_empty() {
+  if @shows.is_empty() {
     <div class="empty">
       <Icon name={icons.images}/>
       <h2>"No exhibitions yet"</h2>
       <p>"Once the secretary has measured a wall, members can enter their paintings here."</p>
     </div>
   }
-  for summary in @summaries { <ExhibitionCard summary={summary}/> }
+  for show in @shows { <ExhibitionCard show={show}/> }
 }
 
-view ExhibitionCard(summary: Summary) {
+view ExhibitionCard(show: Overview) {
   <article class="card exhibition">
     <div class="stack">
-      <StageBadge stage={summary.stage}/>
-      <h2>{summary.plan.title}</h2>
-      <PlanFacts plan={summary.plan}/>
+      <StageBadge stage={show.stage}/>
+      <h2>{show.plan.title}</h2>
+      <PlanFacts plan={show.plan}/>
     </div>
   </article>
 }

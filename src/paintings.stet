@@ -1,0 +1,61 @@
+// Entering paintings, and what members see of them.
+import calls { Edit, Seen }
+import server/backend { Tx, User }
+import ./access
+import ./account
+import ./state { Painting, Plan, State }
+
+pub type Details = state.Details
+
+// `number` counts from 1, in the order of entry.
+pub data Entry { key id: Text, number: Int, details: Details, painter: Text, is_mine: Bool }
+
+// In the order of entry.
+pub fn entries(db: State, user: User, exhibition_id: Str) -> List<Entry> {
+  var found = List<Entry>()
+  for (id, painting) in access.paintings(db, exhibition_id) {
+    found.push(Entry {
+      id,
+      number: found.size + 1,
+      details: painting.details,
+      painter: account.name_of(db, painting.painter_id),
+      is_mine: painting.painter_id == user.id,
+    })
+  }
+
+  found
+}
+
+export mutation enter(edit db: State, edit tx: Tx, exhibition_id: Text, details: Details) -> Text {
+  plan = access.exhibition_at(db, exhibition_id, :entering).plan
+  if db.entry_count(exhibition_id, tx.user_id) >= plan.entry_limit {
+    fail calls.invalid("You've entered as many paintings as this exhibition allows.")
+  }
+
+  check_fits(details, plan)
+  id = tx.new_id()
+  db.paintings.insert(id, Painting { exhibition_id, painter_id: tx.user_id, details })
+  id
+}
+
+export mutation change(edit db: State, edit tx: Tx, id: Text, details: Edit<Details>) -> Details {
+  var painting = access.own_painting(db, tx.user_id, id)
+  plan = access.exhibition_at(db, painting.exhibition_id, :entering).plan
+  painting.details = details.over(painting.details)
+  check_fits(painting.details, plan)
+  db.paintings.put(id, painting)
+  painting.details
+}
+
+export mutation remove(edit db: State, edit tx: Tx, id: Text, seen: Seen<Details>) {
+  painting = access.own_painting(db, tx.user_id, id)
+  _ = access.exhibition_at(db, painting.exhibition_id, :entering)
+  seen.check_unchanged(painting.details)
+  db.paintings.remove(id)
+}
+
+fn check_fits(details: Details, plan: Plan) {
+  if details.width > plan.wall.width {
+    fail calls.invalid("That's wider than the whole wall.", field: "width")
+  }
+}

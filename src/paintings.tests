@@ -1,0 +1,56 @@
+import tasks
+import server/scenarios { kill, start }
+import ./helpers { open_for_entries }
+import ./main { play }
+
+with scenarios
+
+test "a member who sends five entries at once gets only the two that are allowed" {
+  play(() => {
+    show = open_for_entries()
+    simulate(only: [], () => {
+      replies = tasks.map_index(5, i => show.ann.post_call(show.entering("No. {i}", 50)))
+      expect replies.count(reply => reply.status() == 200) == 2
+      expect replies.count(reply => reply.contains("as many paintings as")) == 3
+    })
+
+    _ = show.bo.send(show.entering("Boats", 50))
+    expect show.overview().entries.map(entry => entry.painter) == ["ann", "ann", "bo"]
+  })
+}
+
+test "a painting can be as wide as the wall, but can't be entered or made wider" {
+  play(() => {
+    show = open_for_entries()
+    expect show.ann.send(show.entering("Sea", 301)) fails e and e.message.contains("wider than")
+    id = show.ann.send(show.entering("Sea", 300))
+    wider = Edit.of(show.entry("Sea").details, Details { title: "Sea", width: 301 })
+    expect show.ann.send(Server.paintings.change(id, wider)) fails e
+      and e.message.contains("wider than")
+  })
+}
+
+test "not even the secretary can change or remove someone else's painting" {
+  play(() => {
+    show = open_for_entries()
+    id = show.ann.send(show.entering("Sea", 80))
+    seen = show.entry("Sea").details
+    for other in [copy show.bo, copy show.secretary] {
+      change = Edit.of(seen, Details { ..seen, width: 200 })
+      expect other.send(Server.paintings.change(id, change)) fails e and e.kind is :forbidden
+      expect other.send(Server.paintings.remove(id, Seen.of(seen))) fails e and e.kind is :forbidden
+    }
+  })
+}
+
+test "a painting is entered once, even if it's sent again after the server is killed" {
+  play(() => {
+    show = open_for_entries()
+    same_call = show.ann.with_header("idempotency-key", "k1")
+    _ = same_call.send(show.entering("Sea", 80))
+    kill()
+    start([])
+    _ = same_call.send(show.entering("Sea", 80))
+    expect show.overview().entries.size == 1
+  })
+}
