@@ -21,6 +21,17 @@ main > form.card { max-width: 40rem }
 .facts { display: flex; flex-wrap: wrap; gap: .3rem 1.25rem; margin: 0; padding: 0; list-style: none }
 .facts li { display: flex; align-items: center; gap: .4rem; margin: 0; color: var(--muted-foreground) }
 
+.sections { display: grid; grid-template-columns: minmax(0, 1fr); gap: 2.25rem }
+.thumbnail { position: relative; display: block; aspect-ratio: 4 / 3; border-radius: var(--radius); background: var(--plaster) }
+.thumbnail > :is(svg, img) {
+  position: absolute;
+  inset: 10%;
+  width: 80%;
+  height: 80%;
+  object-fit: contain;
+  filter: drop-shadow(0 2px 3px #0005);
+}
+
 .sign-in { width: 100%; max-width: 24rem; margin-inline: auto }
 .signed-out { visibility: hidden }
 .sign-in-again { width: 26rem; border: 0; background: none; box-shadow: none }

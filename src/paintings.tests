@@ -1,5 +1,6 @@
 import tasks
-import server/scenarios { kill, start }
+import test_tabs { css }
+import server/scenarios { becomes_true, kill, start, wait }
 import ./helpers { open_for_entries }
 import ./main { play }
 
@@ -52,5 +53,50 @@ test "a painting is entered once, even if it's sent again after the server is ki
     start([])
     _ = same_call.send(show.entering("Sea", 80))
     expect show.overview().entries.size == 1
+  })
+}
+
+// ## Through the page
+
+test "a member enters, corrects and removes a painting, as another watches" with test_tabs {
+  play(() => {
+    show = open_for_entries()
+    _ = show.bo.send(show.entering("Boats", 50))
+    (ann, bo) = (show.ann.open_tab("/"), show.bo.open_tab(show.address()))
+    ann.click("Spring")
+    ann.click("Enter a painting")
+    ann.type("Title", "Sea")
+    ann.type("Width (cm)", "800")
+    ann.click("Enter it")
+    expect ann.is_visible("That's wider than the whole wall.") and ann.value("Title") == "Sea"
+    ann.type("Width (cm)", "80")
+    ann.click("Enter it")
+    expect ann.texts(css("#own small")) == ["No. 2 · 80 cm wide", "You can enter 1 more"]
+
+    ann.click("Edit Sea")
+    ann.type("Height (cm, optional)", "60")
+    ann.click("Save")
+    expect becomes_true(15s, () => bo.texts(css("#others small")) == ["No. 2 · 80 × 60 cm"])
+    expect bo.texts(css("#others .caption p")) == ["ann"] and not bo.is_visible("Edit Sea")
+
+    ann.click("Remove Sea")
+    ann.click("Remove")
+    expect ann.texts(css(".painting h3")) == ["Boats"]
+  })
+}
+
+test "a lost reply enters one painting, and the next form is blank" with test_tabs {
+  play(() => {
+    show = open_for_entries()
+    tab = show.ann.open_tab(show.address())
+    tab.click("Enter a painting")
+    tab.type("Title", "Sea")
+    tab.type("Width (cm)", "80")
+    tab.set_network(:lost_reply(1))
+    tab.click("Enter it")
+    wait(45s)
+    expect tab.texts(css("#own h3")) == ["Sea"]
+    tab.click("Enter a painting")
+    expect tab.value("Title") == ""
   })
 }

@@ -2,6 +2,7 @@
 import icons { Icon }
 import ../../src/account
 import ../../src/exhibitions { Overview }
+import ./artwork { Thumbnail }
 import ./layout { Shell }
 import ./plan_parts { PlanFacts, StageBadge }
 
@@ -34,9 +35,15 @@ view Home() at "/" in Shell {
 view ExhibitionCard(show: Overview) {
   <article class="card exhibition">
     <div class="stack">
-      <StageBadge stage={show.stage}/>
-      <h2>{show.plan.title}</h2>
+      <div class="row">
+        <StageBadge stage={show.stage}/>
+        <span class="muted">{show.entries.size.with_noun("entry", "entries")}</span>
+      </div>
+      <h2><a href="/exhibitions/{show.id}">{show.plan.title}</a></h2>
       <PlanFacts plan={show.plan}/>
+    </div>
+    <div class="preview">
+      for entry in show.entries[..min(3, show.entries.size)] { <Thumbnail entry={entry}/> }
     </div>
   </article>
 }

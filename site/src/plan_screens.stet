@@ -14,8 +14,8 @@ view NewExhibition() at "/new-exhibition" in Shell {
     edits={edit @draft}
     key={1}
     on.submit={
-      _ = await Server.exhibitions.create(form)
-      router.push("/")
+      id = await Server.exhibitions.create(form)
+      router.push("/exhibitions/{id}")
     }
   >
     <PlanFields plan={edit @draft}/>
