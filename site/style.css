@@ -31,6 +31,10 @@ main > form.card { max-width: 40rem }
   object-fit: contain;
   filter: drop-shadow(0 2px 3px #0005);
 }
+.enlarge { display: block; width: 100%; cursor: zoom-in }
+dialog.close-up { width: min(52rem, 94vw); max-width: none }
+.close-up img { max-height: 72dvh; object-fit: contain }
+.close-up .thumbnail { width: 100%; max-height: 60dvh }
 
 .sign-in { width: 100%; max-width: 24rem; margin-inline: auto }
 .signed-out { visibility: hidden }

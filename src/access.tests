@@ -7,6 +7,7 @@ import ./helpers { spring }
 import ./main { play }
 import ./paintings { Details }
 import ./people { invited }
+import ./photos { picture }
 import ./exhibitions
 
 // This fails if a member can see or change what's another's, or use what's only for a secretary. It
@@ -18,6 +19,7 @@ test "each route keeps users apart" with scenarios {
     :shared("/_calls/reset/*"),
     :shared("/_calls/exhibitions/list"),
     :shared("/_calls/exhibitions/one"),
+    :shared("/photos/:id"),
     :shared_input("POST /_calls/paintings/enter", "exhibition_id"),
   ])
 }
@@ -69,5 +71,6 @@ fn take_part(name: Str, member: TestClient, secretary: TestClient) {
     member.send(Server.paintings.enter(open_id, details)),
   )
   _ = member.send(Server.paintings.change(kept, Edit.of(details, details)))
+  member.send(Server.photos.set(kept, picture()))
   member.send(Server.paintings.remove(removed, Seen.of(details)))
 }

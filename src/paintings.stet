@@ -8,7 +8,14 @@ import ./state { Painting, Plan, State }
 pub type Details = state.Details
 
 // `number` counts from 1, in the order of entry.
-pub data Entry { key id: Text, number: Int, details: Details, painter: Text, is_mine: Bool }
+pub data Entry {
+  key id: Text,
+  number: Int,
+  details: Details,
+  painter: Text,
+  is_mine: Bool,
+  photo_version: Text?,
+}
 
 // In the order of entry.
 pub fn entries(db: State, user: User, exhibition_id: Str) -> List<Entry> {
@@ -20,6 +27,7 @@ pub fn entries(db: State, user: User, exhibition_id: Str) -> List<Entry> {
       details: painting.details,
       painter: account.name_of(db, painting.painter_id),
       is_mine: painting.painter_id == user.id,
+      photo_version: painting.photo?.version,
     })
   }
 

@@ -1,11 +1,13 @@
 // The server's routes.
 import server/backend
 import server/http
+import server/verbs { Verbs }
 import ./account
 import ./account_mail
 import ./exhibitions
 import ./paintings
 import ./people
+import ./photos
 import ./reset
 import ./state { database }
 
@@ -22,7 +24,9 @@ pub fn add(edit router: backend.Router) {
   exhibitions.add_routes(edit router)
   paintings.add_routes(edit router)
   people.add_routes(edit router)
+  photos.add_routes(edit router)
   reset.add_routes(edit router)
+  router.stream("GET /photos/:id", photos.send)
   backend.add_sign_out(edit router, database)
   router.background(() => account_mail.send_codes(database))
   router.background(() => account_mail.send_links(database))

@@ -1,5 +1,6 @@
 // What the server saves. rules.stet says how it may change, and access.stet who may see it.
 import time
+import server/backend_uploads { SavedFile }
 import server/members
 import server/saved_state
 import server/store
@@ -33,7 +34,10 @@ pub data Exhibition { plan: Plan, stage: Stage = :entering }
 // What a painter says of their painting. The height is only for drawing it.
 pub data Details { title: Title, width: Length, height: Length? = none }
 
-pub data Painting { exhibition_id: Text, painter_id: Text, details: Details }
+// `version` goes in the photo's address, so that an open page notices when it's replaced.
+pub data Photo { version: Text, file: SavedFile }
+
+pub data Painting { exhibition_id: Text, painter_id: Text, details: Details, photo: Photo? = none }
 
 pub data PaintingIndexes { exhibition: store.Index<Text>, entrant: store.Index<(Text, Text)> }
 
@@ -77,6 +81,7 @@ pub const store_options: saved_state.Options = saved_state.Options {
 pub State is saved_state.Stored {
   keeps_members = true
   keeps_jobs = true
+  keeps_files = true
   staff_role = Role.secretary.rank()  // The lowest rank for an export that takes `Staff`.
 
   // This runs after every change, whichever mutation made it. If a rule is broken, nothing is

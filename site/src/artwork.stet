@@ -1,6 +1,8 @@
-// Pictures of paintings. Each gets a stand-in, whose colors and shapes come from its title, so that
-// it can be told from the others on the ballot and on the wall.
+// Pictures of paintings. One that has no photo gets a stand-in, whose colors and shapes come from
+// its title, so that it can be told from the others on the ballot and on the wall.
 import sha256
+import extra/zoomable { Zoomable }
+import widgets/dialog
 import ../../src/paintings { Details, Entry }
 import ./plan_parts { cm }
 
@@ -17,21 +19,66 @@ pub fn drawn_height(details: Details) -> Int {
   details.height else (details.width * 3 / 4).clamp(1, 100)
 }
 
+fn photo_address(entry: Entry) -> Url? {
+  version = try entry.photo_version
+  address: Url = "/photos/{entry.id}?version={version}"
+  address
+}
+
 pub view Thumbnail(entry: Entry) {
   <span class="thumbnail">
-    <svg viewBox="0 0 {entry.details.width} {drawn_height(entry.details)}" aria-hidden="true">
-      <Canvas entry={entry}/>
-    </svg>
+    if photo_address(entry) is some(address) {
+      <img src={address} alt="" loading="lazy" draggable="false"/>
+    } else {
+      <svg viewBox="0 0 {entry.details.width} {drawn_height(entry.details)}" aria-hidden="true">
+        <Canvas entry={entry}/>
+      </svg>
+    }
   </span>
+}
+
+// A thumbnail that opens the painting at full size.
+pub view Enlargeable(entry: Entry) {
+  live title = entry.details.title
+  var is_open = false
+
+  <button
+    type="button"
+    class="plain enlarge"
+    aria-label="Look closer at {@title}"
+    on.click={@is_open = true}
+  >
+    <Thumbnail entry={entry}/>
+  </button>
+  if @is_open {
+    <dialog.Dialog class="close-up" aria-label={@title} on.close={@is_open = false}>
+      <div class="stack">
+        <div class="row">
+          <hgroup><h2>{@title}</h2><p>"{entry.painter} · {size_text(entry.details)}"</p></hgroup>
+          <button type="button" class="end" on.click={@is_open = false}>"Close"</button>
+        </div>
+        if photo_address(entry) is some(address) {
+          <Zoomable label={@title}><img src={address} alt={@title}/></Zoomable>
+        } else {
+          <Thumbnail entry={entry}/>
+          <p class="muted">"This picture is only a stand-in, since the painting has no photo."</p>
+        }
+      </div>
+    </dialog.Dialog>
+  }
 }
 
 // Goes inside a drawing whose unit is a centimeter.
 pub view Canvas(entry: Entry) {
   (width, height) = (entry.details.width, drawn_height(entry.details))
 
-  <svg width={width} height={height} viewBox="0 0 100 100" preserveAspectRatio="xMidYMid slice">
-    <StandIn title={entry.details.title}/>
-  </svg>
+  if photo_address(entry) is some(address) {
+    <image href={address} width={width} height={height} preserveAspectRatio="xMidYMid slice"/>
+  } else {
+    <svg width={width} height={height} viewBox="0 0 100 100" preserveAspectRatio="xMidYMid slice">
+      <StandIn title={entry.details.title}/>
+    </svg>
+  }
 }
 
 table Scheme | sky: Literal | sun: Literal | far: Literal | near: Literal | ground: Literal {

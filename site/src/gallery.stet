@@ -1,11 +1,13 @@
 // An exhibition's paintings: the member's own, and then everyone else's.
 import calls
 import icons { Icon }
+import uploads
 import widgets/dialog
 import ../../src/exhibitions { Overview }
 import ../../src/paintings { Entry }
-import ./artwork { Thumbnail, size_text }
+import ./artwork { Enlargeable, size_text }
 import ./entry_forms { EntryEditor, NewEntry }
+import ../../src/photos
 
 pub view Gallery(show: Overview) {
   live others = show.entries.filter(entry => not entry.is_mine)
@@ -54,6 +56,11 @@ view OwnPaintings(show: Overview) {
         </li>
       }
     </ul>
+    if show.stage is :entering and @own.any(entry => entry.photo_version is none) {
+      <p class="muted">
+        "A painting has a stand-in picture until you add a photo. Members get the file as you send it, with any location that your camera put in it."
+      </p>
+    }
     if @is_adding {
       <NewEntry exhibition_id={show.id} on.close={@is_adding = false}/>
     }
@@ -62,7 +69,7 @@ view OwnPaintings(show: Overview) {
 
 view PaintingCard(entry: Entry, children: view()) {
   <li class="painting">
-    <Thumbnail entry={entry}/>
+    <Enlargeable entry={entry}/>
     <div class="caption">
       <h3>{entry.details.title}</h3>
       <p>{entry.painter}</p>
@@ -77,8 +84,22 @@ view EntryButtons(entry: Entry) {
   live decision = calls.deciding_on(entry.details)
   var is_editing = false
 
+  action send_photo(file: File) {
+    queue if running
+
+    _ = await uploads.send(file, () => await Server.photos.set(entry.id, file), group: entry.id)
+  }
+
   <div class="row">
     <button class="small" aria-label="Edit {@title}" on.click={@is_editing = true}>"Edit"</button>
+    <uploads.FileButton
+      class="small"
+      accept="image/*"
+      multiple={false}
+      on.files={for file in value { send_photo(file) }}
+    >
+      if entry.photo_version is none { "Add photo" } else { "Change photo" }
+    </uploads.FileButton>
     <button
       class="small ghost icon end"
       aria-label="Remove {@title}"
@@ -91,6 +112,7 @@ view EntryButtons(entry: Entry) {
       <Icon name={icons.trash}/>
     </button>
   </div>
+  <uploads.UploadList group={entry.id}/>
   if @is_editing {
     <EntryEditor entry={entry} on.close={@is_editing = false}/>
   }
