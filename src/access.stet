@@ -2,8 +2,9 @@
 // test the user themselves. Everyone who has an account is a member of the cooperative.
 import calls
 import server/backend { User }
+import server/private_rows
 import ./roles { Role }
-import ./state { Exhibition, Painting, Stage, State }
+import ./state { Ballot, Exhibition, Painting, Stage, State }
 
 pub fn is_secretary(user: User) -> Bool { user.role >= Role.secretary.rank() }
 
@@ -45,8 +46,31 @@ pub fn painting(db: State, id: Str) -> Painting {
   db.paintings.get(id) else fail calls.not_found("That painting has been removed.")
 }
 
-pub fn own_painting(db: State, member_id: Str, id: Str) -> Painting {
+pub fn own_painting(db: State, user: User, id: Str) -> Painting {
   saved = painting(db, id)
-  if saved.painter_id != member_id { fail calls.forbidden("That isn't your painting.") }
+  if saved.painter_id != user.id { fail calls.forbidden("That isn't your painting.") }
   saved
+}
+
+// The ids of everyone else's paintings, in the order of entry.
+pub fn paintings_to_rank(db: State, user: User, exhibition_id: Str) -> List<Text> {
+  paintings(db, exhibition_id).filter(((_, it)) => it.painter_id != user.id).map(((id, _)) => id)
+}
+
+// ## Ballots
+// A member sees only their own, whatever their role.
+
+pub fn own_ballot(db: State, user: User, exhibition_id: Str) -> Ballot? {
+  claim if result is not none {
+    db.ballots.row((exhibition_id, user.id)) is some(row) and row.owner == user.id
+  }
+
+  sealed = try db.ballots.get((exhibition_id, user.id))
+  ballot = try sealed.read(private_rows.read_as(user.id))
+  copy ballot
+}
+
+// Members are told how many there are, and only a secretary who they are.
+pub fn voters(db: State, exhibition_id: Str) -> List<Text> {
+  db.ballots.all().under(exhibition_id).keys().map(((_, voter)) => voter)
 }

@@ -3,11 +3,12 @@ import server/access_test { Customer }
 import server/scenarios { TestClient, anonymous }
 import server/two_worlds
 import ./account { joined, signed_in }
-import ./helpers { spring }
+import ./helpers { open_for_votes, spring }
 import ./main { play }
 import ./paintings { Details }
 import ./people { invited }
 import ./photos { picture }
+import ./voting
 import ./exhibitions
 
 // This fails if a member can see or change what's another's, or use what's only for a secretary. It
@@ -21,6 +22,8 @@ test "each route keeps users apart" with scenarios {
     :shared("/_calls/exhibitions/one"),
     :shared("/photos/:id"),
     :shared_input("POST /_calls/paintings/enter", "exhibition_id"),
+    :shared_input("POST /_calls/voting/cast", "exhibition_id"),
+    :shared_input("POST /_calls/voting/cast", "ranking"),
   ])
 }
 
@@ -36,6 +39,22 @@ test "only a secretary can tell what a member's email address is" with scenarios
       () => admin.post_call(Server.people.invite("Ann", "ann@example.com", :member)),
       () => admin.post_call(Server.people.invite("Ann", "amy@example.com", :member)),
     )
+  })
+}
+
+test "nobody else can tell how a member has voted, not even the secretary" with scenarios {
+  set_time_limit(5m)
+  two_worlds.run(play, worlds => {
+    show = open_for_votes()
+    (one_way, another) =
+      (show.casting(["Boats", "Drums", "Hills"]), show.casting(["Hills", "Drums", "Boats"]))
+    _ = worlds.secretly_either(
+      owner: show.ann,
+      outsiders: [show.bo, show.secretary, anonymous()],
+      () => show.ann.post_call(one_way),
+      () => show.ann.post_call(another),
+    )
+    show.bo.send(show.casting(["Sea", "Market", "Hills"]))
   })
 }
 
@@ -56,7 +75,10 @@ fn set_up_users(name: Str) -> Customer {
   Customer {
     people: [user],
     staff: [copy admin, copy clerk],  // They may see every user's data.
-    staff_only: ["/_calls/people/*", "/_calls/exhibitions/create"],
+    staff_only: [
+      "/_calls/people/*", "/_calls/exhibitions/create", "/_calls/voting/open",
+      "/_calls/voting/voters",
+    ],
     refused: [(signed_out, "/_calls/account/my_name"), (clerk, only_for_admins)],
     leavers: [(leaver, admin.new_call(Server.people.set_disabled(leaver_id, true)))],
   }
@@ -73,4 +95,12 @@ fn take_part(name: Str, member: TestClient, secretary: TestClient) {
   _ = member.send(Server.paintings.change(kept, Edit.of(details, details)))
   member.send(Server.photos.set(kept, picture()))
   member.send(Server.paintings.remove(removed, Seen.of(details)))
+
+  voting_id = secretary.send(Server.exhibitions.create(spring))
+  rivals = [40, 60].map(width => {
+    secretary.send(Server.paintings.enter(voting_id, Details { title: "Rival", width }))
+  })
+
+  secretary.send(Server.voting.open(voting_id))
+  member.send(Server.voting.cast(voting_id, rivals, Seen.of(0)))
 }

@@ -11,10 +11,25 @@ pub type Plan = state.Plan
 pub type Stage = state.Stage
 
 // An exhibition as one member sees it.
-pub data Overview { key id: Text, plan: Plan, stage: Stage, entries: List<Entry> }
+pub data Overview {
+  key id: Text,
+  plan: Plan,
+  stage: Stage,
+  entries: List<Entry>,
+  ballot_count: Int,
+  has_voted: Bool,
+}
 
 fn overview(db: State, user: User, id: Str, saved: Exhibition) -> Overview {
-  Overview { id, plan: saved.plan, stage: saved.stage, entries: paintings.entries(db, user, id) }
+  voters = access.voters(db, id)
+  Overview {
+    id,
+    plan: saved.plan,
+    stage: saved.stage,
+    entries: paintings.entries(db, user, id),
+    ballot_count: voters.size,
+    has_voted: voters.has(user.id),
+  }
 }
 
 export query list(user: User, db: State) -> List<Overview> {

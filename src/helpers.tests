@@ -1,10 +1,11 @@
 // What the scenes share: a small cooperative, and the steps of an exhibition.
-import calls { ExportCall }
+import calls { ExportCall, Seen }
 import server/scenarios { TestClient }
 import ../share/measures { Length, Wall }
 import ./account { joined, signed_in }
 import ./exhibitions { Overview, Plan }
 import ./paintings { Details, Entry }
+import ./voting
 
 // `id` is that of an exhibition with 300 cm of wall, 10 cm gaps and two entries each.
 pub data Show { id: Text, secretary: TestClient, ann: TestClient, bo: TestClient, cy: TestClient }
@@ -15,6 +16,21 @@ pub fn open_for_entries() -> Show {
   secretary = signed_in("admin")
   id = secretary.send(Server.exhibitions.create(spring))
   Show { id, secretary, ann: joined("ann"), bo: joined("bo"), cy: joined("cy") }
+}
+
+pub fn open_for_votes() -> Show {
+  show = open_for_entries()
+  _ = show.ann.send(show.entering("Sea", 100))
+  _ = show.ann.send(show.entering("Market", 60))
+  _ = show.bo.send(show.entering("Boats", 90))
+  _ = show.bo.send(show.entering("Drums", 50))
+  _ = show.cy.send(show.entering("Hills", 70))
+  show.secretary.send(Server.voting.open(show.id))
+  show
+}
+
+pub fn Show.casting(self, titles: [Str], seen_revision: Int = 0) -> ExportCall<()> {
+  Server.voting.cast(@id, titles.map(title => @entry(title).id), Seen.of(seen_revision))
 }
 
 pub fn Show.address(self) -> Text { "/exhibitions/{@id}" }

@@ -34,20 +34,26 @@ pub fn entries(db: State, user: User, exhibition_id: Str) -> List<Entry> {
   found
 }
 
-export mutation enter(edit db: State, edit tx: Tx, exhibition_id: Text, details: Details) -> Text {
+export mutation enter(
+  user: User,
+  edit db: State,
+  edit tx: Tx,
+  exhibition_id: Text,
+  details: Details,
+) -> Text {
   plan = access.exhibition_at(db, exhibition_id, :entering).plan
-  if db.entry_count(exhibition_id, tx.user_id) >= plan.entry_limit {
+  if db.entry_count(exhibition_id, user.id) >= plan.entry_limit {
     fail calls.invalid("You've entered as many paintings as this exhibition allows.")
   }
 
   check_fits(details, plan)
   id = tx.new_id()
-  db.paintings.insert(id, Painting { exhibition_id, painter_id: tx.user_id, details })
+  db.paintings.insert(id, Painting { exhibition_id, painter_id: user.id, details })
   id
 }
 
-export mutation change(edit db: State, edit tx: Tx, id: Text, details: Edit<Details>) -> Details {
-  var painting = access.own_painting(db, tx.user_id, id)
+export mutation change(user: User, edit db: State, id: Text, details: Edit<Details>) -> Details {
+  var painting = access.own_painting(db, user, id)
   plan = access.exhibition_at(db, painting.exhibition_id, :entering).plan
   painting.details = details.over(painting.details)
   check_fits(painting.details, plan)
@@ -55,8 +61,8 @@ export mutation change(edit db: State, edit tx: Tx, id: Text, details: Edit<Deta
   painting.details
 }
 
-export mutation remove(edit db: State, edit tx: Tx, id: Text, seen: Seen<Details>) {
-  painting = access.own_painting(db, tx.user_id, id)
+export mutation remove(user: User, edit db: State, id: Text, seen: Seen<Details>) {
+  painting = access.own_painting(db, user, id)
   _ = access.exhibition_at(db, painting.exhibition_id, :entering)
   seen.check_unchanged(painting.details)
   db.paintings.remove(id)

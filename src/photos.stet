@@ -9,8 +9,8 @@ import ./state { database, Photo, State }
 data NewPhoto { painting_id: Text, photo: calls.Upload<8_000_000> }
 
 NewPhoto is backend_uploads.Change {
-  fn save(self, _user: User, edit db: State, edit tx: Tx, file: SavedFile) {
-    var painting = access.own_painting(db, tx.user_id, @painting_id)
+  fn save(self, user: User, edit db: State, edit tx: Tx, file: SavedFile) {
+    var painting = access.own_painting(db, user, @painting_id)
     _ = access.exhibition_at(db, painting.exhibition_id, :entering)
     if not file.is_picture() { fail calls.invalid("Choose a JPEG, PNG or WebP picture.") }
 

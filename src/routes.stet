@@ -10,6 +10,7 @@ import ./people
 import ./photos
 import ./reset
 import ./state { database }
+import ./voting
 
 // To keep one user from filling the server, add `calls_per_tenant` (`stet doc OVERLOAD`).
 pub fn config() -> http.Config {
@@ -26,6 +27,7 @@ pub fn add(edit router: backend.Router) {
   people.add_routes(edit router)
   photos.add_routes(edit router)
   reset.add_routes(edit router)
+  voting.add_routes(edit router)
   router.stream("GET /photos/:id", photos.send)
   backend.add_sign_out(edit router, database)
   router.background(() => account_mail.send_codes(database))

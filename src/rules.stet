@@ -1,9 +1,10 @@
 // The rules that every change to the saved data has to follow. Each is tested as the change is
 // made, and each `proved require` shows that no mutation can break it. The mutations check first,
 // so that they can refuse in plain words.
+import server/private_rows { Private }
 import server/saved_state { Tx }
 import ./roles { Role }
-import ./state { Painting, Stage, State }
+import ./state { Ballot, Painting, Stage, State }
 
 pub fn for_names(before: State, after: State, edit tx: Tx) {
   only_own_name = after.names.all_changes(before.names, (id, _, _) => id == tx.user_id)
@@ -87,4 +88,30 @@ pub fn for_entry_limits(before: State, after: State, edit tx: Tx) {
   )
   kept_widths = tx.keeps_rule("nobody enters a painting that's wider than the wall", fits)
   proved require kept_widths
+}
+
+pub fn for_ballots(before: State, after: State, edit tx: Tx) {
+  only_own = after.ballots.all_changes(before.ballots, (key, _, now) => {
+    key.1 == tx.user_id and now is some(ballot) and ballot.owner == tx.user_id
+  })
+
+  kept_voters = tx.keeps_rule("only its member can cast or change a ballot", only_own)
+  proved require kept_voters
+
+  in_time =
+    after.ballots.all_changes(before.ballots, (key, _, _) => before.stage_of(key.0) == :voting)
+  kept_time = tx.keeps_rule("ballots only change while the vote is open", in_time)
+  proved require kept_time
+
+  stand_aside = after.ballots.all_changes(before.ballots, (_, _, now) => {
+    now is some(ballot) and ranks_only_others(after, ballot)
+  })
+
+  tx.guard_rule("no ballot ranks its member's own painting, or any painting twice", stand_aside)
+}
+
+pub fn ranks_only_others(db: State, sealed: Private<Ballot>) -> Bool {
+  ballot = sealed.read(private_rows.read_as(sealed.owner)) else return false
+  Set.of(ballot.ranking).size == ballot.ranking.size
+    and ballot.ranking.all(id => db.paintings.get(id) is some(it) and it.painter_id != sealed.owner)
 }

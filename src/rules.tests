@@ -81,3 +81,18 @@ test "nobody enters too many paintings, or one that's wider than the wall" {
 
   expect not is_allowed("ann", :entering, db => db.paintings.put("sea", painting_by("ann", 301)))
 }
+
+fn put_ballot(edit db: State, voter: Str, ranking: List<Text>) {
+  db.ballots.put(("show", voter), Private(voter, Ballot { ranking, revision: 1 }))
+}
+
+test "only its member can cast a ballot, and only while the vote is open" {
+  (who, stage) = (each("ann", "bo", "secretary"), each(Stage.all))
+  expect is_allowed(who, stage, db => put_ballot(edit db, "ann", ["hills"]))
+    == (who == "ann" and stage == :voting)
+}
+
+test "no ballot ranks its member's own painting, or any painting twice" {
+  extra = each("sea", "hills", "unknown")
+  expect not is_allowed("ann", :voting, db => put_ballot(edit db, "ann", ["hills", extra]))
+}

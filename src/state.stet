@@ -2,6 +2,7 @@
 import time
 import server/backend_uploads { SavedFile }
 import server/members
+import server/private_rows { Private }
 import server/saved_state
 import server/store
 import ../share/measures { Length, Wall }
@@ -48,6 +49,9 @@ pub PaintingIndexes is store.Indexes<Text, Painting> {
   }
 }
 
+// `ranking` has paintings' ids, best first. `revision` counts the times that it's been cast.
+pub data Ballot { ranking: List<Text>, revision: Int }
+
 pub type State {
   // By user id. Show these to others, and not email addresses.
   pub names: store.Table<Text, UserName> = store.Table(),
@@ -55,6 +59,9 @@ pub type State {
 
   // By id. Ids sort in the order that they were made, so this is also the order of entry.
   pub paintings: store.Table<Text, Painting, store.InMemory, PaintingIndexes> = store.Table(),
+
+  // By the ids of the exhibition and the voter. main.stet lists all that can look inside one.
+  pub ballots: store.Table<(Text, Text), Private<Ballot>> = store.Table(),
 }
 
 pub State is store.Tables
@@ -88,10 +95,11 @@ pub State is saved_state.Stored {
   // saved.
   fn rules(before: State, after: State, edit tx: saved_state.Tx) {
     // A new table won't compile until it's listed here.
-    State { names: _, exhibitions: _, paintings: _ } = after
+    State { names: _, exhibitions: _, paintings: _, ballots: _ } = after
     rules.for_names(before, after, edit tx)
     rules.for_exhibitions(before, after, edit tx)
     rules.for_paintings(before, after, edit tx)
     rules.for_entry_limits(before, after, edit tx)
+    rules.for_ballots(before, after, edit tx)
   }
 }

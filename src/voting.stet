@@ -1,0 +1,58 @@
+// Opening the vote, and each member's own ballot.
+import calls { Seen }
+import sha256
+import server/backend { Staff, User }
+import server/private_rows { Private }
+import ./access
+import ./state { Ballot, State }
+
+export mutation open(_secretary: Staff, edit db: State, exhibition_id: Text) {
+  var exhibition = access.exhibition_at(db, exhibition_id, :entering)
+  if access.paintings(db, exhibition_id).size < 2 {
+    fail calls.invalid("A vote needs at least two paintings.")
+  }
+
+  exhibition.stage = :voting
+  db.exhibitions.put(exhibition_id, exhibition)
+}
+
+// The ids of the members who have voted, so that the secretary can remind the rest.
+export query voters(_secretary: Staff, db: State, exhibition_id: Text) -> List<Text> {
+  access.voters(db, exhibition_id)
+}
+
+// `ranking` has paintings' ids, best first. `revision` is 0 until the ballot has been cast.
+pub data BallotPaper { ranking: List<Text>, revision: Int }
+
+export query my_ballot(user: User, db: State, exhibition_id: Text) -> BallotPaper {
+  to_rank = access.paintings_to_rank(db, user, exhibition_id)
+  if access.own_ballot(db, user, exhibition_id) is some(saved) {
+    return BallotPaper { ranking: saved.ranking, revision: saved.revision }
+  }
+
+  // People move only some of the rows, so a common starting order would favor its top.
+  BallotPaper { ranking: to_rank.sorted_by(id => sha256.sha256("{user.id} {id}")), revision: 0 }
+}
+
+// With `seen_revision`, a ballot that arrives late can't replace a newer one.
+export mutation cast(
+  user: User,
+  edit db: State,
+  exhibition_id: Text,
+  ranking: List<Text>,
+  seen_revision: Seen<Int>,
+) {
+  _ = access.exhibition_at(db, exhibition_id, :voting)
+  revision = access.own_ballot(db, user, exhibition_id)?.revision else 0
+  seen_revision.check_unchanged(
+    revision,
+    message: "You've cast a ballot from somewhere else meanwhile. Cast this one again to replace it.",
+  )
+
+  if ranking.sorted() != access.paintings_to_rank(db, user, exhibition_id) {
+    fail calls.invalid("Rank each of the other members' paintings once, and none of your own.")
+  }
+
+  ballot = Ballot { ranking, revision: revision + 1 }
+  db.ballots.put((exhibition_id, user.id), Private(user.id, ballot))
+}
