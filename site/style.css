@@ -22,6 +22,10 @@ main > form.card { max-width: 40rem }
 .facts li { display: flex; align-items: center; gap: .4rem; margin: 0; color: var(--muted-foreground) }
 
 .sections { display: grid; grid-template-columns: minmax(0, 1fr); gap: 2.25rem }
+.with-aside { display: flex; flex-wrap: wrap; align-items: start; gap: 2rem }
+.with-aside > * { flex: 999 1 24rem; min-width: 0 }
+.with-aside > aside { flex: 1 1 20rem }
+
 .thumbnail { position: relative; display: block; aspect-ratio: 4 / 3; border-radius: var(--radius); background: var(--plaster) }
 .thumbnail > :is(svg, img) {
   position: absolute;

@@ -1,4 +1,5 @@
-import server/scenarios
+import test_tabs { css }
+import server/scenarios { becomes_true, wait }
 import ./helpers { open_for_entries, open_for_votes }
 import ./main { play }
 import ./paintings { Details }
@@ -63,5 +64,59 @@ test "a second ballot replaces the first, unless it comes from a page that's beh
     expect show.ann.send(first) fails e and e.code == "changed_elsewhere"
     expect show.ann.send(Server.voting.my_ballot(show.id)).ranking[0] == show.entry("Hills").id
     expect show.overview().ballot_count == 1
+  })
+}
+
+// ## Through the page
+
+test "a member ranks everyone else's work, and the secretary sees only that they have"
+    with test_tabs {
+  play(() => {
+    show = open_for_votes()
+    (tab, desk) = (show.ann.open_tab("/"), show.secretary.open_tab(show.address()))
+    expect tab.is_visible("You haven’t voted yet")
+    tab.click("Spring")
+    expect tab.texts(css("#aside cite")) == ["Sea", "Market"]
+    dealt = tab.texts(css("#ballot cite"))
+    expect dealt.sorted() == ["Boats", "Drums", "Hills"]
+
+    tab.click("Move {dealt[2]}")
+    for key in ["up", "up", "enter"] { tab.press(key) }
+    tab.click("Paintings")
+    tab.click("My ballot")
+    tab.click("Cast my ballot")
+    tab.reload()
+    expect tab.texts(css("#ballot cite")) == [dealt[2], dealt[0], dealt[1]]
+    expect tab.texts(css("#ballot .place")) == ["1", "2", "3"] and tab.is_disabled("Cast my ballot")
+    expect becomes_true(15s, () => desk.is_visible("1 ballot is in. Still to vote: Admin, bo, cy."))
+    tab.visit("/")
+    expect tab.is_visible("Your ballot is in")
+    expect show.bo.open_tab("/").is_visible("You haven’t voted yet")
+  })
+}
+
+test "a ballot is cast once, whatever the network does" with test_tabs {
+  play(() => {
+    show = open_for_votes()
+    tab = show.ann.open_tab(show.address())
+    tab.set_network(each(:lost_request(1), :lost_reply(1), :repeat(5s)))
+    tab.click("Cast my ballot")
+    wait(45s)
+    expect show.ann.send(Server.voting.my_ballot(show.id)).revision == 1
+    expect tab.has_text(css("#ballot"), "This ballot is cast.")
+  })
+}
+
+test "the secretary opens the vote, and a member's page turns to their ballot" with test_tabs {
+  play(() => {
+    show = open_for_entries()
+    _ = show.ann.send(show.entering("Sea", 80))
+    _ = show.bo.send(show.entering("Boats", 45))
+    (tab, desk) = (show.ann.open_tab(show.address()), show.secretary.open_tab(show.address()))
+    expect desk.is_visible("2 paintings so far, 125 cm in all.")
+      and not tab.is_visible("Open the vote")
+    desk.click("Open the vote")
+    desk.click("Open it")
+    expect becomes_true(15s, () => tab.texts(css("#ballot cite")) == ["Boats"])
   })
 }

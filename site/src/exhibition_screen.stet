@@ -1,11 +1,41 @@
-// One exhibition.
+// One exhibition. It gains tabs as it goes from stage to stage.
+import router
+import widgets/tabs
+import ../../src/account
 import ../../src/exhibitions { Stage }
+import ../../src/voting
+import ./ballot { BallotPane }
 import ./gallery { Gallery }
 import ./layout { Shell }
 import ./plan_parts { PlanFacts }
+import ./secretary_desk { SecretaryDesk }
 
-view ExhibitionScreen(id: Text) at "/exhibitions/{id}" in Shell {
+table Pane  | label: Str {
+  ballot    | "My ballot"
+  paintings | "Paintings"
+}
+
+// The first is the one that opens.
+fn panes_at(stage: Stage) -> List<Pane> {
+  match stage {
+    :entering => [:paintings]
+    :voting | :closed => [:ballot, :paintings]
+  }
+}
+
+view ExhibitionScreen(id: Text, edit tab: Pane? = none) at "/exhibitions/{id}" in Shell {
   live show = await Server.exhibitions.one(id)
+  live paper = await Server.voting.my_ballot(id)
+  live is_secretary = await Server.account.is_secretary()
+  live panes = panes_at(@show.stage)
+  live pane = if @tab is some(chosen) and @panes.has(chosen) { chosen } else { @panes[0] }
+  var unsent_ballot: List<Text>? = none
+
+  task guard_ballot {
+    run while @unsent_ballot is not none and @show.stage is :voting
+
+    await router.ask_before_leaving("You haven’t cast this ballot. Leave anyway?")
+  }
 
   <title>{@show.plan.title}</title>
   <div class="masthead">
@@ -16,7 +46,26 @@ view ExhibitionScreen(id: Text) at "/exhibitions/{id}" in Shell {
     </div>
     <Steps current={@show.stage}/>
   </div>
-  <Gallery show={@show}/>
+  if @is_secretary { <SecretaryDesk show={@show}/> }
+  if @show.stage is :entering {
+    <Gallery show={@show}/>
+  } else {
+    <tabs.Tabs
+      id="panes"
+      aria-label="This exhibition"
+      items={@panes}
+      selected={@pane}
+      on.select={@tab = value}
+    >
+      view label(item) { {item.label} }
+    </tabs.Tabs>
+    <tabs.Panel id="panes">
+      match @pane {
+        :ballot => <BallotPane show={@show} paper={@paper} unsent={edit @unsent_ballot}/>
+        :paintings => <Gallery show={@show}/>
+      }
+    </tabs.Panel>
+  }
 }
 
 table step_label(stage: Stage) -> Str {

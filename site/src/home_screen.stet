@@ -38,6 +38,13 @@ view ExhibitionCard(show: Overview) {
       <div class="row">
         <StageBadge stage={show.stage}/>
         <span class="muted">{show.entries.size.with_noun("entry", "entries")}</span>
+        if show.stage is :voting {
+          if show.has_voted {
+            <span class="status success">"Your ballot is in"</span>
+          } else {
+            <span class="status warning">"You haven’t voted yet"</span>
+          }
+        }
       </div>
       <h2><a href="/exhibitions/{show.id}">{show.plan.title}</a></h2>
       <PlanFacts plan={show.plan}/>

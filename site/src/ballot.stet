@@ -1,0 +1,112 @@
+// A member's own ballot, which they can rearrange while the vote is open.
+import calls
+import icons { Icon }
+import extra/sortable { Sortable }
+import widgets/toasts
+import ../../src/exhibitions { Overview }
+import ../../src/paintings { Entry }
+import ../../src/voting { BallotPaper }
+import ./entry_rows { EntryLine, with_ids }
+
+// `unsent` is an order that hasn't been cast. The screen keeps it, so that it outlasts a look at
+// another tab.
+pub view BallotPane(show: Overview, paper: BallotPaper, edit unsent: List<Text>?) {
+  <div class="with-aside">
+    <section class="stack" id="ballot">
+      if show.stage is :closed {
+        <PastBallot show={show} paper={paper}/>
+      } else if paper.ranking.is_empty() {
+        <p class="empty">"Nobody else has a painting here, so you have nothing to rank."</p>
+      } else {
+        <OpenBallot show={show} paper={paper} unsent={edit @unsent}/>
+      }
+    </section>
+    <BallotNotes show={show}/>
+  </div>
+}
+
+view OpenBallot(show: Overview, paper: BallotPaper, edit unsent: List<Text>?) {
+  live ranking = @unsent else paper.ranking
+  live is_cast = paper.revision > 0 and @ranking == paper.ranking
+  live decision = calls.deciding_on(paper.revision)
+
+  fn rearrange(move: sortable.Move<Text>) {
+    var moved = copy @ranking
+    move.apply(edit moved, id => id)
+    @unsent = if moved == paper.ranking { none } else { moved }
+  }
+
+  action cast() {
+    skip if running
+
+    sent = copy @ranking
+    await Server.voting.cast(show.id, sent, @decision.seen)
+    if @ranking == sent { @unsent = none }
+    toasts.show("Mèsi! Your ballot is in.", kind: :success)
+  }
+
+  <hgroup>
+    <h2>"Rank everyone else’s paintings"</h2>
+    <p>"Put your favorite at the top. Drag a row, or tap its handle and then its new place."</p>
+  </hgroup>
+  <Sortable
+    class="ranking"
+    items={with_ids(show.entries, @ranking)}
+    id={entry => entry.id}
+    name={entry => entry.details.title}
+    label="Your ranking"
+    on.move={rearrange(value)}
+  >
+    view row(entry) {
+      <EntryLine entry={entry} place={@ranking.find(entry.id).map(at => at + 1)}/>
+    }
+  </Sortable>
+  <div class="cast-bar">
+    <p role="status">
+      if @is_cast {
+        "This ballot is cast. You can change it until the vote closes."
+      } else if paper.revision > 0 {
+        "Your earlier ballot stands until you cast this one."
+      } else {
+        "This order doesn’t count until you cast it."
+      }
+    </p>
+    <button class="primary" disabled={@is_cast} on.click={cast()}>
+      <Icon name={icons.vote}/>"Cast my ballot"
+    </button>
+  </div>
+}
+
+view PastBallot(show: Overview, paper: BallotPaper) {
+  if paper.revision == 0 {
+    <p class="empty">"You didn’t cast a ballot before the vote closed."</p>
+  } else {
+    <h2>"How you ranked them"</h2>
+    <ol class="list">
+      for at, entry in with_ids(show.entries, paper.ranking) {
+        <li><EntryLine entry={entry} place={at + 1}/></li>
+      }
+    </ol>
+  }
+}
+
+view BallotNotes(show: Overview) {
+  live own = show.entries.filter(entry => entry.is_mine)
+
+  <aside class="stack">
+    <div class="card stack">
+      <h3><Icon name={icons.lock}/>" Your ballot is yours alone"</h3>
+      <p class="muted">"The secretary can see that you’ve voted, but not how."</p>
+      <p id="turnout">"{show.ballot_count.with_noun("ballot is", "ballots are")} in."</p>
+    </div>
+    if not @own.is_empty() {
+      <div class="card stack" id="aside">
+        <h3><Icon name={icons.hand}/>" You stand aside from"</h3>
+        for entry in @own { <EntryLine entry={entry}/> }
+        <p class="muted">
+          "The others judge your work. Leaving it off your ballot costs it nothing."
+        </p>
+      </div>
+    }
+  </aside>
+}

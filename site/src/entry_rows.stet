@@ -1,0 +1,19 @@
+// A painting as one line of a list.
+import ../../src/paintings { Entry }
+import ./artwork { Enlargeable, size_text }
+
+// The entries that have these ids, in the same order.
+pub fn with_ids(entries: [Entry], ids: [Text]) -> List<Entry> {
+  ids.filter_map(id => entries.first_where(entry => entry.id == id).map(entry => copy entry))
+}
+
+pub view EntryLine(entry: Entry, place: Int? = none) {
+  <div class="entry-line">
+    if place is some(number) { <span class="place">"{number}"</span> }
+    <div class="picture"><Enlargeable entry={entry}/></div>
+    <div class="words">
+      <cite>{entry.details.title}</cite>
+      <small>"{entry.painter} · {size_text(entry.details)}"</small>
+    </div>
+  </div>
+}

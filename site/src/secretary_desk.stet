@@ -1,0 +1,62 @@
+// What the secretary has to do next for an exhibition.
+import widgets/dialog
+import ../../src/exhibitions { Overview }
+import ../../src/people
+import ../../src/voting
+import ./plan_parts { cm }
+
+pub view SecretaryDesk(show: Overview) {
+  if show.stage is not :closed {
+    <section class="desk" aria-label="Secretary’s desk">
+      if show.stage is :entering {
+        <BeforeTheVote show={show}/>
+      } else {
+        <DuringTheVote show={show}/>
+      }
+    </section>
+  }
+}
+
+view BeforeTheVote(show: Overview) {
+  live total_width = show.entries.sum(entry => Int(entry.details.width))
+
+  <div>
+    <h2>"Secretary’s desk"</h2>
+    <p>
+      "{show.entries.size.with_noun("painting", "paintings")} so far, {cm(@total_width)} in all."
+      if show.entries.size < 2 { " A vote needs at least two." }
+    </p>
+  </div>
+  <button
+    class="primary"
+    disabled={show.entries.size < 2}
+    on.click={
+      detail = "Entries close for good, and members can start ranking."
+      if await dialog.confirm("Open the vote?", detail: detail, accept: "Open it") {
+        await Server.voting.open(show.id)
+      }
+    }
+  >
+    "Open the vote"
+  </button>
+}
+
+view DuringTheVote(show: Overview) {
+  live everyone = Server.people.list()
+  live voters = Server.voting.voters(show.id)
+
+  <div>
+    <h2>"Secretary’s desk"</h2>
+    <p>
+      "{show.ballot_count.with_noun("ballot is", "ballots are")} in."
+      if @everyone is some(everyone) and @voters is some(voters) {
+        awaited = everyone.filter(it => not (it.is_disabled or it.is_invited or voters.has(it.id)))
+        if awaited.is_empty() {
+          " Everyone has voted."
+        } else {
+          " Still to vote: {awaited.map(it => it.name).sorted().join(", ")}."
+        }
+      }
+    </p>
+  </div>
+}
