@@ -1,10 +1,10 @@
 // Who may see and do what. Queries and mutations get their rows from these functions, and don't
 // test the user themselves. Everyone who has an account is a member of the cooperative.
 import calls
-import server/backend { User }
+import server/backend { Staff, User }
 import server/private_rows
 import ./roles { Role }
-import ./state { Ballot, Exhibition, Painting, Stage, State }
+import ./state { Ballot, Exhibition, Painting, Stage, State, Verdict }
 
 pub fn is_secretary(user: User) -> Bool { user.role >= Role.secretary.rank() }
 
@@ -74,3 +74,15 @@ pub fn own_ballot(db: State, user: User, exhibition_id: Str) -> Ballot? {
 pub fn voters(db: State, exhibition_id: Str) -> List<Text> {
   db.ballots.all().under(exhibition_id).keys().map(((_, voter)) => voter)
 }
+
+// Every ballot, without its voter. main.stet claims that only closing the vote calls this.
+pub fn rankings_to_count(db: State, _secretary: Staff, exhibition_id: Str) -> List<List<Text>> {
+  db.ballots.all().under(exhibition_id).values().map(sealed => {
+    sealed.read(private_rows.read_as(sealed.owner))?.ranking else panic("it's read as its owner")
+  })
+}
+
+// ## Verdicts
+// Every member may see them.
+
+pub fn verdict(db: State, exhibition_id: Str) -> Verdict? { db.verdicts.get(exhibition_id) }

@@ -9,6 +9,7 @@ import ./paintings { Details }
 import ./people { invited }
 import ./photos { picture }
 import ./voting
+import ./closing
 import ./exhibitions
 
 // This fails if a member can see or change what's another's, or use what's only for a secretary. It
@@ -42,12 +43,14 @@ test "only a secretary can tell what a member's email address is" with scenarios
   })
 }
 
+// The test also has the secretary close the vote. A ballot that changes the result has to show in
+// it, so here Ann is outvoted in one world, and joins a unanimous vote in the other.
 test "nobody else can tell how a member has voted, not even the secretary" with scenarios {
   set_time_limit(5m)
   two_worlds.run(play, worlds => {
     show = open_for_votes()
     (one_way, another) =
-      (show.casting(["Boats", "Drums", "Hills"]), show.casting(["Hills", "Drums", "Boats"]))
+      (show.casting(["Boats", "Drums", "Hills"]), show.casting(["Drums", "Boats", "Hills"]))
     _ = worlds.secretly_either(
       owner: show.ann,
       outsiders: [show.bo, show.secretary, anonymous()],
@@ -55,6 +58,8 @@ test "nobody else can tell how a member has voted, not even the secretary" with 
       () => show.ann.post_call(another),
     )
     show.bo.send(show.casting(["Sea", "Market", "Hills"]))
+    show.cy.send(show.casting(["Sea", "Market", "Boats", "Drums"]))
+    show.secretary.send(show.casting(["Sea", "Market", "Boats", "Drums", "Hills"]))
   })
 }
 
@@ -77,7 +82,7 @@ fn set_up_users(name: Str) -> Customer {
     staff: [copy admin, copy clerk],  // They may see every user's data.
     staff_only: [
       "/_calls/people/*", "/_calls/exhibitions/create", "/_calls/voting/open",
-      "/_calls/voting/voters",
+      "/_calls/voting/voters", "/_calls/closing/close",
     ],
     refused: [(signed_out, "/_calls/account/my_name"), (clerk, only_for_admins)],
     leavers: [(leaver, admin.new_call(Server.people.set_disabled(leaver_id, true)))],
@@ -96,6 +101,11 @@ fn take_part(name: Str, member: TestClient, secretary: TestClient) {
   member.send(Server.photos.set(kept, picture()))
   member.send(Server.paintings.remove(removed, Seen.of(details)))
 
+  _ = vote_in_new_exhibition(member, secretary)
+  secretary.send(Server.closing.close(vote_in_new_exhibition(member, secretary)))
+}
+
+fn vote_in_new_exhibition(member: TestClient, secretary: TestClient) -> Text {
   voting_id = secretary.send(Server.exhibitions.create(spring))
   rivals = [40, 60].map(width => {
     secretary.send(Server.paintings.enter(voting_id, Details { title: "Rival", width }))
@@ -103,4 +113,5 @@ fn take_part(name: Str, member: TestClient, secretary: TestClient) {
 
   secretary.send(Server.voting.open(voting_id))
   member.send(Server.voting.cast(voting_id, rivals, Seen.of(0)))
+  voting_id
 }

@@ -5,6 +5,7 @@ import tzdata
 import server/backend { Now, Staff, Tx, User }
 import ./access
 import ./paintings { Entry }
+import ./selection { Selection }
 import ./state { Exhibition, State }
 
 pub type Plan = state.Plan
@@ -18,6 +19,7 @@ pub data Overview {
   entries: List<Entry>,
   ballot_count: Int,
   has_voted: Bool,
+  selection: Selection?,
 }
 
 fn overview(db: State, user: User, id: Str, saved: Exhibition) -> Overview {
@@ -29,6 +31,7 @@ fn overview(db: State, user: User, id: Str, saved: Exhibition) -> Overview {
     entries: paintings.entries(db, user, id),
     ballot_count: voters.size,
     has_voted: voters.has(user.id),
+    selection: selection.of(db, id, saved.plan.wall),
   }
 }
 

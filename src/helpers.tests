@@ -3,6 +3,7 @@ import calls { ExportCall, Seen }
 import server/scenarios { TestClient }
 import ../share/measures { Length, Wall }
 import ./account { joined, signed_in }
+import ./closing
 import ./exhibitions { Overview, Plan }
 import ./paintings { Details, Entry }
 import ./voting
@@ -27,6 +28,29 @@ pub fn open_for_votes() -> Show {
   _ = show.cy.send(show.entering("Hills", 70))
   show.secretary.send(Server.voting.open(show.id))
   show
+}
+
+// The jury's order is Sea, Market, Boats, Hills, Drums. The first works take 280 cm with their
+// gaps, which leaves Market and Drums in reserve.
+pub fn closed() -> Show {
+  show = open_for_votes()
+  show.cast_all()
+  show.secretary.send(Server.closing.close(show.id))
+  show
+}
+
+pub fn Show.cast_all(self) {
+  @ann.send(@casting(["Boats", "Hills", "Drums"]))
+  @bo.send(@casting(["Sea", "Market", "Hills"]))
+  @cy.send(@casting(["Sea", "Market", "Boats", "Drums"]))
+}
+
+// In the jury's order, as in "Sea first".
+pub fn Show.standings(self) -> List<Text> {
+  overview = @overview()
+  titles = Map.of(overview.entries, entry => (entry.id, entry.details.title))
+  placings = overview.selection?.placings else panic("the vote isn't closed")
+  placings.map(it => "{titles.get(it.painting_id) else "?"} {it.standing.name}")
 }
 
 pub fn Show.casting(self, titles: [Str], seen_revision: Int = 0) -> ExportCall<()> {

@@ -13,13 +13,20 @@ import server/http
 import server/private_rows
 import server/saved_state
 import ./access
+import ./closing
 import ./people
 import ./routes
 import ./rules
 import ./state { database }
 
-// Nothing else can look inside a ballot.
-claim never uses private_rows.read_as except [access.own_ballot, rules.ranks_only_others]
+// A ballot is only opened for its own member, for the rule that checks it, and for the count.
+claim never uses private_rows.read_as except [
+  access.own_ballot,
+  rules.ranks_only_others,
+  access.rankings_to_count,
+]
+
+claim never uses access.rankings_to_count except [closing.close]
 
 fn main() {
   system.private_file_modes()  // so that this machine's other users can't read what it saves

@@ -115,3 +115,12 @@ pub fn ranks_only_others(db: State, sealed: Private<Ballot>) -> Bool {
   Set.of(ballot.ranking).size == ballot.ranking.size
     and ballot.ranking.all(id => db.paintings.get(id) is some(it) and it.painter_id != sealed.owner)
 }
+
+pub fn for_verdicts(before: State, after: State, edit tx: Tx) {
+  is_final = after.verdicts.all_changes(before.verdicts, (id, was, _) => {
+    was is none and before.stage_of(id) == :voting and after.stage_of(id) == :closed
+  })
+
+  kept_verdicts = tx.keeps_rule("the jury's order is set at the close, and never changes", is_final)
+  proved require kept_verdicts
+}

@@ -1,7 +1,7 @@
 // These tests break each rule on purpose. The mutations never do, so nothing else would notice if a
 // rule were weakened or removed.
 import ../share/measures { Wall }
-import ./state { Details, Exhibition, Plan }
+import ./state { Details, Exhibition, Plan, Verdict }
 
 // One exhibition, "show", at the given stage, in which Ann has entered "sea" and Bo "hills".
 fn sample(stage: Stage) -> State {
@@ -95,4 +95,16 @@ test "only its member can cast a ballot, and only while the vote is open" {
 test "no ballot ranks its member's own painting, or any painting twice" {
   extra = each("sea", "hills", "unknown")
   expect not is_allowed("ann", :voting, db => put_ballot(edit db, "ann", ["hills", extra]))
+}
+
+test "the jury's order is set at the close, and never changes" {
+  stage = each(Stage.all)
+  verdict = Verdict { order: ["sea", "hills"], locked_count: 1, skipped: [] }
+  expect not is_allowed("secretary", stage, db => db.verdicts.put("show", verdict))
+  may_close = is_allowed("secretary", stage, db => {
+    db.verdicts.put("show", verdict)
+    edit_show(edit db, show => { show.stage = :closed })
+  })
+
+  expect may_close == (stage == :voting)
 }

@@ -52,6 +52,13 @@ pub PaintingIndexes is store.Indexes<Text, Painting> {
 // `ranking` has paintings' ids, best first. `revision` counts the times that it's been cast.
 pub data Ballot { ranking: List<Text>, revision: Int }
 
+// A majority preferred the winner, but locking that in would have formed a circle.
+pub data SkippedPair { winner_id: Text, loser_id: Text }
+
+// The outcome of the count. `order` has paintings' ids, best first. It keeps no scores, since a
+// unanimous one would tell how everyone voted.
+pub data Verdict { order: List<Text>, locked_count: Int, skipped: List<SkippedPair> }
+
 pub type State {
   // By user id. Show these to others, and not email addresses.
   pub names: store.Table<Text, UserName> = store.Table(),
@@ -62,6 +69,7 @@ pub type State {
 
   // By the ids of the exhibition and the voter. main.stet lists all that can look inside one.
   pub ballots: store.Table<(Text, Text), Private<Ballot>> = store.Table(),
+  pub verdicts: store.Table<Text, Verdict> = store.Table(),  // by exhibition id
 }
 
 pub State is store.Tables
@@ -95,11 +103,12 @@ pub State is saved_state.Stored {
   // saved.
   fn rules(before: State, after: State, edit tx: saved_state.Tx) {
     // A new table won't compile until it's listed here.
-    State { names: _, exhibitions: _, paintings: _, ballots: _ } = after
+    State { names: _, exhibitions: _, paintings: _, ballots: _, verdicts: _ } = after
     rules.for_names(before, after, edit tx)
     rules.for_exhibitions(before, after, edit tx)
     rules.for_paintings(before, after, edit tx)
     rules.for_entry_limits(before, after, edit tx)
     rules.for_ballots(before, after, edit tx)
+    rules.for_verdicts(before, after, edit tx)
   }
 }

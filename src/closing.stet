@@ -1,0 +1,33 @@
+// Closing the vote, which counts the ballots once and for all.
+import calls
+import server/backend { Staff }
+import ./access
+import ./jury/ranked_pairs
+import ./state { SkippedPair, State, Verdict }
+
+export mutation close(secretary: Staff, edit db: State, exhibition_id: Text) {
+  var exhibition = access.exhibition_at(db, exhibition_id, :voting)
+  ids = access.paintings(db, exhibition_id).map(((id, _)) => id)
+  rankings = access.rankings_to_count(db, secretary, exhibition_id)
+  if rankings.is_empty() and ids.size > 1 {
+    fail calls.invalid("Nobody has voted yet, so there's nothing to count.")
+  }
+
+  exhibition.stage = :closed
+  db.exhibitions.put(exhibition_id, exhibition)
+  db.verdicts.insert(exhibition_id, verdict_of(ids, rankings))
+}
+
+// `ids` are those of the paintings to count, in the order of entry.
+fn verdict_of(ids: [Text], rankings: [List<Text>]) -> Verdict {
+  ballots = rankings.map(ranking => ranking.filter_map(id => ids.find(id).map(at => Size(at))))
+  count = ranked_pairs.count(ids.size, ballots)
+  Verdict {
+    order: count.order.map(painting => ids[painting]),
+    locked_count: count.locked.size,
+    skipped: count.skipped.map(it => SkippedPair {
+      winner_id: ids[it.winner],
+      loser_id: ids[it.loser],
+    }),
+  }
+}
