@@ -17,6 +17,7 @@ h1, h2, h3 { overflow-wrap: anywhere }
 main > form.card { max-width: 40rem }
 .account-link { color: inherit; text-decoration: none }
 .field-pair { display: grid; grid-template-columns: repeat(auto-fit, minmax(11rem, 1fr)); gap: 1rem }
+@media print { .screen-only, [role=tablist] { display: none } }
 
 .facts { display: flex; flex-wrap: wrap; gap: .3rem 1.25rem; margin: 0; padding: 0; list-style: none }
 .facts li { display: flex; align-items: center; gap: .4rem; margin: 0; color: var(--muted-foreground) }

@@ -1,5 +1,6 @@
 import tasks
-import server/scenarios { kill, start }
+import test_tabs { css }
+import server/scenarios { becomes_true, kill, start }
 import ./helpers { closed, open_for_votes }
 import ./main { play }
 
@@ -57,5 +58,46 @@ test "a crash or a failing disk never leaves the vote half closed" {
     _ = simulate(() => show.secretary.post_call(Server.closing.close(show.id)))
     after = show.overview()
     expect (after.stage is :closed) == (after.selection is not none) and after.ballot_count == 3
+  })
+}
+
+// ## Through the page
+
+test "the secretary closes the vote, and a member's page draws the wall to scale" with test_tabs {
+  play(() => {
+    show = open_for_votes()
+    show.cast_all()
+    (tab, desk) = (show.ann.open_tab(show.address()), show.secretary.open_tab(show.address()))
+    desk.click("Close the vote")
+    expect desk.has_text(css("dialog"), "With so few ballots")
+    desk.click("Close and count")
+    expect becomes_true(15s, () => tab.texts(css("#hung cite")) == ["Sea", "Boats", "Hills"])
+
+    // 100 + 90 + 70 and two gaps of 10 leave 20 cm, which is 10 at each end.
+    expect tab.texts(css(".stats dd")) == ["3 of 5", "3", "280 cm", "20 cm"]
+    expect tab.texts(css("#hung .number")) == ["10–110 cm", "120–210 cm", "220–290 cm"]
+    expect tab.count(css(".frame")) == 3 and tab.texts(css(".wall .place")) == ["1", "3", "4"]
+    expect tab.count(css(`.frame[x="10"][width="100"]`)) == 1
+    expect tab.count(css(`.frame[x="120"][width="90"]`)) == 1
+    expect tab.count(css(`.frame[x="220"][width="70"]`)) == 1
+    expect tab.texts(css("#reserves cite")) == ["Market", "Drums"]
+    expect tab.texts(css("#reserves .place")) == ["2", "5"]
+
+    tab.click("My ballot")
+    expect tab.texts(css("#ballot cite")) == ["Boats", "Hills", "Drums"]
+    expect not tab.is_visible("Cast my ballot")
+  })
+}
+
+test "a member whose ballot arrives after the close is told so" with test_tabs {
+  play(() => {
+    show = open_for_votes()
+    show.ann.send(show.casting(["Boats", "Drums", "Hills"]))
+    tab = show.bo.open_tab(show.address())
+    tab.set_network(:late_request(2s))
+    tab.click("Cast my ballot")
+    show.secretary.send(Server.closing.close(show.id))
+    expect becomes_true(10s, () => tab.has_text(css("body"), "The secretary has closed the vote."))
+    expect show.overview().ballot_count == 1
   })
 }

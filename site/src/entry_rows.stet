@@ -7,12 +7,13 @@ pub fn with_ids(entries: [Entry], ids: [Text]) -> List<Entry> {
   ids.filter_map(id => entries.first_where(entry => entry.id == id).map(entry => copy entry))
 }
 
-pub view EntryLine(entry: Entry, place: Int? = none) {
+pub view EntryLine(entry: Entry, place: Int? = none, children: view()) {
   <div class="entry-line">
     if place is some(number) { <span class="place">"{number}"</span> }
     <div class="picture"><Enlargeable entry={entry}/></div>
     <div class="words">
       <cite>{entry.details.title}</cite>
+      children()
       <small>"{entry.painter} · {size_text(entry.details)}"</small>
     </div>
   </div>

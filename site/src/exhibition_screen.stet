@@ -9,8 +9,10 @@ import ./gallery { Gallery }
 import ./layout { Shell }
 import ./plan_parts { PlanFacts }
 import ./secretary_desk { SecretaryDesk }
+import ./wall_pane { WallPane }
 
 table Pane  | label: Str {
+  wall      | "The wall"
   ballot    | "My ballot"
   paintings | "Paintings"
 }
@@ -19,7 +21,8 @@ table Pane  | label: Str {
 fn panes_at(stage: Stage) -> List<Pane> {
   match stage {
     :entering => [:paintings]
-    :voting | :closed => [:ballot, :paintings]
+    :voting => [:ballot, :paintings]
+    :closed => [:wall, :ballot, :paintings]
   }
 }
 
@@ -61,6 +64,7 @@ view ExhibitionScreen(id: Text, edit tab: Pane? = none) at "/exhibitions/{id}" i
     </tabs.Tabs>
     <tabs.Panel id="panes">
       match @pane {
+        :wall => if @show.selection is some(chosen) { <WallPane show={@show} chosen={chosen}/> }
         :ballot => <BallotPane show={@show} paper={@paper} unsent={edit @unsent_ballot}/>
         :paintings => <Gallery show={@show}/>
       }

@@ -2,9 +2,11 @@
 import icons { Icon }
 import ../../src/account
 import ../../src/exhibitions { Overview }
+import ../../src/paintings { Entry }
 import ./artwork { Thumbnail }
 import ./layout { Shell }
 import ./plan_parts { PlanFacts, StageBadge }
+import ./wall_plan { WallPlan, ranked }
 
 view Home() at "/" in Shell {
   live shows = await Server.exhibitions.list()
@@ -50,7 +52,18 @@ view ExhibitionCard(show: Overview) {
       <PlanFacts plan={show.plan}/>
     </div>
     <div class="preview">
-      for entry in show.entries[..min(3, show.entries.size)] { <Thumbnail entry={entry}/> }
+      for entry in preview(show) { <Thumbnail entry={entry}/> }
     </div>
   </article>
+}
+
+// The first few entries, or once the vote is closed, the first few on the wall.
+fn preview(show: Overview) -> List<Entry> {
+  var entries = copy show.entries
+  if show.selection is some(chosen) {
+    entries = WallPlan(show.plan.wall, ranked(show.entries, chosen)).spots.map(it => it.work.entry)
+  }
+
+  entries.truncate(3)
+  entries
 }

@@ -1,5 +1,6 @@
 // What the secretary has to do next for an exhibition.
 import widgets/dialog
+import ../../src/closing
 import ../../src/exhibitions { Overview }
 import ../../src/people
 import ../../src/voting
@@ -59,4 +60,26 @@ view DuringTheVote(show: Overview) {
       }
     </p>
   </div>
+  <button
+    on.click={
+      if await dialog.confirm(
+        "Close the vote?",
+        detail: closing_warning(show),
+        accept: "Close and count",
+      ) {
+        await Server.closing.close(show.id)
+      }
+    }
+  >
+    "Close the vote"
+  </button>
+}
+
+fn closing_warning(show: Overview) -> Text {
+  var warning = "The ballots are counted and the wall is filled. This can’t be undone."
+  if show.ballot_count < 5 {
+    warning.add(" With so few ballots, the result may show how someone voted.")
+  }
+
+  warning
 }

@@ -1,0 +1,87 @@
+// The result: the wall, a list to hang it from, and the reserves.
+import icons { Icon }
+import ../../src/exhibitions { Overview }
+import ../../src/selection { Selection }
+import ./entry_rows { EntryLine }
+import ./plan_parts { cm }
+import ./wall_drawing { WallDrawing }
+import ./wall_plan { WallPlan, ranked }
+
+pub view WallPane(show: Overview, chosen: Selection) {
+  live plan = WallPlan(show.plan.wall, ranked(show.entries, chosen))
+
+  <div class="sections">
+    <div class="stack">
+      <WallDrawing plan={@plan}/>
+      <Totals plan={@plan}/>
+    </div>
+    <div class="with-aside">
+      <HangingList plan={@plan}/>
+      <aside class="sections"><Reserves plan={@plan}/></aside>
+    </div>
+  </div>
+}
+
+view Totals(plan: WallPlan) {
+  <dl class="stats">
+    <div>
+      <dt>"Paintings hung"</dt>
+      <dd>"{plan.spots.size} of {plan.spots.size + plan.reserves.size}"</dd>
+    </div>
+    <div>
+      <dt>"Painters shown"</dt><dd>"{plan.spots.count(it => it.work.standing is :first)}"</dd>
+    </div>
+    <div><dt>"Wall used, with gaps"</dt><dd>{cm(plan.used)}</dd></div>
+    <div><dt>"Left over"</dt><dd>{cm(plan.wall.width - plan.used)}</dd></div>
+  </dl>
+}
+
+view HangingList(plan: WallPlan) {
+  <section class="stack" id="hung">
+    <div class="row">
+      <hgroup>
+        <h2>"From left to right"</h2>
+        <p>"Numbered by the jury’s order, and measured from the wall’s left end."</p>
+      </hgroup>
+      <button class="ghost end screen-only wide-only" on.click={Window.print()}>
+        <Icon name={icons.printer}/>"Print"
+      </button>
+    </div>
+    if plan.spots.is_empty() { <p class="empty">"There’s nothing left to hang."</p> }
+    <ol class="list">
+      for spot in plan.spots key spot.work.id {
+        entry = spot.work.entry
+        <li>
+          <EntryLine entry={entry} place={spot.work.place}>
+            if entry.is_mine { <span class="badge primary">"Yours"</span> }
+            if spot.work.standing is :extra { <span class="badge">"Extra work"</span> }
+          </EntryLine>
+          <span class="number muted">
+            "{spot.left.with_commas()}–{cm(spot.left + entry.details.width)}"
+          </span>
+        </li>
+      }
+    </ol>
+  </section>
+}
+
+view Reserves(plan: WallPlan) {
+  <section class="stack" id="reserves">
+    <hgroup>
+      <h2>"In reserve"</h2>
+      <p>
+        "If room opens up, the best that fit come in, starting with painters who have nothing hung."
+      </p>
+    </hgroup>
+    if plan.reserves.is_empty() { <p class="empty">"No painting is waiting."</p> }
+    <ol class="list">
+      for work in plan.reserves {
+        <li>
+          <EntryLine entry={work.entry} place={work.place}>
+            if work.entry.is_mine { <span class="badge primary">"Yours"</span> }
+          </EntryLine>
+        </li>
+      }
+    </ol>
+  </section>
+}
