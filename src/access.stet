@@ -52,9 +52,17 @@ pub fn own_painting(db: State, user: User, id: Str) -> Painting {
   saved
 }
 
-// The ids of everyone else's paintings, in the order of entry.
+// The ids of the paintings that haven't been withdrawn, in the order of entry.
+pub fn paintings_in_the_running(db: State, exhibition_id: Str) -> List<Text> {
+  paintings(db, exhibition_id).filter(((_, it)) => it.withdrawal is none).map(((id, _)) => id)
+}
+
 pub fn paintings_to_rank(db: State, user: User, exhibition_id: Str) -> List<Text> {
-  paintings(db, exhibition_id).filter(((_, it)) => it.painter_id != user.id).map(((id, _)) => id)
+  paintings_in_the_running(db, exhibition_id).filter(id => painting(db, id).painter_id != user.id)
+}
+
+pub fn without_withdrawn(db: State, ids: [Text]) -> List<Text> {
+  ids.filter(id => db.paintings.get(id)?.withdrawal is none)
 }
 
 // ## Ballots

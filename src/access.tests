@@ -111,7 +111,12 @@ fn vote_in_new_exhibition(member: TestClient, secretary: TestClient) -> Text {
     secretary.send(Server.paintings.enter(voting_id, Details { title: "Rival", width }))
   })
 
+  own = [30, 35].map(width => {
+    member.send(Server.paintings.enter(voting_id, Details { title: "Own", width }))
+  })
+
   secretary.send(Server.voting.open(voting_id))
+  member.send(Server.paintings.withdraw(own[0]))
   member.send(Server.voting.cast(voting_id, rivals, Seen.of(0)))
   voting_id
 }

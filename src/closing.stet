@@ -7,7 +7,7 @@ import ./state { SkippedPair, State, Verdict }
 
 export mutation close(secretary: Staff, edit db: State, exhibition_id: Text) {
   var exhibition = access.exhibition_at(db, exhibition_id, :voting)
-  ids = access.paintings(db, exhibition_id).map(((id, _)) => id)
+  ids = access.paintings_in_the_running(db, exhibition_id)
   rankings = access.rankings_to_count(db, secretary, exhibition_id)
   if rankings.is_empty() and ids.size > 1 {
     fail calls.invalid("Nobody has voted yet, so there's nothing to count.")
@@ -18,7 +18,8 @@ export mutation close(secretary: Staff, edit db: State, exhibition_id: Text) {
   db.verdicts.insert(exhibition_id, verdict_of(ids, rankings))
 }
 
-// `ids` are those of the paintings to count, in the order of entry.
+// `ids` are those of the paintings to count, in the order of entry. A ranking may also have some
+// that were withdrawn after it was cast.
 fn verdict_of(ids: [Text], rankings: [List<Text>]) -> Verdict {
   ballots = rankings.map(ranking => ranking.filter_map(id => ids.find(id).map(at => Size(at))))
   count = ranked_pairs.count(ids.size, ballots)

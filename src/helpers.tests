@@ -63,6 +63,10 @@ pub fn Show.entering(self, title: Str, width: Length) -> ExportCall<Text> {
   Server.paintings.enter(@id, Details { title, width })
 }
 
+pub fn Show.withdrawing(self, title: Str) -> ExportCall<()> {
+  Server.paintings.withdraw(@entry(title).id)
+}
+
 pub fn Show.overview(self) -> Overview { @secretary.send(Server.exhibitions.one(@id)) }
 
 pub fn Show.entry(self, title: Str) -> Entry {

@@ -1,9 +1,9 @@
-// Entering paintings, and what members see of them.
+// Entering and withdrawing paintings, and what members see of them.
 import calls { Edit, Seen }
 import server/backend { Tx, User }
 import ./access
 import ./account
-import ./state { Painting, Plan, State }
+import ./state { Painting, Plan, State, Withdrawal }
 
 pub type Details = state.Details
 
@@ -14,6 +14,7 @@ pub data Entry {
   details: Details,
   painter: Text,
   is_mine: Bool,
+  is_withdrawn: Bool,
   photo_version: Text?,
 }
 
@@ -27,6 +28,7 @@ pub fn entries(db: State, user: User, exhibition_id: Str) -> List<Entry> {
       details: painting.details,
       painter: account.name_of(db, painting.painter_id),
       is_mine: painting.painter_id == user.id,
+      is_withdrawn: painting.withdrawal is not none,
       photo_version: painting.photo?.version,
     })
   }
@@ -66,6 +68,18 @@ export mutation remove(user: User, edit db: State, id: Text, seen: Seen<Details>
   _ = access.exhibition_at(db, painting.exhibition_id, :entering)
   seen.check_unchanged(painting.details)
   db.paintings.remove(id)
+}
+
+// Once the vote has opened, ballots refer to a painting, so it's marked and not removed.
+export mutation withdraw(user: User, edit db: State, edit tx: Tx, id: Text) {
+  var painting = access.own_painting(db, user, id)
+  if db.stage_of(painting.exhibition_id) == :entering {
+    fail calls.invalid("Entries are still open, so just remove the painting.")
+  }
+
+  if painting.withdrawal is not none { return }
+  painting.withdrawal = Withdrawal { id: tx.new_id(), at: tx.now }
+  db.paintings.put(id, painting)
 }
 
 fn check_fits(details: Details, plan: Plan) {

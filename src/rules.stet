@@ -57,16 +57,21 @@ pub fn for_paintings(before: State, after: State, edit tx: Tx) {
   proved require kept_painters
 
   are_fixed = after.paintings.all_changes(before.paintings, (_, was, now) => {
-    is_open_entry(before, was) and is_open_entry(before, now)
+    (is_open_entry(before, was) and is_open_entry(before, now)) or is_withdrawal(was, now)
   })
 
-  kept_entries = tx.keeps_rule("the entries are fixed once the vote opens", are_fixed)
+  kept_entries = tx.keeps_rule("once the vote opens, an entry can only be withdrawn", are_fixed)
   proved require kept_entries
 }
 
 fn is_open_entry(db: State, row: Painting?) -> Bool {
   painting = row else return true
   db.stage_of(painting.exhibition_id) == :entering
+}
+
+fn is_withdrawal(was: Painting?, now: Painting?) -> Bool {
+  (some(entered), some(withdrawn)) = (was, now) else return false
+  entered == Painting { ..withdrawn, withdrawal: none }
 }
 
 pub fn for_entry_limits(before: State, after: State, edit tx: Tx) {

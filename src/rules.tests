@@ -1,7 +1,7 @@
 // These tests break each rule on purpose. The mutations never do, so nothing else would notice if a
 // rule were weakened or removed.
 import ../share/measures { Wall }
-import ./state { Details, Exhibition, Plan, Verdict }
+import ./state { Details, Exhibition, Plan, Verdict, Withdrawal }
 
 // One exhibition, "show", at the given stage, in which Ann has entered "sea" and Bo "hills".
 fn sample(stage: Stage) -> State {
@@ -64,8 +64,14 @@ test "only its painter can enter or change a painting" {
     == (who == "ann")
 }
 
-test "the entries are fixed once the vote opens" {
+test "once the vote opens, an entry can only be withdrawn" {
   stage = each(Stage.voting, Stage.closed)
+  for width in [100, 90] {
+    withdrawal = Withdrawal { id: "1", at: Moment.epoch() }
+    withdrawn = Painting { ..painting_by("ann", width), withdrawal }
+    expect is_allowed("ann", stage, db => db.paintings.put("sea", withdrawn)) == (width == 100)
+  }
+
   expect not is_allowed("ann", stage, db => db.paintings.remove("sea"))
   expect not is_allowed(
     "ann",

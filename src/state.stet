@@ -38,7 +38,16 @@ pub data Details { title: Title, width: Length, height: Length? = none }
 // `version` goes in the photo's address, so that an open page notices when it's replaced.
 pub data Photo { version: Text, file: SavedFile }
 
-pub data Painting { exhibition_id: Text, painter_id: Text, details: Details, photo: Photo? = none }
+// `id` sorts after those of earlier withdrawals, even if the clock has been set back.
+pub data Withdrawal { id: Text, at: Moment }
+
+pub data Painting {
+  exhibition_id: Text,
+  painter_id: Text,
+  details: Details,
+  photo: Photo? = none,
+  withdrawal: Withdrawal? = none,
+}
 
 pub data PaintingIndexes { exhibition: store.Index<Text>, entrant: store.Index<(Text, Text)> }
 

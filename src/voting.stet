@@ -27,7 +27,8 @@ pub data BallotPaper { ranking: List<Text>, revision: Int }
 export query my_ballot(user: User, db: State, exhibition_id: Text) -> BallotPaper {
   to_rank = access.paintings_to_rank(db, user, exhibition_id)
   if access.own_ballot(db, user, exhibition_id) is some(saved) {
-    return BallotPaper { ranking: saved.ranking, revision: saved.revision }
+    ranking = access.without_withdrawn(db, saved.ranking)
+    return BallotPaper { ranking, revision: saved.revision }
   }
 
   // People move only some of the rows, so a common starting order would favor its top.
@@ -49,10 +50,12 @@ export mutation cast(
     message: "You've cast a ballot from somewhere else meanwhile. Cast this one again to replace it.",
   )
 
-  if ranking.sorted() != access.paintings_to_rank(db, user, exhibition_id) {
+  // A painting may have been withdrawn while this was on its way, which isn't the voter's mistake.
+  current = access.without_withdrawn(db, ranking)
+  if current.sorted() != access.paintings_to_rank(db, user, exhibition_id) {
     fail calls.invalid("Rank each of the other members' paintings once, and none of your own.")
   }
 
-  ballot = Ballot { ranking, revision: revision + 1 }
+  ballot = Ballot { ranking: current, revision: revision + 1 }
   db.ballots.put((exhibition_id, user.id), Private(user.id, ballot))
 }

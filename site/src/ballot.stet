@@ -26,7 +26,8 @@ pub view BallotPane(show: Overview, paper: BallotPaper, edit unsent: List<Text>?
 }
 
 view OpenBallot(show: Overview, paper: BallotPaper, edit unsent: List<Text>?) {
-  live ranking = @unsent else paper.ranking
+  // A painting may be withdrawn while the member is still arranging the rest.
+  live ranking = (@unsent else paper.ranking).filter(id => paper.ranking.has(id))
   live is_cast = paper.revision > 0 and @ranking == paper.ranking
   live decision = calls.deciding_on(paper.revision)
 
@@ -39,9 +40,9 @@ view OpenBallot(show: Overview, paper: BallotPaper, edit unsent: List<Text>?) {
   action cast() {
     skip if running
 
-    sent = copy @ranking
-    await Server.voting.cast(show.id, sent, @decision.seen)
-    if @ranking == sent { @unsent = none }
+    arranged = copy @unsent
+    await Server.voting.cast(show.id, @ranking, @decision.seen)
+    if @unsent == arranged { @unsent = none }
     toasts.show("Mèsi! Your ballot is in.", kind: :success)
   }
 
@@ -91,7 +92,7 @@ view PastBallot(show: Overview, paper: BallotPaper) {
 }
 
 view BallotNotes(show: Overview) {
-  live own = show.entries.filter(entry => entry.is_mine)
+  live own = show.entries.filter(entry => entry.is_mine and not entry.is_withdrawn)
 
   <aside class="stack">
     <div class="card stack">

@@ -10,6 +10,7 @@
 
 .painting { display: flex; flex-direction: column; gap: .6rem }
 .painting > .row { --gap: .35rem; margin-top: auto }
+.withdrawn :global(.thumbnail) { filter: grayscale(1); opacity: .55 }
 .caption > * { margin: 0 }
 .caption h3 { font: italic 600 1.1rem/1.3 var(--font-heading) }
 .caption small, .add-painting small { color: var(--muted-foreground) }

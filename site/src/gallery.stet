@@ -39,7 +39,11 @@ view OwnPaintings(show: Overview) {
     <ul class="gallery">
       for entry in @own {
         <PaintingCard entry={entry}>
-          if show.stage is :entering { <EntryButtons entry={entry}/> }
+          if show.stage is :entering {
+            <EntryButtons entry={entry}/>
+          } else if not entry.is_withdrawn {
+            <WithdrawButton entry={entry}/>
+          }
         </PaintingCard>
       }
       if show.stage is :entering and @places_left > 0 {
@@ -68,13 +72,14 @@ view OwnPaintings(show: Overview) {
 }
 
 view PaintingCard(entry: Entry, children: view()) {
-  <li class="painting">
+  <li class="painting" class.withdrawn={entry.is_withdrawn}>
     <Enlargeable entry={entry}/>
     <div class="caption">
       <h3>{entry.details.title}</h3>
       <p>{entry.painter}</p>
       <small>"No. {entry.number} · {size_text(entry.details)}"</small>
     </div>
+    if entry.is_withdrawn { <div><span class="badge">"Withdrawn"</span></div> }
     children()
   </li>
 }
@@ -116,4 +121,28 @@ view EntryButtons(entry: Entry) {
   if @is_editing {
     <EntryEditor entry={entry} on.close={@is_editing = false}/>
   }
+}
+
+view WithdrawButton(entry: Entry) {
+  live title = entry.details.title
+
+  <div class="row">
+    <button
+      class="small"
+      aria-label="Withdraw {@title}"
+      on.click={
+        detail = "It leaves this exhibition for good, and a reserve may take its place."
+        if await dialog.confirm(
+          "Withdraw “{@title}”?",
+          detail: detail,
+          accept: "Withdraw it",
+          is_destructive: true,
+        ) {
+          await Server.paintings.withdraw(entry.id)
+        }
+      }
+    >
+      "Withdraw"
+    </button>
+  </div>
 }

@@ -1,8 +1,9 @@
 // The result: the wall, a list to hang it from, and the reserves.
 import icons { Icon }
+import locale
 import ../../src/exhibitions { Overview }
-import ../../src/selection { Selection }
-import ./entry_rows { EntryLine }
+import ../../src/selection { Change, Selection }
+import ./entry_rows { EntryLine, with_ids }
 import ./plan_parts { cm }
 import ./wall_drawing { WallDrawing }
 import ./wall_plan { WallPlan, ranked }
@@ -17,7 +18,10 @@ pub view WallPane(show: Overview, chosen: Selection) {
     </div>
     <div class="with-aside">
       <HangingList plan={@plan}/>
-      <aside class="sections"><Reserves plan={@plan}/></aside>
+      <aside class="sections">
+        <Reserves plan={@plan}/>
+        if not chosen.changes.is_empty() { <Changes show={show} changes={chosen.changes}/> }
+      </aside>
     </div>
   </div>
 }
@@ -84,4 +88,31 @@ view Reserves(plan: WallPlan) {
       }
     </ol>
   </section>
+}
+
+view Changes(show: Overview, changes: List<Change>) {
+  <section class="stack" id="changes">
+    <h2>"Since the vote closed"</h2>
+    <ol class="list">
+      for change in changes.reversed() {
+        <li>
+          <div><p>{describe(show, change)}</p><small>{locale.date_time(change.at)}</small></div>
+        </li>
+      }
+    </ol>
+  </section>
+}
+
+fn describe(show: Overview, change: Change) -> Text {
+  var text = "{titles(show, [change.withdrawn])} was withdrawn."
+  if not change.brought_in.is_empty() { text.add(" {titles(show, change.brought_in)} came in.") }
+  if not change.taken_down.is_empty() {
+    text.add(" {titles(show, change.taken_down)} gave way to another member’s first work.")
+  }
+
+  text
+}
+
+fn titles(show: Overview, ids: [Text]) -> Text {
+  with_ids(show.entries, ids).map(entry => "“{entry.details.title}”").join(" and ")
 }

@@ -1,0 +1,93 @@
+// What withdrawals do. helpers.tests gives the jury's order.
+import tasks
+import test_tabs { css }
+import server/scenarios { becomes_true, kill, start }
+import ./helpers { closed, open_for_entries, open_for_votes }
+import ./main { play }
+import ./voting
+import ./closing
+
+with scenarios
+
+test "a withdrawal brings in reserves, and everyone's wall says so" with test_tabs {
+  play(() => {
+    show = closed()
+    (ann, bo) = (show.ann.open_tab(show.address()), show.bo.open_tab(show.address()))
+    ann.click("Paintings")
+    ann.click("Withdraw Sea")
+    ann.click("Withdraw it")
+    expect ann.texts(css("#own .badge")) == ["Withdrawn"] and not ann.is_visible("Withdraw Sea")
+
+    // 60 + 90 + 70 + 50 and three gaps fill the wall exactly.
+    expect becomes_true(15s, () => bo.texts(css(".stats dd")) == ["4 of 4", "3", "300 cm", "0 cm"])
+    expect bo.texts(css("#hung cite")) == ["Market", "Boats", "Hills", "Drums"]
+    expect bo.texts(css("#hung .badge")) == ["Yours", "Yours", "Extra work"]
+    expect bo.texts(css("#changes p")) == ["“Sea” was withdrawn. “Market” and “Drums” came in."]
+  })
+}
+
+test "a painter's own reserve comes before another's second work that's ranked higher" {
+  play(() => {
+    show = closed()
+    show.bo.send(show.withdrawing("Boats"))
+    kill()
+    start([])
+    expect show.standings()
+      == ["Sea first", "Market reserve", "Boats withdrawn", "Hills first", "Drums first"]
+  })
+}
+
+test "withdrawals take effect in the order that they were made, and each only once" {
+  play(() => {
+    show = closed()
+    show.cy.send(show.withdrawing("Hills"))
+    show.ann.send(show.withdrawing("Sea"))
+    show.cy.send(show.withdrawing("Hills"))
+    changes = show.overview().selection?.changes else panic("the vote is closed")
+    expect changes.map(it => it.brought_in.join(" "))
+      == [show.entry("Market").id, show.entry("Drums").id]
+  })
+}
+
+test "two painters can withdraw at once" {
+  play(() => {
+    show = closed()
+    racers = [(copy show.ann, show.withdrawing("Sea")), (copy show.bo, show.withdrawing("Boats"))]
+    simulate(only: [], () => {
+      _ = tasks.map_index(2, i => racers[i].0.post_call(racers[i].1))
+    })
+
+    expect show.standings()
+      == ["Sea withdrawn", "Market first", "Boats withdrawn", "Hills first", "Drums first"]
+  })
+}
+
+test "a painting that's withdrawn during the vote isn't counted, and spoils no ballot" {
+  play(() => {
+    show = open_for_votes()
+    show.bo.send(show.casting(["Hills", "Sea", "Market"]))
+    show.ann.send(show.withdrawing("Sea"))
+    show.cy.send(show.casting(["Market", "Sea", "Drums", "Boats"]))
+    expect show.bo.send(Server.voting.my_ballot(show.id)).ranking.size == 2
+    show.secretary.send(Server.closing.close(show.id))
+    expect show.standings() == ["Hills first", "Market first", "Drums first", "Boats extra"]
+  })
+}
+
+test "only its painter can withdraw a painting" {
+  play(() => {
+    show = closed()
+    for other in [copy show.bo, copy show.secretary] {
+      expect other.send(show.withdrawing("Sea")) fails e
+        and e.message == "That isn't your painting."
+    }
+  })
+}
+
+test "a painting can't be withdrawn while it can still be removed" {
+  play(() => {
+    show = open_for_entries()
+    _ = show.ann.send(show.entering("Sea", 80))
+    expect show.ann.send(show.withdrawing("Sea")) fails e and e.message.contains("just remove")
+  })
+}
