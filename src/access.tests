@@ -21,6 +21,7 @@ test "each route keeps users apart" with scenarios {
     :shared("/_calls/reset/*"),
     :shared("/_calls/exhibitions/list"),
     :shared("/_calls/exhibitions/one"),
+    :shared("/_calls/closing/workings"),
     :shared("/photos/:id"),
     :shared_input("POST /_calls/paintings/enter", "exhibition_id"),
     :shared_input("POST /_calls/voting/cast", "exhibition_id"),

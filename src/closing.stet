@@ -1,6 +1,6 @@
 // Closing the vote, which counts the ballots once and for all.
 import calls
-import server/backend { Staff }
+import server/backend { Staff, User }
 import ./access
 import ./jury/ranked_pairs
 import ./state { SkippedPair, State, Verdict }
@@ -16,6 +16,14 @@ export mutation close(secretary: Staff, edit db: State, exhibition_id: Text) {
   exhibition.stage = :closed
   db.exhibitions.put(exhibition_id, exhibition)
   db.verdicts.insert(exhibition_id, verdict_of(ids, rankings))
+}
+
+pub data Workings { locked_count: Int, skipped: List<SkippedPair> }
+
+export query workings(_user: User, db: State, exhibition_id: Text) -> Workings {
+  verdict =
+    access.verdict(db, exhibition_id) else fail calls.not_found("That vote hasn't been counted.")
+  Workings { locked_count: verdict.locked_count, skipped: verdict.skipped }
 }
 
 // `ids` are those of the paintings to count, in the order of entry. A ranking may also have some

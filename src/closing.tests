@@ -1,8 +1,9 @@
 import tasks
 import test_tabs { css }
 import server/scenarios { becomes_true, kill, start }
-import ./helpers { closed, open_for_votes }
+import ./helpers { closed, open_for_entries, open_for_votes }
 import ./main { play }
+import ./voting
 
 with scenarios
 
@@ -99,5 +100,40 @@ test "a member whose ballot arrives after the close is told so" with test_tabs {
     show.secretary.send(Server.closing.close(show.id))
     expect becomes_true(10s, () => tab.has_text(css("body"), "The secretary has closed the vote."))
     expect show.overview().ballot_count == 1
+  })
+}
+
+test "the count lists the jury's whole order" with test_tabs {
+  play(() => {
+    show = closed()
+    tab = show.cy.open_tab(show.address())
+    tab.click("The count")
+    expect tab.texts(css(".stats dd")) == ["3", "10", "0"] and tab.count(css("#skipped")) == 0
+    expect tab.texts(css("#order tbody tr > *")).chunks(5).map(row => row.join(", ")) == [
+      "Sea, ann, Hung as a first work, 100, 1",
+      "Market, ann, In reserve, 60, 2",
+      "Boats, bo, Hung as a first work, 90, 3",
+      "Hills, cy, Hung as a first work, 70, 4",
+      "Drums, bo, In reserve, 50, 5",
+    ]
+  })
+}
+
+test "when three painters' ballots form a circle, the count shows what was skipped" with test_tabs {
+  play(() => {
+    show = open_for_entries()
+    _ = show.ann.send(show.entering("Sea", 100))
+    _ = show.bo.send(show.entering("Boats", 100))
+    _ = show.cy.send(show.entering("Hills", 100))
+    show.secretary.send(Server.voting.open(show.id))
+    show.cy.send(show.casting(["Sea", "Boats"]))
+    show.ann.send(show.casting(["Boats", "Hills"]))
+    show.bo.send(show.casting(["Hills", "Sea"]))
+    show.secretary.send(Server.closing.close(show.id))
+    expect show.standings() == ["Sea first", "Boats first", "Hills reserve"]
+
+    tab = show.bo.open_tab("{show.address()}?tab=count")
+    expect tab.texts(css(".stats dd")) == ["3", "2", "1"]
+    expect tab.texts(css("#skipped tbody tr > *")) == ["Hills", "Sea"]
   })
 }

@@ -4,6 +4,7 @@ import site
 import ./layout { Doorway }
 import ./account_screen
 import ./exhibition_screen
+import ./guide_screen
 import ./home_screen
 import ./people_screen
 import ./plan_screens

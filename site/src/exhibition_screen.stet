@@ -5,6 +5,7 @@ import ../../src/account
 import ../../src/exhibitions { Stage }
 import ../../src/voting
 import ./ballot { BallotPane }
+import ./count_pane { CountPane }
 import ./gallery { Gallery }
 import ./layout { Shell }
 import ./plan_parts { PlanFacts }
@@ -13,6 +14,7 @@ import ./wall_pane { WallPane }
 
 table Pane  | label: Str {
   wall      | "The wall"
+  count     | "The count"
   ballot    | "My ballot"
   paintings | "Paintings"
 }
@@ -22,7 +24,7 @@ fn panes_at(stage: Stage) -> List<Pane> {
   match stage {
     :entering => [:paintings]
     :voting => [:ballot, :paintings]
-    :closed => [:wall, :ballot, :paintings]
+    :closed => [:wall, :count, :ballot, :paintings]
   }
 }
 
@@ -65,6 +67,7 @@ view ExhibitionScreen(id: Text, edit tab: Pane? = none) at "/exhibitions/{id}" i
     <tabs.Panel id="panes">
       match @pane {
         :wall => if @show.selection is some(chosen) { <WallPane show={@show} chosen={chosen}/> }
+        :count => if @show.selection is some(chosen) { <CountPane show={@show} chosen={chosen}/> }
         :ballot => <BallotPane show={@show} paper={@paper} unsent={edit @unsent_ballot}/>
         :paintings => <Gallery show={@show}/>
       }

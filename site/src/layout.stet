@@ -40,6 +40,9 @@ pub view Shell(children: view()) in Layout {
         <a href="/" aria-current={if @section == "exhibitions" { "page" }}>
           <Icon name={icons.images}/>"Exhibitions"
         </a>
+        <a href="/how-it-works" aria-current={if @section == "how-it-works" { "page" }}>
+          <Icon name={icons.scale}/>"How it works"
+        </a>
         if @is_secretary {
           <a href="/people" aria-current={if @section == "people" { "page" }}>
             <Icon name={icons.users}/>"People"

@@ -1,0 +1,90 @@
+// How the result was reached: the jury's whole order, and the preferences that were skipped.
+import fields
+import extra/data_table { DataTable }
+import ../../src/closing { Workings }
+import ../../src/exhibitions { Overview }
+import ../../src/selection { Selection, Standing }
+import ./wall_plan { ranked }
+
+pub view CountPane(show: Overview, chosen: Selection) {
+  live workings = Server.closing.workings(show.id)
+
+  <div class="sections">
+    if @workings is some(workings) {
+      <dl class="stats">
+        <div><dt>"Ballots counted"</dt><dd>"{show.ballot_count}"</dd></div>
+        <div><dt>"Preferences locked in"</dt><dd>{workings.locked_count.with_commas()}</dd></div>
+        <div><dt>"Skipped as circles"</dt><dd>{workings.skipped.size.with_commas()}</dd></div>
+      </dl>
+    }
+    <JuryOrder show={show} chosen={chosen}/>
+    if @workings is some(workings) and not workings.skipped.is_empty() {
+      <SkippedPairs show={show} workings={workings}/>
+    }
+  </div>
+}
+
+data OrderRow { place: Int, title: Text, painter: Text, width: Int, outcome: Text }
+
+OrderRow is fields.Fields
+
+table outcome_text(standing: Standing) -> Str {
+  :first     => "Hung as a first work"
+  :extra     => "Hung as an extra work"
+  :reserve   => "In reserve"
+  :withdrawn => "Withdrawn"
+}
+
+view JuryOrder(show: Overview, chosen: Selection) {
+  live rows = ranked(show.entries, chosen).map(work => OrderRow {
+    place: work.place,
+    title: work.entry.details.title,
+    painter: work.entry.painter,
+    width: work.entry.details.width,
+    outcome: outcome_text(work.standing),
+  })
+
+  live columns = [
+    data_table.column("title", "Painting"),
+    data_table.column("painter", "Painter", filter: true),
+    data_table.column("outcome", "Outcome", filter: true),
+    data_table.column("width", "Width (cm)"),
+    data_table.column("place", "Place", cell_class: "card-top"),
+  ]
+  live table = data_table.table(@rows, row => "{row.place}", @columns, default_sort: "place")
+
+  <section class="stack" id="order">
+    <h2>"The jury’s order"</h2>
+    <DataTable table={@table} label="The jury’s order"/>
+  </section>
+}
+
+data SkippedRow { id: Text, winner: Text, loser: Text }
+
+SkippedRow is fields.Fields
+
+view SkippedPairs(show: Overview, workings: Workings) {
+  live titles = Map.of(show.entries, entry => (entry.id, entry.details.title))
+  live rows = workings.skipped.map(pair => SkippedRow {
+    id: "{pair.winner_id} {pair.loser_id}",
+    winner: @titles.get(pair.winner_id) else panic("only entries are counted"),
+    loser: @titles.get(pair.loser_id) else panic("only entries are counted"),
+  })
+
+  live columns = [
+    data_table.column("winner", "A majority preferred"),
+    data_table.column("loser", "Over"),
+  ]
+  live table = data_table.table(@rows, row => row.id, @columns)
+
+  <section class="stack" id="skipped">
+    <hgroup>
+      <h2>"Skipped preferences"</h2>
+      <p>
+        "Each of these would have formed a circle with preferences that were at least as strong."
+      </p>
+    </hgroup>
+    <data_table.Table table={@table} label="Skipped preferences"/>
+    <data_table.Footer table={@table} label="Pages of skipped preferences"/>
+  </section>
+}
