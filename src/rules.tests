@@ -1,7 +1,9 @@
 // These tests break each rule on purpose. The mutations never do, so nothing else would notice if a
 // rule were weakened or removed.
+import server/saved_state
 import ../share/measures { Wall }
 import ./state { Details, Exhibition, Plan, Verdict, Withdrawal }
+import ./roles { Role }
 
 // One exhibition, "show", at the given stage, in which Ann has entered "sea" and Bo "hills".
 fn sample(stage: Stage) -> State {

@@ -108,16 +108,77 @@ pub State is saved_state.Stored {
   keeps_files = true
   staff_role = Role.secretary.rank()  // The lowest rank for an export that takes `Staff`.
 
-  // This runs after every change, whichever mutation made it. If a rule is broken, nothing is
-  // saved.
+  // This runs after every change, and if a rule is broken, nothing is saved. Each `proved require`
+  // shows that no mutation can break that rule, since each checks first and refuses in plain words.
   fn rules(before: State, after: State, edit tx: saved_state.Tx) {
     // A new table won't compile until it's listed here.
-    State { names: _, exhibitions: _, paintings: _, ballots: _, verdicts: _ } = after
-    rules.for_names(before, after, edit tx)
-    rules.for_exhibitions(before, after, edit tx)
-    rules.for_paintings(before, after, edit tx)
-    rules.for_entry_limits(before, after, edit tx)
-    rules.for_ballots(before, after, edit tx)
-    rules.for_verdicts(before, after, edit tx)
+    State { names, exhibitions, paintings: _, ballots: _, verdicts: _ } = after
+    is_secretary = tx.role >= Role.secretary.rank()
+    only_own_name = names.all_changes(before.names, (id, _, _) => id == tx.user_id)
+    same_exhibitions = exhibitions.all_changes(before.exhibitions, (_, _, _) => false)
+
+    tx.guard_rule("only a secretary can set someone else's name", only_own_name or is_secretary)
+    tx.guard_rule(
+      "no ballot ranks its member's own painting, or any painting twice",
+      rules.voters_stand_aside(before, after),
+    )
+
+    kept_secretary =
+      tx.keeps_rule("only a secretary can change an exhibition", same_exhibitions or is_secretary)
+    proved require kept_secretary
+
+    kept_stages = tx.keeps_rule(
+      "an exhibition never skips a stage or goes back",
+      rules.stages_move_forward(before, after),
+    )
+    proved require kept_stages
+
+    kept_wall = tx.keeps_rule(
+      "the wall doesn't change once the vote is closed",
+      rules.closed_walls_stay(before, after),
+    )
+    proved require kept_wall
+
+    kept_painters = tx.keeps_rule(
+      "only its painter can enter or change a painting",
+      rules.only_own_paintings(before, after, tx.user_id),
+    )
+    proved require kept_painters
+
+    kept_entries = tx.keeps_rule(
+      "once the vote opens, an entry can only be withdrawn",
+      rules.entries_stay(before, after),
+    )
+    proved require kept_entries
+
+    kept_limit = tx.keeps_rule(
+      "nobody enters more paintings than are allowed",
+      rules.entries_are_within_limit(before, after),
+    )
+    proved require kept_limit
+
+    kept_widths = tx.keeps_rule(
+      "nobody enters a painting that's wider than the wall",
+      rules.entries_fit(before, after),
+    )
+    proved require kept_widths
+
+    kept_voters = tx.keeps_rule(
+      "only its member can cast or change a ballot",
+      rules.only_own_ballot(before, after, tx.user_id),
+    )
+    proved require kept_voters
+
+    kept_time = tx.keeps_rule(
+      "ballots only change while the vote is open",
+      rules.ballots_are_in_time(before, after),
+    )
+    proved require kept_time
+
+    kept_verdicts = tx.keeps_rule(
+      "the jury's order is set at the close, and never changes",
+      rules.verdicts_are_final(before, after),
+    )
+    proved require kept_verdicts
   }
 }
