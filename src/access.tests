@@ -82,8 +82,9 @@ fn set_up_users(name: Str) -> Customer {
     people: [user],
     staff: [copy admin, copy clerk],  // They may see every user's data.
     staff_only: [
-      "/_calls/people/*", "/_calls/exhibitions/create", "/_calls/voting/open",
-      "/_calls/voting/voters", "/_calls/closing/close",
+      "/_calls/people/*", "/_calls/exhibitions/create", "/_calls/exhibitions/change",
+      "/_calls/exhibitions/delete", "/_calls/voting/open", "/_calls/voting/voters",
+      "/_calls/closing/close",
     ],
     refused: [(signed_out, "/_calls/account/my_name"), (clerk, only_for_admins)],
     leavers: [(leaver, admin.new_call(Server.people.set_disabled(leaver_id, true)))],
@@ -103,7 +104,8 @@ fn take_part(name: Str, member: TestClient, secretary: TestClient) {
   member.send(Server.paintings.remove(removed, Seen.of(details)))
 
   _ = vote_in_new_exhibition(member, secretary)
-  secretary.send(Server.closing.close(vote_in_new_exhibition(member, secretary)))
+  closed_id = vote_in_new_exhibition(member, secretary)
+  secretary.send(Server.closing.close(closed_id, Seen.of(spring.wall)))
 }
 
 fn vote_in_new_exhibition(member: TestClient, secretary: TestClient) -> Text {

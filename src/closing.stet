@@ -1,12 +1,20 @@
 // Closing the vote, which counts the ballots once and for all.
-import calls
+import calls { Seen }
 import server/backend { Staff, User }
+import ../share/measures { Wall }
 import ./access
 import ./jury/ranked_pairs
 import ./state { SkippedPair, State, Verdict }
 
-export mutation close(secretary: Staff, edit db: State, exhibition_id: Text) {
+// This fixes the wall's measurements too, so they have to be the ones that the secretary saw.
+export mutation close(
+  secretary: Staff,
+  edit db: State,
+  exhibition_id: Text,
+  seen_wall: Seen<Wall>,
+) {
   var exhibition = access.exhibition_at(db, exhibition_id, :voting)
+  seen_wall.check_unchanged(exhibition.plan.wall)
   ids = access.paintings_in_the_running(db, exhibition_id)
   rankings = access.rankings_to_count(db, secretary, exhibition_id)
   if rankings.is_empty() and ids.size > 1 {

@@ -23,7 +23,7 @@ test "closing counts the ballots and fills the wall, and a restart changes nothi
 test "only the secretary closes the vote, once, and not before anyone has voted" {
   play(() => {
     show = open_for_votes()
-    call = Server.closing.close(show.id)
+    call = show.closing_vote()
     expect show.secretary.send(call) fails e and e.message.starts_with("Nobody has voted")
     show.ann.send(show.casting(["Boats", "Drums", "Hills"]))
     expect show.ann.send(call) fails e and e.kind is :forbidden
@@ -39,7 +39,7 @@ test "a ballot that races the close is either counted or refused" {
     show.ann.send(show.casting(["Hills", "Boats", "Drums"]))
     racers = [
       (copy show.bo, show.casting(["Hills", "Market", "Sea"])),
-      (copy show.secretary, Server.closing.close(show.id)),
+      (copy show.secretary, show.closing_vote()),
     ]
     simulate(only: [], () => {
       replies = tasks.map_index(2, i => racers[i].0.post_call(racers[i].1))
@@ -56,7 +56,7 @@ test "a crash or a failing disk never leaves the vote half closed" {
   play(() => {
     show = open_for_votes()
     show.cast_all()
-    _ = simulate(() => show.secretary.post_call(Server.closing.close(show.id)))
+    _ = simulate(() => show.secretary.post_call(show.closing_vote()))
     after = show.overview()
     expect (after.stage is :closed) == (after.selection is not none) and after.ballot_count == 3
   })
@@ -97,7 +97,7 @@ test "a member whose ballot arrives after the close is told so" with test_tabs {
     tab = show.bo.open_tab(show.address())
     tab.set_network(:late_request(2s))
     tab.click("Cast my ballot")
-    show.secretary.send(Server.closing.close(show.id))
+    show.secretary.send(show.closing_vote())
     expect becomes_true(10s, () => tab.has_text(css("body"), "The secretary has closed the vote."))
     expect show.overview().ballot_count == 1
   })
@@ -129,7 +129,7 @@ test "when three painters' ballots form a circle, the count shows what was skipp
     show.cy.send(show.casting(["Sea", "Boats"]))
     show.ann.send(show.casting(["Boats", "Hills"]))
     show.bo.send(show.casting(["Hills", "Sea"]))
-    show.secretary.send(Server.closing.close(show.id))
+    show.secretary.send(show.closing_vote())
     expect show.standings() == ["Sea first", "Boats first", "Hills reserve"]
 
     tab = show.bo.open_tab("{show.address()}?tab=count")

@@ -1,5 +1,5 @@
 // Listing exhibitions, and the secretary's plan for each.
-import calls
+import calls { Edit, Seen }
 import time
 import tzdata
 import server/backend { Now, Staff, Tx, User }
@@ -54,6 +54,46 @@ export mutation create(
   id = tx.new_id()
   db.exhibitions.insert(id, Exhibition { plan })
   id
+}
+
+export mutation change(
+  _secretary: Staff,
+  edit db: State,
+  now: Now,
+  id: Text,
+  plan: Edit<Plan>,
+) -> Plan {
+  saved = access.exhibition(db, id)
+  edited = plan.over(saved.plan)
+  if saved.stage is :closed and edited.wall != saved.plan.wall {
+    fail calls.invalid("The vote is closed, so the wall's measurements can't change.")
+  }
+
+  if edited.opening_day != saved.plan.opening_day { check_opening_day(edited.opening_day, now) }
+  check_suits_entries(db, id, edited)
+  db.exhibitions.put(id, Exhibition { ..saved, plan: edited })
+  edited
+}
+
+export mutation delete(_secretary: Staff, edit db: State, id: Text, seen: Seen<Plan>) {
+  seen.check_unchanged(access.exhibition_at(db, id, :entering).plan)
+  if not access.paintings(db, id).is_empty() {
+    fail calls.invalid("Someone has entered a painting, so this exhibition can't be deleted.")
+  }
+
+  db.exhibitions.remove(id)
+}
+
+fn check_suits_entries(db: State, id: Str, plan: Plan) {
+  for (_, painting) in access.paintings(db, id) {
+    if painting.withdrawal is none and painting.details.width > plan.wall.width {
+      fail calls.invalid("“{painting.details.title}” is entered, and is wider than that wall.")
+    }
+
+    if db.entry_count(id, painting.painter_id) > plan.entry_limit {
+      fail calls.invalid("Someone has already entered more than that.", field: "entry_limit")
+    }
+  }
 }
 
 fn check_opening_day(opening_day: time.Date?, now: Moment) {

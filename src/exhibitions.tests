@@ -1,7 +1,8 @@
 import test_tabs { css }
 import server/scenarios { anonymous, wait }
+import ../share/measures { Wall }
 import ./account { joined, signed_in }
-import ./helpers { spring }
+import ./helpers { closed, open_for_entries, open_for_votes, spring }
 import ./main { play }
 
 test "the secretary plans an exhibition, and members see it" with scenarios, test_tabs {
@@ -39,5 +40,63 @@ test "an opening day can't have passed, by the date in Haiti" with scenarios {
     wait(4h)
     expect secretary.send(Server.exhibitions.create(plan)) fails e
       and e.message == "That day has already passed."
+  })
+}
+
+test "the secretary corrects a plan, and deletes one that nobody has entered"
+    with scenarios, test_tabs {
+  play(() => {
+    show = open_for_entries()
+    tab = show.secretary.open_tab(show.address())
+    tab.click("Edit the plan")
+    tab.type("Gap between works (cm)", "25")
+    tab.click("Save")
+    expect tab.texts(css(".facts li"))
+      == ["300 cm of wall", "25 cm between works", "Up to 2 entries each"]
+    expect not show.ann.open_tab("{show.address()}/plan").is_visible("Save")
+
+    tab.click("Edit the plan")
+    tab.click("Delete")
+    tab.click("Delete it")
+    expect tab.is_visible("No exhibitions yet")
+  })
+}
+
+test "only the secretary changes a plan, and never so as to strand an entry" with scenarios {
+  play(() => {
+    show = open_for_entries()
+    for title in ["Sea", "Market"] { _ = show.ann.send(show.entering(title, 100)) }
+    narrower = Edit.of(spring, Plan { ..spring, wall: Wall { width: 99 } })
+    stricter = Edit.of(spring, Plan { ..spring, entry_limit: 1 })
+    for (plan, reason) in [(narrower, "wider than that wall"), (stricter, "already entered more")] {
+      call = Server.exhibitions.change(show.id, plan)
+      expect show.secretary.send(call) fails e and e.message.contains(reason)
+      expect show.ann.send(call) fails e and e.kind is :forbidden
+    }
+
+    deleting = Server.exhibitions.delete(show.id, Seen.of(spring))
+    expect show.secretary.send(deleting) fails e and e.message.contains("can't be deleted")
+    expect show.ann.send(deleting) fails e and e.kind is :forbidden
+  })
+}
+
+test "the vote isn't closed on a wall that has changed since the secretary saw it" with scenarios {
+  play(() => {
+    show = open_for_votes()
+    show.cast_all()
+    wider = Edit.of(spring, Plan { ..spring, wall: Wall { width: 400 } })
+    _ = show.secretary.send(Server.exhibitions.change(show.id, wider))
+    expect show.secretary.send(show.closing_vote()) fails e and e.code == "changed_elsewhere"
+  })
+}
+
+test "after the close, the title can change but the wall can't" with scenarios {
+  play(() => {
+    show = closed()
+    wider = Edit.of(spring, Plan { ..spring, wall: Wall { width: 400 } })
+    expect show.secretary.send(Server.exhibitions.change(show.id, wider)) fails e
+      and e.message.starts_with("The vote is closed")
+    renamed = Edit.of(spring, Plan { ..spring, title: "Prentan" })
+    expect show.secretary.send(Server.exhibitions.change(show.id, renamed)).title == "Prentan"
   })
 }

@@ -35,9 +35,11 @@ pub fn open_for_votes() -> Show {
 pub fn closed() -> Show {
   show = open_for_votes()
   show.cast_all()
-  show.secretary.send(Server.closing.close(show.id))
+  show.secretary.send(show.closing_vote())
   show
 }
+
+pub fn Show.closing_vote(self) -> ExportCall<()> { Server.closing.close(@id, Seen.of(spring.wall)) }
 
 pub fn Show.cast_all(self) {
   @ann.send(@casting(["Boats", "Hills", "Drums"]))

@@ -5,7 +5,6 @@ import server/scenarios { becomes_true, kill, start }
 import ./helpers { closed, open_for_entries, open_for_votes }
 import ./main { play }
 import ./voting
-import ./closing
 
 with scenarios
 
@@ -69,7 +68,7 @@ test "a painting that's withdrawn during the vote isn't counted, and spoils no b
     show.ann.send(show.withdrawing("Sea"))
     show.cy.send(show.casting(["Market", "Sea", "Drums", "Boats"]))
     expect show.bo.send(Server.voting.my_ballot(show.id)).ranking.size == 2
-    show.secretary.send(Server.closing.close(show.id))
+    show.secretary.send(show.closing_vote())
     expect show.standings() == ["Hills first", "Market first", "Drums first", "Boats extra"]
   })
 }

@@ -2,6 +2,8 @@
 .masthead > .stack { --gap: .6rem; flex: 1 1 26rem }
 .note { max-width: 44rem; white-space: pre-line; overflow-wrap: anywhere }
 
+@media screen { .progress { display: grid; justify-items: end; gap: .75rem } }
+
 .steps { display: flex; gap: 1.1rem; margin: .5rem 0 0; padding: 0; list-style: none; counter-reset: step }
 .steps li { display: flex; align-items: center; gap: .4rem; margin: 0; color: var(--muted-foreground) }
 .steps li::before {
@@ -18,5 +20,3 @@
 .steps li.done::before { content: "✓"; border: 0; background: var(--muted) }
 .steps li[aria-current] { color: var(--foreground); font-weight: 600 }
 .steps li[aria-current]::before { border: 0; background: var(--primary); color: var(--primary-foreground) }
-
-@media print { .steps { display: none } }

@@ -49,7 +49,12 @@ view ExhibitionScreen(id: Text, edit tab: Pane? = none) at "/exhibitions/{id}" i
       if not @show.plan.note.is_blank() { <p class="note">{@show.plan.note}</p> }
       <PlanFacts plan={@show.plan}/>
     </div>
-    <Steps current={@show.stage}/>
+    <div class="progress screen-only">
+      <Steps current={@show.stage}/>
+      if @is_secretary {
+        <a class="button small" href="/exhibitions/{id}/plan">"Edit the plan"</a>
+      }
+    </div>
   </div>
   if @is_secretary { <SecretaryDesk show={@show}/> }
   if @show.stage is :entering {

@@ -1,10 +1,23 @@
 // Where the secretary plans an exhibition.
+import calls
 import editing { Draft }
 import router
+import widgets/dialog
+import ../../src/account
 import ../../src/exhibitions { Plan }
 import ./layout { Field, Shell }
 
-view NewExhibition() at "/new-exhibition" in Shell {
+view ForSecretary(children: view()) in Shell {
+  live is_secretary = await Server.account.is_secretary()
+
+  if @is_secretary {
+    children()
+  } else {
+    <p class="empty">"Only a secretary can plan an exhibition."</p>
+  }
+}
+
+view NewExhibition() at "/new-exhibition" in ForSecretary {
   var draft = Draft<Plan>.blank()
 
   <title>"Plan an exhibition"</title>
@@ -26,14 +39,62 @@ view NewExhibition() at "/new-exhibition" in Shell {
   </form>
 }
 
-view PlanFields(edit plan: Draft<Plan>) {
+view EditExhibition(id: Text) at "/exhibitions/{id}/plan" in ForSecretary {
+  live show = await Server.exhibitions.one(id)
+  live decision = calls.deciding_on(@show.plan)
+  var draft = Draft.of(@show.plan)
+
+  action delete() {
+    skip if running
+
+    if await dialog.confirm("Delete this exhibition?", accept: "Delete it", is_destructive: true) {
+      await Server.exhibitions.delete(id, @decision.seen)
+      router.push("/")
+    }
+  }
+
+  <title>"Edit the plan"</title>
+  <h1>"Edit the plan"</h1>
+  <form
+    class="card"
+    edits={edit @draft}
+    key={id}
+    on.submit={
+      await Server.exhibitions.change(id, form)
+      router.push("/exhibitions/{id}")
+    }
+  >
+    <PlanFields plan={edit @draft} is_wall_fixed={@show.stage is :closed}/>
+    <footer>
+      if @show.entries.is_empty() {
+        <button type="button" class="danger" on.click={delete()}>"Delete"</button>
+      }
+      <button type="button" on.click={router.push("/exhibitions/{id}")}>"Cancel"</button>
+      <button class="primary">"Save"</button>
+    </footer>
+  </form>
+}
+
+view PlanFields(edit plan: Draft<Plan>, is_wall_fixed: Bool = false) {
   <Field label="Title" value={edit @plan.title} required/>
   <div>
     <label>"Note to members (optional)" <textarea value={edit @plan.note}></textarea></label>
   </div>
   <div class="field-pair">
-    <Field label="Wall width (cm)" inputmode="numeric" value={edit @plan.wall.width} required/>
-    <Field label="Gap between works (cm)" inputmode="numeric" value={edit @plan.wall.gap} required/>
+    <Field
+      label="Wall width (cm)"
+      inputmode="numeric"
+      value={edit @plan.wall.width}
+      required
+      disabled={is_wall_fixed}
+    />
+    <Field
+      label="Gap between works (cm)"
+      inputmode="numeric"
+      value={edit @plan.wall.gap}
+      required
+      disabled={is_wall_fixed}
+    />
   </div>
   <div class="field-pair">
     <Field

@@ -1,4 +1,5 @@
 // What the secretary has to do next for an exhibition.
+import calls
 import widgets/dialog
 import ../../src/closing
 import ../../src/exhibitions { Overview }
@@ -45,6 +46,7 @@ view BeforeTheVote(show: Overview) {
 view DuringTheVote(show: Overview) {
   live everyone = Server.people.list()
   live voters = Server.voting.voters(show.id)
+  live decision = calls.deciding_on(show.plan.wall)
 
   <div>
     <h2>"Secretary’s desk"</h2>
@@ -67,7 +69,7 @@ view DuringTheVote(show: Overview) {
         detail: closing_warning(show),
         accept: "Close and count",
       ) {
-        await Server.closing.close(show.id)
+        await Server.closing.close(show.id, @decision.seen)
       }
     }
   >
@@ -76,7 +78,7 @@ view DuringTheVote(show: Overview) {
 }
 
 fn closing_warning(show: Overview) -> Text {
-  var warning = "The ballots are counted and the wall is filled. This can’t be undone."
+  var warning = "The count will fill {cm(show.plan.wall.width)} of wall, and can’t be undone."
   if show.ballot_count < 5 {
     warning.add(" With so few ballots, the result may show how someone voted.")
   }
