@@ -6,7 +6,6 @@
 :root {
   --font-heading: "Iowan Old Style", "Palatino Linotype", Palatino, Georgia, serif;
   --font-size: 15px;
-  --hibiscus: #d2303f;
   --mango: #f2a922;
   --palm: #1d8560;
   --plaster: light-dark(#f6efe2, #2b2722);
@@ -23,6 +22,7 @@ main > form.card { max-width: 40rem }
 .facts li { display: flex; align-items: center; gap: .4rem; margin: 0; color: var(--muted-foreground) }
 
 .sections { display: grid; grid-template-columns: minmax(0, 1fr); gap: 2.25rem }
+.list > li { align-items: center }
 .with-aside { display: flex; flex-wrap: wrap; align-items: start; gap: 2rem }
 .with-aside > * { flex: 999 1 24rem; min-width: 0 }
 .with-aside > aside { flex: 1 1 20rem }
@@ -33,6 +33,7 @@ main > form.card { max-width: 40rem }
   inset: 10%;
   width: 80%;
   height: 80%;
+  max-width: none;
   object-fit: contain;
   filter: drop-shadow(0 2px 3px #0005);
 }

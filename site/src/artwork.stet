@@ -92,7 +92,7 @@ table Scheme | sky: Literal | sun: Literal | far: Literal | near: Literal | grou
 }
 
 // A sun over two hills.
-view StandIn(title: Str) {
+pub view StandIn(title: Str) {
   live dice = sha256.sha256(title).map(byte => Int(byte))
   live scheme = Scheme.all[@dice[0] % Scheme.all.size]
 

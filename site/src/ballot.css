@@ -1,3 +1,5 @@
+h3 { display: flex; align-items: center; gap: .5rem }
+
 .cast-bar {
   position: sticky;
   bottom: .75rem;

@@ -96,13 +96,13 @@ view BallotNotes(show: Overview) {
 
   <aside class="stack">
     <div class="card stack">
-      <h3><Icon name={icons.lock}/>" Your ballot is yours alone"</h3>
+      <h3><Icon name={icons.lock}/>"Your ballot is yours alone"</h3>
       <p class="muted">"The secretary can see that you’ve voted, but not how."</p>
       <p id="turnout">"{show.ballot_count.with_noun("ballot is", "ballots are")} in."</p>
     </div>
     if not @own.is_empty() {
       <div class="card stack" id="aside">
-        <h3><Icon name={icons.hand}/>" You stand aside from"</h3>
+        <h3><Icon name={icons.hand}/>"You stand aside from"</h3>
         for entry in @own { <EntryLine entry={entry}/> }
         <p class="muted">
           "The others judge your work. Leaving it off your ballot costs it nothing."

@@ -12,9 +12,8 @@ pub view EntryLine(entry: Entry, place: Int? = none, children: view()) {
     if place is some(number) { <span class="place">"{number}"</span> }
     <div class="picture"><Enlargeable entry={entry}/></div>
     <div class="words">
-      <cite>{entry.details.title}</cite>
-      children()
-      <small>"{entry.painter} · {size_text(entry.details)}"</small>
+      <div class="title"><cite>{entry.details.title}</cite> children()</div>
+      <small><span>{entry.painter}</span><span>{size_text(entry.details)}</span></small>
     </div>
   </div>
 }

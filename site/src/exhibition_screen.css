@@ -1,4 +1,4 @@
-.masthead { display: flex; flex-wrap: wrap; align-items: start; gap: 1rem 2rem }
+.masthead { display: flex; flex-wrap: wrap; align-items: start; gap: 1rem 2rem; padding-bottom: .75rem }
 .masthead > .stack { --gap: .6rem; flex: 1 1 26rem }
 .note { max-width: 44rem; white-space: pre-line; overflow-wrap: anywhere }
 

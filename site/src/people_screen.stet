@@ -1,5 +1,6 @@
 // The secretary's list of accounts. For anyone else the query is refused, and they get the error
 // page.
+import avatar { Avatar }
 import ../../src/account
 import ../../src/people { Person }
 import ../../src/roles { Role }
@@ -41,16 +42,20 @@ view PeopleScreen() at "/people" in Shell {
 
 view PersonRow(person: Person, is_admin: Bool) {
   <li tabindex="-1">
+    <Avatar name={person.name}/>
     <div>
-      "{person.name} ({person.email})"
+      "{person.name} "
+      if person.role is not :member { <span class="badge primary">{person.role.name}</span> }
       <small>
-        {person.role.name}
-        if person.is_invited { ", invited" }
+        {person.email}
+        if person.is_invited { " · invited" }
+        if person.is_disabled { " · disabled" }
       </small>
     </div>
     if person.may_change {
       for role in Role.all.filter(it => is_admin and it != person.role) key role {
         <button
+          class="ghost small"
           aria-label="Make {person.email} {role.name}"
           on.click={await Server.people.set_role(person.id, role)}
         >
@@ -59,6 +64,7 @@ view PersonRow(person: Person, is_admin: Bool) {
       }
       verb = if person.is_disabled { "Enable" } else { "Disable" }
       <button
+        class="small"
         aria-label="{verb} {person.email}"
         on.click={await Server.people.set_disabled(person.id, not person.is_disabled)}
       >
@@ -66,6 +72,7 @@ view PersonRow(person: Person, is_admin: Bool) {
       </button>
       if person.is_invited {
         <button
+          class="small"
           aria-label="Delete {person.email}"
           on.click={await Server.people.withdraw(person.id)}
         >

@@ -11,3 +11,4 @@
 .desk > div { flex: 1 1 18rem }
 h2 { margin: 0; font-size: 1.05rem }
 p { margin: .15rem 0 0 }
+.close-vote { background: var(--mango); color: #2a1c00; font-weight: 600 }

@@ -9,13 +9,13 @@ import ./plan_parts { cm }
 
 pub view SecretaryDesk(show: Overview) {
   if show.stage is not :closed {
-    <section class="desk" aria-label="Secretary’s desk">
+    <div class="desk">
       if show.stage is :entering {
         <BeforeTheVote show={show}/>
       } else {
         <DuringTheVote show={show}/>
       }
-    </section>
+    </div>
   }
 }
 
@@ -63,6 +63,7 @@ view DuringTheVote(show: Overview) {
     </p>
   </div>
   <button
+    class="close-vote"
     on.click={
       if await dialog.confirm(
         "Close the vote?",

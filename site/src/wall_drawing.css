@@ -1,3 +1,6 @@
+/* The zoom buttons sit in this padding, clear of the paintings. */
+.wall { padding-bottom: 2.75rem }
+
 svg { display: block; width: 100%; max-height: 75dvh }
 .pillar, .trim { fill: var(--palm) }
 .plaster { fill: var(--plaster) }

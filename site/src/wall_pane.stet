@@ -74,7 +74,7 @@ view Reserves(plan: WallPlan) {
     <hgroup>
       <h2>"In reserve"</h2>
       <p>
-        "If room opens up, the best that fit come in, starting with painters who have nothing hung."
+        "Each needs its own width and a {cm(plan.wall.gap)} gap. If room opens up, painters who have nothing hung come first."
       </p>
     </hgroup>
     if plan.reserves.is_empty() { <p class="empty">"No painting is waiting."</p> }
