@@ -1,0 +1,129 @@
+#!/usr/bin/env python3
+"""Takes the built server through a large exhibition, and checks the result against its own count."""
+import http.cookiejar
+import itertools
+import json
+import os
+import random
+import re
+import subprocess
+import time
+import urllib.error
+import urllib.request
+import uuid
+from fractions import Fraction
+
+MEMBERS, ENTRIES_EACH = 25, 10
+WALL = {"width": 4000, "gap": 10}
+PASSWORD = "a-long-test-password"
+URL = os.environ["URL"]
+
+
+class Client:
+    def __init__(self):
+        cookies = urllib.request.HTTPCookieProcessor(http.cookiejar.CookieJar())
+        self.opener = urllib.request.build_opener(urllib.request.ProxyHandler({}), cookies)
+
+    def call(self, export, **arguments):
+        headers = {"content-type": "application/json", "origin": URL, "idempotency-key": str(uuid.uuid4())}
+        request = urllib.request.Request(f"{URL}/_calls/{export}", json.dumps(arguments).encode(), headers)
+        try:
+            return json.loads(self.opener.open(request, timeout=60).read() or "null")
+        except urllib.error.HTTPError as refusal:
+            raise SystemExit(f"{export}: {refusal.code} {refusal.read()}")
+
+
+def eventually(attempt):
+    for _ in range(1200):
+        try:
+            return attempt()
+        except (OSError, IndexError):
+            time.sleep(0.05)
+    return attempt()
+
+
+def signed_in(email):
+    client = Client()
+    client.call("account/sign_in", email=email, password=PASSWORD)
+    return client
+
+
+def invited(secretary, number):
+    email = f"painter{number}@example.com"
+    secretary.call("people/invite", name=f"Painter {number}", email=email, role="member")
+    code = eventually(lambda: re.findall(r"/reset#([\w.-]+)", open("server.log").read())[number])
+    Client().call("reset/set_password", code=code, password=PASSWORD)
+    return signed_in(email)
+
+
+def ranked_pairs(ids, rankings):
+    places = [{id: place for place, id in enumerate(ranking)} for ranking in rankings]
+    majorities = []
+    for (i, a), (j, b) in itertools.permutations(enumerate(ids), 2):
+        votes = [place[a] < place[b] for place in places if a in place and b in place]
+        if 2 * sum(votes) > len(votes):
+            majorities.append((-Fraction(sum(votes), len(votes)), i, -j, a, b))
+
+    below = {id: {id} for id in ids}
+    for *_, winner, loser in sorted(majorities):
+        if winner not in below[loser] and loser not in below[winner]:
+            for reached in below.values():
+                if winner in reached:
+                    reached |= below[loser]
+
+    order, waiting = [], list(ids)
+    while waiting:
+        order.append(next(a for a in waiting if all(a == b or a not in below[b] for b in waiting)))
+        waiting.remove(order[-1])
+    return order
+
+
+def check_wall(show):
+    entries = {entry["id"]: entry for entry in show["entries"]}
+    placings = show["selection"]["placings"]
+    hung = [entries[it["painting_id"]] for it in placings if it["standing"] in ("first", "extra")]
+    used = sum(entry["details"]["width"] + WALL["gap"] for entry in hung) - WALL["gap"]
+    assert used <= WALL["width"], "the wall is overfilled"
+    assert len({entry["painter"] for entry in hung}) == MEMBERS, "there's room for every member"
+
+
+def hold_exhibition():
+    dice = random.Random(1804)
+    secretary = eventually(lambda: signed_in("admin@example.com"))
+    members = [invited(secretary, number) for number in range(MEMBERS)]
+    plan = {"title": "Large", "wall": WALL, "entry_limit": ENTRIES_EACH}
+    show_id = secretary.call("exhibitions/create", plan=plan)
+
+    painters = {}
+    for member in members * ENTRIES_EACH:
+        details = {"title": f"No. {len(painters)}", "width": dice.randint(30, 150)}
+        painters[member.call("paintings/enter", exhibition_id=show_id, details=details)] = member
+
+    secretary.call("voting/open", exhibition_id=show_id)
+    rankings = []
+    for member in members:
+        ranking = [id for id, painter in painters.items() if painter is not member]
+        dice.shuffle(ranking)
+        member.call("voting/cast", exhibition_id=show_id, ranking=ranking, seen_revision=0)
+        rankings.append(ranking)
+
+    started = time.monotonic()
+    secretary.call("closing/close", exhibition_id=show_id, seen_wall=WALL)
+    print(f"Counted {len(painters)} paintings in {time.monotonic() - started:.2f} s.")
+
+    order = ranked_pairs(list(painters), rankings)
+    for id in order[:20]:
+        painters[id].call("paintings/withdraw", id=id)
+        show = secretary.call("exhibitions/one", id=show_id)
+        assert [it["painting_id"] for it in show["selection"]["placings"]] == order
+        check_wall(show)
+
+
+settings = {**os.environ, "ADMIN_EMAIL": "admin@example.com", "ADMIN_PASSWORD": PASSWORD, "SMTP": "log"}
+with open("server.log", "w") as log:
+    server = subprocess.Popen([os.environ["PROGRAM"]], env=settings, stdout=log, stderr=log)
+    try:
+        hold_exhibition()
+    finally:
+        server.terminate()
+        server.wait()
