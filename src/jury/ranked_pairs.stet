@@ -9,6 +9,7 @@ pub fn count(paintings: Size, ballots: [List<Size>]) -> Count {
   claim result.order.size == paintings
   claim every painting in 0..paintings { result.order.has(painting) }
   claim every it in result.locked { is_above(result.order, it.winner, it.loser) }
+  claim every it in result.skipped { is_above(result.order, it.loser, it.winner) }
 
   var held = Locks(paintings), locked = List<Preference>(), skipped = List<Preference>()
   for preference in preferences.strongest_first(paintings, ballots) {
@@ -16,6 +17,7 @@ pub fn count(paintings: Size, ballots: [List<Size>]) -> Count {
     invariant every it in locked {
       it.winner != it.loser and held.puts_above(it.winner, it.loser)
     }
+    invariant every it in skipped { it.winner != it.loser and held.puts_above(it.loser, it.winner) }
 
     if held.lock(preference.winner, preference.loser) {
       locked.push(preference)
