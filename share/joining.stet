@@ -1,2 +1,3 @@
-// Whether people can create their own accounts. If not, staff have to invite each of them.
+// Whether people can create their own accounts. Every account has a vote, so a secretary invites
+// them.
 pub const anyone_may_join = false

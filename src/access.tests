@@ -1,4 +1,5 @@
 import calls { Edit, Seen }
+import time
 import server/access_test { Customer }
 import server/scenarios { TestClient, anonymous }
 import server/two_worlds
@@ -10,7 +11,7 @@ import ./people { invited }
 import ./photos { picture }
 import ./voting
 import ./closing
-import ./exhibitions
+import ./exhibitions { Plan }
 
 // This fails if a member can see or change what's another's, or use what's only for a secretary. It
 // finds each export by itself, so whatever the whole cooperative shares has to be listed.
@@ -94,6 +95,9 @@ fn set_up_users(name: Str) -> Customer {
 // Shows the test a call that works for each export.
 fn take_part(name: Str, member: TestClient, secretary: TestClient) {
   open_id = secretary.send(Server.exhibitions.create(spring))
+  _ = secretary.send(Server.exhibitions.change(open_id, Edit.of(spring, spring)))
+  dated = Plan { ..spring, opening_day: time.Date.parse("2028-01-01") }
+  _ = secretary.send(Server.exhibitions.change(open_id, Edit.of(spring, dated)))
   details = Details { title: "By {name}", width: 50 }
   (kept, removed) = (
     member.send(Server.paintings.enter(open_id, details)),

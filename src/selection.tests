@@ -25,6 +25,28 @@ test "a withdrawal brings in reserves, and everyone's wall says so" with test_ta
   })
 }
 
+test "the page explains a second work's giving way, and previews only what's hung" with test_tabs {
+  play(() => {
+    show = open_for_entries()
+    _ = show.ann.send(show.entering("Sea", 100))
+    _ = show.ann.send(show.entering("Market", 60))
+    _ = show.bo.send(show.entering("Boats", 100))
+    _ = show.cy.send(show.entering("Hills", 150))
+    show.secretary.send(Server.voting.open(show.id))
+    show.secretary.send(show.casting(["Sea", "Market", "Boats", "Hills"]))
+    show.secretary.send(show.closing_vote())
+    show.bo.send(show.withdrawing("Boats"))
+
+    tab = show.ann.open_tab("/")
+    expect tab.is_visible("4 entries") and tab.count(css(".preview .thumbnail")) == 2
+    tab.click("Spring")
+    expect tab.texts(css("#changes p")) == [
+      "“Boats” was withdrawn. “Hills” came in. “Market” gave way to another member’s first work.",
+    ]
+    expect tab.texts(css("#reserves cite")) == ["Market"]
+  })
+}
+
 test "a painter's own reserve comes before another's second work that's ranked higher" {
   play(() => {
     show = closed()

@@ -30,8 +30,10 @@ pub view WallDrawing(plan: WallPlan) {
         d="M0 {floor + 2.0 * unit} v{2.0 * unit} m0 {-unit} h{44.0 * unit} m{12.0 * unit} 0 H{width} m0 {-unit} v{2.0 * unit}"
       />
       <text class="length" x={width / 2.0} y={floor + 3.45 * unit}>{cm(plan.wall.width)}</text>
+
+      // On a very long wall, frames and numbers stop growing, or they would run into each other.
       for spot in plan.spots key spot.work.id {
-        <HungWork spot={spot} eye_level={floor / 2.0 + 0.5 * unit} unit={unit}/>
+        <HungWork spot={spot} eye_level={floor / 2.0 + 0.5 * unit} unit={min(unit, 12.0)}/>
       }
     </svg>
   </Zoomable>

@@ -17,7 +17,10 @@ pub fn count(paintings: Size, ballots: [List<Size>]) -> Count {
     invariant every it in locked {
       it.winner != it.loser and held.puts_above(it.winner, it.loser)
     }
-    invariant every it in skipped { it.winner != it.loser and held.puts_above(it.loser, it.winner) }
+
+    invariant every it in skipped {
+      it.winner != it.loser and held.puts_above(it.loser, it.winner)
+    }
 
     if held.lock(preference.winner, preference.loser) {
       locked.push(preference)
