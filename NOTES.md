@@ -52,7 +52,10 @@
 ## Other rules
 - The wall is one row, measured in whole centimeters. The secretary sets a gap to leave between
   neighbors, and none is needed at either end.
-- A painting's height and photo are optional, and play no part in the selection.
+- A painting's height and photo are optional, and play no part in the selection. A photo can be
+  up to 8 MB, and can be replaced until the vote opens.
+- The wall is drawn in the jury's order from the left, with the row centered.
+- The secretary allows each member from 1 to 10 entries. A member needn't enter any in order to vote.
 - A painting that's too wide for what's left is passed over, and a narrower one below it may be hung.
 - After the first works, the rest are hung in the jury's order, be they seconds or thirds.
 - After a withdrawal, works that are hanging come before reserves of the same kind. So the wall
