@@ -81,6 +81,7 @@ test "the secretary closes the vote, and a member's page draws the wall to scale
     expect tab.count(css(`.frame[x="10"][width="100"]`)) == 1
     expect tab.count(css(`.frame[x="120"][width="90"]`)) == 1
     expect tab.count(css(`.frame[x="220"][width="70"]`)) == 1
+    expect tab.count(css(`g[transform^="translate(120 "] > svg[width="90"]`)) == 1
     expect tab.texts(css("#reserves cite")) == ["Market", "Drums"]
     expect tab.texts(css("#reserves .place")) == ["2", "5"]
 

@@ -2,8 +2,8 @@
 // rule were weakened or removed.
 import server/saved_state
 import ../share/measures { Wall }
-import ./state { Details, Exhibition, Plan, Verdict, Withdrawal }
 import ./roles { Role }
+import ./state { Details, Exhibition, Plan, Verdict, Withdrawal }
 
 // One exhibition, "show", at the given stage, in which Ann has entered "sea" and Bo "hills".
 fn sample(stage: Stage) -> State {
@@ -21,8 +21,11 @@ fn painting_by(painter_id: Str, width: Int = 100) -> Painting {
 
 // Whether the rules let this person make this edit to the sample. Only "secretary" has that role.
 fn is_allowed(user_id: Str, stage: Stage, make_edit: fn(edit State)) -> Bool {
+  is_allowed_from(sample(stage), user_id, make_edit)
+}
+
+fn is_allowed_from(before: State, user_id: Str, make_edit: fn(edit State)) -> Bool {
   role = if user_id == "secretary" { Role.secretary } else { Role.member }
-  before = sample(stage)
   var after = copy before, tx = saved_state.fake_tx(user_id, Moment.epoch(), role.rank())
   make_edit(edit after)
   saved_state.run_rules(before, after, edit tx)
@@ -80,6 +83,13 @@ test "once the vote opens, an entry can only be withdrawn" {
     stage,
     db => db.paintings.put(each("sea", "new"), painting_by("ann", 90)),
   )
+}
+
+test "a withdrawal can't be undone" {
+  var before = sample(:closed)
+  withdrawal = Withdrawal { id: "1", at: Moment.epoch() }
+  before.paintings.put("sea", Painting { ..painting_by("ann"), withdrawal })
+  expect not is_allowed_from(before, "ann", db => db.paintings.put("sea", painting_by("ann")))
 }
 
 test "nobody enters too many paintings, or one that's wider than the wall" {

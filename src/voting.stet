@@ -31,8 +31,12 @@ export query my_ballot(user: User, db: State, exhibition_id: Text) -> BallotPape
     return BallotPaper { ranking, revision: saved.revision }
   }
 
-  // People move only some of the rows, so a common starting order would favor its top.
-  BallotPaper { ranking: to_rank.sorted_by(id => sha256.sha256("{user.id} {id}")), revision: 0 }
+  BallotPaper { ranking: starting_order(user.id, to_rank), revision: 0 }
+}
+
+// People move only some of the rows, so a common starting order would favor its top.
+fn starting_order(member_id: Str, ids: [Text]) -> List<Text> {
+  ids.sorted_by(id => sha256.sha256("{member_id} {id}"))
 }
 
 // With `seen_revision`, a ballot that arrives late can't replace a newer one.

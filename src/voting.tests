@@ -67,6 +67,11 @@ test "a second ballot replaces the first, unless it comes from a page that's beh
   })
 }
 
+test "members' ballots don't all start in the same order" {
+  ids = List.filled_by(20, number => "painting {number}")
+  expect starting_order("ann", ids) != starting_order("bo", ids)
+}
+
 // ## Through the page
 
 test "a member ranks everyone else's work, and the secretary sees only that they have"
@@ -118,5 +123,19 @@ test "the secretary opens the vote, and a member's page turns to their ballot" w
     desk.click("Open the vote")
     desk.click("Open it")
     expect becomes_true(15s, () => tab.texts(css("#ballot cite")) == ["Boats"])
+  })
+}
+
+test "a painting that's withdrawn drops off a ballot that's being arranged" with test_tabs {
+  play(() => {
+    show = open_for_votes()
+    tab = show.ann.open_tab(show.address())
+    tab.click("Move {tab.texts(css("#ballot cite"))[0]}")
+    for key in ["down", "enter"] { tab.press(key) }
+    rest = tab.texts(css("#ballot cite")).filter(title => title != "Hills")
+    show.cy.send(show.withdrawing("Hills"))
+    expect becomes_true(15s, () => tab.texts(css("#ballot cite")) == rest)
+    tab.click("Cast my ballot")
+    expect tab.has_text(css("#ballot"), "This ballot is cast.")
   })
 }
