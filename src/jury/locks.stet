@@ -68,7 +68,10 @@ pub spec fn Locks.would_join(self, top: Int, winner: Int, loser: Int, bottom: In
 // Each place goes to the earliest entry that has none of the remaining ones locked above it.
 pub fn Locks.order(self) -> List<Size> {
   claim result.size == @size and every painting in 0..@size { result.has(painting) }
-  claim @is_followed_by(result)
+  claim result.all_distinct(painting => painting) and every painting in result { painting < @size }
+  claim @is_followed_by(result) and @leaves_ties_to_entry(result)
+  claim never panics
+  claim terminates
 
   var placed = List<Size>(), waiting: List<Size> = List.filled_by(@size, painting => painting)
   while not waiting.is_empty() {
@@ -79,7 +82,22 @@ pub fn Locks.order(self) -> List<Size> {
       every low in waiting { not @puts_above(low, high) }
     }
 
-    next = waiting.find_where(low => not waiting.any(high => @above[high][low]))
+    invariant every painting in placed { painting < @size and not waiting.has(painting) }
+    invariant every painting in waiting { painting < @size }
+    invariant placed.all_distinct(painting => painting)
+    invariant waiting.strictly_sorted((a, b) => a < b)
+    invariant @leaves_ties_to_entry(placed)
+    invariant every i in 0..placed.size {
+      every low in waiting {
+        if low < placed[i] {
+          (any k in i..placed.size { @puts_above(placed[k], low) })
+            or any high in waiting { @puts_above(high, low) }
+        }
+      }
+    }
+
+    proof one_is_on_top(self, waiting)
+    next = waiting.find_where(painting => @is_on_top(painting, waiting))
       else panic("without a circle, some painting is on top")
     placed.push(waiting.remove(next))
   }
@@ -87,8 +105,36 @@ pub fn Locks.order(self) -> List<Size> {
   placed
 }
 
+fn Locks.is_on_top(self, painting: Size, rivals: [Size]) -> Bool {
+  require painting < @size
+  proved require every rival in rivals { rival < @size }
+  claim result == every rival in rivals { not @puts_above(rival, painting) }
+
+  not rivals.any(rival => @above[rival][painting])
+}
+
 pub spec fn Locks.is_followed_by(self, order: [Size]) -> Bool {
   every j in 0..order.size {
     every i in 0..j { not @puts_above(order[j], order[i]) }
   }
+}
+
+// A painting comes after a later entry only if it's locked beneath that one, or one between them.
+pub spec fn Locks.leaves_ties_to_entry(self, order: [Size]) -> Bool {
+  every j in 0..order.size {
+    every i in 0..j {
+      if order[j] < order[i] {
+        any k in i..j { @puts_above(order[k], order[j]) }
+      }
+    }
+  }
+}
+
+proof fn one_is_on_top(locks: Locks, paintings: [Size]) {
+  require paintings.size > 0
+  claim any top in paintings {
+    every other in paintings { not locks.puts_above(other, top) }
+  }
+
+  if paintings.size > 1 { one_is_on_top(locks, paintings[1..]) }
 }
