@@ -15,6 +15,11 @@
    was entered earlier is locked first, and then the one whose loser was entered later.
 5. **Is there a quorum?** One ballot is enough. With very few, the order itself can show how someone
    voted, so the secretary is warned before closing with fewer than five.
+6. **Is it enough that standing aside is no vote against a painting?** We say yes, but two things
+   can still leave a painter worse off. A painting that's on no ballot, as when its painter is the
+   only voter, is placed by the rule for ties: never below its place of entry, so perhaps last if it
+   was entered last. And ranked pairs chains preferences together, so if the others put B above your
+   painting and you put C above B, your ballot puts C above yours too.
 
 ## Rules that always hold
 
@@ -36,7 +41,7 @@
 - Each member has one ballot. Only they can cast or change it, and only while the vote is open.
 - A ballot ranks each of everyone else's paintings once, and never the member's own.
 - Standing aside never counts against a painting: two paintings are compared only on the ballots
-  that rank both.
+  that rank both. A painting that loses to none is above all that it beats, and all later entries.
 
 ### The result
 - An exhibition goes from entries to the vote to the wall, and never back.

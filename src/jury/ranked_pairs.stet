@@ -1,12 +1,15 @@
 // Tideman's ranked pairs, which turns the ballots into one order.
+part fairness
+
 import ./locks { Locks }
-import ./preferences { Preference, are_the_majorities, outranks }
+import ./preferences { Preference, are_the_majorities, beats, outranks, votes_for }
 
 // `order` is best first. `skipped` are the preferences that would have formed a circle.
 pub data Count { order: List<Size>, locked: List<Preference>, skipped: List<Preference> }
 
 pub fn count(paintings: Size, ballots: [List<Size>]) -> Count {
   claim are_the_majorities(result.locked + result.skipped, paintings, ballots)
+  claim (result.locked + result.skipped).all_distinct(it => it)
   claim result.has_each_once(paintings)
   claim result.follows_its_locks()
   claim result.skips_only_circles()

@@ -21,8 +21,23 @@ test "with nothing to go on, the order is that of entry" {
   expect count(3, []).order == [0, 1, 2] and count(0, []).order.is_empty()
 }
 
-test "the only voter's own painting doesn't sink for being left off their ballot" {
-  expect count(3, [[2, 0]]).order == [1, 2, 0]
+// The only voter's own painting is compared with nothing, so only the rule for ties places it.
+test "a painting that's on no ballot is never below its place of entry, and may be last" {
+  expect count(3, [[1, 2]]).order == [0, 1, 2] and count(3, [[2, 1]]).order == [0, 2, 1]
+  expect count(3, [[0, 2]]).order == [0, 1, 2] and count(3, [[2, 0]]).order == [1, 2, 0]
+  expect count(3, [[0, 1]]).order == [0, 1, 2] and count(3, [[1, 0]]).order == [1, 0, 2]
+}
+
+// If being left out counted as last, the painter's ballot would cancel the other one.
+test "the other voter's favorite comes first, wherever it was entered" {
+  (own, a, b) = each((0, 1, 2), (1, 0, 2), (2, 0, 1), (0, 2, 1), (1, 2, 0), (2, 1, 0))
+  expect count(3, [[own, a, b], [a, b]]).order == [own, a, b]
+}
+
+// The painter of 1 puts 2 above 0, and the other ballot has 0 above 1. NOTES.md asks about this.
+test "how a painter ranks the others can still move their own painting down" {
+  expect count(3, [[0, 1]]).order == [0, 1, 2]
+  expect count(3, [[0, 1], [2, 0]]).order == [2, 0, 1]
 }
 
 // Up to seven paintings by up to six painters, who each rank the others' at random.
