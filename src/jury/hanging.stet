@@ -1,19 +1,33 @@
 // Fills the wall from the jury's order, and fills it again when a painting is withdrawn.
+part hanging_lemmas
+
 import ../../share/measures { Length, Wall }
 
 pub data Work { id: Text, painter: Text, width: Length }
 
 // `firsts` has one work for each painter who's on the wall, and `extras` has their others.
-pub type Hanging { wall: Wall, pub readonly firsts: List<Work>, pub readonly extras: List<Work> }
+pub type Hanging {
+  pub readonly wall: Wall,
+  pub readonly firsts: List<Work>,
+  pub readonly extras: List<Work>,
+}
   // The wall is never overfilled. The last work needs no gap after it.
   claim span(@wall, @firsts) + span(@wall, @extras) - @wall.gap <= @wall.width
   claim has_one_each(@firsts)
+  claim every work in @extras { has_painter(@firsts, work.painter) }
 
 pub fn Hanging.has(self, work: Work) -> Bool { @firsts.has(work) or @extras.has(work) }
 
 pub fn hang(wall: Wall, order: [Work]) -> Hanging {
   claim result.wall == wall and result.is_fair_to(order)
+  claim result.row() == filled_row(wall, [], order)
+  claim if has_no_repeat(order) {
+    result.has_none_twice() and result.passes_over_only_wider(order)
+  }
 
+  proof hangs_none_twice(wall, [], order)
+  proof takes_firsts_in_turn(wall, order)
+  proof takes_extras_in_turn(wall, firsts_among(wall, [], order), order)
   fill(wall, [], order)
 }
 
@@ -21,13 +35,23 @@ pub fn hang(wall: Wall, order: [Work]) -> Hanging {
 // can, since in a fresh hanging a wide reserve could push off a painter who's been told they're in.
 pub fn Hanging.refilled(self, remaining: [Work]) -> Hanging {
   claim result.wall == @wall and result.is_fair_to(remaining)
+  claim result.row() == refilled_row(@wall, @row(), remaining)
   claim every work in @firsts {
     if remaining.has(work) { result.firsts.has(work) }
   }
 
+  claim every work in remaining {
+    if @has(work) { has_painter(result.firsts, work.painter) }
+  }
+
+  claim if has_no_repeat(remaining) { result.has_none_twice() }
+
   hung = remaining.filter(work => @has(work))
   reserves = remaining.filter(work => not @has(work))
-  fill(@wall, @firsts.filter(work => remaining.has(work)), hung + reserves)
+  kept = @firsts.filter(work => remaining.has(work))
+  proof hangs_none_twice(@wall, kept, hung + reserves)
+  proof keeps_every_painter(@wall, @firsts + @extras, kept, hung, reserves)
+  fill(@wall, kept, hung + reserves)
 }
 
 // Starts from the first works that are `kept`, and goes down the queue twice: for each other
@@ -37,11 +61,13 @@ fn fill(wall: Wall, kept: [Work], queue: [Work]) -> Hanging {
   proved require every work in kept { queue.has(work) }
   claim result.wall == wall and result.is_fair_to(queue)
   claim every work in kept { result.firsts.has(work) }
+  claim result.row() == filled_row(wall, kept, queue)
 
   var firsts: List<Work> = kept, extras = List<Work>()
   var free: Int = wall.width - kept.sum(work => work.width + wall.gap)
   for at, work in queue {
     invariant free == wall.width - span(wall, firsts)
+    invariant firsts == firsts_among(wall, kept, queue[..at])
     invariant every passed in queue[..at] {
       shows_painter(firsts, passed.painter) or passed.width > free
     }
@@ -54,6 +80,8 @@ fn fill(wall: Wall, kept: [Work], queue: [Work]) -> Hanging {
 
   for at, work in queue {
     invariant free == wall.width - span(wall, firsts) - span(wall, extras)
+    invariant extras == extras_among(wall, firsts, queue[..at])
+    invariant every it in extras { has_painter(firsts, it.painter) }
     invariant every passed in queue[..at] {
       firsts.has(passed) or extras.has(passed) or passed.width > free
     }
@@ -72,7 +100,7 @@ fn shows_painter(works: [Work], painter: Str) -> Bool { works.any(work => work.p
 // ## What the claims mean
 
 // The wall that some works take up, with a gap after each.
-spec fn span(wall: Wall, works: [Work]) -> Int { works.sum(work => work.width + wall.gap) }
+pub spec fn span(wall: Wall, works: [Work]) -> Int { works.sum(work => work.width + wall.gap) }
 
 spec fn has_one_each(works: [Work]) -> Bool {
   every j in 0..works.size {
@@ -80,16 +108,99 @@ spec fn has_one_each(works: [Work]) -> Bool {
   }
 }
 
-spec fn Hanging.is_fair_to(self, entries: [Work]) -> Bool {
+pub spec fn Hanging.is_fair_to(self, entries: [Work]) -> Bool {
   beside_firsts = @wall.width - span(@wall, @firsts)
   left_over = beside_firsts - span(@wall, @extras)
 
   // A painter who's left out has nothing that would fit, even with all the extras taken down.
   firsts_come_first = every work in entries {
-    work.width > beside_firsts or any first in @firsts { first.painter == work.painter }
+    work.width > beside_firsts or has_painter(@firsts, work.painter)
   }
 
   is_full = every work in entries { @has(work) or work.width > left_over }
   has_only_entries = every work in @firsts + @extras { entries.has(work) }
   firsts_come_first and is_full and has_only_entries
+}
+
+pub spec fn has_painter(works: [Work], painter: Str) -> Bool {
+  any work in works { work.painter == painter }
+}
+
+pub spec fn has_no_repeat(works: [Work]) -> Bool { works.all_distinct(work => work.id) }
+
+pub spec fn Hanging.has_none_twice(self) -> Bool { has_no_repeat(@firsts + @extras) }
+
+// A work is passed over for one that's ranked lower only if it's wider, or if the lower one is
+// another painter's first. So nobody's worst is their first while a better one would do.
+spec fn Hanging.passes_over_only_wider(self, order: [Work]) -> Bool {
+  firsts_are_in_turn(@firsts, order) and extras_are_in_turn(@firsts, @extras, order)
+}
+
+spec fn firsts_are_in_turn(firsts: [Work], order: [Work]) -> Bool {
+  every low in 0..order.size {
+    every high in 0..low {
+      if firsts.has(order[low]) and order[high].width <= order[low].width {
+        is_shown_by(firsts, order, high)
+      }
+    }
+  }
+}
+
+// The painter of the work at `place` has their first there, or higher up.
+spec fn is_shown_by(firsts: [Work], order: [Work], place: Int) -> Bool {
+  require 0 <= place < order.size
+
+  any at in 0..=place {
+    firsts.has(order[at]) and order[at].painter == order[place].painter
+  }
+}
+
+spec fn extras_are_in_turn(firsts: [Work], extras: [Work], order: [Work]) -> Bool {
+  every low in 0..order.size {
+    every high in 0..low {
+      if extras.has(order[low]) and order[high].width <= order[low].width {
+        firsts.has(order[high]) or extras.has(order[high])
+      }
+    }
+  }
+}
+
+// ## The one hanging that the rules allow
+// This shares no code with `fill`, so that one slip can't change both.
+
+pub spec data Row { firsts: [Work], extras: [Work] }
+
+pub spec fn Hanging.row(self) -> Row { Row { firsts: @firsts, extras: @extras } }
+
+pub spec fn Row.has(self, work: Work) -> Bool { @firsts.has(work) or @extras.has(work) }
+
+pub spec fn filled_row(wall: Wall, kept: [Work], queue: [Work]) -> Row {
+  firsts = firsts_among(wall, kept, queue)
+  Row { firsts, extras: extras_among(wall, firsts, queue) }
+}
+
+// The first works stay, and the other works that were hanging have their turn before the reserves.
+pub spec fn refilled_row(wall: Wall, was: Row, remaining: [Work]) -> Row {
+  queue = remaining.filter(work => was.has(work)) + remaining.filter(work => not was.has(work))
+  filled_row(wall, was.firsts.filter(work => remaining.has(work)), queue)
+}
+
+// A work is a first if its painter has none yet, and it fits beside the firsts ahead of it.
+spec fn firsts_among(wall: Wall, kept: [Work], queue: [Work]) -> [Work] {
+  claim every work in result { kept.has(work) or queue.has(work) }
+
+  work = queue.last() else return kept
+  ahead = firsts_among(wall, kept, queue[..queue.size - 1])
+  fits = span(wall, ahead) + work.width <= wall.width
+  if fits and not has_painter(ahead, work.painter) { ahead + [work] } else { ahead }
+}
+
+// Any other is an extra if it fits beside all of the firsts, and the extras ahead of it.
+spec fn extras_among(wall: Wall, firsts: [Work], queue: [Work]) -> [Work] {
+  claim every work in result { queue.has(work) and not firsts.has(work) }
+
+  work = queue.last() else return []
+  ahead = extras_among(wall, firsts, queue[..queue.size - 1])
+  fits = span(wall, firsts) + span(wall, ahead) + work.width <= wall.width
+  if fits and not firsts.has(work) { ahead + [work] } else { ahead }
 }
