@@ -34,6 +34,8 @@
 ### Paintings
 - Only its painter can enter, change or withdraw a painting.
 - Nobody enters more paintings than the exhibition allows, or one that's wider than the wall.
+- The wall can't be made narrower than an entry that hasn't been withdrawn, nor the limit lower than
+  what someone has entered. An exhibition can be deleted only while it has no paintings.
 - Once the vote opens, no painting is added or changed. It can only be withdrawn, and that's final.
 
 ### Ballots
@@ -72,6 +74,4 @@
 - The vote opens only with two paintings or more. It closes only with a ballot, unless withdrawals
   have left nothing to compare.
 - An opening day can't be set in the past, by the date in Haiti. It's only a notice, and closes nothing.
-- The wall can't be made narrower than an entry, nor the limit lower than what someone has entered.
-- An exhibition can be deleted only while it has no paintings.
 - A disabled member's paintings and ballot still count.

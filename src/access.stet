@@ -39,6 +39,18 @@ table wrong_stage(needed: Stage, actual: Stage) -> Str {
 
 // In the order of entry, each with its id.
 pub fn paintings(db: State, exhibition_id: Str) -> List<(Text, Painting)> {
+  claim every (id, it) in result {
+    db.paintings.row(id) == it and it.exhibition_id == exhibition_id
+  }
+
+  claim every id: Text {
+    if db.paintings.row(id)?.exhibition_id == exhibition_id {
+      any row in result { row.0 == id }
+    }
+  }
+
+  claim result.all_distinct(row => row.0)
+
   db.paintings.all_with_key(it => it.exhibition, exhibition_id).to_list()
 }
 

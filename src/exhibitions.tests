@@ -80,6 +80,17 @@ test "only the secretary changes a plan, and never so as to strand an entry" wit
   })
 }
 
+test "a wall can be as narrow as the widest entry that hasn't been withdrawn" with scenarios {
+  play(() => {
+    show = open_for_votes()
+    narrower = Edit.of(spring, Plan { ..spring, wall: Wall { width: 90 } })
+    call = Server.exhibitions.change(show.id, narrower)
+    expect show.secretary.send(call) fails e and e.message.starts_with("“Sea” is entered")
+    show.ann.send(show.withdrawing("Sea"))
+    expect show.secretary.send(call).wall.width == 90
+  })
+}
+
 test "the vote isn't closed on a wall that has changed since the secretary saw it" with scenarios {
   play(() => {
     show = open_for_votes()

@@ -1,7 +1,8 @@
 // What each of the rules in `State.rules` means. Each compares the saved data before and after a
 // change, and looks only at the rows that changed.
 import server/private_rows { Private }
-import ./state { Ballot, Painting, Stage, State }
+import ./access
+import ./state { Ballot, Painting, Plan, Stage, State }
 
 // ## Exhibitions
 
@@ -25,6 +26,22 @@ pub fn closed_walls_stay(before: State, after: State) -> Bool {
   after.exhibitions.all_changes(before.exhibitions, (_, was, now) => {
     was?.stage != :closed or was?.plan.wall == now?.plan.wall
   })
+}
+
+// The rules on paintings look only at those that changed, so this covers the other side. No
+// painting suits a plan that has been deleted.
+pub fn plans_suit_their_entries(before: State, after: State) -> Bool {
+  after.exhibitions.all_changes(before.exhibitions, (id, was, now) => {
+    was is none
+      or was?.plan == now?.plan
+      or access.paintings(after, id).all(((_, it)) => suits(after, it, now?.plan))
+  })
+}
+
+fn suits(db: State, painting: Painting, planned: Plan?) -> Bool {
+  plan = planned else return false
+  db.entry_count(painting.exhibition_id, painting.painter_id) <= plan.entry_limit
+    and (painting.withdrawal is not none or painting.details.width <= plan.wall.width)
 }
 
 // ## Paintings

@@ -3,7 +3,7 @@
 import server/saved_state
 import ../share/measures { Wall }
 import ./roles { Role }
-import ./state { Details, Exhibition, Plan, Verdict, Withdrawal }
+import ./state { Details, Exhibition, Verdict, Withdrawal }
 
 // One exhibition, "show", at the given stage, in which Ann has entered "sea" and Bo "hills".
 fn sample(stage: Stage) -> State {
@@ -58,6 +58,18 @@ test "the wall doesn't change once the vote is closed" {
   (stage, wall) = (each(Stage.all), each(Wall { width: 400 }, Wall { width: 300, gap: 0 }))
   expect is_allowed("secretary", stage, db => edit_show(edit db, show => { show.plan.wall = wall }))
     == (stage != :closed)
+}
+
+test "a plan isn't changed or deleted so as to strand an entry" {
+  var before = sample(each(Stage.entering, Stage.voting))
+  before.paintings.insert("market", painting_by("ann", 60))
+  (width, entry_limit) = (each(99, 100), each(1, 2))
+  plan = Plan { title: "Spring", wall: Wall { width }, entry_limit }
+  expect is_allowed_from(before, "secretary", db => edit_show(edit db, show => {
+    show.plan = plan
+  })) == (width == 100 and entry_limit == 2)
+
+  expect not is_allowed_from(before, "secretary", db => db.exhibitions.remove("show"))
 }
 
 test "only its painter can enter or change a painting" {

@@ -139,6 +139,12 @@ pub State is saved_state.Stored {
     )
     proved require kept_wall
 
+    kept_plans = tx.keeps_rule(
+      "a plan isn't changed or deleted so as to strand an entry",
+      rules.plans_suit_their_entries(before, after),
+    )
+    proved require kept_plans
+
     kept_painters = tx.keeps_rule(
       "only its painter can enter or change a painting",
       rules.only_own_paintings(before, after, tx.user_id),
