@@ -50,6 +50,8 @@
 - The strongest head-to-head preferences are locked in first, and one is skipped only if it would
   form a circle with those that are locked. The jury's order follows every locked preference.
 - The same ballots always give the same selection, whoever cast theirs first.
+- A vote closes with an order that has each of its paintings once, apart from those that have been
+  withdrawn, and no others.
 - Once the vote is closed, the jury's order and the wall's measurements never change.
 - Nobody gets a second work hung while another member's first would still fit, even if it would
   only fit with every second work taken down.

@@ -5,6 +5,7 @@ import server/backend { Staff, User }
 import server/private_rows
 import ./roles { Role }
 import ./state { Ballot, Exhibition, Painting, Stage, State, Verdict }
+import ./validity
 
 pub fn is_secretary(user: User) -> Bool { user.role >= Role.secretary.rank() }
 
@@ -49,7 +50,7 @@ pub fn paintings(db: State, exhibition_id: Str) -> List<(Text, Painting)> {
     }
   }
 
-  claim result.all_distinct(row => row.0)
+  claim result.strictly_sorted((a, b) => a.0 < b.0)
 
   db.paintings.all_with_key(it => it.exhibition, exhibition_id).to_list()
 }
@@ -66,6 +67,9 @@ pub fn own_painting(db: State, user: User, id: Str) -> Painting {
 
 // The ids of the paintings that haven't been withdrawn, in the order of entry.
 pub fn paintings_in_the_running(db: State, exhibition_id: Str) -> List<Text> {
+  claim every id: Text { result.has(id) == validity.is_running(db, id, exhibition_id) }
+  claim result.strictly_sorted((a, b) => a < b)
+
   paintings(db, exhibition_id).filter(((_, it)) => it.withdrawal is none).map(((id, _)) => id)
 }
 

@@ -121,3 +121,12 @@ pub fn verdicts_are_final(before: State, after: State) -> Bool {
     was is none and before.stage_of(id) == :voting and after.stage_of(id) == :closed
   })
 }
+
+// The order has each of this exhibition's paintings that's in the running, once, and no other.
+pub fn closing_ranks_every_entry(before: State, after: State) -> Bool {
+  after.exhibitions.all_changes(before.exhibitions, (id, was, now) => {
+    if was?.stage == :closed or now?.stage != :closed { return true }
+    verdict = after.verdicts.get(id) else return false
+    verdict.order.sorted() == access.paintings_in_the_running(after, id)
+  })
+}

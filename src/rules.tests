@@ -25,15 +25,23 @@ fn is_allowed(user_id: Str, stage: Stage, make_edit: fn(edit State)) -> Bool {
 }
 
 fn is_allowed_from(before: State, user_id: Str, make_edit: fn(edit State)) -> Bool {
+  broken_rule(before, user_id, make_edit) is none
+}
+
+fn broken_rule(before: State, user_id: Str, make_edit: fn(edit State)) -> Text? {
   role = if user_id == "secretary" { Role.secretary } else { Role.member }
   var after = copy before, tx = saved_state.fake_tx(user_id, Moment.epoch(), role.rank())
   make_edit(edit after)
   saved_state.run_rules(before, after, edit tx)
-  tx.broken_rule is none
+  tx.broken_rule.map(name => "{name}")
 }
 
 fn edit_show(edit db: State, change: fn(edit Exhibition)) {
   expect db.exhibitions.update("show", change)
+}
+
+fn put_verdict(edit db: State, order: List<Text>) {
+  db.verdicts.put("show", Verdict { order, locked_count: 1, skipped: [] })
 }
 
 test "only a secretary can set someone else's name" {
@@ -50,8 +58,16 @@ test "only a secretary can change an exhibition" {
 
 test "an exhibition never skips a stage or goes back" {
   (from, to) = (each(Stage.all), each(Stage.all))
-  expect is_allowed("secretary", from, db => edit_show(edit db, show => { show.stage = to }))
-    == (Int(to) - Int(from) is 0 | 1)
+  broken = broken_rule(sample(from), "secretary", db => {
+    edit_show(edit db, show => { show.stage = to })
+    if to == :closed and from != :closed { put_verdict(edit db, ["sea", "hills"]) }
+  })
+
+  if Int(to) - Int(from) is 0 | 1 {
+    expect broken is none
+  } else {
+    expect broken == "an exhibition never skips a stage or goes back"
+  }
 }
 
 test "the wall doesn't change once the vote is closed" {
@@ -137,4 +153,35 @@ test "the jury's order is set at the close, and never changes" {
   })
 
   expect may_close == (stage == :voting)
+}
+
+// The sample during its vote, with a painting that Bo has withdrawn and one from another
+// exhibition.
+fn sample_with_strays() -> State {
+  var db = sample(:voting)
+  withdrawal = Withdrawal { id: "1", at: Moment.epoch() }
+  db.paintings.insert("withdrawn", Painting { ..painting_by("bo"), withdrawal })
+  db.paintings.insert("elsewhere", Painting { ..painting_by("bo"), exhibition_id: "other" })
+  db
+}
+
+fn may_close_with(order: List<Text>?) -> Bool {
+  is_allowed_from(sample_with_strays(), "secretary", db => {
+    edit_show(edit db, show => { show.stage = :closed })
+    if order is some(ids) { put_verdict(edit db, ids) }
+  })
+}
+
+test "a vote closes with an order of just the paintings that are in the running" {
+  expect may_close_with(["sea", "hills"]) and may_close_with(["hills", "sea"])
+  expect not may_close_with(none) and not may_close_with([]) and not may_close_with(["sea"])
+  stray = each("sea", "withdrawn", "elsewhere", "unknown")
+  expect not may_close_with(["sea", stray]) and not may_close_with(["sea", "hills", stray])
+}
+
+test "a saved verdict can't be replaced or removed" {
+  var before = sample(:closed)
+  put_verdict(edit before, ["sea", "hills"])
+  expect not is_allowed_from(before, "secretary", db => put_verdict(edit db, ["hills", "sea"]))
+  expect not is_allowed_from(before, "secretary", db => db.verdicts.remove("show"))
 }

@@ -8,6 +8,7 @@ import server/store
 import ../share/measures { Length, Wall }
 import ./roles { Role }
 import ./rules
+import ./validity
 
 // A form shows the message that follows each `where`.
 pub type UserName = Text
@@ -186,5 +187,16 @@ pub State is saved_state.Stored {
       rules.verdicts_are_final(before, after),
     )
     proved require kept_verdicts
+
+    kept_orders = tx.keeps_rule(
+      "a vote closes with an order of just the paintings that are in the running",
+      rules.closing_ranks_every_entry(before, after),
+    )
+    proved require kept_orders
+
+    // The `if` leaves out the tests that break a rule on purpose.
+    if not tx.skips_proof {
+      proved require if validity.is_valid(before) { validity.is_valid(after) }
+    }
   }
 }
