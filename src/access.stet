@@ -73,11 +73,23 @@ pub fn paintings_in_the_running(db: State, exhibition_id: Str) -> List<Text> {
   paintings(db, exhibition_id).filter(((_, it)) => it.withdrawal is none).map(((id, _)) => id)
 }
 
-pub fn paintings_to_rank(db: State, user: User, exhibition_id: Str) -> List<Text> {
-  paintings_in_the_running(db, exhibition_id).filter(id => painting(db, id).painter_id != user.id)
+pub fn paintings_to_rank(db: State, voter_id: Str, exhibition_id: Str) -> List<Text> {
+  claim every id: Text {
+    result.has(id)
+      == (validity.is_running(db, id, exhibition_id)
+        and db.paintings.row(id)?.painter_id != voter_id)
+  }
+
+  claim result.strictly_sorted((a, b) => a < b)
+
+  paintings(db, exhibition_id)
+    .filter(((_, it)) => it.withdrawal is none and it.painter_id != voter_id)
+    .map(((id, _)) => id)
 }
 
 pub fn without_withdrawn(db: State, ids: [Text]) -> List<Text> {
+  claim result == ids.filter(id => db.paintings.row(id)?.withdrawal is none)
+
   ids.filter(id => db.paintings.get(id)?.withdrawal is none)
 }
 

@@ -22,7 +22,7 @@ import ./state { database }
 // A ballot is only opened for its own member, for the rule that checks it, and for the count.
 claim never uses private_rows.read_as except [
   access.own_ballot,
-  rules.ranks_only_others,
+  rules.ranks_all_others,
   access.rankings_to_count,
 ]
 

@@ -102,16 +102,17 @@ pub fn ballots_are_in_time(before: State, after: State) -> Bool {
   })
 }
 
-pub fn voters_stand_aside(before: State, after: State) -> Bool {
-  after.ballots.all_changes(before.ballots, (_, _, now) => {
-    now is some(ballot) and ranks_only_others(after, ballot)
+pub fn ballots_rank_all_others(before: State, after: State) -> Bool {
+  after.ballots.all_changes(before.ballots, (key, _, now) => {
+    (exhibition_id, _) = key
+    now is some(ballot) and ranks_all_others(after, exhibition_id, ballot)
   })
 }
 
-pub fn ranks_only_others(db: State, sealed: Private<Ballot>) -> Bool {
+// It has each of the others' paintings that's in the running, once, and nothing else.
+pub fn ranks_all_others(db: State, exhibition_id: Str, sealed: Private<Ballot>) -> Bool {
   ballot = sealed.read(private_rows.read_as(sealed.owner)) else return false
-  Set.of(ballot.ranking).size == ballot.ranking.size
-    and ballot.ranking.all(id => db.paintings.get(id) is some(it) and it.painter_id != sealed.owner)
+  ballot.ranking.sorted() == access.paintings_to_rank(db, sealed.owner, exhibition_id)
 }
 
 // ## Verdicts

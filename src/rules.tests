@@ -15,6 +15,16 @@ fn sample(stage: Stage) -> State {
   db
 }
 
+// The sample during its vote, with a painting that Bo has withdrawn and one from another
+// exhibition.
+fn sample_with_strays() -> State {
+  var db = sample(:voting)
+  withdrawal = Withdrawal { id: "1", at: Moment.epoch() }
+  db.paintings.insert("withdrawn", Painting { ..painting_by("bo"), withdrawal })
+  db.paintings.insert("elsewhere", Painting { ..painting_by("bo"), exhibition_id: "other" })
+  db
+}
+
 fn painting_by(painter_id: Str, width: Int = 100) -> Painting {
   Painting { exhibition_id: "show", painter_id, details: Details { title: "Untitled", width } }
 }
@@ -138,9 +148,31 @@ test "only its member can cast a ballot, and only while the vote is open" {
     == (who == "ann" and stage == :voting)
 }
 
-test "no ballot ranks its member's own painting, or any painting twice" {
-  extra = each("sea", "hills", "unknown")
-  expect not is_allowed("ann", :voting, db => put_ballot(edit db, "ann", ["hills", extra]))
+fn may_ann_cast(ranking: [Text]) -> Bool {
+  var before = sample_with_strays()
+  before.paintings.insert("boats", painting_by("cy"))
+  is_allowed_from(before, "ann", db => put_ballot(edit db, "ann", ranking))
+}
+
+test "a ballot ranks each of the others' paintings once, and none of its member's own" {
+  expect may_ann_cast(["hills", "boats"]) and may_ann_cast(["boats", "hills"])
+  expect not may_ann_cast([]) and not may_ann_cast(["hills"]) and not may_ann_cast(["boats"])
+  stray = each("sea", "hills", "unknown", "withdrawn", "elsewhere")
+  expect not may_ann_cast(["hills", stray]) and not may_ann_cast(["hills", "boats", stray])
+}
+
+test "a ballot can't be removed, or kept under another member's name" {
+  var before = sample(:voting)
+  put_ballot(edit before, "ann", ["hills"])
+  expect not is_allowed_from(
+    before,
+    each("ann", "secretary"),
+    db => db.ballots.remove(("show", "ann")),
+  )
+  for (voter, owner, ranked) in [("bo", "ann", "hills"), ("ann", "bo", "sea")] {
+    ballot = Private(owner, Ballot { ranking: [ranked], revision: 2 })
+    expect not is_allowed_from(before, "ann", db => db.ballots.put(("show", voter), ballot))
+  }
 }
 
 test "the jury's order is set at the close, and never changes" {
@@ -153,16 +185,6 @@ test "the jury's order is set at the close, and never changes" {
   })
 
   expect may_close == (stage == :voting)
-}
-
-// The sample during its vote, with a painting that Bo has withdrawn and one from another
-// exhibition.
-fn sample_with_strays() -> State {
-  var db = sample(:voting)
-  withdrawal = Withdrawal { id: "1", at: Moment.epoch() }
-  db.paintings.insert("withdrawn", Painting { ..painting_by("bo"), withdrawal })
-  db.paintings.insert("elsewhere", Painting { ..painting_by("bo"), exhibition_id: "other" })
-  db
 }
 
 fn may_close_with(order: List<Text>?) -> Bool {

@@ -119,10 +119,6 @@ pub State is saved_state.Stored {
     same_exhibitions = exhibitions.all_changes(before.exhibitions, (_, _, _) => false)
 
     tx.guard_rule("only a secretary can set someone else's name", only_own_name or is_secretary)
-    tx.guard_rule(
-      "no ballot ranks its member's own painting, or any painting twice",
-      rules.voters_stand_aside(before, after),
-    )
 
     kept_secretary =
       tx.keeps_rule("only a secretary can change an exhibition", same_exhibitions or is_secretary)
@@ -181,6 +177,12 @@ pub State is saved_state.Stored {
       rules.ballots_are_in_time(before, after),
     )
     proved require kept_time
+
+    kept_rankings = tx.keeps_rule(
+      "a ballot ranks each of the others' paintings once, and none of its member's own",
+      rules.ballots_rank_all_others(before, after),
+    )
+    proved require kept_rankings
 
     kept_verdicts = tx.keeps_rule(
       "the jury's order is set at the close, and never changes",

@@ -5,6 +5,7 @@ import server/backend { Staff, User }
 import server/private_rows { Private }
 import ./access
 import ./state { Ballot, State }
+import ./validity
 
 export mutation open(_secretary: Staff, edit db: State, exhibition_id: Text) {
   var exhibition = access.exhibition_at(db, exhibition_id, :entering)
@@ -25,7 +26,7 @@ export query voters(_secretary: Staff, db: State, exhibition_id: Text) -> List<T
 pub data BallotPaper { ranking: List<Text>, revision: Int }
 
 export query my_ballot(user: User, db: State, exhibition_id: Text) -> BallotPaper {
-  to_rank = access.paintings_to_rank(db, user, exhibition_id)
+  to_rank = access.paintings_to_rank(db, user.id, exhibition_id)
   if access.own_ballot(db, user, exhibition_id) is some(saved) {
     ranking = access.without_withdrawn(db, saved.ranking)
     return BallotPaper { ranking, revision: saved.revision }
@@ -47,6 +48,12 @@ export mutation cast(
   ranking: List<Text>,
   seen_revision: Seen<Int>,
 ) {
+  // The order that's saved is the one that was sent.
+  claim if succeeds {
+    validity.saved_ranking(db, exhibition_id, user.id)
+      == ranking.filter(id => db.paintings.row(id)?.withdrawal is none)
+  }
+
   _ = access.exhibition_at(db, exhibition_id, :voting)
   revision = access.own_ballot(db, user, exhibition_id)?.revision else 0
   seen_revision.check_unchanged(
@@ -56,10 +63,18 @@ export mutation cast(
 
   // A painting may have been withdrawn while this was on its way, which isn't the voter's mistake.
   current = access.without_withdrawn(db, ranking)
-  if current.sorted() != access.paintings_to_rank(db, user, exhibition_id) {
+  if current.sorted() != access.paintings_to_rank(db, user.id, exhibition_id) {
     fail calls.invalid("Rank each of the other members' paintings once, and none of your own.")
   }
 
+  spec ranked = current
   ballot = Ballot { ranking: current, revision: revision + 1 }
   db.ballots.put((exhibition_id, user.id), Private(user.id, ballot))
+  prove ranked.sorted() == access.paintings_to_rank(db, user.id, exhibition_id)
+  prove ranked.all_distinct(id => id)
+  prove every id: Text {
+    ranked.has(id)
+      == (validity.is_running(db, id, exhibition_id)
+        and db.paintings.row(id)?.painter_id != user.id)
+  }
 }
