@@ -113,6 +113,19 @@ pub fn voters(db: State, exhibition_id: Str) -> List<Text> {
 
 // Every ballot, without its voter. main.stet claims that only closing the vote calls this.
 pub fn rankings_to_count(db: State, _secretary: Staff, exhibition_id: Str) -> List<List<Text>> {
+  claim result.size == db.ballots.count_under(exhibition_id)
+  claim every voter_id: Text {
+    if validity.saved_ranking(db, exhibition_id, voter_id) is some(ranking) { result.has(ranking) }
+  }
+
+  claim if validity.is_valid(db) {
+    every ranking in result {
+      any voter_id: Text {
+        validity.saved_ranking(db, exhibition_id, voter_id) == ranking
+      }
+    }
+  }
+
   db.ballots.all().under(exhibition_id).values().map(sealed => {
     sealed.read(private_rows.read_as(sealed.owner))?.ranking else panic("it's read as its owner")
   })

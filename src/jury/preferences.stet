@@ -75,6 +75,16 @@ pub spec fn names_first<T: Equal>(ballot: [T], better: T, worse: T) -> Bool {
   }
 }
 
+pub proof fn naming_one_more<T: Equal>(ballot: [T], last: T) {
+  claim every better: T {
+    every worse: T {
+      names_first(ballot + [last], better, worse)
+        == (names_first(ballot, better, worse)
+          or (last == worse and ballot.has(better) and not ballot.has(worse)))
+    }
+  }
+}
+
 pub spec fn votes_for<T: Equal>(ballots: [List<T>], better: T, worse: T) -> Int {
   ballots.count(ballot => names_first(ballot, better, worse))
 }

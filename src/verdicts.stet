@@ -1,0 +1,130 @@
+// Counts saved ballots, which name paintings by id. The jury names them by their place of entry.
+import ./jury/preferences { beats, names_first, votes_for }
+import ./jury/ranked_pairs { is_above }
+import ./state { SkippedPair, Verdict }
+
+// `ids` are those of the paintings to count, in the order of entry. A ranking may also have some
+// that were withdrawn after it was cast.
+pub fn of(ids: [Text], rankings: [List<Text>]) -> Verdict {
+  proved require ids.all_distinct(id => id)
+  spec counted = ranked_pairs.count(ids.size, by_place(ids, rankings))
+  claim is_permutation(result.order, ids)
+  claim result.order == counted.order.map(painting => ids[painting])
+  claim result.locked_count == counted.locked.size
+
+  // The order follows every majority, apart from those that members are told were skipped.
+  claim every winner_id in ids {
+    every loser_id in ids {
+      if beats(rankings, winner_id, loser_id) {
+        is_above(result.order, winner_id, loser_id)
+          or result.skipped.has(SkippedPair { winner_id, loser_id })
+      }
+    }
+  }
+
+  claim every it in result.skipped {
+    beats(rankings, it.winner_id, it.loser_id) and is_above(result.order, it.loser_id, it.winner_id)
+  }
+
+  count = ranked_pairs.count(ids.size, by_place(ids, rankings))
+  order = count.order.map(painting => ids[painting])
+  skipped =
+    count.skipped.map(it => SkippedPair { winner_id: ids[it.winner], loser_id: ids[it.loser] })
+  prove every painting in 0..ids.size { order.has(ids[painting]) }
+  proof same_members_permute(order, ids)
+  prove every it in count.locked { is_above(order, ids[it.winner], ids[it.loser]) }
+  prove every it in count.skipped {
+    skipped.has(SkippedPair { winner_id: ids[it.winner], loser_id: ids[it.loser] })
+  }
+
+  prove every a in 0..ids.size {
+    every b in 0..ids.size {
+      if beats(rankings, ids[a], ids[b]) {
+        any it in count.locked + count.skipped { it.winner == a and it.loser == b }
+      }
+    }
+  }
+
+  Verdict { order, locked_count: count.locked.size, skipped }
+}
+
+// Renaming the paintings, and dropping those that were withdrawn, changes no score.
+fn by_place(ids: [Text], rankings: [List<Text>]) -> List<List<Size>> {
+  proved require ids.all_distinct(id => id)
+  claim every a in 0..ids.size {
+    every b in 0..ids.size {
+      votes_for(result, Size(a), Size(b)) == votes_for(rankings, ids[a], ids[b])
+    }
+  }
+
+  var ballots = List<List<Size>>()
+  for at, ranking in rankings {
+    invariant every a in 0..ids.size {
+      every b in 0..ids.size {
+        votes_for(ballots, Size(a), Size(b)) == votes_for(rankings[..at], ids[a], ids[b])
+      }
+    }
+
+    ballots.push(places_of(ids, ranking))
+  }
+
+  ballots
+}
+
+fn places_of(ids: [Text], ranking: [Text]) -> List<Size> {
+  proved require ids.all_distinct(id => id)
+  claim every a in 0..ids.size {
+    every b in 0..ids.size {
+      names_first(result, Size(a), Size(b)) == names_first(ranking, ids[a], ids[b])
+    }
+  }
+
+  var places = List<Size>()
+  for at, id in ranking {
+    invariant every a in 0..ids.size { places.has(a) == ranking[..at].has(ids[a]) }
+    invariant every a in 0..ids.size {
+      every b in 0..ids.size {
+        names_first(places, Size(a), Size(b)) == names_first(ranking[..at], ids[a], ids[b])
+      }
+    }
+
+    proof preferences.naming_one_more(ranking[..at], id)
+    if ids.find(id) is some(place) {
+      proof preferences.naming_one_more(places, Size(place))
+      places.push(place)
+    }
+  }
+
+  places
+}
+
+pub proof fn the_same_ballots_give_the_same_verdict(
+  ids: [Text],
+  rankings: [List<Text>],
+  shuffled: [List<Text>],
+) {
+  require ids.all_distinct(id => id) and is_permutation(rankings, shuffled)
+  claim of(ids, rankings) == of(ids, shuffled)
+
+  preferences.same_scores_give_same_preferences(
+    ids.size,
+    by_place(ids, rankings),
+    by_place(ids, shuffled),
+  )
+}
+
+proof fn same_members_permute(a: [Text], b: [Text]) {
+  require a.all_distinct(id => id) and every id in a { b.has(id) }
+  require b.all_distinct(id => id) and every id in b { a.has(id) }
+  claim is_permutation(a, b)
+
+  prove every id in a + b { a.count_of(id) == b.count_of(id) } by {
+    counts_once(a, id)
+    counts_once(b, id)
+  }
+}
+
+proof fn counts_once(ids: [Text], id: Text) {
+  require ids.all_distinct(it => it)
+  claim ids.count_of(id) == if ids.has(id) { 1 } else { 0 }
+}
