@@ -31,7 +31,7 @@ fn overview(db: State, user: User, id: Str, saved: Exhibition) -> Overview {
     entries: paintings.entries(db, user, id),
     ballot_count: voters.size,
     has_voted: voters.has(user.id),
-    selection: selection.of(db, id, saved.plan.wall),
+    selection: selection.of(db, id),
   }
 }
 

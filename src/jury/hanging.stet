@@ -102,7 +102,7 @@ fn shows_painter(works: [Work], painter: Str) -> Bool { works.any(work => work.p
 // The wall that some works take up, with a gap after each.
 pub spec fn span(wall: Wall, works: [Work]) -> Int { works.sum(work => work.width + wall.gap) }
 
-spec fn has_one_each(works: [Work]) -> Bool {
+pub spec fn has_one_each(works: [Work]) -> Bool {
   every j in 0..works.size {
     every i in 0..j { works[i].painter != works[j].painter }
   }
@@ -188,6 +188,7 @@ pub spec fn refilled_row(wall: Wall, was: Row, remaining: [Work]) -> Row {
 // A work is a first if its painter has none yet, and it fits beside the firsts ahead of it.
 spec fn firsts_among(wall: Wall, kept: [Work], queue: [Work]) -> [Work] {
   claim every work in result { kept.has(work) or queue.has(work) }
+  claim every work in kept { result.has(work) }
 
   work = queue.last() else return kept
   ahead = firsts_among(wall, kept, queue[..queue.size - 1])
