@@ -108,6 +108,12 @@ pub fn own_ballot(db: State, user: User, exhibition_id: Str) -> Ballot? {
 
 // Members are told how many there are, and only a secretary who they are.
 pub fn voters(db: State, exhibition_id: Str) -> List<Text> {
+  claim every id: Text {
+    result.has(id) == (db.ballots.row((exhibition_id, id)) is not none)
+  }
+
+  claim result.strictly_sorted((a, b) => a < b)
+
   db.ballots.all().under(exhibition_id).keys().map(((_, voter)) => voter)
 }
 

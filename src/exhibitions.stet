@@ -36,6 +36,11 @@ fn overview(db: State, user: User, id: Str, saved: Exhibition) -> Overview {
 }
 
 export query list(user: User, db: State) -> List<Overview> {
+  claim if succeeds {
+    result.map(it => it.id) == access.exhibitions(db).map(row => row.0)
+      and every it in result { identical(it, one(user, db, it.id)) }
+  }
+
   access.exhibitions(db).map(((id, saved)) => overview(db, user, id, saved))
 }
 

@@ -17,6 +17,7 @@ import ./closing
 import ./people
 import ./routes
 import ./rules
+import ./secrecy
 import ./state { database }
 
 // A ballot is only opened for its own member, for the rule that checks it, and for the count.
