@@ -42,17 +42,26 @@ test "only a secretary can tell what a member's email address is" with scenarios
       () => admin.post_call(Server.people.invite("Ann", "ann@example.com", :member)),
       () => admin.post_call(Server.people.invite("Ann", "amy@example.com", :member)),
     )
+    take_part("bo", bo, admin)
   })
 }
 
 // The test also has the secretary close the vote. A ballot that changes the result has to show in
-// it, so here Ann is outvoted in one world, and joins a unanimous vote in the other.
+// it, so here Ann joins a unanimous vote in one world, and in the other casts any other ballot and
+// is outvoted.
 test "nobody else can tell how a member has voted, not even the secretary" with scenarios {
-  set_time_limit(5m)
+  set_time_limit(10m)
+  dissent: [Str; 3] = each(
+    ["Boats", "Hills", "Drums"],
+    ["Drums", "Boats", "Hills"],
+    ["Drums", "Hills", "Boats"],
+    ["Hills", "Boats", "Drums"],
+    ["Hills", "Drums", "Boats"],
+  )
+
   two_worlds.run(play, worlds => {
-    show = open_for_votes()
-    (one_way, another) =
-      (show.casting(["Boats", "Drums", "Hills"]), show.casting(["Drums", "Boats", "Hills"]))
+    (show, di) = (open_for_votes(), joined("di"))
+    (one_way, another) = (show.casting(["Boats", "Drums", "Hills"]), show.casting(dissent))
     _ = worlds.secretly_either(
       owner: show.ann,
       outsiders: [show.bo, show.secretary, anonymous()],
@@ -61,7 +70,14 @@ test "nobody else can tell how a member has voted, not even the secretary" with 
     )
     show.bo.send(show.casting(["Sea", "Market", "Hills"]))
     show.cy.send(show.casting(["Sea", "Market", "Boats", "Drums"]))
-    show.secretary.send(show.casting(["Sea", "Market", "Boats", "Drums", "Hills"]))
+    everything = show.casting(["Sea", "Market", "Boats", "Drums", "Hills"])
+    show.secretary.send(everything)
+    di.send(everything)
+
+    // The test can't make up an upload, so this shows it one that works.
+    next_id = show.secretary.send(Server.exhibitions.create(spring))
+    painting_id = show.bo.send(Server.paintings.enter(next_id, Details { title: "Sky", width: 50 }))
+    show.bo.send(Server.photos.set(painting_id, picture()))
   })
 }
 
@@ -94,6 +110,10 @@ fn set_up_users(name: Str) -> Customer {
 
 // Shows the test a call that works for each export.
 fn take_part(name: Str, member: TestClient, secretary: TestClient) {
+  _ = vote_in_new_exhibition(member, secretary)
+  closed_id = vote_in_new_exhibition(member, secretary)
+  secretary.send(Server.closing.close(closed_id, Seen.of(spring.wall)))
+
   open_id = secretary.send(Server.exhibitions.create(spring))
   _ = secretary.send(Server.exhibitions.change(open_id, Edit.of(spring, spring)))
   dated = Plan { ..spring, opening_day: time.Date.parse("2028-01-01") }
@@ -106,10 +126,6 @@ fn take_part(name: Str, member: TestClient, secretary: TestClient) {
   _ = member.send(Server.paintings.change(kept, Edit.of(details, details)))
   member.send(Server.photos.set(kept, picture()))
   member.send(Server.paintings.remove(removed, Seen.of(details)))
-
-  _ = vote_in_new_exhibition(member, secretary)
-  closed_id = vote_in_new_exhibition(member, secretary)
-  secretary.send(Server.closing.close(closed_id, Seen.of(spring.wall)))
 }
 
 fn vote_in_new_exhibition(member: TestClient, secretary: TestClient) -> Text {
@@ -125,5 +141,6 @@ fn vote_in_new_exhibition(member: TestClient, secretary: TestClient) -> Text {
   secretary.send(Server.voting.open(voting_id))
   member.send(Server.paintings.withdraw(own[0]))
   member.send(Server.voting.cast(voting_id, rivals, Seen.of(0)))
+  expect member.send(Server.voting.my_ballot(voting_id)).ranking == rivals
   voting_id
 }

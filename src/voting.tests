@@ -1,5 +1,6 @@
 import test_tabs { css }
-import server/scenarios { becomes_true, wait }
+import server/scenarios { anonymous, becomes_true, wait }
+import ./account { joined }
 import ./helpers { open_for_entries, open_for_votes }
 import ./main { play }
 import ./paintings { Details }
@@ -64,6 +65,25 @@ test "a second ballot replaces the first, unless it comes from a page that's beh
     expect show.ann.send(first) fails e and e.code == "changed_elsewhere"
     expect show.ann.send(Server.voting.my_ballot(show.id)).ranking[0] == show.entry("Hills").id
     expect show.overview().ballot_count == 1
+  })
+}
+
+test "members who rank the same paintings each get their own ballot back, even after the close" {
+  play(() => {
+    (show, di) = (open_for_votes(), joined("di"))
+    asking = Server.voting.my_ballot(show.id)
+    blank = show.secretary.send(asking)
+    titles: [Str; 5] = ["Hills", "Sea", "Drums", "Market", "Boats"]
+    ids = titles.map(title => show.entry(title).id)
+    di.send(show.casting(titles))
+    expect show.secretary.send(asking) == blank and blank.revision == 0
+
+    show.secretary.send(show.casting(titles.reversed()))
+    show.secretary.send(show.closing_vote())
+    expect di.send(asking) == BallotPaper { ranking: ids, revision: 1 }
+    expect show.secretary.send(asking) == BallotPaper { ranking: ids.reversed(), revision: 1 }
+    expect show.ann.send(asking).revision == 0
+    expect anonymous().send(asking) fails e and e.kind is :signed_out
   })
 }
 
