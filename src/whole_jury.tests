@@ -1,0 +1,141 @@
+// Takes the server through random exhibitions beside a slow model, which is written from NOTES.md
+// and shares no code with it. This covers what the proofs leave out: that a fair request succeeds,
+// that ids sort in the order of entry and of withdrawal, and what each withdrawal is said to do.
+import calls { Seen }
+import random
+import server/scenarios { kill, start }
+import ./closing
+import ./exhibitions
+import ./helpers { Show, open_for_entries, spring }
+import ./main { play }
+import ./paintings
+import ./selection { Placing, Standing }
+import ./voting
+
+data Piece { id: Text, painter: Int, width: Int }
+data Link { winner: Int, loser: Int, share: F64 }
+data ModelWall { firsts: List<Piece>, extras: List<Piece> }
+
+fn leads_to(locked: [Link], from: Int, to: Int) -> Bool {
+  from == to or locked.any(it => it.winner == from and leads_to(locked, it.loser, to))
+}
+
+fn jury_order(pieces: [Piece], ballots: [List<Text>]) -> List<Piece> {
+  var majorities = List<Link>(), locked = List<Link>()
+  for winner, a in pieces {
+    for loser, b in pieces {
+      with_both = ballots.filter(ballot => ballot.has(a.id) and ballot.has(b.id))
+      wins = with_both.count(ballot => (ballot.find(a.id) else 0) < (ballot.find(b.id) else 0))
+      if 2 * wins > with_both.size {
+        majorities.push(Link { winner, loser, share: F64(wins) / F64(with_both.size) })
+      }
+    }
+  }
+
+  for link in majorities.sorted_by(it => (-it.share, it.winner, -it.loser)) {
+    if not leads_to(locked, link.loser, link.winner) { locked.push(link) }
+  }
+
+  var order = List<Piece>(), waiting: List<Int> = List.filled_by(pieces.size, at => at)
+  while waiting.find_where(low => not locked.any(it => it.loser == low and waiting.has(it.winner)))
+      is some(next) {
+    order.push(pieces[waiting.remove(next)])
+  }
+
+  order
+}
+
+fn fits(row: [Piece]) -> Bool {
+  row.sum(it => it.width) + (row.size - 1) * spring.wall.gap <= spring.wall.width
+}
+
+fn ModelWall.has(self, piece: Piece) -> Bool { @firsts.has(piece) or @extras.has(piece) }
+
+fn ModelWall.rehung(self, order: [Piece]) -> ModelWall {
+  var firsts = @firsts.filter(it => order.has(it)), extras = List<Piece>()
+  queue = order.sorted_by(it => not @has(it))
+  for piece in queue {
+    if firsts.all(it => it.painter != piece.painter) and fits(firsts + [piece]) {
+      firsts.push(piece)
+    }
+  }
+
+  for piece in queue {
+    if not firsts.has(piece) and fits(firsts + extras + [piece]) { extras.push(piece) }
+  }
+
+  ModelWall { firsts, extras }
+}
+
+fn ModelWall.placings(self, order: [Piece], remaining: [Piece]) -> List<Placing> {
+  order.map(piece => {
+    standing: Standing = if @firsts.has(piece) {
+      :first
+    } else if @extras.has(piece) {
+      :extra
+    } else if remaining.has(piece) {
+      :reserve
+    } else {
+      :withdrawn
+    }
+
+    Placing { painting_id: piece.id, standing }
+  })
+}
+
+test "a whole exhibition agrees with a slow model" (seed: u32) with scenarios {
+  set_time_limit(2m)
+  play(() => {
+    show = open_for_entries()
+    members = [copy show.ann, copy show.bo, copy show.cy, copy show.secretary]
+    var rng = random.new(seed), pieces = List<Piece>(), ballots = Map<Int, List<Text>>()
+    var painters: List<Int> = [0, 0, 1, 1, 2, 2, 3, 3]
+    rng.shuffle(edit painters)
+    for painter in painters[..3 + rng.below(6)] {
+      width = 10 * (2 + rng.below(14))
+      pieces.push(Piece {
+        id: members[painter].send(show.entering("Untitled", width)),
+        painter,
+        width,
+      })
+    }
+
+    // Some members vote twice and some never, and a painting may be withdrawn between ballots.
+    show.secretary.send(Server.voting.open(show.id))
+    for _ in 0..1 + rng.below(7) {
+      voter = rng.below(members.size)
+      var ranking = pieces.filter(it => it.painter != voter).map(it => it.id)
+      rng.shuffle(edit ranking)
+      revision = members[voter].send(Server.voting.my_ballot(show.id)).revision
+      members[voter].send(Server.voting.cast(show.id, ranking, Seen.of(revision)))
+      ballots[voter] = ranking
+      if rng.below(8) == 0 and not pieces.is_empty() {
+        gone = pieces.remove(rng.below(pieces.size))
+        members[gone.painter].send(Server.paintings.withdraw(gone.id))
+      }
+    }
+
+    show.secretary.send(show.closing_vote())
+    order = jury_order(pieces, ballots.values())
+    var remaining = copy order, wall = ModelWall { firsts: [], extras: [] }.rehung(order)
+    expect show.overview().selection?.placings == wall.placings(order, remaining)
+    while not remaining.is_empty() {
+      gone = remaining.remove(rng.below(remaining.size))
+      members[gone.painter].send(Server.paintings.withdraw(gone.id))
+      if rng.below(8) == 0 {
+        kill()
+        start([])
+      }
+
+      (next, chosen) = (wall.rehung(remaining), show.overview().selection else panic("it's closed"))
+      expect chosen.placings == next.placings(order, remaining)
+      change = chosen.changes.last() else panic("something was withdrawn")
+      expect change.withdrawn == gone.id
+      expect change.brought_in
+        == remaining.filter(it => next.has(it) and not wall.has(it)).map(it => it.id)
+      expect change.taken_down
+        == remaining.filter(it => wall.has(it) and not next.has(it)).map(it => it.id)
+      wall = next
+    }
+  })
+}
