@@ -4,8 +4,6 @@
 import calls { Seen }
 import random
 import server/scenarios { kill, start }
-import ./closing
-import ./exhibitions
 import ./helpers { Show, open_for_entries, spring }
 import ./main { play }
 import ./paintings

@@ -24,13 +24,38 @@ pub fn ranked(entries: [Entry], chosen: Selection) -> List<Ranked> {
 }
 
 pub fn WallPlan.new(wall: Wall, works: [Ranked]) -> WallPlan {
+  // It draws just the works that were chosen, a gap apart, and inside the wall if they fit on it.
+  claim result.wall == wall
+    and result.spots.map(spot => spot.work)
+      == works.filter(work => work.standing is :first | :extra)
+  claim every at in 1..result.spots.size {
+    result.spots[at].left == result.spots[at - 1].right() + wall.gap
+  }
+
+  claim if result.spots.sum(spot => spot.work.entry.details.width + wall.gap) - wall.gap
+      <= wall.width {
+    every spot in result.spots { 0 <= spot.left and spot.right() <= wall.width }
+  }
+
   hung = works.filter(work => work.standing is :first | :extra)
   used = hung.sum(work => Int(work.entry.details.width)) + wall.gap * max(0, hung.size - 1)
   var spots = List<Spot>(), left = (wall.width - used) / 2
-  for work in hung {
+  spec start = left
+  prove hung.sum(work => work.entry.details.width + wall.gap)
+    == hung.sum(work => Int(work.entry.details.width)) + wall.gap * hung.size
+  for at, work in hung {
+    invariant spots.map(spot => spot.work) == hung[..at]
+    invariant left == start + hung[..at].sum(it => it.entry.details.width + wall.gap)
+    invariant left == start + spots.sum(spot => spot.work.entry.details.width + wall.gap)
+    invariant every spot in spots { start <= spot.left and spot.right() + wall.gap <= left }
+    invariant if spots.last() is some(last) { left == last.right() + wall.gap }
+    invariant every i in 1..spots.size { spots[i].left == spots[i - 1].right() + wall.gap }
+
     spots.push(Spot { work, left })
     left += work.entry.details.width + wall.gap
   }
 
   WallPlan { wall, spots, reserves: works.filter(work => work.standing is :reserve), used }
 }
+
+spec fn Spot.right(self) -> Int { @left + @work.entry.details.width }
