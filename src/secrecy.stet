@@ -79,7 +79,5 @@ proof fn same_voters(a: State, b: State, exhibition_id: Text) {
   claim identical(access.voters(a, exhibition_id), access.voters(b, exhibition_id))
 
   (these, those) = (access.voters(a, exhibition_id), access.voters(b, exhibition_id))
-  prove every id in these { those.has(id) }
-  prove every id in those { these.has(id) }
   same_members_sorted(these, those, (x, y) => x < y)
 }

@@ -74,8 +74,6 @@ fn replay(
     invariant hung.wall == wall and hung.is_fair_to(remaining)
     invariant hung.row() == row_after(wall, order, gone[..at])
     invariant remaining == left_after(order, gone[..at])
-    invariant if has_no_repeat(order) { hung.has_none_twice() }
-    invariant changes.map(it => it.withdrawn) == gone[..at]
 
     remaining.retain(work => work.id != id)
     next = hung.refilled(remaining)

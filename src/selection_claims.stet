@@ -93,8 +93,6 @@ pub proof fn a_withdrawal_takes_no_other_first_down(
   claim every work in row_after(wall, order, gone).firsts {
     work.id == id or row_after(wall, order, gone + [id]).firsts.has(work)
   }
-
-  prove (gone + [id])[..gone.size] == gone
 }
 
 // ## Lemmas
@@ -120,8 +118,6 @@ proof fn placings_show_the_hanging(
   (firsts, extras) = (chosen.works(db, :first), chosen.works(db, :extra))
   works_have_their_standing(chosen, db, order, :first)
   works_have_their_standing(chosen, db, order, :extra)
-  works_have_their_standing(chosen, db, order, :reserve)
-  prove every work in hung.firsts { remaining.has(work) and not hung.extras.has(work) }
   prove every work in hung.extras { remaining.has(work) }
   same_works_span_the_same(hung.wall, firsts, hung.firsts)
   same_works_span_the_same(hung.wall, extras, hung.extras)

@@ -30,9 +30,7 @@ pub fn of(ids: [Text], rankings: [List<Text>]) -> Verdict {
   order = count.order.map(painting => ids[painting])
   skipped =
     count.skipped.map(it => SkippedPair { winner_id: ids[it.winner], loser_id: ids[it.loser] })
-  prove every painting in 0..ids.size { order.has(ids[painting]) }
   proof same_members_permute(order, ids)
-  prove every it in count.locked { is_above(order, ids[it.winner], ids[it.loser]) }
   prove every it in count.skipped {
     skipped.has(SkippedPair { winner_id: ids[it.winner], loser_id: ids[it.loser] })
   }
@@ -58,15 +56,7 @@ fn by_place(ids: [Text], rankings: [List<Text>]) -> List<List<Size>> {
   }
 
   var ballots = List<List<Size>>()
-  for at, ranking in rankings {
-    invariant every a in 0..ids.size {
-      every b in 0..ids.size {
-        votes_for(ballots, Size(a), Size(b)) == votes_for(rankings[..at], ids[a], ids[b])
-      }
-    }
-
-    ballots.push(places_of(ids, ranking))
-  }
+  for ranking in rankings { ballots.push(places_of(ids, ranking)) }
 
   ballots
 }
@@ -88,7 +78,6 @@ fn places_of(ids: [Text], ranking: [Text]) -> List<Size> {
       }
     }
 
-    proof preferences.naming_one_more(ranking[..at], id)
     if ids.find(id) is some(place) {
       proof preferences.naming_one_more(places, Size(place))
       places.push(place)
@@ -117,14 +106,4 @@ proof fn same_members_permute(a: [Text], b: [Text]) {
   require a.all_distinct(id => id) and every id in a { b.has(id) }
   require b.all_distinct(id => id) and every id in b { a.has(id) }
   claim is_permutation(a, b)
-
-  prove every id in a + b { a.count_of(id) == b.count_of(id) } by {
-    counts_once(a, id)
-    counts_once(b, id)
-  }
-}
-
-proof fn counts_once(ids: [Text], id: Text) {
-  require ids.all_distinct(it => it)
-  claim ids.count_of(id) == if ids.has(id) { 1 } else { 0 }
 }

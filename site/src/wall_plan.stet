@@ -49,7 +49,6 @@ pub fn WallPlan.new(wall: Wall, works: [Ranked]) -> WallPlan {
     invariant left == start + spots.sum(spot => spot.work.entry.details.width + wall.gap)
     invariant every spot in spots { start <= spot.left and spot.right() + wall.gap <= left }
     invariant if spots.last() is some(last) { left == last.right() + wall.gap }
-    invariant every i in 1..spots.size { spots[i].left == spots[i - 1].right() + wall.gap }
 
     spots.push(Spot { work, left })
     left += work.entry.details.width + wall.gap

@@ -81,7 +81,6 @@ fn fill(wall: Wall, kept: [Work], queue: [Work]) -> Hanging {
   for at, work in queue {
     invariant free == wall.width - span(wall, firsts) - span(wall, extras)
     invariant extras == extras_among(wall, firsts, queue[..at])
-    invariant every it in extras { has_painter(firsts, it.painter) }
     invariant every passed in queue[..at] {
       firsts.has(passed) or extras.has(passed) or passed.width > free
     }

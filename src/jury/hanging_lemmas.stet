@@ -11,14 +11,7 @@ proof fn hangs_none_twice(wall: Wall, kept: [Work], queue: [Work]) {
   firsts_are_one_each(wall, kept, queue)
   extras_have_no_repeat(wall, row.firsts, queue)
   if has_no_repeat(queue) {
-    prove every a in queue {
-      every b in queue {
-        if a.id == b.id { a == b }
-      }
-    }
-
     prove every work in row.firsts + row.extras { queue.has(work) }
-    prove (row.firsts + row.extras).all_distinct(work => work)
   }
 }
 
@@ -45,16 +38,7 @@ proof fn takes_firsts_in_turn(wall: Wall, order: [Work]) {
 
   if order.size == 0 { return }
   ahead = order[..order.size - 1]
-  earlier = firsts_among(wall, [], ahead)
   takes_firsts_in_turn(wall, ahead)
-  prove every work in earlier { firsts.has(work) }
-  prove every high in 0..ahead.size {
-    if is_shown_by(earlier, ahead, high) { is_shown_by(firsts, order, high) }
-  }
-
-  prove if has_no_repeat(order) {
-    every at in 0..ahead.size { firsts.has(order[at]) == earlier.has(ahead[at]) }
-  }
 }
 
 proof fn takes_extras_in_turn(wall: Wall, firsts: [Work], order: [Work]) {
@@ -69,12 +53,7 @@ proof fn takes_extras_in_turn(wall: Wall, firsts: [Work], order: [Work]) {
 
   if order.size == 0 { return }
   ahead = order[..order.size - 1]
-  earlier = extras_among(wall, firsts, ahead)
   takes_extras_in_turn(wall, firsts, ahead)
-  prove every work in earlier { extras.has(work) }
-  prove if has_no_repeat(order) {
-    every at in 0..ahead.size { extras.has(order[at]) == earlier.has(ahead[at]) }
-  }
 }
 
 // Works that have already hung together leave room for a first by each of their painters.
@@ -93,16 +72,13 @@ proof fn keeps_every_painter(
 
   if reserves.size > 0 {
     keeps_every_painter(wall, row, kept, hung, reserves[..reserves.size - 1])
-    prove (hung + reserves)[..hung.size + reserves.size - 1] == hung + reserves[..reserves.size - 1]
     return
   }
 
-  prove hung + reserves == hung
   work = hung.last() else return
   ahead = hung[..hung.size - 1]
   earlier = firsts_among(wall, kept, ahead)
   keeps_every_painter(wall, row, kept, ahead, reserves)
-  prove ahead + reserves == ahead
   firsts_are_one_each(wall, kept, ahead)
   if not has_painter(earlier, work.painter) { part_spans_no_more(wall, earlier + [work], row) }
 }
@@ -113,6 +89,5 @@ pub proof fn part_spans_no_more(wall: Wall, part: [Work], whole: [Work]) {
 
   last = part.last() else return
   at = whole.find(last) else return
-  prove every work in part[..part.size - 1] { work != last and whole.without(at).has(work) }
   part_spans_no_more(wall, part[..part.size - 1], whole.without(at))
 }

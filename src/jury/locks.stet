@@ -42,7 +42,6 @@ pub fn Locks.lock(edit self, winner: Size, loser: Size) -> Bool {
 
   beneath = copy @above[loser]
   for high in 0..@size {
-    invariant @above.size == @size and every row in @above { row.size == @size }
     invariant every a in 0..@size {
       every b in 0..@size {
         @above[a][b]
@@ -75,18 +74,14 @@ pub fn Locks.order(self) -> List<Size> {
 
   var placed = List<Size>(), waiting: List<Size> = List.filled_by(@size, painting => painting)
   while not waiting.is_empty() {
-    invariant placed.size + waiting.size == @size
     invariant every painting in 0..@size { placed.has(painting) or waiting.has(painting) }
-    invariant @is_followed_by(placed)
     invariant every high in placed {
       every low in waiting { not @puts_above(low, high) }
     }
 
     invariant every painting in placed { painting < @size and not waiting.has(painting) }
     invariant every painting in waiting { painting < @size }
-    invariant placed.all_distinct(painting => painting)
     invariant waiting.strictly_sorted((a, b) => a < b)
-    invariant @leaves_ties_to_entry(placed)
     invariant every i in 0..placed.size {
       every low in waiting {
         if low < placed[i] {

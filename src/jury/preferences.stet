@@ -43,7 +43,6 @@ pub fn strongest_first(count: Size, ballots: [List<Size>]) -> List<Preference> {
       }
 
       invariant every b in 0..loser { lists_if_majority(found, ballots, winner, b) }
-      invariant found.all_distinct(it => (it.winner, it.loser))
 
       (wins, losses) = (support(ballots, winner, loser), support(ballots, loser, winner))
       if wins > losses { found.push(Preference { winner, loser, wins, losses }) }

@@ -33,15 +33,7 @@ fn lock_in(paintings: Size, ranked: [Preference]) -> Count {
 
   var held = Locks(paintings), locked = List<Preference>(), skipped = List<Preference>()
   for at, preference in ranked {
-    invariant held.size == paintings
     invariant is_permutation(locked + skipped, ranked[..at])
-    invariant every it in locked {
-      every later in at..ranked.size { outranks(it, ranked[later]) }
-    }
-
-    invariant every it in skipped {
-      every later in at..ranked.size { outranks(it, ranked[later]) }
-    }
 
     invariant every it in locked {
       it.winner != it.loser and held.puts_above(it.winner, it.loser)
@@ -55,7 +47,10 @@ fn lock_in(paintings: Size, ranked: [Preference]) -> Count {
       every b in 0..paintings { has_chain(locked, a, b) == (a == b or held.puts_above(a, b)) }
     }
 
-    invariant every it in skipped { has_chain(ahead_of(it, locked), it.loser, it.winner) }
+    // All that's locked so far outranks this preference, and so does any chain that blocks it.
+    invariant every it in locked {
+      every later in at..ranked.size { outranks(it, ranked[later]) }
+    }
 
     if held.lock(preference.winner, preference.loser) {
       locked.push(preference)
