@@ -119,20 +119,16 @@ pub fn voters(db: State, exhibition_id: Str) -> List<Text> {
 
 // Every ballot, without its voter. main.stet claims that only closing the vote calls this.
 pub fn rankings_to_count(db: State, _secretary: Staff, exhibition_id: Str) -> List<List<Text>> {
-  claim result.size == db.ballots.count_under(exhibition_id)
-  claim every voter_id: Text {
-    if validity.saved_ranking(db, exhibition_id, voter_id) is some(ranking) { result.has(ranking) }
-  }
-
+  spec voted = voters(db, exhibition_id)
+  claim result.size == voted.size
   claim if validity.is_valid(db) {
-    every ranking in result {
-      any voter_id: Text {
-        validity.saved_ranking(db, exhibition_id, voter_id) == ranking
-      }
+    every at, ranking in result {
+      validity.saved_ranking(db, exhibition_id, voted[at]) == ranking
     }
   }
 
-  db.ballots.all().under(exhibition_id).values().map(sealed => {
+  voters(db, exhibition_id).map(voter_id => {
+    sealed = db.ballots.get((exhibition_id, voter_id)) else panic("each voter has a ballot")
     sealed.read(private_rows.read_as(sealed.owner))?.ranking else panic("it's read as its owner")
   })
 }

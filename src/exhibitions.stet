@@ -45,6 +45,11 @@ export query list(user: User, db: State) -> List<Overview> {
 }
 
 export query one(user: User, db: State, id: Text) -> Overview {
+  claim if succeeds {
+    db.exhibitions.row(id) == Exhibition { plan: result.plan, stage: result.stage }
+      and result.selection == selection.of(db, id)
+  }
+
   overview(db, user, id, access.exhibition(db, id))
 }
 

@@ -84,9 +84,18 @@ pub type State {
 
 pub State is store.Tables
 
-pub fn State.stage_of(self, exhibition_id: Str) -> Stage? { @exhibitions.get(exhibition_id)?.stage }
+// The rules and the mutations both call these two, so only their claims would notice a mistake.
+pub fn State.stage_of(self, exhibition_id: Str) -> Stage? {
+  claim result == @exhibitions.row(exhibition_id)?.stage
+
+  @exhibitions.get(exhibition_id)?.stage
+}
 
 pub fn State.entry_count(self, exhibition_id: Str, painter_id: Str) -> Int {
+  spec entered = @paintings.contents()
+    .filter((_, it) => it.exhibition_id == exhibition_id and it.painter_id == painter_id)
+  claim result == min(entered.size(), 1 << 50)  // That's as far as the store counts.
+
   @paintings.count_by(it => it.entrant, (exhibition_id, painter_id))
 }
 

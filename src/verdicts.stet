@@ -55,10 +55,7 @@ fn by_place(ids: [Text], rankings: [List<Text>]) -> List<List<Size>> {
     }
   }
 
-  var ballots = List<List<Size>>()
-  for ranking in rankings { ballots.push(places_of(ids, ranking)) }
-
-  ballots
+  rankings.map(ranking => places_of(ids, ranking))
 }
 
 fn places_of(ids: [Text], ranking: [Text]) -> List<Size> {
