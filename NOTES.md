@@ -56,6 +56,7 @@
 - Nobody gets a second work hung while another member's first would still fit, even if it would
   only fit with every second work taken down.
 - The wall is never overfilled, and no reserve is left waiting that would fit in the space that's left.
+- Works are taken in the jury's order, and none is hung twice.
 - A withdrawn painting is never hung, and someone else's withdrawal never leaves you off the wall.
 
 ## Other rules

@@ -15,21 +15,35 @@ To work on it, use `stet run --watch` and `stet test`, which need Node 22.15 or 
 
 ## What's proved
 
+### The count and the wall
+
 | Rule | Proved | Only tested |
 |-|-|-|
-| The wall is never overfilled | For every hanging, with its gaps, before and after withdrawals. Nothing that's left out would fit | That it's given the saved widths, and that the page draws what it chose |
-| First works come before seconds | A painter who's left out has nothing that would fit, even with every extra work taken down | That works are taken in the jury's order, and that none is hung twice |
-| A withdrawal never costs someone else their place | A first work stays a first work, and only remaining works are hung | Finding the withdrawals, and replaying them in order |
-| Ranked pairs | The locks never form a circle. The order has every painting once, follows every locked preference, and goes against every skipped one | Finding the majorities, taking the strongest first, breaking ties, and that the count finishes |
-| Standing aside never counts against a painting | A ballot that leaves a painting out changes none of its scores | That strength is a share and not a margin. That no ballot ranks its member's own work is checked on every save |
-| The same ballots give the same selection | The order of the ballots changes no score | That the jury's order is then the same |
-| Members see only their own ballots | The compiler checks that a ballot is opened only to show it to its member, to check it on saving, and to count it | That no reply gives one away |
-| Only its painter changes a painting, and after the vote opens only by withdrawing it | For every mutation | |
-| Nobody enters too many paintings, or one that's wider than the wall | For every mutation | That a changed plan still suits the entries |
-| Only its member changes a ballot, and only during the vote | For every mutation | That it ranks all of the others' paintings |
-| Only a secretary changes an exhibition. It never goes back a stage, and its order and wall measurements are fixed at the close | For every mutation | |
+| Ranked pairs | Closing counts each of the exhibition's saved ballots once. Every majority is locked or skipped, and nothing else is. One is skipped only if stronger locks lead from its loser to its winner, where strength is a share. The order follows every lock, and leaves the rest to the order of entry. The count ends | That paintings' ids sort in the order of entry, and that the count is quick |
+| Standing aside never counts against a painting | With or without its painter's ballot, the count weighs the same preferences about it, with the same scores. If it loses to none, it's above all that it beats, and all later entries | Two things that aren't promised, which are question 6 in NOTES.md |
+| The same ballots give the same selection | The order of the ballots makes no difference to the verdict. The wall is the one hanging that the rules allow for that verdict, the saved measurements and the withdrawals | |
+| The wall is never overfilled | Of the wall that members are sent, by the saved widths and gaps, after any withdrawals. No work is hung twice or after it's withdrawn, and no reserve would fit | That the page is sent the same widths, and draws them. Where it places the works that it's given is proved |
+| First works come before seconds | Each painter on the wall has one first. A painter who's left out has nothing that would fit, even with every extra work taken down | |
+| Works are taken in the jury's order | Each is hung in its turn if it fits. At the close, a work is passed over for a lower one only if it's wider, or if its painter has a first already and the lower one is someone else's | |
+| A withdrawal never costs someone else their place | One more withdrawal leaves every other first hanging. Withdrawals are replayed in the order of their ids | That a later withdrawal's id sorts later, and the lists of what each brought in and took down |
+| Members see only their own ballots | What's on a ballot makes no difference to anyone else's reply or refusal from the five queries about exhibitions. The compiler checks that a ballot is opened only to show it to its member, to check it on saving, and to count it | That no other route gives one away, for each way to rank three paintings. Nothing checks how long a reply takes |
 
-The last four say what can't be saved. That a fair request succeeds is only tested, and nothing about the page is proved. The scenes in src/*.tests read the page back, and try races, lost replies and restarts. test/large_jury.py compares the built server's order of 250 paintings with a count of its own.
+### What can't be saved
+These are proved of every mutation, and checked on every save too.
+- Only a secretary changes an exhibition. It never skips a stage or goes back, and its wall's measurements are fixed at the close.
+- Only its painter changes a painting, and after the vote opens only by withdrawing it.
+- Nobody enters too many paintings, or one that's wider than the wall. A plan isn't changed so as to break either rule, or deleted while it has paintings. A withdrawn painting may be wider than the new wall.
+- Only its member changes a ballot, and only during the vote. It ranks each of the others' paintings that's in the running once, and nothing else. That `cast` saves the order that was sent is proved too.
+- A vote closes with an order of just its paintings that are in the running, each once, and that never changes.
+
+That only a secretary can set someone else's name is checked on every save, and not proved.
+
+### Where the proofs stop
+- They take the store's word for its tables, and say nothing of a call that panics or runs out of memory.
+- Those about the saved ballots and the wall assume that ballots and verdicts are whole, as src/validity.stet defines it. That's proved of a new server, and after every mutation. Rows that another release saved aren't checked again at a start.
+- That a fair request succeeds is only tested. So are accounts, photos, and all of the page apart from where it places the works.
+
+The scenes in src/*.tests read the page back, and try races, lost replies and restarts. src/whole_jury.tests compares random exhibitions with a slow model, and test/large_jury.py compares the built server's order of 250 paintings with a count of its own.
 
 ## Worth knowing
 - The result follows from the ballots, so with very few voters it can show how they voted. Whoever has the server's files can read every ballot.
@@ -37,7 +51,8 @@ The last four say what can't be saved. That a fair request succeeds is only test
 - Admins can demote or disable each other.
 
 ## Reading the code
-- src/jury/ has the count and the hanging, as plain functions with their claims. Start there.
+- src/jury/ has the count and the hanging, as plain functions with their claims. Start there. src/verdicts.stet and src/selection.stet tie those to the saved data.
+- src/jury/fairness.stet, src/selection_claims.stet, src/validity.stet and src/secrecy.stet say what the larger promises mean. They're only for the prover.
 - src/state.stet has the saved data and its rules, and src/access.stet says who may see what. Most other files in src/ export what the screens in site/src/ call.
 - The page uses Stet's sortable list, data table, zoomable, uploads, tabs, dialogs and toasts. The hanging list, the reserves and People are plain lists and not data tables, since they have pictures or buttons in place of columns, and the first two have only one meaningful order.
 
