@@ -24,7 +24,7 @@ To work on it, use `stet run --watch` and `stet test`, which need Node 22.15 or 
 | The same ballots give the same selection | The order of the ballots makes no difference to the verdict. The wall is the one hanging that the rules allow for that verdict, the saved measurements and the withdrawals | |
 | The wall is never overfilled | Of the wall that members are sent, by the saved widths and gaps, after any withdrawals. No work is hung twice or after it's withdrawn, and no reserve would fit | That the page is sent the same widths, and draws them. Where it places the works that it's given is proved |
 | First works come before seconds | Each painter on the wall has one first. A painter who's left out has nothing that would fit, even with every extra work taken down | |
-| Works are taken in the jury's order | Each is hung in its turn if it fits. At the close, a work is passed over for a lower one only if it's wider, or if its painter has a first already and the lower one is someone else's | |
+| Works are taken in the jury's order | Each is hung in its turn if it fits. At the close, a work is passed over for a lower one only if it's wider, or if its painter has a first already and the lower one is someone else's first | |
 | A withdrawal never costs someone else their place | One more withdrawal leaves every other first hanging. Withdrawals are replayed in the order of their ids | That a later withdrawal's id sorts later, and the lists of what each brought in and took down |
 | Members see only their own ballots | What's on a ballot makes no difference to anyone else's reply or refusal from the five queries about exhibitions. The compiler checks that a ballot is opened only to show it to its member, to check it on saving, and to count it | That no other route gives one away, for each way to rank three paintings. Nothing checks how long a reply takes |
 

@@ -14,6 +14,10 @@ pub fn is_secretary(user: User) -> Bool { user.role >= Role.secretary.rank() }
 
 // Newest first, each with its id.
 pub fn exhibitions(db: State) -> List<(Text, Exhibition)> {
+  claim every (id, it) in result {
+    db.exhibitions.row(id) is some(saved) and identical(saved, it)
+  }
+
   db.exhibitions.all().reversed().to_list()
 }
 

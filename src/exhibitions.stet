@@ -36,9 +36,10 @@ fn overview(db: State, user: User, id: Str, saved: Exhibition) -> Overview {
 }
 
 export query list(user: User, db: State) -> List<Overview> {
+  spec shows = access.exhibitions(db)
   claim if succeeds {
-    result.map(it => it.id) == access.exhibitions(db).map(row => row.0)
-      and every it in result { identical(it, one(user, db, it.id)) }
+    result.size == shows.size
+      and every at, it in result { identical(it, one(user, db, shows[at].0)) }
   }
 
   access.exhibitions(db).map(((id, saved)) => overview(db, user, id, saved))
