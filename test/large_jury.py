@@ -1,5 +1,5 @@
 #!/usr/bin/env python3
-"""Takes the built server through a large exhibition, and checks the result against its own count."""
+"""Takes the built server through large exhibitions, and checks each result."""
 import http.cookiejar
 import itertools
 import json
@@ -13,10 +13,11 @@ import urllib.request
 import uuid
 from fractions import Fraction
 
-MEMBERS, ENTRIES_EACH = 25, 10
+MEMBERS, ENTRIES_EACH = 100, 10
 WALL = {"width": 4000, "gap": 10}
 PASSWORD = "a-long-test-password"
 URL = os.environ["URL"]
+dice = random.Random(1804)
 
 
 class Client:
@@ -78,19 +79,17 @@ def ranked_pairs(ids, rankings):
     return order
 
 
-def check_wall(show):
+def check_wall(show, members):
     entries = {entry["id"]: entry for entry in show["entries"]}
     placings = show["selection"]["placings"]
     hung = [entries[it["painting_id"]] for it in placings if it["standing"] in ("first", "extra")]
     used = sum(entry["details"]["width"] + WALL["gap"] for entry in hung) - WALL["gap"]
     assert used <= WALL["width"], "the wall is overfilled"
-    assert len({entry["painter"] for entry in hung}) == MEMBERS, "there's room for every member"
+    assert len({entry["painter"] for entry in hung}) == len(members), "there's room for every member"
 
 
-def hold_exhibition():
-    dice = random.Random(1804)
-    secretary = eventually(lambda: signed_in("admin@example.com"))
-    members = [invited(secretary, number) for number in range(MEMBERS)]
+def hold_vote(secretary, members, arrange):
+    """Each member ranks as `arrange(number, ids)` does, but without their own paintings."""
     plan = {"title": "Large", "wall": WALL, "entry_limit": ENTRIES_EACH}
     show_id = secretary.call("exhibitions/create", plan=plan)
 
@@ -101,29 +100,53 @@ def hold_exhibition():
 
     secretary.call("voting/open", exhibition_id=show_id)
     rankings = []
-    for member in members:
-        ranking = [id for id, painter in painters.items() if painter is not member]
-        dice.shuffle(ranking)
+    for number, member in enumerate(members):
+        ranking = [id for id in arrange(number, list(painters)) if painters[id] is not member]
         member.call("voting/cast", exhibition_id=show_id, ranking=ranking, seen_revision=0)
         rankings.append(ranking)
 
     started = time.monotonic()
     secretary.call("closing/close", exhibition_id=show_id, seen_wall=WALL)
     print(f"Counted {len(painters)} paintings in {time.monotonic() - started:.2f} s.")
+    return show_id, painters, rankings
 
+
+def at_random(_, ids):
+    return dice.sample(ids, len(ids))
+
+
+def order_of(show):
+    return [it["painting_id"] for it in show["selection"]["placings"]]
+
+
+def agrees_with_a_second_count(secretary, members):
+    show_id, painters, rankings = hold_vote(secretary, members, at_random)
     order = ranked_pairs(list(painters), rankings)
     for id in order[:20]:
         painters[id].call("paintings/withdraw", id=id)
         show = secretary.call("exhibitions/one", id=show_id)
-        assert [it["painting_id"] for it in show["selection"]["placings"]] == order
-        check_wall(show)
+        assert order_of(show) == order
+        check_wall(show, members)
+
+
+# The server gives a request 10 s of CPU, and a vote that needs more can never be closed.
+def closes_the_largest_vote(secretary, members):
+    show_id, painters, _ = hold_vote(secretary, members, at_random)
+    assert sorted(order_of(secretary.call("exhibitions/one", id=show_id))) == sorted(painters)
+
+
+def hold_exhibitions():
+    secretary = eventually(lambda: signed_in("admin@example.com"))
+    members = [invited(secretary, number) for number in range(MEMBERS)]
+    agrees_with_a_second_count(secretary, members[:25])
+    closes_the_largest_vote(secretary, members)
 
 
 settings = {**os.environ, "ADMIN_EMAIL": "admin@example.com", "ADMIN_PASSWORD": PASSWORD, "SMTP": "log"}
 with open("server.log", "w") as log:
     server = subprocess.Popen([os.environ["PROGRAM"]], env=settings, stdout=log, stderr=log)
     try:
-        hold_exhibition()
+        hold_exhibitions()
     finally:
         server.terminate()
         server.wait()
