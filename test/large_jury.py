@@ -129,17 +129,26 @@ def agrees_with_a_second_count(secretary, members):
         check_wall(show, members)
 
 
-# The server gives a request 10 s of CPU, and a vote that needs more can never be closed.
-def closes_the_largest_vote(secretary, members):
-    show_id, painters, _ = hold_vote(secretary, members, at_random)
-    assert sorted(order_of(secretary.call("exhibitions/one", id=show_id))) == sorted(painters)
+# The server gives a request 10 s of CPU, and a vote that needs more can never be closed. Each part
+# of the count has its own worst case, so this tries juries that disagree and agree in several ways.
+def closes_the_largest_vote_however_they_rank(secretary, members):
+    def in_one_circle(number, ids):
+        return ids[number * ENTRIES_EACH:] + ids[:number * ENTRIES_EACH]
+
+    for arrange in at_random, in_one_circle:
+        show_id, painters, _ = hold_vote(secretary, members, arrange)
+        assert sorted(order_of(secretary.call("exhibitions/one", id=show_id))) == sorted(painters)
+
+    for agreed in list, reversed, lambda ids: random.Random(1).sample(ids, len(ids)):
+        show_id, painters, _ = hold_vote(secretary, members, lambda _, ids: agreed(ids))
+        assert order_of(secretary.call("exhibitions/one", id=show_id)) == list(agreed(list(painters)))
 
 
 def hold_exhibitions():
     secretary = eventually(lambda: signed_in("admin@example.com"))
     members = [invited(secretary, number) for number in range(MEMBERS)]
     agrees_with_a_second_count(secretary, members[:25])
-    closes_the_largest_vote(secretary, members)
+    closes_the_largest_vote_however_they_rank(secretary, members)
 
 
 settings = {**os.environ, "ADMIN_EMAIL": "admin@example.com", "ADMIN_PASSWORD": PASSWORD, "SMTP": "log"}
