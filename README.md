@@ -43,11 +43,12 @@ That only a secretary can set someone else's name is checked on every save, and 
 - Those about the saved ballots and the wall assume that ballots and verdicts are whole, as src/validity.stet defines it. That's proved of a new server, and after every mutation. Rows that another release saved aren't checked again at a start.
 - That a fair request succeeds is only tested. So are accounts, photos, and all of the page apart from where it places the works.
 
-The scenes in src/*.tests read the page back, and try races, lost replies and restarts. src/whole_jury.tests compares random exhibitions with a slow model, and test/large_jury.py compares the built server's order of 250 paintings with a count of its own.
+The scenes in src/*.tests read the page back, and try races, lost replies and restarts. src/whole_jury.tests compares random exhibitions with a slow model, and test/large_jury.py compares the built server's order of 250 paintings with a count of its own, and closes five votes of 1,000.
 
 ## Worth knowing
 - The result follows from the ballots, so with very few voters it can show how they voted. Whoever has the server's files can read every ballot.
 - Photos go to members as they were sent, at full size and with any location that's in them. The page says so.
+- A vote has to be counted within a request's 10 s of CPU. On an 8-core machine, 100 members with 10 paintings each took about 1 s and 150 took 3 s, but 200 couldn't be closed. Nothing stops entries short of that.
 - Admins can demote or disable each other.
 
 ## Reading the code

@@ -4,18 +4,25 @@
 // `wins` ballots put the winner above the loser, and `losses` put it below.
 pub data Preference { winner: Size, loser: Size, wins: Size, losses: Size }
 
-// A ballot says nothing about a pair unless it ranks both. That's how its painter stands aside.
-pub fn prefers(ballot: [Size], better: Size, worse: Size) -> Bool {
-  claim if result { ballot.has(better) and ballot.has(worse) and better != worse }
-  claim result == names_first(ballot, better, worse)
+// `result[a][b]` is the number of ballots that put a above b.
+fn tally(count: Size, ballots: [List<Size>]) -> List<List<Size>> {
+  claim result.size == count and every row in result { row.size == count }
+  claim every a in 0..count {
+    every b in 0..count { result[a][b] == votes_for(ballots, Size(a), Size(b)) }
+  }
 
-  ballot.find(better) is some(high) and ballot.find(worse) is some(low) and high < low
+  claim never panics
+
+  // Searching each ballot again for every pair would make a large vote too slow to close.
+  places: List<List<Size?>> =
+    ballots.map(ballot => List.filled_by(count, painting => ballot.find(painting)))
+  List.filled_by(count, a => List.filled_by(count, b => places.count(it => prefers(it[a], it[b]))))
 }
 
-pub fn support(ballots: [List<Size>], better: Size, worse: Size) -> Size {
-  claim result == votes_for(ballots, better, worse)
-
-  ballots.count(ballot => prefers(ballot, better, worse))
+// A ballot says nothing about a pair unless it gives both a place. That's how its painter stands
+// aside.
+fn prefers(place: Size?, rival_place: Size?) -> Bool {
+  place is some(high) and rival_place is some(low) and high < low
 }
 
 // Each pair that has a majority, strongest first.
@@ -23,6 +30,7 @@ pub fn strongest_first(count: Size, ballots: [List<Size>]) -> List<Preference> {
   claim are_the_majorities(result, count, ballots)
   claim is_strongest_first(result)
 
+  votes = tally(count, ballots)
   var found = List<Preference>()
   for winner in 0..count {
     invariant every it in found { is_majority(it, count, ballots) and it.winner < winner }
@@ -44,7 +52,7 @@ pub fn strongest_first(count: Size, ballots: [List<Size>]) -> List<Preference> {
 
       invariant every b in 0..loser { lists_if_majority(found, ballots, winner, b) }
 
-      (wins, losses) = (support(ballots, winner, loser), support(ballots, loser, winner))
+      (wins, losses) = (votes[winner][loser], votes[loser][winner])
       if wins > losses { found.push(Preference { winner, loser, wins, losses }) }
     }
   }
@@ -140,8 +148,8 @@ pub proof fn standing_aside_changes_no_score(
   rival: Size,
 ) {
   require identical(all, others + [ballot]) and not ballot.has(own)
-  claim support(all, own, rival) == support(others, own, rival)
-  claim support(all, rival, own) == support(others, rival, own)
+  claim votes_for(all, own, rival) == votes_for(others, own, rival)
+  claim votes_for(all, rival, own) == votes_for(others, rival, own)
 }
 
 pub proof fn casting_order_changes_no_score(
@@ -151,7 +159,7 @@ pub proof fn casting_order_changes_no_score(
   b: Size,
 ) {
   require is_permutation(ballots, shuffled)
-  claim support(ballots, a, b) == support(shuffled, a, b)
+  claim votes_for(ballots, a, b) == votes_for(shuffled, a, b)
 }
 
 // The claims of `strongest_first` allow only one answer, and it depends on nothing but the scores.
@@ -161,7 +169,7 @@ pub proof fn same_scores_give_same_preferences(
   those: [List<Size>],
 ) {
   require every a in 0..count {
-    every b in 0..count { support(these, a, b) == support(those, a, b) }
+    every b in 0..count { votes_for(these, a, b) == votes_for(those, a, b) }
   }
 
   claim strongest_first(count, these) == strongest_first(count, those)
