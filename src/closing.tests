@@ -3,6 +3,7 @@ import test_tabs { css }
 import server/scenarios { becomes_true, kill, start }
 import ./helpers { closed, open_for_entries, open_for_votes }
 import ./main { play }
+import ./paintings { Details }
 import ./voting
 
 with scenarios
@@ -136,5 +137,23 @@ test "when three painters' ballots form a circle, the count shows what was skipp
     tab = show.bo.open_tab("{show.address()}?tab=count")
     expect tab.texts(css(".stats dd")) == ["3", "2", "1"]
     expect tab.texts(css("#skipped tbody tr > *")) == ["Hills", "Sea"]
+  })
+}
+
+// Nobody can correct a height once the vote has opened.
+test "one painter's mistyped height doesn't squash the drawing of the wall" with test_tabs {
+  play(() => {
+    show = open_for_entries()
+    sea = Details { title: "Sea", width: 100, height: 8_000 }
+    _ = show.ann.send(Server.paintings.enter(show.id, sea))
+    _ = show.bo.send(show.entering("Boats", 90))
+    show.secretary.send(Server.voting.open(show.id))
+    show.cy.send(show.casting(["Sea", "Boats"]))
+    show.secretary.send(show.closing_vote())
+
+    tab = show.bo.open_tab(show.address())
+    tab.resize(1280, 800)
+    expect tab.bounding_box(css(".wall rect.plaster")).width > 300.0
+    expect tab.has_text(css("#hung"), "100 × 8,000 cm")
   })
 }
