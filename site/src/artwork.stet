@@ -14,8 +14,13 @@ pub fn size_text(details: Details) -> Text {
   }
 }
 
-// A painting with no height is drawn as a landscape that's at most a meter high.
+// Every drawing gets its heights here. A painting with none is drawn as a landscape that's at most
+// a meter high.
 pub fn drawn_height(details: Details) -> Int {
+  // The wall is scaled to its tallest painting, so none is drawn higher than a gallery's ceiling.
+  claim 1 <= result <= 400
+  claim if details.height is some(height) and height <= 400 { result == height }
+
   details.height else (details.width * 3 / 4).clamp(1, 100)
 }
 
