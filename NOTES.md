@@ -64,7 +64,8 @@
   neighbors, and none is needed at either end.
 - A painting's height and photo are optional, and play no part in the selection. A photo can be
   up to 8 MB, and can be replaced until the vote opens.
-- The wall is drawn in the jury's order from the left, with the row centered.
+- The wall is drawn in the jury's order from the left, with the row centered. A painting that's
+  over 4 m high is drawn 4 m high, and listed at the height that was entered.
 - The secretary allows each member from 1 to 10 entries. A member needn't enter any in order to vote.
 - A painting that's too wide for what's left is passed over, and a narrower one below it may be hung.
 - After the first works, the rest are hung in the jury's order, be they seconds or thirds.

@@ -21,7 +21,7 @@ pub fn drawn_height(details: Details) -> Int {
   claim 1 <= result <= 400
   claim if details.height is some(height) and height <= 400 { result == height }
 
-  details.height else (details.width * 3 / 4).clamp(1, 100)
+  min(details.height else (details.width * 3 / 4).clamp(1, 100), 400)
 }
 
 fn photo_address(entry: Entry) -> Url? {
