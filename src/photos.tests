@@ -1,7 +1,7 @@
 import codec
 import test_tabs { css }
 import server/scenarios { anonymous, becomes_true }
-import ./helpers { open_for_entries }
+import ./helpers { Show, open_for_entries }
 import ./main { play }
 
 with scenarios
@@ -36,5 +36,53 @@ test "a photo has to be a picture, of one's own painting" {
     expect show.ann.send(Server.photos.set(id, picture(bytes: "<script>"))) fails e
       and e.message.starts_with("Choose a JPEG")
     expect show.bo.send(Server.photos.set(id, picture())) fails e and e.kind is :forbidden
+  })
+}
+
+// ## What a camera adds
+
+// 32 pixels wide and 16 high, with nothing in it but the picture.
+const plain_jpeg: [u8] = embed "golden/red_and_blue.jpg"
+const home = "12 rue du Commerce, Jacmel"
+
+fn jpeg_with(marker: u8, contents: [u8]) -> List<u8> {
+  var bytes = concat([plain_jpeg[..2], [0xff, marker]])
+  bytes.put_be16(u16(contents.size + 2))
+  concat([bytes, contents, plain_jpeg[2..]])
+}
+
+// Exif data with an orientation, and a GPS directory that names the painter's home.
+fn exif(orientation: u16 = 1) -> List<u8> {
+  var bytes = concat(["MM"])
+  words: [u16] = [
+    42, 0, 8,                                                          // the header
+    2, 0x0112, 3, 0, 1, orientation, 0, 0x8825, 4, 0, 1, 0, 38, 0, 0,  // the main directory
+    1, 0x001c, 7, 0, u16(home.size), 0, 56, 0, 0,                      // the GPS directory
+  ]
+  for word in words { bytes.put_be16(word) }
+  concat([bytes, home])
+}
+
+fn camera_jpeg(orientation: u16 = 1) -> List<u8> {
+  jpeg_with(0xe1, concat(["Exif", [0, 0], exif(orientation: orientation)]))
+}
+
+// Ann chooses this file on her page as the photo of "Sea", and Bo downloads it.
+fn as_others_get_it(show: Show, file: [u8]) -> List<u8> {
+  (tab, was) = (show.ann.open_tab(show.address()), show.entry("Sea"))
+  tab.add_file("At home in Jacmel", "image/jpeg", file)
+  tab.type(css("input[type=file]"), "At home in Jacmel")
+  expect becomes_true(5s, () => show.entry("Sea").photo_version != was.photo_version)
+  tab.close()
+  reply = show.bo.get("/photos/{was.id}")
+  expect reply.status() == 200
+  reply.bytes()
+}
+
+test "a photo doesn't tell the other members where it was taken" with test_tabs {
+  play(() => {
+    show = open_for_entries()
+    _ = show.ann.send(show.entering("Sea", 80))
+    expect not as_others_get_it(show, camera_jpeg()).contains(home)
   })
 }
