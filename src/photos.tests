@@ -1,4 +1,5 @@
 import codec
+import crc
 import test_tabs { css }
 import server/scenarios { anonymous, becomes_true }
 import ./helpers { Show, open_for_entries }
@@ -84,5 +85,39 @@ test "a photo doesn't tell the other members where it was taken" with test_tabs 
     show = open_for_entries()
     _ = show.ann.send(show.entering("Sea", 80))
     expect not as_others_get_it(show, camera_jpeg()).contains(home)
+  })
+}
+
+// The chunk goes after the header, which is the first 33 bytes.
+fn png_with(kind: Str, contents: [u8]) -> List<u8> {
+  var bytes = concat([pixel[..33]])
+  bytes.put_be32(u32(contents.size))
+  bytes.extend(concat([kind, contents]))
+  bytes.put_be32(crc.crc32(0, concat([kind, contents])))
+  concat([bytes, pixel[33..]])
+}
+
+test "what members get depends on the picture alone, whatever else is in its file" with test_tabs {
+  set_time_limit(2m)
+  play(() => {
+    show = open_for_entries()
+    _ = show.ann.send(show.entering("Sea", 80))
+    as_jpeg = as_others_get_it(show, plain_jpeg)
+    for file in [
+      camera_jpeg(),
+      jpeg_with(0xe1, concat(["http://ns.adobe.com/xap/1.0/", [0], "<City>{home}</City>"])),
+      jpeg_with(0xed, concat(["Photoshop 3.0", [0], home])),
+      jpeg_with(0xfe, home),                // a comment
+      concat([plain_jpeg, camera_jpeg()]),  // a second picture, as a phone adds for depth or HDR
+    ] {
+      expect as_others_get_it(show, file) == as_jpeg
+    }
+
+    as_png = as_others_get_it(show, pixel)
+    for file in [png_with("eXIf", exif()), png_with("tEXt", concat(["Comment", [0], home]))] {
+      expect as_others_get_it(show, file) == as_png
+    }
+
+    expect as_png != as_jpeg
   })
 }
