@@ -63,7 +63,8 @@
 - The wall is one row, measured in whole centimeters. The secretary sets a gap to leave between
   neighbors, and none is needed at either end.
 - A painting's height and photo are optional, and play no part in the selection. A photo can be
-  up to 8 MB, and can be replaced until the vote opens.
+  replaced until the vote opens. The page sends only its picture, as a JPEG of up to 2,048 pixels
+  a side, and the server takes up to 8 MB.
 - The wall is drawn in the jury's order from the left, with the row centered. A painting that's
   over 4 m high is drawn 4 m high, and listed at the height that was entered.
 - The secretary allows each member from 1 to 10 entries. A member needn't enter any in order to vote.

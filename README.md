@@ -47,7 +47,7 @@ The scenes in src/*.tests read the page back, and try races, lost replies and re
 
 ## Worth knowing
 - The result follows from the ballots, so with very few voters it can show how they voted. Whoever has the server's files can read every ballot.
-- Photos go to members as they were sent, at full size and with any location that's in them. The page says so.
+- The page redraws a photo before sending it, which leaves out where it was taken. The server keeps what it's sent, since this copy of Stet has no extra/exif. So a photo that an earlier release saved, or that a painter sends without the page, may still have its location.
 - A vote has to be counted within a request's 10 s of CPU. On an 8-core machine, 100 members with 10 paintings each took about 1 s and 150 took 3 s, but 200 couldn't be closed. Nothing stops entries short of that.
 - Admins can demote or disable each other.
 

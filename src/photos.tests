@@ -121,3 +121,40 @@ test "what members get depends on the picture alone, whatever else is in its fil
     expect as_png != as_jpeg
   })
 }
+
+// A JPEG's frame header has its height and then its width.
+fn width_and_height(jpeg: [u8]) -> (Int, Int)? {
+  at = try jpeg.find_bytes([0xff, 0xc0, 0, 17, 8])
+  (Int(try jpeg.be16(at + 7)), Int(try jpeg.be16(at + 5)))
+}
+
+// The frame header then says that it's larger than its data, and a browser fills in the rest.
+fn stretched_jpeg(width: u16, height: u16) -> List<u8> {
+  at = plain_jpeg.find_bytes([0xff, 0xc0, 0, 17, 8]) else panic("it has a frame header")
+  var bytes = concat([plain_jpeg[..at + 5]])
+  bytes.put_be16(height)
+  bytes.put_be16(width)
+  concat([bytes, plain_jpeg[at + 9..]])
+}
+
+test "a photo stays the way up that it was taken, and a large one keeps its shape" with test_tabs {
+  play(() => {
+    show = open_for_entries()
+    _ = show.ann.send(show.entering("Sea", 80))
+    expect width_and_height(as_others_get_it(show, camera_jpeg())) == (32, 16)
+    expect width_and_height(as_others_get_it(show, camera_jpeg(orientation: 6))) == (16, 32)
+    expect width_and_height(as_others_get_it(show, stretched_jpeg(3_000, 4_000))) == (1_536, 2_048)
+  })
+}
+
+test "the page says so if a file isn't a picture" with test_tabs {
+  play(() => {
+    show = open_for_entries()
+    _ = show.ann.send(show.entering("Sea", 80))
+    tab = show.ann.open_tab(show.address())
+    tab.add_file("sea.png", "image/png", "Not a picture")
+    tab.type(css("input[type=file]"), "sea.png")
+    expect becomes_true(5s, () => tab.has_text(css("#own"), "Choose a JPEG, PNG or WebP picture."))
+    expect show.entry("Sea").photo_version is none
+  })
+}

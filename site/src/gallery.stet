@@ -7,6 +7,7 @@ import ../../src/exhibitions { Overview }
 import ../../src/paintings { Entry }
 import ./artwork { Enlargeable, size_text }
 import ./entry_forms { EntryEditor, NewEntry }
+import ./photo_copy { redrawn }
 import ../../src/photos
 
 pub view Gallery(show: Overview) {
@@ -62,7 +63,7 @@ view OwnPaintings(show: Overview) {
     </ul>
     if show.stage is :entering and @own.any(entry => entry.photo_version is none) {
       <p class="muted">
-        "A painting has a stand-in picture until you add a photo. Members get the file as you send it, with any location that your camera put in it."
+        "A painting has a stand-in picture until you add a photo. Members get only the picture, and not where it was taken."
       </p>
     }
     if @is_adding {
@@ -92,7 +93,11 @@ view EntryButtons(entry: Entry) {
   action send_photo(file: File) {
     queue if running
 
-    _ = await uploads.send(file, () => await Server.photos.set(entry.id, file), group: entry.id)
+    _ = await uploads.send(
+      file,
+      () => await Server.photos.set(entry.id, await redrawn(file)),
+      group: entry.id,
+    )
   }
 
   <div class="row">
