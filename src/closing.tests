@@ -1,7 +1,7 @@
 import tasks
 import test_tabs { css }
 import server/scenarios { becomes_true, kill, start }
-import ./helpers { closed, open_for_entries, open_for_votes }
+import ./helpers { Show, closed, open_for_entries, open_for_votes }
 import ./main { play }
 import ./paintings { Details }
 import ./voting
@@ -121,16 +121,21 @@ test "the count lists the jury's whole order" with test_tabs {
   })
 }
 
+fn in_a_circle() -> Show {
+  show = open_for_entries()
+  _ = show.ann.send(show.entering("Sea", 100))
+  _ = show.bo.send(show.entering("Boats", 100))
+  _ = show.cy.send(show.entering("Hills", 100))
+  show.secretary.send(Server.voting.open(show.id))
+  show.cy.send(show.casting(["Sea", "Boats"]))
+  show.ann.send(show.casting(["Boats", "Hills"]))
+  show.bo.send(show.casting(["Hills", "Sea"]))
+  show
+}
+
 test "when three painters' ballots form a circle, the count shows what was skipped" with test_tabs {
   play(() => {
-    show = open_for_entries()
-    _ = show.ann.send(show.entering("Sea", 100))
-    _ = show.bo.send(show.entering("Boats", 100))
-    _ = show.cy.send(show.entering("Hills", 100))
-    show.secretary.send(Server.voting.open(show.id))
-    show.cy.send(show.casting(["Sea", "Boats"]))
-    show.ann.send(show.casting(["Boats", "Hills"]))
-    show.bo.send(show.casting(["Hills", "Sea"]))
+    show = in_a_circle()
     show.secretary.send(show.closing_vote())
     expect show.standings() == ["Sea first", "Boats first", "Hills reserve"]
 
@@ -155,5 +160,15 @@ test "one painter's mistyped height doesn't squash the drawing of the wall" with
     tab.resize(1280, 800)
     expect tab.bounding_box(css(".wall rect.plaster")).width > 300.0
     expect tab.has_text(css("#hung"), "100 × 8,000 cm")
+  })
+}
+
+// Only Bo has ranked both Hills and Sea, so "a majority preferred Hills over Sea" is his ballot.
+test "the count doesn't report what one member alone preferred" with test_tabs {
+  play(() => {
+    show = in_a_circle()
+    show.secretary.send(show.closing_vote())
+    tab = show.ann.open_tab("{show.address()}?tab=count")
+    expect tab.count(css("#order tbody tr")) == 3 and tab.count(css("#skipped")) == 0
   })
 }
