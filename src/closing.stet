@@ -35,6 +35,17 @@ export mutation close(
 pub data Workings { locked_count: Int, skipped: List<SkippedPair> }
 
 export query workings(_user: User, db: State, exhibition_id: Text) -> Workings {
+  // A majority of one or two judges would tell how each voted. So whichever two painters stood
+  // aside from a pair, at least three other members have ranked it.
+  spec voted = access.voters(db, exhibition_id)
+  claim if succeeds {
+    every painter: Text {
+      every rival: Text {
+        voted.count(voter => voter != painter and voter != rival) >= 3
+      }
+    }
+  }
+
   verdict =
     access.verdict(db, exhibition_id) else fail calls.not_found("That vote hasn't been counted.")
   Workings { locked_count: verdict.locked_count, skipped: verdict.skipped }
