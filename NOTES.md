@@ -75,7 +75,8 @@
 - A painting that's withdrawn during the vote is left out of the count, and ballots that ranked it
   still stand.
 - A ballot starts in a different order for each member, so that no entry is on top for everyone.
-- Head-to-head scores are never shown, since a 5–0 would tell how five people voted.
+- Head-to-head scores are never shown, since a 5–0 would tell how five people voted. The
+  skipped preferences and the number of locks are shown only if there were five ballots or more.
 - The vote opens only with two paintings or more. It closes only with a ballot, unless withdrawals
   have left nothing to compare.
 - An opening day can't be set in the past, by the date in Haiti. It's only a notice, and closes nothing.

@@ -2,6 +2,7 @@
 import calls { Seen }
 import server/backend { Staff, User }
 import ../share/measures { Wall }
+import ../share/privacy { ballots_for_privacy }
 import ./access
 import ./state { SkippedPair, State }
 import ./verdicts
@@ -34,11 +35,14 @@ export mutation close(
 
 pub data Workings { locked_count: Int, skipped: List<SkippedPair> }
 
-export query workings(_user: User, db: State, exhibition_id: Text) -> Workings {
+// This is none if too few members voted.
+export query workings(_user: User, db: State, exhibition_id: Text) -> Workings? {
+  spec voted = access.voters(db, exhibition_id)
+  claim if succeeds and voted.size >= 5 { result is not none }
+
   // A majority of one or two judges would tell how each voted. So whichever two painters stood
   // aside from a pair, at least three other members have ranked it.
-  spec voted = access.voters(db, exhibition_id)
-  claim if succeeds {
+  claim if succeeds and result is not none {
     every painter: Text {
       every rival: Text {
         voted.count(voter => voter != painter and voter != rival) >= 3
@@ -48,5 +52,6 @@ export query workings(_user: User, db: State, exhibition_id: Text) -> Workings {
 
   verdict =
     access.verdict(db, exhibition_id) else fail calls.not_found("That vote hasn't been counted.")
+  if access.voters(db, exhibition_id).size < ballots_for_privacy { return none }
   Workings { locked_count: verdict.locked_count, skipped: verdict.skipped }
 }

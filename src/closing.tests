@@ -1,6 +1,7 @@
 import tasks
 import test_tabs { css }
 import server/scenarios { becomes_true, kill, start }
+import ./account { joined }
 import ./helpers { Show, closed, open_for_entries, open_for_votes }
 import ./main { play }
 import ./paintings { Details }
@@ -107,10 +108,16 @@ test "a member whose ballot arrives after the close is told so" with test_tabs {
 
 test "the count lists the jury's whole order" with test_tabs {
   play(() => {
-    show = closed()
+    show = open_for_votes()
+    show.cast_all()
+    for member in [copy show.secretary, joined("di")] {
+      member.send(show.casting(["Sea", "Market", "Boats", "Hills", "Drums"]))
+    }
+
+    show.secretary.send(show.closing_vote())
     tab = show.cy.open_tab(show.address())
     tab.click("The count")
-    expect tab.texts(css(".stats dd")) == ["3", "10", "0"] and tab.count(css("#skipped")) == 0
+    expect tab.texts(css(".stats dd")) == ["5", "10", "0"] and tab.count(css("#skipped")) == 0
     expect tab.texts(css("#order tbody tr > *")).chunks(5).map(row => row.join(", ")) == [
       "Sea, ann, Hung as a first work, 100, 1",
       "Market, ann, In reserve, 60, 2",
@@ -133,15 +140,30 @@ fn in_a_circle() -> Show {
   show
 }
 
-test "when three painters' ballots form a circle, the count shows what was skipped" with test_tabs {
+test "when five ballots form a circle, the count shows what was skipped" with test_tabs {
   play(() => {
     show = in_a_circle()
+    show.secretary.send(show.casting(["Sea", "Boats", "Hills"]))
+    joined("di").send(show.casting(["Hills", "Boats", "Sea"]))
     show.secretary.send(show.closing_vote())
     expect show.standings() == ["Sea first", "Boats first", "Hills reserve"]
 
     tab = show.bo.open_tab("{show.address()}?tab=count")
-    expect tab.texts(css(".stats dd")) == ["3", "2", "1"]
+    expect tab.texts(css(".stats dd")) == ["5", "2", "1"]
     expect tab.texts(css("#skipped tbody tr > *")) == ["Hills", "Sea"]
+  })
+}
+
+// Only Bo has ranked both Hills and Sea, so "a majority preferred Hills over Sea" is his ballot.
+test "the count doesn't report what one member alone preferred" with test_tabs {
+  play(() => {
+    show = in_a_circle()
+    show.secretary.send(show.closing_vote())
+    tab = show.ann.open_tab("{show.address()}?tab=count")
+    expect tab.count(css("#order tbody tr")) == 3 and tab.count(css("#skipped")) == 0
+    expect tab.texts(css(".stats dd")) == ["3"] and tab.has_text(css("main"), "are kept back")
+    tab.click("My ballot")
+    expect tab.has_text(css("aside"), "the result itself may give yours away")
   })
 }
 
@@ -160,15 +182,5 @@ test "one painter's mistyped height doesn't squash the drawing of the wall" with
     tab.resize(1280, 800)
     expect tab.bounding_box(css(".wall rect.plaster")).width > 300.0
     expect tab.has_text(css("#hung"), "100 × 8,000 cm")
-  })
-}
-
-// Only Bo has ranked both Hills and Sea, so "a majority preferred Hills over Sea" is his ballot.
-test "the count doesn't report what one member alone preferred" with test_tabs {
-  play(() => {
-    show = in_a_circle()
-    show.secretary.send(show.closing_vote())
-    tab = show.ann.open_tab("{show.address()}?tab=count")
-    expect tab.count(css("#order tbody tr")) == 3 and tab.count(css("#skipped")) == 0
   })
 }

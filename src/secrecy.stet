@@ -55,8 +55,10 @@ pub fn workings_shows_no_ballot(edit db: State, user: User, id: Text, swap: Swap
     fails nothing {
   claim result
 
+  spec was = db
   before = outcome(() => closing.workings(user, db, id))
   if not swap.apply(edit db) { return proof_only(true) }
+  proof same_voters(was, db, id)
   after = outcome(() => closing.workings(user, db, id))
   proof_only(identical(before, after))
 }

@@ -3,6 +3,7 @@ import calls
 import icons { Icon }
 import extra/sortable { Sortable }
 import widgets/toasts
+import ../../share/privacy { ballots_for_privacy }
 import ../../src/exhibitions { Overview }
 import ../../src/paintings { Entry }
 import ../../src/voting { BallotPaper }
@@ -98,6 +99,11 @@ view BallotNotes(show: Overview) {
     <div class="card stack">
       <h3><Icon name={icons.lock}/>"Your ballot is yours alone"</h3>
       <p class="muted">"The secretary can see that you’ve voted, but not how."</p>
+      if show.ballot_count < ballots_for_privacy {
+        <p class="muted">
+          "With fewer than {ballots_for_privacy} ballots, though, the result itself may give yours away."
+        </p>
+      }
       <p id="turnout">"{show.ballot_count.with_noun("ballot is", "ballots are")} in."</p>
     </div>
     if not @own.is_empty() {

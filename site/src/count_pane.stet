@@ -1,21 +1,28 @@
 // How the result was reached: the jury's whole order, and the preferences that were skipped.
 import fields
 import extra/data_table { DataTable }
+import ../../share/privacy { ballots_for_privacy }
 import ../../src/closing { Workings }
 import ../../src/exhibitions { Overview }
 import ../../src/selection { Selection, Standing }
 import ./wall_plan { ranked }
 
 pub view CountPane(show: Overview, chosen: Selection) {
-  live workings = Server.closing.workings(show.id)
+  live reply = Server.closing.workings(show.id)
+  live workings = @reply else none
 
   <div class="sections">
-    if @workings is some(workings) {
-      <dl class="stats">
-        <div><dt>"Ballots counted"</dt><dd>"{show.ballot_count}"</dd></div>
+    <dl class="stats">
+      <div><dt>"Ballots counted"</dt><dd>"{show.ballot_count}"</dd></div>
+      if @workings is some(workings) {
         <div><dt>"Preferences locked in"</dt><dd>{workings.locked_count.with_commas()}</dd></div>
         <div><dt>"Skipped as circles"</dt><dd>{workings.skipped.size.with_commas()}</dd></div>
-      </dl>
+      }
+    </dl>
+    if show.ballot_count < ballots_for_privacy {
+      <p class="muted">
+        "With so few ballots, the head-to-head preferences are kept back, since they would show how someone voted."
+      </p>
     }
     <JuryOrder show={show} chosen={chosen}/>
     if @workings is some(workings) and not workings.skipped.is_empty() {

@@ -1,6 +1,7 @@
 // What the secretary has to do next for an exhibition.
 import calls
 import widgets/dialog
+import ../../share/privacy { ballots_for_privacy }
 import ../../src/closing
 import ../../src/exhibitions { Overview }
 import ../../src/people
@@ -80,7 +81,7 @@ view DuringTheVote(show: Overview) {
 
 fn closing_warning(show: Overview) -> Text {
   var warning = "The count will fill {cm(show.plan.wall.width)} of wall, and can’t be undone."
-  if show.ballot_count < 5 {
+  if show.ballot_count < ballots_for_privacy {
     warning.add(" With so few ballots, the result may show how someone voted.")
   }
 
