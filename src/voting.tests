@@ -159,3 +159,37 @@ test "a painting that's withdrawn drops off a ballot that's being arranged" with
     expect tab.has_text(css("#ballot"), "This ballot is cast.")
   })
 }
+
+test "a row that's moved back while the ballot is on its way stays where it was put"
+    with test_tabs {
+  play(() => {
+    show = open_for_votes()
+    tab = show.ann.open_tab(show.address())
+    dealt = tab.texts(css("#ballot cite"))
+    tab.click("Move {dealt[0]}")
+    for key in ["down", "enter"] { tab.press(key) }
+    tab.set_network(:late_request(10s))
+    tab.click("Cast my ballot")
+    tab.click("Move {dealt[0]}")
+    for key in ["up", "enter"] { tab.press(key) }
+    expect tab.texts(css("#ballot cite")) == dealt
+    tab.set_network(:ok)
+    wait(30s)
+    expect tab.texts(css("#ballot cite")) == dealt
+  })
+}
+
+test "a member can leave freely once a withdrawal has undone their only change" with test_tabs {
+  play(() => {
+    show = open_for_votes()
+    show.ann.send(show.casting(["Hills", "Boats", "Drums"]))
+    tab = show.ann.open_tab(show.address())
+    tab.click("Move Hills")
+    for key in ["down", "enter"] { tab.press(key) }
+    show.cy.send(show.withdrawing("Hills"))
+    wait(30s)
+    expect tab.has_text(css("#ballot"), "This ballot is cast.")
+    tab.click("How it works")
+    expect tab.address() == "/how-it-works"
+  })
+}
