@@ -193,3 +193,59 @@ test "a member can leave freely once a withdrawal has undone their only change" 
     expect tab.address() == "/how-it-works"
   })
 }
+
+type BallotStep = swap_top_two | cast_slowly | let_it_arrive | withdraw_top | look_at_paintings
+
+test "whatever happens meanwhile, a ballot stays as it's arranged, and says if that's cast"
+    with test_tabs {
+  set_time_limit(10m)
+
+  // Each run needs Chromium, so this tries every way to follow a move, and no longer sequences.
+  steps: [BallotStep; 4] = [
+    :swap_top_two,
+    each(BallotStep.all),
+    each(BallotStep.all),
+    each(:cast_slowly, :let_it_arrive),
+  ]
+  play(() => {
+    show = open_for_votes()
+    var arranged: List<Text> = ["Hills", "Boats", "Drums"]
+    show.ann.send(show.casting(arranged.map(title => title[..])))
+    var sent = copy arranged, tab = show.ann.open_tab(show.address())
+    tab.set_network(:late_request(3s), only: "/_calls/voting/cast", optional: true)
+    for step in steps {
+      match step {
+        :swap_top_two => {
+          tab.focus("Move {arranged[0]}")
+          for key in ["enter", "down", "enter"] { tab.press(key) }
+          arranged.swap(0, 1)
+        }
+        :cast_slowly => if tab.is_enabled("Cast my ballot") {
+          tab.click("Cast my ballot")
+          sent = copy arranged
+        }
+        :let_it_arrive => wait(4s)
+        :withdraw_top => if arranged.size > 2 {
+          gone = arranged.remove(0)
+          painter = if gone == "Hills" { show.cy } else { show.bo }
+          painter.send(show.withdrawing(gone))
+          sent.retain(title => title != gone)
+          expect becomes_true(15s, () => not tab.is_visible("Move {gone}"))
+        }
+        :look_at_paintings => for pane in ["Paintings", "My ballot"] { tab.click(pane) }
+      }
+
+      expect tab.texts(css("#ballot cite")) == arranged
+    }
+
+    wait(8s)
+    saved = show.ann.send(Server.voting.my_ballot(show.id)).ranking
+    expect saved == sent.map(title => show.entry(title).id)
+    expect tab.texts(css("#ballot cite")) == arranged
+    expect tab.has_text(css("#ballot"), "This ballot is cast.") == (sent == arranged)
+
+    // It asks before leaving an order that isn't cast, and a test answers no.
+    tab.click("How it works")
+    expect (tab.address() == "/how-it-works") == (sent == arranged)
+  })
+}
