@@ -9,9 +9,15 @@ import ../../src/paintings { Entry }
 import ../../src/voting { BallotPaper }
 import ./entry_rows { EntryLine, with_ids }
 
-// `unsent` is an order that hasn't been cast. The screen keeps it, so that it outlasts a look at
-// another tab.
-pub view BallotPane(show: Overview, paper: BallotPaper, edit unsent: List<Text>?) {
+// The order on the screen. A painting may be withdrawn while the member is still arranging the
+// rest.
+pub fn shown_ranking(paper: BallotPaper, arranged: List<Text>?) -> List<Text> {
+  (arranged else paper.ranking).filter(id => paper.ranking.has(id))
+}
+
+// `arranged` is the order as the member last left it, which may match the paper at one moment and
+// not the next. The screen keeps it, so that it outlasts a look at another tab.
+pub view BallotPane(show: Overview, paper: BallotPaper, edit arranged: List<Text>?) {
   <div class="with-aside">
     <section class="stack" id="ballot">
       if show.stage is :closed {
@@ -19,31 +25,30 @@ pub view BallotPane(show: Overview, paper: BallotPaper, edit unsent: List<Text>?
       } else if paper.ranking.is_empty() {
         <p class="empty">"Nobody else has a painting here, so you have nothing to rank."</p>
       } else {
-        <OpenBallot show={show} paper={paper} unsent={edit @unsent}/>
+        <OpenBallot show={show} paper={paper} arranged={edit @arranged}/>
       }
     </section>
     <BallotNotes show={show}/>
   </div>
 }
 
-view OpenBallot(show: Overview, paper: BallotPaper, edit unsent: List<Text>?) {
-  // A painting may be withdrawn while the member is still arranging the rest.
-  live ranking = (@unsent else paper.ranking).filter(id => paper.ranking.has(id))
+view OpenBallot(show: Overview, paper: BallotPaper, edit arranged: List<Text>?) {
+  live ranking = shown_ranking(paper, @arranged)
   live is_cast = paper.revision > 0 and @ranking == paper.ranking
   live decision = calls.deciding_on(paper.revision)
 
   fn rearrange(move: sortable.Move<Text>) {
     var moved = copy @ranking
     move.apply(edit moved, id => id)
-    @unsent = if moved == paper.ranking { none } else { moved }
+    @arranged = moved
   }
 
   action cast() {
     skip if running
 
-    arranged = copy @unsent
+    sent = copy @arranged
     await Server.voting.cast(show.id, @ranking, @decision.seen)
-    if @unsent == arranged { @unsent = none }
+    if @arranged == sent { @arranged = none }
     toasts.show("Mèsi! Your ballot is in.", kind: :success)
   }
 

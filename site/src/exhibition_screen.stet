@@ -4,7 +4,7 @@ import widgets/tabs
 import ../../src/account
 import ../../src/exhibitions { Stage }
 import ../../src/voting
-import ./ballot { BallotPane }
+import ./ballot { BallotPane, shown_ranking }
 import ./count_pane { CountPane }
 import ./gallery { Gallery }
 import ./layout { Shell }
@@ -34,10 +34,11 @@ view ExhibitionScreen(id: Text, edit tab: Pane? = none) at "/exhibitions/{id}" i
   live is_secretary = await Server.account.is_secretary()
   live panes = panes_at(@show.stage)
   live pane = if @tab is some(chosen) and @panes.has(chosen) { chosen } else { @panes[0] }
-  var unsent_ballot: List<Text>? = none
+  var arranged: List<Text>? = none
+  live has_uncast_moves = shown_ranking(@paper, @arranged) != @paper.ranking
 
   task guard_ballot {
-    run while @unsent_ballot is not none and @show.stage is :voting
+    run while @has_uncast_moves and @show.stage is :voting
 
     await router.ask_before_leaving("You haven’t cast this ballot. Leave anyway?")
   }
@@ -73,7 +74,7 @@ view ExhibitionScreen(id: Text, edit tab: Pane? = none) at "/exhibitions/{id}" i
       match @pane {
         :wall => if @show.selection is some(chosen) { <WallPane show={@show} chosen={chosen}/> }
         :count => if @show.selection is some(chosen) { <CountPane show={@show} chosen={chosen}/> }
-        :ballot => <BallotPane show={@show} paper={@paper} unsent={edit @unsent_ballot}/>
+        :ballot => <BallotPane show={@show} paper={@paper} arranged={edit @arranged}/>
         :paintings => <Gallery show={@show}/>
       }
     </tabs.Panel>
