@@ -18,6 +18,12 @@ pub fn exhibitions(db: State) -> List<(Text, Exhibition)> {
     db.exhibitions.row(id) is some(saved) and identical(saved, it)
   }
 
+  claim every id: Text {
+    if db.exhibitions.row(id) is not none {
+      any row in result { row.0 == id }
+    }
+  }
+
   db.exhibitions.all().reversed().to_list()
 }
 
@@ -104,6 +110,8 @@ pub fn own_ballot(db: State, user: User, exhibition_id: Str) -> Ballot? {
   claim if result is not none {
     db.ballots.row((exhibition_id, user.id)) is some(row) and row.owner == user.id
   }
+
+  claim result?.ranking == validity.saved_ranking(db, exhibition_id, user.id)
 
   sealed = try db.ballots.get((exhibition_id, user.id))
   ballot = try sealed.read(private_rows.read_as(user.id))

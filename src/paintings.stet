@@ -20,6 +20,9 @@ pub data Entry {
 
 // In the order of entry.
 pub fn entries(db: State, user: User, exhibition_id: Str) -> List<Entry> {
+  // The page draws the wall from these, so they have to be the widths that it was filled by.
+  claim every entry in result { db.paintings.row(entry.id)?.details == entry.details }
+
   var found = List<Entry>()
   for (id, painting) in access.paintings(db, exhibition_id) {
     found.push(Entry {

@@ -26,6 +26,11 @@ export query voters(_secretary: Staff, db: State, exhibition_id: Text) -> List<T
 pub data BallotPaper { ranking: List<Text>, revision: Int }
 
 export query my_ballot(user: User, db: State, exhibition_id: Text) -> BallotPaper {
+  // A member is shown the order that will be counted.
+  claim if succeeds and access.own_ballot(db, user, exhibition_id) is some(own) {
+    result.ranking == own.ranking.filter(id => db.paintings.row(id)?.withdrawal is none)
+  }
+
   to_rank = access.paintings_to_rank(db, user.id, exhibition_id)
   if access.own_ballot(db, user, exhibition_id) is some(saved) {
     ranking = access.without_withdrawn(db, saved.ranking)
