@@ -1,6 +1,6 @@
 import tasks
 import test_tabs { css }
-import server/scenarios { becomes_true, kill, start, wait }
+import server/scenarios { becomes_true, kill, move_clock, start, wait }
 import ./helpers { open_for_entries }
 import ./main { play }
 
@@ -53,6 +53,18 @@ test "a painting is entered once, even if it's sent again after the server is ki
     start([])
     _ = same_call.send(show.entering("Sea", 80))
     expect show.overview().entries.size == 1
+  })
+}
+
+test "the order of entry, which settles ties, survives a clock that's set back" {
+  play(() => {
+    show = open_for_entries()
+    _ = show.ann.send(show.entering("Sea", 80))
+    kill()
+    move_clock(-2h)
+    start([])
+    _ = show.bo.send(show.entering("Boats", 80))
+    expect show.overview().entries.map(entry => entry.details.title) == ["Sea", "Boats"]
   })
 }
 

@@ -75,3 +75,11 @@ test "through any run of withdrawals, the wall stays fair and nobody loses their
     hanging = next
   }
 }
+
+// NOTES.md asks about this.
+test "the same two withdrawals can give another wall in the other order" {
+  order = works([("a1", 150), ("b1", 50), ("c1", 200), ("d1", 100)])
+  hung = hang(Wall { width: 200, gap: 0 }, order)
+  expect ids(hung.refilled(order[1..]).refilled(order[2..])) == "d1"
+  expect ids(hung.refilled(order[..1] + order[2..]).refilled(order[2..])) == "c1"
+}
