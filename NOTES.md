@@ -13,13 +13,30 @@
    painter stood aside.
 4. **What settles a tie?** The earlier entry. Of two equally strong preferences, the one whose winner
    was entered earlier is locked first, and then the one whose loser was entered later.
-5. **Is there a quorum?** One ballot is enough. With very few, the order itself can show how someone
-   voted, so the secretary is warned before closing with fewer than five.
-6. **Is it enough that standing aside is no vote against a painting?** We say yes, but two things
-   can still leave a painter worse off. A painting that's on no ballot, as when its painter is the
-   only voter, is placed by the rule for ties: never below its place of entry, so perhaps last if it
-   was entered last. And ranked pairs chains preferences together, so if the others put B above your
-   painting and you put C above B, your ballot puts C above yours too.
+5. **Is there a quorum?** One ballot is enough, and the secretary is only warned below five. That
+   allows two harms, and refusing to close with fewer than five ballots would remove the first and
+   lessen the second. It would also stop a cooperative of four from using the app.
+   - A painting can be placed with nobody having judged it. If its painter is the only voter, the
+     rule for ties places it: first if it was entered first, and last if it was entered last. So a
+     secretary who paints can enter, vote and close alone, and come top.
+   - The jury's order can give a ballot away. With three painters, each pair has just one judge.
+     With four, one of them can work out another's whole ballot in about a fifth of all votes.
+6. **Is it enough that standing aside is no vote against a painting?** We say yes, but voting can
+   still cost a painter their place, since ranked pairs chains preferences together. If Cy puts Bo
+   above Ann, and two fit, Ann is hung. If Ann also votes, and puts Cy above Bo, she isn't. Ruling
+   that out would take another method than ranked pairs.
+7. **Should the order of withdrawals matter?** The brief says that the same ballots give the same
+   selection. We keep a reserve that has come in, so they don't after withdrawals. Take 200 cm with
+   no gaps, and works of 150, 50, 200 and 100 cm in the jury's order. If the first is withdrawn and
+   then the second, the fourth is hung. The other way round, the third is. Hanging afresh each time
+   would always give one wall, but could take down someone who has been told that they're in.
+8. **May the secretary withdraw a painting for its painter?** We say no. So if a painter has left,
+   been disabled or can't get online, their painting keeps its place and no reserve comes in. Nor
+   can anyone correct a wrong width once the vote has opened.
+9. **Is the secretary trusted with the list of members?** We say yes. A secretary can invite a second
+   address of their own, and so rank their own paintings, or disable someone before they vote.
+   Members see only the number of ballots, and two can have the same name. The alternative is to fix
+   the list of voters when the vote opens, and show it to everyone.
 
 ## Rules that always hold
 
@@ -39,7 +56,8 @@
 - Once the vote opens, no painting is added or changed. It can only be withdrawn, and that's final.
 
 ### Ballots
-- Members see only their own ballots. That goes for the secretary and the admin too.
+- Members see only their own ballots. That goes for the secretary and the admin too. Question 5 is
+  about what the result gives away.
 - Each member has one ballot. Only they can cast or change it, and only while the vote is open.
 - A ballot ranks each of everyone else's paintings once, and never the member's own.
 - Standing aside never counts against a painting: two paintings are compared only on the ballots

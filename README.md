@@ -11,7 +11,7 @@ NOTES.md has the rules, and the questions that the brief left open.
 
 Open http://127.0.0.1:8080 and sign in. Give your name under your account, invite the painters and a secretary under People, and plan an exhibition. With no mail settings, the server prints each invitation's link. It also starts with no settings at all, but then has nobody who can sign in.
 
-To work on it, use `stet run --watch` and `stet test`, which need Node 22.15 or later, and Chromium for a few tests.
+To work on it, use `stet run --watch` and `stet test`, which need Node 22.15 or later, and Chromium for some tests.
 
 ## What's proved
 
@@ -20,13 +20,13 @@ To work on it, use `stet run --watch` and `stet test`, which need Node 22.15 or 
 | Rule | Proved | Only tested |
 |-|-|-|
 | Ranked pairs | Closing counts each of the exhibition's saved ballots once. Every majority is locked or skipped, and nothing else is. One is skipped only if stronger locks lead from its loser to its winner, where strength is a share. The order follows every lock, and leaves the rest to the order of entry. The count ends | That paintings' ids sort in the order of entry, and that the count is quick |
-| Standing aside never counts against a painting | With or without its painter's ballot, the count weighs the same preferences about it, with the same scores. If it loses to none, it's above all that it beats, and all later entries | Two things that aren't promised, which are question 6 in NOTES.md |
-| The same ballots give the same selection | The order of the ballots makes no difference to the verdict. The wall is the one hanging that the rules allow for that verdict, the saved measurements and the withdrawals | |
-| The wall is never overfilled | Of the wall that members are sent, by the saved widths and gaps, after any withdrawals. No work is hung twice or after it's withdrawn, and no reserve would fit | That the page is sent the same widths, and draws them. Where it places the works that it's given is proved |
+| Standing aside never counts against a painting | With or without its painter's ballot, the count weighs the same preferences about it, with the same scores. If it loses to none, it's above all that it beats, and all later entries | Two things that aren't promised, which are in questions 5 and 6 in NOTES.md |
+| The same ballots give the same selection | The order of the ballots makes no difference to the verdict. The wall is the one hanging that the rules allow for that verdict, the saved measurements and the withdrawals in their order | That another order of withdrawals can give another wall, which is question 7 |
+| The wall is never overfilled | Of the wall that members are sent, by the saved widths and gaps, after any withdrawals. No work is hung twice or after it's withdrawn, and no reserve would fit. The page is sent those widths | That the page draws them. Where it places the works that it's given is proved, and that none is drawn over 4 m high |
 | First works come before seconds | Each painter on the wall has one first. A painter who's left out has nothing that would fit, even with every extra work taken down | |
 | Works are taken in the jury's order | Each is hung in its turn if it fits. At the close, a work is passed over for a lower one only if it's wider, or if its painter has a first already and the lower one is someone else's first | |
-| A withdrawal never costs someone else their place | One more withdrawal leaves every other first hanging. Withdrawals are replayed in the order of their ids | That a later withdrawal's id sorts later, and the lists of what each brought in and took down |
-| Members see only their own ballots | What's on a ballot makes no difference to anyone else's reply or refusal from the five queries about exhibitions. The compiler checks that a ballot is opened only to show it to its member, to check it on saving, and to count it | That no other route gives one away, for each way to rank three paintings. Nothing checks how long a reply takes |
+| A withdrawal never costs someone else their place | After the close, one more withdrawal leaves every other first hanging. Withdrawals are replayed in the order of their ids | That a later withdrawal's id sorts later, and the lists of what each brought in and took down |
+| Members see only their own ballots | Apart from the verdict that's saved at the close, what's on a ballot makes no difference to anyone else's reply or refusal from the five queries about exhibitions. The verdict's workings are sent only if at least three members voted besides any two painters. A member is shown their own ballot as it's saved, without what's been withdrawn. The compiler checks that a ballot is opened only to show it to its member, to check it on saving, and to count it | That no other route gives one away, for each way to rank three paintings. Nothing checks how long a reply takes, or what can be worked out from the jury's order |
 
 ### What can't be saved
 These are proved of every mutation, and checked on every save too.
@@ -39,9 +39,10 @@ These are proved of every mutation, and checked on every save too.
 That only a secretary can set someone else's name is checked on every save, and not proved.
 
 ### Where the proofs stop
+- That the verdict is the count of the ballots is proved of `closing.close`, which is the only way to close today. The rules on saving would let a new mutation close with those paintings in any order.
 - They take the store's word for its tables, and say nothing of a call that panics or runs out of memory.
 - Those about the saved ballots and the wall assume that ballots and verdicts are whole, as src/validity.stet defines it. That's proved of a new server, and after every mutation. Rows that another release saved aren't checked again at a start.
-- That a fair request succeeds is only tested. So are accounts, photos, and all of the page apart from where it places the works.
+- That a fair request succeeds is only tested. So are accounts, photos, and all of the page apart from where it places the works and how high it draws them.
 
 The scenes in src/*.tests read the page back, and try races, lost replies and restarts. src/whole_jury.tests compares random exhibitions with a slow model, and test/large_jury.py compares the built server's order of 250 paintings with a count of its own, and closes five votes of 1,000.
 

@@ -1,5 +1,6 @@
 // Proves that what's on a ballot makes no difference to what a query sends anyone else, whatever
-// their role. Nothing calls this code. Add a function for each new query that reads `db.ballots`.
+// their role. The saved verdict stays the same here, so this says nothing of what that gives away.
+// Nothing calls this code. Add a function for each new query that reads `db.ballots`.
 // `fails nothing` makes sure that refusals are compared too.
 import server/backend { Staff, User }
 import server/private_rows { Private }
