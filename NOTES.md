@@ -1,18 +1,6 @@
 # Notes
 
 ## Open questions
-1. **May a withdrawal take someone's second work down?** The brief brings in reserves, and also puts
-   every first work before any second. If a waiting member's first would fit in the freed space
-   together with that of the second works, we hang it, and second works give way. Nobody loses their
-   only place. The other reading, in which nothing ever comes down, could leave one member with three
-   works and another with none.
-2. **Is a member's "first" only their best-ranked painting?** We say no. If their best is too wide
-   for what's left, their next that fits is their first.
-3. **What makes a preference strong?** We use the winner's share of the ballots that ranked both
-   paintings, so 4–0 is as strong as 5–0. A margin would weaken a painting's wins just because its
-   painter stood aside.
-4. **What settles a tie?** The earlier entry. Of two equally strong preferences, the one whose winner
-   was entered earlier is locked first, and then the one whose loser was entered later.
 5. **Is there a quorum?** One ballot is enough, and the secretary is only warned below five. That
    allows two harms, and refusing to close with fewer than five ballots would remove the first and
    lessen the second. It would also stop a cooperative of four from using the app.
@@ -21,15 +9,6 @@
      secretary who paints can enter, vote and close alone, and come top.
    - The jury's order can give a ballot away. With three painters, each pair has just one judge.
      With four, one of them can work out another's whole ballot in about a fifth of all votes.
-6. **Is it enough that standing aside is no vote against a painting?** We say yes, but voting can
-   still cost a painter their place, since ranked pairs chains preferences together. If Cy puts Bo
-   above Ann, and two fit, Ann is hung. If Ann also votes, and puts Cy above Bo, she isn't. Ruling
-   that out would take another method than ranked pairs.
-7. **Should the order of withdrawals matter?** The brief says that the same ballots give the same
-   selection. We keep a reserve that has come in, so they don't after withdrawals. Take 200 cm with
-   no gaps, and works of 150, 50, 200 and 100 cm in the jury's order. If the first is withdrawn and
-   then the second, the fourth is hung. The other way round, the third is. Hanging afresh each time
-   would always give one wall, but could take down someone who has been told that they're in.
 8. **May the secretary withdraw a painting for its painter?** We say no. So if a painter has left,
    been disabled or can't get online, their painting keeps its place and no reserve comes in. Nor
    can anyone correct a wrong width once the vote has opened.
@@ -54,6 +33,7 @@
 - The wall can't be made narrower than an entry that hasn't been withdrawn, nor the limit lower than
   what someone has entered. An exhibition can be deleted only while it has no paintings.
 - Once the vote opens, no painting is added or changed. It can only be withdrawn, and that's final.
+  Not even a wrong width can be corrected.
 
 ### Ballots
 - Members see only their own ballots. That goes for the secretary and the admin too. Question 5 is
@@ -67,12 +47,18 @@
 - An exhibition goes from entries to the vote to the wall, and never back.
 - The strongest head-to-head preferences are locked in first, and one is skipped only if it would
   form a circle with those that are locked. The jury's order follows every locked preference.
-- The same ballots always give the same selection, whoever cast theirs first.
+- A preference's strength is the winner's share of the ballots that ranked both paintings, so 4–0 is
+  as strong as 5–0.
+- A tie goes to the earlier entry. Of two equally strong preferences, the one whose winner was
+  entered earlier is locked first, and then the one whose loser was entered later.
+- The same ballots, with the same withdrawals in the same order, always give the same selection,
+  whoever cast theirs first.
 - A vote closes with an order that has each of its paintings once, apart from those that have been
   withdrawn, and no others.
 - Once the vote is closed, the jury's order and the wall's measurements never change.
 - Nobody gets a second work hung while another member's first would still fit, even if it would
-  only fit with every second work taken down.
+  only fit with every second work taken down. So after a withdrawal, second works may give way.
+- A member's first is their best-ranked painting that fits in what's left.
 - The wall is never overfilled, and no reserve is left waiting that would fit in the space that's left.
 - Works are taken in the jury's order, and none is hung twice.
 - A withdrawn painting is never hung, and someone else's withdrawal never leaves you off the wall.
@@ -88,8 +74,9 @@
 - The secretary allows each member from 1 to 10 entries. A member needn't enter any in order to vote.
 - A painting that's too wide for what's left is passed over, and a narrower one below it may be hung.
 - After the first works, the rest are hung in the jury's order, be they seconds or thirds.
-- After a withdrawal, works that are hanging come before reserves of the same kind. So the wall
-  depends on the ballots and on the order of the withdrawals.
+- After a withdrawal, works that are hanging come before reserves of the same kind, so a reserve
+  that has come in stays.
+- The count is plain ranked pairs, even where a painter's own ballot costs them their place.
 - A painting that's withdrawn during the vote is left out of the count, and ballots that ranked it
   still stand.
 - A ballot starts in a different order for each member, so that no entry is on top for everyone.

@@ -20,8 +20,8 @@ To work on it, use `stet run --watch` and `stet test`, which need Node 22.15 or 
 | Rule | Proved | Only tested |
 |-|-|-|
 | Ranked pairs | Closing counts each of the exhibition's saved ballots once. Every majority is locked or skipped, and nothing else is. One is skipped only if stronger locks lead from its loser to its winner, where strength is a share. The order follows every lock, and leaves the rest to the order of entry. The count ends | That paintings' ids sort in the order of entry, and that the count is quick |
-| Standing aside never counts against a painting | With or without its painter's ballot, the count weighs the same preferences about it, with the same scores. If it loses to none, it's above all that it beats, and all later entries | Two things that aren't promised, which are in questions 5 and 6 in NOTES.md |
-| The same ballots give the same selection | The order of the ballots makes no difference to the verdict. The wall is the one hanging that the rules allow for that verdict, the saved measurements and the withdrawals in their order | That another order of withdrawals can give another wall, which is question 7 |
+| Standing aside never counts against a painting | With or without its painter's ballot, the count weighs the same preferences about it, with the same scores. If it loses to none, it's above all that it beats, and all later entries | That a painter's own ballot can still cost them their place (see Worth knowing) |
+| The same ballots give the same selection | The order of the ballots makes no difference to the verdict. The wall is the one hanging that the rules allow for that verdict, the saved measurements and the withdrawals in their order | That another order of withdrawals can give another wall (see Worth knowing) |
 | The wall is never overfilled | Of the wall that members are sent, by the saved widths and gaps, after any withdrawals. No work is hung twice or after it's withdrawn, and no reserve would fit. The page is sent those widths | That the page draws them. Where it places the works that it's given is proved, and that none is drawn over 4 m high |
 | First works come before seconds | Each painter on the wall has one first. A painter who's left out has nothing that would fit, even with every extra work taken down | |
 | Works are taken in the jury's order | Each is hung in its turn if it fits. At the close, a work is passed over for a lower one only if it's wider, or if its painter has a first already and the lower one is someone else's first | |
@@ -47,6 +47,8 @@ That only a secretary can set someone else's name is checked on every save, and 
 The scenes in src/*.tests read the page back, and try races, lost replies and restarts. src/whole_jury.tests compares random exhibitions with a slow model, and test/large_jury.py compares the built server's order of 250 paintings with a count of its own, and closes five votes of 1,000.
 
 ## Worth knowing
+- Standing aside is no vote against a painting, but voting can still cost a painter their place, since ranked pairs chains preferences together. Say that two paintings fit, and the other judges are evenly split. If Cy puts Bo above Ann, Ann is hung. If Ann also votes, and puts Cy above Bo, she isn't.
+- The order of withdrawals matters, since a reserve that has come in stays. Take 200 cm with no gaps, and works of 150, 50, 200 and 100 cm in the jury's order. If the first is withdrawn and then the second, the fourth is hung. The other way round, the third is.
 - The result follows from the ballots, so with very few voters it can show how they voted. Whoever has the server's files can read every ballot.
 - The page redraws a photo before sending it, which leaves out where it was taken. The server keeps what it's sent, since this copy of Stet has no extra/exif. So a photo that an earlier release saved, or that a painter sends without the page, may still have its location.
 - A vote has to be counted within a request's 10 s of CPU. On an 8-core machine, 100 members with 10 paintings each took about 1 s and 150 took 3 s, but 200 couldn't be closed. Nothing stops entries short of that.

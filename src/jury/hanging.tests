@@ -76,7 +76,7 @@ test "through any run of withdrawals, the wall stays fair and nobody loses their
   }
 }
 
-// NOTES.md asks about this.
+// README.md warns of this.
 test "the same two withdrawals can give another wall in the other order" {
   order = works([("a1", 150), ("b1", 50), ("c1", 200), ("d1", 100)])
   hung = hang(Wall { width: 200, gap: 0 }, order)

@@ -34,7 +34,7 @@ test "the other voter's favorite comes first, wherever it was entered" {
   expect count(3, [[own, a, b], [a, b]]).order == [own, a, b]
 }
 
-// The painter of 1 puts 2 above 0, and the other ballot has 0 above 1. NOTES.md asks about this.
+// The painter of 1 puts 2 above 0, and the other ballot has 0 above 1. README.md warns of this.
 test "how a painter ranks the others can still move their own painting down" {
   expect count(3, [[0, 1]]).order == [0, 1, 2]
   expect count(3, [[0, 1], [2, 0]]).order == [2, 0, 1]
