@@ -8,8 +8,15 @@ import ./exhibitions { Overview, Plan }
 import ./paintings { Details, Entry }
 import ./voting
 
-// `id` is that of an exhibition with 300 cm of wall, 10 cm gaps and two entries each.
-pub data Show { id: Text, secretary: TestClient, ann: TestClient, bo: TestClient, cy: TestClient }
+// An exhibition, and those who take part in it.
+pub data Show {
+  id: Text,
+  secretary: TestClient,
+  ann: TestClient,
+  bo: TestClient,
+  cy: TestClient,
+  wall: Wall = spring.wall,
+}
 
 pub const spring = Plan { title: "Spring", wall: Wall { width: 300, gap: 10 }, entry_limit: 2 }
 
@@ -39,7 +46,7 @@ pub fn closed() -> Show {
   show
 }
 
-pub fn Show.closing_vote(self) -> ExportCall<()> { Server.closing.close(@id, Seen.of(spring.wall)) }
+pub fn Show.closing_vote(self) -> ExportCall<()> { Server.closing.close(@id, Seen.of(@wall)) }
 
 pub fn Show.cast_all(self) {
   @ann.send(@casting(["Boats", "Hills", "Drums"]))

@@ -1,0 +1,2 @@
+
+2521570732 32065 60 2 5192

@@ -1,0 +1,54 @@
+// golden/old_store was saved by the last release that closed a vote on any number of ballots. Its
+// members are Ann, Bo, Cy, Di, Eve and the secretary Sam. Each of its exhibitions has 200 cm with
+// no gaps, and Ann's Sea, Bo's Hills and Cy's Market, entered in that order and each 100 cm wide.
+import test_tabs { css }
+import server/scenarios { TestClient, anonymous, checkpoint }
+import ./account { mailed_code, signed_in }
+import ./closing
+import ./exhibitions
+import ./helpers { Show }
+import ./main { play_with_files }
+import ./reset
+
+with scenarios
+
+const state_0: [u8] = embed "golden/old_store/state.0"
+const state_1: [u8] = embed "golden/old_store/state.1"
+const state_end: [u8] = embed "golden/old_store/state.end"
+
+fn play_on_old_store(title: Str, scene: fn(Show)) {
+  files: [(Str, [u8])] = [
+    ("data/state.0", state_0),
+    ("data/state.1", state_1),
+    ("data/state.end", state_end),
+  ]
+
+  play_with_files(files, () => {
+    (secretary, ann, bo, cy) = (back_in("sam"), back_in("ann"), back_in("bo"), back_in("cy"))
+    shows = secretary.send(Server.exhibitions.list())
+    saved = shows.first_where(it => it.plan.title == title) else panic("it isn't in the old store")
+    scene(Show { id: saved.id, secretary, ann, bo, cy, wall: saved.plan.wall })
+  })
+}
+
+// A scene can't check a real server's password hashes, so each member chooses their password again.
+fn back_in(name: Str) -> TestClient {
+  since = checkpoint()
+  anonymous().send(Server.reset.send_link("{name}@example.com"))
+  anonymous().send(Server.reset.set_password(mailed_code(name, since), "a-password"))
+  signed_in(name)
+}
+
+// Cy ranked Sea above Hills, the vote closed, and Ann withdrew Sea.
+test "a vote that an older release closed on one ballot keeps its order and its wall"
+    with test_tabs {
+  play_on_old_store("One ballot", show => {
+    expect show.standings() == ["Sea withdrawn", "Hills first", "Market first"]
+    expect show.bo.send(Server.closing.workings(show.id)) is none
+
+    tab = show.bo.open_tab(show.address())
+    expect tab.texts(css("#changes p")) == ["“Sea” was withdrawn. “Market” came in."]
+    tab.click("Paintings")
+    expect tab.texts(css(".withdrawn h3")) == ["Sea"]
+  })
+}
