@@ -6,6 +6,7 @@ import server/private_rows { Private }
 import server/saved_state
 import server/store
 import ../share/measures { Length, Wall }
+import ./fair_close
 import ./roles { Role }
 import ./rules
 import ./validity
@@ -208,6 +209,9 @@ pub State is saved_state.Stored {
     // The `if` leaves out the tests that break a rule on purpose.
     if not tx.skips_proof {
       proved require if validity.is_valid(before) { validity.is_valid(after) }
+      proved require if validity.is_valid(before) {
+        fair_close.every_pair_was_judged(before, after)
+      }
     }
   }
 }
