@@ -112,6 +112,12 @@ fn set_up_users(name: Str) -> Customer {
 fn take_part(name: Str, member: TestClient, secretary: TestClient) {
   _ = vote_in_new_exhibition(member, secretary)
   closed_id = vote_in_new_exhibition(member, secretary)
+  for number in 0..4 {
+    judge = joined("judge{number}-{name}")
+    ranking = judge.send(Server.voting.my_ballot(closed_id)).ranking
+    judge.send(Server.voting.cast(closed_id, ranking, Seen.of(0)))
+  }
+
   secretary.send(Server.closing.close(closed_id, Seen.of(spring.wall)))
 
   open_id = secretary.send(Server.exhibitions.create(spring))

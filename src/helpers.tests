@@ -42,6 +42,7 @@ pub fn open_for_votes() -> Show {
 pub fn closed() -> Show {
   show = open_for_votes()
   show.cast_all()
+  show.reach_quorum()
   show.secretary.send(show.closing_vote())
   show
 }
@@ -52,6 +53,16 @@ pub fn Show.cast_all(self) {
   @ann.send(@casting(["Boats", "Hills", "Drums"]))
   @bo.send(@casting(["Sea", "Market", "Hills"]))
   @cy.send(@casting(["Sea", "Market", "Boats", "Drums"]))
+}
+
+// Invites judges until five ballots are in. They come in twos that rank in opposite orders, so they
+// change no majority.
+pub fn Show.reach_quorum(self) {
+  ids = @overview().entries.map(entry => entry.id)
+  for number in @overview().ballot_count..5 by 2 {
+    joined("judge{number}").send(Server.voting.cast(@id, ids, Seen.of(0)))
+    joined("judge{number + 1}").send(Server.voting.cast(@id, ids.reversed(), Seen.of(0)))
+  }
 }
 
 // In the jury's order, as in "Sea first".

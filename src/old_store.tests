@@ -52,3 +52,14 @@ test "a vote that an older release closed on one ballot keeps its order and its 
     expect tab.texts(css(".withdrawn h3")) == ["Sea"]
   })
 }
+
+// Only Bo has ranked both Market and Sea, so "a majority preferred Market over Sea" is his ballot.
+test "the count doesn't report what one member alone preferred" with test_tabs {
+  play_on_old_store("Three in a circle", show => {
+    tab = show.ann.open_tab("{show.address()}?tab=count")
+    expect tab.count(css("#order tbody tr")) == 3 and tab.count(css("#skipped")) == 0
+    expect tab.texts(css(".stats dd")) == ["3"] and tab.has_text(css("main"), "are kept back")
+    tab.click("My ballot")
+    expect tab.has_text(css("aside"), "the result itself may give yours away")
+  })
+}

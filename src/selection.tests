@@ -34,6 +34,7 @@ test "the page explains a second work's giving way, and previews only what's hun
     _ = show.cy.send(show.entering("Hills", 150))
     show.secretary.send(Server.voting.open(show.id))
     show.secretary.send(show.casting(["Sea", "Market", "Boats", "Hills"]))
+    show.reach_quorum()
     show.secretary.send(show.closing_vote())
     show.bo.send(show.withdrawing("Boats"))
 
@@ -90,6 +91,7 @@ test "a painting that's withdrawn during the vote isn't counted, and spoils no b
     show.ann.send(show.withdrawing("Sea"))
     show.cy.send(show.casting(["Market", "Sea", "Drums", "Boats"]))
     expect show.bo.send(Server.voting.my_ballot(show.id)).ranking.size == 2
+    show.reach_quorum()
     show.secretary.send(show.closing_vote())
     expect show.standings() == ["Hills first", "Market first", "Drums first", "Boats extra"]
   })

@@ -79,6 +79,7 @@ test "members who rank the same paintings each get their own ballot back, even a
     expect show.secretary.send(asking) == blank and blank.revision == 0
 
     show.secretary.send(show.casting(titles.reversed()))
+    show.reach_quorum()
     show.secretary.send(show.closing_vote())
     expect di.send(asking) == BallotPaper { ranking: ids, revision: 1 }
     expect show.secretary.send(asking) == BallotPaper { ranking: ids.reversed(), revision: 1 }

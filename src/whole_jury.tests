@@ -4,6 +4,7 @@
 import calls { Seen }
 import random
 import server/scenarios { kill, start }
+import ./account { joined }
 import ./helpers { Show, open_for_entries, spring }
 import ./main { play }
 import ./paintings
@@ -85,7 +86,14 @@ test "a whole exhibition agrees with a slow model" (seed: u32) with scenarios {
   set_time_limit(2m)
   play(() => {
     show = open_for_entries()
-    members = [copy show.ann, copy show.bo, copy show.cy, copy show.secretary]
+    members = [
+      copy show.ann,
+      copy show.bo,
+      copy show.cy,
+      copy show.secretary,
+      joined("di"),
+      joined("eve"),
+    ]
     var rng = random.new(seed), pieces = List<Piece>(), ballots = Map<Int, List<Text>>()
     var painters: List<Int> = [0, 0, 1, 1, 2, 2, 3, 3]
     rng.shuffle(edit painters)
@@ -100,14 +108,15 @@ test "a whole exhibition agrees with a slow model" (seed: u32) with scenarios {
 
     // Some members vote twice and some never, and a painting may be withdrawn between ballots.
     show.secretary.send(Server.voting.open(show.id))
-    for _ in 0..1 + rng.below(7) {
+    turnout = 5 + rng.below(2)
+    while ballots.size < turnout {
       voter = rng.below(members.size)
       var ranking = pieces.filter(it => it.painter != voter).map(it => it.id)
       rng.shuffle(edit ranking)
       revision = members[voter].send(Server.voting.my_ballot(show.id)).revision
       members[voter].send(Server.voting.cast(show.id, ranking, Seen.of(revision)))
       ballots[voter] = ranking
-      if rng.below(8) == 0 and not pieces.is_empty() {
+      if rng.below(16) == 0 and not pieces.is_empty() {
         gone = pieces.remove(rng.below(pieces.size))
         members[gone.painter].send(Server.paintings.withdraw(gone.id))
       }
