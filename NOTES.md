@@ -1,14 +1,6 @@
 # Notes
 
 ## Open questions
-5. **Is there a quorum?** One ballot is enough, and the secretary is only warned below five. That
-   allows two harms, and refusing to close with fewer than five ballots would remove the first and
-   lessen the second. It would also stop a cooperative of four from using the app.
-   - A painting can be placed with nobody having judged it. If its painter is the only voter, the
-     rule for ties places it: first if it was entered first, and last if it was entered last. So a
-     secretary who paints can enter, vote and close alone, and come top.
-   - The jury's order can give a ballot away. With three painters, each pair has just one judge.
-     With four, one of them can work out another's whole ballot in about a fifth of all votes.
 8. **May the secretary withdraw a painting for its painter?** We say no. So if a painter has left,
    been disabled or can't get online, their painting keeps its place and no reserve comes in. Nor
    can anyone correct a wrong width once the vote has opened.
@@ -36,8 +28,7 @@
   Not even a wrong width can be corrected.
 
 ### Ballots
-- Members see only their own ballots. That goes for the secretary and the admin too. Question 5 is
-  about what the result gives away.
+- Members see only their own ballots. That goes for the secretary and the admin too.
 - Each member has one ballot. Only they can cast or change it, and only while the vote is open.
 - A ballot ranks each of everyone else's paintings once, and never the member's own.
 - Standing aside never counts against a painting: two paintings are compared only on the ballots
@@ -53,6 +44,9 @@
   entered earlier is locked first, and then the one whose loser was entered later.
 - The same ballots, with the same withdrawals in the same order, always give the same selection,
   whoever cast theirs first.
+- A vote closes only once five different members have cast a ballot, so that at least three have
+  judged each pair of its paintings. If withdrawals have left one painting or none, any number will
+  do. A vote that an earlier release closed keeps its order and its wall, however few it had.
 - A vote closes with an order that has each of its paintings once, apart from those that have been
   withdrawn, and no others.
 - Once the vote is closed, the jury's order and the wall's measurements never change.
@@ -82,7 +76,8 @@
 - A ballot starts in a different order for each member, so that no entry is on top for everyone.
 - Head-to-head scores are never shown, since a 5–0 would tell how five people voted. The
   skipped preferences and the number of locks are shown only if there were five ballots or more.
-- The vote opens only with two paintings or more. It closes only with a ballot, unless withdrawals
-  have left nothing to compare.
+- The vote opens only with two paintings or more.
+- The secretary's desk, and a refusal to close, say how many more ballots are needed. Members see
+  beside their ballot that five are required.
 - An opening day can't be set in the past, by the date in Haiti. It's only a notice, and closes nothing.
-- A disabled member's paintings and ballot still count.
+- A disabled member's paintings and ballot still count, and the ballot is one of the five.

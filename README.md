@@ -11,6 +11,8 @@ NOTES.md has the rules, and the questions that the brief left open.
 
 Open http://127.0.0.1:8080 and sign in. Give your name under your account, invite the painters and a secretary under People, and plan an exhibition. With no mail settings, the server prints each invitation's link. It also starts with no settings at all, but then has nobody who can sign in.
 
+A vote needs five ballots to close. A cooperative of fewer than five can invite judges who enter nothing.
+
 To work on it, use `stet run --watch` and `stet test`, which need Node 22.15 or later, and Chromium for some tests.
 
 ## What's proved
@@ -20,6 +22,7 @@ To work on it, use `stet run --watch` and `stet test`, which need Node 22.15 or 
 | Rule | Proved | Only tested |
 |-|-|-|
 | Ranked pairs | Closing counts each of the exhibition's saved ballots once. Every majority is locked or skipped, and nothing else is. One is skipped only if stronger locks lead from its loser to its winner, where strength is a share. The order follows every lock, and leaves the rest to the order of entry. The count ends | That paintings' ids sort in the order of entry, and that the count is quick |
+| Every pair is judged | No mutation closes a vote unless, for each pair of its paintings in the running, at least three members have a saved ballot that ranks both | How many more are said to be needed |
 | Standing aside never counts against a painting | With or without its painter's ballot, the count weighs the same preferences about it, with the same scores. If it loses to none, it's above all that it beats, and all later entries | That a painter's own ballot can still cost them their place (see Worth knowing) |
 | The same ballots give the same selection | The order of the ballots makes no difference to the verdict. The wall is the one hanging that the rules allow for that verdict, the saved measurements and the withdrawals in their order | That another order of withdrawals can give another wall (see Worth knowing) |
 | The wall is never overfilled | Of the wall that members are sent, by the saved widths and gaps, after any withdrawals. No work is hung twice or after it's withdrawn, and no reserve would fit. The page is sent those widths | That the page draws them. Where it places the works that it's given is proved, and that none is drawn over 4 m high |
@@ -34,6 +37,7 @@ These are proved of every mutation, and checked on every save too.
 - Only its painter changes a painting, and after the vote opens only by withdrawing it.
 - Nobody enters too many paintings, or one that's wider than the wall. A plan isn't changed so as to break either rule, or deleted while it has paintings. A withdrawn painting may be wider than the new wall.
 - Only its member changes a ballot, and only during the vote. It ranks each of the others' paintings that's in the running once, and nothing else. That `cast` saves the order that was sent is proved too.
+- A vote closes only with five ballots or more, unless one painting or none is left.
 - A vote closes with an order of just its paintings that are in the running, each once, and that never changes.
 
 That only a secretary can set someone else's name is checked on every save, and not proved.
@@ -49,7 +53,7 @@ The scenes in src/*.tests read the page back, and try races, lost replies and re
 ## Worth knowing
 - Standing aside is no vote against a painting, but voting can still cost a painter their place, since ranked pairs chains preferences together. Say that two paintings fit, and the other judges are evenly split. If Cy puts Bo above Ann, Ann is hung. If Ann also votes, and puts Cy above Bo, she isn't.
 - The order of withdrawals matters, since a reserve that has come in stays. Take 200 cm with no gaps, and works of 150, 50, 200 and 100 cm in the jury's order. If the first is withdrawn and then the second, the fourth is hung. The other way round, the third is.
-- The result follows from the ballots, so with very few voters it can show how they voted. Whoever has the server's files can read every ballot.
+- The result follows from the ballots, so it can show how people voted, above all in a vote that an earlier release closed on fewer than five. Whoever has the server's files can read every ballot.
 - The page redraws a photo before sending it, which leaves out where it was taken. The server keeps what it's sent, since this copy of Stet has no extra/exif. So a photo that an earlier release saved, or that a painter sends without the page, may still have its location.
 - A vote has to be counted within a request's 10 s of CPU. On an 8-core machine, 100 members with 10 paintings each took about 1 s and 150 took 3 s, but 200 couldn't be closed. Nothing stops entries short of that.
 - Admins can demote or disable each other.

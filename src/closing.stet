@@ -2,7 +2,7 @@
 import calls { Seen }
 import server/backend { Staff, User }
 import ../share/measures { Wall }
-import ../share/privacy { ballots_for_privacy }
+import ../share/quorum { ballots_needed, quorum, shortfall_text }
 import ./access
 import ./state { SkippedPair, State }
 import ./verdicts
@@ -24,9 +24,8 @@ export mutation close(
   seen_wall.check_unchanged(exhibition.plan.wall)
   ids = access.paintings_in_the_running(db, exhibition_id)
   rankings = access.rankings_to_count(db, secretary, exhibition_id)
-  if rankings.is_empty() and ids.size > 1 {
-    fail calls.invalid("Nobody has voted yet, so there's nothing to count.")
-  }
+  needed = ballots_needed(rankings.size, ids.size)
+  if needed > 0 { fail calls.invalid(shortfall_text(needed)) }
 
   exhibition.stage = :closed
   db.exhibitions.put(exhibition_id, exhibition)
@@ -52,6 +51,6 @@ export query workings(_user: User, db: State, exhibition_id: Text) -> Workings? 
 
   verdict =
     access.verdict(db, exhibition_id) else fail calls.not_found("That vote hasn't been counted.")
-  if access.voters(db, exhibition_id).size < ballots_for_privacy { return none }
+  if access.voters(db, exhibition_id).size < quorum { return none }
   Workings { locked_count: verdict.locked_count, skipped: verdict.skipped }
 }

@@ -26,7 +26,7 @@ test "only the secretary closes the vote, once, and not before anyone has voted"
   play(() => {
     show = open_for_votes()
     call = show.closing_vote()
-    expect show.secretary.send(call) fails e and e.message.starts_with("Nobody has voted")
+    expect show.secretary.send(call) fails e and e.message.contains("5 more are needed")
     show.ann.send(show.casting(["Boats", "Drums", "Hills"]))
     show.reach_quorum()
     expect show.ann.send(call) fails e and e.kind is :forbidden
@@ -56,6 +56,21 @@ test "a ballot that races the close is either counted or refused" {
   })
 }
 
+test "a close that races the fifth ballot either counts it or is refused" {
+  play(() => {
+    show = open_for_votes()
+    show.cast_all()
+    (di, ballot) = (joined("di"), show.casting(["Sea", "Market", "Boats", "Hills", "Drums"]))
+    show.secretary.send(ballot)
+    racers = [(di, ballot), (copy show.secretary, show.closing_vote())]
+    simulate(only: [], () => {
+      replies = tasks.map_index(2, i => racers[i].0.post_call(racers[i].1))
+      expect replies[0].status() == 200 and show.overview().ballot_count == 5
+      expect (show.overview().stage is :voting) == replies[1].contains("1 more is needed")
+    })
+  })
+}
+
 test "a crash or a failing disk never leaves the vote half closed" {
   play(() => {
     show = open_for_votes()
@@ -74,8 +89,12 @@ test "the secretary closes the vote, and a member's page draws the wall to scale
     show = open_for_votes()
     show.cast_all()
     (tab, desk) = (show.ann.open_tab(show.address()), show.secretary.open_tab(show.address()))
+    expect desk.is_visible("It takes 5 ballots to close the vote, so 2 more are needed.")
+    expect desk.is_disabled("Close the vote")
+    expect tab.texts(css("#turnout")) == ["3 ballots are in. At least 5 are required."]
+    show.reach_quorum()
+    expect becomes_true(15s, () => not desk.has_text(css(".desk"), "needed"))
     desk.click("Close the vote")
-    expect desk.has_text(css("dialog"), "With so few ballots")
     desk.click("Close and count")
     expect becomes_true(15s, () => tab.texts(css("#hung cite")) == ["Sea", "Boats", "Hills"])
 

@@ -2,7 +2,7 @@
 // so it covers one that's added later. Nothing calls this code.
 import ./access
 import ./state { State }
-import ./validity { saved_ranking }
+import ./validity { is_running, is_valid, saved_ranking }
 
 spec fn closes(before: State, after: State, exhibition_id: Text) -> Bool {
   before.exhibitions.row(exhibition_id)?.stage != :closed
@@ -26,7 +26,51 @@ spec fn has_three_judges_for_each_pair(db: State, exhibition_id: Text) -> Bool {
 
 // How many members have a saved ballot that ranks both paintings.
 spec fn judges(db: State, exhibition_id: Text, a: Text, b: Text) -> Int {
-  access.voters(db, exhibition_id).count(voter => {
-    saved_ranking(db, exhibition_id, voter) is some(ranking) and ranking.has(a) and ranking.has(b)
-  })
+  access.voters(db, exhibition_id).count(voter => ranks_both(db, exhibition_id, voter, a, b))
+}
+
+spec fn ranks_both(db: State, exhibition_id: Text, voter_id: Text, a: Text, b: Text) -> Bool {
+  saved_ranking(db, exhibition_id, voter_id) is some(ranking) and ranking.has(a) and ranking.has(b)
+}
+
+pub proof fn five_ballots_are_enough(db: State) {
+  claim every id: Text {
+    if is_valid(db) and access.voters(db, id).size >= 5 { has_three_judges_for_each_pair(db, id) }
+  }
+
+  prove every id: Text {
+    every a: Text {
+      every b: Text {
+        if is_valid(db) and is_running(db, a, id) and is_running(db, b, id) {
+          judges(db, id, a, b) >= access.voters(db, id).size - 2
+        }
+      }
+    }
+  } by {
+    only_its_painters_skip_a_pair(db, id, a, b)
+  }
+}
+
+proof fn only_its_painters_skip_a_pair(db: State, exhibition_id: Text, a: Text, b: Text) {
+  spec voters = access.voters(db, exhibition_id)
+  claim if is_valid(db) and is_running(db, a, exhibition_id) and is_running(db, b, exhibition_id) {
+    judges(db, exhibition_id, a, b) >= voters.size - 2
+  }
+
+  if not (is_valid(db) and is_running(db, a, exhibition_id) and is_running(db, b, exhibition_id)) {
+    return
+  }
+
+  painter = db.paintings.row(a)?.painter_id else return
+  rival = db.paintings.row(b)?.painter_id else return
+  prove every voter in voters {
+    ranks_both(db, exhibition_id, voter, a, b) == (voter != painter and voter != rival)
+  }
+
+  count_same(
+    voters,
+    voter => ranks_both(db, exhibition_id, voter, a, b),
+    voter => voter != painter and voter != rival,
+  )
+  prove voters.count(voter => voter != painter and voter != rival) >= voters.size - 2
 }

@@ -63,3 +63,13 @@ test "the count doesn't report what one member alone preferred" with test_tabs {
     expect tab.has_text(css("aside"), "the result itself may give yours away")
   })
 }
+
+test "a vote that an older release left open on one ballot needs five" {
+  play_on_old_store("Still open", show => {
+    expect show.secretary.send(show.closing_vote()) fails e and e.message.contains("4 more")
+    _ = back_in("admin")  // who invites the judges
+    show.reach_quorum()
+    show.secretary.send(show.closing_vote())
+    expect show.standings() == ["Sea first", "Hills first", "Market reserve"]
+  })
+}

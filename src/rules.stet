@@ -1,6 +1,7 @@
 // What each of the rules in `State.rules` means. Each compares the saved data before and after a
 // change, and looks only at the rows that changed.
 import server/private_rows { Private }
+import ../share/quorum { quorum }
 import ./access
 import ./state { Ballot, Painting, Plan, Stage, State }
 
@@ -129,5 +130,12 @@ pub fn closing_ranks_every_entry(before: State, after: State) -> Bool {
     if was?.stage == :closed or now?.stage != :closed { return true }
     verdict = after.verdicts.get(id) else return false
     verdict.order.sorted() == access.paintings_in_the_running(after, id)
+  })
+}
+
+pub fn closing_has_a_quorum(before: State, after: State) -> Bool {
+  after.exhibitions.all_changes(before.exhibitions, (id, was, now) => {
+    if was?.stage == :closed or now?.stage != :closed { return true }
+    access.voters(after, id).size >= quorum or access.paintings_in_the_running(after, id).size <= 1
   })
 }

@@ -50,6 +50,12 @@ fn edit_show(edit db: State, change: fn(edit Exhibition)) {
   expect db.exhibitions.update("show", change)
 }
 
+// Each judge ranks Sea above Hills.
+fn with_judges(take db: State, judges: Int = 5) -> State {
+  for number in 0..judges { put_ballot(edit db, "judge {number}", ["sea", "hills"]) }
+  db
+}
+
 fn put_verdict(edit db: State, order: List<Text>) {
   db.verdicts.put("show", Verdict { order, locked_count: 1, skipped: [] })
 }
@@ -68,7 +74,7 @@ test "only a secretary can change an exhibition" {
 
 test "an exhibition never skips a stage or goes back" {
   (from, to) = (each(Stage.all), each(Stage.all))
-  broken = broken_rule(sample(from), "secretary", db => {
+  broken = broken_rule(with_judges(sample(from)), "secretary", db => {
     edit_show(edit db, show => { show.stage = to })
     if to == :closed and from != :closed { put_verdict(edit db, ["sea", "hills"]) }
   })
@@ -179,7 +185,7 @@ test "the jury's order is set at the close, and never changes" {
   stage = each(Stage.all)
   verdict = Verdict { order: ["sea", "hills"], locked_count: 1, skipped: [] }
   expect not is_allowed("secretary", stage, db => db.verdicts.put("show", verdict))
-  may_close = is_allowed("secretary", stage, db => {
+  may_close = is_allowed_from(with_judges(sample(stage)), "secretary", db => {
     db.verdicts.put("show", verdict)
     edit_show(edit db, show => { show.stage = :closed })
   })
@@ -188,7 +194,7 @@ test "the jury's order is set at the close, and never changes" {
 }
 
 fn may_close_with(order: List<Text>?) -> Bool {
-  is_allowed_from(sample_with_strays(), "secretary", db => {
+  is_allowed_from(with_judges(sample_with_strays()), "secretary", db => {
     edit_show(edit db, show => { show.stage = :closed })
     if order is some(ids) { put_verdict(edit db, ids) }
   })
@@ -199,6 +205,24 @@ test "a vote closes with an order of just the paintings that are in the running"
   expect not may_close_with(none) and not may_close_with([]) and not may_close_with(["sea"])
   stray = each("sea", "withdrawn", "elsewhere", "unknown")
   expect not may_close_with(["sea", stray]) and not may_close_with(["sea", "hills", stray])
+}
+
+test "a vote closes with five ballots, unless there's nothing to compare" {
+  (judges, running) = (each(0..=6), each(0..=2))
+  var before = with_judges(sample(:voting), judges: judges)
+  before.ballots.put(("other", "di"), Private("di", Ballot { ranking: [], revision: 1 }))
+  ids: List<Text> = ["sea", "hills"]
+  withdrawal = Withdrawal { id: "1", at: Moment.epoch() }
+  for id in ids[running..] {
+    before.paintings.put(id, Painting { ..painting_by("ann"), withdrawal })
+  }
+
+  may_close = is_allowed_from(before, "secretary", db => {
+    edit_show(edit db, show => { show.stage = :closed })
+    put_verdict(edit db, ids[..running])
+  })
+
+  expect may_close == (judges >= 5 or running <= 1)
 }
 
 test "a saved verdict can't be replaced or removed" {

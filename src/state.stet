@@ -206,9 +206,16 @@ pub State is saved_state.Stored {
     )
     proved require kept_orders
 
+    kept_quorum = tx.keeps_rule(
+      "a vote closes with five ballots, unless there's nothing to compare",
+      rules.closing_has_a_quorum(before, after),
+    )
+    proved require kept_quorum
+
     // The `if` leaves out the tests that break a rule on purpose.
     if not tx.skips_proof {
       proved require if validity.is_valid(before) { validity.is_valid(after) }
+      proof fair_close.five_ballots_are_enough(after)
       proved require if validity.is_valid(before) {
         fair_close.every_pair_was_judged(before, after)
       }

@@ -110,6 +110,13 @@ test "a whole exhibition agrees with a slow model" (seed: u32) with scenarios {
     show.secretary.send(Server.voting.open(show.id))
     turnout = 5 + rng.below(2)
     while ballots.size < turnout {
+      if ballots.size < 5 and pieces.size > 1 {
+        expect show.secretary.send(show.closing_vote()) fails e
+          and e.message.contains("so {5 - ballots.size} more")
+      } else if rng.below(4) == 0 {
+        break
+      }
+
       voter = rng.below(members.size)
       var ranking = pieces.filter(it => it.painter != voter).map(it => it.id)
       rng.shuffle(edit ranking)

@@ -3,7 +3,7 @@ import calls
 import icons { Icon }
 import extra/sortable { Sortable }
 import widgets/toasts
-import ../../share/privacy { ballots_for_privacy }
+import ../../share/quorum { quorum }
 import ../../src/exhibitions { Overview }
 import ../../src/paintings { Entry }
 import ../../src/voting { BallotPaper }
@@ -104,12 +104,17 @@ view BallotNotes(show: Overview) {
     <div class="card stack">
       <h3><Icon name={icons.lock}/>"Your ballot is yours alone"</h3>
       <p class="muted">"The secretary can see that you’ve voted, but not how."</p>
-      if show.ballot_count < ballots_for_privacy {
+      if show.stage is :closed and show.ballot_count < quorum {
         <p class="muted">
-          "With fewer than {ballots_for_privacy} ballots, though, the result itself may give yours away."
+          "With fewer than {quorum} ballots, though, the result itself may give yours away."
         </p>
       }
-      <p id="turnout">"{show.ballot_count.with_noun("ballot is", "ballots are")} in."</p>
+      <p id="turnout">
+        "{show.ballot_count.with_noun("ballot is", "ballots are")} in."
+        if show.stage is :voting and show.entries.count(entry => not entry.is_withdrawn) > 1 {
+          " At least {quorum} are required."
+        }
+      </p>
     </div>
     if not @own.is_empty() {
       <div class="card stack" id="aside">

@@ -1,7 +1,7 @@
 // How the result was reached: the jury's whole order, and the preferences that were skipped.
 import fields
 import extra/data_table { DataTable }
-import ../../share/privacy { ballots_for_privacy }
+import ../../share/quorum { quorum }
 import ../../src/closing { Workings }
 import ../../src/exhibitions { Overview }
 import ../../src/selection { Selection, Standing }
@@ -19,7 +19,7 @@ pub view CountPane(show: Overview, chosen: Selection) {
         <div><dt>"Skipped as circles"</dt><dd>{workings.skipped.size.with_commas()}</dd></div>
       }
     </dl>
-    if show.ballot_count < ballots_for_privacy {
+    if show.ballot_count < quorum {
       <p class="muted">
         "With so few ballots, the head-to-head preferences are kept back, since they would show how someone voted."
       </p>

@@ -1,7 +1,7 @@
 // What the secretary has to do next for an exhibition.
 import calls
 import widgets/dialog
-import ../../share/privacy { ballots_for_privacy }
+import ../../share/quorum { ballots_needed, shortfall_text }
 import ../../src/closing
 import ../../src/exhibitions { Overview }
 import ../../src/people
@@ -48,6 +48,7 @@ view DuringTheVote(show: Overview) {
   live everyone = Server.people.list()
   live voters = Server.voting.voters(show.id)
   live decision = calls.deciding_on(show.plan.wall)
+  live needed = ballots_needed(show.ballot_count, show.entries.count(it => not it.is_withdrawn))
 
   <div>
     <h2>"Secretary’s desk"</h2>
@@ -62,28 +63,18 @@ view DuringTheVote(show: Overview) {
         }
       }
     </p>
+    if @needed > 0 { <p>{shortfall_text(@needed)}</p> }
   </div>
   <button
     class="close-vote"
+    disabled={@needed > 0}
     on.click={
-      if await dialog.confirm(
-        "Close the vote?",
-        detail: closing_warning(show),
-        accept: "Close and count",
-      ) {
+      detail = "The count will fill {cm(show.plan.wall.width)} of wall, and can’t be undone."
+      if await dialog.confirm("Close the vote?", detail: detail, accept: "Close and count") {
         await Server.closing.close(show.id, @decision.seen)
       }
     }
   >
     "Close the vote"
   </button>
-}
-
-fn closing_warning(show: Overview) -> Text {
-  var warning = "The count will fill {cm(show.plan.wall.width)} of wall, and can’t be undone."
-  if show.ballot_count < ballots_for_privacy {
-    warning.add(" With so few ballots, the result may show how someone voted.")
-  }
-
-  warning
 }
