@@ -73,6 +73,7 @@
 - The count is plain ranked pairs, even where a painter's own ballot costs them their place.
 - A painting that's withdrawn during the vote is left out of the count, and ballots that ranked it
   still stand.
+- A member who painted all that's left can cast an empty ballot, which is one of the five.
 - A ballot starts in a different order for each member, so that no entry is on top for everyone.
 - Head-to-head scores are never shown, since a 5–0 would tell how five people voted. The
   skipped preferences and the number of locks are shown only if there were five ballots or more.

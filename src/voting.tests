@@ -147,6 +147,23 @@ test "the secretary opens the vote, and a member's page turns to their ballot" w
   })
 }
 
+test "a member who painted all that's left can still cast the fifth ballot" with test_tabs {
+  play(() => {
+    show = open_for_entries()
+    for title in ["Sea", "Market"] { _ = show.ann.send(show.entering(title, 80)) }
+    show.secretary.send(Server.voting.open(show.id))
+    for member in [copy show.bo, copy show.cy, copy show.secretary, joined("di")] {
+      member.send(show.casting(["Market", "Sea"]))
+    }
+
+    tab = show.ann.open_tab(show.address())
+    tab.click("Cast an empty ballot")
+    expect tab.is_visible("Your ballot is in.")
+    show.secretary.send(show.closing_vote())
+    expect show.standings() == ["Market first", "Sea extra"]
+  })
+}
+
 test "a painting that's withdrawn drops off a ballot that's being arranged" with test_tabs {
   play(() => {
     show = open_for_votes()

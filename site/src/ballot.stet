@@ -23,7 +23,7 @@ pub view BallotPane(show: Overview, paper: BallotPaper, edit arranged: List<Text
       if show.stage is :closed {
         <PastBallot show={show} paper={paper}/>
       } else if paper.ranking.is_empty() {
-        <p class="empty">"Nobody else has a painting here, so you have nothing to rank."</p>
+        <EmptyBallot show={show} paper={paper}/>
       } else {
         <OpenBallot show={show} paper={paper} arranged={edit @arranged}/>
       }
@@ -81,6 +81,22 @@ view OpenBallot(show: Overview, paper: BallotPaper, edit arranged: List<Text>?) 
     <button class="primary" disabled={@is_cast} on.click={cast()}>
       <Icon name={icons.vote}/>"Cast my ballot"
     </button>
+  </div>
+}
+
+// If one member painted all that's left, a cooperative of five still needs their ballot.
+view EmptyBallot(show: Overview, paper: BallotPaper) {
+  live decision = calls.deciding_on(paper.revision)
+
+  <div class="empty">
+    <p>"Nobody else has a painting here, so you have nothing to rank."</p>
+    if paper.revision == 0 {
+      <button on.click={await Server.voting.cast(show.id, [], @decision.seen)}>
+        "Cast an empty ballot"
+      </button>
+    } else {
+      <p role="status">"Your ballot is in."</p>
+    }
   </div>
 }
 
