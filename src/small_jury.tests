@@ -1,6 +1,7 @@
 // One small exhibition, which the owner worked out by hand. Its wall is 200 cm, with no gap. Ann
 // enters Sea, Bo Hills and Cy Market, each 100 cm wide. Di, Eve and the secretary Sam enter
 // nothing.
+import test_tabs { css }
 import server/scenarios { TestClient }
 import ../share/measures { Wall }
 import ./account { joined }
@@ -63,5 +64,24 @@ test "a vote closes only once five different members have voted, even if one is 
     jury.cast([:eve])
     sam.send(show.closing_vote())
     expect show.standings() == ["Market first", "Sea first", "Hills reserve"]
+  })
+}
+
+fn closed_without_ann() -> Jury {
+  jury = opened()
+  jury.cast(Voter.all)
+  jury.show.secretary.send(Server.people.set_disabled(jury.ann_id, true))
+  jury.show.secretary.send(jury.show.closing_vote())
+  jury
+}
+
+test "the secretary withdraws an absent painter's work, and the reserve comes in" with test_tabs {
+  play(() => {
+    show = closed_without_ann().show
+    desk = show.secretary.open_tab("{show.address()}?tab=paintings")
+    desk.click("Withdraw Sea")
+    desk.type("Reason", "Never delivered")
+    desk.click("Withdraw it")
+    expect show.standings() == ["Market first", "Sea withdrawn", "Hills first"]
   })
 }
