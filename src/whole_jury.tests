@@ -2,8 +2,9 @@
 // and shares no code with it. This covers what the proofs leave out: that a fair request succeeds,
 // that ids sort in the order of entry and of withdrawal, and what each withdrawal is said to do.
 import calls { Seen }
+import json
 import random
-import server/scenarios { kill, start }
+import server/scenarios { TestClient, kill, start }
 import ./account { joined }
 import ./helpers { Show, open_for_entries, spring }
 import ./main { play }
@@ -82,6 +83,16 @@ fn ModelWall.placings(self, order: [Piece], remaining: [Piece]) -> List<Placing>
   })
 }
 
+// The model doesn't ask who withdrew a painting, so the secretary has to have the painter's effect.
+fn withdraw(show: Show, painter: TestClient, id: Text, is_absent: Bool = false) {
+  if is_absent {
+    body = json.fill(`{"id": ?, "reason": "Absent"}`, id)
+    expect show.secretary.post("/_calls/paintings/withdraw_as_secretary", body).status() == 200
+  } else {
+    painter.send(Server.paintings.withdraw(id))
+  }
+}
+
 test "a whole exhibition agrees with a slow model" (seed: u32) with scenarios {
   set_time_limit(2m)
   play(() => {
@@ -125,7 +136,7 @@ test "a whole exhibition agrees with a slow model" (seed: u32) with scenarios {
       ballots[voter] = ranking
       if rng.below(16) == 0 and not pieces.is_empty() {
         gone = pieces.remove(rng.below(pieces.size))
-        members[gone.painter].send(Server.paintings.withdraw(gone.id))
+        withdraw(show, members[gone.painter], gone.id, is_absent: rng.below(2) == 0)
       }
     }
 
@@ -135,7 +146,7 @@ test "a whole exhibition agrees with a slow model" (seed: u32) with scenarios {
     expect show.overview().selection?.placings == wall.placings(order, remaining)
     while not remaining.is_empty() {
       gone = remaining.remove(rng.below(remaining.size))
-      members[gone.painter].send(Server.paintings.withdraw(gone.id))
+      withdraw(show, members[gone.painter], gone.id, is_absent: rng.below(2) == 0)
       if rng.below(8) == 0 {
         kill()
         start([])
