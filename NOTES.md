@@ -1,9 +1,6 @@
 # Notes
 
 ## Open questions
-8. **May the secretary withdraw a painting for its painter?** We say no. So if a painter has left,
-   been disabled or can't get online, their painting keeps its place and no reserve comes in. Nor
-   can anyone correct a wrong width once the vote has opened.
 9. **Is the secretary trusted with the list of members?** We say yes. A secretary can invite a second
    address of their own, and so rank their own paintings, or disable someone before they vote.
    Members see only the number of ballots, and two can have the same name. The alternative is to fix
@@ -16,16 +13,19 @@
 - A **member** sees every exhibition, painting and result, and how many ballots are in. They enter,
   change and withdraw their own paintings, and cast and change their own ballot.
 - A **secretary** is a member who also sets up exhibitions, opens and closes the vote, sees who has
-  voted, and invites and disables members.
+  voted, withdraws paintings with a reason, and invites and disables members.
 - An **admin** is a secretary who also gives out roles.
 
 ### Paintings
-- Only its painter can enter, change or withdraw a painting.
+- Only its painter can enter, change or remove a painting.
+- A painting is withdrawn only by its painter, who gives no reason, or by a secretary whose name and
+  reason every member can see. A secretary can do that only once the vote has opened, and it has
+  just the effect that the painter's own withdrawal would have.
 - Nobody enters more paintings than the exhibition allows, or one that's wider than the wall.
 - The wall can't be made narrower than an entry that hasn't been withdrawn, nor the limit lower than
   what someone has entered. An exhibition can be deleted only while it has no paintings.
 - Once the vote opens, no painting is added or changed. It can only be withdrawn, and that's final.
-  Not even a wrong width can be corrected.
+  Withdrawing it again changes nothing. Not even a wrong width can be corrected.
 
 ### Ballots
 - Members see only their own ballots. That goes for the secretary and the admin too.
@@ -74,6 +74,8 @@
 - A painting that's withdrawn during the vote is left out of the count, and ballots that ranked it
   still stand.
 - A member who painted all that's left can cast an empty ballot, which is one of the five.
+- A secretary's reason has 1 to 200 characters, and isn't blank. It's shown with the name that they
+  have now, as a painting is with its painter's.
 - A ballot starts in a different order for each member, so that no entry is on top for everyone.
 - Head-to-head scores are never shown, since a 5–0 would tell how five people voted. The
   skipped preferences and the number of locks are shown only if there were five ballots or more.

@@ -46,7 +46,8 @@ table wrong_stage(needed: Stage, actual: Stage) -> Str {
 }
 
 // ## Paintings
-// Every member may see every painting, but only its painter may change it.
+// Every member may see every painting, but only its painter may change it. The export that
+// withdraws anyone's takes `Staff`.
 
 // In the order of entry, each with its id.
 pub fn paintings(db: State, exhibition_id: Str) -> List<(Text, Painting)> {

@@ -101,7 +101,7 @@ fn set_up_users(name: Str) -> Customer {
     staff_only: [
       "/_calls/people/*", "/_calls/exhibitions/create", "/_calls/exhibitions/change",
       "/_calls/exhibitions/delete", "/_calls/voting/open", "/_calls/voting/voters",
-      "/_calls/closing/close",
+      "/_calls/closing/close", "/_calls/paintings/withdraw_as_secretary",
     ],
     refused: [(signed_out, "/_calls/account/my_name"), (clerk, only_for_admins)],
     leavers: [(leaver, admin.new_call(Server.people.set_disabled(leaver_id, true)))],

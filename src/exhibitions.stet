@@ -49,6 +49,7 @@ export query one(user: User, db: State, id: Text) -> Overview {
   claim if succeeds {
     db.exhibitions.row(id) == Exhibition { plan: result.plan, stage: result.stage }
       and result.selection == selection.of(db, id)
+      and paintings.gives_every_notice(result.entries, db, id)
       and every entry in result.entries { db.paintings.row(entry.id)?.details == entry.details }
   }
 

@@ -5,7 +5,7 @@ import ../share/measures { Length, Wall }
 import ./account { joined, signed_in }
 import ./closing
 import ./exhibitions { Overview, Plan }
-import ./paintings { Details, Entry }
+import ./paintings { Details, Entry, Reason }
 import ./voting
 
 // An exhibition, and those who take part in it.
@@ -85,6 +85,10 @@ pub fn Show.entering(self, title: Str, width: Length) -> ExportCall<Text> {
 
 pub fn Show.withdrawing(self, title: Str) -> ExportCall<()> {
   Server.paintings.withdraw(@entry(title).id)
+}
+
+pub fn Show.withdrawing_for(self, title: Str, reason: Reason) -> ExportCall<()> {
+  Server.paintings.withdraw_as_secretary(@entry(title).id, reason)
 }
 
 pub fn Show.overview(self) -> Overview { @secretary.send(Server.exhibitions.one(@id)) }

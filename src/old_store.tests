@@ -44,6 +44,7 @@ test "a vote that an older release closed on one ballot keeps its order and its 
     with test_tabs {
   play_on_old_store("One ballot", show => {
     expect show.standings() == ["Sea withdrawn", "Hills first", "Market first"]
+    expect show.entry("Sea").is_withdrawn and show.entry("Sea").notice is none
     expect show.bo.send(Server.closing.workings(show.id)) is none
 
     tab = show.bo.open_tab(show.address())

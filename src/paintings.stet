@@ -1,11 +1,15 @@
 // Entering and withdrawing paintings, and what members see of them.
 import calls { Edit, Seen }
-import server/backend { Tx, User }
+import server/backend { Staff, Tx, User }
 import ./access
 import ./account
-import ./state { Painting, Plan, State, Withdrawal }
+import ./state { Intervention, Painting, Plan, State, Withdrawal }
 
 pub type Details = state.Details
+pub type Reason = state.Reason
+
+// What members are told when a secretary has withdrawn a painting. `secretary` is their name.
+pub data Notice { secretary: Text, reason: Text }
 
 // `number` counts from 1, in the order of entry.
 pub data Entry {
@@ -15,6 +19,7 @@ pub data Entry {
   painter: Text,
   is_mine: Bool,
   is_withdrawn: Bool,
+  notice: Notice?,
   photo_version: Text?,
 }
 
@@ -22,6 +27,7 @@ pub data Entry {
 pub fn entries(db: State, user: User, exhibition_id: Str) -> List<Entry> {
   // The page draws the wall from these, so they have to be the widths that it was filled by.
   claim every entry in result { db.paintings.row(entry.id)?.details == entry.details }
+  claim gives_every_notice(result, db, exhibition_id)
 
   var found = List<Entry>()
   for (id, painting) in access.paintings(db, exhibition_id) {
@@ -32,11 +38,29 @@ pub fn entries(db: State, user: User, exhibition_id: Str) -> List<Entry> {
       painter: account.name_of(db, painting.painter_id),
       is_mine: painting.painter_id == user.id,
       is_withdrawn: painting.withdrawal is not none,
+      notice: painting.withdrawal?.intervention.map(it => Notice {
+        secretary: account.name_of(db, it.secretary_id),
+        reason: it.reason,
+      }),
       photo_version: painting.photo?.version,
     })
   }
 
   found
+}
+
+// Each painting that a secretary has withdrawn is listed, with that secretary's name and reason.
+pub spec fn gives_every_notice(listed: [Entry], db: State, exhibition_id: Text) -> Bool {
+  saved = access.paintings(db, exhibition_id)
+  listed.size == saved.size and every at, entry in listed {
+    (id, painting) = saved[at]
+    entry.id == id and match painting.withdrawal?.intervention {
+      some(it) => entry.notice is some(notice)
+        and notice.reason == it.reason
+        and notice.secretary == (db.names.row(it.secretary_id) else "")
+      none => entry.notice is none
+    }
+  }
 }
 
 export mutation enter(
@@ -73,15 +97,40 @@ export mutation remove(user: User, edit db: State, id: Text, seen: Seen<Details>
   db.paintings.remove(id)
 }
 
-// Once the vote has opened, ballots refer to a painting, so it's marked and not removed.
 export mutation withdraw(user: User, edit db: State, edit tx: Tx, id: Text) {
-  var painting = access.own_painting(db, user, id)
+  painting = access.own_painting(db, user, id)
   if db.stage_of(painting.exhibition_id) == :entering {
     fail calls.invalid("Entries are still open, so just remove the painting.")
   }
 
+  mark_withdrawn(edit db, edit tx, id, painting, none)
+}
+
+export mutation withdraw_as_secretary(
+  _secretary: Staff,
+  edit db: State,
+  edit tx: Tx,
+  id: Text,
+  reason: Reason,
+) {
+  painting = access.painting(db, id)
+  if db.stage_of(painting.exhibition_id) == :entering {
+    fail calls.invalid("Entries are still open, so only its painter can remove the painting.")
+  }
+
+  mark_withdrawn(edit db, edit tx, id, painting, Intervention { secretary_id: tx.user_id, reason })
+}
+
+// Once the vote has opened, ballots refer to a painting, so it's marked and not removed.
+fn mark_withdrawn(
+  edit db: State,
+  edit tx: Tx,
+  id: Str,
+  take painting: Painting,
+  intervention: Intervention?,
+) {
   if painting.withdrawal is not none { return }
-  painting.withdrawal = Withdrawal { id: tx.new_id(), at: tx.now }
+  painting.withdrawal = Withdrawal { id: tx.new_id(), at: tx.now, intervention }
   db.paintings.put(id, painting)
 }
 

@@ -47,9 +47,30 @@ fn suits(db: State, painting: Painting, planned: Plan?) -> Bool {
 
 // ## Paintings
 
-pub fn only_own_paintings(before: State, after: State, user_id: Str) -> Bool {
-  after.paintings.all_old_rows(before.paintings, it => it.painter_id == user_id)
-    and after.paintings.all_new_values(before.paintings, it => it.painter_id, id => id == user_id)
+pub fn only_painter_or_secretary(
+  before: State,
+  after: State,
+  user_id: Str,
+  is_secretary: Bool,
+) -> Bool {
+  after.paintings.all_changes(before.paintings, (_, was, now) => {
+    is_painters_change(was, now, user_id)
+      or (is_secretary and is_intervention(before, was, now, user_id))
+  })
+}
+
+// A painter can't put their own withdrawal down to a secretary.
+fn is_painters_change(was: Painting?, now: Painting?, user_id: Str) -> Bool {
+  (was is none or was?.painter_id == user_id)
+    and (now is none
+      or (now?.painter_id == user_id
+        and now?.withdrawal?.intervention == was?.withdrawal?.intervention))
+}
+
+fn is_intervention(db: State, was: Painting?, now: Painting?, secretary_id: Str) -> Bool {
+  is_withdrawal(was, now)
+    and not is_open_entry(db, was)
+    and now?.withdrawal?.intervention?.secretary_id == secretary_id
 }
 
 pub fn entries_stay(before: State, after: State) -> Bool {

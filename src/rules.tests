@@ -3,7 +3,7 @@
 import server/saved_state
 import ../share/measures { Wall }
 import ./roles { Role }
-import ./state { Details, Exhibition, Verdict, Withdrawal }
+import ./state { Details, Exhibition, Intervention, Verdict, Withdrawal }
 
 // One exhibition, "show", at the given stage, in which Ann has entered "sea" and Bo "hills".
 fn sample(stage: Stage) -> State {
@@ -111,6 +111,41 @@ test "only its painter can enter or change a painting" {
     == (who == "ann")
   expect is_allowed(who, :entering, db => db.paintings.put("new", painting_by("ann")))
     == (who == "ann")
+}
+
+fn withdrawn_by(secretary_id: Text?, width: Int = 100) -> Painting {
+  intervention = secretary_id.map(id => Intervention { secretary_id: id, reason: "Sold" })
+  withdrawal = Withdrawal { id: "1", at: Moment.epoch(), intervention }
+  Painting { ..painting_by("ann", width), withdrawal }
+}
+
+test "a painting is withdrawn by its painter, or by a secretary in their own name" {
+  who = each("ann", "bo", "secretary")
+  named: Text? = each(none, some("ann"), some("bo"), some("secretary"))
+  expect is_allowed(
+    who,
+    each(Stage.voting, Stage.closed),
+    db => db.paintings.put("sea", withdrawn_by(named)),
+  ) == ((who == "ann" and named is none) or (who == "secretary" and named == who))
+}
+
+test "a secretary can't withdraw a painting before the vote, or change it in doing so" {
+  (stage, width) = (each(Stage.all), each(100, 90))
+  withdrawn = withdrawn_by("secretary", width: width)
+  expect is_allowed("secretary", stage, db => db.paintings.put("sea", withdrawn))
+    == (stage != :entering and width == 100)
+}
+
+test "nobody changes who is said to have withdrawn a painting" {
+  var before = sample(:closed)
+  (was, now): (Text?, Text?) =
+    each((none, some("secretary")), (some("secretary"), none), (some("other"), some("secretary")))
+  before.paintings.put("sea", withdrawn_by(was))
+  expect not is_allowed_from(
+    before,
+    each("ann", "secretary"),
+    db => db.paintings.put("sea", withdrawn_by(now)),
+  )
 }
 
 test "once the vote opens, an entry can only be withdrawn" {

@@ -84,6 +84,24 @@ test "two painters can withdraw at once" {
   })
 }
 
+test "if a painter and the secretary withdraw a painting at once, the first stands" {
+  play(() => {
+    show = closed()
+    racers = [
+      (copy show.ann, show.withdrawing("Sea")),
+      (copy show.secretary, show.withdrawing_for("Sea", "Sold")),
+    ]
+    simulate(only: [], () => {
+      seen = tasks.map_index(2, i => {
+        expect racers[i].0.post_call(racers[i].1).status() == 200
+        show.overview()
+      })
+
+      expect seen[0] == seen[1] and show.overview().selection?.changes.size == 1
+    })
+  })
+}
+
 test "a painting that's withdrawn during the vote isn't counted, and spoils no ballot" {
   play(() => {
     show = open_for_votes()
@@ -97,7 +115,7 @@ test "a painting that's withdrawn during the vote isn't counted, and spoils no b
   })
 }
 
-test "only its painter can withdraw a painting" {
+test "only its painter can withdraw a painting without a reason" {
   play(() => {
     show = closed()
     for other in [copy show.bo, copy show.secretary] {

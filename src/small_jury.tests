@@ -1,15 +1,19 @@
 // One small exhibition, which the owner worked out by hand. Its wall is 200 cm, with no gap. Ann
 // enters Sea, Bo Hills and Cy Market, each 100 cm wide. Di, Eve and the secretary Sam enter
 // nothing.
+import calls { Edit, Seen }
+import json
 import test_tabs { css }
-import server/scenarios { TestClient }
+import server/scenarios { TestClient, kill, start }
 import ../share/measures { Wall }
 import ./account { joined }
 import ./exhibitions { Plan }
 import ./helpers { Show }
 import ./main { play }
+import ./paintings { Details, Notice }
 import ./people { invited }
 import ./voting
+import ./closing
 
 with scenarios
 
@@ -83,5 +87,76 @@ test "the secretary withdraws an absent painter's work, and the reserve comes in
     desk.type("Reason", "Never delivered")
     desk.click("Withdraw it")
     expect show.standings() == ["Market first", "Sea withdrawn", "Hills first"]
+  })
+}
+
+test "only a secretary withdraws another's painting, with a reason, and the first reason stands" {
+  play(() => {
+    jury = closed_without_ann()
+    (show, sam) = (jury.show, jury.show.secretary)
+    (sea, path) = (show.entry("Sea").id, "/_calls/paintings/withdraw_as_secretary")
+    expect show.bo.send(show.withdrawing_for("Sea", "Mine now")) fails e and e.kind is :forbidden
+    expect sam.send(show.withdrawing("Sea")) fails e and e.kind is :forbidden
+    expect sam.post(path, json.fill(`{"id": ?}`, sea)).status() == 400
+    for reason in [Text(""), Text("   "), "é".repeat(201)] {
+      expect sam.post(path, json.fill(`{"id": ?, "reason": ?}`, sea, reason))
+        .contains("Give a reason")
+    }
+
+    expect not show.entry("Sea").is_withdrawn
+    sam.send(show.withdrawing_for("Sea", "Never delivered"))
+    expect show.standings() == ["Market first", "Sea withdrawn", "Hills first"]
+    seen = jury.di.send(Server.exhibitions.one(show.id))
+    expect seen.entries.map(it => it.notice)
+      == [some(Notice { secretary: "sam", reason: "Never delivered" }), none, none]
+
+    sam.send(show.withdrawing_for("Sea", "Sold"))
+    kill()
+    start([])
+    expect jury.di.send(Server.exhibitions.one(show.id)) == seen
+  })
+}
+
+test "the secretary can't touch an entry before the vote, and then withdraws it from the count" {
+  play(() => {
+    jury = entered()
+    (show, sam, sea) = (jury.show, jury.show.secretary, jury.show.entry("Sea"))
+    narrower = Edit.of(sea.details, Details { title: "Sea", width: 10 })
+    expect sam.send(show.withdrawing_for("Sea", "Early")) fails e
+      and e.message.contains("still open")
+    expect sam.send(Server.paintings.change(sea.id, narrower)) fails e and e.kind is :forbidden
+    expect sam.send(Server.paintings.remove(sea.id, Seen.of(sea.details))) fails e
+      and e.kind is :forbidden
+
+    sam.send(Server.voting.open(show.id))
+    jury.cast(Voter.all)
+    sam.send(show.withdrawing_for("Market", "Damaged"))
+    sam.send(show.closing_vote())
+    expect show.overview().ballot_count == 5 and show.standings() == ["Sea first", "Hills first"]
+  })
+}
+
+test "once withdrawals have left one painting, the vote closes on one ballot" {
+  play(() => {
+    jury = opened()
+    (show, sam) = (jury.show, jury.show.secretary)
+    jury.cast([:cy])
+    show.ann.send(show.withdrawing("Sea"))
+    expect sam.send(show.closing_vote()) fails e and e.message.contains("4 more are needed")
+    sam.send(show.withdrawing_for("Hills", "Sold"))
+    sam.send(show.closing_vote())
+    expect show.standings() == ["Market first"]
+    expect show.bo.send(Server.closing.workings(show.id)) is none
+  })
+}
+
+test "a reason can have 200 characters, and a second withdrawal leaves the first as it was" {
+  play(() => {
+    (show, longest) = (opened().show, "é".repeat(200))
+    show.ann.send(show.withdrawing("Sea"))
+    show.secretary.send(show.withdrawing_for("Sea", "Sold"))
+    show.secretary.send(show.withdrawing_for("Hills", longest))
+    show.bo.send(show.withdrawing("Hills"))
+    expect show.entry("Sea").notice is none and show.entry("Hills").notice?.reason == longest
   })
 }

@@ -18,6 +18,9 @@ pub type UserName = Text
 pub type Title = Text
   where not it.is_blank() and it.char_count() <= 100, "Enter a title of up to 100 characters."
 
+pub type Reason = Text
+  where not it.is_blank() and it.char_count() <= 200, "Give a reason of up to 200 characters."
+
 pub type Note = Text where it.char_count() <= 1_000, "Keep the note to 1,000 characters."
 pub type EntryLimit = Int where 1 <= it <= 10, "Choose a number from 1 to 10."
 
@@ -40,8 +43,11 @@ pub data Details { title: Title, width: Length, height: Length? = none }
 // `version` goes in the photo's address, so that an open page notices when it's replaced.
 pub data Photo { version: Text, file: SavedFile }
 
+// Which secretary withdrew a painting in its painter's place, and why.
+pub data Intervention { secretary_id: Text, reason: Reason }
+
 // `id` sorts after those of earlier withdrawals, even if the clock has been set back.
-pub data Withdrawal { id: Text, at: Moment }
+pub data Withdrawal { id: Text, at: Moment, intervention: Intervention? = none }
 
 pub data Painting {
   exhibition_id: Text,
@@ -153,8 +159,8 @@ pub State is saved_state.Stored {
     proved require kept_plans
 
     kept_painters = tx.keeps_rule(
-      "only its painter can enter or change a painting",
-      rules.only_own_paintings(before, after, tx.user_id),
+      "only its painter can enter or change a painting, but a secretary can openly withdraw it",
+      rules.only_painter_or_secretary(before, after, tx.user_id, is_secretary),
     )
     proved require kept_painters
 

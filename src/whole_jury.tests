@@ -2,7 +2,6 @@
 // and shares no code with it. This covers what the proofs leave out: that a fair request succeeds,
 // that ids sort in the order of entry and of withdrawal, and what each withdrawal is said to do.
 import calls { Seen }
-import json
 import random
 import server/scenarios { TestClient, kill, start }
 import ./account { joined }
@@ -86,8 +85,7 @@ fn ModelWall.placings(self, order: [Piece], remaining: [Piece]) -> List<Placing>
 // The model doesn't ask who withdrew a painting, so the secretary has to have the painter's effect.
 fn withdraw(show: Show, painter: TestClient, id: Text, is_absent: Bool = false) {
   if is_absent {
-    body = json.fill(`{"id": ?, "reason": "Absent"}`, id)
-    expect show.secretary.post("/_calls/paintings/withdraw_as_secretary", body).status() == 200
+    show.secretary.send(Server.paintings.withdraw_as_secretary(id, "Absent"))
   } else {
     painter.send(Server.paintings.withdraw(id))
   }
