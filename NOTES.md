@@ -75,7 +75,8 @@
   still stand.
 - A member who painted all that's left can cast an empty ballot, which is one of the five.
 - A secretary's reason has 1 to 200 characters, and isn't blank. It's shown with the name that they
-  have now, as a painting is with its painter's.
+  have now, as a painting is with its painter's. Both are beside the painting and in the wall's list
+  of changes, which has those from before the close under "During the vote".
 - A ballot starts in a different order for each member, so that no entry is on top for everyone.
 - Head-to-head scores are never shown, since a 5–0 would tell how five people voted. The
   skipped preferences and the number of locks are shown only if there were five ballots or more.

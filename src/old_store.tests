@@ -50,7 +50,7 @@ test "a vote that an older release closed on one ballot keeps its order and its 
     tab = show.bo.open_tab(show.address())
     expect tab.texts(css("#changes p")) == ["“Sea” was withdrawn. “Market” came in."]
     tab.click("Paintings")
-    expect tab.texts(css(".withdrawn h3")) == ["Sea"]
+    expect tab.texts(css(".withdrawn h3")) == ["Sea"] and tab.count(css(".withdrawal-notice")) == 0
   })
 }
 

@@ -4,7 +4,7 @@
 import calls { Edit, Seen }
 import json
 import test_tabs { css }
-import server/scenarios { TestClient, kill, start }
+import server/scenarios { TestClient, becomes_true, kill, start }
 import ../share/measures { Wall }
 import ./account { joined }
 import ./exhibitions { Plan }
@@ -81,12 +81,25 @@ fn closed_without_ann() -> Jury {
 
 test "the secretary withdraws an absent painter's work, and the reserve comes in" with test_tabs {
   play(() => {
-    show = closed_without_ann().show
-    desk = show.secretary.open_tab("{show.address()}?tab=paintings")
+    jury = closed_without_ann()
+    show = jury.show
+    (desk, di) = (show.secretary.open_tab(show.address()), jury.di.open_tab(show.address()))
+    desk.click("Paintings")
     desk.click("Withdraw Sea")
+    desk.type("Reason", "   ")
+    desk.click("Withdraw it")
+    expect desk.is_visible("Give a reason of up to 200 characters.")
     desk.type("Reason", "Never delivered")
     desk.click("Withdraw it")
     expect show.standings() == ["Market first", "Sea withdrawn", "Hills first"]
+    expect not desk.is_visible("Withdraw Sea") and desk.count(css("dialog")) == 0
+
+    notice = "Withdrawn by sam, as secretary: “Never delivered”"
+    expect becomes_true(15s, () => di.texts(css("#hung cite")) == ["Market", "Hills"])
+    expect di.texts(css("#changes p")) == ["“Sea” was withdrawn. “Hills” came in.", notice]
+    expect di.count(css("#earlier-changes")) == 0
+    di.click("Paintings")
+    expect di.texts(css(".withdrawn > p")) == [notice] and not di.is_visible("Withdraw Hills")
   })
 }
 
@@ -158,5 +171,37 @@ test "a reason can have 200 characters, and a second withdrawal leaves the first
     show.secretary.send(show.withdrawing_for("Hills", longest))
     show.bo.send(show.withdrawing("Hills"))
     expect show.entry("Sea").notice is none and show.entry("Hills").notice?.reason == longest
+  })
+}
+
+test "members see what the secretary withdrew during the vote, then and on the wall"
+    with test_tabs {
+  play(() => {
+    jury = entered()
+    (show, desk) = (jury.show, jury.show.secretary.open_tab(jury.show.address()))
+    expect desk.is_visible("Market") and not desk.is_visible("Withdraw Market")
+    show.secretary.send(Server.voting.open(show.id))
+    jury.cast(Voter.all)
+    show.secretary.send(show.withdrawing_for("Market", "Damaged"))
+    notice = "Withdrawn by sam, as secretary: “Damaged”"
+    expect show.cy.open_tab("{show.address()}?tab=paintings").texts(css("#own .withdrawn > p"))
+      == [notice]
+
+    show.ann.send(show.withdrawing("Sea"))
+    show.secretary.send(show.closing_vote())
+    expect show.bo.open_tab(show.address()).texts(css("#earlier-changes p"))
+      == ["“Market” was left out of the count.", notice]
+  })
+}
+
+test "a secretary withdraws their own painting without a reason" with test_tabs {
+  play(() => {
+    show = entered().show
+    _ = show.secretary.send(show.entering("Drums", 50))
+    show.secretary.send(Server.voting.open(show.id))
+    desk = show.secretary.open_tab("{show.address()}?tab=paintings")
+    desk.click("Withdraw Drums")
+    desk.click("Withdraw it")
+    expect show.entry("Drums").is_withdrawn and show.entry("Drums").notice is none
   })
 }

@@ -1,4 +1,4 @@
-// The dialogs in which a member enters a painting, or corrects one.
+// The dialogs in which a member enters a painting or corrects one, and a secretary withdraws one.
 import editing { Draft }
 import widgets/dialog
 import ../../src/paintings { Details, Entry }
@@ -43,6 +43,28 @@ pub view EntryEditor(entry: Entry, on.close) {
       <footer>
         <button type="button" on.click={on.close()}>"Cancel"</button>
         <button class="primary">"Save"</button>
+      </footer>
+    </form>
+  </dialog.Dialog>
+}
+
+pub view SecretaryWithdrawal(entry: Entry, on.close) {
+  <dialog.Dialog aria-label="Withdraw another member’s painting" on.close={on.close()}>
+    <form
+      key={entry.id}
+      on.submit={
+        await Server.paintings.withdraw_as_secretary(entry.id, form)
+        on.close()
+      }
+    >
+      <h2>"Withdraw “{entry.details.title}” for {entry.painter}?"</h2>
+      <p>
+        "It leaves this exhibition for good, and a reserve may take its place. Every member will see your name and your reason."
+      </p>
+      <Field label="Reason" name="reason" required autofocus/>
+      <footer>
+        <button type="button" on.click={on.close()}>"Cancel"</button>
+        <button class="danger">"Withdraw it"</button>
       </footer>
     </form>
   </dialog.Dialog>

@@ -5,3 +5,4 @@
 cite { font: italic 600 1.05rem/1.3 var(--font-heading) }
 .title, small { display: flex; flex-wrap: wrap; align-items: center; gap: .1rem .5rem }
 small { gap: 0 .75rem; color: var(--muted-foreground); white-space: normal }
+.withdrawal-notice { margin: 0; overflow-wrap: anywhere }

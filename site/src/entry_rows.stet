@@ -1,5 +1,5 @@
 // A painting as one line of a list.
-import ../../src/paintings { Entry }
+import ../../src/paintings { Entry, Notice }
 import ./artwork { Enlargeable, size_text }
 
 // The entries that have these ids, in the same order.
@@ -16,4 +16,10 @@ pub view EntryLine(entry: Entry, place: Int? = none, children: view()) {
       <small><span>{entry.painter}</span><span>{size_text(entry.details)}</span></small>
     </div>
   </div>
+}
+
+pub view WithdrawalNotice(notice: Notice) {
+  <p class="withdrawal-notice">
+    "Withdrawn by " <bdi>{notice.secretary}</bdi> ", as secretary: " <bdi>"“{notice.reason}”"</bdi>
+  </p>
 }

@@ -59,7 +59,7 @@ view ExhibitionScreen(id: Text, edit tab: Pane? = none) at "/exhibitions/{id}" i
   </div>
   if @is_secretary { <SecretaryDesk show={@show}/> }
   if @show.stage is :entering {
-    <Gallery show={@show}/>
+    <Gallery show={@show} is_secretary={@is_secretary}/>
   } else {
     <tabs.Tabs
       id="panes"
@@ -75,7 +75,7 @@ view ExhibitionScreen(id: Text, edit tab: Pane? = none) at "/exhibitions/{id}" i
         :wall => if @show.selection is some(chosen) { <WallPane show={@show} chosen={chosen}/> }
         :count => if @show.selection is some(chosen) { <CountPane show={@show} chosen={chosen}/> }
         :ballot => <BallotPane show={@show} paper={@paper} arranged={edit @arranged}/>
-        :paintings => <Gallery show={@show}/>
+        :paintings => <Gallery show={@show} is_secretary={@is_secretary}/>
       }
     </tabs.Panel>
   }

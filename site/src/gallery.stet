@@ -6,11 +6,12 @@ import widgets/dialog
 import ../../src/exhibitions { Overview }
 import ../../src/paintings { Entry }
 import ./artwork { Enlargeable, size_text }
-import ./entry_forms { EntryEditor, NewEntry }
+import ./entry_forms { EntryEditor, NewEntry, SecretaryWithdrawal }
+import ./entry_rows { WithdrawalNotice }
 import ./photo_copy { redrawn }
 import ../../src/photos
 
-pub view Gallery(show: Overview) {
+pub view Gallery(show: Overview, is_secretary: Bool) {
   live others = show.entries.filter(entry => not entry.is_mine)
 
   <div class="sections">
@@ -21,7 +22,13 @@ pub view Gallery(show: Overview) {
         <p class="empty">"Nobody else has entered a painting yet."</p>
       }
       <ul class="gallery">
-        for entry in @others { <PaintingCard entry={entry}/> }
+        for entry in @others {
+          <PaintingCard entry={entry}>
+            if is_secretary and show.stage is not :entering and not entry.is_withdrawn {
+              <SecretaryWithdrawButton entry={entry}/>
+            }
+          </PaintingCard>
+        }
       </ul>
     </section>
   </div>
@@ -81,6 +88,7 @@ view PaintingCard(entry: Entry, children: view()) {
       <small>"No. {entry.number} · {size_text(entry.details)}"</small>
     </div>
     if entry.is_withdrawn { <div><span class="badge">"Withdrawn"</span></div> }
+    if entry.notice is some(notice) { <WithdrawalNotice notice={notice}/> }
     children()
   </li>
 }
@@ -150,4 +158,15 @@ view WithdrawButton(entry: Entry) {
       "Withdraw"
     </button>
   </div>
+}
+
+view SecretaryWithdrawButton(entry: Entry) {
+  var is_asking = false
+
+  <div class="row">
+    <button class="small" aria-label="Withdraw {entry.details.title}" on.click={@is_asking = true}>
+      "Withdraw"
+    </button>
+  </div>
+  if @is_asking { <SecretaryWithdrawal entry={entry} on.close={@is_asking = false}/> }
 }

@@ -26,7 +26,7 @@ view Guide() at "/how-it-works" in Shell {
       "Going down the jury’s order, each member gets their best painting that still fits. Only then does any room that’s left go to extra works, in the same order."
     </Point>
     <Point title="Reserves step in" icon={icons.replace}>
-      "If a painting is withdrawn, reserves fill its space. An extra work may have to give way to another member’s first, but nobody loses their only place."
+      "If a painting is withdrawn, reserves fill its space. An extra work may have to give way to another member’s first, but nobody loses their only place. A secretary can withdraw a painting for its painter, and everyone sees who did and why."
     </Point>
   </div>
 }

@@ -3,7 +3,7 @@ import icons { Icon }
 import locale
 import ../../src/exhibitions { Overview }
 import ../../src/selection { Change, Selection }
-import ./entry_rows { EntryLine, with_ids }
+import ./entry_rows { EntryLine, WithdrawalNotice, with_ids }
 import ./plan_parts { cm }
 import ./wall_drawing { WallDrawing }
 import ./wall_plan { WallPlan, ranked }
@@ -21,6 +21,7 @@ pub view WallPane(show: Overview, chosen: Selection) {
       <aside class="sections">
         <Reserves plan={@plan}/>
         if not chosen.changes.is_empty() { <Changes show={show} changes={chosen.changes}/> }
+        <EarlierChanges show={show} changes={chosen.changes}/>
       </aside>
     </div>
   </div>
@@ -96,11 +97,40 @@ view Changes(show: Overview, changes: List<Change>) {
     <ol class="list">
       for change in changes.reversed() {
         <li>
-          <div><p>{describe(show, change)}</p><small>{locale.date_time(change.at)}</small></div>
+          <div>
+            <p>{describe(show, change)}</p>
+            if show.entries.first_where(it => it.id == change.withdrawn)?.notice is some(notice) {
+              <WithdrawalNotice notice={notice}/>
+            }
+            <small>{locale.date_time(change.at)}</small>
+          </div>
         </li>
       }
     </ol>
   </section>
+}
+
+// What a secretary withdrew before the count never reached the wall, but may have changed who did.
+view EarlierChanges(show: Overview, changes: List<Change>) {
+  live left_out = show.entries.filter(entry => {
+    entry.notice is not none and not changes.any(it => it.withdrawn == entry.id)
+  })
+
+  if not @left_out.is_empty() {
+    <section class="stack" id="earlier-changes">
+      <h2>"During the vote"</h2>
+      <ul class="list">
+        for entry in @left_out {
+          <li>
+            <div>
+              <p>"“{entry.details.title}” was left out of the count."</p>
+              if entry.notice is some(notice) { <WithdrawalNotice notice={notice}/> }
+            </div>
+          </li>
+        }
+      </ul>
+    </section>
+  }
 }
 
 fn describe(show: Overview, change: Change) -> Text {
