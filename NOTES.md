@@ -1,10 +1,7 @@
 # Notes
 
 ## Open questions
-9. **Is the secretary trusted with the list of members?** We say yes. A secretary can invite a second
-   address of their own, and so rank their own paintings, or disable someone before they vote.
-   Members see only the number of ballots, and two can have the same name. The alternative is to fix
-   the list of voters when the vote opens, and show it to everyone.
+None.
 
 ## Rules that always hold
 
@@ -14,6 +11,8 @@
   change and withdraw their own paintings, and cast and change their own ballot.
 - A **secretary** is a member who also sets up exhibitions, opens and closes the vote, sees who has
   voted, withdraws paintings with a reason, and invites and disables members.
+- Once a vote has closed with five ballots or more, every member sees who cast them. During the
+  vote, or where it closed with fewer, only a secretary may learn who voted.
 - An **admin** is a secretary who also gives out roles.
 
 ### Paintings
@@ -78,6 +77,9 @@
   have now, as a painting is with its painter's. Both are beside the painting and in the wall's list
   of changes, which has those from before the close under "During the vote".
 - A ballot starts in a different order for each member, so that no entry is on top for everyone.
+- The voters are listed on the count's tab by the names that they have now, one for each ballot,
+  even if two are the same. The order is alphabetical, whatever the case or the accents.
+- The secretary is trusted with the list of members, and can invite a voter until the close.
 - Head-to-head scores are never shown, since a 5–0 would tell how five people voted. The
   skipped preferences and the number of locks are shown only if there were five ballots or more.
 - The vote opens only with two paintings or more.

@@ -29,8 +29,9 @@ To work on it, use `stet run --watch` and `stet test`, which need Node 22.15 or 
 | First works come before seconds | Each painter on the wall has one first. A painter who's left out has nothing that would fit, even with every extra work taken down | |
 | Works are taken in the jury's order | Each is hung in its turn if it fits. At the close, a work is passed over for a lower one only if it's wider, or if its painter has a first already and the lower one is someone else's first | |
 | A withdrawal never costs someone else their place | After the close, one more withdrawal leaves every other first hanging. Withdrawals are replayed in the order of their ids | That a later withdrawal's id sorts later, and the lists of what each brought in and took down |
+| Members see who judged them | They're sent one name for each ballot just when the vote has closed with five or more | The names' order, and that no other route tells a member who voted |
 | A secretary withdraws in the open | Every member is sent that secretary's name and reason with the painting. The claims about the wall hold whoever withdrew it | That the page shows them, and that every account has a name |
-| Members see only their own ballots | Apart from the verdict that's saved at the close, what's on a ballot makes no difference to anyone else's reply or refusal from the five queries about exhibitions. The verdict's workings are sent only if at least three members voted besides any two painters. A member is shown their own ballot as it's saved, without what's been withdrawn. The compiler checks that a ballot is opened only to show it to its member, to check it on saving, and to count it | That no other route gives one away, for each way to rank three paintings. Nothing checks how long a reply takes, or what can be worked out from the jury's order |
+| Members see only their own ballots | Apart from the verdict that's saved at the close, what's on a ballot makes no difference to anyone else's reply or refusal from the six queries about exhibitions. The verdict's workings are sent only if at least three members voted besides any two painters. A member is shown their own ballot as it's saved, without what's been withdrawn. The compiler checks that a ballot is opened only to show it to its member, to check it on saving, and to count it | That no other route gives one away, for each way to rank three paintings. Nothing checks how long a reply takes, or what can be worked out from the jury's order |
 
 ### What can't be saved
 These are proved of every mutation, and checked on every save too.

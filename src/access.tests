@@ -23,6 +23,7 @@ test "each route keeps users apart" with scenarios {
     :shared("/_calls/exhibitions/list"),
     :shared("/_calls/exhibitions/one"),
     :shared("/_calls/closing/workings"),
+    :shared("/_calls/closing/voter_names"),
     :shared("/photos/:id"),
     :shared_input("POST /_calls/paintings/enter", "exhibition_id"),
     :shared_input("POST /_calls/voting/cast", "exhibition_id"),
@@ -78,6 +79,35 @@ test "nobody else can tell how a member has voted, not even the secretary" with 
     next_id = show.secretary.send(Server.exhibitions.create(spring))
     painting_id = show.bo.send(Server.paintings.enter(next_id, Details { title: "Sky", width: 50 }))
     show.bo.send(Server.photos.set(painting_id, picture()))
+  })
+}
+
+test "only a secretary can tell who has voted, unless five ballots have been counted"
+    with scenarios {
+  set_time_limit(5m)
+  is_closed = each(false, true)
+  two_worlds.run(play, worlds => {
+    (show, di, eve) = (open_for_votes(), joined("di"), joined("eve"))
+    ballot = show.casting(["Sea", "Market", "Boats", "Drums", "Hills"])
+    _ = worlds.secretly_either(
+      owner: show.secretary,
+      outsiders: [show.bo, anonymous()],
+      () => di.post_call(ballot),
+      () => eve.post_call(ballot),
+    )
+    show.cast_all()
+    if is_closed {
+      for title in ["Sea", "Market", "Boats", "Drums"] {
+        show.secretary.send(show.withdrawing_for(title, "Sold"))
+      }
+
+      show.secretary.send(show.closing_vote())
+    } else {
+      joined("fay").send(ballot)
+    }
+
+    expect show.bo.send(Server.closing.voter_names(show.id)) is none
+    take_part("bo", show.bo, show.secretary)
   })
 }
 

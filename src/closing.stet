@@ -1,9 +1,12 @@
-// Closing the vote, which counts the ballots once and for all.
+// Closing the vote, which counts the ballots once and for all, and what members see of that.
 import calls { Seen }
+import text_search
+import unicode
 import server/backend { Staff, User }
 import ../share/measures { Wall }
 import ../share/quorum { ballots_needed, quorum, shortfall_text }
 import ./access
+import ./account
 import ./state { SkippedPair, State }
 import ./verdicts
 
@@ -30,6 +33,22 @@ export mutation close(
   exhibition.stage = :closed
   db.exhibitions.put(exhibition_id, exhibition)
   db.verdicts.insert(exhibition_id, verdicts.of(ids, rankings))
+}
+
+// A name for each ballot, in alphabetical order. This is none until five or more have been counted.
+export query voter_names(_user: User, db: State, exhibition_id: Text) -> List<Text>? {
+  spec voted = access.voters(db, exhibition_id)
+  spec is_public = db.exhibitions.row(exhibition_id)?.stage == :closed and voted.size >= 5
+  claim succeeds and (result is not none) == is_public
+  claim if succeeds and result is some(names) {
+    is_permutation(names, voted.map(id => db.names.row(id) else ""))
+  }
+
+  voters = access.voters(db, exhibition_id)
+  if db.stage_of(exhibition_id) != :closed or voters.size < quorum { return none }
+
+  // Folding ignores case and accents, so that Élodie comes before Eve and not after Zoé.
+  voters.map(id => account.name_of(db, id)).sorted_by(name => text_search.fold(unicode.trim(name)))
 }
 
 pub data Workings { locked_count: Int, skipped: List<SkippedPair> }

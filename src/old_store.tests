@@ -46,6 +46,7 @@ test "a vote that an older release closed on one ballot keeps its order and its 
     expect show.standings() == ["Sea withdrawn", "Hills first", "Market first"]
     expect show.entry("Sea").is_withdrawn and show.entry("Sea").notice is none
     expect show.bo.send(Server.closing.workings(show.id)) is none
+    expect show.bo.send(Server.closing.voter_names(show.id)) is none
 
     tab = show.bo.open_tab(show.address())
     expect tab.texts(css("#changes p")) == ["“Sea” was withdrawn. “Market” came in."]
@@ -59,6 +60,7 @@ test "the count doesn't report what one member alone preferred" with test_tabs {
   play_on_old_store("Three in a circle", show => {
     tab = show.ann.open_tab("{show.address()}?tab=count")
     expect tab.count(css("#order tbody tr")) == 3 and tab.count(css("#skipped")) == 0
+    expect tab.count(css("#voters")) == 0
     expect tab.texts(css(".stats dd")) == ["3"] and tab.has_text(css("main"), "are kept back")
     tab.click("My ballot")
     expect tab.has_text(css("aside"), "the result itself may give yours away")

@@ -64,6 +64,18 @@ pub fn workings_shows_no_ballot(edit db: State, user: User, id: Text, swap: Swap
   proof_only(identical(before, after))
 }
 
+pub fn voter_names_shows_no_ballot(edit db: State, user: User, id: Text, swap: Swap) -> ProofOnly<Bool>
+    fails nothing {
+  claim result
+
+  spec was = db
+  before = outcome(() => closing.voter_names(user, db, id))
+  if not swap.apply(edit db) { return proof_only(true) }
+  proof same_voters(was, db, id)
+  after = outcome(() => closing.voter_names(user, db, id))
+  proof_only(identical(before, after))
+}
+
 // Returns false if that member hasn't voted. Whether they have is no secret from the secretary.
 fn Swap.apply(self, edit db: State) -> Bool {
   if not db.ballots.has((@exhibition_id, @voter_id)) { return false }

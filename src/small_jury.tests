@@ -66,8 +66,22 @@ test "a vote closes only once five different members have voted, even if one is 
 
     sam.send(Server.people.set_disabled(jury.ann_id, true))
     jury.cast([:eve])
+    expect show.bo.send(Server.closing.voter_names(show.id)) is none
     sam.send(show.closing_vote())
     expect show.standings() == ["Market first", "Sea first", "Hills reserve"]
+    expect show.bo.send(Server.closing.voter_names(show.id)) == ["ann", "bo", "cy", "di", "eve"]
+  })
+}
+
+test "members see a name for each ballot, in order whatever its case or accent" with test_tabs {
+  play(() => {
+    jury = closed_without_ann()
+    show = jury.show
+    _ = show.bo.send(Server.account.rename(Edit.of("bo", "Zoé")))
+    _ = show.cy.send(Server.account.rename(Edit.of("cy", "Élodie")))
+    _ = jury.di.send(Server.account.rename(Edit.of("di", "eve")))
+    tab = show.bo.open_tab("{show.address()}?tab=count")
+    expect tab.texts(css("#voters li")) == ["ann", "Élodie", "eve", "eve", "Zoé"]
   })
 }
 
@@ -160,6 +174,7 @@ test "once withdrawals have left one painting, the vote closes on one ballot" {
     sam.send(show.closing_vote())
     expect show.standings() == ["Market first"]
     expect show.bo.send(Server.closing.workings(show.id)) is none
+    expect show.bo.send(Server.closing.voter_names(show.id)) is none
   })
 }
 

@@ -119,7 +119,9 @@ view BallotNotes(show: Overview) {
   <aside class="stack">
     <div class="card stack">
       <h3><Icon name={icons.lock}/>"Your ballot is yours alone"</h3>
-      <p class="muted">"The secretary can see that you’ve voted, but not how."</p>
+      <p class="muted">
+        "The secretary can see that you’ve voted, and so can everyone once {quorum} or more ballots are counted. Nobody sees how."
+      </p>
       if show.stage is :closed and show.ballot_count < quorum {
         <p class="muted">
           "With fewer than {quorum} ballots, though, the result itself may give yours away."

@@ -1,5 +1,6 @@
-// How the result was reached: the jury's whole order, and the preferences that were skipped.
+// How the result was reached: who voted, the jury's whole order, and the preferences that were skipped.
 import fields
+import icons { Icon }
 import extra/data_table { DataTable }
 import ../../share/quorum { quorum }
 import ../../src/closing { Workings }
@@ -10,6 +11,7 @@ import ./wall_plan { ranked }
 pub view CountPane(show: Overview, chosen: Selection) {
   live reply = Server.closing.workings(show.id)
   live workings = @reply else none
+  live voters = Server.closing.voter_names(show.id)
 
   <div class="sections">
     <dl class="stats">
@@ -21,14 +23,24 @@ pub view CountPane(show: Overview, chosen: Selection) {
     </dl>
     if show.ballot_count < quorum {
       <p class="muted">
-        "With so few ballots, the head-to-head preferences are kept back, since they would show how someone voted."
+        "With so few ballots, the voters’ names and the head-to-head preferences are kept back, since they would show how someone voted."
       </p>
     }
+    if @voters is some(some(names)) { <Voters names={names}/> }
     <JuryOrder show={show} chosen={chosen}/>
     if @workings is some(workings) and not workings.skipped.is_empty() {
       <SkippedPairs show={show} workings={workings}/>
     }
   </div>
+}
+
+view Voters(names: List<Text>) {
+  <section class="stack" id="voters">
+    <h2>"Who voted"</h2>
+    <ul class="facts">
+      for at, name in names key at { <li><Icon name={icons.vote}/>{name}</li> }
+    </ul>
+  </section>
 }
 
 data OrderRow { place: Int, title: Text, painter: Text, width: Int, outcome: Text }

@@ -14,7 +14,7 @@ view Guide() at "/how-it-works" in Shell {
       "Give each one’s title and its width with the frame. You can correct them until the secretary opens the vote."
     </Point>
     <Point title="Rank everyone else’s" icon={icons.vote}>
-      "Only you can see your ballot, and you can change it until the vote closes, which takes at least {quorum} ballots. Scores are never shown, since a unanimous one would give every ballot away."
+      "Only you can see your ballot, and you can change it until the vote closes, which takes at least {quorum} ballots. Everyone then sees who voted. Scores are never shown, since a unanimous one would give every ballot away."
     </Point>
     <Point title="Stand aside at no cost" icon={icons.hand}>
       "Two paintings are compared only on the ballots that rank both. What counts is the winner’s share, so four out of four is as strong as five out of five."
