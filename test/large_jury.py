@@ -11,13 +11,18 @@ import time
 import urllib.error
 import urllib.request
 import uuid
+from concurrent.futures import ThreadPoolExecutor
 from fractions import Fraction
 
-MEMBERS, ENTRIES_EACH = 100, 10
+PAINTERS, ENTRIES_EACH, VOTERS = 100, 10, 200
 WALL = {"width": 4000, "gap": 10}
 PASSWORD = "a-long-test-password"
 URL = os.environ["URL"]
 dice = random.Random(1804)
+
+
+class Refusal(Exception):
+    pass
 
 
 class Client:
@@ -31,7 +36,7 @@ class Client:
         try:
             return json.loads(self.opener.open(request, timeout=60).read() or "null")
         except urllib.error.HTTPError as refusal:
-            raise SystemExit(f"{export}: {refusal.code} {refusal.read()}")
+            raise Refusal(f"{export}: {refusal.code} {refusal.read()}")
 
 
 def eventually(attempt):
@@ -88,8 +93,7 @@ def check_wall(show, members):
     assert len({entry["painter"] for entry in hung}) == len(members), "there's room for every member"
 
 
-def hold_vote(secretary, members, arrange):
-    """Each member ranks as `arrange(number, ids)` does, but without their own paintings."""
+def take_entries(secretary, members):
     plan = {"title": "Large", "wall": WALL, "entry_limit": ENTRIES_EACH}
     show_id = secretary.call("exhibitions/create", plan=plan)
 
@@ -97,7 +101,11 @@ def hold_vote(secretary, members, arrange):
     for member in members * ENTRIES_EACH:
         details = {"title": f"No. {len(painters)}", "width": dice.randint(30, 150)}
         painters[member.call("paintings/enter", exhibition_id=show_id, details=details)] = member
+    return show_id, painters
 
+
+def vote_and_close(secretary, members, show_id, painters, arrange):
+    """Each member ranks as `arrange(number, ids)` does, but without their own paintings."""
     secretary.call("voting/open", exhibition_id=show_id)
     rankings = []
     for number, member in enumerate(members):
@@ -107,8 +115,13 @@ def hold_vote(secretary, members, arrange):
 
     started = time.monotonic()
     secretary.call("closing/close", exhibition_id=show_id, seen_wall=WALL)
-    print(f"Counted {len(painters)} paintings in {time.monotonic() - started:.2f} s.")
-    return show_id, painters, rankings
+    print(f"Counted {len(painters)} paintings on {len(members)} ballots in {time.monotonic() - started:.2f} s.")
+    return rankings
+
+
+def hold_vote(secretary, members, arrange):
+    show_id, painters = take_entries(secretary, members)
+    return show_id, painters, vote_and_close(secretary, members, show_id, painters, arrange)
 
 
 def at_random(_, ids):
@@ -144,11 +157,41 @@ def closes_the_largest_vote_however_they_rank(secretary, members):
         assert order_of(secretary.call("exhibitions/one", id=show_id)) == list(agreed(list(painters)))
 
 
+def takes_1000_paintings_and_no_more(secretary, members):
+    show_id, painters = take_entries(secretary, members[:PAINTERS])
+    latecomers, late = members[PAINTERS:], {"title": "Late", "width": 50}
+
+    def enter(member):
+        try:
+            return member.call("paintings/enter", exhibition_id=show_id, details=late)
+        except Refusal as refusal:
+            assert "already has 1,000 paintings" in str(refusal), refusal
+
+    def remove(id):
+        entries = secretary.call("exhibitions/one", id=show_id)["entries"]
+        seen = next(entry["details"] for entry in entries if entry["id"] == id)
+        painters.pop(id).call("paintings/remove", id=id, seen=seen)
+
+    assert enter(latecomers[0]) is None, "the 1,001st painting was taken"
+    remove(next(iter(painters)))
+    painters[enter(latecomers[0])] = latecomers[0]
+
+    # Twenty members race for one free place.
+    remove(next(iter(painters)))
+    with ThreadPoolExecutor(20) as pool:
+        painters.update({id: member for id, member in zip(pool.map(enter, latecomers[:20]), latecomers) if id})
+    assert len(painters) == 1000 and None not in painters
+
+    vote_and_close(secretary, members, show_id, painters, at_random)
+    assert sorted(order_of(secretary.call("exhibitions/one", id=show_id))) == sorted(painters)
+
+
 def hold_exhibitions():
     secretary = eventually(lambda: signed_in("admin@example.com"))
-    members = [invited(secretary, number) for number in range(MEMBERS)]
+    members = [invited(secretary, number) for number in range(VOTERS)]
     agrees_with_a_second_count(secretary, members[:25])
-    closes_the_largest_vote_however_they_rank(secretary, members)
+    closes_the_largest_vote_however_they_rank(secretary, members[:PAINTERS])
+    takes_1000_paintings_and_no_more(secretary, members)
 
 
 settings = {**os.environ, "ADMIN_EMAIL": "admin@example.com", "ADMIN_PASSWORD": PASSWORD, "SMTP": "log"}
