@@ -3,7 +3,7 @@
 import server/private_rows { Private }
 import ../share/quorum { quorum }
 import ./access
-import ./state { Ballot, Painting, Plan, Stage, State }
+import ./state { Ballot, Painting, Plan, Stage, State, max_paintings }
 
 // ## Exhibitions
 
@@ -97,6 +97,15 @@ pub fn entries_are_within_limit(before: State, after: State) -> Bool {
       after.exhibitions.get(id) is some(show)
         and after.entry_count(id, painter_id) <= show.plan.entry_limit
     },
+  )
+}
+
+// An exhibition that had more before there was a limit keeps them.
+pub fn exhibitions_stay_countable(before: State, after: State) -> Bool {
+  after.paintings.all_new_values(
+    before.paintings,
+    it => it.exhibition_id,
+    id => after.painting_count(id) <= max_paintings,
   )
 }
 

@@ -179,6 +179,20 @@ test "nobody enters too many paintings, or one that's wider than the wall" {
   expect not is_allowed("ann", :entering, db => db.paintings.put("sea", painting_by("ann", 301)))
 }
 
+test "no painting is added to an exhibition that has 1,000, but one that has more keeps them" {
+  size = each(999, 1_000, 1_001, 1_005)
+  var before = sample(:entering)
+  before.paintings.insert("elsewhere", Painting { ..painting_by("bo"), exhibition_id: "other" })
+  for number in 2..size {
+    before.paintings.insert("no. {number}", painting_by("painter {number}"))
+  }
+
+  expect is_allowed_from(before, "ann", db => db.paintings.put("new", painting_by("ann")))
+    == (size < 1_000)
+  expect is_allowed_from(before, "ann", db => db.paintings.put("sea", painting_by("ann", 90)))
+  expect is_allowed_from(before, "ann", db => db.paintings.remove("sea"))
+}
+
 fn put_ballot(edit db: State, voter: Str, ranking: List<Text>) {
   db.ballots.put(("show", voter), Private(voter, Ballot { ranking, revision: 1 }))
 }

@@ -24,6 +24,9 @@ pub type Reason = Text
 pub type Note = Text where it.char_count() <= 1_000, "Keep the note to 1,000 characters."
 pub type EntryLimit = Int where 1 <= it <= 10, "Choose a number from 1 to 10."
 
+// The count of a larger exhibition may not finish in the time that a request is allowed.
+pub const max_paintings = 1_000
+
 // What the secretary decides about an exhibition. `entry_limit` is for each member.
 pub data Plan {
   title: Title,
@@ -91,7 +94,7 @@ pub type State {
 
 pub State is store.Tables
 
-// The rules and the mutations both call these two, so only their claims would notice a mistake.
+// The rules and the mutations both call these three, so only their claims would notice a mistake.
 pub fn State.stage_of(self, exhibition_id: Str) -> Stage? {
   claim result == @exhibitions.row(exhibition_id)?.stage
 
@@ -104,6 +107,13 @@ pub fn State.entry_count(self, exhibition_id: Str, painter_id: Str) -> Int {
   claim result == min(entered.size(), 1 << 50)  // That's as far as the store counts.
 
   @paintings.count_by(it => it.entrant, (exhibition_id, painter_id))
+}
+
+pub fn State.painting_count(self, exhibition_id: Str) -> Int {
+  spec entered = @paintings.contents().filter((_, it) => it.exhibition_id == exhibition_id)
+  claim result == min(entered.size(), 1 << 50)
+
+  @paintings.count_by(it => it.exhibition, exhibition_id)
 }
 
 pub const database = saved_state.Database<State>.new()
@@ -175,6 +185,12 @@ pub State is saved_state.Stored {
       rules.entries_are_within_limit(before, after),
     )
     proved require kept_limit
+
+    kept_size = tx.keeps_rule(
+      "no painting is added to an exhibition that has 1,000",
+      rules.exhibitions_stay_countable(before, after),
+    )
+    proved require kept_size
 
     kept_widths = tx.keeps_rule(
       "nobody enters a painting that's wider than the wall",
