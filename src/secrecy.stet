@@ -64,8 +64,12 @@ pub fn workings_shows_no_ballot(edit db: State, user: User, id: Text, swap: Swap
   proof_only(identical(before, after))
 }
 
-pub fn voter_names_shows_no_ballot(edit db: State, user: User, id: Text, swap: Swap) -> ProofOnly<Bool>
-    fails nothing {
+pub fn voter_names_shows_no_ballot(
+  edit db: State,
+  user: User,
+  id: Text,
+  swap: Swap,
+) -> ProofOnly<Bool> fails nothing {
   claim result
 
   spec was = db

@@ -1,4 +1,5 @@
-// How the result was reached: who voted, the jury's whole order, and the preferences that were skipped.
+// How the result was reached: who voted, the jury's whole order, and the preferences that were
+// skipped.
 import fields
 import icons { Icon }
 import extra/data_table { DataTable }

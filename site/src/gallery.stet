@@ -168,5 +168,7 @@ view SecretaryWithdrawButton(entry: Entry) {
       "Withdraw"
     </button>
   </div>
-  if @is_asking { <SecretaryWithdrawal entry={entry} on.close={@is_asking = false}/> }
+  if @is_asking {
+    <SecretaryWithdrawal entry={entry} on.close={@is_asking = false}/>
+  }
 }
