@@ -21,6 +21,8 @@ None.
   reason every member can see. A secretary can do that only once the vote has opened, and it has
   just the effect that the painter's own withdrawal would have.
 - Nobody enters more paintings than the exhibition allows, or one that's wider than the wall.
+- An exhibition that has 1,000 paintings takes no more. One that had more before this limit
+  keeps them.
 - The wall can't be made narrower than an entry that hasn't been withdrawn, nor the limit lower than
   what someone has entered. An exhibition can be deleted only while it has no paintings.
 - Once the vote opens, no painting is added or changed. It can only be withdrawn, and that's final.

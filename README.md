@@ -38,6 +38,7 @@ These are proved of every mutation, and checked on every save too.
 - Only a secretary changes an exhibition. It never skips a stage or goes back, and its wall's measurements are fixed at the close.
 - Only its painter changes a painting, and after the vote opens only by withdrawing it. From then on a secretary can withdraw it too, but only with a reason and under their own account. A withdrawal's record never changes.
 - Nobody enters too many paintings, or one that's wider than the wall. A plan isn't changed so as to break either rule, or deleted while it has paintings. A withdrawn painting may be wider than the new wall.
+- No painting is added to an exhibition that has 1,000.
 - Only its member changes a ballot, and only during the vote. It ranks each of the others' paintings that's in the running once, and nothing else. That `cast` saves the order that was sent is proved too.
 - A vote closes only with five ballots or more, unless one painting or none is left.
 - A vote closes with an order of just its paintings that are in the running, each once, and that never changes.
@@ -50,14 +51,14 @@ That only a secretary can set someone else's name is checked on every save, and 
 - Those about the saved ballots and the wall assume that ballots and verdicts are whole, as src/validity.stet defines it. That's proved of a new server, and after every mutation. Rows that another release saved aren't checked again at a start.
 - That a fair request succeeds is only tested. So are accounts, photos, and all of the page apart from where it places the works and how high it draws them.
 
-The scenes in src/*.tests read the page back, and try races, lost replies and restarts. src/whole_jury.tests compares random exhibitions with a slow model, and test/large_jury.py compares the built server's order of 250 paintings with a count of its own, and closes five votes of 1,000.
+The scenes in src/*.tests read the page back, and try races, lost replies and restarts. src/whole_jury.tests compares random exhibitions with a slow model, and test/large_jury.py compares the built server's order of 250 paintings with a count of its own, and closes six votes of 1,000, one of them on 200 ballots. src/old_store.tests opens data that an earlier release saved.
 
 ## Worth knowing
 - Standing aside is no vote against a painting, but voting can still cost a painter their place, since ranked pairs chains preferences together. Say that two paintings fit, and the other judges are evenly split. If Cy puts Bo above Ann, Ann is hung. If Ann also votes, and puts Cy above Bo, she isn't.
 - The order of withdrawals matters, since a reserve that has come in stays. Take 200 cm with no gaps, and works of 150, 50, 200 and 100 cm in the jury's order. If the first is withdrawn and then the second, the fourth is hung. The other way round, the third is.
 - The result follows from the ballots, so it can show how people voted, above all in a vote that an earlier release closed on fewer than five. Whoever has the server's files can read every ballot.
 - The page redraws a photo before sending it, which leaves out where it was taken. The server keeps what it's sent, since this copy of Stet has no extra/exif. So a photo that an earlier release saved, or that a painter sends without the page, may still have its location.
-- A vote has to be counted within a request's 10 s of CPU. On an 8-core machine, 100 members with 10 paintings each took about 1 s and 150 took 3 s, but 200 couldn't be closed. Nothing stops entries short of that.
+- A vote has to be counted within a request's 10 s of CPU. So an exhibition takes at most 1,000 paintings. At that limit, on an 8-core machine, 200 ballots closed in about 1 s, 500 in 2 s and 1,000 in 5 s. More weren't measured, and nothing limits the number of members. An exhibition that had more paintings before the limit keeps them, and may need some withdrawn before it can close.
 - Admins can demote or disable each other.
 
 ## Reading the code

@@ -3,7 +3,7 @@ import calls { Edit, Seen }
 import server/backend { Staff, Tx, User }
 import ./access
 import ./account
-import ./state { Intervention, Painting, Plan, State, Withdrawal }
+import ./state { Intervention, Painting, Plan, State, Withdrawal, max_paintings }
 
 pub type Details = state.Details
 pub type Reason = state.Reason
@@ -73,6 +73,11 @@ export mutation enter(
   plan = access.exhibition_at(db, exhibition_id, :entering).plan
   if db.entry_count(exhibition_id, user.id) >= plan.entry_limit {
     fail calls.invalid("You've entered as many paintings as this exhibition allows.")
+  }
+
+  if db.painting_count(exhibition_id) >= max_paintings {
+    most = max_paintings.with_commas()
+    fail calls.invalid("This exhibition already has {most} paintings, and can't take any more.")
   }
 
   check_fits(details, plan)
