@@ -37,6 +37,7 @@ None.
 
 ### The result
 - An exhibition goes from entries to the vote to the wall, and never back.
+- The jury's order is the count of the saved ballots.
 - The strongest head-to-head preferences are locked in first, and one is skipped only if it would
   form a circle with those that are locked. The jury's order follows every locked preference.
 - A preference's strength is the winner's share of the ballots that ranked both paintings, so 4–0 is

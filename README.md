@@ -21,7 +21,7 @@ To work on it, use `stet run --watch` and `stet test`, which need Node 22.15 or 
 
 | Rule | Proved | Only tested |
 |-|-|-|
-| Ranked pairs | Closing counts each of the exhibition's saved ballots once. Every majority is locked or skipped, and nothing else is. One is skipped only if stronger locks lead from its loser to its winner, where strength is a share. The order follows every lock, and leaves the rest to the order of entry. The count ends | That paintings' ids sort in the order of entry, and that the count is quick |
+| Ranked pairs | Any mutation that closes a vote saves the count of the exhibition's saved ballots, each taken once. Every majority is locked or skipped, and nothing else is. One is skipped only if stronger locks lead from its loser to its winner, where strength is a share. The order follows every lock, and leaves the rest to the order of entry. The count ends | That paintings' ids sort in the order of entry, and that the count is quick |
 | Every pair is judged | No mutation closes a vote unless, for each pair of its paintings in the running, at least three members have a saved ballot that ranks both | How many more are said to be needed |
 | Standing aside never counts against a painting | With or without its painter's ballot, the count weighs the same preferences about it, with the same scores. If it loses to none, it's above all that it beats, and all later entries | That a painter's own ballot can still cost them their place (see Worth knowing) |
 | The same ballots give the same selection | The order of the ballots makes no difference to the verdict. The wall is the one hanging that the rules allow for that verdict, the saved measurements and the withdrawals in their order | That another order of withdrawals can give another wall (see Worth knowing) |
@@ -46,7 +46,7 @@ These are proved of every mutation, and checked on every save too.
 That only a secretary can set someone else's name is checked on every save, and not proved.
 
 ### Where the proofs stop
-- That the verdict is the count of the ballots is proved of `closing.close`, which is the only way to close today. The rules on saving would let a new mutation close with those paintings in any order.
+- That the verdict is the count of the ballots is proved of every mutation, but isn't checked again on saving, which would mean counting twice. So only `stet prove` notices one that closes in another order.
 - They take the store's word for its tables, and say nothing of a call that panics or runs out of memory.
 - Those about the saved ballots and the wall assume that ballots and verdicts are whole, as src/validity.stet defines it. That's proved of a new server, and after every mutation. Rows that another release saved aren't checked again at a start.
 - That a fair request succeeds is only tested. So are accounts, photos, and all of the page apart from where it places the works and how high it draws them.
@@ -63,7 +63,7 @@ The scenes in src/*.tests read the page back, and try races, lost replies and re
 
 ## Reading the code
 - src/jury/ has the count and the hanging, as plain functions with their claims. Start there. src/verdicts.stet and src/selection.stet tie those to the saved data.
-- src/jury/fairness.stet, src/selection_claims.stet, src/validity.stet and src/secrecy.stet say what the larger promises mean. They're only for the prover.
+- src/jury/fairness.stet, src/selection_claims.stet, src/validity.stet, src/fair_close.stet and src/secrecy.stet say what the larger promises mean. They're only for the prover.
 - src/state.stet has the saved data and its rules, and src/access.stet says who may see what. Most other files in src/ export what the screens in site/src/ call.
 - The page uses Stet's sortable list, data table, zoomable, uploads, tabs, dialogs and toasts. The hanging list, the reserves and People are plain lists and not data tables, since they have pictures or buttons in place of columns, and the first two have only one meaningful order.
 

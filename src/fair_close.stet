@@ -3,10 +3,56 @@
 import ./access
 import ./state { State }
 import ./validity { is_running, is_valid, saved_ranking }
+import ./verdicts
 
 spec fn closes(before: State, after: State, exhibition_id: Text) -> Bool {
   before.exhibitions.row(exhibition_id)?.stage != :closed
     and after.exhibitions.row(exhibition_id)?.stage == :closed
+}
+
+// ## The jury's order is the count of the saved ballots
+
+pub spec fn every_verdict_is_the_count(before: State, after: State) -> Bool {
+  every id: Text {
+    if closes(before, after, id) { has_the_count_as_its_verdict(after, id) }
+  }
+}
+
+spec fn has_the_count_as_its_verdict(db: State, exhibition_id: Text) -> Bool {
+  verdict = db.verdicts.row(exhibition_id) else return false
+  running = access.paintings_in_the_running(db, exhibition_id)
+  any rankings: List<List<Text>> {
+    are_the_saved_ballots(rankings, db, exhibition_id)
+      and verdicts.is_the_count(verdict, running, rankings)
+  }
+}
+
+spec fn are_the_saved_ballots(rankings: [List<Text>], db: State, exhibition_id: Text) -> Bool {
+  voters = access.voters(db, exhibition_id)
+  rankings.size == voters.size
+    and every at, it in rankings { saved_ranking(db, exhibition_id, voters[at]) == it }
+}
+
+// A count that was made before the close is a count of what's saved after it.
+pub proof fn the_count_still_stands(
+  before: State,
+  after: State,
+  id: Text,
+  rankings: List<List<Text>>,
+) {
+  require identical(before.paintings, after.paintings) and identical(before.ballots, after.ballots)
+  require if is_valid(before) { are_the_saved_ballots(rankings, before, id) }
+  require after.verdicts.row(id) is some(verdict)
+    and verdicts.is_the_count(verdict, access.paintings_in_the_running(before, id), rankings)
+  claim if is_valid(before) { has_the_count_as_its_verdict(after, id) }
+
+  same_members_sorted(access.voters(before, id), access.voters(after, id), (a, b) => a < b)
+  same_members_sorted(
+    access.paintings_in_the_running(before, id),
+    access.paintings_in_the_running(after, id),
+    (a, b) => a < b,
+  )
+  prove if is_valid(before) { are_the_saved_ballots(rankings, after, id) }
 }
 
 // ## Every pair is judged

@@ -237,6 +237,10 @@ pub State is saved_state.Stored {
     // The `if` leaves out the tests that break a rule on purpose.
     if not tx.skips_proof {
       proved require if validity.is_valid(before) { validity.is_valid(after) }
+      proved require if validity.is_valid(before) {
+        fair_close.every_verdict_is_the_count(before, after)
+      }
+
       proof fair_close.five_ballots_are_enough(after)
       proved require if validity.is_valid(before) {
         fair_close.every_pair_was_judged(before, after)

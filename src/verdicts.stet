@@ -1,6 +1,6 @@
 // Counts saved ballots, which name paintings by id. The jury names them by their place of entry.
-import ./jury/preferences { beats, names_first, votes_for }
-import ./jury/ranked_pairs { is_above }
+import ./jury/preferences { are_the_majorities, beats, names_first, votes_for }
+import ./jury/ranked_pairs { Count, is_above }
 import ./state { SkippedPair, Verdict }
 
 // `ids` are those of the paintings to count, in the order of entry. A ranking may also have some
@@ -11,6 +11,7 @@ pub fn of(ids: [Text], rankings: [List<Text>]) -> Verdict {
   claim is_permutation(result.order, ids)
   claim result.order == counted.order.map(painting => ids[painting])
   claim result.locked_count == counted.locked.size
+  claim is_the_count(result, ids, rankings)
 
   // The order follows every majority, apart from those that members are told were skipped.
   claim every winner_id in ids {
@@ -43,7 +44,54 @@ pub fn of(ids: [Text], rankings: [List<Text>]) -> Verdict {
     }
   }
 
-  Verdict { order, locked_count: count.locked.size, skipped }
+  verdict = Verdict { order, locked_count: count.locked.size, skipped }
+  prove is_ranked_pairs(count, by_place(ids, rankings), ids, rankings)
+  prove reports(verdict, count, ids)
+  verdict
+}
+
+// The verdict is what ranked pairs makes of these rankings. `State.rules` can't ask that by calling
+// `of`, since a proof there needs all that it calls to return.
+pub spec fn is_the_count(verdict: Verdict, ids: [Text], rankings: [List<Text>]) -> Bool {
+  opaque
+
+  any count: Count {
+    any ballots: List<List<Size>> {
+      is_ranked_pairs(count, ballots, ids, rankings) and reports(verdict, count, ids)
+    }
+  }
+}
+
+// `ballots` give the same scores as `rankings`, but name each painting by its place in `ids`.
+spec fn is_ranked_pairs(
+  count: Count,
+  ballots: [List<Size>],
+  ids: [Text],
+  rankings: [List<Text>],
+) -> Bool {
+  ids.size <= Size.max_items()
+    and (every a in 0..ids.size {
+      every b in 0..ids.size {
+        votes_for(ballots, Size(a), Size(b)) == votes_for(rankings, ids[a], ids[b])
+      }
+    })
+    and are_the_majorities(count.locked + count.skipped, ids.size, ballots)
+    and (count.locked + count.skipped).all_distinct(it => it)
+    and count.has_each_once(ids.size)
+    and count.follows_its_locks()
+    and count.skips_only_circles()
+    and count.leaves_ties_to_entry()
+}
+
+spec fn reports(verdict: Verdict, count: Count, ids: [Text]) -> Bool {
+  verdict.locked_count == count.locked.size
+    and verdict.order.size == count.order.size
+    and verdict.skipped.size == count.skipped.size
+    and (every at, place in count.order { ids.get(place) == verdict.order[at] })
+    and every at, it in count.skipped {
+      ids.get(it.winner) == verdict.skipped[at].winner_id
+        and ids.get(it.loser) == verdict.skipped[at].loser_id
+    }
 }
 
 // Renaming the paintings, and dropping those that were withdrawn, changes no score.
