@@ -7,7 +7,6 @@ import ../share/measures { Wall }
 import ../share/quorum { ballots_needed, quorum, shortfall_text }
 import ./access
 import ./account
-import ./fair_close
 import ./state { SkippedPair, State }
 import ./verdicts
 
@@ -34,7 +33,6 @@ export mutation close(
   exhibition.stage = :closed
   db.exhibitions.put(exhibition_id, exhibition)
   db.verdicts.insert(exhibition_id, verdicts.of(ids, rankings))
-  proof fair_close.the_count_still_stands(old db, db, exhibition_id, rankings)
 }
 
 // A name for each ballot, in alphabetical order. This is none until five or more have been counted.

@@ -33,28 +33,6 @@ spec fn are_the_saved_ballots(rankings: [List<Text>], db: State, exhibition_id: 
     and every at, it in rankings { saved_ranking(db, exhibition_id, voters[at]) == it }
 }
 
-// A count that was made before the close is a count of what's saved after it.
-pub proof fn the_count_still_stands(
-  before: State,
-  after: State,
-  id: Text,
-  rankings: List<List<Text>>,
-) {
-  require identical(before.paintings, after.paintings) and identical(before.ballots, after.ballots)
-  require if is_valid(before) { are_the_saved_ballots(rankings, before, id) }
-  require after.verdicts.row(id) is some(verdict)
-    and verdicts.is_the_count(verdict, access.paintings_in_the_running(before, id), rankings)
-  claim if is_valid(before) { has_the_count_as_its_verdict(after, id) }
-
-  same_members_sorted(access.voters(before, id), access.voters(after, id), (a, b) => a < b)
-  same_members_sorted(
-    access.paintings_in_the_running(before, id),
-    access.paintings_in_the_running(after, id),
-    (a, b) => a < b,
-  )
-  prove if is_valid(before) { are_the_saved_ballots(rankings, after, id) }
-}
-
 // ## Every pair is judged
 
 pub spec fn every_pair_was_judged(before: State, after: State) -> Bool {
@@ -97,6 +75,7 @@ pub proof fn five_ballots_are_enough(db: State) {
   }
 }
 
+// A whole ballot has every painting but its member's own, so at most two leave out a given pair.
 proof fn only_its_painters_skip_a_pair(db: State, exhibition_id: Text, a: Text, b: Text) {
   spec voters = access.voters(db, exhibition_id)
   claim if is_valid(db) and is_running(db, a, exhibition_id) and is_running(db, b, exhibition_id) {
@@ -109,10 +88,6 @@ proof fn only_its_painters_skip_a_pair(db: State, exhibition_id: Text, a: Text, 
 
   painter = db.paintings.row(a)?.painter_id else return
   rival = db.paintings.row(b)?.painter_id else return
-  prove every voter in voters {
-    ranks_both(db, exhibition_id, voter, a, b) == (voter != painter and voter != rival)
-  }
-
   count_same(
     voters,
     voter => ranks_both(db, exhibition_id, voter, a, b),

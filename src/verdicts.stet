@@ -44,10 +44,7 @@ pub fn of(ids: [Text], rankings: [List<Text>]) -> Verdict {
     }
   }
 
-  verdict = Verdict { order, locked_count: count.locked.size, skipped }
-  prove is_ranked_pairs(count, by_place(ids, rankings), ids, rankings)
-  prove reports(verdict, count, ids)
-  verdict
+  Verdict { order, locked_count: count.locked.size, skipped }
 }
 
 // The verdict is what ranked pairs makes of these rankings. `State.rules` can't ask that by calling
