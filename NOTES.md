@@ -1,7 +1,11 @@
 # Notes
 
 ## Open questions
-None.
+1. **Are five ballots enough to keep each one secret, now that the voters are named?** We say yes,
+   as the ticket does. But a pair may have just three judges, and one who is outvoted can then tell
+   how the other two ranked it. Say Cy, Di and Eve judge Sea and Hills, and Di puts Hills first. If
+   Sea wins, Di knows that Cy and Eve both preferred it. Naming the voters only from six or seven
+   ballots would make that rarer, but wouldn't rule it out.
 
 ## Rules that always hold
 

@@ -46,9 +46,9 @@ These are proved of every mutation, and checked on every save too.
 That only a secretary can set someone else's name is checked on every save, and not proved.
 
 ### Where the proofs stop
-- That the verdict is the count of the ballots is proved of every mutation, but isn't checked again on saving, which would mean counting twice. So only `stet prove` notices one that closes in another order.
 - They take the store's word for its tables, and say nothing of a call that panics or runs out of memory.
-- Those about the saved ballots and the wall assume that ballots and verdicts are whole, as src/validity.stet defines it. That's proved of a new server, and after every mutation. Rows that another release saved aren't checked again at a start.
+- Those about the saved ballots, the count, the judges and the wall assume that ballots and verdicts are whole, as src/validity.stet defines it. That's proved of a new server, and after every mutation. Rows that another release saved aren't checked again at a start.
+- That the verdict is the count of the ballots is proved of every mutation, but isn't checked again on saving, which would mean counting twice. So only `stet prove` notices one that closes in another order.
 - That a fair request succeeds is only tested. So are accounts, photos, and all of the page apart from where it places the works and how high it draws them.
 
 The scenes in src/*.tests read the page back, and try races, lost replies and restarts. src/whole_jury.tests compares random exhibitions with a slow model, and test/large_jury.py compares the built server's order of 250 paintings with a count of its own, and closes six votes of 1,000, one of them on 200 ballots. src/old_store.tests opens data that an earlier release saved.
@@ -56,16 +56,17 @@ The scenes in src/*.tests read the page back, and try races, lost replies and re
 ## Worth knowing
 - Standing aside is no vote against a painting, but voting can still cost a painter their place, since ranked pairs chains preferences together. Say that two paintings fit, and the other judges are evenly split. If Cy puts Bo above Ann, Ann is hung. If Ann also votes, and puts Cy above Bo, she isn't.
 - The order of withdrawals matters, since a reserve that has come in stays. Take 200 cm with no gaps, and works of 150, 50, 200 and 100 cm in the jury's order. If the first is withdrawn and then the second, the fourth is hung. The other way round, the third is.
-- The result follows from the ballots, so it can show how people voted, above all in a vote that an earlier release closed on fewer than five. Whoever has the server's files can read every ballot.
+- The result follows from the ballots, so it can show how people voted, above all in a vote that an earlier release closed on fewer than five. Even with five, an outvoted judge may be able to tell how two others ranked a pair, which is the open question in NOTES.md. Whoever has the server's files can read every ballot.
 - The page redraws a photo before sending it, which leaves out where it was taken. The server keeps what it's sent, since this copy of Stet has no extra/exif. So a photo that an earlier release saved, or that a painter sends without the page, may still have its location.
 - A vote has to be counted within a request's 10 s of CPU. So an exhibition takes at most 1,000 paintings. At that limit, on an 8-core machine, 200 ballots closed in about 1 s, 500 in 2 s and 1,000 in 5 s. More weren't measured, and nothing limits the number of members. An exhibition that had more paintings before the limit keeps them, and may need some withdrawn before it can close.
+- A secretary can invite voters and withdraw any painting, and members see both afterwards. They see it by names, which people choose and can change, so two can be the same.
 - Admins can demote or disable each other.
 
 ## Reading the code
 - src/jury/ has the count and the hanging, as plain functions with their claims. Start there. src/verdicts.stet and src/selection.stet tie those to the saved data.
 - src/jury/fairness.stet, src/selection_claims.stet, src/validity.stet, src/fair_close.stet and src/secrecy.stet say what the larger promises mean. They're only for the prover.
 - src/state.stet has the saved data and its rules, and src/access.stet says who may see what. Most other files in src/ export what the screens in site/src/ call.
-- The page uses Stet's sortable list, data table, zoomable, uploads, tabs, dialogs and toasts. The hanging list, the reserves and People are plain lists and not data tables, since they have pictures or buttons in place of columns, and the first two have only one meaningful order.
+- The page uses Stet's sortable list, data table, zoomable, uploads, tabs, dialogs and toasts. The hanging list, the reserves and People are plain lists and not data tables, since they have pictures or buttons in place of columns, and the first two have only one meaningful order. So are the voters, who are just names.
 
 ## Putting it online
 Stet's pages are experimental, and `stet doc KNOWN.pages` lists their known bugs.
