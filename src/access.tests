@@ -124,6 +124,7 @@ fn set_up_users(name: Str) -> Customer {
   expect signed_out.post("/_calls/sign_out", "").status() == 204
   ((clerk, _), (leaver, leaver_id)) =
     (invited("clerk-{name}", :secretary), invited("left-{name}", :secretary))
+  admin.send(Server.people.invite("Awaited {name}", "awaited-{name}@example.com", :member))
   take_part(name, user, admin)
   Customer {
     people: [user],
