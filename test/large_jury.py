@@ -57,7 +57,9 @@ def signed_in(email):
 def invited(secretary, number):
     email = f"painter{number}@example.com"
     secretary.call("people/invite", name=f"Painter {number}", email=email, role="member")
-    code = eventually(lambda: re.findall(r"/reset#([\w.-]+)", open("server.log").read())[number])
+
+    # The log may end in half a line, so a link only counts once its closing quote is there.
+    code = eventually(lambda: re.findall(r'/reset#([\w.-]+)"', open("server.log").read())[number])
     Client().call("reset/set_password", code=code, password=PASSWORD)
     return signed_in(email)
 
