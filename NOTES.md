@@ -1,11 +1,7 @@
 # Notes
 
 ## Open questions
-1. **Are five ballots enough to keep each one secret, now that the voters are named?** We say yes,
-   as the ticket does. But a pair may have just three judges, and one who is outvoted can then tell
-   how the other two ranked it. Say Cy, Di and Eve judge Sea and Hills, and Di puts Hills first. If
-   Sea wins, Di knows that Cy and Eve both preferred it. Naming the voters only from six or seven
-   ballots would make that rarer, but wouldn't rule it out.
+None.
 
 ## Rules that always hold
 
@@ -19,16 +15,23 @@
   vote, or where it closed with fewer, only a secretary may learn who voted.
 - An **admin** is a secretary who also gives out roles.
 
+### Walls
+- An exhibition has a list of 1 to 12 walls, and one gap for all. Each has a width, and a name of
+  1 to 40 characters that isn't blank or another wall's, whatever the case.
+- Only a secretary adds, removes, renames, resizes or reorders walls, and only until the close.
+- A vote doesn't close unless the walls, their order and the gap are as the secretary saw them.
+
 ### Paintings
 - Only its painter can enter, change or remove a painting.
 - A painting is withdrawn only by its painter, who gives no reason, or by a secretary whose name and
   reason every member can see. A secretary can do that only once the vote has opened, and it has
   just the effect that the painter's own withdrawal would have.
-- Nobody enters more paintings than the exhibition allows, or one that's wider than the wall.
+- Nobody enters more paintings than the exhibition allows, or one that's wider than every wall.
 - An exhibition that has 1,000 paintings takes no more. One that had more before this limit
   keeps them.
-- The wall can't be made narrower than an entry that hasn't been withdrawn, nor the limit lower than
-  what someone has entered. An exhibition can be deleted only while it has no paintings.
+- No change of plan leaves an entry too wide for every wall, unless it's been withdrawn, or makes
+  the limit lower than what someone has entered. An exhibition can be deleted only while it has no
+  paintings.
 - Once the vote opens, no painting is added or changed. It can only be withdrawn, and that's final.
   Withdrawing it again changes nothing. Not even a wrong width can be corrected.
 
@@ -48,44 +51,70 @@
   as strong as 5–0.
 - A tie goes to the earlier entry. Of two equally strong preferences, the one whose winner was
   entered earlier is locked first, and then the one whose loser was entered later.
-- The same ballots, with the same withdrawals in the same order, always give the same selection,
-  whoever cast theirs first.
+- The same ballots and list of walls, with the same withdrawals in the same order, always give the
+  same selection, whoever cast theirs first.
 - A vote closes only once five different members have cast a ballot, so that at least three have
   judged each pair of its paintings. If withdrawals have left one painting or none, any number will
-  do. A vote that an earlier release closed keeps its order and its wall, however few it had.
+  do. A vote that an earlier release closed keeps its order and its hanging, however few it had.
 - A vote closes with an order that has each of its paintings once, apart from those that have been
   withdrawn, and no others.
-- Once the vote is closed, the jury's order and the wall's measurements never change.
-- Nobody gets a second work hung while another member's first would still fit, even if it would
-  only fit with every second work taken down. So after a withdrawal, second works may give way.
-- A member's first is their best-ranked painting that fits in what's left.
-- The wall is never overfilled, and no reserve is left waiting that would fit in the space that's left.
-- Works are taken in the jury's order, and none is hung twice.
-- A withdrawn painting is never hung, and someone else's withdrawal never leaves you off the wall.
+- Once the vote is closed, the jury's order, the walls and the gap never change.
+
+### The hanging
+A work *fits* a wall if it can join those already there, with gaps between neighbors and none at the
+ends. The *usual choice*, of the walls that it fits, is the one where it leaves the least room, with
+a tie to the wall listed earlier.
+- Each hung painting is wholly on one wall, no wall is overfilled, and no reserve fits any wall.
+- Nobody gets a second work hung while another member's first would still fit. A painter with
+  nothing hung has no work that would fit any wall, even with every extra taken down.
+- At the close, works are taken in the jury's order: first works over the whole exhibition, and
+  then extras. Each goes by the usual choice, or is passed over if it fits no wall. So a member's
+  first is their best-ranked painting that fits in what's left.
+- Works are never shuffled between walls to make room.
+- A withdrawn painting is never hung. A withdrawal never moves someone else's first work to another
+  wall, or takes it down.
+- After a withdrawal:
+  1. Every other first stays on its wall. A painter who lost their first has their best-ranked
+     hanging extra become it, where it hangs.
+  2. Painters with nothing hung get a first from the reserves, in the jury's order, with only firsts
+     counted as taking room. It goes on the wall just vacated if it fits there, and otherwise by the
+     usual choice.
+  3. Extras stay on their walls, in the jury's order, if they still fit.
+  4. Extras that gave way, and then the reserves, each in the jury's order, are hung as extras by
+     the usual choice.
 
 ## Other rules
-- The wall is one row, measured in whole centimeters. The secretary sets a gap to leave between
-  neighbors, and none is needed at either end.
+- Each wall is one row, measured in whole centimeters.
+- Two walls' names are also the same if they differ only in the spaces around them. Accents count.
+- A new plan starts with one wall named "Main wall", and so does one that an earlier release saved.
+- Before the close, members see the walls' names and widths. After it, each wall has its name, its
+  drawing, its length used and left over, and a hanging list that's measured from its own left end.
+  An empty wall says so. Printing keeps each wall's name, drawing and list together.
+- The totals and the reserves cover the whole exhibition, and the count's table names each hung
+  work's wall.
+- The list of changes says which wall each work left or came to, and reports one that changed walls
+  as moved.
 - A painting's height and photo are optional, and play no part in the selection. A photo can be
   replaced until the vote opens. The page sends only its picture, as a JPEG of up to 2,048 pixels
   a side, and the server takes up to 8 MB.
-- The wall is drawn in the jury's order from the left, with the row centered. A painting that's
-  over 4 m high is drawn 4 m high, and listed at the height that was entered.
+- The walls are drawn in the listed order and to one scale, each with its row centered and in the
+  jury's order from the left. A painting that's over 4 m high is drawn 4 m high, and listed at the
+  height that was entered.
 - The secretary allows each member from 1 to 10 entries. A member needn't enter any in order to vote.
 - A painting that's too wide for what's left is passed over, and a narrower one below it may be hung.
 - After the first works, the rest are hung in the jury's order, be they seconds or thirds.
-- After a withdrawal, works that are hanging come before reserves of the same kind, so a reserve
-  that has come in stays.
 - The count is plain ranked pairs, even where a painter's own ballot costs them their place.
 - A painting that's withdrawn during the vote is left out of the count, and ballots that ranked it
   still stand.
 - A member who painted all that's left can cast an empty ballot, which is one of the five.
 - A secretary's reason has 1 to 200 characters, and isn't blank. It's shown with the name that they
-  have now, as a painting is with its painter's. Both are beside the painting and in the wall's list
+  have now, as a painting is with its painter's. Both are beside the painting and in the list
   of changes, which has those from before the close under "During the vote".
 - A ballot starts in a different order for each member, so that no entry is on top for everyone.
 - The voters are listed on the count's tab by the names that they have now, one for each ballot,
   even if two are the same. The order is alphabetical, whatever the case or the accents.
+- Five ballots are enough to name the voters, even though an outvoted judge may then be able to tell
+  how two others ranked a pair.
 - The secretary is trusted with the list of members, and can invite a voter until the close.
 - Head-to-head scores are never shown, since a 5–0 would tell how five people voted. The
   skipped preferences and the number of locks are shown only if there were five ballots or more.

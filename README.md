@@ -2,7 +2,7 @@
 
 A web app for a Haitian gallery cooperative whose painters judge one another's work. Members enter paintings, and rank everyone else's on a private ballot. When the secretary closes the vote, the app combines the ballots by ranked pairs, fills the wall with first works before seconds, and draws it to scale with a list to hang it from. If a painting is withdrawn, reserves come in.
 
-NOTES.md has the rules, and the questions that the brief left open.
+NOTES.md has the rules.
 
 ## Starting it
 
@@ -56,7 +56,7 @@ The scenes in src/*.tests read the page back, and try races, lost replies and re
 ## Worth knowing
 - Standing aside is no vote against a painting, but voting can still cost a painter their place, since ranked pairs chains preferences together. Say that two paintings fit, and the other judges are evenly split. If Cy puts Bo above Ann, Ann is hung. If Ann also votes, and puts Cy above Bo, she isn't.
 - The order of withdrawals matters, since a reserve that has come in stays. Take 200 cm with no gaps, and works of 150, 50, 200 and 100 cm in the jury's order. If the first is withdrawn and then the second, the fourth is hung. The other way round, the third is.
-- The result follows from the ballots, so it can show how people voted, above all in a vote that an earlier release closed on fewer than five. Even with five, an outvoted judge may be able to tell how two others ranked a pair, which is the open question in NOTES.md. Whoever has the server's files can read every ballot.
+- The result follows from the ballots, so it can show how people voted, above all in a vote that an earlier release closed on fewer than five. Even with five, an outvoted judge may be able to tell how two others ranked a pair. Whoever has the server's files can read every ballot.
 - The page redraws a photo before sending it, which leaves out where it was taken. The server keeps what it's sent, since this copy of Stet has no extra/exif. So a photo that an earlier release saved, or that a painter sends without the page, may still have its location.
 - A vote has to be counted within a request's 10 s of CPU. So an exhibition takes at most 1,000 paintings. At that limit, on an 8-core machine, 200 ballots closed in about 1 s, 500 in 2 s and 1,000 in 5 s. More weren't measured, and nothing limits the number of members. An exhibition that had more paintings before the limit keeps them, and may need some withdrawn before it can close.
 - A secretary can invite voters and withdraw any painting, and members see both afterwards. They see it by names, which people choose and can change, so two can be the same.
