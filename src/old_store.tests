@@ -2,6 +2,7 @@
 // members are Ann, Bo, Cy, Di, Eve and the secretary Sam. Each of its exhibitions has 200 cm with
 // no gaps, and Ann's Sea, Bo's Hills and Cy's Market, entered in that order and each 100 cm wide.
 import test_tabs { css }
+import time
 import server/scenarios { TestClient, anonymous, checkpoint }
 import ./account { mailed_code, signed_in }
 import ./closing
@@ -9,6 +10,7 @@ import ./exhibitions
 import ./helpers { Show }
 import ./main { play_with_files }
 import ./reset
+import ./voting
 
 with scenarios
 
@@ -23,6 +25,10 @@ fn play_on_old_store(title: Str, scene: fn(Show)) {
     ("data/state.end", state_end),
   ]
 
+  play_on(files, title, scene)
+}
+
+fn play_on(files: [(Str, [u8])], title: Str, scene: fn(Show)) {
   play_with_files(files, () => {
     (secretary, ann, bo, cy) = (back_in("sam"), back_in("ann"), back_in("bo"), back_in("cy"))
     shows = secretary.send(Server.exhibitions.list())
@@ -74,5 +80,52 @@ test "a vote that an older release left open on one ballot needs five" {
     show.reach_quorum()
     show.secretary.send(show.closing_vote())
     expect show.standings() == ["Sea first", "Hills first", "Market reserve"]
+  })
+}
+
+// ## One wall
+// golden/one_wall_store was saved by the last release whose exhibitions had just one wall. Each of
+// them has 200 cm, and Ann's Sea of 150, Bo's Hills of 50, Cy's Boats of 200 and Di's Rain of 100.
+
+const one_wall_0: [u8] = embed "golden/one_wall_store/state.0"
+const one_wall_1: [u8] = embed "golden/one_wall_store/state.1"
+const one_wall_end: [u8] = embed "golden/one_wall_store/state.end"
+
+fn play_on_one_wall_store(title: Str, scene: fn(Show)) {
+  files: [(Str, [u8])] = [
+    ("data/state.0", one_wall_0),
+    ("data/state.1", one_wall_1),
+    ("data/state.end", one_wall_end),
+  ]
+
+  play_on(files, title, scene)
+}
+
+// It has no gap. Five judges ranked them as entered. Then Ann withdrew Sea, and Sam withdrew Hills.
+test "a vote that closed on one wall keeps its order, its hanging and its changes" with test_tabs {
+  play_on_one_wall_store("Two withdrawals", show => {
+    expect show.standings() == ["Sea withdrawn", "Hills withdrawn", "Boats reserve", "Rain first"]
+    tab = show.bo.open_tab(show.address())
+    expect tab.texts(css("#hung .number")) == ["50–150 cm"]
+    expect tab.texts(css("#reserves cite")) == ["Boats"]
+    expect tab.texts(css("#changes p")) == [
+      "“Hills” was withdrawn.",
+      "Withdrawn by sam, as secretary: “Sold”",
+      "“Sea” was withdrawn. “Rain” came in.",
+    ]
+  })
+}
+
+// It has a gap of 5. Five judges ranked them the other way round.
+test "a vote that was left open on one wall keeps its plan and its ballots" {
+  play_on_one_wall_store("Five ballots in", show => {
+    plan = show.overview().plan
+    expect plan.note == "Bring your own hooks." and plan.entry_limit == 2
+    expect plan.opening_day == time.Date.parse("2028-01-01")
+    expect back_in("judge0").send(Server.voting.my_ballot(show.id)).ranking
+      == show.overview().entries.map(it => it.id).reversed()
+
+    show.secretary.send(show.closing_vote())
+    expect show.standings() == ["Rain first", "Boats reserve", "Hills first", "Sea reserve"]
   })
 }
