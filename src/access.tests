@@ -149,7 +149,7 @@ fn take_part(name: Str, member: TestClient, secretary: TestClient) {
     judge.send(Server.voting.cast(closed_id, ranking, Seen.of(0)))
   }
 
-  secretary.send(Server.closing.close(closed_id, Seen.of(spring.wall)))
+  secretary.send(Server.closing.close(closed_id, Seen.of(spring.layout)))
 
   open_id = secretary.send(Server.exhibitions.create(spring))
   _ = secretary.send(Server.exhibitions.change(open_id, Edit.of(spring, spring)))

@@ -3,19 +3,19 @@ import calls { Seen }
 import text_search
 import unicode
 import server/backend { Staff, User }
-import ../share/measures { Wall }
+import ../share/measures { Layout }
 import ../share/quorum { ballots_needed, quorum, shortfall_text }
 import ./access
 import ./account
 import ./state { SkippedPair, State }
 import ./verdicts
 
-// This fixes the wall's measurements too, so they have to be the ones that the secretary saw.
+// This fixes the walls and the gap too, so they have to be as the secretary saw them.
 export mutation close(
   secretary: Staff,
   edit db: State,
   exhibition_id: Text,
-  seen_wall: Seen<Wall>,
+  seen_layout: Seen<Layout>,
 ) {
   spec running = access.paintings_in_the_running(old db, exhibition_id)
   spec ballots = access.rankings_to_count(old db, secretary, exhibition_id)
@@ -24,7 +24,7 @@ export mutation close(
   }
 
   var exhibition = access.exhibition_at(db, exhibition_id, :voting)
-  seen_wall.check_unchanged(exhibition.plan.wall)
+  seen_layout.check_unchanged(exhibition.plan.layout)
   ids = access.paintings_in_the_running(db, exhibition_id)
   rankings = access.rankings_to_count(db, secretary, exhibition_id)
   needed = ballots_needed(rankings.size, ids.size)

@@ -78,8 +78,8 @@ export mutation change(
 ) -> Plan {
   saved = access.exhibition(db, id)
   edited = plan.over(saved.plan)
-  if saved.stage is :closed and edited.wall != saved.plan.wall {
-    fail calls.invalid("The vote is closed, so the wall's measurements can't change.")
+  if saved.stage is :closed and edited.layout != saved.plan.layout {
+    fail calls.invalid("The vote is closed, so the walls and the gap can't change.")
   }
 
   if edited.opening_day != saved.plan.opening_day { check_opening_day(edited.opening_day, now) }
@@ -99,8 +99,10 @@ export mutation delete(_secretary: Staff, edit db: State, id: Text, seen: Seen<P
 
 fn check_suits_entries(db: State, id: Str, plan: Plan) {
   for (_, painting) in access.paintings(db, id) {
-    if painting.withdrawal is none and painting.details.width > plan.wall.width {
-      fail calls.invalid("“{painting.details.title}” is entered, and is wider than that wall.")
+    if painting.withdrawal is none and not plan.layout.is_wide_enough_for(painting.details.width) {
+      fail calls.invalid(
+        "“{painting.details.title}” is entered, and would be wider than every wall."
+      )
     }
 
     if db.entry_count(id, painting.painter_id) > plan.entry_limit {

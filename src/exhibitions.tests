@@ -1,6 +1,6 @@
 import test_tabs { css }
 import server/scenarios { anonymous, wait }
-import ../share/measures { Wall }
+import ../share/measures { one_wall }
 import ./account { joined, signed_in }
 import ./helpers { closed, open_for_entries, open_for_votes, spring }
 import ./main { play }
@@ -19,7 +19,7 @@ test "the secretary plans an exhibition, and members see it" with scenarios, tes
 
     home = joined("ann").open_tab("/")
     expect home.texts(css(".exhibition h2")) == ["Kanaval"]
-    expect home.has_text(css(".exhibition"), "640 cm of wall")
+    expect home.has_text(css(".exhibition"), "Main wall: 640 cm")
     expect not home.is_visible("Plan an exhibition")
   })
 }
@@ -52,7 +52,7 @@ test "the secretary corrects a plan, and deletes one that nobody has entered"
     tab.type("Gap between works (cm)", "25")
     tab.click("Save")
     expect tab.texts(css(".facts li"))
-      == ["300 cm of wall", "25 cm between works", "Up to 2 entries each"]
+      == ["Main wall: 300 cm", "25 cm between works", "Up to 2 entries each"]
     expect not show.ann.open_tab("{show.address()}/plan").is_visible("Save")
 
     tab.click("Edit the plan")
@@ -66,9 +66,12 @@ test "only the secretary changes a plan, and never so as to strand an entry" wit
   play(() => {
     show = open_for_entries()
     for title in ["Sea", "Market"] { _ = show.ann.send(show.entering(title, 100)) }
-    narrower = Edit.of(spring, Plan { ..spring, wall: Wall { width: 99 } })
+    narrower = Edit.of(spring, Plan { ..spring, layout: one_wall(99) })
     stricter = Edit.of(spring, Plan { ..spring, entry_limit: 1 })
-    for (plan, reason) in [(narrower, "wider than that wall"), (stricter, "already entered more")] {
+    for (plan, reason) in [
+      (narrower, "wider than every wall"),
+      (stricter, "already entered more"),
+    ] {
       call = Server.exhibitions.change(show.id, plan)
       expect show.secretary.send(call) fails e and e.message.contains(reason)
       expect show.ann.send(call) fails e and e.kind is :forbidden
@@ -83,11 +86,11 @@ test "only the secretary changes a plan, and never so as to strand an entry" wit
 test "a wall can be as narrow as the widest entry that hasn't been withdrawn" with scenarios {
   play(() => {
     show = open_for_votes()
-    narrower = Edit.of(spring, Plan { ..spring, wall: Wall { width: 90 } })
+    narrower = Edit.of(spring, Plan { ..spring, layout: one_wall(90) })
     call = Server.exhibitions.change(show.id, narrower)
     expect show.secretary.send(call) fails e and e.message.starts_with("“Sea” is entered")
     show.ann.send(show.withdrawing("Sea"))
-    expect show.secretary.send(call).wall.width == 90
+    expect show.secretary.send(call).layout == one_wall(90)
   })
 }
 
@@ -95,7 +98,7 @@ test "the vote isn't closed on a wall that has changed since the secretary saw i
   play(() => {
     show = open_for_votes()
     show.cast_all()
-    wider = Edit.of(spring, Plan { ..spring, wall: Wall { width: 400 } })
+    wider = Edit.of(spring, Plan { ..spring, layout: one_wall(400) })
     _ = show.secretary.send(Server.exhibitions.change(show.id, wider))
     expect show.secretary.send(show.closing_vote()) fails e and e.code == "changed_elsewhere"
   })
@@ -104,7 +107,7 @@ test "the vote isn't closed on a wall that has changed since the secretary saw i
 test "after the close, the title can change but the wall can't" with scenarios {
   play(() => {
     show = closed()
-    wider = Edit.of(spring, Plan { ..spring, wall: Wall { width: 400 } })
+    wider = Edit.of(spring, Plan { ..spring, layout: one_wall(400) })
     expect show.secretary.send(Server.exhibitions.change(show.id, wider)) fails e
       and e.message.starts_with("The vote is closed")
     renamed = Edit.of(spring, Plan { ..spring, title: "Prentan" })

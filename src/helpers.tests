@@ -1,7 +1,7 @@
 // What the scenes share: a small cooperative, and the steps of an exhibition.
 import calls { ExportCall, Seen }
 import server/scenarios { TestClient }
-import ../share/measures { Length, Wall }
+import ../share/measures { Layout, Length, one_wall }
 import ./account { joined, signed_in }
 import ./closing
 import ./exhibitions { Overview, Plan }
@@ -15,10 +15,10 @@ pub data Show {
   ann: TestClient,
   bo: TestClient,
   cy: TestClient,
-  wall: Wall = spring.wall,
+  layout: Layout = spring.layout,
 }
 
-pub const spring = Plan { title: "Spring", wall: Wall { width: 300, gap: 10 }, entry_limit: 2 }
+pub const spring = Plan { title: "Spring", layout: one_wall(300, gap: 10), entry_limit: 2 }
 
 pub fn open_for_entries() -> Show {
   secretary = signed_in("admin")
@@ -47,7 +47,7 @@ pub fn closed() -> Show {
   show
 }
 
-pub fn Show.closing_vote(self) -> ExportCall<()> { Server.closing.close(@id, Seen.of(@wall)) }
+pub fn Show.closing_vote(self) -> ExportCall<()> { Server.closing.close(@id, Seen.of(@layout)) }
 
 pub fn Show.cast_all(self) {
   @ann.send(@casting(["Boats", "Hills", "Drums"]))

@@ -4,6 +4,7 @@
 import test_tabs { css }
 import time
 import server/scenarios { TestClient, anonymous, checkpoint }
+import ../share/measures { Layout, Wall }
 import ./account { mailed_code, signed_in }
 import ./closing
 import ./exhibitions
@@ -33,7 +34,7 @@ fn play_on(files: [(Str, [u8])], title: Str, scene: fn(Show)) {
     (secretary, ann, bo, cy) = (back_in("sam"), back_in("ann"), back_in("bo"), back_in("cy"))
     shows = secretary.send(Server.exhibitions.list())
     saved = shows.first_where(it => it.plan.title == title) else panic("it isn't in the old store")
-    scene(Show { id: saved.id, secretary, ann, bo, cy, wall: saved.plan.wall })
+    scene(Show { id: saved.id, secretary, ann, bo, cy, layout: saved.plan.layout })
   })
 }
 
@@ -104,6 +105,7 @@ fn play_on_one_wall_store(title: Str, scene: fn(Show)) {
 // It has no gap. Five judges ranked them as entered. Then Ann withdrew Sea, and Sam withdrew Hills.
 test "a vote that closed on one wall keeps its order, its hanging and its changes" with test_tabs {
   play_on_one_wall_store("Two withdrawals", show => {
+    expect show.layout == Layout { walls: [Wall { id: 0, name: "Main wall", width: 200 }], gap: 0 }
     expect show.standings() == ["Sea withdrawn", "Hills withdrawn", "Boats reserve", "Rain first"]
     tab = show.bo.open_tab(show.address())
     expect tab.texts(css("#hung .number")) == ["50–150 cm"]
@@ -120,7 +122,7 @@ test "a vote that closed on one wall keeps its order, its hanging and its change
 test "a vote that was left open on one wall keeps its plan and its ballots" {
   play_on_one_wall_store("Five ballots in", show => {
     plan = show.overview().plan
-    expect plan.note == "Bring your own hooks." and plan.entry_limit == 2
+    expect plan.note == "Bring your own hooks." and plan.entry_limit == 2 and plan.layout.gap == 5
     expect plan.opening_day == time.Date.parse("2028-01-01")
     expect back_in("judge0").send(Server.voting.my_ballot(show.id)).ranking
       == show.overview().entries.map(it => it.id).reversed()

@@ -140,7 +140,7 @@ fn mark_withdrawn(
 }
 
 fn check_fits(details: Details, plan: Plan) {
-  if details.width > plan.wall.width {
-    fail calls.invalid("That's wider than the whole wall.", field: "width")
+  if not plan.layout.is_wide_enough_for(details.width) {
+    fail calls.invalid("That's wider than the widest wall.", field: "width")
   }
 }

@@ -80,7 +80,7 @@ test "a member enters, corrects and removes a painting, as another watches" with
     ann.type("Title", "Sea")
     ann.type("Width (cm)", "800")
     ann.click("Enter it")
-    expect ann.is_visible("That's wider than the whole wall.") and ann.value("Title") == "Sea"
+    expect ann.is_visible("That's wider than the widest wall.") and ann.value("Title") == "Sea"
     ann.type("Width (cm)", "80")
     ann.click("Enter it")
     expect ann.texts(css("#own small")) == ["No. 2 · 80 cm wide", "You can enter 1 more"]

@@ -25,7 +25,7 @@ fn may_move(from: Stage?, to: Stage?) -> Bool {
 
 pub fn closed_walls_stay(before: State, after: State) -> Bool {
   after.exhibitions.all_changes(before.exhibitions, (_, was, now) => {
-    was?.stage != :closed or was?.plan.wall == now?.plan.wall
+    was?.stage != :closed or was?.plan.layout == now?.plan.layout
   })
 }
 
@@ -42,7 +42,7 @@ pub fn plans_suit_their_entries(before: State, after: State) -> Bool {
 fn suits(db: State, painting: Painting, planned: Plan?) -> Bool {
   plan = planned else return false
   db.entry_count(painting.exhibition_id, painting.painter_id) <= plan.entry_limit
-    and (painting.withdrawal is not none or painting.details.width <= plan.wall.width)
+    and (painting.withdrawal is not none or plan.layout.is_wide_enough_for(painting.details.width))
 }
 
 // ## Paintings
@@ -113,7 +113,8 @@ pub fn entries_fit(before: State, after: State) -> Bool {
   after.paintings.all_new_values(
     before.paintings,
     it => (it.exhibition_id, it.details.width),
-    ((id, width)) => after.exhibitions.get(id) is some(show) and width <= show.plan.wall.width,
+    ((id, width)) => after.exhibitions.get(id) is some(show)
+      and show.plan.layout.is_wide_enough_for(width),
   )
 }
 

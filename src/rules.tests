@@ -1,14 +1,14 @@
 // These tests break each rule on purpose. The mutations never do, so nothing else would notice if a
 // rule were weakened or removed.
 import server/saved_state
-import ../share/measures { Wall }
+import ../share/measures { one_wall }
 import ./roles { Role }
 import ./state { Details, Exhibition, Intervention, Verdict, Withdrawal }
 
 // One exhibition, "show", at the given stage, in which Ann has entered "sea" and Bo "hills".
 fn sample(stage: Stage) -> State {
   var db = State {}
-  plan = Plan { title: "Spring", wall: Wall { width: 300 }, entry_limit: 2 }
+  plan = Plan { title: "Spring", layout: one_wall(300), entry_limit: 2 }
   db.exhibitions.insert("show", Exhibition { plan, stage })
   db.paintings.insert("sea", painting_by("ann"))
   db.paintings.insert("hills", painting_by("bo"))
@@ -86,17 +86,18 @@ test "an exhibition never skips a stage or goes back" {
   }
 }
 
-test "the wall doesn't change once the vote is closed" {
-  (stage, wall) = (each(Stage.all), each(Wall { width: 400 }, Wall { width: 300, gap: 0 }))
-  expect is_allowed("secretary", stage, db => edit_show(edit db, show => { show.plan.wall = wall }))
-    == (stage != :closed)
+test "the walls don't change once the vote is closed" {
+  (stage, layout) = (each(Stage.all), each(one_wall(400), one_wall(300, gap: 0)))
+  expect is_allowed("secretary", stage, db => edit_show(edit db, show => {
+    show.plan.layout = layout
+  })) == (stage != :closed)
 }
 
 test "a plan isn't changed or deleted so as to strand an entry" {
   var before = sample(each(Stage.entering, Stage.voting))
   before.paintings.insert("market", painting_by("ann", 60))
   (width, entry_limit) = (each(99, 100), each(1, 2))
-  plan = Plan { title: "Spring", wall: Wall { width }, entry_limit }
+  plan = Plan { title: "Spring", layout: one_wall(width), entry_limit }
   expect is_allowed_from(before, "secretary", db => edit_show(edit db, show => {
     show.plan = plan
   })) == (width == 100 and entry_limit == 2)
@@ -171,7 +172,7 @@ test "a withdrawal can't be undone" {
   expect not is_allowed_from(before, "ann", db => db.paintings.put("sea", painting_by("ann")))
 }
 
-test "nobody enters too many paintings, or one that's wider than the wall" {
+test "nobody enters too many paintings, or one that's wider than every wall" {
   expect not is_allowed("ann", :entering, db => {
     for id in ["second", "third"] { db.paintings.put(id, painting_by("ann")) }
   })

@@ -2,7 +2,7 @@
 // it can't disagree with them.
 part selection_claims
 
-import ../share/measures { Wall }
+import ../share/measures { Layout }
 import ./access
 import ./jury/hanging { Hanging, Row, Work, has_no_repeat, has_painter, span }
 import ./state { State, Withdrawal }
@@ -27,22 +27,22 @@ pub fn of(db: State, exhibition_id: Str) -> Selection? {
   }
 
   claim if succeeds and is_valid(db) and result is some(chosen) {
-    show?.plan.wall is some(wall)
+    show?.plan.layout is some(layout)
       and db.verdicts.row(exhibition_id)?.order is some(ids)
-      and chosen.is_right_for(db, wall, ids)
+      and chosen.is_right_for(db, layout, ids)
   }
 
   verdict = try access.verdict(db, exhibition_id)
-  select(db, access.exhibition(db, exhibition_id).plan.wall, verdict.order)
+  select(db, access.exhibition(db, exhibition_id).plan.layout, verdict.order)
 }
 
-fn select(db: State, wall: Wall, ids: [Text]) -> Selection {
+fn select(db: State, layout: Layout, ids: [Text]) -> Selection {
   claim if every id in ids { db.paintings.row(id) is not none } { succeeds }
-  claim if succeeds and ids.all_distinct(id => id) { result.is_right_for(db, wall, ids) }
+  claim if succeeds and ids.all_distinct(id => id) { result.is_right_for(db, layout, ids) }
 
   order = ids.map(id => work_for(db, id))
   withdrawals = withdrawals_among(db, ids)
-  (hung, remaining, changes) = replay(wall, order, withdrawals)
+  (hung, remaining, changes) = replay(layout, order, withdrawals)
   placings = order.map(work => Placing {
     painting_id: work.id,
     standing: standing_of(work, hung, remaining),
@@ -57,22 +57,22 @@ fn select(db: State, wall: Wall, ids: [Text]) -> Selection {
 
 // Hangs the wall, and then takes each withdrawal in turn. The list has the works that remain.
 fn replay(
-  wall: Wall,
+  layout: Layout,
   order: [Work],
   withdrawals: [(Text, Withdrawal)],
 ) -> (Hanging, List<Work>, List<Change>) {
   spec gone = withdrawals.map(it => it.0)
-  claim result.0.wall == wall
+  claim result.0.layout == layout
     and result.0.is_fair_to(result.1)
-    and result.0.row() == row_after(wall, order, gone)
+    and result.0.row() == row_after(layout, order, gone)
   claim if has_no_repeat(order) { result.0.has_none_twice() }
   claim result.1 == left_after(order, gone)
   claim result.2.map(it => it.withdrawn) == gone
 
-  var hung = hanging.hang(wall, order), remaining: List<Work> = order, changes = List<Change>()
+  var hung = hanging.hang(layout, order), remaining: List<Work> = order, changes = List<Change>()
   for at, (id, withdrawal) in withdrawals {
-    invariant hung.wall == wall and hung.is_fair_to(remaining)
-    invariant hung.row() == row_after(wall, order, gone[..at])
+    invariant hung.layout == layout and hung.is_fair_to(remaining)
+    invariant hung.row() == row_after(layout, order, gone[..at])
     invariant remaining == left_after(order, gone[..at])
 
     remaining.retain(work => work.id != id)

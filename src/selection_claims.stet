@@ -2,11 +2,11 @@
 part of selection
 
 // `ids` is the jury's order.
-spec fn Selection.is_right_for(self, db: State, wall: Wall, ids: [Text]) -> Bool {
+spec fn Selection.is_right_for(self, db: State, layout: Layout, ids: [Text]) -> Bool {
   @placings.map(it => it.painting_id) == ids
     and @marks_the_withdrawn(db)
-    and @is_fair(db, wall)
-    and @follows_the_jury(db, wall, ids)
+    and @is_fair(db, layout)
+    and @follows_the_jury(db, layout, ids)
 }
 
 spec fn Selection.marks_the_withdrawn(self, db: State) -> Bool {
@@ -15,13 +15,13 @@ spec fn Selection.marks_the_withdrawn(self, db: State) -> Bool {
   }
 }
 
-spec fn Selection.is_fair(self, db: State, wall: Wall) -> Bool {
+spec fn Selection.is_fair(self, db: State, layout: Layout) -> Bool {
   (firsts, extras, reserves) = (@works(db, :first), @works(db, :extra), @works(db, :reserve))
-  beside_firsts = wall.width - span(wall, firsts)
-  left_over = beside_firsts - span(wall, extras)
+  beside_firsts = layout.walls[0].width - span(layout, firsts)
+  left_over = beside_firsts - span(layout, extras)
 
   // The last work needs no gap after it.
-  is_never_overfilled = left_over + wall.gap >= 0
+  is_never_overfilled = left_over + layout.gap >= 0
   is_full = every work in reserves { work.width > left_over }
   has_one_first_each = hanging.has_one_each(firsts)
     and every work in extras { has_painter(firsts, work.painter) }
@@ -33,9 +33,9 @@ spec fn Selection.is_fair(self, db: State, wall: Wall) -> Bool {
 }
 
 // It's the one hanging that the rules allow, after all of the withdrawals, oldest first.
-spec fn Selection.follows_the_jury(self, db: State, wall: Wall, ids: [Text]) -> Bool {
+spec fn Selection.follows_the_jury(self, db: State, layout: Layout, ids: [Text]) -> Bool {
   gone = @changes.map(it => it.withdrawn)
-  row = row_after(wall, ids.map(id => saved_work(db, id)), gone)
+  row = row_after(layout, ids.map(id => saved_work(db, id)), gone)
   are_the_withdrawals(gone, db, ids) and every it in @placings {
     work = saved_work(db, it.painting_id)
     (it.standing == :first) == row.firsts.has(work)
@@ -65,11 +65,15 @@ spec fn withdrawal_id(db: State, painting_id: Text) -> Text {
   db.paintings.row(painting_id)?.withdrawal?.id else ""
 }
 
-spec fn row_after(wall: Wall, order: [Work], gone: [Text]) -> Row {
+spec fn row_after(layout: Layout, order: [Work], gone: [Text]) -> Row {
   claim every work in result.firsts { left_after(order, gone).has(work) }
 
-  if gone.size == 0 { return hanging.filled_row(wall, [], order) }
-  hanging.refilled_row(wall, row_after(wall, order, gone[..gone.size - 1]), left_after(order, gone))
+  if gone.size == 0 { return hanging.filled_row(layout, [], order) }
+  hanging.refilled_row(
+    layout,
+    row_after(layout, order, gone[..gone.size - 1]),
+    left_after(order, gone),
+  )
 }
 
 spec fn left_after(order: [Work], gone: [Text]) -> [Work] {
@@ -85,13 +89,13 @@ spec fn left_after(order: [Work], gone: [Text]) -> [Work] {
 
 // After any run of withdrawals, one more leaves every other first work hanging.
 pub proof fn a_withdrawal_takes_no_other_first_down(
-  wall: Wall,
+  layout: Layout,
   order: [Work],
   gone: [Text],
   id: Text,
 ) {
-  claim every work in row_after(wall, order, gone).firsts {
-    work.id == id or row_after(wall, order, gone + [id]).firsts.has(work)
+  claim every work in row_after(layout, order, gone).firsts {
+    work.id == id or row_after(layout, order, gone + [id]).firsts.has(work)
   }
 }
 
@@ -112,15 +116,15 @@ proof fn placings_show_the_hanging(
       and it.standing == standing_of(order[at], hung, remaining)
   }
 
-  claim if has_no_repeat(order) and hung.has_none_twice() { chosen.is_fair(db, hung.wall) }
+  claim if has_no_repeat(order) and hung.has_none_twice() { chosen.is_fair(db, hung.layout) }
 
   if not (has_no_repeat(order) and hung.has_none_twice()) { return }
   (firsts, extras) = (chosen.works(db, :first), chosen.works(db, :extra))
   works_have_their_standing(chosen, db, order, :first)
   works_have_their_standing(chosen, db, order, :extra)
   prove every work in hung.extras { remaining.has(work) }
-  same_works_span_the_same(hung.wall, firsts, hung.firsts)
-  same_works_span_the_same(hung.wall, extras, hung.extras)
+  same_works_span_the_same(hung.layout, firsts, hung.firsts)
+  same_works_span_the_same(hung.layout, extras, hung.extras)
   prove every work in chosen.works(db, :reserve) { remaining.has(work) and not hung.has(work) }
 }
 
@@ -146,11 +150,11 @@ proof fn works_have_their_standing(
   }
 }
 
-proof fn same_works_span_the_same(wall: Wall, these: [Work], those: [Work]) {
+proof fn same_works_span_the_same(layout: Layout, these: [Work], those: [Work]) {
   require has_no_repeat(these) and every work in these { those.has(work) }
   require has_no_repeat(those) and every work in those { these.has(work) }
-  claim span(wall, these) == span(wall, those)
+  claim span(layout, these) == span(layout, those)
 
-  hanging.part_spans_no_more(wall, these, those)
-  hanging.part_spans_no_more(wall, those, these)
+  hanging.part_spans_no_more(layout, these, those)
+  hanging.part_spans_no_more(layout, those, these)
 }

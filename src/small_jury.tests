@@ -5,7 +5,7 @@ import calls { Edit, Seen }
 import json
 import test_tabs { css }
 import server/scenarios { TestClient, becomes_true, kill, start }
-import ../share/measures { Wall }
+import ../share/measures { one_wall }
 import ./account { joined }
 import ./exhibitions { Plan }
 import ./helpers { Show }
@@ -21,9 +21,9 @@ data Jury { show: Show, di: TestClient, eve: TestClient, ann_id: Text }
 
 fn entered() -> Jury {
   ((secretary, _), (ann, ann_id)) = (invited("sam", :secretary), invited("ann"))
-  wall = Wall { width: 200, gap: 0 }
-  id = secretary.send(Server.exhibitions.create(Plan { title: "Small", wall }))
-  show = Show { id, secretary, ann, bo: joined("bo"), cy: joined("cy"), wall }
+  layout = one_wall(200, gap: 0)
+  id = secretary.send(Server.exhibitions.create(Plan { title: "Small", layout }))
+  show = Show { id, secretary, ann, bo: joined("bo"), cy: joined("cy"), layout }
   _ = show.ann.send(show.entering("Sea", 100))
   _ = show.bo.send(show.entering("Hills", 100))
   _ = show.cy.send(show.entering("Market", 100))

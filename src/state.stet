@@ -5,7 +5,7 @@ import server/members
 import server/private_rows { Private }
 import server/saved_state
 import server/store
-import ../share/measures { Length, Wall }
+import ../share/measures { Gap, Layout, Length, one_wall }
 import ./fair_close
 import ./roles { Role }
 import ./rules
@@ -32,9 +32,36 @@ pub data Plan {
   title: Title,
   note: Note = "",
   opening_day: time.Date? = none,
-  wall: Wall,
+  layout: Layout,
   entry_limit: EntryLimit = 3,
 }
+
+pub Plan is store.Row {
+  version = 2
+
+  fn upgrade(take old: PlanV1) -> Plan {
+    Plan {
+      title: old.title,
+      note: old.note,
+      opening_day: old.opening_day,
+      layout: one_wall(old.wall.width, gap: old.wall.gap),
+      entry_limit: old.entry_limit,
+    }
+  }
+}
+
+// A plan as it was saved when an exhibition had just one wall.
+data PlanV1 {
+  title: Title,
+  note: Note = "",
+  opening_day: time.Date? = none,
+  wall: WallV1,
+  entry_limit: EntryLimit = 3,
+}
+
+data WallV1 { width: Length, gap: Gap = 10 }
+
+pub PlanV1 is store.Row
 
 pub type Stage = entering | voting | closed
 
@@ -157,7 +184,7 @@ pub State is saved_state.Stored {
     proved require kept_stages
 
     kept_wall = tx.keeps_rule(
-      "the wall doesn't change once the vote is closed",
+      "the walls don't change once the vote is closed",
       rules.closed_walls_stay(before, after),
     )
     proved require kept_wall
@@ -193,7 +220,7 @@ pub State is saved_state.Stored {
     proved require kept_size
 
     kept_widths = tx.keeps_rule(
-      "nobody enters a painting that's wider than the wall",
+      "nobody enters a painting that's wider than every wall",
       rules.entries_fit(before, after),
     )
     proved require kept_widths

@@ -45,7 +45,7 @@ fn jury_order(pieces: [Piece], ballots: [List<Text>]) -> List<Piece> {
 }
 
 fn fits(row: [Piece]) -> Bool {
-  row.sum(it => it.width) + (row.size - 1) * spring.wall.gap <= spring.wall.width
+  row.sum(it => it.width) + (row.size - 1) * spring.layout.gap <= spring.layout.walls[0].width
 }
 
 fn ModelWall.has(self, piece: Piece) -> Bool { @firsts.has(piece) or @extras.has(piece) }

@@ -15,7 +15,7 @@ from concurrent.futures import ThreadPoolExecutor
 from fractions import Fraction
 
 PAINTERS, ENTRIES_EACH, VOTERS = 100, 10, 200
-WALL = {"width": 4000, "gap": 10}
+LAYOUT = {"walls": [{"id": 0, "name": "Main wall", "width": 4000}], "gap": 10}
 PASSWORD = "a-long-test-password"
 URL = os.environ["URL"]
 dice = random.Random(1804)
@@ -90,13 +90,13 @@ def check_wall(show, members):
     entries = {entry["id"]: entry for entry in show["entries"]}
     placings = show["selection"]["placings"]
     hung = [entries[it["painting_id"]] for it in placings if it["standing"] in ("first", "extra")]
-    used = sum(entry["details"]["width"] + WALL["gap"] for entry in hung) - WALL["gap"]
-    assert used <= WALL["width"], "the wall is overfilled"
+    used = sum(entry["details"]["width"] + LAYOUT["gap"] for entry in hung) - LAYOUT["gap"]
+    assert used <= LAYOUT["walls"][0]["width"], "the wall is overfilled"
     assert len({entry["painter"] for entry in hung}) == len(members), "there's room for every member"
 
 
 def take_entries(secretary, members):
-    plan = {"title": "Large", "wall": WALL, "entry_limit": ENTRIES_EACH}
+    plan = {"title": "Large", "layout": LAYOUT, "entry_limit": ENTRIES_EACH}
     show_id = secretary.call("exhibitions/create", plan=plan)
 
     painters = {}
@@ -116,7 +116,7 @@ def vote_and_close(secretary, members, show_id, painters, arrange):
         rankings.append(ranking)
 
     started = time.monotonic()
-    secretary.call("closing/close", exhibition_id=show_id, seen_wall=WALL)
+    secretary.call("closing/close", exhibition_id=show_id, seen_layout=LAYOUT)
     print(f"Counted {len(painters)} paintings on {len(members)} ballots in {time.monotonic() - started:.2f} s.")
     return rankings
 

@@ -61,7 +61,11 @@ view ExhibitionCard(show: Overview) {
 fn preview(show: Overview) -> List<Entry> {
   var entries = copy show.entries
   if show.selection is some(chosen) {
-    entries = WallPlan(show.plan.wall, ranked(show.entries, chosen)).spots.map(it => it.work.entry)
+    entries = WallPlan(
+      show.plan.layout.walls[0],
+      show.plan.layout.gap,
+      ranked(show.entries, chosen),
+    ).spots.map(it => it.work.entry)
   }
 
   entries.truncate(3)

@@ -18,8 +18,10 @@ pub view PlanFacts(plan: Plan) {
     if plan.opening_day is some(day) {
       <li><Icon name={icons.calendar}/>"Opening {locale.date(day)}"</li>
     }
-    <li><Icon name={icons.ruler}/>"{cm(plan.wall.width)} of wall"</li>
-    <li><Icon name={icons.move_horizontal}/>"{cm(plan.wall.gap)} between works"</li>
+    for wall in plan.layout.walls {
+      <li><Icon name={icons.ruler}/><span><bdi>{wall.name}</bdi> ": {cm(wall.width)}"</span></li>
+    }
+    <li><Icon name={icons.move_horizontal}/>"{cm(plan.layout.gap)} between works"</li>
     <li><Icon name={icons.brush}/>"Up to {plan.entry_limit.with_noun("entry", "entries")} each"</li>
   </ul>
 }

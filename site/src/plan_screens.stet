@@ -3,6 +3,7 @@ import calls
 import editing { Draft }
 import router
 import widgets/dialog
+import ../../share/measures { main_wall_name }
 import ../../src/account
 import ../../src/exhibitions { Plan }
 import ./layout { Field, Shell }
@@ -18,7 +19,11 @@ view ForSecretary(children: view()) in Shell {
 }
 
 view NewExhibition() at "/new-exhibition" in ForSecretary {
-  var draft = Draft<Plan>.blank()
+  var draft = Draft<Plan>.blank().preset((edit plan) => {
+    edit wall = plan.layout.walls.add()
+    wall.id.set(0)
+    wall.name.set(main_wall_name)
+  })
 
   <title>"Plan an exhibition"</title>
   <h1>"Plan an exhibition"</h1>
@@ -84,14 +89,14 @@ view PlanFields(edit plan: Draft<Plan>, is_wall_fixed: Bool = false) {
     <Field
       label="Wall width (cm)"
       inputmode="numeric"
-      value={edit @plan.wall.width}
+      value={edit @plan.layout.walls[0].width}
       required
       disabled={is_wall_fixed}
     />
     <Field
       label="Gap between works (cm)"
       inputmode="numeric"
-      value={edit @plan.wall.gap}
+      value={edit @plan.layout.gap}
       required
       disabled={is_wall_fixed}
     />

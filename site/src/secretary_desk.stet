@@ -47,7 +47,7 @@ view BeforeTheVote(show: Overview) {
 view DuringTheVote(show: Overview) {
   live everyone = Server.people.list()
   live voters = Server.voting.voters(show.id)
-  live decision = calls.deciding_on(show.plan.wall)
+  live decision = calls.deciding_on(show.plan.layout)
   live needed = ballots_needed(show.ballot_count, show.entries.count(it => not it.is_withdrawn))
 
   <div>
@@ -69,7 +69,8 @@ view DuringTheVote(show: Overview) {
     class="close-vote"
     disabled={@needed > 0}
     on.click={
-      detail = "The count will fill {cm(show.plan.wall.width)} of wall, and can’t be undone."
+      walls = show.plan.layout.walls.map(wall => "{wall.name} ({cm(wall.width)})").join(", ")
+      detail = "The count will fill {walls}, and can’t be undone."
       if await dialog.confirm("Close the vote?", detail: detail, accept: "Close and count") {
         await Server.closing.close(show.id, @decision.seen)
       }

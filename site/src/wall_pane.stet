@@ -9,7 +9,8 @@ import ./wall_drawing { WallDrawing }
 import ./wall_plan { WallPlan, ranked }
 
 pub view WallPane(show: Overview, chosen: Selection) {
-  live plan = WallPlan(show.plan.wall, ranked(show.entries, chosen))
+  live plan =
+    WallPlan(show.plan.layout.walls[0], show.plan.layout.gap, ranked(show.entries, chosen))
 
   <div class="sections">
     <div class="stack">
@@ -75,7 +76,7 @@ view Reserves(plan: WallPlan) {
     <hgroup>
       <h2>"In reserve"</h2>
       <p>
-        "Each needs its own width and a {cm(plan.wall.gap)} gap. If room opens up, painters who have nothing hung come first."
+        "Each needs its own width and a {cm(plan.gap)} gap. If room opens up, painters who have nothing hung come first."
       </p>
     </hgroup>
     if plan.reserves.is_empty() { <p class="empty">"No painting is waiting."</p> }

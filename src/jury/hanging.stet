@@ -1,41 +1,41 @@
 // Fills the wall from the jury's order, and fills it again when a painting is withdrawn.
 part hanging_lemmas
 
-import ../../share/measures { Length, Wall }
+import ../../share/measures { Length, Layout }
 
 pub data Work { id: Text, painter: Text, width: Length }
 
 // `firsts` has one work for each painter who's on the wall, and `extras` has their others.
 pub type Hanging {
-  pub readonly wall: Wall,
+  pub readonly layout: Layout,
   pub readonly firsts: List<Work>,
   pub readonly extras: List<Work>,
 }
   // The wall is never overfilled. The last work needs no gap after it.
-  claim span(@wall, @firsts) + span(@wall, @extras) - @wall.gap <= @wall.width
+  claim span(@layout, @firsts) + span(@layout, @extras) - @layout.gap <= @layout.walls[0].width
   claim has_one_each(@firsts)
   claim every work in @extras { has_painter(@firsts, work.painter) }
 
 pub fn Hanging.has(self, work: Work) -> Bool { @firsts.has(work) or @extras.has(work) }
 
-pub fn hang(wall: Wall, order: [Work]) -> Hanging {
-  claim result.wall == wall and result.is_fair_to(order)
-  claim result.row() == filled_row(wall, [], order)
+pub fn hang(layout: Layout, order: [Work]) -> Hanging {
+  claim result.layout == layout and result.is_fair_to(order)
+  claim result.row() == filled_row(layout, [], order)
   claim if has_no_repeat(order) {
     result.has_none_twice() and result.passes_over_only_wider(order)
   }
 
-  proof hangs_none_twice(wall, [], order)
-  proof takes_firsts_in_turn(wall, order)
-  proof takes_extras_in_turn(wall, firsts_among(wall, [], order), order)
-  fill(wall, [], order)
+  proof hangs_none_twice(layout, [], order)
+  proof takes_firsts_in_turn(layout, order)
+  proof takes_extras_in_turn(layout, firsts_among(layout, [], order), order)
+  fill(layout, [], order)
 }
 
 // `remaining` is the jury's order without the works that have been withdrawn. This keeps what it
 // can, since in a fresh hanging a wide reserve could push off a painter who's been told they're in.
 pub fn Hanging.refilled(self, remaining: [Work]) -> Hanging {
-  claim result.wall == @wall and result.is_fair_to(remaining)
-  claim result.row() == refilled_row(@wall, @row(), remaining)
+  claim result.layout == @layout and result.is_fair_to(remaining)
+  claim result.row() == refilled_row(@layout, @row(), remaining)
   claim every work in @firsts {
     if remaining.has(work) { result.firsts.has(work) }
   }
@@ -49,49 +49,49 @@ pub fn Hanging.refilled(self, remaining: [Work]) -> Hanging {
   hung = remaining.filter(work => @has(work))
   reserves = remaining.filter(work => not @has(work))
   kept = @firsts.filter(work => remaining.has(work))
-  proof hangs_none_twice(@wall, kept, hung + reserves)
-  proof keeps_every_painter(@wall, @firsts + @extras, kept, hung, reserves)
-  fill(@wall, kept, hung + reserves)
+  proof hangs_none_twice(@layout, kept, hung + reserves)
+  proof keeps_every_painter(@layout, @firsts + @extras, kept, hung, reserves)
+  fill(@layout, kept, hung + reserves)
 }
 
 // Starts from the first works that are `kept`, and goes down the queue twice: for each other
 // painter's first work, and then for any more.
-fn fill(wall: Wall, kept: [Work], queue: [Work]) -> Hanging {
-  proved require span(wall, kept) - wall.gap <= wall.width and has_one_each(kept)
+fn fill(layout: Layout, kept: [Work], queue: [Work]) -> Hanging {
+  proved require span(layout, kept) - layout.gap <= layout.walls[0].width and has_one_each(kept)
   proved require every work in kept { queue.has(work) }
-  claim result.wall == wall and result.is_fair_to(queue)
+  claim result.layout == layout and result.is_fair_to(queue)
   claim every work in kept { result.firsts.has(work) }
-  claim result.row() == filled_row(wall, kept, queue)
+  claim result.row() == filled_row(layout, kept, queue)
 
   var firsts: List<Work> = kept, extras = List<Work>()
-  var free: Int = wall.width - kept.sum(work => work.width + wall.gap)
+  var free: Int = layout.walls[0].width - kept.sum(work => work.width + layout.gap)
   for at, work in queue {
-    invariant free == wall.width - span(wall, firsts)
-    invariant firsts == firsts_among(wall, kept, queue[..at])
+    invariant free == layout.walls[0].width - span(layout, firsts)
+    invariant firsts == firsts_among(layout, kept, queue[..at])
     invariant every passed in queue[..at] {
       shows_painter(firsts, passed.painter) or passed.width > free
     }
 
     if work.width <= free and not shows_painter(firsts, work.painter) {
       firsts.push(work)
-      free -= work.width + wall.gap
+      free -= work.width + layout.gap
     }
   }
 
   for at, work in queue {
-    invariant free == wall.width - span(wall, firsts) - span(wall, extras)
-    invariant extras == extras_among(wall, firsts, queue[..at])
+    invariant free == layout.walls[0].width - span(layout, firsts) - span(layout, extras)
+    invariant extras == extras_among(layout, firsts, queue[..at])
     invariant every passed in queue[..at] {
       firsts.has(passed) or extras.has(passed) or passed.width > free
     }
 
     if work.width <= free and not firsts.has(work) {
       extras.push(work)
-      free -= work.width + wall.gap
+      free -= work.width + layout.gap
     }
   }
 
-  Hanging { wall, firsts, extras }
+  Hanging { layout, firsts, extras }
 }
 
 fn shows_painter(works: [Work], painter: Str) -> Bool { works.any(work => work.painter == painter) }
@@ -99,7 +99,9 @@ fn shows_painter(works: [Work], painter: Str) -> Bool { works.any(work => work.p
 // ## What the claims mean
 
 // The wall that some works take up, with a gap after each.
-pub spec fn span(wall: Wall, works: [Work]) -> Int { works.sum(work => work.width + wall.gap) }
+pub spec fn span(layout: Layout, works: [Work]) -> Int {
+  works.sum(work => work.width + layout.gap)
+}
 
 pub spec fn has_one_each(works: [Work]) -> Bool {
   every j in 0..works.size {
@@ -108,8 +110,8 @@ pub spec fn has_one_each(works: [Work]) -> Bool {
 }
 
 pub spec fn Hanging.is_fair_to(self, entries: [Work]) -> Bool {
-  beside_firsts = @wall.width - span(@wall, @firsts)
-  left_over = beside_firsts - span(@wall, @extras)
+  beside_firsts = @layout.walls[0].width - span(@layout, @firsts)
+  left_over = beside_firsts - span(@layout, @extras)
 
   // A painter who's left out has nothing that would fit, even with all the extras taken down.
   firsts_come_first = every work in entries {
@@ -173,34 +175,34 @@ pub spec fn Hanging.row(self) -> Row { Row { firsts: @firsts, extras: @extras } 
 
 pub spec fn Row.has(self, work: Work) -> Bool { @firsts.has(work) or @extras.has(work) }
 
-pub spec fn filled_row(wall: Wall, kept: [Work], queue: [Work]) -> Row {
-  firsts = firsts_among(wall, kept, queue)
-  Row { firsts, extras: extras_among(wall, firsts, queue) }
+pub spec fn filled_row(layout: Layout, kept: [Work], queue: [Work]) -> Row {
+  firsts = firsts_among(layout, kept, queue)
+  Row { firsts, extras: extras_among(layout, firsts, queue) }
 }
 
 // The first works stay, and the other works that were hanging have their turn before the reserves.
-pub spec fn refilled_row(wall: Wall, was: Row, remaining: [Work]) -> Row {
+pub spec fn refilled_row(layout: Layout, was: Row, remaining: [Work]) -> Row {
   queue = remaining.filter(work => was.has(work)) + remaining.filter(work => not was.has(work))
-  filled_row(wall, was.firsts.filter(work => remaining.has(work)), queue)
+  filled_row(layout, was.firsts.filter(work => remaining.has(work)), queue)
 }
 
 // A work is a first if its painter has none yet, and it fits beside the firsts ahead of it.
-spec fn firsts_among(wall: Wall, kept: [Work], queue: [Work]) -> [Work] {
+spec fn firsts_among(layout: Layout, kept: [Work], queue: [Work]) -> [Work] {
   claim every work in result { kept.has(work) or queue.has(work) }
   claim every work in kept { result.has(work) }
 
   work = queue.last() else return kept
-  ahead = firsts_among(wall, kept, queue[..queue.size - 1])
-  fits = span(wall, ahead) + work.width <= wall.width
+  ahead = firsts_among(layout, kept, queue[..queue.size - 1])
+  fits = span(layout, ahead) + work.width <= layout.walls[0].width
   if fits and not has_painter(ahead, work.painter) { ahead + [work] } else { ahead }
 }
 
 // Any other is an extra if it fits beside all of the firsts, and the extras ahead of it.
-spec fn extras_among(wall: Wall, firsts: [Work], queue: [Work]) -> [Work] {
+spec fn extras_among(layout: Layout, firsts: [Work], queue: [Work]) -> [Work] {
   claim every work in result { queue.has(work) and not firsts.has(work) }
 
   work = queue.last() else return []
-  ahead = extras_among(wall, firsts, queue[..queue.size - 1])
-  fits = span(wall, firsts) + span(wall, ahead) + work.width <= wall.width
+  ahead = extras_among(layout, firsts, queue[..queue.size - 1])
+  fits = span(layout, firsts) + span(layout, ahead) + work.width <= layout.walls[0].width
   if fits and not firsts.has(work) { ahead + [work] } else { ahead }
 }

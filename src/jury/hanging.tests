@@ -1,4 +1,5 @@
 import random
+import ../../share/measures { one_wall }
 
 // A work such as "a2" is by the painter "a".
 fn works(entries: [(Str, Length)]) -> List<Work> {
@@ -9,16 +10,16 @@ fn ids(hanging: Hanging) -> Text {
   (hanging.firsts + hanging.extras).map(it => it.id).sorted().join(" ")
 }
 
-fn after_withdrawing(id: Str, wall: Wall, order: [Work]) -> Text {
+fn after_withdrawing(id: Str, wall: Layout, order: [Work]) -> Text {
   ids(hang(wall, order).refilled(order.filter(work => work.id != id)))
 }
 
-const bare = Wall { width: 300, gap: 0 }
+const bare = one_wall(300, gap: 0)
 
 test "a gap goes between neighbors, and not at the ends" {
   order = works([("a1", 100), ("b1", 100), ("c1", 80)])
-  expect ids(hang(Wall { width: 300, gap: 10 }, order)) == "a1 b1 c1"
-  expect ids(hang(Wall { width: 299, gap: 10 }, order)) == "a1 b1"
+  expect ids(hang(one_wall(300, gap: 10), order)) == "a1 b1 c1"
+  expect ids(hang(one_wall(299, gap: 10), order)) == "a1 b1"
 }
 
 test "a second work waits for a first that's ranked below it" {
@@ -45,15 +46,15 @@ test "a second work gives way to a first that then fits" {
   expect after_withdrawing("b1", bare, order) == "a1 c1"
 }
 
-fn fits(wall: Wall, row: [Work]) -> Bool {
-  row.sum(work => Int(work.width)) + (row.size - 1) * wall.gap <= wall.width
+fn fits(wall: Layout, row: [Work]) -> Bool {
+  row.sum(work => Int(work.width)) + (row.size - 1) * wall.gap <= wall.walls[0].width
 }
 
 test "through any run of withdrawals, the wall stays fair and nobody loses their place" (
   seed: u32,
 ) {
   var rng = random.new(seed), remaining = List<Work>()
-  wall = Wall { width: 1 + rng.below(30), gap: rng.below(3) }
+  wall = one_wall(1 + rng.below(30), gap: rng.below(3))
   for id in 0..12 {
     remaining.push(Work { id: "{id}", painter: "{rng.below(5)}", width: 1 + rng.below(10) })
   }
@@ -79,7 +80,7 @@ test "through any run of withdrawals, the wall stays fair and nobody loses their
 // README.md warns of this.
 test "the same two withdrawals can give another wall in the other order" {
   order = works([("a1", 150), ("b1", 50), ("c1", 200), ("d1", 100)])
-  hung = hang(Wall { width: 200, gap: 0 }, order)
+  hung = hang(one_wall(200, gap: 0), order)
   expect ids(hung.refilled(order[1..]).refilled(order[2..])) == "d1"
   expect ids(hung.refilled(order[..1] + order[2..]).refilled(order[2..])) == "c1"
 }
