@@ -65,12 +65,22 @@ pub fn Show.reach_quorum(self) {
   }
 }
 
-// In the jury's order, as in "Sea first".
+// In the jury's order, as in "Sea first", or "Sea first on East" if there are several walls.
 pub fn Show.standings(self) -> List<Text> {
   overview = @overview()
   titles = Map.of(overview.entries, entry => (entry.id, entry.details.title))
   placings = overview.selection?.placings else panic("the vote isn't closed")
-  placings.map(it => "{titles.get(it.painting_id) else "?"} {it.standing.name}")
+  walls = overview.plan.layout.walls
+  on = walls.map(wall => if walls.size > 1 { " on {wall.name}" } else { Text("") })
+  placings.map(it => {
+    title = titles.get(it.painting_id) else panic("only entries are placed")
+    match it.standing {
+      :first(wall) => "{title} first{on[wall]}"
+      :extra(wall) => "{title} extra{on[wall]}"
+      :reserve => "{title} reserve"
+      :withdrawn => "{title} withdrawn"
+    }
+  })
 }
 
 pub fn Show.casting(self, titles: [Str], seen_revision: Int = 0) -> ExportCall<()> {

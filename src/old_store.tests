@@ -56,7 +56,8 @@ test "a vote that an older release closed on one ballot keeps its order and its 
     expect show.bo.send(Server.closing.voter_names(show.id)) is none
 
     tab = show.bo.open_tab(show.address())
-    expect tab.texts(css("#changes p")) == ["“Sea” was withdrawn. “Market” came in."]
+    expect tab.texts(css("#changes p"))
+      == ["“Sea” was withdrawn, and left Main wall. “Market” came in on Main wall."]
     tab.click("Paintings")
     expect tab.texts(css(".withdrawn h3")) == ["Sea"] and tab.count(css(".withdrawal-notice")) == 0
   })
@@ -111,9 +112,9 @@ test "a vote that closed on one wall keeps its order, its hanging and its change
     expect tab.texts(css("#hung .number")) == ["50–150 cm"]
     expect tab.texts(css("#reserves cite")) == ["Boats"]
     expect tab.texts(css("#changes p")) == [
-      "“Hills” was withdrawn.",
+      "“Hills” was withdrawn, and left Main wall.",
       "Withdrawn by sam, as secretary: “Sold”",
-      "“Sea” was withdrawn. “Rain” came in.",
+      "“Sea” was withdrawn, and left Main wall. “Rain” came in on Main wall.",
     ]
   })
 }

@@ -1,20 +1,22 @@
-// What's on the wall. That isn't saved, but is worked out from the verdict and the withdrawals, so
+// What's on the walls. That isn't saved, but is worked out from the verdict and the withdrawals, so
 // it can't disagree with them.
 part selection_claims
 
 import ../share/measures { Layout }
+import ../share/standing { Standing }
 import ./access
-import ./jury/hanging { Hanging, Row, Work, has_no_repeat, has_painter, span }
+import ./jury/hanging { Hanging, Placed, Work }
 import ./state { State, Withdrawal }
 import ./validity { is_valid }
 
-// A painter's `first` work on the wall comes before anyone's `extra` one.
-pub type Standing = first | extra | reserve | withdrawn
-
 pub data Placing { key painting_id: Text, standing: Standing }
 
-// What one withdrawal did to the wall. Each Text is a painting's id.
-pub data Change { key withdrawn: Text, at: Moment, brought_in: List<Text>, taken_down: List<Text> }
+// A painting that has to be carried. Each end is a wall's position, or none for the reserves.
+pub data Move { painting_id: Text, from: Size?, to: Size? }
+
+// What one withdrawal did. `withdrawn` is a painting's id, and `vacated` is the wall that it hung
+// on. `moves` has the other paintings, in the jury's order.
+pub data Change { key withdrawn: Text, at: Moment, vacated: Size?, moves: List<Move> }
 
 // `placings` are in the jury's order, and `changes` are oldest first.
 pub data Selection { placings: List<Placing>, changes: List<Change> }
@@ -41,48 +43,37 @@ fn select(db: State, layout: Layout, ids: [Text]) -> Selection {
   claim if succeeds and ids.all_distinct(id => id) { result.is_right_for(db, layout, ids) }
 
   order = ids.map(id => work_for(db, id))
-  withdrawals = withdrawals_among(db, ids)
-  (hung, remaining, changes) = replay(layout, order, withdrawals)
-  placings = order.map(work => Placing {
-    painting_id: work.id,
-    standing: standing_of(work, hung, remaining),
-  })
-
-  chosen = Selection { placings, changes }
-  prove order == ids.map(id => saved_work(db, id))
-  prove if ids.all_distinct(id => id) { has_no_repeat(order) }
-  proof placings_show_the_hanging(chosen, db, order, hung, remaining)
-  chosen
+  (hung, changes) = replay(layout, order, withdrawals_among(db, ids))
+  placings = hung.works.map(it => Placing { painting_id: it.work.id, standing: it.standing })
+  Selection { placings, changes }
 }
 
-// Hangs the wall, and then takes each withdrawal in turn. The list has the works that remain.
+// Hangs the walls, and then takes each withdrawal in turn.
 fn replay(
   layout: Layout,
   order: [Work],
   withdrawals: [(Text, Withdrawal)],
-) -> (Hanging, List<Work>, List<Change>) {
+) -> (Hanging, List<Change>) {
   spec gone = withdrawals.map(it => it.0)
-  claim result.0.layout == layout
-    and result.0.is_fair_to(result.1)
-    and result.0.row() == row_after(layout, order, gone)
-  claim if has_no_repeat(order) { result.0.has_none_twice() }
-  claim result.1 == left_after(order, gone)
-  claim result.2.map(it => it.withdrawn) == gone
+  claim result.0.layout == layout and result.0.works == hanging_after(layout, order, gone)
+  claim result.1.map(it => it.withdrawn) == gone
 
-  var hung = hanging.hang(layout, order), remaining: List<Work> = order, changes = List<Change>()
+  var hung = hanging.hang(layout, order), changes = List<Change>()
   for at, (id, withdrawal) in withdrawals {
-    invariant hung.layout == layout and hung.is_fair_to(remaining)
-    invariant hung.row() == row_after(layout, order, gone[..at])
-    invariant remaining == left_after(order, gone[..at])
+    invariant hung.layout == layout and hung.works == hanging_after(layout, order, gone[..at])
 
-    remaining.retain(work => work.id != id)
-    next = hung.refilled(remaining)
-    (brought_in, taken_down) = (only_in(next, hung, remaining), only_in(hung, next, remaining))
-    changes.push(Change { withdrawn: id, at: withdrawal.at, brought_in, taken_down })
-    hung = next
+    was = hung.works.map(it => it.standing.wall())
+    vacated = hung.works.first_where(it => it.work.id == id)?.standing.wall()
+    hung.withdraw(id)
+    changes.push(Change {
+      withdrawn: id,
+      at: withdrawal.at,
+      vacated,
+      moves: moves_since(was, hung),
+    })
   }
 
-  (hung, remaining, changes)
+  (hung, changes)
 }
 
 // Oldest first, each with its painting's id.
@@ -108,8 +99,17 @@ fn withdrawals_among(db: State, ids: [Text]) -> List<(Text, Withdrawal)> {
   found.sorted_by(((_, withdrawal)) => withdrawal.id)
 }
 
-fn only_in(this: Hanging, other: Hanging, works: [Work]) -> List<Text> {
-  works.filter(work => this.has(work) and not other.has(work)).map(work => work.id)
+// `was` has the wall that each work was on.
+fn moves_since(was: [Size?], hung: Hanging) -> List<Move> {
+  var moves = List<Move>()
+  for at, it in hung.works {
+    (from, to) = (was[at], it.standing.wall())
+    if from != to and it.standing is not :withdrawn {
+      moves.push(Move { painting_id: it.work.id, from, to })
+    }
+  }
+
+  moves
 }
 
 fn work_for(db: State, id: Str) -> Work {
@@ -118,10 +118,4 @@ fn work_for(db: State, id: Str) -> Work {
 
   painting = access.painting(db, id)
   Work { id, painter: painting.painter_id, width: painting.details.width }
-}
-
-fn standing_of(work: Work, hung: Hanging, remaining: [Work]) -> Standing {
-  if not remaining.has(work) { return :withdrawn }
-  if hung.firsts.has(work) { return :first }
-  if hung.extras.has(work) { :extra } else { :reserve }
 }

@@ -21,7 +21,9 @@ test "a withdrawal brings in reserves, and everyone's wall says so" with test_ta
     expect becomes_true(15s, () => bo.texts(css(".stats dd")) == ["4 of 4", "3", "300 cm", "0 cm"])
     expect bo.texts(css("#hung cite")) == ["Market", "Boats", "Hills", "Drums"]
     expect bo.texts(css("#hung .badge")) == ["Yours", "Yours", "Extra work"]
-    expect bo.texts(css("#changes p")) == ["“Sea” was withdrawn. “Market” and “Drums” came in."]
+    expect bo.texts(css("#changes p")) == [
+      "“Sea” was withdrawn, and left Main wall. “Market” came in on Main wall. “Drums” came in on Main wall.",
+    ]
   })
 }
 
@@ -42,7 +44,7 @@ test "the page explains a second work's giving way, and previews only what's hun
     expect tab.is_visible("4 entries") and tab.count(css(".preview .thumbnail")) == 2
     tab.click("Spring")
     expect tab.texts(css("#changes p")) == [
-      "“Boats” was withdrawn. “Hills” came in. “Market” gave way to another member’s first work.",
+      "“Boats” was withdrawn, and left Main wall. “Hills” came in on Main wall. “Market” left Main wall, giving way to another member’s first work.",
     ]
     expect tab.texts(css("#reserves cite")) == ["Market"]
   })
@@ -66,8 +68,11 @@ test "withdrawals take effect in the order that they were made, and each only on
     show.ann.send(show.withdrawing("Sea"))
     show.cy.send(show.withdrawing("Hills"))
     changes = show.overview().selection?.changes else panic("the vote is closed")
-    expect changes.map(it => it.brought_in.join(" "))
-      == [show.entry("Market").id, show.entry("Drums").id]
+    expect changes.map(it => it.moves) == ["Market", "Drums"].map(title => List.filled(1, Move {
+      painting_id: show.entry(title).id,
+      from: none,
+      to: 0,
+    }))
   })
 }
 

@@ -110,7 +110,8 @@ test "the secretary withdraws an absent painter's work, and the reserve comes in
 
     notice = "Withdrawn by sam, as secretary: “Never delivered”"
     expect becomes_true(15s, () => di.texts(css("#hung cite")) == ["Market", "Hills"])
-    expect di.texts(css("#changes p")) == ["“Sea” was withdrawn. “Hills” came in.", notice]
+    expect di.texts(css("#changes p"))
+      == ["“Sea” was withdrawn, and left Main wall. “Hills” came in on Main wall.", notice]
     expect di.count(css("#earlier-changes")) == 0
     di.click("Paintings")
     expect di.texts(css(".withdrawn > p")) == [notice] and not di.is_visible("Withdraw Hills")

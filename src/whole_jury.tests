@@ -4,11 +4,12 @@
 import calls { Seen }
 import random
 import server/scenarios { TestClient, kill, start }
+import ../share/standing { Standing }
 import ./account { joined }
 import ./helpers { Show, open_for_entries, spring }
 import ./main { play }
 import ./paintings
-import ./selection { Placing, Standing }
+import ./selection { Move, Placing }
 import ./voting
 
 data Piece { id: Text, painter: Int, width: Int }
@@ -50,6 +51,10 @@ fn fits(row: [Piece]) -> Bool {
 
 fn ModelWall.has(self, piece: Piece) -> Bool { @firsts.has(piece) or @extras.has(piece) }
 
+fn ModelWall.wall_of(self, piece: Piece) -> Size? {
+  if @has(piece) { 0 } else { none }
+}
+
 fn ModelWall.rehung(self, order: [Piece]) -> ModelWall {
   var firsts = @firsts.filter(it => order.has(it)), extras = List<Piece>()
   queue = order.sorted_by(it => not @has(it))
@@ -69,9 +74,9 @@ fn ModelWall.rehung(self, order: [Piece]) -> ModelWall {
 fn ModelWall.placings(self, order: [Piece], remaining: [Piece]) -> List<Placing> {
   order.map(piece => {
     standing: Standing = if @firsts.has(piece) {
-      :first
+      :first(0)
     } else if @extras.has(piece) {
-      :extra
+      :extra(0)
     } else if remaining.has(piece) {
       :reserve
     } else {
@@ -154,10 +159,10 @@ test "a whole exhibition agrees with a slow model" (seed: u32) with scenarios {
       expect chosen.placings == next.placings(order, remaining)
       change = chosen.changes.last() else panic("something was withdrawn")
       expect change.withdrawn == gone.id
-      expect change.brought_in
-        == remaining.filter(it => next.has(it) and not wall.has(it)).map(it => it.id)
-      expect change.taken_down
-        == remaining.filter(it => wall.has(it) and not next.has(it)).map(it => it.id)
+      expect change.vacated == wall.wall_of(gone)
+      expect change.moves == remaining
+        .filter(it => next.has(it) != wall.has(it))
+        .map(it => Move { painting_id: it.id, from: wall.wall_of(it), to: next.wall_of(it) })
       wall = next
     }
   })

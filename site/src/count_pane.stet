@@ -4,9 +4,10 @@ import fields
 import icons { Icon }
 import extra/data_table { DataTable }
 import ../../share/quorum { quorum }
+import ../../share/standing { Standing }
 import ../../src/closing { Workings }
 import ../../src/exhibitions { Overview }
-import ../../src/selection { Selection, Standing }
+import ../../src/selection { Selection }
 import ./wall_plan { ranked }
 
 pub view CountPane(show: Overview, chosen: Selection) {
@@ -49,8 +50,8 @@ data OrderRow { place: Int, title: Text, painter: Text, width: Int, outcome: Tex
 OrderRow is fields.Fields
 
 table outcome_text(standing: Standing) -> Str {
-  :first     => "Hung as a first work"
-  :extra     => "Hung as an extra work"
+  :first(_)  => "Hung as a first work"
+  :extra(_)  => "Hung as an extra work"
   :reserve   => "In reserve"
   :withdrawn => "Withdrawn"
 }

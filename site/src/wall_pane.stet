@@ -1,9 +1,10 @@
 // The result: the wall, a list to hang it from, and the reserves.
 import icons { Icon }
 import locale
+import ../../share/measures { Wall }
 import ../../src/exhibitions { Overview }
-import ../../src/selection { Change, Selection }
-import ./entry_rows { EntryLine, WithdrawalNotice, with_ids }
+import ../../src/selection { Change, Move, Selection }
+import ./entry_rows { EntryLine, WithdrawalNotice }
 import ./plan_parts { cm }
 import ./wall_drawing { WallDrawing }
 import ./wall_plan { WallPlan, ranked }
@@ -35,7 +36,7 @@ view Totals(plan: WallPlan) {
       <dd>"{plan.spots.size} of {plan.spots.size + plan.reserves.size}"</dd>
     </div>
     <div>
-      <dt>"Painters shown"</dt><dd>"{plan.spots.count(it => it.work.standing is :first)}"</dd>
+      <dt>"Painters shown"</dt><dd>"{plan.spots.count(it => it.work.standing is :first(_))}"</dd>
     </div>
     <div><dt>"Wall used, with gaps"</dt><dd>{cm(plan.used)}</dd></div>
     <div><dt>"Left over"</dt><dd>{cm(plan.wall.width - plan.used)}</dd></div>
@@ -60,7 +61,7 @@ view HangingList(plan: WallPlan) {
         <li>
           <EntryLine entry={entry} place={spot.work.place}>
             if entry.is_mine { <span class="badge primary">"Yours"</span> }
-            if spot.work.standing is :extra { <span class="badge">"Extra work"</span> }
+            if spot.work.standing is :extra(_) { <span class="badge">"Extra work"</span> }
           </EntryLine>
           <span class="number muted">
             "{spot.left.with_commas()}–{cm(spot.left + entry.details.width)}"
@@ -135,15 +136,30 @@ view EarlierChanges(show: Overview, changes: List<Change>) {
 }
 
 fn describe(show: Overview, change: Change) -> Text {
-  var text = "{titles(show, [change.withdrawn])} was withdrawn."
-  if not change.brought_in.is_empty() { text.add(" {titles(show, change.brought_in)} came in.") }
-  if not change.taken_down.is_empty() {
-    text.add(" {titles(show, change.taken_down)} gave way to another member’s first work.")
+  withdrawn = quoted_title(show, change.withdrawn)
+  var text = match change.vacated {
+    some(wall) => "{withdrawn} was withdrawn, and left {show.plan.layout.walls[wall].name}."
+    none => "{withdrawn} was withdrawn from the reserves."
+  }
+
+  // What came in is told first, since it's why anything else had to go.
+  for move in change.moves.sorted_by(it => it.from is not none) {
+    text.add(" {quoted_title(show, move.painting_id)} {journey(show.plan.layout.walls, move)}.")
   }
 
   text
 }
 
-fn titles(show: Overview, ids: [Text]) -> Text {
-  with_ids(show.entries, ids).map(entry => "“{entry.details.title}”").join(" and ")
+fn journey(walls: [Wall], move: Move) -> Text {
+  match (move.from, move.to) {
+    (none, some(to)) => "came in on {walls[to].name}"
+    (some(from), some(to)) => "moved from {walls[from].name} to {walls[to].name}"
+    (some(from), none) => "left {walls[from].name}, giving way to another member’s first work"
+    (none, none) => panic("a move is to or from a wall")
+  }
+}
+
+fn quoted_title(show: Overview, id: Str) -> Text {
+  entry = show.entries.first_where(it => it.id == id) else panic("only entries are hung")
+  "“{entry.details.title}”"
 }

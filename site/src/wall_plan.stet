@@ -1,7 +1,8 @@
 // Where each selected painting goes: in the jury's order from the left, with the row centered.
 import ../../share/measures { Gap, Wall }
+import ../../share/standing { Standing }
 import ../../src/paintings { Entry }
-import ../../src/selection { Selection, Standing }
+import ../../src/selection { Selection }
 
 // `place` is in the jury's order, and counts from 1.
 pub data Ranked { key id: Text, entry: Entry, place: Int, standing: Standing }
@@ -27,7 +28,7 @@ pub fn WallPlan.new(wall: Wall, gap: Gap, works: [Ranked]) -> WallPlan {
   // It draws just the works that were chosen, a gap apart, and inside the wall if they fit on it.
   claim result.wall == wall
     and result.spots.map(spot => spot.work)
-      == works.filter(work => work.standing is :first | :extra)
+      == works.filter(work => work.standing is :first(_) | :extra(_))
   claim every at in 1..result.spots.size {
     result.spots[at].left == result.spots[at - 1].right() + gap
   }
@@ -36,7 +37,7 @@ pub fn WallPlan.new(wall: Wall, gap: Gap, works: [Ranked]) -> WallPlan {
     every spot in result.spots { 0 <= spot.left and spot.right() <= wall.width }
   }
 
-  hung = works.filter(work => work.standing is :first | :extra)
+  hung = works.filter(work => work.standing is :first(_) | :extra(_))
   used = hung.sum(work => Int(work.entry.details.width)) + gap * max(0, hung.size - 1)
   var spots = List<Spot>(), left = (wall.width - used) / 2
   spec start = left
