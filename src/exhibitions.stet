@@ -3,8 +3,10 @@ import calls { Edit, Seen }
 import time
 import tzdata
 import server/backend { Now, Staff, Tx, User }
+import ../share/measures { Wall }
 import ./access
 import ./paintings { Entry }
+import ./rules
 import ./selection { Selection }
 import ./state { Exhibition, State }
 
@@ -64,6 +66,7 @@ export mutation create(
   plan: Plan,
 ) -> Text {
   check_opening_day(plan.opening_day, now)
+  check_wall_names(plan.layout.walls)
   id = tx.new_id()
   db.exhibitions.insert(id, Exhibition { plan })
   id
@@ -83,6 +86,7 @@ export mutation change(
   }
 
   if edited.opening_day != saved.plan.opening_day { check_opening_day(edited.opening_day, now) }
+  check_wall_names(edited.layout.walls)
   check_suits_entries(db, id, edited)
   db.exhibitions.put(id, Exhibition { ..saved, plan: edited })
   edited
@@ -108,6 +112,12 @@ fn check_suits_entries(db: State, id: Str, plan: Plan) {
     if db.entry_count(id, painting.painter_id) > plan.entry_limit {
       fail calls.invalid("Someone has already entered more than that.", field: "entry_limit")
     }
+  }
+}
+
+fn check_wall_names(walls: [Wall]) {
+  if rules.repeated_name(walls) is some(at) {
+    fail calls.invalid("Another wall has that name.", field: "layout.walls[{at}].name")
   }
 }
 

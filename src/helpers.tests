@@ -1,7 +1,7 @@
 // What the scenes share: a small cooperative, and the steps of an exhibition.
-import calls { ExportCall, Seen }
+import calls { Edit, ExportCall, Seen }
 import server/scenarios { TestClient }
-import ../share/measures { Layout, Length, one_wall }
+import ../share/measures { Gap, Layout, Length, Wall, one_wall }
 import ./account { joined, signed_in }
 import ./closing
 import ./exhibitions { Overview, Plan }
@@ -19,6 +19,13 @@ pub data Show {
 }
 
 pub const spring = Plan { title: "Spring", layout: one_wall(300, gap: 10), entry_limit: 2 }
+
+pub fn walls_of(walls: [(Str, Length)], gap: Gap) -> Layout {
+  Layout {
+    walls: List.filled_by(walls.size, id => Wall { id, name: walls[id].0, width: walls[id].1 }),
+    gap,
+  }
+}
 
 pub fn open_for_entries() -> Show {
   secretary = signed_in("admin")
@@ -48,6 +55,13 @@ pub fn closed() -> Show {
 }
 
 pub fn Show.closing_vote(self) -> ExportCall<()> { Server.closing.close(@id, Seen.of(@layout)) }
+
+pub fn Show.replanning(self, change: fn(edit Layout)) -> ExportCall<Plan> {
+  saved = @overview().plan
+  var edited = copy saved
+  change(edit edited.layout)
+  Server.exhibitions.change(@id, Edit.of(saved, edited))
+}
 
 pub fn Show.cast_all(self) {
   @ann.send(@casting(["Boats", "Hills", "Drums"]))

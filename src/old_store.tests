@@ -1,6 +1,7 @@
 // golden/old_store was saved by the last release that closed a vote on any number of ballots. Its
 // members are Ann, Bo, Cy, Di, Eve and the secretary Sam. Each of its exhibitions has 200 cm with
 // no gaps, and Ann's Sea, Bo's Hills and Cy's Market, entered in that order and each 100 cm wide.
+import calls { Seen }
 import test_tabs { css }
 import time
 import server/scenarios { TestClient, anonymous, checkpoint }
@@ -120,7 +121,7 @@ test "a vote that closed on one wall keeps its order, its hanging and its change
 }
 
 // It has a gap of 5. Five judges ranked them the other way round.
-test "a vote that was left open on one wall keeps its plan and its ballots" {
+test "a vote that was left open on one wall keeps its plan and its ballots, and can gain a wall" {
   play_on_one_wall_store("Five ballots in", show => {
     plan = show.overview().plan
     expect plan.note == "Bring your own hooks." and plan.entry_limit == 2 and plan.layout.gap == 5
@@ -128,7 +129,10 @@ test "a vote that was left open on one wall keeps its plan and its ballots" {
     expect back_in("judge0").send(Server.voting.my_ballot(show.id)).ranking
       == show.overview().entries.map(it => it.id).reversed()
 
-    show.secretary.send(show.closing_vote())
-    expect show.standings() == ["Rain first", "Boats reserve", "Hills first", "Sea reserve"]
+    annex = Wall { id: 1, name: "Annex", width: 160 }
+    saved = show.secretary.send(show.replanning(layout => layout.walls.push(annex)))
+    show.secretary.send(Server.closing.close(show.id, Seen.of(saved.layout)))
+    expect show.standings()
+      == ["Rain first on Annex", "Boats first on Main wall", "Hills first on Annex", "Sea reserve"]
   })
 }

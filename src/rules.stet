@@ -1,6 +1,8 @@
 // What each of the rules in `State.rules` means. Each compares the saved data before and after a
 // change, and looks only at the rows that changed.
+import unicode
 import server/private_rows { Private }
+import ../share/measures { Wall }
 import ../share/quorum { quorum }
 import ./access
 import ./state { Ballot, Painting, Plan, Stage, State, max_paintings }
@@ -27,6 +29,26 @@ pub fn closed_walls_stay(before: State, after: State) -> Bool {
   after.exhibitions.all_changes(before.exhibitions, (_, was, now) => {
     was?.stage != :closed or was?.plan.layout == now?.plan.layout
   })
+}
+
+pub fn walls_have_their_own_names(before: State, after: State) -> Bool {
+  after.exhibitions.all_changes(before.exhibitions, (_, was, now) => {
+    show = now else return true
+    was?.plan.layout == show.plan.layout or repeated_name(show.plan.layout.walls) is none
+  })
+}
+
+// The position of a wall that has an earlier one's name, whatever the case. The mutations call this
+// too, so only its claim would notice a mistake.
+pub fn repeated_name(walls: [Wall]) -> Size? {
+  claim (result is none) == walls.all_distinct(wall => unicode.name_key(wall.name))
+
+  for at, wall in walls {
+    key = unicode.name_key(wall.name)
+    if walls[..at].any(earlier => unicode.name_key(earlier.name) == key) { return at }
+  }
+
+  none
 }
 
 // The rules on paintings look only at those that changed, so this covers the other side. No

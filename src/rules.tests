@@ -93,6 +93,13 @@ test "the walls don't change once the vote is closed" {
   })) == (stage != :closed)
 }
 
+test "no two walls have the same name" {
+  name = each("Door", "MAIN WALL")
+  expect is_allowed("secretary", :entering, db => edit_show(edit db, show => {
+    show.plan.layout.walls.push(Wall { id: 1, name, width: 50 })
+  })) == (name == "Door")
+}
+
 test "a plan isn't changed or deleted so as to strand an entry" {
   var before = sample(each(Stage.entering, Stage.voting))
   before.paintings.insert("market", painting_by("ann", 60))

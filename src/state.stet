@@ -189,6 +189,12 @@ pub State is saved_state.Stored {
     )
     proved require kept_wall
 
+    kept_names = tx.keeps_rule(
+      "no two of an exhibition's walls have the same name",
+      rules.walls_have_their_own_names(before, after),
+    )
+    proved require kept_names
+
     kept_plans = tx.keeps_rule(
       "a plan isn't changed or deleted so as to strand an entry",
       rules.plans_suit_their_entries(before, after),

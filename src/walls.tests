@@ -1,0 +1,265 @@
+// Exhibitions on several walls, which the owner worked out by hand. In each, five judges who enter
+// nothing rank the paintings in the order of entry, so that's the jury's order.
+import calls { Edit, ExportCall, Seen }
+import json
+import tasks
+import server/scenarios { TestClient, kill, start }
+import ../share/measures { Gap, Layout, Length, Wall }
+import ./account { joined, signed_in }
+import ./exhibitions { Plan }
+import ./helpers { Show, walls_of }
+import ./main { play }
+import ./voting
+import ./closing
+
+with scenarios
+
+type Painter = ann | bo | cy | di | eve
+
+fn planned(gap: Gap, walls: [(Str, Length)]) -> Show {
+  (secretary, layout) = (signed_in("admin"), walls_of(walls, gap))
+  id = secretary.send(Server.exhibitions.create(Plan { title: "Corners", layout }))
+  Show { id, secretary, ann: joined("ann"), bo: joined("bo"), cy: joined("cy"), layout }
+}
+
+fn judged(take show: Show, paintings: [(Str, Painter, Length)]) -> Show {
+  ids = paintings.map(((title, painter, width)) => {
+    member = match painter {
+      :ann => copy show.ann
+      :bo => copy show.bo
+      :cy => copy show.cy
+      :di | :eve => joined(painter.name)
+    }
+
+    member.send(show.entering(title, width))
+  })
+
+  show.secretary.send(Server.voting.open(show.id))
+  for number in 0..5 {
+    joined("judge{number}").send(Server.voting.cast(show.id, ids, Seen.of(0)))
+  }
+
+  show
+}
+
+pub fn counted(take show: Show) -> Show {
+  show.secretary.send(Server.closing.close(show.id, Seen.of(show.overview().plan.layout)))
+  show
+}
+
+pub fn three_walls() -> Show { planned(10, [("Front", 200), ("Door", 100), ("Back", 160)]) }
+
+pub fn seven_paintings() -> Show {
+  judged(three_walls(), [
+    ("Sea", :ann, 120),
+    ("Market", :ann, 60),
+    ("Hills", :bo, 100),
+    ("Boats", :cy, 70),
+    ("Drums", :di, 170),
+    ("Rain", :eve, 40),
+    ("Palms", :bo, 50),
+  ])
+}
+
+pub fn east_and_west(east: Length, west: Length, widths: [Length; 4]) -> Show {
+  judged(planned(0, [("East", east), ("West", west)]), [
+    ("Sea", :ann, widths[0]),
+    ("Hills", :bo, widths[1]),
+    ("Market", :ann, widths[2]),
+    ("Palms", :bo, widths[3]),
+  ])
+}
+
+pub fn with_a_nook() -> Show {
+  show = planned(0, [("East", 100), ("West", 100), ("Nook", 50)])
+  judged(show, [("Sea", :ann, 60), ("Hills", :bo, 60), ("Boats", :cy, 70)])
+}
+
+// ## The hanging
+
+test "works are hung wall by wall, and are never shuffled to make room" {
+  play(() => {
+    show = counted(seven_paintings())
+    expect show.standings() == [
+      "Sea first on Back", "Market extra on Front", "Hills first on Door", "Boats first on Front",
+      "Drums reserve", "Rain first on Front", "Palms reserve",
+    ]
+
+    show.ann.send(show.withdrawing("Sea"))
+    for title in ["Boats", "Rain"] { show.secretary.send(show.withdrawing_for(title, "Sold")) }
+    expect show.standings() == [
+      "Sea withdrawn", "Market first on Front", "Hills first on Door", "Boats withdrawn",
+      "Drums reserve", "Rain withdrawn", "Palms extra on Back",
+    ]
+
+    show.ann.send(show.withdrawing("Market"))
+    expect show.standings()[4] == "Drums first on Front"
+    seen = show.overview()
+    kill()
+    start([])
+    expect show.overview() == seen
+  })
+}
+
+test "a first from the reserves goes on the wall just vacated" {
+  play(() => {
+    show = counted(east_and_west(100, 120, [50, 120, 50, 50]))
+    expect show.standings()
+      == ["Sea first on East", "Hills first on West", "Market extra on East", "Palms reserve"]
+    show.bo.send(show.withdrawing("Hills"))
+    expect show.standings()
+      == ["Sea first on East", "Hills withdrawn", "Market extra on East", "Palms first on West"]
+  })
+}
+
+test "an extra that gives way moves to a wall that it fits" {
+  play(() => {
+    show = counted(east_and_west(180, 60, [100, 60, 50, 80]))
+    expect show.standings()
+      == ["Sea first on East", "Hills first on West", "Market extra on East", "Palms reserve"]
+    show.bo.send(show.withdrawing("Hills"))
+    expect show.standings()
+      == ["Sea first on East", "Hills withdrawn", "Market extra on West", "Palms first on East"]
+  })
+}
+
+test "a tie goes to the wall that's listed earlier at the close" {
+  play(() => {
+    (show, is_swapped) = (with_a_nook(), each(false, true))
+    if is_swapped {
+      _ = show.secretary.send(show.replanning(layout => layout.walls.swap(0, 1)))
+    }
+
+    (earlier, later) = if is_swapped { ("West", "East") } else { ("East", "West") }
+    expect counted(show).standings()
+      == ["Sea first on {earlier}", "Hills first on {later}", "Boats reserve"]
+  })
+}
+
+// ## The plan
+
+fn plan_with_walls(names: [Text], same_ids: Bool = false) -> Text {
+  walls = List.filled_by(names.size, at => {
+    json.fill(`{"id": ?, "name": ?, "width": 100}`, if same_ids { 0 } else { at }, names[at])
+  })
+
+  `{"plan": {"title": "Odd", "layout": {"gap": 0, "walls": [` + walls.join(",") + "]}}}"
+}
+
+test "a plan has 1 to 12 walls, each with a name of its own of 1 to 40 characters" {
+  play(() => {
+    (secretary, path) = (signed_in("admin"), "/_calls/exhibitions/create")
+    thirteen = List.filled_by(13, number => "Wall {number}")
+    refused: List<(List<Text>, Text)> = [
+      ([], "from 1 to 12"),
+      (copy thirteen, "from 1 to 12"),
+      ([""], "up to 40 characters"),
+      (["   "], "up to 40 characters"),
+      (["é".repeat(41)], "up to 40 characters"),
+      (["Front", "Door", "front"], "Another wall has that name."),
+      (["Entrée", "ENTRÉE "], "Another wall has that name."),
+    ]
+    for (names, reason) in refused {
+      expect secretary.post(path, plan_with_walls(names)).contains(reason)
+    }
+
+    expect secretary.post(path, plan_with_walls(thirteen[..2], same_ids: true)).status() == 400
+    expect secretary.send(Server.exhibitions.list()).is_empty()
+    expect secretary.post(path, plan_with_walls(thirteen[..12])).status() == 200
+    expect secretary.post(path, plan_with_walls(["é".repeat(40)])).status() == 200
+  })
+}
+
+test "an entry can be as wide as the widest wall, wherever that's listed" {
+  play(() => {
+    show = three_walls()
+    _ = show.secretary.send(show.replanning(layout => layout.walls.swap(0, each(0..3))))
+    expect show.ann.send(show.entering("Sea", 201)) fails e
+      and e.message == "That's wider than the widest wall."
+    _ = show.ann.send(show.entering("Sea", 200))
+  })
+}
+
+test "a change of plan leaves each entry a wall that's wide enough, and each wall its own name" {
+  play(() => {
+    show = three_walls()
+    _ = show.cy.send(show.entering("Drums", 170))
+    for call in [
+      show.replanning(layout => { _ = layout.walls.remove(0) }),
+      show.replanning(layout => { layout.walls[0].width = 169 }),
+    ] {
+      expect show.secretary.send(call) fails e and e.message.starts_with("“Drums” is entered")
+    }
+
+    expect show.secretary.send(show.replanning(layout => {
+      layout.walls[2].name = "FRONT"
+    })) fails e and e.message == "Another wall has that name."
+
+    _ = show.secretary.send(show.replanning(layout => { _ = layout.walls.remove(1) }))
+    _ = show.secretary.send(show.replanning(layout => {
+      layout.walls[0].width = 169
+      layout.walls[1].width = 170
+    }))
+
+    saved = show.secretary.send(show.replanning(layout => { _ = layout.walls.remove(0) }))
+    expect saved.layout.walls == [Wall { id: 2, name: "Back", width: 170 }]
+  })
+}
+
+type Replanning = add | remove | rename | resize | reorder | regap
+
+fn Replanning.apply(self, edit layout: Layout) {
+  match self {
+    :add => layout.walls.push(Wall { id: 3, name: "Stairs", width: 80 })
+    :remove => { _ = layout.walls.remove(1) }
+    :rename => layout.walls[1].name = "Porch"
+    :resize => layout.walls[1].width = 101
+    :reorder => layout.walls.swap(0, 2)
+    :regap => layout.gap = 5
+  }
+}
+
+test "only a secretary changes the walls, which stops a close that hasn't seen that" {
+  play(() => {
+    (show, change) = (seven_paintings(), each(Replanning.all))
+    call = show.replanning(layout => change.apply(edit layout))
+    expect show.ann.send(call) fails e and e.kind is :forbidden
+    expect show.secretary.send(call).layout != show.layout
+    expect show.secretary.send(show.closing_vote()) fails e and e.code == "changed_elsewhere"
+    expect show.overview().stage is :voting
+  })
+}
+
+test "after the close the walls can't change in any way, but the title can" {
+  play(() => {
+    show = counted(seven_paintings())
+    for change in Replanning.all {
+      expect show.secretary.send(show.replanning(layout => change.apply(edit layout))) fails e
+        and e.message.starts_with("The vote is closed")
+    }
+
+    plan = show.overview().plan
+    renamed = Edit.of(plan, Plan { ..plan, title: "Prentan" })
+    expect show.secretary.send(Server.exhibitions.change(show.id, renamed)).title == "Prentan"
+  })
+}
+
+test "of a close and a change of the walls that race, just one succeeds" {
+  play(() => {
+    show = seven_paintings()
+    swapping = show.replanning(layout => layout.walls.swap(0, 2))
+    simulate(only: [], () => {
+      statuses = tasks.map_index(2, i => {
+        if i == 0 {
+          show.secretary.post_call(show.closing_vote()).status()
+        } else {
+          show.secretary.post_call(swapping).status()
+        }
+      })
+
+      after = show.overview()
+      expect (statuses[0] == 200) != (statuses[1] == 200)
+      expect (after.stage is :closed) == (after.plan.layout == show.layout)
+    })
+  })
+}
