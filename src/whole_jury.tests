@@ -4,9 +4,11 @@
 import calls { Seen }
 import random
 import server/scenarios { TestClient, kill, start }
-import ../share/standing { Standing }
+import ../share/measures { Wall }
 import ./account { joined }
-import ./helpers { Show, open_for_entries, spring }
+import ./helpers { Show, open_for_entries }
+import ./jury/hanging { Work }
+import ./jury/slow_hanging { ModelWalls }
 import ./main { play }
 import ./paintings
 import ./selection { Move, Placing }
@@ -14,7 +16,6 @@ import ./voting
 
 data Piece { id: Text, painter: Int, width: Int }
 data Link { winner: Int, loser: Int, share: F64 }
-data ModelWall { firsts: List<Piece>, extras: List<Piece> }
 
 fn leads_to(locked: [Link], from: Int, to: Int) -> Bool {
   from == to or locked.any(it => it.winner == from and leads_to(locked, it.loser, to))
@@ -45,46 +46,10 @@ fn jury_order(pieces: [Piece], ballots: [List<Text>]) -> List<Piece> {
   order
 }
 
-fn fits(row: [Piece]) -> Bool {
-  row.sum(it => it.width) + (row.size - 1) * spring.layout.gap <= spring.layout.walls[0].width
-}
+fn Piece.work(self) -> Work { Work { id: @id, painter: "{@painter}", width: @width } }
 
-fn ModelWall.has(self, piece: Piece) -> Bool { @firsts.has(piece) or @extras.has(piece) }
-
-fn ModelWall.wall_of(self, piece: Piece) -> Size? {
-  if @has(piece) { 0 } else { none }
-}
-
-fn ModelWall.rehung(self, order: [Piece]) -> ModelWall {
-  var firsts = @firsts.filter(it => order.has(it)), extras = List<Piece>()
-  queue = order.sorted_by(it => not @has(it))
-  for piece in queue {
-    if firsts.all(it => it.painter != piece.painter) and fits(firsts + [piece]) {
-      firsts.push(piece)
-    }
-  }
-
-  for piece in queue {
-    if not firsts.has(piece) and fits(firsts + extras + [piece]) { extras.push(piece) }
-  }
-
-  ModelWall { firsts, extras }
-}
-
-fn ModelWall.placings(self, order: [Piece], remaining: [Piece]) -> List<Placing> {
-  order.map(piece => {
-    standing: Standing = if @firsts.has(piece) {
-      :first(0)
-    } else if @extras.has(piece) {
-      :extra(0)
-    } else if remaining.has(piece) {
-      :reserve
-    } else {
-      :withdrawn
-    }
-
-    Placing { painting_id: piece.id, standing }
-  })
+fn placings(model: ModelWalls, order: [Work], remaining: [Work]) -> List<Placing> {
+  order.map(work => Placing { painting_id: work.id, standing: model.standing_of(work, remaining) })
 }
 
 // The model doesn't ask who withdrew a painting, so the secretary has to have the painter's effect.
@@ -99,7 +64,14 @@ fn withdraw(show: Show, painter: TestClient, id: Text, is_absent: Bool = false) 
 test "a whole exhibition agrees with a slow model" (seed: u32) with scenarios {
   set_time_limit(2m)
   play(() => {
-    show = open_for_entries()
+    var show = open_for_entries(), rng = random.new(seed)
+    walls = List.filled_by(1 + rng.below(3), id => Wall {
+      id,
+      name: "Wall {id}",
+      width: 10 * (15 + rng.below(16)),
+    })
+
+    show.layout = show.secretary.send(show.replanning(layout => { layout.walls = walls })).layout
     members = [
       copy show.ann,
       copy show.bo,
@@ -108,7 +80,7 @@ test "a whole exhibition agrees with a slow model" (seed: u32) with scenarios {
       joined("di"),
       joined("eve"),
     ]
-    var rng = random.new(seed), pieces = List<Piece>(), ballots = Map<Int, List<Text>>()
+    var pieces = List<Piece>(), ballots = Map<Int, List<Text>>()
     var painters: List<Int> = [0, 0, 1, 1, 2, 2, 3, 3]
     rng.shuffle(edit painters)
     for painter in painters[..3 + rng.below(6)] {
@@ -144,26 +116,28 @@ test "a whole exhibition agrees with a slow model" (seed: u32) with scenarios {
     }
 
     show.secretary.send(show.closing_vote())
-    order = jury_order(pieces, ballots.values())
-    var remaining = copy order, wall = ModelWall { firsts: [], extras: [] }.rehung(order)
-    expect show.overview().selection?.placings == wall.placings(order, remaining)
+    order = jury_order(pieces, ballots.values()).map(it => it.work())
+    var remaining = copy order, model = ModelWalls { layout: show.layout }.rehung(order)
+    expect show.overview().selection?.placings == placings(model, order, remaining)
     while not remaining.is_empty() {
       gone = remaining.remove(rng.below(remaining.size))
-      withdraw(show, members[gone.painter], gone.id, is_absent: rng.below(2) == 0)
+      painter = gone.painter.to_int() else panic("painters are numbered")
+      withdraw(show, members[painter], gone.id, is_absent: rng.below(2) == 0)
       if rng.below(8) == 0 {
         kill()
         start([])
       }
 
-      (next, chosen) = (wall.rehung(remaining), show.overview().selection else panic("it's closed"))
-      expect chosen.placings == next.placings(order, remaining)
+      next = model.rehung(remaining, vacated: model.wall_of(gone))
+      chosen = show.overview().selection else panic("it's closed")
+      expect chosen.placings == placings(next, order, remaining)
       change = chosen.changes.last() else panic("something was withdrawn")
-      expect change.withdrawn == gone.id
-      expect change.vacated == wall.wall_of(gone)
-      expect change.moves == remaining
-        .filter(it => next.has(it) != wall.has(it))
-        .map(it => Move { painting_id: it.id, from: wall.wall_of(it), to: next.wall_of(it) })
-      wall = next
+      expect change.withdrawn == gone.id and change.vacated == model.wall_of(gone)
+      expect change.moves
+        == remaining
+          .map(it => Move { painting_id: it.id, from: model.wall_of(it), to: next.wall_of(it) })
+          .filter(it => it.from != it.to)
+      model = next
     }
   })
 }
