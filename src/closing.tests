@@ -141,12 +141,12 @@ test "the count lists the jury's whole order" with test_tabs {
     tab = show.cy.open_tab(show.address())
     tab.click("The count")
     expect tab.texts(css(".stats dd")) == ["5", "10", "0"] and tab.count(css("#skipped")) == 0
-    expect tab.texts(css("#order tbody tr > *")).chunks(5).map(row => row.join(", ")) == [
-      "Sea, ann, Hung as a first work, 100, 1",
-      "Market, ann, In reserve, 60, 2",
-      "Boats, bo, Hung as a first work, 90, 3",
-      "Hills, cy, Hung as a first work, 70, 4",
-      "Drums, bo, In reserve, 50, 5",
+    expect tab.texts(css("#order tbody tr > *")).chunks(6).map(row => row.join(", ")) == [
+      "Sea, ann, Hung as a first work, Main wall, 100, 1",
+      "Market, ann, In reserve, , 60, 2",
+      "Boats, bo, Hung as a first work, Main wall, 90, 3",
+      "Hills, cy, Hung as a first work, Main wall, 70, 4",
+      "Drums, bo, In reserve, , 50, 5",
     ]
   })
 }

@@ -110,6 +110,7 @@ test "a vote that closed on one wall keeps its order, its hanging and its change
     expect show.layout == Layout { walls: [Wall { id: 0, name: "Main wall", width: 200 }], gap: 0 }
     expect show.standings() == ["Sea withdrawn", "Hills withdrawn", "Boats reserve", "Rain first"]
     tab = show.bo.open_tab(show.address())
+    expect tab.texts(css("#hung h2")) == ["Main wall"]
     expect tab.texts(css("#hung .number")) == ["50–150 cm"]
     expect tab.texts(css("#reserves cite")) == ["Boats"]
     expect tab.texts(css("#changes p")) == [

@@ -45,7 +45,7 @@ view Voters(names: List<Text>) {
   </section>
 }
 
-data OrderRow { place: Int, title: Text, painter: Text, width: Int, outcome: Text }
+data OrderRow { place: Int, title: Text, painter: Text, width: Int, outcome: Text, wall: Text }
 
 OrderRow is fields.Fields
 
@@ -63,12 +63,14 @@ view JuryOrder(show: Overview, chosen: Selection) {
     painter: work.entry.painter,
     width: work.entry.details.width,
     outcome: outcome_text(work.standing),
+    wall: if work.standing.wall() is some(at) { show.plan.layout.walls[at].name } else { "" },
   })
 
   live columns = [
     data_table.column("title", "Painting"),
     data_table.column("painter", "Painter", filter: true),
     data_table.column("outcome", "Outcome", filter: true),
+    data_table.column("wall", "Wall", filter: true),
     data_table.column("width", "Width (cm)"),
     data_table.column("place", "Place", cell_class: "card-top"),
   ]

@@ -13,7 +13,7 @@ import ./secretary_desk { SecretaryDesk }
 import ./wall_pane { WallPane }
 
 table Pane  | label: Str {
-  wall      | "The wall"
+  wall      | "The walls"
   count     | "The count"
   ballot    | "My ballot"
   paintings | "Paintings"

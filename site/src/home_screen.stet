@@ -6,7 +6,7 @@ import ../../src/paintings { Entry }
 import ./artwork { Thumbnail }
 import ./layout { Shell }
 import ./plan_parts { PlanFacts, StageBadge }
-import ./wall_plan { WallPlan, ranked }
+import ./wall_plan { ranked }
 
 view Home() at "/" in Shell {
   live shows = await Server.exhibitions.list()
@@ -28,7 +28,7 @@ view Home() at "/" in Shell {
     <div class="empty">
       <Icon name={icons.images}/>
       <h2>"No exhibitions yet"</h2>
-      <p>"Once the secretary has measured a wall, members can enter their paintings here."</p>
+      <p>"Once the secretary has measured the walls, members can enter their paintings here."</p>
     </div>
   }
   for show in @shows { <ExhibitionCard show={show}/> }
@@ -57,15 +57,12 @@ view ExhibitionCard(show: Overview) {
   </article>
 }
 
-// The first few entries, or once the vote is closed, the first few on the wall.
+// The first few entries, or once the vote is closed, the first few that are hung.
 fn preview(show: Overview) -> List<Entry> {
   var entries = copy show.entries
   if show.selection is some(chosen) {
-    entries = WallPlan(
-      show.plan.layout.walls[0],
-      show.plan.layout.gap,
-      ranked(show.entries, chosen),
-    ).spots.map(it => it.work.entry)
+    hung = ranked(show.entries, chosen).filter(work => work.standing.wall() is not none)
+    entries = hung.map(work => work.entry)
   }
 
   entries.truncate(3)

@@ -1,27 +1,37 @@
-// The result: the wall, a list to hang it from, and the reserves.
+// The result: each wall with a list to hang it from, and the reserves.
 import icons { Icon }
 import locale
-import ../../share/measures { Wall }
+import ../../share/measures { Gap, Wall }
 import ../../src/exhibitions { Overview }
 import ../../src/selection { Change, Move, Selection }
 import ./entry_rows { EntryLine, WithdrawalNotice }
 import ./plan_parts { cm }
 import ./wall_drawing { WallDrawing }
-import ./wall_plan { WallPlan, ranked }
+import ./wall_plan { Ranked, WallPlan, ranked, wall_plans }
 
 pub view WallPane(show: Overview, chosen: Selection) {
-  live plan =
-    WallPlan(show.plan.layout.walls[0], show.plan.layout.gap, ranked(show.entries, chosen))
+  live works = ranked(show.entries, chosen)
+  live plans = wall_plans(show.plan.layout, @works)
+  live reserves = @works.filter(work => work.standing is :reserve)
 
   <div class="sections">
     <div class="stack">
-      <WallDrawing plan={@plan}/>
-      <Totals plan={@plan}/>
+      <Totals plans={@plans} reserve_count={@reserves.size}/>
+      <div class="row">
+        <p class="muted">
+          "Paintings are numbered by the jury’s order, and measured from their own wall’s left end."
+        </p>
+        <button class="ghost end screen-only wide-only" on.click={Window.print()}>
+          <Icon name={icons.printer}/>"Print"
+        </button>
+      </div>
+    </div>
+    <div class="sections" id="hung">
+      for plan in @plans key plan.wall.id { <OneWall plan={plan}/> }
     </div>
     <div class="with-aside">
-      <HangingList plan={@plan}/>
+      <Reserves reserves={@reserves} gap={show.plan.layout.gap}/>
       <aside class="sections">
-        <Reserves plan={@plan}/>
         if not chosen.changes.is_empty() { <Changes show={show} changes={chosen.changes}/> }
         <EarlierChanges show={show} changes={chosen.changes}/>
       </aside>
@@ -29,60 +39,63 @@ pub view WallPane(show: Overview, chosen: Selection) {
   </div>
 }
 
-view Totals(plan: WallPlan) {
+view Totals(plans: List<WallPlan>, reserve_count: Int) {
+  hung = plans.sum(plan => plan.spots.size)
+  painters = plans.sum(plan => plan.spots.count(it => it.work.standing is :first(_)))
+
   <dl class="stats">
-    <div>
-      <dt>"Paintings hung"</dt>
-      <dd>"{plan.spots.size} of {plan.spots.size + plan.reserves.size}"</dd>
-    </div>
-    <div>
-      <dt>"Painters shown"</dt><dd>"{plan.spots.count(it => it.work.standing is :first(_))}"</dd>
-    </div>
-    <div><dt>"Wall used, with gaps"</dt><dd>{cm(plan.used)}</dd></div>
-    <div><dt>"Left over"</dt><dd>{cm(plan.wall.width - plan.used)}</dd></div>
+    <div><dt>"Paintings hung"</dt><dd>"{hung} of {hung + reserve_count}"</dd></div>
+    <div><dt>"Painters shown"</dt><dd>"{painters}"</dd></div>
+    <div><dt>"Wall used, with gaps"</dt><dd>{cm(plans.sum(plan => plan.used))}</dd></div>
+    <div><dt>"Left over"</dt><dd>{cm(plans.sum(plan => plan.wall.width - plan.used))}</dd></div>
   </dl>
 }
 
-view HangingList(plan: WallPlan) {
-  <section class="stack" id="hung">
-    <div class="row">
-      <hgroup>
-        <h2>"From left to right"</h2>
-        <p>"Numbered by the jury’s order, and measured from the wall’s left end."</p>
-      </hgroup>
-      <button class="ghost end screen-only wide-only" on.click={Window.print()}>
-        <Icon name={icons.printer}/>"Print"
-      </button>
-    </div>
-    if plan.spots.is_empty() { <p class="empty">"There’s nothing left to hang."</p> }
-    <ol class="list">
-      for spot in plan.spots key spot.work.id {
-        entry = spot.work.entry
-        <li>
-          <EntryLine entry={entry} place={spot.work.place}>
-            if entry.is_mine { <span class="badge primary">"Yours"</span> }
-            if spot.work.standing is :extra(_) { <span class="badge">"Extra work"</span> }
-          </EntryLine>
-          <span class="number muted">
-            "{spot.left.with_commas()}–{cm(spot.left + entry.details.width)}"
-          </span>
-        </li>
-      }
-    </ol>
+view OneWall(plan: WallPlan) {
+  <section class="stack one-wall">
+    <hgroup>
+      <h2>{plan.wall.name}</h2>
+      <p>
+        "{cm(plan.used)} of {cm(plan.wall.width)} used, {cm(plan.wall.width - plan.used)} left over"
+      </p>
+    </hgroup>
+    <WallDrawing plan={plan}/>
+    if plan.spots.is_empty() {
+      <p class="muted">"This wall is empty."</p>
+    } else {
+      <HangingList plan={plan}/>
+    }
   </section>
 }
 
-view Reserves(plan: WallPlan) {
+view HangingList(plan: WallPlan) {
+  <ol class="list" aria-label="{plan.wall.name}, from left to right">
+    for spot in plan.spots key spot.work.id {
+      entry = spot.work.entry
+      <li>
+        <EntryLine entry={entry} place={spot.work.place}>
+          if entry.is_mine { <span class="badge primary">"Yours"</span> }
+          if spot.work.standing is :extra(_) { <span class="badge">"Extra work"</span> }
+        </EntryLine>
+        <span class="number muted">
+          "{spot.left.with_commas()}–{cm(spot.left + entry.details.width)}"
+        </span>
+      </li>
+    }
+  </ol>
+}
+
+view Reserves(reserves: List<Ranked>, gap: Gap) {
   <section class="stack" id="reserves">
     <hgroup>
       <h2>"In reserve"</h2>
       <p>
-        "Each needs its own width and a {cm(plan.gap)} gap. If room opens up, painters who have nothing hung come first."
+        "Each needs its own width on one wall, and a {cm(gap)} gap beside any neighbor. If room opens up, painters who have nothing hung come first."
       </p>
     </hgroup>
-    if plan.reserves.is_empty() { <p class="empty">"No painting is waiting."</p> }
+    if reserves.is_empty() { <p class="empty">"No painting is waiting."</p> }
     <ol class="list">
-      for work in plan.reserves {
+      for work in reserves {
         <li>
           <EntryLine entry={work.entry} place={work.place}>
             if work.entry.is_mine { <span class="badge primary">"Yours"</span> }

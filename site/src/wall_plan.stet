@@ -1,5 +1,5 @@
-// Where each selected painting goes: in the jury's order from the left, with the row centered.
-import ../../share/measures { Gap, Wall }
+// Where each painting goes on its wall: in the jury's order from the left, with the row centered.
+import ../../share/measures { Layout, Wall }
 import ../../share/standing { Standing }
 import ../../src/paintings { Entry }
 import ../../src/selection { Selection }
@@ -11,7 +11,7 @@ pub data Ranked { key id: Text, entry: Entry, place: Int, standing: Standing }
 pub data Spot { work: Ranked, left: Int }
 
 // `used` includes the gaps between the paintings.
-pub data WallPlan { wall: Wall, gap: Gap, spots: List<Spot>, reserves: List<Ranked>, used: Int }
+pub data WallPlan { wall: Wall, spots: List<Spot>, used: Int }
 
 pub fn ranked(entries: [Entry], chosen: Selection) -> List<Ranked> {
   var works = List<Ranked>()
@@ -24,20 +24,30 @@ pub fn ranked(entries: [Entry], chosen: Selection) -> List<Ranked> {
   works
 }
 
-pub fn WallPlan.new(wall: Wall, gap: Gap, works: [Ranked]) -> WallPlan {
-  // It draws just the works that were chosen, a gap apart, and inside the wall if they fit on it.
-  claim result.wall == wall
-    and result.spots.map(spot => spot.work)
-      == works.filter(work => work.standing is :first(_) | :extra(_))
+// In the order that the walls are listed.
+pub fn wall_plans(layout: Layout, works: [Ranked]) -> List<WallPlan> {
+  claim result.size == layout.walls.size
+  claim every at, plan in result { plan == WallPlan(layout, at, works) }
+
+  List.filled_by(layout.walls.size, at => WallPlan(layout, at, works))
+}
+
+fn WallPlan.new(layout: Layout, position: Size, works: [Ranked]) -> WallPlan {
+  require position < layout.walls.size
+
+  // It draws just the works that were chosen for it, a gap apart, and inside it if they fit.
+  claim result.wall == layout.walls[position]
+    and result.spots.map(spot => spot.work) == works.filter(work => work.standing.wall() == position)
   claim every at in 1..result.spots.size {
-    result.spots[at].left == result.spots[at - 1].right() + gap
+    result.spots[at].left == result.spots[at - 1].right() + layout.gap
   }
 
-  claim if result.spots.sum(spot => spot.work.entry.details.width + gap) - gap <= wall.width {
-    every spot in result.spots { 0 <= spot.left and spot.right() <= wall.width }
+  claim if result.spots.sum(spot => spot.work.entry.details.width + layout.gap) - layout.gap <= result.wall.width {
+    every spot in result.spots { 0 <= spot.left and spot.right() <= result.wall.width }
   }
 
-  hung = works.filter(work => work.standing is :first(_) | :extra(_))
+  (wall, gap) = (layout.walls[position], layout.gap)
+  hung = works.filter(work => work.standing.wall() == position)
   used = hung.sum(work => Int(work.entry.details.width)) + gap * max(0, hung.size - 1)
   var spots = List<Spot>(), left = (wall.width - used) / 2
   spec start = left
@@ -54,7 +64,7 @@ pub fn WallPlan.new(wall: Wall, gap: Gap, works: [Ranked]) -> WallPlan {
     left += work.entry.details.width + gap
   }
 
-  WallPlan { wall, gap, spots, reserves: works.filter(work => work.standing is :reserve), used }
+  WallPlan { wall, spots, used }
 }
 
 spec fn Spot.right(self) -> Int { @left + @work.entry.details.width }

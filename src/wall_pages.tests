@@ -1,0 +1,104 @@
+// What members see of the exhibitions in walls.tests.
+import test_tabs { BrowserTab, css }
+import server/scenarios { becomes_true }
+import ./main { play }
+import ./walls { counted, east_and_west, seven_paintings, with_a_nook }
+
+with scenarios, test_tabs
+
+// Each wall's name and hanging list, as in "Door: Hills 0–100 cm".
+fn hanging_lists(tab: BrowserTab) -> List<Text> {
+  names = tab.texts(css(".one-wall h2"))
+  List.filled_by(names.size, at => {
+    wall = ".one-wall:nth-child({at + 1})"
+    (titles, spans) = (tab.texts(css("{wall} cite")), tab.texts(css("{wall} .number")))
+    "{names[at]}: {List.filled_by(titles.size, row => "{titles[row]} {spans[row]}").join(", ")}"
+  })
+}
+
+test "members see the walls' names and widths, and after the close what hangs on each" {
+  play(() => {
+    show = seven_paintings()
+    tab = show.bo.open_tab(show.address())
+    expect tab.texts(css(".facts li"))[..3] == ["Front: 200 cm", "Door: 100 cm", "Back: 160 cm"]
+
+    _ = counted(show)
+    expect becomes_true(15s, () => tab.count(css(".one-wall")) == 3)
+    expect hanging_lists(tab) == [
+      "Front: Market 5–65 cm, Boats 75–145 cm, Rain 155–195 cm",
+      "Door: Hills 0–100 cm",
+      "Back: Sea 20–140 cm",
+    ]
+    expect tab.texts(css(".one-wall hgroup p")) == [
+      "190 cm of 200 cm used, 10 cm left over",
+      "100 cm of 100 cm used, 0 cm left over",
+      "120 cm of 160 cm used, 40 cm left over",
+    ]
+    expect tab.texts(css(".wall .place")) == ["2", "4", "6", "3", "1"]
+    expect tab.texts(css(".stats dd")) == ["5 of 7", "4", "410 cm", "50 cm"]
+    expect tab.texts(css("#hung .badge")) == ["Extra work", "Yours"]
+    expect tab.texts(css("#reserves cite")) == ["Drums", "Palms"]
+
+    tab.click("The count")
+    expect tab.texts(css("#order tbody tr > *")).chunks(6).map(row => row[3])
+      == ["Back", "Front", "Door", "Front", "", "Front", ""]
+  })
+}
+
+test "the list of changes says which wall each work left or came to" {
+  play(() => {
+    show = counted(seven_paintings())
+    show.ann.send(show.withdrawing("Sea"))
+    for title in ["Boats", "Rain"] { show.secretary.send(show.withdrawing_for(title, "Sold")) }
+    show.ann.send(show.withdrawing("Market"))
+
+    tab = show.bo.open_tab(show.address())
+    expect hanging_lists(tab)
+      == ["Front: Drums 15–185 cm", "Door: Hills 0–100 cm", "Back: Palms 55–105 cm"]
+    expect tab.texts(css("#changes p:first-child")) == [
+      "“Market” was withdrawn, and left Front. “Drums” came in on Front.",
+      "“Rain” was withdrawn, and left Front.",
+      "“Boats” was withdrawn, and left Front.",
+      "“Sea” was withdrawn, and left Back. “Palms” came in on Back.",
+    ]
+  })
+}
+
+test "a wall that a withdrawal doesn't reach is untouched, and a reserve leaves none" {
+  play(() => {
+    show = counted(east_and_west(100, 120, [50, 120, 50, 50]))
+    is_hung = each(true, false)
+    show.bo.send(show.withdrawing(if is_hung { "Hills" } else { "Palms" }))
+    tab = show.bo.open_tab(show.address())
+    expect hanging_lists(tab)[0] == "East: Sea 0–50 cm, Market 50–100 cm"
+    if is_hung {
+      expect hanging_lists(tab)[1] == "West: Palms 35–85 cm"
+    } else {
+      expect tab.texts(css("#changes p")) == ["“Palms” was withdrawn from the reserves."]
+    }
+  })
+}
+
+test "a work that changed walls is reported as moved" {
+  play(() => {
+    show = counted(east_and_west(180, 60, [100, 60, 50, 80]))
+    show.bo.send(show.withdrawing("Hills"))
+    tab = show.ann.open_tab(show.address())
+    expect hanging_lists(tab) == ["East: Sea 0–100 cm, Palms 100–180 cm", "West: Market 5–55 cm"]
+    expect tab.texts(css("#changes p")) == [
+      "“Hills” was withdrawn, and left West. “Palms” came in on East. “Market” moved from East to West.",
+    ]
+  })
+}
+
+test "an empty wall says so, and counts toward what's left over" {
+  play(() => {
+    show = counted(with_a_nook())
+    tab = show.cy.open_tab(show.address())
+    expect hanging_lists(tab) == ["East: Sea 20–80 cm", "West: Hills 20–80 cm", "Nook: "]
+    expect tab.texts(css(".one-wall:nth-child(3) > p")) == ["This wall is empty."]
+    expect tab.count(css(".one-wall > p")) == 1
+    expect tab.texts(css(".stats dd")) == ["2 of 3", "2", "120 cm", "130 cm"]
+    expect tab.texts(css("#reserves cite")) == ["Boats"]
+  })
+}
