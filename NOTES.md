@@ -100,6 +100,9 @@ a tie to the wall listed earlier.
 - The walls are drawn in the listed order and to one scale, each with its row centered and in the
   jury's order from the left. A painting that's over 4 m high is drawn 4 m high, and listed at the
   height that was entered.
+- On a screen, the paintings' numbers keep a legible size, and a drawing scrolls sideways if they'd
+  otherwise be crowded. They shrink only where making room would draw a painting over half the
+  screen high, and on paper.
 - The secretary allows each member from 1 to 10 entries. A member needn't enter any in order to vote.
 - A painting that's too wide for what's left is passed over, and a narrower one below it may be hung.
 - After the first works, the rest are hung in the jury's order, be they seconds or thirds.

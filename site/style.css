@@ -19,7 +19,7 @@ main > form.card { max-width: 40rem }
 @media print { .screen-only, [role=tablist] { display: none } }
 
 .facts { display: flex; flex-wrap: wrap; gap: .3rem 1.25rem; margin: 0; padding: 0; list-style: none }
-.facts li { display: flex; align-items: center; gap: .4rem; margin: 0; color: var(--muted-foreground) }
+.facts li { display: flex; align-items: center; gap: .4rem; margin: 0; color: var(--muted-foreground); overflow-wrap: anywhere }
 
 .sections { display: grid; grid-template-columns: minmax(0, 1fr); gap: 2.25rem }
 .list > li { align-items: center }

@@ -191,7 +191,7 @@ test "one painter's mistyped height doesn't squash the drawing of the wall" with
 
     tab = show.bo.open_tab(show.address())
     tab.resize(1280, 800)
-    expect tab.bounding_box(css(".wall rect.plaster")).width > 300.0
+    expect tab.bounding_box(css(".wall .hung")).width > 300.0
     expect tab.has_text(css("#hung"), "100 × 8,000 cm")
   })
 }

@@ -1,8 +1,10 @@
 // What members see of the exhibitions in walls.tests.
 import test_tabs { BrowserTab, css }
 import server/scenarios { becomes_true }
+import ../share/measures { Length }
+import ./helpers { Show }
 import ./main { play }
-import ./walls { counted, east_and_west, seven_paintings, with_a_nook }
+import ./walls { Painter, counted, east_and_west, judged, planned, seven_paintings, with_a_nook }
 
 with scenarios, test_tabs
 
@@ -100,5 +102,51 @@ test "an empty wall says so, and counts toward what's left over" {
     expect tab.count(css(".one-wall > p")) == 1
     expect tab.texts(css(".stats dd")) == ["2 of 3", "2", "120 cm", "130 cm"]
     expect tab.texts(css("#reserves cite")) == ["Boats"]
+  })
+}
+
+// ## The drawings
+
+fn is_near(pixels: F64, expected: F64) -> Bool { (pixels - expected).abs() < 0.5 }
+
+test "the walls are drawn to one scale, on a desk, on a phone and on paper" {
+  play(() => {
+    show = counted(with_a_nook())
+    tab = show.cy.open_tab(show.address())
+    for (width, is_printing) in [(1280, false), (360, false), (720, true)] {
+      tab.resize(width, 800)
+      tab.set_printing(is_printing)
+      [east, west, nook] = tab.bounding_boxes(css(".wall .hung")) else panic("it has three walls")
+      expect east.width > 200.0 and is_near(west.width, east.width)
+      expect is_near(nook.width, east.width / 2.0)
+
+      // Sea hangs from 20 to 80 cm of East's 100, so its number is in the middle.
+      sea = tab.bounding_boxes(css(".wall .place"))[0]
+      expect is_near(sea.x + sea.width / 2.0, east.x + east.width / 2.0)
+    }
+  })
+}
+
+// Thirty paintings of 30 cm, on two walls with long names.
+fn crowded() -> Show {
+  names = ["N", "W"].map(letter => letter.repeat(40))
+  show = planned(5, [(names[0][..], 900), (names[1][..], 600)])
+  counted(judged(show, List.filled_by(30, at => ("Study", Painter.all[at % 3], Length(30)))))
+}
+
+test "on a phone the numbers are legible and apart, and only the drawings scroll" {
+  play(() => {
+    show = crowded()
+    show.ann.send(show.withdrawing("Study"))
+    tab = show.ann.open_tab(show.address())
+    tab.resize(360, 800)
+    numbers = tab.bounding_boxes(css(".wall .place"))
+    expect numbers.size == 29 and numbers.all(it => it.width >= 7.0 and it.height >= 14.0)
+    for at in 1..numbers.size { expect not numbers[at].overlaps(numbers[at - 1]) }
+    expect not tab.overflows_horizontally(css("html"))
+    expect tab.overflows_horizontally(css(".one-wall:first-child .scroller"))
+
+    tab.set_printing(true)
+    expect tab.bounding_boxes(css(".wall .room")).all(it => it.x + it.width <= 360.0)
   })
 }

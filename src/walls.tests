@@ -14,15 +14,15 @@ import ./closing
 
 with scenarios
 
-type Painter = ann | bo | cy | di | eve
+pub type Painter = ann | bo | cy | di | eve
 
-fn planned(gap: Gap, walls: [(Str, Length)]) -> Show {
+pub fn planned(gap: Gap, walls: [(Str, Length)]) -> Show {
   (secretary, layout) = (signed_in("admin"), walls_of(walls, gap))
-  id = secretary.send(Server.exhibitions.create(Plan { title: "Corners", layout }))
+  id = secretary.send(Server.exhibitions.create(Plan { title: "Corners", layout, entry_limit: 10 }))
   Show { id, secretary, ann: joined("ann"), bo: joined("bo"), cy: joined("cy"), layout }
 }
 
-fn judged(take show: Show, paintings: [(Str, Painter, Length)]) -> Show {
+pub fn judged(take show: Show, paintings: [(Str, Painter, Length)]) -> Show {
   ids = paintings.map(((title, painter, width)) => {
     member = match painter {
       :ann => copy show.ann

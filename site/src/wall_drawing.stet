@@ -1,55 +1,90 @@
-// The wall, drawn to scale. The drawing's unit is a centimeter.
+// A wall, drawn to scale. The drawing's unit is a centimeter, and wall_drawing.css works out how
+// large that is on the screen or on paper.
 import extra/zoomable { Zoomable }
 import ./artwork { Canvas, drawn_height }
 import ./plan_parts { cm }
 import ./wall_plan { Spot, WallPlan }
 
-pub view WallDrawing(plan: WallPlan) {
-  width = F64(plan.wall.width)
-  tallest = F64(plan.spots.map(spot => drawn_height(spot.work.entry.details)).max() else 0)
+// What decides an exhibition's scale, which is the same for all of its walls. `lettering` is the
+// size, in centimeters, above which some paintings' numbers would run together.
+pub data Scale { widest: Int, tallest: Int, lettering: F64 }
 
-  // Margins and lettering are measured in this, so that they look alike on any wall.
-  unit = width / 100.0
-  floor = tallest + 13.0 * unit
-
-  <Zoomable class="wall" label="The wall, to scale">
-    <svg
-      viewBox="{-2.0 * unit} 0 {width + 4.0 * unit} {floor + 6.0 * unit}"
-      role="img"
-      aria-label="{plan.spots.size.with_noun("painting", "paintings")} on {cm(plan.wall.width)} of wall"
-      font-size={1.3 * unit}
-      text-anchor="middle"
-    >
-      <rect class="pillar" x={-2.0 * unit} width={width + 4.0 * unit} height={floor}/>
-      <rect class="plaster" width={width} height={floor}/>
-      <Fretwork unit={unit}/>
-      <rect class="floor" x={-2.0 * unit} y={floor} width={width + 4.0 * unit} height={6.0 * unit}/>
-      <path
-        class="measure"
-        stroke-width={0.1 * unit}
-        d="M0 {floor + 2.0 * unit} v{2.0 * unit} m0 {-unit} h{44.0 * unit} m{12.0 * unit} 0 H{width} m0 {-unit} v{2.0 * unit}"
-      />
-      <text class="length" x={width / 2.0} y={floor + 3.45 * unit}>{cm(plan.wall.width)}</text>
-
-      // On a very long wall, frames and numbers stop growing, or they would run into each other.
-      for spot in plan.spots key spot.work.id {
-        <HungWork spot={spot} eye_level={floor / 2.0 + 0.5 * unit} unit={min(unit, 12.0)}/>
+pub fn Scale.of(plans: [WallPlan]) -> Scale {
+  var scale = Scale { widest: 1, tallest: 1, lettering: 100_000.0 }
+  for plan in plans {
+    scale.widest = max(scale.widest, plan.wall.width)
+    for at, spot in plan.spots {
+      scale.tallest = max(scale.tallest, drawn_height(spot.work.entry.details))
+      if at > 0 {
+        scale.lettering = min(scale.lettering, lettering_between(plan.spots[at - 1], spot))
       }
-    </svg>
-  </Zoomable>
-}
-
-// A scalloped trim along the top, as on the eaves of a gingerbread house.
-view Fretwork(unit: F64) {
-  <rect class="trim" width={100.0 * unit} height={unit}/>
-  for scallop in 0..50 {
-    x = F64(2 * scallop + 1) * unit
-    <circle class="trim" cx={x} cy={unit} r={unit}/>
-    <circle class="plaster" cx={x} cy={1.1 * unit} r={0.28 * unit}/>
+    }
   }
+
+  scale
 }
 
-view HungWork(spot: Spot, eye_level: F64, unit: F64) {
+// A digit is up to 0.7 of the lettering's size wide, and 0.5 is left between two numbers.
+fn lettering_between(left: Spot, right: Spot) -> F64 {
+  digits = "{left.work.place}{right.work.place}".size
+  (middle(right) - middle(left)) / (0.7 * F64(digits) / 2.0 + 0.5)
+}
+
+fn middle(spot: Spot) -> F64 { F64(spot.left) + F64(spot.work.entry.details.width) / 2.0 }
+
+pub view WallDrawing(plan: WallPlan, scale: Scale) {
+  <div class="wall">
+    <div
+      class="scaled"
+      style.--length={plan.wall.width}
+      style.--widest={scale.widest}
+      style.--tallest={scale.tallest}
+      style.--lettering={scale.lettering}
+    >
+      <div class="scroller">
+        <Zoomable class="viewer" label="{plan.wall.name}, to scale">
+          <Room plan={plan} height={scale.tallest}/>
+        </Zoomable>
+      </div>
+      <small class="hint muted screen-only" aria-hidden="true">
+        "Scroll sideways to see it all."
+      </small>
+    </div>
+  </div>
+}
+
+view Room(plan: WallPlan, height: Int) {
+  (width, eye_level) = (plan.wall.width, F64(height) / 2.0)
+
+  <div
+    class="room"
+    role="img"
+    aria-label="{plan.spots.size.with_noun("painting", "paintings")} on {cm(width)} of wall"
+  >
+    <div class="plaster">
+      <div class="hung">
+        <svg viewBox="0 0 {width} {height}">
+          for spot in plan.spots key spot.work.id { <HungWork spot={spot} eye_level={eye_level}/> }
+        </svg>
+
+        // The numbers are outside the drawing, so that they don't shrink with it.
+        for spot in plan.spots key spot.work.id {
+          bottom = eye_level + F64(drawn_height(spot.work.entry.details)) / 2.0
+          <span
+            class="place"
+            style.left="{100.0 * middle(spot) / F64(width)}%"
+            style.top="{100.0 * bottom / F64(height)}%"
+          >
+            "{spot.work.place}"
+          </span>
+        }
+      </div>
+    </div>
+    <div class="floor"><span class="length">{cm(width)}</span></div>
+  </div>
+}
+
+view HungWork(spot: Spot, eye_level: F64) {
   entry = spot.work.entry
   (width, height) = (entry.details.width, drawn_height(entry.details))
   top = eye_level - F64(height) / 2.0
@@ -57,14 +92,6 @@ view HungWork(spot: Spot, eye_level: F64, unit: F64) {
   <g transform="translate({spot.left} {top})">
     <title>"{entry.details.title}, by {entry.painter}"</title>
     <Canvas entry={entry}/>
-    <text class="place" x={F64(width) / 2.0} y={F64(height) + 2.2 * unit}>"{spot.work.place}"</text>
   </g>
-  <rect
-    class="frame"
-    x={spot.left}
-    y={top}
-    width={width}
-    height={height}
-    stroke-width={0.16 * unit}
-  />
+  <rect class="frame" x={spot.left} y={top} width={width} height={height}/>
 }

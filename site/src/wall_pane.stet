@@ -6,12 +6,13 @@ import ../../src/exhibitions { Overview }
 import ../../src/selection { Change, Move, Selection }
 import ./entry_rows { EntryLine, WithdrawalNotice }
 import ./plan_parts { cm }
-import ./wall_drawing { WallDrawing }
+import ./wall_drawing { Scale, WallDrawing }
 import ./wall_plan { Ranked, WallPlan, ranked, wall_plans }
 
 pub view WallPane(show: Overview, chosen: Selection) {
   live works = ranked(show.entries, chosen)
   live plans = wall_plans(show.plan.layout, @works)
+  live scale = Scale.of(@plans)
   live reserves = @works.filter(work => work.standing is :reserve)
 
   <div class="sections">
@@ -27,7 +28,7 @@ pub view WallPane(show: Overview, chosen: Selection) {
       </div>
     </div>
     <div class="sections" id="hung">
-      for plan in @plans key plan.wall.id { <OneWall plan={plan}/> }
+      for plan in @plans key plan.wall.id { <OneWall plan={plan} scale={@scale}/> }
     </div>
     <div class="with-aside">
       <Reserves reserves={@reserves} gap={show.plan.layout.gap}/>
@@ -51,7 +52,7 @@ view Totals(plans: List<WallPlan>, reserve_count: Int) {
   </dl>
 }
 
-view OneWall(plan: WallPlan) {
+view OneWall(plan: WallPlan, scale: Scale) {
   <section class="stack one-wall">
     <hgroup>
       <h2>{plan.wall.name}</h2>
@@ -59,7 +60,7 @@ view OneWall(plan: WallPlan) {
         "{cm(plan.used)} of {cm(plan.wall.width)} used, {cm(plan.wall.width - plan.used)} left over"
       </p>
     </hgroup>
-    <WallDrawing plan={plan}/>
+    <WallDrawing plan={plan} scale={scale}/>
     if plan.spots.is_empty() {
       <p class="muted">"This wall is empty."</p>
     } else {

@@ -37,12 +37,14 @@ fn WallPlan.new(layout: Layout, position: Size, works: [Ranked]) -> WallPlan {
 
   // It draws just the works that were chosen for it, a gap apart, and inside it if they fit.
   claim result.wall == layout.walls[position]
-    and result.spots.map(spot => spot.work) == works.filter(work => work.standing.wall() == position)
+    and result.spots.map(spot => spot.work)
+      == works.filter(work => work.standing.wall() == position)
   claim every at in 1..result.spots.size {
     result.spots[at].left == result.spots[at - 1].right() + layout.gap
   }
 
-  claim if result.spots.sum(spot => spot.work.entry.details.width + layout.gap) - layout.gap <= result.wall.width {
+  claim if result.spots.sum(spot => spot.work.entry.details.width + layout.gap) - layout.gap
+      <= result.wall.width {
     every spot in result.spots { 0 <= spot.left and spot.right() <= result.wall.width }
   }
 
