@@ -11,10 +11,10 @@ test "the secretary plans an exhibition, and members see it" with scenarios, tes
     expect tab.is_visible("No exhibitions yet")
     tab.click("Plan an exhibition")
     tab.type("Title", "Kanaval")
-    tab.type("Wall width (cm)", "0")
+    tab.type("Width (cm) of wall 1", "0")
     tab.click("Open for entries")
     expect tab.is_visible("Enter whole centimeters, from 1 to 100,000.")
-    tab.type("Wall width (cm)", "640")
+    tab.type("Width (cm) of wall 1", "640")
     tab.click("Open for entries")
 
     home = joined("ann").open_tab("/")

@@ -7,6 +7,7 @@ import ../../share/measures { main_wall_name }
 import ../../src/account
 import ../../src/exhibitions { Plan }
 import ./layout { Field, Shell }
+import ./wall_fields { WallFields }
 
 view ForSecretary(children: view()) in Shell {
   live is_secretary = await Server.account.is_secretary()
@@ -49,6 +50,13 @@ view EditExhibition(id: Text) at "/exhibitions/{id}/plan" in ForSecretary {
   live decision = calls.deciding_on(@show.plan)
   var draft = Draft.of(@show.plan)
 
+  // The vote may close while this is open, and a change to the walls would then stop every save.
+  task restore_walls {
+    run while @show.stage is :closed
+
+    @draft.layout.set(@show.plan.layout)
+  }
+
   action delete() {
     skip if running
 
@@ -69,7 +77,7 @@ view EditExhibition(id: Text) at "/exhibitions/{id}/plan" in ForSecretary {
       router.push("/exhibitions/{id}")
     }
   >
-    <PlanFields plan={edit @draft} is_wall_fixed={@show.stage is :closed}/>
+    <PlanFields plan={edit @draft} are_walls_fixed={@show.stage is :closed}/>
     <footer>
       if @show.entries.is_empty() {
         <button type="button" class="danger" on.click={delete()}>"Delete"</button>
@@ -80,28 +88,20 @@ view EditExhibition(id: Text) at "/exhibitions/{id}/plan" in ForSecretary {
   </form>
 }
 
-view PlanFields(edit plan: Draft<Plan>, is_wall_fixed: Bool = false) {
+view PlanFields(edit plan: Draft<Plan>, are_walls_fixed: Bool = false) {
   <Field label="Title" value={edit @plan.title} required/>
   <div>
     <label>"Note to members (optional)" <textarea value={edit @plan.note}></textarea></label>
   </div>
+  <WallFields layout={edit @plan.layout} is_fixed={are_walls_fixed}/>
   <div class="field-pair">
-    <Field
-      label="Wall width (cm)"
-      inputmode="numeric"
-      value={edit @plan.layout.walls[0].width}
-      required
-      disabled={is_wall_fixed}
-    />
     <Field
       label="Gap between works (cm)"
       inputmode="numeric"
       value={edit @plan.layout.gap}
       required
-      disabled={is_wall_fixed}
+      disabled={are_walls_fixed}
     />
-  </div>
-  <div class="field-pair">
     <Field
       label="Entries for each member"
       inputmode="numeric"

@@ -52,7 +52,9 @@ svg { display: block; width: 100%; overflow: visible }
   font-weight: 600;
 }
 
-.floor { container-type: inline-size; height: 1.75rem; padding-inline: var(--pillar); background: #9c4a2b; color: #fff3e0 }
+.floor { height: 1.75rem; padding-inline: var(--pillar); background: #9c4a2b; color: #fff3e0 }
 .length { display: flex; align-items: center; gap: .5rem; height: 100%; font-size: .8rem; font-weight: 600; white-space: nowrap }
 .length::before, .length::after { content: ""; flex: 1; border-top: 1px solid }
-@container (width < 5.5rem) { .length { display: none } }
+
+/* This hides it on a wall that's drawn too short for it. */
+.length { max-width: calc(1000 * (var(--room) - 6rem)); overflow: hidden }
