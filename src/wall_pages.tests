@@ -2,6 +2,7 @@
 import test_tabs { BrowserTab, css }
 import server/scenarios { becomes_true }
 import ../share/measures { Length }
+import ./account { joined }
 import ./helpers { Show }
 import ./main { play }
 import ./walls { Painter, counted, east_and_west, judged, planned, seven_paintings, with_a_nook }
@@ -102,6 +103,15 @@ test "an empty wall says so, and counts toward what's left over" {
     expect tab.count(css(".one-wall > p")) == 1
     expect tab.texts(css(".stats dd")) == ["2 of 3", "2", "120 cm", "130 cm"]
     expect tab.texts(css("#reserves cite")) == ["Boats"]
+  })
+}
+
+test "the guide explains which wall a work goes on" {
+  play(() => {
+    tab = joined("ann").open_tab("/how-it-works")
+    for rule in ["leaves the least room", "never shuffled", "on the wall just vacated"] {
+      expect tab.has_text(css(".guide"), rule)
+    }
   })
 }
 

@@ -23,10 +23,16 @@ view Guide() at "/how-it-works" in Shell {
       "Head-to-head wins are locked in one by one. If A is locked above B, and B above C, a weaker win for C over A would form a circle, and is skipped. Ties go to the earlier entry."
     </Point>
     <Point title="First works before seconds" icon={icons.images}>
-      "Going down the jury’s order, each member gets their best painting that still fits. Only then does any room that’s left go to extra works, in the same order."
+      "Going down the jury’s order, each member gets their best painting that still fits on any wall. Only then does any room that’s left go to extra works, in the same order."
+    </Point>
+    <Point title="The wall that fits best" icon={icons.ruler}>
+      "A painting hangs wholly on one wall, with a gap between neighbors and none at the ends. Of the walls that it fits, it goes where it leaves the least room, and a tie goes to the wall listed earlier. If it fits none, it’s passed over. Works are never shuffled to make room."
     </Point>
     <Point title="Reserves step in" icon={icons.replace}>
-      "If a painting is withdrawn, reserves fill its space. An extra work may have to give way to another member’s first, but nobody loses their only place. A secretary can withdraw a painting for its painter, and everyone sees who did and why."
+      "If a painting is withdrawn, every other first work stays on its wall. A member who lost their first has their best hanging extra become it, where it hangs. Members with nothing hung then get a first from the reserves, as if no extras were up: on the wall just vacated if it fits there, or else on the one that fits best."
+    </Point>
+    <Point title="Extras make way" icon={icons.move_horizontal}>
+      "After that, extra works stay on their walls, in the jury’s order, if they still fit. Those that gave way, and then the reserves, go on the wall that fits best, if any does. Nobody loses their only place. A secretary can withdraw a painting for its painter, and everyone sees who did and why."
     </Point>
   </div>
 }
