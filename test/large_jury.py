@@ -15,10 +15,17 @@ from concurrent.futures import ThreadPoolExecutor
 from fractions import Fraction
 
 PAINTERS, ENTRIES_EACH, VOTERS = 100, 10, 200
-LAYOUT = {"walls": [{"id": 0, "name": "Main wall", "width": 4000}], "gap": 10}
 PASSWORD = "a-long-test-password"
 URL = os.environ["URL"]
 dice = random.Random(1804)
+
+
+def twelve_walls(narrowest):
+    return {"walls": [{"id": id, "name": f"Wall {id}", "width": narrowest + 20 * id} for id in range(12)], "gap": 10}
+
+
+# The small gallery has room for about 40 paintings, and the large one for about 850.
+SMALL_GALLERY, LARGE_GALLERY = twelve_walls(220), twelve_walls(7000)
 
 
 class Refusal(Exception):
@@ -86,17 +93,25 @@ def ranked_pairs(ids, rankings):
     return order
 
 
-def check_wall(show, members):
+def check_walls(show, members):
     entries = {entry["id"]: entry for entry in show["entries"]}
-    placings = show["selection"]["placings"]
-    hung = [entries[it["painting_id"]] for it in placings if it["standing"] in ("first", "extra")]
-    used = sum(entry["details"]["width"] + LAYOUT["gap"] for entry in hung) - LAYOUT["gap"]
-    assert used <= LAYOUT["walls"][0]["width"], "the wall is overfilled"
-    assert len({entry["painter"] for entry in hung}) == len(members), "there's room for every member"
+    layout = show["plan"]["layout"]
+    room, shown, reserves = [wall["width"] for wall in layout["walls"]], set(), []
+    for placing in show["selection"]["placings"]:
+        entry, standing = entries[placing["painting_id"]], placing["standing"]
+        if standing == "reserve":
+            reserves.append(entry)
+        elif standing != "withdrawn":
+            (wall,) = standing.values()
+            room[wall] -= entry["details"]["width"] + layout["gap"]
+            shown.add(entry["painter"])
+    assert min(room) + layout["gap"] >= 0, "a wall is overfilled"
+    assert all(entry["details"]["width"] > max(room) for entry in reserves), "a reserve would fit"
+    assert len(shown) == len(members), "there's room for every member"
 
 
-def take_entries(secretary, members):
-    plan = {"title": "Large", "layout": LAYOUT, "entry_limit": ENTRIES_EACH}
+def take_entries(secretary, members, layout=SMALL_GALLERY):
+    plan = {"title": "Large", "layout": layout, "entry_limit": ENTRIES_EACH}
     show_id = secretary.call("exhibitions/create", plan=plan)
 
     painters = {}
@@ -115,8 +130,9 @@ def vote_and_close(secretary, members, show_id, painters, arrange):
         member.call("voting/cast", exhibition_id=show_id, ranking=ranking, seen_revision=0)
         rankings.append(ranking)
 
+    layout = secretary.call("exhibitions/one", id=show_id)["plan"]["layout"]
     started = time.monotonic()
-    secretary.call("closing/close", exhibition_id=show_id, seen_layout=LAYOUT)
+    secretary.call("closing/close", exhibition_id=show_id, seen_layout=layout)
     print(f"Counted {len(painters)} paintings on {len(members)} ballots in {time.monotonic() - started:.2f} s.")
     return rankings
 
@@ -141,7 +157,7 @@ def agrees_with_a_second_count(secretary, members):
         painters[id].call("paintings/withdraw", id=id)
         show = secretary.call("exhibitions/one", id=show_id)
         assert order_of(show) == order
-        check_wall(show, members)
+        check_walls(show, members)
 
 
 # The server gives a request 10 s of CPU, and a vote that needs more can never be closed. Each part
@@ -160,7 +176,7 @@ def closes_the_largest_vote_however_they_rank(secretary, members):
 
 
 def takes_1000_paintings_and_no_more(secretary, members):
-    show_id, painters = take_entries(secretary, members[:PAINTERS])
+    show_id, painters = take_entries(secretary, members[:PAINTERS], LARGE_GALLERY)
     latecomers, late = members[PAINTERS:], {"title": "Late", "width": 50}
 
     def enter(member):
@@ -186,6 +202,20 @@ def takes_1000_paintings_and_no_more(secretary, members):
 
     vote_and_close(secretary, members, show_id, painters, at_random)
     assert sorted(order_of(secretary.call("exhibitions/one", id=show_id))) == sorted(painters)
+    return show_id, painters
+
+
+# The walls are worked out afresh for each request, so the most withdrawals are the most work.
+def opens_after_any_number_of_withdrawals(secretary, show_id, painters):
+    ids = dice.sample(list(painters), len(painters))
+    for first in range(0, len(ids), 250):
+        with ThreadPoolExecutor(8) as pool:
+            list(pool.map(lambda id: painters[id].call("paintings/withdraw", id=id), ids[first:first + 250]))
+        started = time.monotonic()
+        show = secretary.call("exhibitions/one", id=show_id)
+        print(f"Opened after {first + 250} withdrawals in {time.monotonic() - started:.2f} s.")
+        assert len(show["selection"]["changes"]) == first + 250
+        check_walls(show, {painters[id] for id in ids[first + 250:]})
 
 
 def hold_exhibitions():
@@ -193,7 +223,8 @@ def hold_exhibitions():
     members = [invited(secretary, number) for number in range(VOTERS)]
     agrees_with_a_second_count(secretary, members[:25])
     closes_the_largest_vote_however_they_rank(secretary, members[:PAINTERS])
-    takes_1000_paintings_and_no_more(secretary, members)
+    show_id, painters = takes_1000_paintings_and_no_more(secretary, members)
+    opens_after_any_number_of_withdrawals(secretary, show_id, painters)
 
 
 settings = {**os.environ, "ADMIN_EMAIL": "admin@example.com", "ADMIN_PASSWORD": PASSWORD, "SMTP": "log"}
