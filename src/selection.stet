@@ -45,7 +45,11 @@ fn select(db: State, layout: Layout, ids: [Text]) -> Selection {
   order = ids.map(id => work_for(db, id))
   (hung, changes) = replay(layout, order, withdrawals_among(db, ids))
   placings = hung.works.map(it => Placing { painting_id: it.work.id, standing: it.standing })
-  Selection { placings, changes }
+  chosen = Selection { placings, changes }
+  prove order == ids.map(id => saved_work(db, id))
+  proof always_fair(layout, order, chosen.changes.map(it => it.withdrawn))
+  prove identical(chosen.works(db), hung.works)
+  chosen
 }
 
 // Hangs the walls, and then takes each withdrawal in turn.

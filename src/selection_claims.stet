@@ -58,4 +58,27 @@ pub proof fn a_withdrawal_moves_no_other_first(
 ) {
   spec before = hanging_after(layout, order, gone)
   claim hanging.spares_the_others(before, hanging_after(layout, order, gone + [id]), id)
+
+  always_fair(layout, order, gone)
+  hanging.a_withdrawal_is_fair(layout, before, id)
+}
+
+// ## Lemmas
+
+proof fn always_fair(layout: Layout, order: [Work], gone: [Text]) {
+  spec works = hanging_after(layout, order, gone)
+  claim hanging.is_fair(layout, works) and works.size == order.size
+  claim every at, it in works { it.work == order[at] }
+  claim if order.all_distinct(work => work.id) {
+    every it in works { (it.standing is :withdrawn) == gone.has(it.work.id) }
+  }
+
+  if gone.size == 0 {
+    hanging.the_close_is_fair(layout, order)
+    return
+  }
+
+  earlier = gone[..gone.size - 1]
+  always_fair(layout, order, earlier)
+  hanging.a_withdrawal_is_fair(layout, hanging_after(layout, order, earlier), gone[gone.size - 1])
 }

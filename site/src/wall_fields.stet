@@ -26,7 +26,9 @@ pub view WallFields(edit layout: Draft<Layout>, is_fixed: Bool) {
       </p>
     </hgroup>
     if is_fixed {
-      for row in @rows key row.id { <OneWallsFields layout={edit @layout} row={row} is_fixed/> }
+      for row in @rows key row.id {
+        <OneWallsFields layout={edit @layout} row={row} is_fixed/>
+      }
     } else {
       <Sortable
         class="sortable-walls"
@@ -50,7 +52,9 @@ pub view WallFields(edit layout: Draft<Layout>, is_fixed: Bool) {
         >
           <Icon name={icons.plus}/>"Add a wall"
         </button>
-        if @rows.size >= max_walls { <small class="muted">"{max_walls} walls is the most."</small> }
+        if @rows.size >= max_walls {
+          <small class="muted">"{max_walls} walls is the most."</small>
+        }
       </div>
     }
   </div>

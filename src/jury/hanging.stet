@@ -1,4 +1,5 @@
 // Fills the walls from the jury's order, and fills them again when a painting is withdrawn.
+part hanging_lemmas
 part hanging_rules
 
 import ../../share/measures { Layout, Length }
@@ -19,6 +20,7 @@ pub fn hang(layout: Layout, order: [Work]) -> Hanging {
   var works = copy waiting
   add_firsts(layout, edit works, none)
   add_extras(layout, edit works, :reserves, waiting)
+  proof the_close_is_fair(layout, order)
   Hanging { layout, works }
 }
 
@@ -28,6 +30,7 @@ pub fn Hanging.withdraw(edit self, id: Str) {
   claim @layout == old @layout and @works == after_withdrawing(@layout, old @works, id)
   claim spares_the_others(old @works, @works, id)
 
+  proof a_withdrawal_is_fair(@layout, @works, id)
   at = @works.find_where(it => it.work.id == id) else return
   vacated = @works[at].standing.wall()
   strike_out(edit @works, at)
@@ -66,9 +69,14 @@ fn add_firsts(layout: Layout, edit works: List<Placed>, vacated: Size?) {
   var free = free_lengths(layout, works)
   var shown = Set.of(works.filter(it => it.standing is :first(_)).map(it => it.work.painter))
   for at in 0..works.size {
+    invariant works == with_firsts(layout, old works, vacated, at)
+    invariant are_the_rooms(free, layout, works)
+    invariant every painter: Text { shown.has(painter) == has_first(works, painter) }
+
     work = works[at].work
     if works[at].standing is not :reserve or shown.has(work.painter) { continue }
     wall = (if_it_fits(free, work.width, vacated) else tightest(free, work.width)) else continue
+    proof room_after_one_change(layout, works, at, :first(wall))
     free[wall] -= work.width + layout.gap
     shown.add(work.painter)
     works[at].standing = :first(wall)
@@ -85,6 +93,9 @@ fn add_extras(layout: Layout, edit works: List<Placed>, round: Round, was: [Plac
 
   var free = free_lengths(layout, works)
   for at in 0..works.size {
+    invariant works == with_extras(layout, old works, round, was, at)
+    invariant are_the_rooms(free, layout, works)
+
     if works[at].standing is not :reserve { continue }
     width = works[at].work.width
     choice = match (round, was[at].standing) {
@@ -94,6 +105,7 @@ fn add_extras(layout: Layout, edit works: List<Placed>, round: Round, was: [Plac
     }
 
     wall = choice else continue
+    proof room_after_one_change(layout, works, at, :extra(wall))
     free[wall] -= width + layout.gap
     works[at].standing = :extra(wall)
   }
@@ -117,10 +129,21 @@ fn if_it_fits(free: [Int], width: Length, wanted: Size?) -> Size? {
 }
 
 fn tightest(free: [Int], width: Length) -> Size? {
+  claim is_tightest(result, free, width)
+
   var best: Size? = none
   for wall, length in free {
+    invariant is_tightest(best, free[..wall], width)
+
     if width <= length and (best is not some(other) or length < free[other]) { best = wall }
   }
 
   best
+}
+
+spec fn is_tightest(choice: Size?, free: [Int], width: Int) -> Bool {
+  best = choice else return every length in free { length < width }
+  best < free.size and width <= free[best] and every wall, length in free {
+    length < width or free[best] < length or (free[best] == length and best <= wall)
+  }
 }
