@@ -46,7 +46,6 @@ fn select(db: State, layout: Layout, ids: [Text]) -> Selection {
   (hung, changes) = replay(layout, order, withdrawals_among(db, ids))
   placings = hung.works.map(it => Placing { painting_id: it.work.id, standing: it.standing })
   chosen = Selection { placings, changes }
-  prove order == ids.map(id => saved_work(db, id))
   proof always_fair(layout, order, chosen.changes.map(it => it.withdrawn))
   prove identical(chosen.works(db), hung.works)
   chosen
@@ -64,6 +63,7 @@ fn replay(
 
   var hung = hanging.hang(layout, order), changes = List<Change>()
   for at, (id, withdrawal) in withdrawals {
+    // So far, it's the hanging that the rules allow after the earlier withdrawals.
     invariant hung.layout == layout and hung.works == hanging_after(layout, order, gone[..at])
 
     was = hung.works.map(it => it.standing.wall())

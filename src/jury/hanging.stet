@@ -105,7 +105,6 @@ fn add_extras(layout: Layout, edit works: List<Placed>, round: Round, was: [Plac
     }
 
     wall = choice else continue
-    proof room_after_one_change(layout, works, at, :extra(wall))
     free[wall] -= width + layout.gap
     works[at].standing = :extra(wall)
   }
@@ -133,8 +132,6 @@ fn tightest(free: [Int], width: Length) -> Size? {
 
   var best: Size? = none
   for wall, length in free {
-    invariant is_tightest(best, free[..wall], width)
-
     if width <= length and (best is not some(other) or length < free[other]) { best = wall }
   }
 

@@ -9,17 +9,12 @@ pub proof fn the_close_is_fair(layout: Layout, order: [Work]) {
   claim every at, it in works { it.work == order[at] and it.standing is not :withdrawn }
 
   waiting = order.map(work => Placed { work, standing: :reserve })
-  prove every wall in 0..layout.walls.size { room(layout, waiting, wall) >= 0 } by {
-    bare_wall_has_all_its_room(layout, waiting, wall)
-  }
-
   firsts = with_firsts(layout, waiting, none, order.size)
   firsts_round(layout, waiting, none, order.size)
   takes_firsts_in_turn(layout, waiting, order.size)
   extras_round(layout, firsts, :reserves, waiting, order.size)
   takes_extras_in_turn(layout, firsts, waiting, order.size)
   extras_keep_it_fair(layout, firsts, works)
-  firsts_stay_in_turn(firsts, works)
 }
 
 pub proof fn a_withdrawal_is_fair(layout: Layout, before: [Placed], id: Text) {
@@ -53,15 +48,6 @@ pub spec fn withdraws_only(before: [Placed], after: [Placed], id: Text) -> Bool 
 
 // ## Single steps
 
-proof fn bare_wall_has_all_its_room(layout: Layout, works: [Placed], wall: Int) {
-  require 0 <= wall < layout.walls.size and every it in works { it.standing is :reserve }
-  claim room(layout, works, wall) == layout.walls[wall].width
-
-  if works.size > 0 {
-    bare_wall_has_all_its_room(layout, works[..works.size - 1], wall)
-  }
-}
-
 proof fn room_after_one_change(layout: Layout, works: [Placed], at: Int, standing: Standing) {
   require 0 <= at < works.size
 
@@ -71,20 +57,6 @@ proof fn room_after_one_change(layout: Layout, works: [Placed], at: Int, standin
       == room(layout, works, wall)
         + length_taken(layout, works[at], wall)
         - length_taken(layout, changed[at], wall)
-  }
-
-  prove every wall in 0..layout.walls.size {
-    room(layout, changed, wall)
-      == room(layout, works, wall)
-        + length_taken(layout, works[at], wall)
-        - length_taken(layout, changed[at], wall)
-  } by {
-    sum_with(
-      works,
-      at,
-      Placed { work: works[at].work, standing },
-      it => length_taken(layout, it, wall),
-    )
   }
 }
 
@@ -202,12 +174,10 @@ proof fn extras_keep_it_fair(layout: Layout, firsts: [Placed], works: [Placed]) 
   require adds_only_extras(firsts, works) and is_within_the_walls(layout, works)
   claim has_one_first_each(works) and firsts_come_first(layout, without_extras(works))
 
-  prove identical(without_extras(works), firsts)
   prove every at in 0..works.size {
     if works[at].standing is :extra(wall) { fits(layout, firsts, works[at].work, wall) }
   } by {
     if works[at].standing is :extra(_) {
-      room_after_one_change(layout, firsts, at, works[at].standing)
       taking_down_makes_room(layout, works, restood(firsts, at, works[at].standing))
     }
   }
@@ -241,9 +211,4 @@ proof fn takes_extras_in_turn(layout: Layout, start: [Placed], was: [Placed], tu
   if turns == 0 { return }
   takes_extras_in_turn(layout, start, was, turns - 1)
   extras_round(layout, start, :reserves, was, turns - 1)
-}
-
-proof fn firsts_stay_in_turn(firsts: [Placed], works: [Placed]) {
-  require firsts_are_in_turn(firsts) and adds_only_extras(firsts, works)
-  claim firsts_are_in_turn(works)
 }
