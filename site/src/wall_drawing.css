@@ -15,11 +15,11 @@
 @media screen {
   /* The zoom buttons sit in this padding, clear of the paintings, and don't scroll with them. */
   .scaled { padding-bottom: 2.75rem }
-  .scroller { overflow-x: auto }
+  .scroller { overflow-x: auto; scroll-padding-inline: 40% }
   .viewer { position: static; min-width: var(--room) }
 
   /* The row is centered, so the left end of a long wall may be bare. */
-  .place:first-of-type { scroll-initial-target: nearest; scroll-margin-inline: 6rem }
+  .place:first-of-type { scroll-initial-target: nearest }
 
   /* This has a width only if the drawing is longer than the page is wide. */
   .hint { position: absolute; bottom: .8rem; max-width: calc(1000 * (var(--room) - 100cqw - 1px)); overflow: hidden; white-space: nowrap }
