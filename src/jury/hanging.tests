@@ -78,6 +78,12 @@ test "a work goes where it leaves the least room, or to the earlier of two such 
   expect rows(hang(walls_of([65, 170], gap: 10), order)) == " | a1 b1"
 }
 
+// README.md warns of this.
+test "works aren't shuffled, even where another arrangement would hold them all" {
+  order = works([("a1", 40), ("b1", 40), ("c1", 60), ("d1", 60)])
+  expect rows(hang(walls_of([100, 100]), order)) == "a1 b1 | c1"
+}
+
 test "first works are counted over all the walls" {
   order = works([("a1", 100), ("a2", 100), ("b1", 100)])
   expect rows(hang(walls_of([100, 100]), order)) == "a1 | b1"
