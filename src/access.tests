@@ -108,6 +108,7 @@ test "only a secretary can tell who has voted, unless five ballots have been cou
 
     expect show.bo.send(Server.closing.voter_names(show.id)) is none
     take_part("bo", show.bo, show.secretary)
+    _ = show.bo.send(Server.account.rename(Edit.of("bo", "bo")))
   })
 }
 
