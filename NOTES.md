@@ -97,7 +97,7 @@ a tie to the wall listed earlier.
 - A painting's height and photo are optional, and play no part in the selection. A photo can be
   replaced until the vote opens. The page sends only its picture, as a JPEG of up to 2,048 pixels
   a side, and the server takes up to 8 MB.
-- The dialog for closing a vote lists the walls. If it closes while another secretary is editing
+- The dialog for closing a vote lists the walls. If a vote closes while a secretary is editing
   the plan, their unsaved changes to the walls and the gap are dropped.
 - The walls are drawn in the listed order and to one scale, each with its row centered and in the
   jury's order from the left. A painting that's over 4 m high is drawn 4 m high, and listed at the
