@@ -1,7 +1,12 @@
 # Notes
 
 ## Open questions
-None.
+**Should a swap that makes room for a reserve bring that reserve in?** Today it's refused, and isn't
+offered, though the ticket for swaps didn't list that refusal. Take two walls of 100 cm with no gaps,
+two works of 40 cm on one, a work of 60 cm on the other, and another member's 60 cm in reserve.
+Swapping a 40 and the 60 would leave that member out, beside a space that their painting fits, which
+the rules of the hanging forbid. Bringing it in would mend that, but a secretary could then decide
+what's shown by shuffling works, might push someone's extra off, and couldn't always swap back.
 
 ## Rules that always hold
 
@@ -10,7 +15,8 @@ None.
 - A **member** sees every exhibition, painting and result, and how many ballots are in. They enter,
   change and withdraw their own paintings, and cast and change their own ballot.
 - A **secretary** is a member who also sets up exhibitions, opens and closes the vote, sees who has
-  voted, withdraws paintings with a reason, and invites and disables members.
+  voted, withdraws paintings with a reason, swaps paintings between walls, and invites and disables
+  members.
 - Once a vote has closed with five ballots or more, every member sees who cast them. During the
   vote, or where it closed with fewer, only a secretary may learn who voted.
 - An **admin** is a secretary who also gives out roles.
@@ -51,8 +57,8 @@ None.
   as strong as 5–0.
 - A tie goes to the earlier entry. Of two equally strong preferences, the one whose winner was
   entered earlier is locked first, and then the one whose loser was entered later.
-- The same ballots and list of walls, with the same withdrawals in the same order, always give the
-  same selection, whoever cast theirs first.
+- The same ballots and list of walls, with the same withdrawals and swaps in the same order, always
+  give the same selection, whoever cast theirs first.
 - A vote closes only once five different members have cast a ballot, so that at least three have
   judged each pair of its paintings. If withdrawals have left one painting or none, any number will
   do. A vote that an earlier release closed keeps its order and its hanging, however few it had.
@@ -83,6 +89,17 @@ a tie to the wall listed earlier.
   4. Extras that gave way, and then the reserves, each in the jury's order, are hung as extras by
      the usual choice.
 
+### Swaps
+- Only a secretary swaps paintings, and only once the vote is closed. Every member can see who did
+  and when, and that record never changes.
+- A swap puts two paintings that hang on different walls of one exhibition each on the other's wall.
+  It never changes the jury's order, what's hung, which works are firsts, or where any other hangs.
+- It's refused, with nothing changed, if either painting is in reserve or withdrawn, both are on one
+  wall, either wouldn't fit once the other has left, or either isn't where the secretary saw it.
+- It's also refused if it would break a rule of the hanging: if a reserve would then fit a wall, or a
+  painter with nothing hung would have a work that fits with the extras taken down.
+- Swaps and withdrawals take effect in the order in which they were made.
+
 ## Other rules
 - Each wall is one row, measured in whole centimeters.
 - Two walls' names are also the same if they differ only in the spaces around them. Accents count.
@@ -93,7 +110,11 @@ a tie to the wall listed earlier.
 - The totals and the reserves cover the whole exhibition, and the count's table names each hung
   work's wall.
 - The list of changes says which wall each work left or came to, and reports one that changed walls
-  as moved.
+  as moved. It has the swaps among the withdrawals, newest first, each with its time and the name
+  that its secretary has now.
+- Where there's more than one wall, a secretary picks a painting from the hanging lists, is offered
+  just those that it can be swapped with, in the jury's order, and confirms. If there are none, the
+  page says so. Swapping the same two again is just another swap.
 - A painting's height and photo are optional, and play no part in the selection. A photo can be
   replaced until the vote opens. The page sends only its picture, as a JPEG of up to 2,048 pixels
   a side, and the server takes up to 8 MB.
