@@ -137,3 +137,33 @@ test "a vote that was left open on one wall keeps its plan and its ballots, and 
       == ["Rain first on Annex", "Boats first on Main wall", "Hills first on Annex", "Sea reserve"]
   })
 }
+
+// ## No swaps
+// golden/no_swaps_store was saved by the last release that couldn't swap paintings. Its gap is 10,
+// and its walls are Front of 250, Door of 110 and Back of 180. The vote closed, and Ann withdrew
+// Sea.
+
+const no_swaps_0: [u8] = embed "golden/no_swaps_store/state.0"
+const no_swaps_1: [u8] = embed "golden/no_swaps_store/state.1"
+const no_swaps_end: [u8] = embed "golden/no_swaps_store/state.end"
+
+fn play_on_no_swaps_store(scene: fn(Show)) {
+  files: [(Str, [u8])] = [
+    ("data/state.0", no_swaps_0),
+    ("data/state.1", no_swaps_1),
+    ("data/state.end", no_swaps_end),
+  ]
+
+  play_on(files, "Sea withdrawn", scene)
+}
+
+test "a vote that closed before there were swaps keeps its walls and its change" with test_tabs {
+  play_on_no_swaps_store(show => {
+    expect show.standings() == [
+      "Sea withdrawn", "Hills first on Back", "Boats first on Front", "Market first on Front",
+      "Rain first on Front", "Drums reserve", "Palms extra on Door",
+    ]
+    expect show.bo.open_tab(show.address()).texts(css("#changes p"))
+      == ["“Sea” was withdrawn, and left Door. “Palms” came in on Door."]
+  })
+}
