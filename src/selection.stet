@@ -67,7 +67,7 @@ fn replay(
     invariant hung.layout == layout and hung.works == hanging_after(layout, order, gone[..at])
 
     was = hung.works.map(it => it.standing.wall())
-    vacated = hung.works.first_where(it => it.work.id == id)?.standing.wall()
+    vacated = hung.wall_of(id)
     hung.withdraw(id)
     changes.push(Change {
       withdrawn: id,

@@ -1,4 +1,5 @@
-// Fills the walls from the jury's order, and fills them again when a painting is withdrawn.
+// Fills the walls from the jury's order, fills them again when a painting is withdrawn, and swaps
+// paintings between them.
 part hanging_lemmas
 part hanging_rules
 
@@ -37,16 +38,80 @@ pub fn Hanging.withdraw(edit self, id: Str) {
 
   // Only firsts count as taking room until all of them have been chosen.
   was = copy @works
-  @works = was.map(it => if it.standing is :extra(_) {
-    Placed { ..it, standing: :reserve }
-  } else {
-    copy it
-  })
-
+  @works = only_firsts(was)
   add_firsts(@layout, edit @works, vacated)
   add_extras(@layout, edit @works, :staying, was)
   add_extras(@layout, edit @works, :gave_way, was)
   add_extras(@layout, edit @works, :reserves, was)
+}
+
+// Why two works can't be swapped. `needed` is the length that the wall's row would have.
+pub type Obstacle =
+  | not_hung(id: Text)
+  | same_wall
+  | overfills(wall: Size, needed: Int)
+  | leaves_out(id: Text)
+
+pub fn Hanging.obstacle_to_swap(self, one_id: Str, other_id: Str) -> Obstacle? {
+  claim (result is none) == may_swap(@layout, @works, one_id, other_id)
+
+  one_wall = @wall_of(one_id) else return :not_hung(one_id)
+  other_wall = @wall_of(other_id) else return :not_hung(other_id)
+  if one_wall == other_wall { return :same_wall }
+
+  var works = copy @works
+  exchange(edit works, one_id, other_id)
+  free = free_lengths(@layout, works)
+  if free.find_where(length => length + @layout.gap < 0) is some(wall) {
+    return :overfills(wall, @layout.walls[wall].width - free[wall] - @layout.gap)
+  }
+
+  // A swap changes nothing else, so it mustn't leave room that a reserve has a right to.
+  beside_firsts = free_lengths(@layout, only_firsts(works))
+  shown = painters_shown(works)
+  for it in works {
+    if it.standing is not :reserve { continue }
+    lengths = if shown.has(it.work.painter) { free } else { beside_firsts }
+    if lengths.any(length => it.work.width <= length) { return :leaves_out(it.work.id) }
+  }
+
+  none
+}
+
+pub fn Hanging.swap(edit self, one_id: Str, other_id: Str) {
+  require @obstacle_to_swap(one_id, other_id) is none
+  claim @layout == old @layout and @works == after_swapping(@layout, old @works, one_id, other_id)
+
+  exchange(edit @works, one_id, other_id)
+}
+
+pub fn Hanging.wall_of(self, id: Str) -> Size? {
+  @works.first_where(it => it.work.id == id)?.standing.wall()
+}
+
+fn exchange(edit works: List<Placed>, one_id: Str, other_id: Str) {
+  one = works.find_where(it => it.work.id == one_id) else panic("it's hung")
+  other = works.find_where(it => it.work.id == other_id) else panic("it's hung")
+  (first, second) = (works[one].standing, works[other].standing)
+  works[one].standing = in_place_of(first, second)
+  works[other].standing = in_place_of(second, first)
+}
+
+fn in_place_of(own: Standing, partner: Standing) -> Standing {
+  wall = partner.wall() else panic("it's hung")
+  if own is :first(_) { :first(wall) } else { :extra(wall) }
+}
+
+fn only_firsts(works: [Placed]) -> List<Placed> {
+  works.map(it => if it.standing is :extra(_) {
+    Placed { ..it, standing: :reserve }
+  } else {
+    copy it
+  })
+}
+
+fn painters_shown(works: [Placed]) -> Set<Text> {
+  Set.of(works.filter(it => it.standing is :first(_)).map(it => it.work.painter))
 }
 
 // If it was its painter's first, their best extra takes over, where it hangs.
@@ -67,7 +132,7 @@ fn add_firsts(layout: Layout, edit works: List<Placed>, vacated: Size?) {
   claim works == with_firsts(layout, old works, vacated, (old works).size)
 
   var free = free_lengths(layout, works)
-  var shown = Set.of(works.filter(it => it.standing is :first(_)).map(it => it.work.painter))
+  var shown = painters_shown(works)
   for at in 0..works.size {
     invariant works == with_firsts(layout, old works, vacated, at)
     invariant are_the_rooms(free, layout, works)

@@ -159,3 +159,44 @@ test "the same two withdrawals can give another wall in the other order" {
   expect ids(hung.without("a1").without("b1")) == "d1"
   expect ids(hung.without("b1").without("a1")) == "c1"
 }
+
+// ## Swaps
+
+fn Hanging.swapped(self, one_id: Str, other_id: Str) -> Hanging {
+  var next = copy self
+  next.swap(one_id, other_id)
+  next
+}
+
+test "a first and an extra change walls, and stay a first and an extra" {
+  hung = hang(walls_of([60, 200], gap: 10), works([("a1", 60), ("b1", 130), ("b2", 50)]))
+  next = hung.swapped("a1", "b2")
+  expect next.works.map(it => it.standing) == [:first(1), :first(1), :extra(0)]
+  expect hung.swapped("b2", "a1") == next and next.swapped("a1", "b2") == hung
+}
+
+test "a swap needs two works that hang on different walls, and room for each with its gap" {
+  order = works([("a1", 60), ("b1", 130), ("c1", 50), ("d1", 300)])
+  hung = hang(walls_of([60, 199], gap: 10), order)
+  expect hung.obstacle_to_swap("a1", "c1") == :overfills(1, 200)
+  expect hung.obstacle_to_swap("b1", "c1") == :same_wall
+  expect hung.obstacle_to_swap("a1", "a1") == :same_wall
+  expect hung.obstacle_to_swap("a1", "d1") == :not_hung("d1")
+  expect hung.obstacle_to_swap("z1", "a1") == :not_hung("z1")
+  expect hung.without("c1").obstacle_to_swap("a1", "c1") == :not_hung("c1")
+}
+
+// NOTES.md asks about this.
+test "a swap can't leave a space that a reserve fits, even one whose painter is hung" {
+  (painter, width) = (each("a2", "d1"), each(Length(60), 61))
+  hung = hang(walls_of([100, 100]), works([("a1", 40), ("b1", 40), ("c1", 60), (painter, width)]))
+  expect rows(hung) == "a1 b1 | c1"
+  expect hung.obstacle_to_swap("a1", "c1") == if width == 60 { :leaves_out(painter) } else { none }
+}
+
+test "a swap can't leave an extra hanging where a left-out painter's first would fit" {
+  reserve = each("c1", "a2")
+  hung = hang(walls_of([100, 50]), works([("a1", 30), ("b1", 50), ("b2", 40), (reserve, 70)]))
+  expect rows(hung) == "b1 b2 | a1"
+  expect hung.obstacle_to_swap("a1", "b1") == if reserve == "c1" { :leaves_out("c1") } else { none }
+}

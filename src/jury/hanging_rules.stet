@@ -173,6 +173,47 @@ pub spec fn after_withdrawing(layout: Layout, works: [Placed], id: Text) -> [Pla
   with_extras(layout, moved, :reserves, kept, works.size)
 }
 
+// They hang on different walls, each fits once the other has left, and no reserve is then wronged.
+pub spec fn may_swap(layout: Layout, works: [Placed], one_id: Text, other_id: Text) -> Bool {
+  one = works.find_where(it => it.work.id == one_id) else return false
+  other = works.find_where(it => it.work.id == other_id) else return false
+  one_wall = works[one].standing.wall() else return false
+  other_wall = works[other].standing.wall() else return false
+  after = exchanged(works, one, other)
+  one_wall != other_wall
+    and fits(layout, restood(works, other, :reserve), works[one].work, other_wall)
+    and fits(layout, restood(works, one, :reserve), works[other].work, one_wall)
+    and is_full(layout, after)
+    and firsts_come_first(layout, without_extras(after))
+}
+
+// A swap that's refused changes nothing.
+pub spec fn after_swapping(
+  layout: Layout,
+  works: [Placed],
+  one_id: Text,
+  other_id: Text,
+) -> [Placed] {
+  one = works.find_where(it => it.work.id == one_id) else return works
+  other = works.find_where(it => it.work.id == other_id) else return works
+  if may_swap(layout, works, one_id, other_id) { exchanged(works, one, other) } else { works }
+}
+
+spec fn exchanged(works: [Placed], one: Int, other: Int) -> [Placed] {
+  require 0 <= one < works.size and 0 <= other < works.size
+
+  halfway = restood(works, one, carried(works[one].standing, works[other].standing.wall()))
+  restood(halfway, other, carried(works[other].standing, works[one].standing.wall()))
+}
+
+spec fn carried(standing: Standing, to: Size?) -> Standing {
+  match (standing, to) {
+    (:first(_), some(wall)) => :first(wall)
+    (:extra(_), some(wall)) => :extra(wall)
+    else => standing
+  }
+}
+
 spec fn struck_out(works: [Placed], at: Int) -> [Placed] {
   require 0 <= at < works.size
 

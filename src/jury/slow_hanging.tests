@@ -60,6 +60,25 @@ pub fn ModelWalls.rehung(self, remaining: [Work], vacated: Size? = none) -> Mode
   next
 }
 
+// This is none if the swap is refused.
+pub fn ModelWalls.swapped(self, one: Work, other: Work, remaining: [Work]) -> ModelWalls? {
+  (one_wall, other_wall) = (try @wall_of(one), try @wall_of(other))
+  if one_wall == other_wall { return none }
+  var next = copy self
+  next.firsts.retain(it => it.work != one and it.work != other)
+  next.extras.retain(it => it.work != one and it.work != other)
+  for hook in [Hook { work: one, wall: other_wall }, Hook { work: other, wall: one_wall }] {
+    if next.room_after(hook.work, hook.wall) < 0 { return none }
+    is_first = @firsts.any(it => it.work == hook.work)
+    if is_first { next.firsts.push(hook) } else { next.extras.push(hook) }
+  }
+
+  // If the walls were filled again, nothing would come in.
+  refilled = next.rehung(remaining)
+  if remaining.any(work => refilled.wall_of(work) != next.wall_of(work)) { return none }
+  next
+}
+
 pub fn ModelWalls.standing_of(self, work: Work, remaining: [Work]) -> Standing {
   if not remaining.has(work) { return :withdrawn }
   wall = @wall_of(work) else return :reserve
@@ -77,7 +96,7 @@ fn random_order(seed: u32) -> List<Work> {
   })
 }
 
-test "any run of withdrawals from several walls agrees with a slow model" (seed: u32, more: u32) {
+test "any run of withdrawals and swaps agrees with a slow model" (seed: u32, more: u32) {
   var rng = random.new(more)
   walls = List.filled_by(1 + rng.below(each(3, 12)), id => Wall {
     id,
@@ -91,6 +110,17 @@ test "any run of withdrawals from several walls agrees with a slow model" (seed:
   loop {
     expect hung.works.map(it => it.standing) == order.map(it => model.standing_of(it, remaining))
     if remaining.is_empty() { break }
+    if rng.below(2) == 0 {
+      one = order[rng.below(order.size)]
+      partners = order.filter(it => model.swapped(one, it, remaining) is not none)
+      expect order.filter(it => hung.obstacle_to_swap(one.id, it.id) is none) == partners
+      if partners.is_empty() { continue }
+      other = partners[rng.below(partners.size)]
+      hung.swap(one.id, other.id)
+      model = model.swapped(one, other, remaining) else panic("it's a partner")
+      continue
+    }
+
     gone = remaining.remove(rng.below(remaining.size))
     hung.withdraw(gone.id)
     model = model.rehung(remaining, vacated: model.wall_of(gone))
