@@ -4,7 +4,7 @@ import calls
 import server/backend { Staff, User }
 import server/private_rows
 import ./roles { Role }
-import ./state { Ballot, Exhibition, Painting, Stage, State, Verdict }
+import ./state { Ballot, Exhibition, Painting, Stage, State, Swap, Verdict }
 import ./validity
 
 pub fn is_secretary(user: User) -> Bool { user.role >= Role.secretary.rank() }
@@ -150,3 +150,20 @@ pub fn rankings_to_count(db: State, _secretary: Staff, exhibition_id: Str) -> Li
 // Every member may see them.
 
 pub fn verdict(db: State, exhibition_id: Str) -> Verdict? { db.verdicts.get(exhibition_id) }
+
+// ## Swaps
+// Every member may see them. The export that makes one takes `Staff`.
+
+// Each with its own id.
+pub fn swaps(db: State, exhibition_id: Str) -> List<(Text, Swap)> {
+  claim every (id, it) in result { db.swaps.row((exhibition_id, id)) == it }
+  claim every id: Text {
+    if db.swaps.row((exhibition_id, id)) is not none {
+      any row in result { row.0 == id }
+    }
+  }
+
+  claim result.strictly_sorted((a, b) => a.0 < b.0)
+
+  db.swaps.all().under(exhibition_id).to_list().map(((key, it)) => (key.1, it))
+}

@@ -4,11 +4,12 @@ import server/access_test { Customer }
 import server/scenarios { TestClient, anonymous }
 import server/two_worlds
 import ./account { joined, signed_in }
-import ./helpers { open_for_votes, spring }
+import ./helpers { open_for_votes, spring, walls_of }
 import ./main { play }
 import ./paintings { Details }
 import ./people { invited }
 import ./photos { picture }
+import ./swaps { Pick }
 import ./voting
 import ./closing
 import ./exhibitions { Plan }
@@ -75,7 +76,8 @@ test "nobody else can tell how a member has voted, not even the secretary" with 
     show.secretary.send(everything)
     di.send(everything)
 
-    // The test can't make up an upload, so this shows it one that works.
+    // The test can't make up a swap or an upload, so this shows it one of each.
+    swap_in_new_exhibition(show.secretary, [show.ann, show.bo, show.cy, di, show.secretary])
     next_id = show.secretary.send(Server.exhibitions.create(spring))
     painting_id = show.bo.send(Server.paintings.enter(next_id, Details { title: "Sky", width: 50 }))
     show.bo.send(Server.photos.set(painting_id, picture()))
@@ -133,7 +135,7 @@ fn set_up_users(name: Str) -> Customer {
     staff_only: [
       "/_calls/people/*", "/_calls/exhibitions/create", "/_calls/exhibitions/change",
       "/_calls/exhibitions/delete", "/_calls/voting/open", "/_calls/voting/voters",
-      "/_calls/closing/close", "/_calls/paintings/withdraw_as_secretary",
+      "/_calls/closing/close", "/_calls/paintings/withdraw_as_secretary", "/_calls/swaps/*",
     ],
     refused: [(signed_out, "/_calls/account/my_name"), (clerk, only_for_admins)],
     leavers: [(leaver, admin.new_call(Server.people.set_disabled(leaver_id, true)))],
@@ -144,13 +146,14 @@ fn set_up_users(name: Str) -> Customer {
 fn take_part(name: Str, member: TestClient, secretary: TestClient) {
   _ = vote_in_new_exhibition(member, secretary)
   closed_id = vote_in_new_exhibition(member, secretary)
-  for number in 0..4 {
-    judge = joined("judge{number}-{name}")
+  judges = List.filled_by(4, number => joined("judge{number}-{name}"))
+  for judge in judges {
     ranking = judge.send(Server.voting.my_ballot(closed_id)).ranking
     judge.send(Server.voting.cast(closed_id, ranking, Seen.of(0)))
   }
 
   secretary.send(Server.closing.close(closed_id, Seen.of(spring.layout)))
+  swap_in_new_exhibition(secretary, judges + [member])
 
   open_id = secretary.send(Server.exhibitions.create(spring))
   _ = secretary.send(Server.exhibitions.change(open_id, Edit.of(spring, spring)))
@@ -181,4 +184,23 @@ fn vote_in_new_exhibition(member: TestClient, secretary: TestClient) -> Text {
   member.send(Server.voting.cast(voting_id, rivals, Seen.of(0)))
   expect member.send(Server.voting.my_ballot(voting_id)).ranking == rivals
   voting_id
+}
+
+// The first of the five judges paints both works, which fill a wall each.
+fn swap_in_new_exhibition(secretary: TestClient, judges: [TestClient]) {
+  layout = walls_of([("East", 50), ("West", 50)], 0)
+  id = secretary.send(Server.exhibitions.create(Plan { ..spring, layout }))
+  picks = List.filled_by(2, wall => Pick {
+    painting_id: judges[0].send(Server.paintings.enter(id, Details { title: "Twin", width: 50 })),
+    wall,
+  })
+
+  secretary.send(Server.voting.open(id))
+  for at, judge in judges {
+    ranking = picks.filter(_ => at > 0).map(it => it.painting_id)
+    judge.send(Server.voting.cast(id, ranking, Seen.of(0)))
+  }
+
+  secretary.send(Server.closing.close(id, Seen.of(layout)))
+  secretary.send(Server.swaps.swap(id, picks[0], picks[1]))
 }

@@ -6,6 +6,7 @@ import ./account { joined, signed_in }
 import ./closing
 import ./exhibitions { Overview, Plan }
 import ./paintings { Details, Entry, Reason }
+import ./swaps { Pick }
 import ./voting
 
 // An exhibition, and those who take part in it.
@@ -113,6 +114,18 @@ pub fn Show.withdrawing(self, title: Str) -> ExportCall<()> {
 
 pub fn Show.withdrawing_for(self, title: Str, reason: Reason) -> ExportCall<()> {
   Server.paintings.withdraw_as_secretary(@entry(title).id, reason)
+}
+
+// The painting, and the wall that it's on now, or the first if it isn't hung.
+pub fn Show.pick(self, title: Str) -> Pick {
+  painting_id = @entry(title).id
+  placings = @overview().selection?.placings else []
+  wall = placings.first_where(it => it.painting_id == painting_id)?.standing.wall() else 0
+  Pick { painting_id, wall }
+}
+
+pub fn Show.swapping(self, one: Str, other: Str) -> ExportCall<()> {
+  Server.swaps.swap(@id, @pick(one), @pick(other))
 }
 
 pub fn Show.overview(self) -> Overview { @secretary.send(Server.exhibitions.one(@id)) }

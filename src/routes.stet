@@ -11,6 +11,7 @@ import ./people
 import ./photos
 import ./reset
 import ./state { database }
+import ./swaps
 import ./voting
 
 // To keep one user from filling the server, add `calls_per_tenant` (`stet doc OVERLOAD`).
@@ -29,6 +30,7 @@ pub fn add(edit router: backend.Router) {
   people.add_routes(edit router)
   photos.add_routes(edit router)
   reset.add_routes(edit router)
+  swaps.add_routes(edit router)
   voting.add_routes(edit router)
   router.stream("GET /photos/:id", photos.send)
   backend.add_sign_out(edit router, database)

@@ -192,3 +192,20 @@ pub fn closing_has_a_quorum(before: State, after: State) -> Bool {
     access.voters(after, id).size >= quorum or access.paintings_in_the_running(after, id).size <= 1
   })
 }
+
+// ## Swaps
+
+pub fn swaps_are_signed_and_final(
+  before: State,
+  after: State,
+  user_id: Str,
+  is_secretary: Bool,
+) -> Bool {
+  after.swaps.all_changes(before.swaps, (key, was, now) => {
+    (exhibition_id, _) = key
+    is_secretary
+      and was is none
+      and now?.secretary_id == user_id
+      and before.stage_of(exhibition_id) == :closed
+  })
+}

@@ -3,7 +3,7 @@
 import server/saved_state
 import ../share/measures { one_wall }
 import ./roles { Role }
-import ./state { Details, Exhibition, Intervention, Verdict, Withdrawal }
+import ./state { Details, Exhibition, Intervention, Swap, Verdict, Withdrawal }
 
 // One exhibition, "show", at the given stage, in which Ann has entered "sea" and Bo "hills".
 fn sample(stage: Stage) -> State {
@@ -287,4 +287,23 @@ test "a saved verdict can't be replaced or removed" {
   put_verdict(edit before, ["sea", "hills"])
   expect not is_allowed_from(before, "secretary", db => put_verdict(edit db, ["hills", "sea"]))
   expect not is_allowed_from(before, "secretary", db => db.verdicts.remove("show"))
+}
+
+fn swap_by(secretary_id: Str) -> Swap {
+  Swap { one_id: "sea", other_id: "hills", secretary_id, at: Moment.epoch() }
+}
+
+test "only a secretary swaps paintings, in their own name and after the close" {
+  (who, named, stage) = (each("ann", "secretary"), each("ann", "secretary"), each(Stage.all))
+  expect is_allowed(who, stage, db => db.swaps.put(("show", "1"), swap_by(named)))
+    == (who == "secretary" and named == who and stage == :closed)
+}
+
+test "a saved swap can't be changed or removed" {
+  var before = sample(:closed)
+  before.swaps.put(("show", "1"), swap_by("another secretary"))
+  expect not is_allowed_from(before, "secretary", db => db.swaps.remove(("show", "1")))
+  expect not is_allowed_from(before, "secretary", db => {
+    db.swaps.put(("show", "1"), swap_by("secretary"))
+  })
 }

@@ -1,12 +1,13 @@
-// What's on the walls. That isn't saved, but is worked out from the verdict and the withdrawals, so
-// it can't disagree with them.
+// What's on the walls. That isn't saved, but is worked out from the verdict, the withdrawals and
+// the swaps, so it can't disagree with them.
 part selection_claims
 
 import ../share/measures { Layout }
 import ../share/standing { Standing }
 import ./access
+import ./account
 import ./jury/hanging { Hanging, Placed, Work }
-import ./state { State, Withdrawal }
+import ./state { State }
 import ./validity { is_valid }
 
 pub data Placing { key painting_id: Text, standing: Standing }
@@ -14,9 +15,17 @@ pub data Placing { key painting_id: Text, standing: Standing }
 // A painting that has to be carried. Each end is a wall's position, or none for the reserves.
 pub data Move { painting_id: Text, from: Size?, to: Size? }
 
-// What one withdrawal did. `withdrawn` is a painting's id, and `vacated` is the wall that it hung
-// on. `moves` has the other paintings, in the jury's order.
-pub data Change { key withdrawn: Text, at: Moment, vacated: Size?, moves: List<Move> }
+// Something that was done after the close. The ids are paintings', and `secretary` is a name.
+pub type Act =
+  | withdrawal(painting_id: Text)
+  | swap(one_id: Text, other_id: Text, secretary: Text)
+
+// `id` sorts after those of earlier events.
+pub data Event { id: Text, at: Moment, act: Act }
+
+// What one event did. `vacated` is the wall that a withdrawn painting hung on, and `moves` has the
+// other paintings, in the jury's order.
+pub data Change { event: Event, vacated: Size?, moves: List<Move> }
 
 // `placings` are in the jury's order, and `changes` are oldest first.
 pub data Selection { placings: List<Placing>, changes: List<Change> }
@@ -31,76 +40,76 @@ pub fn of(db: State, exhibition_id: Str) -> Selection? {
   claim if succeeds and is_valid(db) and result is some(chosen) {
     show?.plan.layout is some(layout)
       and db.verdicts.row(exhibition_id)?.order is some(ids)
-      and chosen.is_right_for(db, layout, ids)
+      and chosen.is_right_for(db, exhibition_id, layout, ids)
   }
 
   verdict = try access.verdict(db, exhibition_id)
-  select(db, access.exhibition(db, exhibition_id).plan.layout, verdict.order)
+  select(db, exhibition_id, access.exhibition(db, exhibition_id).plan.layout, verdict.order)
 }
 
-fn select(db: State, layout: Layout, ids: [Text]) -> Selection {
+// The same walls, for deciding on a swap. This refuses an exhibition whose vote isn't closed.
+pub fn hanging_of(db: State, exhibition_id: Str) -> Hanging {
+  layout = access.exhibition_at(db, exhibition_id, :closed).plan.layout
+  ids = (access.verdict(db, exhibition_id) else panic("a closed vote has its verdict")).order
+  replay(layout, ids.map(id => work_for(db, id)), history(db, exhibition_id, ids)).0
+}
+
+fn select(db: State, exhibition_id: Str, layout: Layout, ids: [Text]) -> Selection {
   claim if every id in ids { db.paintings.row(id) is not none } { succeeds }
-  claim if succeeds and ids.all_distinct(id => id) { result.is_right_for(db, layout, ids) }
+  claim if succeeds and ids.all_distinct(id => id) {
+    result.is_right_for(db, exhibition_id, layout, ids)
+  }
 
   order = ids.map(id => work_for(db, id))
-  (hung, changes) = replay(layout, order, withdrawals_among(db, ids))
+  (hung, changes) = replay(layout, order, history(db, exhibition_id, ids))
   placings = hung.works.map(it => Placing { painting_id: it.work.id, standing: it.standing })
   chosen = Selection { placings, changes }
-  proof always_fair(layout, order, chosen.changes.map(it => it.withdrawn))
+  proof always_fair(layout, order, chosen.changes.map(it => it.event))
   prove identical(chosen.works(db), hung.works)
   chosen
 }
 
-// Hangs the walls, and then takes each withdrawal in turn.
-fn replay(
-  layout: Layout,
-  order: [Work],
-  withdrawals: [(Text, Withdrawal)],
-) -> (Hanging, List<Change>) {
-  spec gone = withdrawals.map(it => it.0)
-  claim result.0.layout == layout and result.0.works == hanging_after(layout, order, gone)
-  claim result.1.map(it => it.withdrawn) == gone
+// Hangs the walls, and then takes each event in turn.
+fn replay(layout: Layout, order: [Work], events: [Event]) -> (Hanging, List<Change>) {
+  claim result.0.layout == layout and result.0.works == hanging_after(layout, order, events)
+  claim result.1.map(it => it.event) == events
 
   var hung = hanging.hang(layout, order), changes = List<Change>()
-  for at, (id, withdrawal) in withdrawals {
-    // So far, it's the hanging that the rules allow after the earlier withdrawals.
-    invariant hung.layout == layout and hung.works == hanging_after(layout, order, gone[..at])
+  for at, event in events {
+    // So far, it's the hanging that the rules allow after the earlier events.
+    invariant hung.layout == layout and hung.works == hanging_after(layout, order, events[..at])
 
     was = hung.works.map(it => it.standing.wall())
-    vacated = hung.wall_of(id)
-    hung.withdraw(id)
-    changes.push(Change {
-      withdrawn: id,
-      at: withdrawal.at,
-      vacated,
-      moves: moves_since(was, hung),
-    })
+    vacated = if event.act is :withdrawal(id) { hung.wall_of(id) } else { none }
+    match event.act {
+      :withdrawal(id) => hung.withdraw(id)
+      :swap(one_id, other_id, _) => hung.swap(one_id, other_id)
+    }
+
+    changes.push(Change { event, vacated, moves: moves_since(was, hung) })
   }
 
   (hung, changes)
 }
 
-// Oldest first, each with its painting's id.
-fn withdrawals_among(db: State, ids: [Text]) -> List<(Text, Withdrawal)> {
+// All that has been done since the close, oldest first. `ids` is the jury's order.
+fn history(db: State, exhibition_id: Str, ids: [Text]) -> List<Event> {
   claim if every id in ids { db.paintings.row(id) is not none } { succeeds }
-  claim if succeeds { are_the_withdrawals(result.map(it => it.0), db, ids) }
+  claim if succeeds { is_the_history(result, db, exhibition_id, ids) }
 
-  var found = List<(Text, Withdrawal)>()
-  for at, id in ids {
-    invariant every it in found {
-      ids[..at].has(it.0) and db.paintings.row(it.0)?.withdrawal == it.1
+  var events = List<Event>()
+  for id in ids {
+    if access.painting(db, id).withdrawal is some(it) {
+      events.push(Event { id: it.id, at: it.at, act: :withdrawal(id) })
     }
-
-    invariant every done in ids[..at] {
-      db.paintings.row(done)?.withdrawal is none or any it in found { it.0 == done }
-    }
-
-    invariant if ids.all_distinct(it => it) { found.all_distinct(it => it.0) }
-
-    if access.painting(db, id).withdrawal is some(withdrawal) { found.push((id, withdrawal)) }
   }
 
-  found.sorted_by(((_, withdrawal)) => withdrawal.id)
+  for (id, it) in access.swaps(db, exhibition_id) {
+    secretary = account.name_of(db, it.secretary_id)
+    events.push(Event { id, at: it.at, act: :swap(it.one_id, it.other_id, secretary) })
+  }
+
+  events.sorted_by(event => event.id)
 }
 
 // `was` has the wall that each work was on.

@@ -2,11 +2,11 @@
 part of selection
 
 // `ids` is the jury's order.
-spec fn Selection.is_right_for(self, db: State, layout: Layout, ids: [Text]) -> Bool {
+spec fn Selection.is_right_for(self, db: State, exhibition_id: Text, layout: Layout, ids: [Text]) -> Bool {
   @placings.map(it => it.painting_id) == ids
     and @marks_the_withdrawn(db)
     and hanging.is_fair(layout, @works(db))
-    and @follows_the_jury(db, layout, ids)
+    and @follows_the_jury(db, exhibition_id, layout, ids)
 }
 
 spec fn Selection.marks_the_withdrawn(self, db: State) -> Bool {
@@ -15,11 +15,11 @@ spec fn Selection.marks_the_withdrawn(self, db: State) -> Bool {
   }
 }
 
-// It's the one hanging that the rules allow, after all of the withdrawals, oldest first.
-spec fn Selection.follows_the_jury(self, db: State, layout: Layout, ids: [Text]) -> Bool {
-  gone = @changes.map(it => it.withdrawn)
-  are_the_withdrawals(gone, db, ids)
-    and @works(db) == hanging_after(layout, ids.map(id => saved_work(db, id)), gone)
+// It's the one hanging that the rules allow, after all of the withdrawals and swaps, oldest first.
+spec fn Selection.follows_the_jury(self, db: State, exhibition_id: Text, layout: Layout, ids: [Text]) -> Bool {
+  events = @changes.map(it => it.event)
+  is_the_history(events, db, exhibition_id, ids)
+    and @works(db) == hanging_after(layout, ids.map(id => saved_work(db, id)), events)
 }
 
 spec fn Selection.works(self, db: State) -> [Placed] {
@@ -32,53 +32,71 @@ spec fn saved_work(db: State, id: Text) -> Work {
   Work { id, painter: painting.painter_id, width: painting.details.width }
 }
 
-spec fn are_the_withdrawals(gone: [Text], db: State, ids: [Text]) -> Bool {
-  (every id: Text {
-    gone.has(id) == (ids.has(id) and db.paintings.row(id)?.withdrawal is not none)
-  })
-    and (if ids.all_distinct(id => id) { gone.all_distinct(id => id) })
-    and gone.sorted((a, b) => withdrawal_id(db, a) < withdrawal_id(db, b))
+// It has each saved withdrawal and swap once, in the order of their ids, and nothing else.
+spec fn is_the_history(events: [Event], db: State, exhibition_id: Text, ids: [Text]) -> Bool {
+  (every event: Event { events.has(event) == is_saved(event, db, exhibition_id, ids) })
+    and (if ids.all_distinct(id => id) { events.all_distinct(event => event) })
+    and events.sorted((a, b) => a.id < b.id)
 }
 
-spec fn withdrawal_id(db: State, painting_id: Text) -> Text {
-  db.paintings.row(painting_id)?.withdrawal?.id else ""
+// A swap comes with the name of the secretary who made it.
+spec fn is_saved(event: Event, db: State, exhibition_id: Text, ids: [Text]) -> Bool {
+  match event.act {
+    :withdrawal(id) => ids.has(id)
+      and db.paintings.row(id)?.withdrawal is some(saved)
+      and (event.id, event.at) == (saved.id, saved.at)
+    :swap(one_id, other_id, secretary) => db.swaps.row((exhibition_id, event.id)) is some(saved)
+      and (one_id, other_id, event.at) == (saved.one_id, saved.other_id, saved.at)
+      and secretary == (db.names.row(saved.secretary_id) else "")
+  }
 }
 
-spec fn hanging_after(layout: Layout, order: [Work], gone: [Text]) -> [Placed] {
-  id = gone.last() else return hanging.at_the_close(layout, order)
-  hanging.after_withdrawing(layout, hanging_after(layout, order, gone[..gone.size - 1]), id)
+spec fn hanging_after(layout: Layout, order: [Work], events: [Event]) -> [Placed] {
+  event = events.last() else return hanging.at_the_close(layout, order)
+  before = hanging_after(layout, order, events[..events.size - 1])
+  match event.act {
+    :withdrawal(id) => hanging.after_withdrawing(layout, before, id)
+    :swap(one_id, other_id, _) => hanging.after_swapping(layout, before, one_id, other_id)
+  }
 }
 
-// After any run of withdrawals, one more leaves every other first work on its wall.
+// After any run of withdrawals and swaps, one more withdrawal leaves every other first work on its
+// wall.
 pub proof fn a_withdrawal_moves_no_other_first(
   layout: Layout,
   order: [Work],
-  gone: [Text],
-  id: Text,
+  events: [Event],
+  next: Event,
 ) {
-  spec before = hanging_after(layout, order, gone)
-  claim hanging.spares_the_others(before, hanging_after(layout, order, gone + [id]), id)
+  spec before = hanging_after(layout, order, events)
+  claim if next.act is :withdrawal(id) {
+    hanging.spares_the_others(before, hanging_after(layout, order, events + [next]), id)
+  }
 
-  always_fair(layout, order, gone)
-  hanging.a_withdrawal_is_fair(layout, before, id)
+  always_fair(layout, order, events)
+  if next.act is :withdrawal(id) { hanging.a_withdrawal_is_fair(layout, before, id) }
 }
 
 // ## Lemmas
 
-proof fn always_fair(layout: Layout, order: [Work], gone: [Text]) {
-  spec works = hanging_after(layout, order, gone)
+proof fn always_fair(layout: Layout, order: [Work], events: [Event]) {
+  spec works = hanging_after(layout, order, events)
   claim hanging.is_fair(layout, works) and works.size == order.size
   claim every at, it in works { it.work == order[at] }
   claim if order.all_distinct(work => work.id) {
-    every it in works { (it.standing is :withdrawn) == gone.has(it.work.id) }
+    every it in works {
+      (it.standing is :withdrawn) == any event in events { event.act == :withdrawal(it.work.id) }
+    }
   }
 
-  if gone.size == 0 {
+  if events.size == 0 {
     hanging.the_close_is_fair(layout, order)
     return
   }
 
-  earlier = gone[..gone.size - 1]
+  earlier = events[..events.size - 1]
   always_fair(layout, order, earlier)
-  hanging.a_withdrawal_is_fair(layout, hanging_after(layout, order, earlier), gone[gone.size - 1])
+  if events[events.size - 1].act is :withdrawal(id) {
+    hanging.a_withdrawal_is_fair(layout, hanging_after(layout, order, earlier), id)
+  }
 }

@@ -106,6 +106,9 @@ pub data SkippedPair { winner_id: Text, loser_id: Text }
 // unanimous one would tell how everyone voted.
 pub data Verdict { order: List<Text>, locked_count: Int, skipped: List<SkippedPair> }
 
+// Two paintings that a secretary moved, each to the other's wall.
+pub data Swap { one_id: Text, other_id: Text, secretary_id: Text, at: Moment }
+
 pub type State {
   // By user id. Show these to others, and not email addresses.
   pub names: store.Table<Text, UserName> = store.Table(),
@@ -117,6 +120,9 @@ pub type State {
   // By the ids of the exhibition and the voter. main.stet lists all that can look inside one.
   pub ballots: store.Table<(Text, Text), Private<Ballot>> = store.Table(),
   pub verdicts: store.Table<Text, Verdict> = store.Table(),  // by exhibition id
+
+  // By the exhibition's id and its own, which sorts after those of earlier swaps and withdrawals.
+  pub swaps: store.Table<(Text, Text), Swap> = store.Table(),
 }
 
 pub State is store.Tables
@@ -166,7 +172,7 @@ pub State is saved_state.Stored {
   // shows that no mutation can break that rule, since each checks first and refuses in plain words.
   fn rules(before: State, after: State, edit tx: saved_state.Tx) {
     // A new table won't compile until it's listed here.
-    State { names, exhibitions, paintings: _, ballots: _, verdicts: _ } = after
+    State { names, exhibitions, paintings: _, ballots: _, verdicts: _, swaps: _ } = after
     is_secretary = tx.role >= Role.secretary.rank()
     only_own_name = names.all_changes(before.names, (id, _, _) => id == tx.user_id)
     same_exhibitions = exhibitions.all_changes(before.exhibitions, (_, _, _) => false)
@@ -266,6 +272,12 @@ pub State is saved_state.Stored {
       rules.closing_has_a_quorum(before, after),
     )
     proved require kept_quorum
+
+    kept_swaps = tx.keeps_rule(
+      "only a secretary swaps paintings, in their own name and after the close, and that's final",
+      rules.swaps_are_signed_and_final(before, after, tx.user_id, is_secretary),
+    )
+    proved require kept_swaps
 
     // The `if` leaves out the tests that break a rule on purpose.
     if not tx.skips_proof {

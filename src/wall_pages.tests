@@ -10,7 +10,7 @@ import ./walls { Painter, counted, east_and_west, judged, planned, seven_paintin
 with scenarios, test_tabs
 
 // Each wall's name and hanging list, as in "Door: Hills 0–100 cm".
-fn hanging_lists(tab: BrowserTab) -> List<Text> {
+pub fn hanging_lists(tab: BrowserTab) -> List<Text> {
   names = tab.texts(css(".one-wall h2"))
   List.filled_by(names.size, at => {
     wall = ".one-wall:nth-child({at + 1})"

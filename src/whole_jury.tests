@@ -132,7 +132,7 @@ test "a whole exhibition agrees with a slow model" (seed: u32) with scenarios {
       chosen = show.overview().selection else panic("it's closed")
       expect chosen.placings == placings(next, order, remaining)
       change = chosen.changes.last() else panic("something was withdrawn")
-      expect change.withdrawn == gone.id and change.vacated == model.wall_of(gone)
+      expect change.event.act == :withdrawal(gone.id) and change.vacated == model.wall_of(gone)
       expect change.moves
         == remaining
           .map(it => Move { painting_id: it.id, from: model.wall_of(it), to: next.wall_of(it) })

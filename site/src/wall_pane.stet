@@ -111,14 +111,22 @@ view Changes(show: Overview, changes: List<Change>) {
   <section class="stack" id="changes">
     <h2>"Since the vote closed"</h2>
     <ol class="list">
-      for change in changes.reversed() {
+      for change in changes.reversed() key change.event.id {
         <li>
           <div>
-            <p>{describe(show, change)}</p>
-            if show.entries.first_where(it => it.id == change.withdrawn)?.notice is some(notice) {
-              <WithdrawalNotice notice={notice}/>
+            match change.event.act {
+              :withdrawal(id) => {
+                <p>{describe_withdrawal(show, id, change)}</p>
+                if show.entries.first_where(it => it.id == id)?.notice is some(notice) {
+                  <WithdrawalNotice notice={notice}/>
+                }
+              }
+              :swap(_, _, secretary) => {
+                <p>{describe_moves(show, change.moves)}</p>
+                <p>"Swapped by " <bdi>{secretary}</bdi> ", as secretary."</p>
+              }
             }
-            <small>{locale.date_time(change.at)}</small>
+            <small>{locale.date_time(change.event.at)}</small>
           </div>
         </li>
       }
@@ -129,7 +137,7 @@ view Changes(show: Overview, changes: List<Change>) {
 // What a secretary withdrew before the count never reached the wall, but may have changed who did.
 view EarlierChanges(show: Overview, changes: List<Change>) {
   live left_out = show.entries.filter(entry => {
-    entry.notice is not none and not changes.any(it => it.withdrawn == entry.id)
+    entry.notice is not none and not changes.any(it => it.event.act == :withdrawal(entry.id))
   })
 
   if not @left_out.is_empty() {
@@ -149,19 +157,22 @@ view EarlierChanges(show: Overview, changes: List<Change>) {
   }
 }
 
-fn describe(show: Overview, change: Change) -> Text {
-  withdrawn = quoted_title(show, change.withdrawn)
-  var text = match change.vacated {
+fn describe_withdrawal(show: Overview, id: Str, change: Change) -> Text {
+  withdrawn = quoted_title(show, id)
+  text = match change.vacated {
     some(wall) => "{withdrawn} was withdrawn, and left {show.plan.layout.walls[wall].name}."
     none => "{withdrawn} was withdrawn from the reserves."
   }
 
-  // What came in is told first, since it's why anything else had to go.
-  for move in change.moves.sorted_by(it => it.from is not none) {
-    text.add(" {quoted_title(show, move.painting_id)} {journey(show.plan.layout.walls, move)}.")
-  }
+  if change.moves.is_empty() { text } else { "{text} {describe_moves(show, change.moves)}" }
+}
 
-  text
+// What came in is told first, since it's why anything else had to go.
+fn describe_moves(show: Overview, moves: [Move]) -> Text {
+  moves
+    .sorted_by(move => move.from is not none)
+    .map(move => "{quoted_title(show, move.painting_id)} {journey(show.plan.layout.walls, move)}.")
+    .join(" ")
 }
 
 fn journey(walls: [Wall], move: Move) -> Text {

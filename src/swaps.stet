@@ -1,0 +1,55 @@
+// A secretary's swapping of two paintings between walls.
+import calls
+import server/backend { Staff, Tx }
+import ../share/measures { Wall }
+import ./access
+import ./jury/hanging { Obstacle }
+import ./selection
+import ./state { State, Swap }
+
+// A painting, and the position of the wall that the secretary saw it on.
+pub data Pick { painting_id: Text, wall: Size }
+
+export mutation swap(
+  _secretary: Staff,
+  edit db: State,
+  edit tx: Tx,
+  exhibition_id: Text,
+  one: Pick,
+  other: Pick,
+) {
+  hung = selection.hanging_of(db, exhibition_id)
+  for pick in [one, other] {
+    if access.painting(db, pick.painting_id).exhibition_id != exhibition_id {
+      fail calls.invalid("{quoted_title(db, pick.painting_id)} isn’t in this exhibition.")
+    }
+
+    if hung.wall_of(pick.painting_id) is some(wall) and wall != pick.wall {
+      (title, name) = (quoted_title(db, pick.painting_id), hung.layout.walls[wall].name)
+      fail calls.invalid(
+        "{title} has moved to {name} since you picked it, so your swap wasn’t made."
+      )
+    }
+  }
+
+  (one_id, other_id) = (one.painting_id, other.painting_id)
+  if hung.obstacle_to_swap(one_id, other_id) is some(obstacle) {
+    fail calls.invalid(explain(db, hung.layout.walls, obstacle))
+  }
+
+  saved = Swap { one_id, other_id, secretary_id: tx.user_id, at: tx.now }
+  db.swaps.insert((exhibition_id, tx.new_id()), saved)
+}
+
+fn explain(db: State, walls: [Wall], obstacle: Obstacle) -> Text {
+  match obstacle {
+    :not_hung(id) if access.painting(db, id).withdrawal is none =>
+      "{quoted_title(db, id)} is in reserve, so it can’t be swapped."
+    :not_hung(id) => "{quoted_title(db, id)} has been withdrawn, so it can’t be swapped."
+    :same_wall => "Choose two paintings that hang on different walls."
+    :overfills(at, needed) => "{walls[at].name} would need {needed.with_commas()} cm, and has only {walls[at].width.with_commas()} cm."
+    :leaves_out(id) => "That swap would leave {quoted_title(db, id)} in reserve, though it would then be owed a place."
+  }
+}
+
+fn quoted_title(db: State, id: Str) -> Text { "“{access.painting(db, id).details.title}”" }
