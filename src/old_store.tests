@@ -12,7 +12,9 @@ import ./exhibitions
 import ./helpers { Show }
 import ./main { play_with_files }
 import ./reset
+import ./swaps { refusal }
 import ./voting
+import ./wall_pages { hanging_lists }
 
 with scenarios
 
@@ -165,5 +167,16 @@ test "a vote that closed before there were swaps keeps its walls and its change"
     ]
     expect show.bo.open_tab(show.address()).texts(css("#changes p"))
       == ["“Sea” was withdrawn, and left Door. “Palms” came in on Door."]
+  })
+}
+
+test "a vote that closed before there were swaps takes one after its withdrawal" with test_tabs {
+  play_on_no_swaps_store(show => {
+    expect refusal(show, show.swapping("Palms", "Boats"))
+      == "Front would need 260 cm, and has only 250 cm."
+    back_in("di").send(show.withdrawing("Rain"))
+    show.secretary.send(show.swapping("Palms", "Boats"))
+    expect hanging_lists(show.bo.open_tab(show.address()))[..2]
+      == ["Front: Market 35–95 cm, Palms 105–215 cm", "Door: Boats 10–100 cm"]
   })
 }

@@ -48,7 +48,7 @@ fn explain(db: State, walls: [Wall], obstacle: Obstacle) -> Text {
     :not_hung(id) => "{quoted_title(db, id)} has been withdrawn, so it can’t be swapped."
     :same_wall => "Choose two paintings that hang on different walls."
     :overfills(at, needed) => "{walls[at].name} would need {needed.with_commas()} cm, and has only {walls[at].width.with_commas()} cm."
-    :leaves_out(id) => "That swap would leave {quoted_title(db, id)} in reserve, though it would then be owed a place."
+    :leaves_out(id) => "That swap would make room for {quoted_title(db, id)}, which is in reserve. Works aren’t shuffled to make room."
   }
 }
 

@@ -1,8 +1,11 @@
 // Swaps, in an exhibition that the owner worked out by hand.
+import calls { ExportCall }
+import tasks
 import test_tabs { css }
-import server/scenarios
+import server/scenarios { anonymous, kill, start, wait }
 import ./account { signed_in }
-import ./helpers { Show }
+import ./exhibitions
+import ./helpers { Show, spring }
 import ./main { play }
 import ./people { invited }
 import ./wall_pages { hanging_lists }
@@ -46,5 +49,159 @@ test "the lists, the drawings and the count follow a swap, and members see who m
     tab.click("The count")
     expect tab.texts(css("#order tbody tr > *"))[..6]
       == ["Sea", "ann", "Hung as a first work", "Front", "100", "1"]
+  })
+}
+
+test "a later withdrawal finds a swapped painting on its new wall, and a restart changes nothing"
+    with test_tabs {
+  play(() => {
+    show = counted(sea_by_the_door())
+    show.secretary.send(show.swapping("Sea", "Boats"))
+    wait(1h)
+    show.cy.send(show.withdrawing("Boats"))
+    seen = show.overview()
+    kill()
+    start([])
+    expect show.overview() == seen and show.standings()[6] == "Palms extra on Door"
+
+    tab = show.bo.open_tab(show.address())
+    expect hanging_lists(tab)[1] == "Door: Palms 0–110 cm"
+    expect tab.texts(css("#changes p")) == [
+      "“Boats” was withdrawn, and left Door. “Palms” came in on Door.",
+      "“Sea” moved from Door to Front. “Boats” moved from Front to Door.",
+      "Swapped by sam, as secretary.",
+    ]
+    expect tab.texts(css("#changes small")) == ["Mar 1, 2027, 10:00 AM", "Mar 1, 2027, 9:00 AM"]
+  })
+}
+
+// What the secretary is told. A refusal has to leave everything as it was.
+pub fn refusal(show: Show, call: ExportCall<()>) -> Text {
+  before = show.overview()
+  show.secretary.send(call) catch e {
+    expect show.overview() == before
+    return e.message
+  }
+
+  panic("the swap was taken")
+}
+
+test "a withdrawal can make room for a swap, after which a first is still a first" with test_tabs {
+  play(() => {
+    show = counted(sea_by_the_door())
+    expect refusal(show, show.swapping("Sea", "Market"))
+      == "Front would need 280 cm, and has only 250 cm."
+    show.cy.send(show.withdrawing("Boats"))
+    show.secretary.send(show.swapping("Sea", "Market"))
+    expect show.standings() == [
+      "Sea first on Front", "Hills first on Back", "Boats withdrawn", "Market extra on Door",
+      "Rain first on Front", "Drums reserve", "Palms reserve",
+    ]
+    expect hanging_lists(show.ann.open_tab(show.address()))[..2]
+      == ["Front: Sea 35–135 cm, Rain 145–215 cm", "Door: Market 25–85 cm"]
+  })
+}
+
+test "a swap needs two of the exhibition's paintings that hang on different walls, and fit" {
+  play(() => {
+    show = counted(sea_by_the_door())
+    for (one, other, reason) in [
+      ("Sea", "Hills", "Door would need 120 cm, and has only 110 cm."),
+      ("Boats", "Rain", "Choose two paintings that hang on different walls."),
+      ("Sea", "Sea", "Choose two paintings that hang on different walls."),
+      ("Sea", "Palms", "“Palms” is in reserve, so it can’t be swapped."),
+    ] {
+      expect refusal(show, show.swapping(one, other)) == reason
+      expect refusal(show, show.swapping(other, one)) == reason
+    }
+
+    elsewhere = Show { ..show, id: show.secretary.send(Server.exhibitions.create(spring)) }
+    _ = show.cy.send(elsewhere.entering("Sky", 90))
+    expect refusal(show, Server.swaps.swap(show.id, show.pick("Sea"), elsewhere.pick("Sky")))
+      == "“Sky” isn’t in this exhibition."
+
+    swapping = show.swapping("Sea", "Boats")
+    show.cy.send(show.withdrawing("Boats"))
+    expect refusal(show, swapping) == "“Boats” has been withdrawn, so it can’t be swapped."
+  })
+}
+
+test "only a secretary swaps, and only once the vote is closed" {
+  play(() => {
+    show = sea_by_the_door()
+    expect refusal(show, show.swapping("Sea", "Boats")) == "The vote is still open."
+    show.secretary.send(show.closing_vote())
+    expect show.ann.post_call(show.swapping("Sea", "Boats")).status() == 403
+    expect anonymous().post_call(show.swapping("Sea", "Boats")).status() == 401
+    expect show.overview().selection?.changes.size == 0
+  })
+}
+
+test "swapping the same two again puts them back, and both swaps are listed" {
+  play(() => {
+    show = counted(sea_by_the_door())
+    at_the_close = show.standings()
+    for _ in 0..2 { show.secretary.send(show.swapping("Sea", "Boats")) }
+    expect show.standings() == at_the_close and show.overview().selection?.changes.size == 2
+  })
+}
+
+test "a swap is refused if either painting has left the wall where the secretary saw it" {
+  play(() => {
+    show = counted(sea_by_the_door())
+    show.cy.send(show.withdrawing("Boats"))
+    late = [show.swapping("Market", "Hills"), show.swapping("Hills", "Market")]
+    show.secretary.send(show.swapping("Rain", "Hills"))
+    for call in late {
+      expect refusal(show, call)
+        == "“Hills” has moved to Front since you picked it, so your swap wasn’t made."
+    }
+  })
+}
+
+// NOTES.md asks about this.
+test "a swap that would make room for a reserve is refused" {
+  play(() => {
+    show = counted(judged(planned(0, [("East", 100), ("West", 100)]), [
+      ("Sea", :ann, 40),
+      ("Hills", :bo, 40),
+      ("Boats", :cy, 60),
+      ("Rain", :di, 60),
+    ]))
+
+    expect refusal(show, show.swapping("Sea", "Boats"))
+      == "That swap would make room for “Rain”, which is in reserve. Works aren’t shuffled to make room."
+  })
+}
+
+test "of two secretaries who swap the same two at once, just one does" {
+  play(() => {
+    show = counted(sea_by_the_door())
+    racers = [
+      (copy show.secretary, show.swapping("Sea", "Boats")),
+      (signed_in("admin"), show.swapping("Boats", "Sea")),
+    ]
+    simulate(only: [], () => {
+      statuses = tasks.map_index(2, i => racers[i].0.post_call(racers[i].1).status())
+      expect statuses.count(it => it == 200) == 1 and show.overview().selection?.changes.size == 1
+      expect show.standings()[0] == "Sea first on Front"
+    })
+  })
+}
+
+test "a swap that races a withdrawal is either made before it, or refused" {
+  play(() => {
+    show = counted(sea_by_the_door())
+    racers = [
+      (copy show.secretary, show.swapping("Sea", "Boats")),
+      (copy show.cy, show.withdrawing("Boats")),
+    ]
+    simulate(only: [], () => {
+      statuses = tasks.map_index(2, i => racers[i].0.post_call(racers[i].1).status())
+      (is_swapped, standings) = (statuses[0] == 200, show.standings())
+      expect statuses[1] == 200 and standings[2] == "Boats withdrawn"
+      expect standings[0] == if is_swapped { "Sea first on Front" } else { "Sea first on Door" }
+      expect standings[6] == if is_swapped { "Palms extra on Door" } else { "Palms reserve" }
+    })
   })
 }
