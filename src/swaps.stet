@@ -10,6 +10,12 @@ import ./state { State, Swap }
 // A painting, and the position of the wall that the secretary saw it on.
 pub data Pick { painting_id: Text, wall: Size }
 
+// The paintings that this one can be swapped with, in the jury's order.
+export query partners(_secretary: Staff, db: State, exhibition_id: Text, painting_id: Text) -> List<Text> {
+  hung = selection.hanging_of(db, exhibition_id)
+  hung.works.map(it => it.work.id).filter(id => hung.obstacle_to_swap(painting_id, id) is none)
+}
+
 export mutation swap(
   _secretary: Staff,
   edit db: State,

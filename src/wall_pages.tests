@@ -138,7 +138,7 @@ test "the walls are drawn to one scale, on a desk, on a phone and on paper" {
 }
 
 // Thirty paintings of 30 cm, on two walls with long names.
-fn crowded() -> Show {
+pub fn crowded() -> Show {
   names = ["N", "W"].map(letter => letter.repeat(40))
   show = planned(5, [(names[0][..], 900), (names[1][..], 600)])
   counted(judged(show, List.filled_by(30, at => ("Study", Painter.all[at % 3], Length(30)))))

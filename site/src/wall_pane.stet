@@ -6,14 +6,19 @@ import ../../src/exhibitions { Overview }
 import ../../src/selection { Change, Move, Selection }
 import ./entry_rows { EntryLine, WithdrawalNotice }
 import ./plan_parts { cm }
+import ./swap_dialog { SwapDialog }
 import ./wall_drawing { Scale, WallDrawing }
 import ./wall_plan { Ranked, WallPlan, ranked, wall_plans }
 
-pub view WallPane(show: Overview, chosen: Selection) {
+pub view WallPane(show: Overview, chosen: Selection, is_secretary: Bool) {
   live works = ranked(show.entries, chosen)
   live plans = wall_plans(show.plan.layout, @works)
   live scale = Scale.of(@plans)
   live reserves = @works.filter(work => work.standing is :reserve)
+  live can_swap = is_secretary and show.plan.layout.walls.size > 1
+
+  // This is a copy, so it keeps the wall where the secretary saw the painting.
+  var picked: Ranked? = none
 
   <div class="sections">
     <div class="stack">
@@ -28,7 +33,9 @@ pub view WallPane(show: Overview, chosen: Selection) {
       </div>
     </div>
     <div class="sections" id="hung">
-      for plan in @plans key plan.wall.id { <OneWall plan={plan} scale={@scale}/> }
+      for plan in @plans key plan.wall.id {
+        <OneWall plan={plan} scale={@scale} can_swap={@can_swap} on.pick={@picked = value}/>
+      }
     </div>
     <div class="with-aside">
       <Reserves reserves={@reserves} gap={show.plan.layout.gap}/>
@@ -38,6 +45,9 @@ pub view WallPane(show: Overview, chosen: Selection) {
       </aside>
     </div>
   </div>
+  if @picked is some(work) {
+    <SwapDialog show={show} works={@works} picked={work} on.close={@picked = none}/>
+  }
 }
 
 view Totals(plans: List<WallPlan>, reserve_count: Int) {
@@ -52,7 +62,7 @@ view Totals(plans: List<WallPlan>, reserve_count: Int) {
   </dl>
 }
 
-view OneWall(plan: WallPlan, scale: Scale) {
+view OneWall(plan: WallPlan, scale: Scale, can_swap: Bool, on.pick: Ranked) {
   <section class="stack one-wall">
     <hgroup>
       <h2>{plan.wall.name}</h2>
@@ -64,12 +74,12 @@ view OneWall(plan: WallPlan, scale: Scale) {
     if plan.spots.is_empty() {
       <p class="muted">"This wall is empty."</p>
     } else {
-      <HangingList plan={plan}/>
+      <HangingList plan={plan} can_swap={can_swap} on.pick={on.pick(value)}/>
     }
   </section>
 }
 
-view HangingList(plan: WallPlan) {
+view HangingList(plan: WallPlan, can_swap: Bool, on.pick: Ranked) {
   <ol class="list" aria-label="{plan.wall.name}, from left to right">
     for spot in plan.spots key spot.work.id {
       entry = spot.work.entry
@@ -78,9 +88,16 @@ view HangingList(plan: WallPlan) {
           if entry.is_mine { <span class="badge primary">"Yours"</span> }
           if spot.work.standing is :extra(_) { <span class="badge">"Extra work"</span> }
         </EntryLine>
-        <span class="number muted">
-          "{spot.left.with_commas()}–{cm(spot.left + entry.details.width)}"
-        </span>
+        <div class="row-end">
+          <span class="number muted">
+            "{spot.left.with_commas()}–{cm(spot.left + entry.details.width)}"
+          </span>
+          if can_swap {
+            <button class="small screen-only" aria-label="Swap {entry.details.title}" on.click={on.pick(spot.work)}>
+              "Swap"
+            </button>
+          }
+        </div>
       </li>
     }
   </ol>
