@@ -1,7 +1,7 @@
 // How a secretary makes a swap on the page. swaps.tests has the exhibition.
 import test_tabs { css }
 import server/scenarios { becomes_true, wait }
-import ./account { signed_in }
+import ./account { joined, signed_in }
 import ./helpers { closed }
 import ./main { play }
 import ./swaps { sea_by_the_door }
@@ -107,5 +107,14 @@ test "on a phone a swap needs no sideways scrolling, and its buttons aren't prin
     expect tab.count(css("#changes li")) == 1
     tab.set_printing(true)
     expect not tab.is_visible(css("button", text: "Swap"))
+  })
+}
+
+test "the guide explains swapping" {
+  play(() => {
+    tab = joined("ann").open_tab("/how-it-works")
+    for rule in ["a secretary can swap two paintings", "would make room for a reserve is refused"] {
+      expect tab.has_text(css(".guide"), rule)
+    }
   })
 }

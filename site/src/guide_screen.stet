@@ -34,6 +34,9 @@ view Guide() at "/how-it-works" in Shell {
     <Point title="Extras make way" icon={icons.move_horizontal}>
       "After that, extra works stay on their walls, in the jury’s order, if they still fit. Those that gave way, and then the reserves, go on the wall that fits best, if any does. Nobody loses their only place. A secretary can withdraw a painting for its painter, and everyone sees who did and why."
     </Point>
+    <Point title="Swapping two paintings" icon={icons.arrow_left_right}>
+      "Once the vote is closed, a secretary can swap two paintings that hang on different walls, if each fits once the other has left. Nothing else moves or comes down, a first work stays a first, and the jury’s order stays as it was. A swap that would make room for a reserve is refused. Everyone sees who made each swap, and a later withdrawal finds each painting on its new wall."
+    </Point>
   </div>
 }
 
