@@ -1,6 +1,6 @@
 // Takes the server through random exhibitions beside a slow model, which is written from NOTES.md
 // and shares no code with it. This covers what the proofs leave out: that a fair request succeeds,
-// that ids sort in the order of entry and of withdrawal, and what each withdrawal is said to do.
+// that ids sort in the order in which things were done, and what each change is said to have moved.
 import calls { Seen }
 import random
 import server/scenarios { TestClient, kill, start }
@@ -12,6 +12,7 @@ import ./jury/slow_hanging { ModelWalls }
 import ./main { play }
 import ./paintings
 import ./selection { Move, Placing }
+import ./swaps { Pick }
 import ./voting
 
 data Piece { id: Text, painter: Int, width: Int }
@@ -59,6 +60,31 @@ fn withdraw(show: Show, painter: TestClient, id: Text, is_absent: Bool = false) 
   } else {
     painter.send(Server.paintings.withdraw(id))
   }
+}
+
+fn moves(before: ModelWalls, after: ModelWalls, remaining: [Work]) -> List<Move> {
+  remaining
+    .map(it => Move { painting_id: it.id, from: before.wall_of(it), to: after.wall_of(it) })
+    .filter(it => it.from != it.to)
+}
+
+// Tries to swap `one` with each painting until that's taken, and returns the walls after it.
+fn try_swaps(show: Show, model: ModelWalls, one: Work, remaining: [Work]) -> ModelWalls {
+  expect show.secretary.send(Server.swaps.partners(show.id, one.id))
+    == remaining.filter(it => model.swapped(one, it, remaining) is not none).map(it => it.id)
+  for other in remaining {
+    picks = [one, other].map(it => Pick { painting_id: it.id, wall: model.wall_of(it) else 0 })
+    swapping = Server.swaps.swap(show.id, picks[0], picks[1])
+    if model.swapped(one, other, remaining) is some(next) {
+      show.secretary.send(swapping)
+      expect show.overview().selection?.changes.last()?.moves == moves(model, next, remaining)
+      return next
+    }
+
+    expect show.secretary.send(swapping) fails e and e.kind is :invalid
+  }
+
+  copy model
 }
 
 test "a whole exhibition agrees with a slow model" (seed: u32) with scenarios {
@@ -120,6 +146,7 @@ test "a whole exhibition agrees with a slow model" (seed: u32) with scenarios {
     var remaining = copy order, model = ModelWalls { layout: show.layout }.rehung(order)
     expect show.overview().selection?.placings == placings(model, order, remaining)
     while not remaining.is_empty() {
+      model = try_swaps(show, model, remaining[rng.below(remaining.size)], remaining)
       gone = remaining.remove(rng.below(remaining.size))
       painter = gone.painter.to_int() else panic("painters are numbered")
       withdraw(show, members[painter], gone.id, is_absent: rng.below(2) == 0)
@@ -133,10 +160,7 @@ test "a whole exhibition agrees with a slow model" (seed: u32) with scenarios {
       expect chosen.placings == placings(next, order, remaining)
       change = chosen.changes.last() else panic("something was withdrawn")
       expect change.event.act == :withdrawal(gone.id) and change.vacated == model.wall_of(gone)
-      expect change.moves
-        == remaining
-          .map(it => Move { painting_id: it.id, from: model.wall_of(it), to: next.wall_of(it) })
-          .filter(it => it.from != it.to)
+      expect change.moves == moves(model, next, remaining)
       model = next
     }
   })

@@ -14,7 +14,7 @@ import uuid
 from concurrent.futures import ThreadPoolExecutor
 from fractions import Fraction
 
-PAINTERS, ENTRIES_EACH, VOTERS = 100, 10, 200
+PAINTERS, ENTRIES_EACH, VOTERS, SWAPS = 100, 10, 200, 100
 PASSWORD = "a-long-test-password"
 URL = os.environ["URL"]
 dice = random.Random(1804)
@@ -205,7 +205,32 @@ def takes_1000_paintings_and_no_more(secretary, members):
     return show_id, painters
 
 
-# The walls are worked out afresh for each request, so the most withdrawals are the most work.
+def walls_of(show):
+    standings = ((it["painting_id"], it["standing"]) for it in show["selection"]["placings"])
+    return {id: wall for id, standing in standings if isinstance(standing, dict) for wall in standing.values()}
+
+
+def swaps_among_1000_paintings(secretary, show_id, painters):
+    show = secretary.call("exhibitions/one", id=show_id)
+    order, walls, swaps, slowest = order_of(show), walls_of(show), 0, 0
+    while swaps < SWAPS:
+        one = dice.choice(list(walls))
+        started = time.monotonic()
+        partners = secretary.call("swaps/partners", exhibition_id=show_id, painting_id=one)
+        slowest = max(slowest, time.monotonic() - started)
+        for other in dice.sample(partners, min(1, len(partners))):
+            picks = [{"painting_id": id, "wall": walls[id]} for id in (one, other)]
+            secretary.call("swaps/swap", exhibition_id=show_id, one=picks[0], other=picks[1])
+            walls[one], walls[other] = walls[other], walls[one]
+            swaps += 1
+
+    print(f"Found a painting's partners in {slowest:.2f} s at most, through {SWAPS} swaps.")
+    show = secretary.call("exhibitions/one", id=show_id)
+    assert order_of(show) == order and walls_of(show) == walls
+    check_walls(show, set(painters.values()))
+
+
+# The walls are worked out afresh for each request, so the most changes are the most work.
 def opens_after_any_number_of_withdrawals(secretary, show_id, painters):
     ids = dice.sample(list(painters), len(painters))
     for first in range(0, len(ids), 250):
@@ -214,7 +239,7 @@ def opens_after_any_number_of_withdrawals(secretary, show_id, painters):
         started = time.monotonic()
         show = secretary.call("exhibitions/one", id=show_id)
         print(f"Opened after {first + 250} withdrawals in {time.monotonic() - started:.2f} s.")
-        assert len(show["selection"]["changes"]) == first + 250
+        assert len(show["selection"]["changes"]) == SWAPS + first + 250
         check_walls(show, {painters[id] for id in ids[first + 250:]})
 
 
@@ -224,6 +249,7 @@ def hold_exhibitions():
     agrees_with_a_second_count(secretary, members[:25])
     closes_the_largest_vote_however_they_rank(secretary, members[:PAINTERS])
     show_id, painters = takes_1000_paintings_and_no_more(secretary, members)
+    swaps_among_1000_paintings(secretary, show_id, painters)
     opens_after_any_number_of_withdrawals(secretary, show_id, painters)
 
 
