@@ -43,6 +43,8 @@ test "the secretary is told if nothing can be swapped with a painting, until som
     // Market would fit too, but would leave room on Back for Palms, which is in reserve.
     expect becomes_true(15s, () => tab.texts(css("#partners cite")) == ["Rain"])
     expect not tab.is_visible("Nothing can be swapped with “Hills”.")
+    tab.click("Cancel")
+    expect tab.count(css("dialog")) == 0
   })
 }
 

@@ -31,13 +31,15 @@ pub view SwapDialog(show: Overview, works: List<Ranked>, picked: Ranked, on.clos
       </form>
     } else {
       <div class="stack">
-        <h2>"Swap {quoted(picked)} with…"</h2>
+        <header>
+          <h2>"Swap {quoted(picked)} with…"</h2>
+          <button on.click={on.close()}>"Cancel"</button>
+        </header>
         if works.any(it => it.id == picked.id and it.standing.wall() == picked.standing.wall()) {
           <Partners show={show} works={works} picked={picked} on.choose={@partner = value}/>
         } else {
           <p>"{quoted(picked)} is no longer on {wall_name(show, picked)}."</p>
         }
-        <footer><button on.click={on.close()}>"Cancel"</button></footer>
       </div>
     }
   </dialog.Dialog>
