@@ -8,6 +8,7 @@ import ./access
 import ./closing
 import ./exhibitions
 import ./state { Ballot, State }
+import ./swaps
 import ./voting
 
 // Any other ballot, in place of one that has been cast.
@@ -77,6 +78,21 @@ pub fn voter_names_shows_no_ballot(
   if not swap.apply(edit db) { return proof_only(true) }
   proof same_voters(was, db, id)
   after = outcome(() => closing.voter_names(user, db, id))
+  proof_only(identical(before, after))
+}
+
+pub fn partners_shows_no_ballot(
+  edit db: State,
+  secretary: Staff,
+  id: Text,
+  painting_id: Text,
+  swap: Swap,
+) -> ProofOnly<Bool> fails nothing {
+  claim result
+
+  before = outcome(() => swaps.partners(secretary, db, id, painting_id))
+  if not swap.apply(edit db) { return proof_only(true) }
+  after = outcome(() => swaps.partners(secretary, db, id, painting_id))
   proof_only(identical(before, after))
 }
 

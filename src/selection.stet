@@ -16,9 +16,7 @@ pub data Placing { key painting_id: Text, standing: Standing }
 pub data Move { painting_id: Text, from: Size?, to: Size? }
 
 // Something that was done after the close. The ids are paintings', and `secretary` is a name.
-pub type Act =
-  | withdrawal(painting_id: Text)
-  | swap(one_id: Text, other_id: Text, secretary: Text)
+pub type Act = withdrawal(painting_id: Text) | swap(one_id: Text, other_id: Text, secretary: Text)
 
 // `id` sorts after those of earlier events.
 pub data Event { id: Text, at: Moment, act: Act }
@@ -49,6 +47,15 @@ pub fn of(db: State, exhibition_id: Str) -> Selection? {
 
 // The same walls, for deciding on a swap. This refuses an exhibition whose vote isn't closed.
 pub fn hanging_of(db: State, exhibition_id: Str) -> Hanging {
+  spec show = db.exhibitions.row(exhibition_id)
+  claim if is_valid(db) { succeeds == (show?.stage == :closed) }
+  claim if succeeds and is_valid(db) {
+    result.layout == show?.plan.layout
+      and of(db, exhibition_id) is some(chosen)
+      and result.works == chosen.works(db)
+      and every it in result.works { db.paintings.row(it.work.id)?.exhibition_id == exhibition_id }
+  }
+
   layout = access.exhibition_at(db, exhibition_id, :closed).plan.layout
   ids = (access.verdict(db, exhibition_id) else panic("a closed vote has its verdict")).order
   replay(layout, ids.map(id => work_for(db, id)), history(db, exhibition_id, ids)).0
@@ -66,6 +73,10 @@ fn select(db: State, exhibition_id: Str, layout: Layout, ids: [Text]) -> Selecti
   chosen = Selection { placings, changes }
   proof always_fair(layout, order, chosen.changes.map(it => it.event))
   prove identical(chosen.works(db), hung.works)
+  proof history_has_every_withdrawal(chosen.changes.map(it => it.event), db, exhibition_id, ids)
+  prove if ids.all_distinct(id => id) { order.all_distinct(work => work.id) }
+  prove if ids.all_distinct(id => id) { chosen.marks_the_withdrawn(db) }
+  prove chosen.follows_the_jury(db, exhibition_id, layout, ids)
   chosen
 }
 
@@ -97,19 +108,42 @@ fn history(db: State, exhibition_id: Str, ids: [Text]) -> List<Event> {
   claim if every id in ids { db.paintings.row(id) is not none } { succeeds }
   claim if succeeds { is_the_history(result, db, exhibition_id, ids) }
 
-  var events = List<Event>()
-  for id in ids {
+  (withdrawals_among(db, ids) + swaps_in(db, exhibition_id)).sorted_by(event => event.id)
+}
+
+fn withdrawals_among(db: State, ids: [Text]) -> List<Event> {
+  claim if every id in ids { db.paintings.row(id) is not none } { succeeds }
+  claim if succeeds {
+    every event: Event { result.has(event) == is_saved_withdrawal(event, db, ids) }
+  }
+
+  claim if succeeds and ids.all_distinct(id => id) { result.all_distinct(event => event) }
+
+  var found = List<Event>()
+  for at, id in ids {
+    invariant every event: Event {
+      found.has(event) == is_saved_withdrawal(event, db, ids[..at])
+    }
+
+    invariant if ids.all_distinct(it => it) { found.all_distinct(it => it) }
+
     if access.painting(db, id).withdrawal is some(it) {
-      events.push(Event { id: it.id, at: it.at, act: :withdrawal(id) })
+      found.push(Event { id: it.id, at: it.at, act: :withdrawal(id) })
     }
   }
 
-  for (id, it) in access.swaps(db, exhibition_id) {
-    secretary = account.name_of(db, it.secretary_id)
-    events.push(Event { id, at: it.at, act: :swap(it.one_id, it.other_id, secretary) })
-  }
+  found
+}
 
-  events.sorted_by(event => event.id)
+fn swaps_in(db: State, exhibition_id: Str) -> List<Event> {
+  claim every event: Event { result.has(event) == is_saved_swap(event, db, exhibition_id) }
+  claim result.all_distinct(event => event)
+
+  access.swaps(db, exhibition_id).map(((id, it)) => Event {
+    id,
+    at: it.at,
+    act: :swap(it.one_id, it.other_id, account.name_of(db, it.secretary_id)),
+  })
 }
 
 // `was` has the wall that each work was on.

@@ -6,12 +6,25 @@ import ./access
 import ./jury/hanging { Obstacle }
 import ./selection
 import ./state { State, Swap }
+import ./validity { is_valid }
 
 // A painting, and the position of the wall that the secretary saw it on.
 pub data Pick { painting_id: Text, wall: Size }
 
 // The paintings that this one can be swapped with, in the jury's order.
-export query partners(_secretary: Staff, db: State, exhibition_id: Text, painting_id: Text) -> List<Text> {
+export query partners(
+  _secretary: Staff,
+  db: State,
+  exhibition_id: Text,
+  painting_id: Text,
+) -> List<Text> {
+  claim if succeeds {
+    hung = selection.hanging_of(db, exhibition_id)
+    every id: Text {
+      result.has(id) == hanging.may_swap(hung.layout, hung.works, painting_id, id)
+    }
+  }
+
   hung = selection.hanging_of(db, exhibition_id)
   hung.works.map(it => it.work.id).filter(id => hung.obstacle_to_swap(painting_id, id) is none)
 }
@@ -24,6 +37,15 @@ export mutation swap(
   one: Pick,
   other: Pick,
 ) {
+  claim if is_valid(old db) { succeeds == is_allowed(old db, exhibition_id, one, other) }
+  claim if succeeds {
+    any id: Text {
+      db.swaps.row((exhibition_id, id)) is some(it)
+        and (old db).swaps.row((exhibition_id, id)) is none
+        and (it.one_id, it.other_id, it.at) == (one.painting_id, other.painting_id, tx.now)
+    }
+  }
+
   hung = selection.hanging_of(db, exhibition_id)
   for pick in [one, other] {
     if access.painting(db, pick.painting_id).exhibition_id != exhibition_id {
@@ -45,6 +67,13 @@ export mutation swap(
 
   saved = Swap { one_id, other_id, secretary_id: tx.user_id, at: tx.now }
   db.swaps.insert((exhibition_id, tx.new_id()), saved)
+}
+
+spec fn is_allowed(db: State, exhibition_id: Text, one: Pick, other: Pick) -> Bool {
+  hung = selection.hanging_of(db, exhibition_id) catch _ { return false }  // It isn't closed.
+  hanging.may_swap(hung.layout, hung.works, one.painting_id, other.painting_id)
+    and hanging.wall_with(hung.works, one.painting_id) == one.wall
+    and hanging.wall_with(hung.works, other.painting_id) == other.wall
 }
 
 fn explain(db: State, walls: [Wall], obstacle: Obstacle) -> Text {

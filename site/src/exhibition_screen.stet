@@ -72,7 +72,9 @@ view ExhibitionScreen(id: Text, edit tab: Pane? = none) at "/exhibitions/{id}" i
     </tabs.Tabs>
     <tabs.Panel id="panes">
       match @pane {
-        :wall => if @show.selection is some(chosen) { <WallPane show={@show} chosen={chosen} is_secretary={@is_secretary}/> }
+        :wall => if @show.selection is some(chosen) {
+          <WallPane show={@show} chosen={chosen} is_secretary={@is_secretary}/>
+        }
         :count => if @show.selection is some(chosen) { <CountPane show={@show} chosen={chosen}/> }
         :ballot => <BallotPane show={@show} paper={@paper} arranged={edit @arranged}/>
         :paintings => <Gallery show={@show} is_secretary={@is_secretary}/>

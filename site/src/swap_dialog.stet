@@ -50,6 +50,7 @@ view Partners(show: Overview, works: List<Ranked>, picked: Ranked, on.choose: Ra
 
   ids = @reply else return
   offered = works.filter(it => ids.has(it.id) and it.standing.wall() is not none)
+
   if offered.is_empty() { <p>"Nothing can be swapped with {quoted(picked)}."</p> }
   <p class="muted">
     "It hangs on {wall_name(show, picked)}. Two paintings can be swapped if each fits the other’s wall, and that makes no room for a reserve."
@@ -58,7 +59,11 @@ view Partners(show: Overview, works: List<Ranked>, picked: Ranked, on.choose: Ra
     for work in offered {
       <li>
         <EntryLine entry={work.entry}><span>"on {wall_name(show, work)}"</span></EntryLine>
-        <button class="small" aria-label="Choose {work.entry.details.title}" on.click={on.choose(work)}>
+        <button
+          class="small"
+          aria-label="Choose {work.entry.details.title}"
+          on.click={on.choose(work)}
+        >
           "Choose"
         </button>
       </li>
@@ -70,5 +75,8 @@ fn as_pick(work: Ranked) -> Pick {
   Pick { painting_id: work.id, wall: work.standing.wall() else panic("only hung works are picked") }
 }
 
-fn wall_name(show: Overview, work: Ranked) -> Text { show.plan.layout.walls[as_pick(work).wall].name }
+fn wall_name(show: Overview, work: Ranked) -> Text {
+  show.plan.layout.walls[as_pick(work).wall].name
+}
+
 fn quoted(work: Ranked) -> Text { "“{work.entry.details.title}”" }

@@ -93,7 +93,11 @@ view HangingList(plan: WallPlan, can_swap: Bool, on.pick: Ranked) {
             "{spot.left.with_commas()}–{cm(spot.left + entry.details.width)}"
           </span>
           if can_swap {
-            <button class="small screen-only" aria-label="Swap {entry.details.title}" on.click={on.pick(spot.work)}>
+            <button
+              class="small screen-only"
+              aria-label="Swap {entry.details.title}"
+              on.click={on.pick(spot.work)}
+            >
               "Swap"
             </button>
           }

@@ -61,18 +61,42 @@ pub fn Hanging.obstacle_to_swap(self, one_id: Str, other_id: Str) -> Obstacle? {
 
   var works = copy @works
   exchange(edit works, one_id, other_id)
+  spec one = @works.find_where(it => it.work.id == one_id) else 0
+  spec other = @works.find_where(it => it.work.id == other_id) else 0
+  proof rooms_after_exchanging(@layout, @works, one, other)
+  prove works == exchanged(@works, one, other)
+  prove has_one_first_each(works)
   free = free_lengths(@layout, works)
   if free.find_where(length => length + @layout.gap < 0) is some(wall) {
     return :overfills(wall, @layout.walls[wall].width - free[wall] - @layout.gap)
   }
 
   // A swap changes nothing else, so it mustn't leave room that a reserve has a right to.
-  beside_firsts = free_lengths(@layout, only_firsts(works))
+  owed_a_place(@layout, works).map(id => Obstacle.leaves_out(id))
+}
+
+// The best reserve that fits a wall. For a painter with nothing hung, only firsts take room.
+fn owed_a_place(layout: Layout, works: [Placed]) -> Text? {
+  claim if has_one_first_each(works) {
+    (result is none)
+      == (is_full(layout, works) and firsts_come_first(layout, without_extras(works)))
+  }
+
+  (free, beside_firsts) = (free_lengths(layout, works), free_lengths(layout, only_firsts(works)))
   shown = painters_shown(works)
-  for it in works {
+  proof taking_down_makes_room(layout, works, without_extras(works))
+  for at, it in works {
+    invariant every done in works[..at] {
+      if done.standing is :reserve {
+        fits_nowhere(layout, works, done.work)
+          and (has_first(works, done.work.painter)
+            or fits_nowhere(layout, without_extras(works), done.work))
+      }
+    }
+
     if it.standing is not :reserve { continue }
     lengths = if shown.has(it.work.painter) { free } else { beside_firsts }
-    if lengths.any(length => it.work.width <= length) { return :leaves_out(it.work.id) }
+    if tightest(lengths, it.work.width) is not none { return it.work.id }
   }
 
   none
@@ -81,11 +105,15 @@ pub fn Hanging.obstacle_to_swap(self, one_id: Str, other_id: Str) -> Obstacle? {
 pub fn Hanging.swap(edit self, one_id: Str, other_id: Str) {
   require @obstacle_to_swap(one_id, other_id) is none
   claim @layout == old @layout and @works == after_swapping(@layout, old @works, one_id, other_id)
+  claim only_trade_walls(old @works, @works, one_id, other_id)
 
+  proof a_swap_is_fair(@layout, @works, one_id, other_id)
   exchange(edit @works, one_id, other_id)
 }
 
 pub fn Hanging.wall_of(self, id: Str) -> Size? {
+  claim result == wall_with(@works, id)
+
   @works.first_where(it => it.work.id == id)?.standing.wall()
 }
 
@@ -103,6 +131,8 @@ fn in_place_of(own: Standing, partner: Standing) -> Standing {
 }
 
 fn only_firsts(works: [Placed]) -> List<Placed> {
+  claim result == without_extras(works)
+
   works.map(it => if it.standing is :extra(_) {
     Placed { ..it, standing: :reserve }
   } else {
@@ -111,6 +141,8 @@ fn only_firsts(works: [Placed]) -> List<Placed> {
 }
 
 fn painters_shown(works: [Placed]) -> Set<Text> {
+  claim every painter: Text { result.has(painter) == has_first(works, painter) }
+
   Set.of(works.filter(it => it.standing is :first(_)).map(it => it.work.painter))
 }
 

@@ -1,5 +1,5 @@
 // Why the hanging that the rules allow is fair, takes each work in its turn, and spares the other
-// painters when one is withdrawn.
+// painters when one is withdrawn or two are swapped.
 part of hanging
 
 pub proof fn the_close_is_fair(layout: Layout, order: [Work]) {
@@ -46,7 +46,45 @@ pub spec fn withdraws_only(before: [Placed], after: [Placed], id: Text) -> Bool 
   }
 }
 
+pub proof fn a_swap_is_fair(layout: Layout, before: [Placed], one_id: Text, other_id: Text) {
+  require is_fair(layout, before)
+
+  spec after = after_swapping(layout, before, one_id, other_id)
+  claim is_fair(layout, after) and after.size == before.size
+  claim every at, it in before {
+    after[at].work == it.work and (after[at].standing is :withdrawn) == (it.standing is :withdrawn)
+  }
+
+  claim if may_swap(layout, before, one_id, other_id) {
+    only_trade_walls(before, after, one_id, other_id)
+  }
+
+  if not may_swap(layout, before, one_id, other_id) { return }
+  one = before.find_where(it => it.work.id == one_id) else return
+  other = before.find_where(it => it.work.id == other_id) else return
+  rooms_after_exchanging(layout, before, one, other)
+}
+
 // ## Single steps
+
+// The walls are then within their lengths just if each work fitted once the other had left.
+proof fn rooms_after_exchanging(layout: Layout, works: [Placed], one: Int, other: Int) {
+  require 0 <= one < works.size and 0 <= other < works.size and is_within_the_walls(layout, works)
+  claim if works[one].standing.wall() is some(one_wall)
+      and works[other].standing.wall() is some(other_wall)
+      and one_wall != other_wall {
+    is_within_the_walls(layout, exchanged(works, one, other))
+      == (fits(layout, restood(works, other, :reserve), works[one].work, other_wall)
+        and fits(layout, restood(works, one, :reserve), works[other].work, one_wall))
+  }
+
+  first = carried(works[one].standing, works[other].standing.wall())
+  second = carried(works[other].standing, works[one].standing.wall())
+  room_after_one_change(layout, works, one, :reserve)
+  room_after_one_change(layout, works, other, :reserve)
+  room_after_one_change(layout, works, one, first)
+  room_after_one_change(layout, restood(works, one, first), other, second)
+}
 
 proof fn room_after_one_change(layout: Layout, works: [Placed], at: Int, standing: Standing) {
   require 0 <= at < works.size

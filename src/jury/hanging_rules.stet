@@ -59,6 +59,29 @@ pub spec fn spares_the_others(before: [Placed], after: [Placed], withdrawn_id: T
   }
 }
 
+// The two works have each other's wall. The order is the same, no other work has moved, and no
+// first has come down or become an extra.
+pub spec fn only_trade_walls(
+  before: [Placed],
+  after: [Placed],
+  one_id: Text,
+  other_id: Text,
+) -> Bool {
+  after.size == before.size
+    and wall_with(after, one_id) == wall_with(before, other_id)
+    and wall_with(after, other_id) == wall_with(before, one_id)
+    and every at, it in before {
+      after[at].work == it.work
+        and (after[at].standing is :first(_)) == (it.standing is :first(_))
+        and (after[at].standing is :extra(_)) == (it.standing is :extra(_))
+        and (it.work.id == one_id or it.work.id == other_id or after[at] == it)
+    }
+}
+
+pub spec fn wall_with(works: [Placed], id: Text) -> Size? {
+  works[try works.find_where(it => it.work.id == id)].standing.wall()
+}
+
 // A work is passed over for one that's ranked lower only if it's wider, or if the lower one is
 // another painter's first. So nobody's worst is their first while a better one would do.
 spec fn passes_over_only_wider(works: [Placed]) -> Bool {
