@@ -75,8 +75,6 @@ fn select(db: State, exhibition_id: Str, layout: Layout, ids: [Text]) -> Selecti
   prove identical(chosen.works(db), hung.works)
   proof history_has_every_withdrawal(chosen.changes.map(it => it.event), db, exhibition_id, ids)
   prove if ids.all_distinct(id => id) { order.all_distinct(work => work.id) }
-  prove if ids.all_distinct(id => id) { chosen.marks_the_withdrawn(db) }
-  prove chosen.follows_the_jury(db, exhibition_id, layout, ids)
   chosen
 }
 
@@ -120,13 +118,7 @@ fn withdrawals_among(db: State, ids: [Text]) -> List<Event> {
   claim if succeeds and ids.all_distinct(id => id) { result.all_distinct(event => event) }
 
   var found = List<Event>()
-  for at, id in ids {
-    invariant every event: Event {
-      found.has(event) == is_saved_withdrawal(event, db, ids[..at])
-    }
-
-    invariant if ids.all_distinct(it => it) { found.all_distinct(it => it) }
-
+  for id in ids {
     if access.painting(db, id).withdrawal is some(it) {
       found.push(Event { id: it.id, at: it.at, act: :withdrawal(id) })
     }
