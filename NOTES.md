@@ -2,11 +2,11 @@
 
 ## Open questions
 **Should a swap that makes room for a reserve bring that reserve in?** Today it's refused, and isn't
-offered, though the ticket for swaps didn't list that refusal. Take two walls of 100 cm with no gaps,
-two works of 40 cm on one, a work of 60 cm on the other, and another member's 60 cm in reserve.
-Swapping a 40 and the 60 would leave that member out, beside a space that their painting fits, which
-the rules of the hanging forbid. Bringing it in would mend that, but a secretary could then decide
-what's shown by shuffling works, might push someone's extra off, and couldn't always swap back.
+offered, though the ticket for swaps didn't list that refusal. In that ticket's exhibition, once
+Boats is withdrawn, Hills and Market would each fit the other's wall. But Palms would then wait in
+reserve beside a space on Back that it fits, which the rules of the hanging forbid. Bringing it in
+would mend that, but a secretary could then decide what's shown by shuffling works, might push
+someone's extra off, and couldn't always swap back.
 
 ## Rules that always hold
 

@@ -1,6 +1,6 @@
 # The painters' jury
 
-A web app for a Haitian gallery cooperative whose painters judge one another's work. Members enter paintings, and rank everyone else's on a private ballot. When the secretary closes the vote, the app combines the ballots by ranked pairs, fills up to 12 walls with first works before seconds, and draws them to one scale, each with a list to hang it from. If a painting is withdrawn, reserves come in.
+A web app for a Haitian gallery cooperative whose painters judge one another's work. Members enter paintings, and rank everyone else's on a private ballot. When the secretary closes the vote, the app combines the ballots by ranked pairs, fills up to 12 walls with first works before seconds, and draws them to one scale, each with a list to hang it from. If a painting is withdrawn, reserves come in. A secretary can swap two paintings between walls.
 
 NOTES.md has the rules.
 
@@ -24,14 +24,15 @@ To work on it, use `stet run --watch` and `stet test`, which need Node 22.15 or 
 | Ranked pairs | Any mutation that closes a vote saves the count of the exhibition's saved ballots, each taken once. Every majority is locked or skipped, and nothing else is. One is skipped only if stronger locks lead from its loser to its winner, where strength is a share. The order follows every lock, and leaves the rest to the order of entry. The count ends | That paintings' ids sort in the order of entry, and that the count is quick |
 | Every pair is judged | No mutation closes a vote unless, for each pair of its paintings in the running, at least three members have a saved ballot that ranks both | How many more are said to be needed |
 | Standing aside never counts against a painting | With or without its painter's ballot, the count weighs the same preferences about it, with the same scores. If it loses to none, it's above all that it beats, and all later entries | That a painter's own ballot can still cost them their place (see Worth knowing) |
-| The same ballots give the same selection | The order of the ballots makes no difference to the verdict. Members are sent the one hanging that the rules in NOTES.md allow for that verdict, the saved walls and gap, and the withdrawals in their order. That covers the usual choice and the four steps after a withdrawal | That one wall gives the selections that it gave before there could be more, and that another order of withdrawals can give another hanging (see Worth knowing) |
-| No wall is overfilled | Of the hanging that members are sent, by the saved widths and gap, after any withdrawals. Each hung work is on just one of the walls, none is hung after it's withdrawn, and no reserve would fit any wall. The page is sent those widths | That the page draws them, to one scale and with legible numbers. Where it places the works that it's given on each wall is proved, and that none is drawn over 4 m high |
-| First works come before seconds | Each painter who's hung has one first, over all the walls. A painter who's left out has nothing that would fit any wall, even with every extra work taken down | |
+| The same ballots give the same selection | The order of the ballots makes no difference to the verdict. Members are sent the one hanging that the rules in NOTES.md allow for that verdict, the saved walls and gap, and the withdrawals and swaps in their order. That covers the usual choice and the four steps after a withdrawal | That one wall gives the selections that it gave before there could be more, and that another order of withdrawals can give another hanging (see Worth knowing) |
+| No wall is overfilled | Of the hanging that members are sent, by the saved widths and gap, after any withdrawals and swaps. Each hung work is on just one of the walls, none is hung after it's withdrawn, and no reserve would fit any wall. The page is sent those widths | That the page draws them, to one scale and with legible numbers. Where it places the works that it's given on each wall is proved, and that none is drawn over 4 m high |
+| First works come before seconds | Each painter who's hung has one first, over all the walls. A painter who's left out has nothing that would fit any wall, even with every extra work taken down. That holds after swaps too | |
 | Works are taken in the jury's order | Each is hung in its turn if it fits a wall. At the close, a work is passed over for a lower one only if it's wider, or if its painter has a first already and the lower one is someone else's first | |
 | A withdrawal never costs someone else their place | After the close, one more withdrawal leaves every other first on its wall, and a first for each painter who had any other work hanging. Withdrawals are replayed in the order of their ids | That a later withdrawal's id sorts later, and the lists of what each brought in, moved and took down |
+| A swap only trades two walls | A secretary's swap is taken just when the vote is closed, both paintings hang where they were seen, on different walls, each fits once the other has left, and no reserve would then be owed a place. The partners that the server offers are just those that hang and fit in that way. Each of the two gets the other's wall, and the order, the firsts, the extras and every other work stay as they were. Every member is sent each saved swap once, with its time and its secretary's name | That a new swap's id sorts after all that came before it, the walls that the list of changes names, the wording of refusals, and the page, which has to send the walls that it showed. That each saved swap is still allowed in its turn is checked on every call that works out the walls |
 | Members see who judged them | They're sent one name for each ballot just when the vote has closed with five or more | The names' order, and that no other route tells a member who voted |
 | A secretary withdraws in the open | Every member is sent that secretary's name and reason with the painting. The claims about the walls hold whoever withdrew it | That the page shows them, and that every account has a name |
-| Members see only their own ballots | Apart from the verdict that's saved at the close, what's on a ballot makes no difference to anyone else's reply or refusal from the six queries about exhibitions. The verdict's workings are sent only if at least three members voted besides any two painters. A member is shown their own ballot as it's saved, without what's been withdrawn. The compiler checks that a ballot is opened only to show it to its member, to check it on saving, and to count it | That no other route gives one away, for each way to rank three paintings. Nothing checks how long a reply takes, or what can be worked out from the jury's order |
+| Members see only their own ballots | Apart from the verdict that's saved at the close, what's on a ballot makes no difference to anyone else's reply or refusal from the seven queries about exhibitions. The verdict's workings are sent only if at least three members voted besides any two painters. A member is shown their own ballot as it's saved, without what's been withdrawn. The compiler checks that a ballot is opened only to show it to its member, to check it on saving, and to count it | That no other route gives one away, for each way to rank three paintings. Nothing checks how long a reply takes, or what can be worked out from the jury's order |
 
 ### What can't be saved
 These are proved of every mutation, and checked on every save too.
@@ -43,6 +44,7 @@ These are proved of every mutation, and checked on every save too.
 - Only its member changes a ballot, and only during the vote. It ranks each of the others' paintings that's in the running once, and nothing else. That `cast` saves the order that was sent is proved too.
 - A vote closes only with five ballots or more, unless one painting or none is left.
 - A vote closes with an order of just its paintings that are in the running, each once, and that never changes.
+- Only a secretary saves a swap, under their own account and after the close. Its record never changes.
 
 That only a secretary can set someone else's name is checked on every save, and not proved. The number of walls and the length of their names are checked as a plan is read. That a close is refused if the walls have changed since the secretary saw them is only tested.
 
@@ -50,27 +52,29 @@ That only a secretary can set someone else's name is checked on every save, and 
 - They take the store's word for its tables, and say nothing of a call that panics or runs out of memory.
 - Those about the saved ballots, the count, the judges and the walls assume that ballots and verdicts are whole, as src/validity.stet defines it. That's proved of a new server, and after every mutation. Rows that another release saved aren't checked again at a start.
 - That the verdict is the count of the ballots is proved of every mutation, but isn't checked again on saving, which would mean counting twice. So only `stet prove` notices one that closes in another order.
-- That a fair request succeeds is only tested. So are accounts, photos, and all of the page apart from where it places the works and how high it draws them. That printing keeps a wall in one piece was only checked by eye, in Chromium.
+- That a fair request succeeds is only tested, apart from a swap's. So are accounts, photos, and all of the page apart from where it places the works and how high it draws them. That printing keeps a wall in one piece was only checked by eye, in Chromium.
 
-The scenes in src/*.tests read the page back, and try races, lost replies and restarts. src/whole_jury.tests and src/jury/slow_hanging.tests compare random exhibitions with slow models. test/large_jury.py compares the built server's order of 250 paintings with a count of its own, closes six votes of 1,000 on 12 walls, one of them on 200 ballots, and then withdraws all of that one's paintings. src/old_store.tests opens data that two earlier releases saved.
+The scenes in src/*.tests read the page back, and try races, lost replies and restarts. src/whole_jury.tests and src/jury/slow_hanging.tests compare random exhibitions with slow models. test/large_jury.py compares the built server's order of 250 paintings with a count of its own, closes six votes of 1,000 on 12 walls, one of them on 200 ballots, and then makes 100 swaps in that one and withdraws all of its paintings. src/old_store.tests opens data that three earlier releases saved.
 
 ## Worth knowing
 - Standing aside is no vote against a painting, but voting can still cost a painter their place, since ranked pairs chains preferences together. Say that two paintings fit, and the other judges are evenly split. If Cy puts Bo above Ann, Ann is hung. If Ann also votes, and puts Cy above Bo, she isn't.
 - Works are never shuffled between walls to make room, so a painting can wait in reserve though another arrangement would hold it. Take two walls of 100 cm with no gaps, and works of 40, 40, 60 and 60 cm in the jury's order. The two small ones share a wall and the last is left out, though each wall could have held a 40 and a 60. The order in which the walls are listed settles ties.
+- For the same reason, a swap that would make room for a reserve is refused, even though both paintings fit. NOTES.md asks whether the reserve should come in instead. A swap that's taken can still change which reserve a later withdrawal brings in.
 - The order of withdrawals matters, since a reserve that has come in stays. Take 200 cm with no gaps, and works of 150, 50, 200 and 100 cm in the jury's order. If the first is withdrawn and then the second, the fourth is hung. The other way round, the third is.
 - The result follows from the ballots, so it can show how people voted, above all in a vote that an earlier release closed on fewer than five. Even with five, an outvoted judge may be able to tell how two others ranked a pair. Whoever has the server's files can read every ballot.
 - The page redraws a photo before sending it, which leaves out where it was taken. The server keeps what it's sent, since this copy of Stet has no extra/exif. So a photo that an earlier release saved, or that a painter sends without the page, may still have its location.
 - A vote has to be counted within a request's 10 s of CPU. So an exhibition takes at most 1,000 paintings. At that limit, on an 8-core machine, 200 ballots closed in about 1 s, 500 in 2 s and 1,000 in 5 s. More weren't measured, and nothing limits the number of members. The walls add little: on 12, the server answered in 0.1 s even after 1,000 withdrawals, and a page of about 900 hung works opened in just over 1 s. An exhibition that had more paintings before the limit keeps them, and may need some withdrawn before it can close.
+- Nothing limits the number of swaps, and each is replayed whenever the exhibition is read. With 1,000 paintings and 1,500 swaps, the server answered in about 0.2 s, the page opened in 2.6 s, and it listed a painting's partners in 1.2 s.
 - On paper, a wall with more than about 25 paintings starts a new sheet, and its list runs on to the next. The numbers in a crowded drawing are small there.
-- An exhibition that was saved with one wall is read as having one named "Main wall". Back up before you upgrade, since a release from before there were several walls can't read what this one saves.
-- A secretary can invite voters and withdraw any painting, and members see both afterwards. They see it by names, which people choose and can change, so two can be the same.
+- An exhibition that was saved with one wall is read as having one named "Main wall". Back up before you upgrade, since a release from before there were swaps can't read what this one saves.
+- A secretary can invite voters, withdraw any painting and swap paintings, and members see all of that afterwards. They see it by names, which people choose and can change, so two can be the same.
 - Admins can demote or disable each other.
 
 ## Reading the code
 - src/jury/ has the count and the hanging, as plain functions with their claims. Start there. src/verdicts.stet and src/selection.stet tie those to the saved data.
 - src/jury/fairness.stet, src/jury/hanging_rules.stet, src/selection_claims.stet, src/validity.stet, src/fair_close.stet and src/secrecy.stet say what the larger promises mean. They're only for the prover.
 - src/state.stet has the saved data and its rules, and src/access.stet says who may see what. Most other files in src/ export what the screens in site/src/ call.
-- The page uses Stet's sortable list, data table, zoomable, uploads, tabs, dialogs and toasts. The hanging lists, the reserves and People are plain lists and not data tables, since they have pictures or buttons in place of columns, and the first two have only one meaningful order. So are the voters, who are just names.
+- The page uses Stet's sortable list, data table, zoomable, uploads, tabs, dialogs and toasts. The hanging lists, the reserves and People are plain lists and not data tables, since they have pictures or buttons in place of columns, and the first two have only one meaningful order. So are the voters, who are just names. A swap's partners are such a list too, and not a combobox, since on a phone it's easier to tap a picture's button than to type a title. Nor are they dragged, since a row's order is the jury's.
 
 ## Putting it online
 Stet's pages are experimental, and `stet doc KNOWN.pages` lists their known bugs.
