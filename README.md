@@ -16,43 +16,59 @@ A vote needs five ballots to close. A cooperative of fewer than five can invite 
 To work on it, use `stet run --watch` and `stet test`, which need Node 22.15 or later, and Chromium for some tests.
 
 ## What's proved
+What's proved holds for every input. It's nearly all about the server, and "Where the proofs stop" has the gaps that these rules share.
 
-### The count and the walls
+### The count
+A *preference* is a majority for one painting over another. A painter's *first* is the one work of theirs that takes priority, and any other that's hung is an *extra*.
 
 | Rule | Proved | Only tested |
 |-|-|-|
-| Ranked pairs | Any mutation that closes a vote saves the count of the exhibition's saved ballots, each taken once. Every majority is locked or skipped, and nothing else is. One is skipped only if stronger locks lead from its loser to its winner, where strength is a share. The order follows every lock, and leaves the rest to the order of entry. The count ends | That paintings' ids sort in the order of entry, and that the count is quick |
-| Every pair is judged | No mutation closes a vote unless, for each pair of its paintings in the running, at least three members have a saved ballot that ranks both | How many more are said to be needed |
-| Standing aside never counts against a painting | With or without its painter's ballot, the count weighs the same preferences about it, with the same scores. If it loses to none, it's above all that it beats, and all later entries | That a painter's own ballot can still cost them their place (see Worth knowing) |
-| The same ballots give the same selection | The order of the ballots makes no difference to the verdict. Members are sent the one hanging that the rules in NOTES.md allow for that verdict, the saved walls and gap, and the withdrawals and swaps in their order. That covers the usual choice and the four steps after a withdrawal | That one wall gives the selections that it gave before there could be more, and that another order of withdrawals can give another hanging (see Worth knowing) |
-| No wall is overfilled | Of the hanging that members are sent, by the saved widths and gap, after any withdrawals and swaps. Each hung work is on just one of the walls, none is hung after it's withdrawn, and no reserve would fit any wall. The page is sent those widths | That the page draws them, to one scale and with legible numbers. Where it places the works that it's given on each wall is proved, and that none is drawn over 4 m high |
-| First works come before seconds | Each painter who's hung has one first, over all the walls. A painter who's left out has nothing that would fit any wall, even with every extra work taken down. That holds after swaps too | |
+| The order is by ranked pairs | A vote closes with the count of its saved ballots, each taken once. Every preference is locked in, unless it would form a circle with locked ones that are at least as strong. The jury's order follows every lock, and leaves the rest to the order of entry. The count always ends | That the count is quick |
+| Every pair is judged | A vote doesn't close unless at least three members have ranked each pair of the paintings that are still in it | How many more ballots are said to be needed |
+| Standing aside never counts against a painting | Its score against every other painting is the same with or without its painter's ballot. If it loses to none, it's above all that it beats, and all later entries. How its painter ranks the others can still cost it its place (see Worth knowing) | |
+| The same ballots give the same selection | The order in which they were cast makes no difference. Members are sent the one hanging that the rules in NOTES.md give for the jury's order, the walls, the gap, and the withdrawals and swaps in their order | That one wall is hung as it was before there could be more |
+| Members see only their own ballots | What's on a ballot changes nothing that anyone else is sent when they look at an exhibition, apart from the result of the count. The skipped preferences and the number of locks are sent only if five members or more voted. A member is sent their own ballot as it's saved, less any withdrawn paintings. The server opens a ballot only for its member, to check it on saving, and to count it | That no other request gives one away. Nothing checks how long a reply takes, or what can be worked out from the result |
+| Members see who judged them | They're sent one name for each ballot once the vote has closed with five or more, and not otherwise | The names' order, and that no other request tells a member who voted |
+
+### The walls
+
+| Rule | Proved | Only tested |
+|-|-|-|
+| No wall is overfilled | After any withdrawals and swaps, each wall's works and gaps fit it. Each hung work is on just one wall, no withdrawn work is hung, and no reserve would fit any wall. The page is sent the saved widths, and places the works that it's given in order, a gap apart and inside their wall. It draws none over 4 m high | That each row is centered, the centimeters that the page shows, and that the drawings are to one scale with legible numbers |
+| First works come before seconds | After any withdrawals and swaps, each painter who's hung has one first. A painter who's left out has nothing that would fit any wall, even with every extra taken down | |
 | Works are taken in the jury's order | Each is hung in its turn if it fits a wall. At the close, a work is passed over for a lower one only if it's wider, or if its painter has a first already and the lower one is someone else's first | |
-| A withdrawal never costs someone else their place | After the close, one more withdrawal leaves every other first on its wall, and a first for each painter who had any other work hanging. Withdrawals are replayed in the order of their ids | That a later withdrawal's id sorts later, and the lists of what each brought in, moved and took down |
-| A swap only trades two walls | A secretary's swap is taken just when the vote is closed, both paintings hang where they were seen, on different walls, each fits once the other has left, and no reserve would then be owed a place. The partners that the server offers are just those that hang and fit in that way. Each of the two gets the other's wall, and the order, the firsts, the extras and every other work stay as they were. Every member is sent each saved swap once, with its time and its secretary's name | That a new swap's id sorts after all that came before it, the walls that the list of changes names, the wording of refusals, and the page, which has to send the walls that it showed. That each saved swap is still allowed in its turn is checked on every call that works out the walls |
-| Members see who judged them | They're sent one name for each ballot just when the vote has closed with five or more | The names' order, and that no other route tells a member who voted |
-| A secretary withdraws in the open | Every member is sent that secretary's name and reason with the painting. The claims about the walls hold whoever withdrew it | That the page shows them, and that every account has a name |
-| Members see only their own ballots | Apart from the verdict that's saved at the close, what's on a ballot makes no difference to anyone else's reply or refusal from the seven queries about exhibitions. The verdict's workings are sent only if at least three members voted besides any two painters. A member is shown their own ballot as it's saved, without what's been withdrawn. The compiler checks that a ballot is opened only to show it to its member, to check it on saving, and to count it | That no other route gives one away, for each way to rank three paintings. Nothing checks how long a reply takes, or what can be worked out from the jury's order |
+| A withdrawal never costs someone else their first | Every other first stays on its wall, though an extra may move or come down. A painter who had any other work hanging still has a first | |
+| A secretary withdraws in the open | Every member is sent that secretary's name and reason with the painting. The rules above hold whoever withdrew it | That every account has a name |
+| A swap only trades two walls | Each of the two paintings gets the other's wall. The jury's order, which works are firsts, and every other work stay as they were. Every member is sent each saved swap once, with its time and its secretary's name | |
+| A swap is refused only for a listed reason | A secretary's swap is taken if, and only if, the vote is closed, the two hang on different walls where the secretary saw them, each fits once the other has left, and that makes no room for a reserve. For a painter with nothing hung, room that only extras fill counts as room. The server offers just the partners that it would take | That the page sends the walls that it showed |
 
 ### What can't be saved
-These are proved of every mutation, and checked on every save too.
+These are proved of every request that changes the data, and checked on every save too.
 - Only a secretary changes an exhibition. It never skips a stage or goes back, and its walls, their order and the gap are fixed at the close.
 - No two of an exhibition's walls have the same name, whatever the case.
 - Only its painter changes a painting, and after the vote opens only by withdrawing it. From then on a secretary can withdraw it too, but only with a reason and under their own account. A withdrawal's record never changes.
 - Nobody enters too many paintings, or one that's wider than every wall. A plan isn't changed so as to break either rule, or deleted while it has paintings. A withdrawn painting may be wider than all of the new walls.
 - No painting is added to an exhibition that has 1,000.
-- Only its member changes a ballot, and only during the vote. It ranks each of the others' paintings that's in the running once, and nothing else. That `cast` saves the order that was sent is proved too.
+- Only its member changes a ballot, and only during the vote. It ranks each of the others' paintings once, apart from any that are withdrawn, and nothing else.
 - A vote closes only with five ballots or more, unless one painting or none is left.
-- A vote closes with an order of just its paintings that are in the running, each once, and that never changes.
+- A vote closes with an order that has each of its paintings once, apart from any that are withdrawn. That order never changes.
 - Only a secretary saves a swap, under their own account and after the close. Its record never changes.
 
-That only a secretary can set someone else's name is checked on every save, and not proved. The number of walls and the length of their names are checked as a plan is read. That a close is refused if the walls have changed since the secretary saw them is only tested.
+These are checked as the server runs, and aren't proved:
+- On every save, that only a secretary sets someone else's name.
+- As a plan is read, the number of walls and the length of their names.
+- Whenever the walls are worked out, that each saved swap is still allowed in its turn. If one weren't, neither that exhibition nor the list of exhibitions would open.
 
 ### Where the proofs stop
-- They take the store's word for its tables, and say nothing of a call that panics or runs out of memory.
-- Those about the saved ballots, the count, the judges and the walls assume that ballots and verdicts are whole, as src/validity.stet defines it. That's proved of a new server, and after every mutation. Rows that another release saved aren't checked again at a start.
-- That the verdict is the count of the ballots is proved of every mutation, but isn't checked again on saving, which would mean counting twice. So only `stet prove` notices one that closes in another order.
-- That a fair request succeeds is only tested, apart from a swap's. So are accounts, photos, and all of the page apart from where it places the works and how high it draws them. That printing keeps a wall in one piece was only checked by eye, in Chromium.
+- **Doing what was asked.** That a fair request succeeds, and saves what was asked and nothing more, is mostly only tested. It's proved that a ballot is saved in the order that was sent, and that a fair swap is taken and saved. It's only tested that a request that's sent twice is done once, and that a close is refused if the walls have changed since the secretary saw them.
+- **Which came first.** The proofs put entries, withdrawals and swaps in the order of their ids. That this is the order in which they were made is only tested.
+- **The list of changes.** Which paintings it says were moved, brought in or taken down, and on which walls, is only tested.
+- **Names.** A record keeps its account, but members are sent that account's present name, which its owner can change to anything, even someone else's.
+- **The page.** All of it is only tested, apart from what's said of it under "No wall is overfilled". So are accounts, photos and the wording of refusals. That printing keeps a wall in one piece was only checked by eye, in Chromium.
+- **Saved data.** The proofs assume that the store gives back what was saved, and that ballots and results are complete, as src/validity.stet defines it. Every change is proved to keep them so, but what an earlier release saved isn't checked at a start.
+- **Failures.** The proofs say nothing of a request that panics or runs out of memory.
+
+That a vote closes with the count of its ballots isn't checked again on saving, which would mean counting twice. So run `stet prove` after changing the code.
 
 The scenes in src/*.tests read the page back, and try races, lost replies and restarts. src/whole_jury.tests and src/jury/slow_hanging.tests compare random exhibitions with slow models. test/large_jury.py compares the built server's order of 250 paintings with a count of its own, closes six votes of 1,000 on 12 walls, one of them on 200 ballots, and then makes 100 swaps in that one and withdraws all of its paintings. src/old_store.tests opens data that three earlier releases saved.
 
