@@ -1,13 +1,5 @@
 # Notes
 
-## Open questions
-**Should a swap that makes room for a reserve bring that reserve in?** Today it's refused, and isn't
-offered, though the ticket for swaps didn't list that refusal. In that ticket's exhibition, once
-Boats is withdrawn, Hills and Market would each fit the other's wall. But Palms would then wait in
-reserve beside a space on Back that it fits, which the rules of the hanging forbid. Bringing it in
-would mend that, but a secretary could then decide what's shown by shuffling works, might push
-someone's extra off, and couldn't always swap back.
-
 ## Rules that always hold
 
 ### Who may see and do what
@@ -97,7 +89,8 @@ a tie to the wall listed earlier.
 - It's refused, with nothing changed, if either painting is in reserve or withdrawn, both are on one
   wall, either wouldn't fit once the other has left, or either isn't where the secretary saw it.
 - It's also refused if it would break a rule of the hanging: if a reserve would then fit a wall, or a
-  painter with nothing hung would have a work that fits with the extras taken down.
+  painter with nothing hung would have a work that fits with the extras taken down. The reserve
+  isn't brought in instead, so swapping never changes what's shown.
 - Swaps and withdrawals take effect in the order in which they were made.
 
 ## Other rules

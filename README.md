@@ -75,7 +75,7 @@ The scenes in src/*.tests read the page back, and try races, lost replies and re
 ## Worth knowing
 - Standing aside is no vote against a painting, but voting can still cost a painter their place, since ranked pairs chains preferences together. Say that two paintings fit, and the other judges are evenly split. If Cy puts Bo above Ann, Ann is hung. If Ann also votes, and puts Cy above Bo, she isn't.
 - Works are never shuffled between walls to make room, so a painting can wait in reserve though another arrangement would hold it. Take two walls of 100 cm with no gaps, and works of 40, 40, 60 and 60 cm in the jury's order. The two small ones share a wall and the last is left out, though each wall could have held a 40 and a 60. The order in which the walls are listed settles ties.
-- For the same reason, a swap that would make room for a reserve is refused, even though both paintings fit. NOTES.md asks whether the reserve should come in instead. A swap that's taken can still change which reserve a later withdrawal brings in.
+- For the same reason, a swap that would make room for a reserve is refused, even though both paintings fit, so that swapping never changes what's shown. A swap that's taken can still change which reserve a later withdrawal brings in.
 - The order of withdrawals matters, since a reserve that has come in stays. Take 200 cm with no gaps, and works of 150, 50, 200 and 100 cm in the jury's order. If the first is withdrawn and then the second, the fourth is hung. The other way round, the third is.
 - The result follows from the ballots, so it can show how people voted, above all in a vote that an earlier release closed on fewer than five. Even with five, an outvoted judge may be able to tell how two others ranked a pair. Whoever has the server's files can read every ballot.
 - The page redraws a photo before sending it, which leaves out where it was taken. The server keeps what it's sent, since this copy of Stet has no extra/exif. So a photo that an earlier release saved, or that a painter sends without the page, may still have its location.
