@@ -1,22 +1,14 @@
 #!/usr/bin/env python3
 """Takes the built server through large exhibitions, and checks each result."""
-import http.cookiejar
 import itertools
-import json
-import os
 import random
-import re
-import subprocess
 import time
-import urllib.error
-import urllib.request
-import uuid
 from concurrent.futures import ThreadPoolExecutor
 from fractions import Fraction
 
+from cooperative import Refusal, admin_of_a_new_server, invited
+
 PAINTERS, ENTRIES_EACH, VOTERS, SWAPS = 100, 10, 200, 100
-PASSWORD = "a-long-test-password"
-URL = os.environ["URL"]
 dice = random.Random(1804)
 
 
@@ -26,49 +18,6 @@ def twelve_walls(narrowest):
 
 # The small gallery has room for about 40 paintings, and the large one for about 850.
 SMALL_GALLERY, LARGE_GALLERY = twelve_walls(220), twelve_walls(7000)
-
-
-class Refusal(Exception):
-    pass
-
-
-class Client:
-    def __init__(self):
-        cookies = urllib.request.HTTPCookieProcessor(http.cookiejar.CookieJar())
-        self.opener = urllib.request.build_opener(urllib.request.ProxyHandler({}), cookies)
-
-    def call(self, export, **arguments):
-        headers = {"content-type": "application/json", "origin": URL, "idempotency-key": str(uuid.uuid4())}
-        request = urllib.request.Request(f"{URL}/_calls/{export}", json.dumps(arguments).encode(), headers)
-        try:
-            return json.loads(self.opener.open(request, timeout=60).read() or "null")
-        except urllib.error.HTTPError as refusal:
-            raise Refusal(f"{export}: {refusal.code} {refusal.read()}")
-
-
-def eventually(attempt):
-    for _ in range(1200):
-        try:
-            return attempt()
-        except (OSError, IndexError):
-            time.sleep(0.05)
-    return attempt()
-
-
-def signed_in(email):
-    client = Client()
-    client.call("account/sign_in", email=email, password=PASSWORD)
-    return client
-
-
-def invited(secretary, number):
-    email = f"painter{number}@example.com"
-    secretary.call("people/invite", name=f"Painter {number}", email=email, role="member")
-
-    # The log may end in half a line, so a link only counts once its closing quote is there.
-    code = eventually(lambda: re.findall(r'/reset#([\w.-]+)"', open("server.log").read())[number])
-    Client().call("reset/set_password", code=code, password=PASSWORD)
-    return signed_in(email)
 
 
 def ranked_pairs(ids, rankings):
@@ -243,8 +192,7 @@ def opens_after_any_number_of_withdrawals(secretary, show_id, painters):
         check_walls(show, {painters[id] for id in ids[first + 250:]})
 
 
-def hold_exhibitions():
-    secretary = eventually(lambda: signed_in("admin@example.com"))
+def hold_exhibitions(secretary):
     members = [invited(secretary, number) for number in range(VOTERS)]
     agrees_with_a_second_count(secretary, members[:25])
     closes_the_largest_vote_however_they_rank(secretary, members[:PAINTERS])
@@ -253,11 +201,5 @@ def hold_exhibitions():
     opens_after_any_number_of_withdrawals(secretary, show_id, painters)
 
 
-settings = {**os.environ, "ADMIN_EMAIL": "admin@example.com", "ADMIN_PASSWORD": PASSWORD, "SMTP": "log"}
-with open("server.log", "w") as log:
-    server = subprocess.Popen([os.environ["PROGRAM"]], env=settings, stdout=log, stderr=log)
-    try:
-        hold_exhibitions()
-    finally:
-        server.terminate()
-        server.wait()
+with admin_of_a_new_server() as admin:
+    hold_exhibitions(admin)
