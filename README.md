@@ -7,9 +7,11 @@ NOTES.md has the rules.
 ## Starting it
 
     stet build
-    ADMIN_EMAIL=you@example.com ADMIN_PASSWORD=choose-a-long-one tmp/main
+    SMTP=log ADMIN_EMAIL=you@example.com ADMIN_PASSWORD=choose-a-long-one tmp/main
 
-Open http://127.0.0.1:8080 and sign in. Give your name under your account, invite the painters and a secretary under People, and plan an exhibition. With no mail settings, the server prints each invitation's link. It also starts with no settings at all, but then has nobody who can sign in.
+Open http://127.0.0.1:8080 and sign in. Give your name under your account, invite the painters and a secretary under People, and plan an exhibition. `SMTP=log` has the server print each mail in its terminal and not send it, so an invitation's link is there, in quotes, under that person's address. They open it on this machine, choose a password and sign in. To reach other machines and send real mail, see "Putting it online".
+
+Without `SMTP`, nobody can be invited. The server also starts with no settings at all, but then has nobody who can sign in.
 
 A vote needs five ballots to close. A cooperative of fewer than five can invite judges who enter nothing.
 
