@@ -54,6 +54,8 @@
 - A vote closes only once five different members have cast a ballot, so that at least three have
   judged each pair of its paintings. If withdrawals have left one painting or none, any number will
   do. A vote that an earlier release closed keeps its order and its hanging, however few it had.
+- The secretary's desk says that everyone has voted only if everyone who's invited or has joined,
+  and isn't disabled, has a ballot in.
 - A vote closes with an order that has each of its paintings once, apart from those that have been
   withdrawn, and no others.
 - Once the vote is closed, the jury's order, the walls and the gap never change.
@@ -140,5 +142,7 @@ a tie to the wall listed earlier.
 - The vote opens only with two paintings or more.
 - The secretary's desk, and a refusal to close, say how many more ballots are needed. Members see
   beside their ballot that five are required.
+- The desk names those who are still to vote, and says which of them haven't accepted their
+  invitation, even one that has expired. None of them prevents the close.
 - An opening day can't be set in the past, by the date in Haiti. It's only a notice, and closes nothing.
 - A disabled member's paintings and ballot still count, and the ballot is one of the five.

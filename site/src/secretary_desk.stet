@@ -4,7 +4,7 @@ import widgets/dialog
 import ../../share/quorum { ballots_needed, shortfall_text }
 import ../../src/closing
 import ../../src/exhibitions { Overview }
-import ../../src/people
+import ../../src/people { Person }
 import ../../src/voting
 import ./plan_parts { cm }
 
@@ -55,11 +55,11 @@ view DuringTheVote(show: Overview) {
     <p>
       "{show.ballot_count.with_noun("ballot is", "ballots are")} in."
       if @everyone is some(everyone) and @voters is some(voters) {
-        awaited = everyone.filter(it => not (it.is_disabled or it.is_invited or voters.has(it.id)))
+        awaited = everyone.filter(it => not (it.is_disabled or voters.has(it.id)))
         if awaited.is_empty() {
           " Everyone has voted."
         } else {
-          " Still to vote: {awaited.map(it => it.name).sorted().join(", ")}."
+          " Still to vote: {awaited.map(awaited_name).sorted().join(", ")}."
         }
       }
     </p>
@@ -78,4 +78,8 @@ view DuringTheVote(show: Overview) {
   >
     "Close the vote"
   </button>
+}
+
+fn awaited_name(person: Person) -> Text {
+  if person.is_invited { "{person.name} (hasn’t accepted the invitation)" } else { person.name }
 }
