@@ -36,6 +36,8 @@
 ### Ballots
 - Members see only their own ballots. That goes for the secretary and the admin too.
 - Each member has one ballot. Only they can cast or change it, and only while the vote is open.
+- When the page says that a ballot is cast, it's saved in the order that its member saw as they
+  cast it.
 - A ballot ranks each of everyone else's paintings once, and never the member's own.
 - Standing aside never counts against a painting: two paintings are compared only on the ballots
   that rank both. A painting that loses to none is above all that it beats, and all later entries.
@@ -131,6 +133,7 @@ a tie to the wall listed earlier.
 - A secretary's reason has 1 to 200 characters, and isn't blank. It's shown with the name that they
   have now, as a painting is with its painter's. Both are beside the painting and in the list
   of changes, which has those from before the close under "During the vote".
+- While a ballot is on its way, the page says so, and it can be rearranged but not cast again.
 - A ballot starts in a different order for each member, so that no entry is on top for everyone.
 - The voters are listed on the count's tab by the names that they have now, one for each ballot,
   even if two are the same. The order is alphabetical, whatever the case or the accents.

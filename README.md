@@ -75,6 +75,7 @@ That a vote closes with the count of its ballots isn't checked again on saving, 
 The scenes in src/*.tests read the page back, and try races, lost replies and restarts. src/whole_jury.tests and src/jury/slow_hanging.tests compare random exhibitions with slow models. test/large_jury.py compares the built server's order of 250 paintings with a count of its own, closes six votes of 1,000 on 12 walls, one of them on 200 ballots, and then makes 100 swaps in that one and withdraws all of its paintings. src/old_store.tests opens data that three earlier releases saved.
 
 ## Worth knowing
+- A ballot is cast in the order that's on the screen. A row that's been lifted and moved, and not dropped, is saved where it's shown. Escape or Tab puts it back first.
 - Standing aside is no vote against a painting, but voting can still cost a painter their place, since ranked pairs chains preferences together. Say that two paintings fit, and the other judges are evenly split. If Cy puts Bo above Ann, Ann is hung. If Ann also votes, and puts Cy above Bo, she isn't.
 - Works are never shuffled between walls to make room, so a painting can wait in reserve though another arrangement would hold it. Take two walls of 100 cm with no gaps, and works of 40, 40, 60 and 60 cm in the jury's order. The two small ones share a wall and the last is left out, though each wall could have held a 40 and a 60. The order in which the walls are listed settles ties.
 - For the same reason, a swap that would make room for a reserve is refused, even though both paintings fit, so that swapping never changes what's shown. A swap that's taken can still change which reserve a later withdrawal brings in.

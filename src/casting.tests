@@ -100,7 +100,7 @@ test "however a row is moved and the button is pressed, what's cast is the order
     tab = show.bo.open_tab(show.address())
     tab.resize(1280, 1200)
     if earlier is :a_ballot_on_its_way {
-      tab.set_network(:late_request(10s), only: "/_calls/voting/cast")
+      tab.set_network(:lost_reply(3), only: "/_calls/voting/cast")
     }
 
     if earlier is not :no_ballot { tab.click("Cast my ballot") }
@@ -109,12 +109,13 @@ test "however a row is moved and the button is pressed, what's cast is the order
     seen = seen_order(tab)
     expect becomes_true(1m, () => says_cast(tab) or tab.is_enabled("Cast my ballot"))
     if not says_cast(tab) { press_cast(tab, casting) }
-    wait(1m)
-    expect says_cast(tab) and saved_order(show) == seen and seen_order(tab) == seen
+    expect becomes_true(1m, () => says_cast(tab))
+    expect saved_order(show) == seen and seen_order(tab) == seen
   })
 }
 
 test "an order that's cast while an earlier one is on its way isn't dropped unseen" {
+  set_time_limit(2m)
   play(() => {
     show = dealt_to_bo()
     tab = show.bo.open_tab(show.address())
@@ -123,7 +124,7 @@ test "an order that's cast while an earlier one is on its way isn't dropped unse
     for key in ["space", "up", "up", "space"] { tab.press_in("Move Rain", key) }
     expect becomes_true(1m, () => tab.is_enabled("Cast my ballot"))
     tab.click("Cast my ballot")
-    wait(1m)
+    expect becomes_true(1m, () => says_cast(tab))
     expect saved_order(show) == rain_fifth
   })
 }

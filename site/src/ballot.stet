@@ -1,7 +1,7 @@
 // A member's own ballot, which they can rearrange while the vote is open.
 import calls
 import icons { Icon }
-import extra/sortable { Sortable }
+import extra/sortable
 import widgets/toasts
 import ../../share/quorum { quorum }
 import ../../src/exhibitions { Overview }
@@ -32,20 +32,33 @@ pub view BallotPane(show: Overview, paper: BallotPaper, edit arranged: List<Text
   </div>
 }
 
+fn moved(take ranking: List<Text>, move: sortable.Move<Text>) -> List<Text> {
+  move.apply(edit ranking, id => id)
+  ranking
+}
+
 view OpenBallot(show: Overview, paper: BallotPaper, edit arranged: List<Text>?) {
   live ranking = shown_ranking(paper, @arranged)
-  live is_cast = paper.revision > 0 and @ranking == paper.ranking
+  live board = sortable.board(
+    [with_ids(show.entries, @ranking)],
+    entry => entry.id,
+    entry => entry.details.title,
+    on.move: @arranged = moved(@ranking, value),
+  )
+
+  // A row that's lifted is drawn in its new place, though it isn't there until it's dropped.
+  live seen = if @board.planned is some(move) { moved(@ranking, move) } else { @ranking }
+  live is_cast = paper.revision > 0 and @seen == paper.ranking
   live decision = calls.deciding_on(paper.revision)
 
-  fn rearrange(move: sortable.Move<Text>) {
-    var moved = copy @ranking
-    move.apply(edit moved, id => id)
-    @arranged = moved
+  fn keep_lifted_row() {
+    if @seen != @ranking { @arranged = @seen }
   }
 
   action cast() {
     skip if running
 
+    keep_lifted_row()
     sent = copy @arranged
     await Server.voting.cast(show.id, @ranking, @decision.seen)
     if @arranged == sent { @arranged = none }
@@ -56,21 +69,16 @@ view OpenBallot(show: Overview, paper: BallotPaper, edit arranged: List<Text>?) 
     <h2>"Rank everyone else’s paintings"</h2>
     <p>"Put your favorite at the top. Drag a row, or tap its handle and then its new place."</p>
   </hgroup>
-  <Sortable
-    class="ranking"
-    items={with_ids(show.entries, @ranking)}
-    id={entry => entry.id}
-    name={entry => entry.details.title}
-    label="Your ranking"
-    on.move={rearrange(value)}
-  >
+  <sortable.Column class="ranking" board={@board} index={0} label="Your ranking">
     view row(entry) {
       <EntryLine entry={entry} place={@ranking.find(entry.id).map(at => at + 1)}/>
     }
-  </Sortable>
+  </sortable.Column>
   <div class="cast-bar">
     <p role="status">
-      if @is_cast {
+      if cast.running {
+        "Your ballot is on its way."
+      } else if @is_cast {
         "This ballot is cast. You can change it until the vote closes."
       } else if paper.revision > 0 {
         "Your earlier ballot stands until you cast this one."
@@ -78,7 +86,15 @@ view OpenBallot(show: Overview, paper: BallotPaper, edit arranged: List<Text>?) 
         "This order doesn’t count until you cast it."
       }
     </p>
-    <button class="primary" disabled={@is_cast} on.click={cast()}>
+
+    // A press outside the list puts a lifted row back, and that comes before the click.
+    <button
+      class="primary"
+      disabled={@is_cast or cast.running}
+      on.pointerdown={keep_lifted_row()}
+      on.focus={keep_lifted_row()}
+      on.click={cast()}
+    >
       <Icon name={icons.vote}/>"Cast my ballot"
     </button>
   </div>
