@@ -103,7 +103,8 @@ a tie to the wall listed earlier.
 - A new plan starts with one wall named "Main wall", and so does one that an earlier release saved.
 - Before the close, members see the walls' names and widths. After it, each wall has its name, its
   drawing, its length used and left over, and a hanging list that's measured from its own left end.
-  An empty wall says so. Printing keeps each wall's name, drawing and list together.
+  An empty wall says so. Printing keeps each wall's name, drawing and list together, and has every
+  wall whole and to one scale, however it's zoomed, dragged or scrolled on the screen.
 - The totals and the reserves cover the whole exhibition, and the count's table names each hung
   work's wall.
 - The list of changes says which wall each work left or came to, and reports one that changed walls

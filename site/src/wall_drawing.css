@@ -29,6 +29,9 @@
 @media print {
   .scaled { --cm: min(var(--filling), 4cm / var(--tallest)) }
   .viewer :global(.zoomable-buttons) { display: none }
+
+  /* A zoom is only for the screen. It's set on the element itself, and may still be gliding. */
+  .viewer :global(.zoomable-picture) { translate: none !important; scale: none !important; transition: none !important }
 }
 
 /* The scalloped trim along the top is as on the eaves of a gingerbread house. */
