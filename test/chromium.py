@@ -93,6 +93,10 @@ class Tab:
     def shows(self, text):
         return self.value(f"!!document.body?.checkVisibility() && document.body.innerText.includes({json.dumps(text)})")
 
+    def picture_sizes(self, selector):
+        return self.value(f"""[...document.querySelectorAll("{selector} img")]
+            .filter(it => it.complete && it.naturalWidth).map(it => [it.naturalWidth, it.naturalHeight])""")
+
     def click(self, label):
         def middle():
             return self.value(f"""(() => {{
@@ -106,6 +110,10 @@ class Tab:
         point = within(30, f"“{label}” is there", middle)
         for kind in "mousePressed", "mouseReleased":
             self.send("Input.dispatchMouseEvent", type=kind, button="left", clickCount=1, **point)
+
+    def press(self, key):
+        for kind in "keyDown", "keyUp":
+            self.send("Input.dispatchKeyEvent", type=kind, key=key, text=key if len(key) == 1 else "")
 
     def type(self, field, text):
         finding = f"document.querySelector('[name={field}]')"

@@ -25,8 +25,18 @@ class Client:
         self.opener = urllib.request.build_opener(urllib.request.ProxyHandler({}), cookies)
 
     def call(self, export, **arguments):
-        headers = {"content-type": "application/json", "origin": URL, "idempotency-key": str(uuid.uuid4())}
-        request = urllib.request.Request(f"{URL}/_calls/{export}", json.dumps(arguments).encode(), headers)
+        return self.post(export, "application/json", json.dumps(arguments).encode())
+
+    def set_photo(self, painting_id, jpeg):
+        boundary = uuid.uuid4().hex.encode()
+        arguments = json.dumps({"painting_id": painting_id, "photo": 1}).encode()
+        parts = [(b'name="arguments"', arguments), (b'name="photo"; filename="photo.jpg"', jpeg)]
+        form = b"".join(b"--%b\r\ncontent-disposition: form-data; %b\r\n\r\n%b\r\n" % (boundary, *part) for part in parts)
+        self.post("photos/set", f"multipart/form-data; boundary={boundary.decode()}", form + b"--%b--\r\n" % boundary)
+
+    def post(self, export, content_type, body):
+        headers = {"content-type": content_type, "origin": URL, "idempotency-key": str(uuid.uuid4())}
+        request = urllib.request.Request(f"{URL}/_calls/{export}", body, headers)
         try:
             return json.loads(self.opener.open(request, timeout=60).read() or "null")
         except urllib.error.HTTPError as refusal:
