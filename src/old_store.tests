@@ -4,13 +4,14 @@
 import calls { Seen }
 import test_tabs { css }
 import time
-import server/scenarios { TestClient, anonymous, checkpoint }
+import server/scenarios { TestClient, anonymous, becomes_true, checkpoint }
 import ../share/measures { Layout, Wall }
 import ./account { mailed_code, signed_in }
 import ./closing
 import ./exhibitions
 import ./helpers { Show }
 import ./main { play_with_files }
+import ./photos { plain_jpeg }
 import ./reset
 import ./swaps { refusal }
 import ./voting
@@ -178,5 +179,31 @@ test "a vote that closed before there were swaps takes one after its withdrawal"
     show.secretary.send(show.swapping("Palms", "Boats"))
     expect hanging_lists(show.bo.open_tab(show.address()))[..2]
       == ["Front: Market 35–95 cm, Palms 105–215 cm", "Door: Boats 10–100 cm"]
+  })
+}
+
+// ## No thumbnails
+// golden/one_photo_store was saved by the last release that kept one copy of each photo. The admin
+// has entered Sea, whose photo is golden/red_and_blue.jpg, and Hills, which has none.
+
+const one_photo_0: [u8] = embed "golden/one_photo_store/state.0"
+const one_photo_1: [u8] = embed "golden/one_photo_store/state.1"
+const one_photo_end: [u8] = embed "golden/one_photo_store/state.end"
+const one_photo_blob: [u8] = embed "golden/one_photo_store/photo.blob"
+
+test "a photo that was saved before there were thumbnails is still shown" with test_tabs {
+  files: [(Str, [u8])] = [
+    ("data/state.0", one_photo_0),
+    ("data/state.1", one_photo_1),
+    ("data/state.end", one_photo_end),
+    ("data/blobs/d8704adf4a2b08f536430bf3dadd106d", one_photo_blob),
+  ]
+
+  play_with_files(files, () => {
+    admin = back_in("admin")
+    [sea, hills] = admin.send(Server.exhibitions.list())[0].entries else panic("it has two")
+    expect admin.get("/photos/{sea.id}").bytes() == plain_jpeg and hills.photo_version is none
+    tab = admin.open_tab("/")
+    expect becomes_true(5s, () => tab.count(css(".thumbnail img")) == 1)
   })
 }

@@ -43,7 +43,7 @@ test "a photo has to be a picture, of one's own painting" {
 // ## What a camera adds
 
 // 32 pixels wide and 16 high, with nothing in it but the picture.
-const plain_jpeg: [u8] = embed "golden/red_and_blue.jpg"
+pub const plain_jpeg: [u8] = embed "golden/red_and_blue.jpg"
 const home = "12 rue du Commerce, Jacmel"
 
 fn jpeg_with(marker: u8, contents: [u8]) -> List<u8> {
