@@ -42,6 +42,10 @@
 - Standing aside never counts against a painting: two paintings are compared only on the ballots
   that rank both. A painting that loses to none is above all that it beats, and all later entries.
 
+### Pictures
+- Only members see a photo.
+- Pictures that are slow, or never come, don't keep a member from reading a page or casting a ballot.
+
 ### The result
 - An exhibition goes from entries to the vote to the wall, and never back.
 - The jury's order is the count of the saved ballots.
@@ -116,6 +120,8 @@ a tie to the wall listed earlier.
 - A painting's height and photo are optional, and play no part in the selection. A photo can be
   replaced until the vote opens. The page sends only its picture, as a JPEG of up to 2,048 pixels
   a side, and the server takes up to 8 MB.
+- A page fetches its pictures one at a time, beginning with those nearest to what's in sight, and
+  rests while its tab is hidden. One that fails is tried again after the others.
 - The dialog for closing a vote lists the walls. If a vote closes while a secretary is editing
   the plan, their unsaved changes to the walls and the gap are dropped.
 - The walls are drawn in the listed order and to one scale, each with its row centered and in the

@@ -37,6 +37,7 @@ main > form.card { max-width: 40rem }
   object-fit: contain;
   filter: drop-shadow(0 2px 3px #0005);
 }
+.canvas > img { display: block; width: 100%; height: 100%; object-fit: cover }
 .enlarge { display: block; width: 100%; cursor: zoom-in }
 dialog.close-up { width: min(52rem, 94vw); max-width: none }
 .close-up img { max-height: 72dvh; object-fit: contain }

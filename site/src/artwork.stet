@@ -1,9 +1,11 @@
 // Pictures of paintings. One that has no photo gets a stand-in, whose colors and shapes come from
 // its title, so that it can be told from the others on the ballot and on the wall.
+import browser
 import sha256
 import extra/zoomable { Zoomable }
 import widgets/dialog
 import ../../src/paintings { Details, Entry }
+import ./photo_queue { QueuedPhoto }
 import ./plan_parts { cm }
 
 pub fn size_text(details: Details) -> Text {
@@ -33,7 +35,7 @@ fn photo_address(entry: Entry) -> Url? {
 pub view Thumbnail(entry: Entry) {
   <span class="thumbnail">
     if photo_address(entry) is some(address) {
-      <img src={address} alt="" loading="lazy" draggable="false"/>
+      <QueuedPhoto address={address}/>
     } else {
       <svg viewBox="0 0 {entry.details.width} {drawn_height(entry.details)}" aria-hidden="true">
         <Canvas entry={entry}/>
@@ -63,7 +65,9 @@ pub view Enlargeable(entry: Entry) {
           <button type="button" class="end" on.click={@is_open = false}>"Close"</button>
         </div>
         if photo_address(entry) is some(address) {
-          <Zoomable label={@title}><img src={address} alt={@title}/></Zoomable>
+          <Zoomable label={@title}>
+            <img src={address} alt={@title} on.mount={await cancel_when_gone(element)}/>
+          </Zoomable>
         } else {
           <Thumbnail entry={entry}/>
           <p class="muted">"This picture is only a stand-in, since the painting has no photo."</p>
@@ -73,12 +77,20 @@ pub view Enlargeable(entry: Entry) {
   }
 }
 
+// A browser goes on fetching a picture that has left the page, which would keep a connection busy.
+fn cancel_when_gone(picture: HTMLImageElement) {
+  on_exit(() => picture.remove_attribute("src"))
+  await sleep(forever)
+}
+
 // Goes inside a drawing whose unit is a centimeter.
 pub view Canvas(entry: Entry) {
   (width, height) = (entry.details.width, drawn_height(entry.details))
 
   if photo_address(entry) is some(address) {
-    <image href={address} width={width} height={height} preserveAspectRatio="xMidYMid slice"/>
+    <foreignObject class="canvas" width={width} height={height}>
+      <QueuedPhoto address={address}/>
+    </foreignObject>
   } else {
     <svg width={width} height={height} viewBox="0 0 100 100" preserveAspectRatio="xMidYMid slice">
       <StandIn title={entry.details.title}/>
