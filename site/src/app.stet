@@ -11,8 +11,9 @@ import ./plan_screens
 import ./reset_screens
 import ./welcome { Welcome }
 
-// The page's settings, which an ordinary app leaves as they are.
-const config = site.Config {}
+// A screen that the server drew ahead would look ready too soon on a slow connection. It could then
+// drop a press, or go blank while the script drew it again.
+const config = site.Config { render: :in_browser }
 
 // This takes a screen's place if there's no such address, or if a query that the screen awaits is
 // refused.
