@@ -119,9 +119,11 @@ a tie to the wall listed earlier.
   page says so. Swapping the same two again is just another swap.
 - A painting's height and photo are optional, and play no part in the selection. A photo can be
   replaced until the vote opens. The page sends only its picture, as a JPEG of up to 2,048 pixels
-  a side, and the server takes up to 8 MB.
-- A page fetches its pictures one at a time, beginning with those nearest to what's in sight, and
-  rests while its tab is hidden. One that fails is tried again after the others.
+  a side, and the server takes up to 8 MB. With it goes a thumbnail, of up to 512 pixels and 60 KB.
+- Lists and drawings show thumbnails. Looking closer at a painting, or zooming in on its wall, brings
+  the photo. One that has no thumbnail, as an earlier release's hasn't, is shown in its place.
+- A page fetches one thumbnail and one photo at a time, beginning with those nearest to what's in
+  sight, and rests while its tab is hidden. One that fails is tried again after the others.
 - The dialog for closing a vote lists the walls. If a vote closes while a secretary is editing
   the plan, their unsaved changes to the walls and the gap are dropped.
 - The walls are drawn in the listed order and to one scale, each with its row centered and in the

@@ -8,7 +8,7 @@ import ./helpers { open_for_votes, spring, walls_of }
 import ./main { play }
 import ./paintings { Details }
 import ./people { invited }
-import ./photos { picture }
+import ./photos { picture, thumbnail }
 import ./swaps { Pick }
 import ./voting
 import ./closing
@@ -26,6 +26,7 @@ test "each route keeps users apart" with scenarios {
     :shared("/_calls/closing/workings"),
     :shared("/_calls/closing/voter_names"),
     :shared("/photos/:id"),
+    :shared("/photos/:id/thumbnail"),
     :shared_input("POST /_calls/paintings/enter", "exhibition_id"),
     :shared_input("POST /_calls/voting/cast", "exhibition_id"),
     :shared_input("POST /_calls/voting/cast", "ranking"),
@@ -80,7 +81,7 @@ test "nobody else can tell how a member has voted, not even the secretary" with 
     swap_in_new_exhibition(show.secretary, [show.ann, show.bo, show.cy, di, show.secretary])
     next_id = show.secretary.send(Server.exhibitions.create(spring))
     painting_id = show.bo.send(Server.paintings.enter(next_id, Details { title: "Sky", width: 50 }))
-    show.bo.send(Server.photos.set(painting_id, picture()))
+    show.bo.send(Server.photos.set(painting_id, picture(), thumbnail()))
   })
 }
 
@@ -165,7 +166,7 @@ fn take_part(name: Str, member: TestClient, secretary: TestClient) {
     member.send(Server.paintings.enter(open_id, details)),
   )
   _ = member.send(Server.paintings.change(kept, Edit.of(details, details)))
-  member.send(Server.photos.set(kept, picture()))
+  member.send(Server.photos.set(kept, picture(), thumbnail()))
   member.send(Server.paintings.remove(removed, Seen.of(details)))
 }
 

@@ -21,6 +21,7 @@ pub data Entry {
   is_withdrawn: Bool,
   notice: Notice?,
   photo_version: Text?,
+  has_thumbnail: Bool,
 }
 
 // In the order of entry.
@@ -43,6 +44,7 @@ pub fn entries(db: State, user: User, exhibition_id: Str) -> List<Entry> {
         reason: it.reason,
       }),
       photo_version: painting.photo?.version,
+      has_thumbnail: painting.photo?.thumbnail is not none,
     })
   }
 

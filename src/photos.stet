@@ -3,35 +3,56 @@ import calls
 import server/backend { After, Request, Tx, User }
 import server/backend_uploads { SavedFile }
 import server/http
+import ../share/thumbnails { max_thumbnail }
 import ./access
 import ./state { database, Photo, State }
 
-data NewPhoto { painting_id: Text, photo: calls.Upload<8_000_000> }
+data NewPhoto {
+  painting_id: Text,
+  photo: calls.Upload<8_000_000>,
+  thumbnail: calls.Upload<max_thumbnail>?,
+}
 
 NewPhoto is backend_uploads.Change {
-  fn save(self, user: User, edit db: State, edit tx: Tx, file: SavedFile) {
+  fn save(self, user: User, edit db: State, edit tx: Tx, files: [SavedFile]) {
     var painting = access.own_painting(db, user, @painting_id)
     _ = access.exhibition_at(db, painting.exhibition_id, :entering)
-    if not file.is_picture() { fail calls.invalid("Choose a JPEG, PNG or WebP picture.") }
+    if not files.all(file => file.is_picture()) {
+      fail calls.invalid("Choose a JPEG, PNG or WebP picture.")
+    }
 
-    painting.photo = Photo { version: tx.new_id(), file }
+    painting.photo = Photo { version: tx.new_id(), file: files[0], thumbnail: files.get(1) }
     db.paintings.put(@painting_id, painting)
   }
 }
 
+// The page makes the thumbnail, since the server has nothing to decode a picture with.
 export mutation set(
   _user: User,
   painting_id: Text,
   photo: calls.Upload<8_000_000>,
+  thumbnail: calls.Upload<max_thumbnail>? = none,
 ) -> After<NewPhoto, ()> {
   run in background
 
-  After(NewPhoto { painting_id, photo })
+  After(NewPhoto { painting_id, photo, thumbnail })
 }
 
 pub fn send(caller: http.SignedIn<Text>, edit out: http.Stream, request: Request, id: Str) {
   folder = database.upload_folder()
   backend_uploads.send(request, caller, database.state(), folder, edit out, (db, _) => {
     access.painting(db, id).photo?.file else fail calls.not_found()
+  })
+}
+
+pub fn send_thumbnail(
+  caller: http.SignedIn<Text>,
+  edit out: http.Stream,
+  request: Request,
+  id: Str,
+) {
+  folder = database.upload_folder()
+  backend_uploads.send(request, caller, database.state(), folder, edit out, (db, _) => {
+    access.painting(db, id).photo?.thumbnail else fail calls.not_found()
   })
 }

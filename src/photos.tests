@@ -15,6 +15,10 @@ pub fn picture(bytes: [u8] = pixel) -> calls.Upload<8_000_000> {
   calls.Upload { client_file_name: "a.png", client_content_type: "image/png", bytes }
 }
 
+pub fn thumbnail(bytes: [u8] = pixel) -> calls.Upload<max_thumbnail> {
+  calls.Upload { client_file_name: "a.png", client_content_type: "image/png", bytes }
+}
+
 test "a painter adds a photo, which members can see and visitors can't" with test_tabs {
   play(() => {
     show = open_for_entries()
@@ -25,8 +29,10 @@ test "a painter adds a photo, which members can see and visitors can't" with tes
     expect becomes_true(5s, () => tab.is_visible("Change photo"))
     tab.click("Look closer at Sea")
     expect tab.attribute(css("dialog img"), "src") is some(src) and src.starts_with("/photos/{id}?")
-    expect show.bo.get("/photos/{id}").status() == 200
-    expect anonymous().get("/photos/{id}").status() == 401
+    for address in ["/photos/{id}", "/photos/{id}/thumbnail"] {
+      expect show.bo.get(address).status() == 200
+      expect anonymous().get(address).status() == 401
+    }
   })
 }
 
@@ -34,9 +40,27 @@ test "a photo has to be a picture, of one's own painting" {
   play(() => {
     show = open_for_entries()
     id = show.ann.send(show.entering("Sea", 80))
-    expect show.ann.send(Server.photos.set(id, picture(bytes: "<script>"))) fails e
+    expect show.ann.send(Server.photos.set(id, picture(bytes: "<script>"), thumbnail())) fails e
       and e.message.starts_with("Choose a JPEG")
-    expect show.bo.send(Server.photos.set(id, picture())) fails e and e.kind is :forbidden
+    expect show.ann.send(Server.photos.set(id, picture(), thumbnail(bytes: "<script>"))) fails e
+      and e.message.starts_with("Choose a JPEG")
+    expect show.bo.send(Server.photos.set(id, picture(), thumbnail())) fails e
+      and e.kind is :forbidden
+  })
+}
+
+test "a thumbnail has to be small, and goes with the photo that it was made from" {
+  play(() => {
+    show = open_for_entries()
+    id = show.ann.send(show.entering("Sea", 80))
+    heavy = thumbnail(bytes: concat([pixel, List.filled(60_000, u8(0))]))
+    expect show.ann.send(Server.photos.set(id, picture(), heavy)) fails _
+    show.ann.send(Server.photos.set(id, picture(bytes: plain_jpeg), thumbnail()))
+    expect show.bo.get("/photos/{id}").bytes() == plain_jpeg and thumbnail_of_sea(show) == pixel
+
+    show.ann.send(Server.photos.set(id, picture()))
+    expect not show.entry("Sea").has_thumbnail
+    expect show.bo.get("/photos/{id}/thumbnail").status() == 404
   })
 }
 
@@ -80,11 +104,18 @@ fn as_others_get_it(show: Show, file: [u8]) -> List<u8> {
   reply.bytes()
 }
 
+fn thumbnail_of_sea(show: Show) -> List<u8> {
+  reply = show.bo.get("/photos/{show.entry("Sea").id}/thumbnail")
+  expect reply.status() == 200
+  reply.bytes()
+}
+
 test "a photo doesn't tell the other members where it was taken" with test_tabs {
   play(() => {
     show = open_for_entries()
     _ = show.ann.send(show.entering("Sea", 80))
     expect not as_others_get_it(show, camera_jpeg()).contains(home)
+    expect not thumbnail_of_sea(show).contains(home)
   })
 }
 
@@ -143,7 +174,9 @@ test "a photo stays the way up that it was taken, and a large one keeps its shap
     _ = show.ann.send(show.entering("Sea", 80))
     expect width_and_height(as_others_get_it(show, camera_jpeg())) == (32, 16)
     expect width_and_height(as_others_get_it(show, camera_jpeg(orientation: 6))) == (16, 32)
+    expect width_and_height(thumbnail_of_sea(show)) == (16, 32)
     expect width_and_height(as_others_get_it(show, stretched_jpeg(3_000, 4_000))) == (1_536, 2_048)
+    expect width_and_height(thumbnail_of_sea(show)) == (384, 512)
   })
 }
 

@@ -71,7 +71,8 @@ pub data Exhibition { plan: Plan, stage: Stage = :entering }
 pub data Details { title: Title, width: Length, height: Length? = none }
 
 // `version` goes in the photo's address, so that an open page notices when it's replaced.
-pub data Photo { version: Text, file: SavedFile }
+// `thumbnail` is a small copy. A photo that an earlier release saved has none.
+pub data Photo { version: Text, file: SavedFile, thumbnail: SavedFile? = none }
 
 // Which secretary withdrew a painting in its painter's place, and why.
 pub data Intervention { secretary_id: Text, reason: Reason }

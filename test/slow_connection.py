@@ -91,9 +91,9 @@ def rearranges_and_casts(tab, judge, show_id):
     def lifts_a_row():
         if tab.value(f"{handle}?.ariaPressed == 'true'"):
             return True
-        tab.value(f"{handle}?.focus()")
-        tab.press(" ")
-        time.sleep(0.2)
+        if tab.value(f"{handle}?.focus(), !!{handle}"):
+            tab.press(" ")
+            time.sleep(0.2)
 
     tab.by(5, "a row of the ballot is lifted", lifts_a_row)
     dealt = tab.titles("#ballot cite")
@@ -134,6 +134,18 @@ def reads_the_lists(browser, member, show_id):
         tab.close()
 
 
+def zooms_in_on_a_wall(browser, member, show_id):
+    def are_detailed():
+        return [size == [2048, 1536] for size in tab.picture_sizes(".wall")]
+
+    tab = Tab(browser, member)
+    tab.visit(f"/exhibitions/{show_id}")
+    within(30, "the drawings have thumbnails", lambda: are_detailed() == [False] * 36)
+    tab.click("Zoom in")
+    within(30, "the first wall has its photos", lambda: are_detailed() == [True] * 13 + [False] * 23)
+    tab.close()
+
+
 def judges_new_photos(browser, secretary, painters, judges):
     show_id = enter_36_paintings(secretary, painters)
     for painter in painters:
@@ -150,6 +162,7 @@ def judges_new_photos(browser, secretary, painters, judges):
 
     close_vote(secretary, judges[1:], show_id)
     reads_the_lists(browser, painters[0], show_id)
+    zooms_in_on_a_wall(browser, painters[0], show_id)
     return secretary.opener.open(f"{URL}/photos/{entries(secretary, show_id)[0]['id']}").read()
 
 

@@ -5,7 +5,7 @@ import sha256
 import extra/zoomable { Zoomable }
 import widgets/dialog
 import ../../src/paintings { Details, Entry }
-import ./photo_queue { QueuedPhoto }
+import ./photo_queue { Awaited }
 import ./plan_parts { cm }
 
 pub fn size_text(details: Details) -> Text {
@@ -32,10 +32,29 @@ fn photo_address(entry: Entry) -> Url? {
   address
 }
 
+fn thumbnail_address(entry: Entry) -> Url? {
+  if not entry.has_thumbnail { return none }
+  version = try entry.photo_version
+  address: Url = "/photos/{entry.id}/thumbnail?version={version}"
+  address
+}
+
+// The thumbnail, unless there's none or `needs_detail`. It's empty until a picture has come.
+view Photo(entry: Entry, needs_detail: Bool = false) {
+  small = thumbnail_address(entry)
+  whole = if needs_detail or small is none { photo_address(entry) } else { none }
+
+  if small is some(address) { <Awaited address={address} kind={:thumbnail}/> }
+  if whole is some(address) { <Awaited address={address} kind={:photo}/> }
+  if (photo_queue.file(whole) else photo_queue.file(small)) is some(file) {
+    <img file={file} alt="" draggable="false"/>
+  }
+}
+
 pub view Thumbnail(entry: Entry) {
   <span class="thumbnail">
-    if photo_address(entry) is some(address) {
-      <QueuedPhoto address={address}/>
+    if entry.photo_version is not none {
+      <Photo entry={entry}/>
     } else {
       <svg viewBox="0 0 {entry.details.width} {drawn_height(entry.details)}" aria-hidden="true">
         <Canvas entry={entry}/>
@@ -84,12 +103,12 @@ fn cancel_when_gone(picture: HTMLImageElement) {
 }
 
 // Goes inside a drawing whose unit is a centimeter.
-pub view Canvas(entry: Entry) {
+pub view Canvas(entry: Entry, is_zoomed: Bool = false) {
   (width, height) = (entry.details.width, drawn_height(entry.details))
 
-  if photo_address(entry) is some(address) {
+  if entry.photo_version is not none {
     <foreignObject class="canvas" width={width} height={height}>
-      <QueuedPhoto address={address}/>
+      <Photo entry={entry} needs_detail={is_zoomed}/>
     </foreignObject>
   } else {
     <svg width={width} height={height} viewBox="0 0 100 100" preserveAspectRatio="xMidYMid slice">

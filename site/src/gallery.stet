@@ -103,7 +103,10 @@ view EntryButtons(entry: Entry) {
 
     _ = await uploads.send(
       file,
-      () => await Server.photos.set(entry.id, await redrawn(file)),
+      () => {
+        (photo, thumbnail) = await redrawn(file)
+        await Server.photos.set(entry.id, photo, thumbnail)
+      },
       group: entry.id,
     )
   }

@@ -2,16 +2,34 @@
 // the picture afresh, and sends only that.
 import browser
 import calls
+import ../../share/thumbnails { max_thumbnail }
 
-// In pixels. That's enough to look closely, and a ballot may show hundreds of photos.
-const longest_side = 2_048
+// In pixels. The first is enough to look closely, and the second for a list or a drawing.
+const photo_side = 2_048
+const thumbnail_side = 512
 
-// Returns a JPEG that's the right way up. Whatever was transparent is white.
-pub fn redrawn(photo: File) -> File {
+// Returns the photo and its thumbnail, as JPEGs that are the right way up.
+pub fn redrawn(photo: File) -> (File, File) {
   picture = await window.create_image_bitmap(photo) catch _ {
     fail calls.invalid("Choose a JPEG, PNG or WebP picture.")
   }
 
+  on_exit(() => picture.close())
+  (await as_jpeg(picture, photo_side, 0.9), await thumbnail_of(picture))
+}
+
+// A very busy picture has to be smaller than the others.
+fn thumbnail_of(picture: ImageBitmap) -> File {
+  var side = thumbnail_side
+  loop {
+    thumbnail = await as_jpeg(picture, side, 0.75)
+    if Files.size(thumbnail) <= max_thumbnail { return thumbnail }
+    side = side * 7 / 8
+  }
+}
+
+// Whatever was transparent is white.
+fn as_jpeg(picture: ImageBitmap, longest_side: Int, quality: F64) -> File {
   side = max(max(picture.width, picture.height), longest_side)
   (width, height) =
     ((picture.width * longest_side).ceil_div(side), (picture.height * longest_side).ceil_div(side))
@@ -21,9 +39,8 @@ pub fn redrawn(photo: File) -> File {
   pen.fill_rect(0, 0, width, height)
   pen.image_smoothing_quality = :high
   pen.draw_image(picture, 0, 0, width, height)
-  picture.close()
 
-  jpeg = await canvas.convert_to_blob(type: "image/jpeg", quality: 0.9) catch _ {
+  jpeg = await canvas.convert_to_blob(type: "image/jpeg", quality: quality) catch _ {
     fail calls.invalid("This browser couldn’t prepare that photo.")
   }
 

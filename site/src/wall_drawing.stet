@@ -1,6 +1,6 @@
 // A wall, drawn to scale. The drawing's unit is a centimeter, and wall_drawing.css works out how
 // large that is on the screen or on paper.
-import extra/zoomable { Zoomable }
+import extra/zoomable { Zoom, Zoomable }
 import ./artwork { Canvas, drawn_height }
 import ./plan_parts { cm }
 import ./wall_plan { Spot, WallPlan }
@@ -33,6 +33,9 @@ fn lettering_between(left: Spot, right: Spot) -> F64 {
 fn middle(spot: Spot) -> F64 { F64(spot.left) + F64(spot.work.entry.details.width) / 2.0 }
 
 pub view WallDrawing(plan: WallPlan, scale: Scale) {
+  var zoom = Zoom.new()
+  live is_zoomed = @zoom.scale > 1.0
+
   <div class="wall">
     <div
       class="scaled"
@@ -42,8 +45,8 @@ pub view WallDrawing(plan: WallPlan, scale: Scale) {
       style.--lettering={scale.lettering}
     >
       <div class="scroller">
-        <Zoomable class="viewer" label="{plan.wall.name}, to scale">
-          <Room plan={plan} height={scale.tallest}/>
+        <Zoomable class="viewer" label="{plan.wall.name}, to scale" zoom={edit @zoom}>
+          <Room plan={plan} height={scale.tallest} is_zoomed={@is_zoomed}/>
         </Zoomable>
       </div>
       <small class="hint muted screen-only" aria-hidden="true">
@@ -53,7 +56,7 @@ pub view WallDrawing(plan: WallPlan, scale: Scale) {
   </div>
 }
 
-view Room(plan: WallPlan, height: Int) {
+view Room(plan: WallPlan, height: Int, is_zoomed: Bool) {
   (width, eye_level) = (plan.wall.width, F64(height) / 2.0)
 
   <div
@@ -64,7 +67,7 @@ view Room(plan: WallPlan, height: Int) {
     <div class="plaster">
       <div class="hung">
         <svg viewBox="0 0 {width} {height}">
-          for spot in plan.spots key spot.work.id { <HungWork spot={spot} eye_level={eye_level}/> }
+          for spot in plan.spots key spot.work.id { <HungWork spot={spot} eye_level={eye_level} is_zoomed={is_zoomed}/> }
         </svg>
 
         // The numbers are outside the drawing, so that they don't shrink with it.
@@ -84,14 +87,14 @@ view Room(plan: WallPlan, height: Int) {
   </div>
 }
 
-view HungWork(spot: Spot, eye_level: F64) {
+view HungWork(spot: Spot, eye_level: F64, is_zoomed: Bool) {
   entry = spot.work.entry
   (width, height) = (entry.details.width, drawn_height(entry.details))
   top = eye_level - F64(height) / 2.0
 
   <g transform="translate({spot.left} {top})">
     <title>"{entry.details.title}, by {entry.painter}"</title>
-    <Canvas entry={entry}/>
+    <Canvas entry={entry} is_zoomed={is_zoomed}/>
   </g>
   <rect class="frame" x={spot.left} y={top} width={width} height={height}/>
 }
