@@ -1,7 +1,7 @@
 import codec
 import crc
 import test_tabs { css }
-import server/scenarios { anonymous, becomes_true }
+import server/scenarios { anonymous, becomes_true, wait }
 import ./helpers { Show, open_for_entries }
 import ./main { play }
 
@@ -61,6 +61,22 @@ test "a thumbnail has to be small, and goes with the photo that it was made from
     show.ann.send(Server.photos.set(id, picture()))
     expect not show.entry("Sea").has_thumbnail
     expect show.bo.get("/photos/{id}/thumbnail").status() == 404
+  })
+}
+
+test "a hidden tab fetches no pictures until it's shown" with test_tabs {
+  play(() => {
+    show = open_for_entries()
+    id = show.ann.send(show.entering("Sea", 80))
+    tab = show.bo.open_tab(show.address())
+    tab.set_network(:late_request(10s), only: "/thumbnail")
+    show.ann.send(Server.photos.set(id, picture(), thumbnail()))
+    wait(2s)
+    tab.hide()
+    wait(1m)
+    expect tab.count(css(".thumbnail img")) == 0
+    tab.show()
+    expect becomes_true(5s, () => tab.count(css(".thumbnail img")) == 1)
   })
 }
 

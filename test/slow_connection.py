@@ -154,6 +154,9 @@ def judges_new_photos(browser, secretary, painters, judges):
 
     tab = SlowTab(browser, judges[0], f"/exhibitions/{show_id}")
     rearranges_and_casts(tab, judges[0], show_id)
+    tab.value("document.querySelector('#ballot li:last-child').scrollIntoView({block: 'center'})")
+    tab.by(30, "the last row has its picture", lambda: tab.picture_sizes("#ballot li:last-child"))
+    assert len(tab.picture_sizes("#ballot")) < 30, "what's in sight didn't come first"
     tab.by(30, "all 36 pictures are there", lambda: len(tab.picture_sizes("#ballot")) == 36)
     tab.click("Look closer at No. 7")
     within(30, "the close-up has all its detail", lambda: tab.picture_sizes("dialog") == [[2048, 1536]])
