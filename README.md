@@ -66,13 +66,13 @@ These are checked as the server runs, and aren't proved:
 - **Which came first.** The proofs put entries, withdrawals and swaps in the order of their ids. That this is the order in which they were made is only tested.
 - **The list of changes.** Which paintings it says were moved, brought in or taken down, and on which walls, is only tested.
 - **Names.** A record keeps its account, but members are sent that account's present name, which its owner can change to anything, even someone else's.
-- **The page.** All of it is only tested, apart from what's said of it under "No wall is overfilled". So are accounts, photos and the wording of refusals. That printing keeps a wall in one piece was only checked by eye, in Chromium.
+- **The page.** All of it is only tested, apart from what's said of it under "No wall is overfilled". So are accounts, photos and the wording of refusals. In particular, it's only tested that the page sends a ballot in the order that it shows, that the desk waits for the right people, and that pictures hold nothing up. That printing keeps a wall in one piece was only checked by eye, in Chromium.
 - **Saved data.** The proofs assume that the store gives back what was saved, and that ballots and results are complete, as src/validity.stet defines it. Every change is proved to keep them so, but what an earlier release saved isn't checked at a start.
 - **Failures.** The proofs say nothing of a request that panics or runs out of memory.
 
 That a vote closes with the count of its ballots isn't checked again on saving, which would mean counting twice. So run `stet prove` after changing the code.
 
-The scenes in src/*.tests read the page back, and try races, lost replies and restarts. src/whole_jury.tests and src/jury/slow_hanging.tests compare random exhibitions with slow models. test/large_jury.py compares the built server's order of 250 paintings with a count of its own, closes six votes of 1,000 on 12 walls, one of them on 200 ballots, and then makes 100 swaps in that one and withdraws all of its paintings. src/old_store.tests opens data that three earlier releases saved.
+The scenes in src/*.tests read the page back, and try races, lost replies and restarts. src/whole_jury.tests and src/jury/slow_hanging.tests compare random exhibitions with slow models. test/large_jury.py compares the built server's order of 250 paintings with a count of its own, closes six votes of 1,000 on 12 walls, one of them on 200 ballots, and then makes 100 swaps in that one and withdraws all of its paintings. src/old_store.tests opens data that four earlier releases saved. Three scripts drive the built server in Chromium: test/slow_connection.py times a ballot of 36 camera photos on a slow connection, test/stalled_pictures.py uses each screen while no picture ever comes, and test/first_start.py follows "Starting it" above.
 
 ## Worth knowing
 - A ballot is cast in the order that's on the screen. A row that's been lifted and moved, and not dropped, is saved where it's shown. Escape or Tab puts it back first.
@@ -81,11 +81,13 @@ The scenes in src/*.tests read the page back, and try races, lost replies and re
 - For the same reason, a swap that would make room for a reserve is refused, even though both paintings fit, so that swapping never changes what's shown. A swap that's taken can still change which reserve a later withdrawal brings in.
 - The order of withdrawals matters, since a reserve that has come in stays. Take 200 cm with no gaps, and works of 150, 50, 200 and 100 cm in the jury's order. If the first is withdrawn and then the second, the fourth is hung. The other way round, the third is.
 - The result follows from the ballots, so it can show how people voted, above all in a vote that an earlier release closed on fewer than five. Even with five, an outvoted judge may be able to tell how two others ranked a pair. Whoever has the server's files can read every ballot.
+- On a connection of 1.6 Mbit/s, with nothing cached, a ballot of 36 can be used in about 2 s, and has all its pictures in about 17 s. Photos that were saved before there were thumbnails hold nothing up either, but 36 of them take over three minutes to come. A painter can add theirs again until the vote opens.
+- The page makes each thumbnail, since this copy of Stet has no extra/thumbnail. So a painter who sends a photo without the page can leave the thumbnail out, or send one of something else.
 - The page redraws a photo before sending it, which leaves out where it was taken. The server keeps what it's sent, since this copy of Stet has no extra/exif. So a photo that an earlier release saved, or that a painter sends without the page, may still have its location.
 - A vote has to be counted within a request's 10 s of CPU. So an exhibition takes at most 1,000 paintings. At that limit, on an 8-core machine, 200 ballots closed in about 1 s, 500 in 2 s and 1,000 in 5 s. More weren't measured, and nothing limits the number of members. The walls add little: on 12, the server answered in 0.1 s even after 1,000 withdrawals, and a page of about 900 hung works opened in just over 1 s. An exhibition that had more paintings before the limit keeps them, and may need some withdrawn before it can close.
 - Nothing limits the number of swaps, and each is replayed whenever the exhibition is read. With 1,000 paintings and 1,500 swaps, the server answered in about 0.2 s, the page opened in 2.6 s, and it listed a painting's partners in 1.2 s.
 - On paper, a wall with more than about 25 paintings starts a new sheet, and its list runs on to the next. The numbers in a crowded drawing are small there.
-- An exhibition that was saved with one wall is read as having one named "Main wall". Back up before you upgrade, since a release from before there were swaps can't read what this one saves.
+- An exhibition that was saved with one wall is read as having one named "Main wall". Back up before you upgrade, since a release from before there were thumbnails can't read what this one saves.
 - A secretary can invite voters, withdraw any painting and swap paintings, and members see all of that afterwards. They see it by names, which people choose and can change, so two can be the same.
 - Admins can demote or disable each other.
 
@@ -93,6 +95,7 @@ The scenes in src/*.tests read the page back, and try races, lost replies and re
 - src/jury/ has the count and the hanging, as plain functions with their claims. Start there. src/verdicts.stet and src/selection.stet tie those to the saved data.
 - src/jury/fairness.stet, src/jury/hanging_rules.stet, src/selection_claims.stet, src/validity.stet, src/fair_close.stet and src/secrecy.stet say what the larger promises mean. They're only for the prover.
 - src/state.stet has the saved data and its rules, and src/access.stet says who may see what. Most other files in src/ export what the screens in site/src/ call.
+- Pictures are fetched in turn by site/src/photo_queue.stet, so that they leave the browser connections for everything else.
 - The page uses Stet's sortable list, data table, zoomable, uploads, tabs, dialogs and toasts. The hanging lists, the reserves and People are plain lists and not data tables, since they have pictures or buttons in place of columns, and the first two have only one meaningful order. So are the voters, who are just names. A swap's partners are such a list too, and not a combobox, since on a phone it's easier to tap a picture's button than to type a title. Nor are they dragged, since a row's order is the jury's.
 
 ## Putting it online
