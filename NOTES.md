@@ -123,7 +123,8 @@ a tie to the wall listed earlier.
 - Lists and drawings show thumbnails. Looking closer at a painting, or zooming in on its wall, brings
   the photo. One that has no thumbnail, as an earlier release's hasn't, is shown in its place.
 - A page fetches one thumbnail and one photo at a time, beginning with those nearest to what's in
-  sight, and rests while its tab is hidden. One that fails is tried again after the others.
+  sight, and rests while its tab is hidden. One that fails, or is silent for a minute, is tried
+  again after the others.
 - The dialog for closing a vote lists the walls. If a vote closes while a secretary is editing
   the plan, their unsaved changes to the walls and the gap are dropped.
 - The walls are drawn in the listed order and to one scale, each with its row centered and in the

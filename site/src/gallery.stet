@@ -101,14 +101,10 @@ view EntryButtons(entry: Entry) {
   action send_photo(file: File) {
     queue if running
 
-    _ = await uploads.send(
-      file,
-      () => {
-        (photo, thumbnail) = await redrawn(file)
-        await Server.photos.set(entry.id, photo, thumbnail)
-      },
-      group: entry.id,
-    )
+    _ = await uploads.send(file, () => {
+      (photo, thumbnail) = await redrawn(file)
+      await Server.photos.set(entry.id, photo, thumbnail)
+    }, group: entry.id)
   }
 
   <div class="row">

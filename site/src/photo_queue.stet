@@ -33,7 +33,9 @@ fn fetch_in_turn(kind: Kind) {
   loop {
     await until @wishes.any(wish => wish.kind == kind)
     @wishes.retain(wish => wish.place.is_connected and file(wish.address) is none)
-    next = @wishes.filter(wish => wish.kind == kind).min_by(wish => (wish.failures, distance_from_view(wish.place)))?.address
+    next = @wishes
+      .filter(wish => wish.kind == kind)
+      .min_by(wish => (wish.failures, distance_from_view(wish.place)))?.address
     if next is some(address) { await fetch(address) }
   }
 }

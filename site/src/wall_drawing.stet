@@ -67,7 +67,9 @@ view Room(plan: WallPlan, height: Int, is_zoomed: Bool) {
     <div class="plaster">
       <div class="hung">
         <svg viewBox="0 0 {width} {height}">
-          for spot in plan.spots key spot.work.id { <HungWork spot={spot} eye_level={eye_level} is_zoomed={is_zoomed}/> }
+          for spot in plan.spots key spot.work.id {
+            <HungWork spot={spot} eye_level={eye_level} is_zoomed={is_zoomed}/>
+          }
         </svg>
 
         // The numbers are outside the drawing, so that they don't shrink with it.
