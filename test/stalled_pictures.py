@@ -17,7 +17,6 @@ from cooperative import admin_of_a_new_server, invited
 from slow_connection import close_vote, open_vote_with_old_photos
 
 PORT = int(os.environ["PORT"])
-RELAY = f"http://127.0.0.1:{PORT + 1}"
 JPEG = (pathlib.Path(__file__).resolve().parent.parent / "src/golden/red_and_blue.jpg").read_bytes()
 is_stalling = True
 
@@ -42,7 +41,7 @@ def follows(tab, label, text):
     within(5, f"“{label}” leads to “{text}”", lambda: tab.shows(text))
 
 
-with admin_of_a_new_server() as admin, chromium() as browser, socketserver.ThreadingTCPServer(("127.0.0.1", PORT + 1), Relay) as relay:
+with admin_of_a_new_server() as admin, chromium() as browser, socketserver.ThreadingTCPServer(("127.0.0.1", 0), Relay) as relay:
     relay.daemon_threads = True
     threading.Thread(target=relay.serve_forever, daemon=True).start()
     members = [invited(admin, number) for number in range(11)]
@@ -50,7 +49,7 @@ with admin_of_a_new_server() as admin, chromium() as browser, socketserver.Threa
     close_vote(admin, members[6:], closed_id)
 
     tab = Tab(browser, admin)
-    tab.visit(f"{RELAY}/exhibitions/{closed_id}")
+    tab.visit(f"http://127.0.0.1:{relay.server_address[1]}/exhibitions/{closed_id}")
     for label, text in [
         ("The count", "Painter 6"),
         ("The walls", "In reserve"),
