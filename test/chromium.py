@@ -13,6 +13,10 @@ import time
 from cooperative import URL
 
 
+class BrowserError(Exception):
+    pass
+
+
 class Browser:
     """Speaks the DevTools protocol, in which each message is JSON that ends in a zero byte."""
 
@@ -26,7 +30,8 @@ class Browser:
         self.process.stdin.flush()
         while (reply := self.receive()).get("id") != self.last_id:
             self.events.append(reply)
-        assert "error" not in reply, (method, reply)
+        if "error" in reply:
+            raise BrowserError(f"{method}: {reply['error']['message']}")
         return reply["result"]
 
     def receive(self):
@@ -86,7 +91,13 @@ class Tab:
         self.browser.send("Target.disposeBrowserContext", browserContextId=self.context)
 
     def value(self, script):
-        reply = self.send("Runtime.evaluate", expression=script, returnByValue=True, awaitPromise=True)
+        """This is None if the page is replaced meanwhile, as it is by signing in."""
+        try:
+            reply = self.send("Runtime.evaluate", expression=script, returnByValue=True, awaitPromise=True)
+        except BrowserError as error:
+            if "navigated" not in str(error) and "context was destroyed" not in str(error):
+                raise
+            return None
         assert "exceptionDetails" not in reply, reply
         return reply["result"].get("value")
 
@@ -95,16 +106,21 @@ class Tab:
 
     def picture_sizes(self, selector):
         return self.value(f"""[...document.querySelectorAll("{selector} img")]
-            .filter(it => it.complete && it.naturalWidth).map(it => [it.naturalWidth, it.naturalHeight])""")
+            .filter(it => it.complete && it.naturalWidth).map(it => [it.naturalWidth, it.naturalHeight])""") or []
 
     def click(self, label):
+        """Waits for the control to be still and uncovered, as a person would."""
+
         def middle():
-            return self.value(f"""(() => {{
+            return self.value(f"""(async () => {{
                 const it = [...document.querySelectorAll("button, a")].find(it => it.checkVisibility()
                     && (it.ariaLabel ?? it.innerText.trim()) == {json.dumps(label)})
-                it?.scrollIntoView({{block: "center"}})
-                const box = it?.getBoundingClientRect()
-                return box && {{x: box.x + box.width / 2, y: box.y + box.height / 2}}
+                if (!it) return
+                it.scrollIntoView({{block: "center"}})
+                const before = JSON.stringify(it.getBoundingClientRect())
+                for (const _ of [1, 2, 3]) await new Promise(requestAnimationFrame)
+                const box = it.getBoundingClientRect(), x = box.x + box.width / 2, y = box.y + box.height / 2
+                if (JSON.stringify(box) == before && it.contains(document.elementFromPoint(x, y))) return {{x, y}}
             }})()""")
 
         point = within(30, f"“{label}” is there", middle)

@@ -56,10 +56,10 @@ class SlowTab(Tab):
 
     def titles(self, selector):
         return self.value(f"""[...document.querySelectorAll("{selector}")]
-            .filter(it => it.checkVisibility({{visibilityProperty: true}})).map(it => it.textContent)""")
+            .filter(it => it.checkVisibility({{visibilityProperty: true}})).map(it => it.textContent)""") or []
 
     def close(self):
-        assert not (mishaps := self.value("[...mishaps]")), mishaps
+        assert (mishaps := self.value("[...mishaps]")) == [], mishaps
         super().close()
 
 

@@ -54,7 +54,7 @@ with admin_of_a_new_server() as admin, chromium() as browser, socketserver.Threa
         ("The count", "Painter 6"),
         ("The walls", "In reserve"),
         ("Zoom in", "In reserve"),
-        ("Swap No. 0", "Cancel"),
+        ("Swap No. 0", "Choose"),
         ("Cancel", "In reserve"),
         ("Paintings", "From the other members"),
         ("Exhibitions", "You haven’t voted yet"),
@@ -65,6 +65,7 @@ with admin_of_a_new_server() as admin, chromium() as browser, socketserver.Threa
     for number in range(8):
         follows(tab, f"Look closer at No. {number}", "Close\n")
         tab.click("Close")
+        within(5, "the close-up closes", lambda: not tab.shows("Close\n"))
     follows(tab, "Cast my ballot", "This ballot is cast.")
     assert admin.call("voting/my_ballot", exhibition_id=open_id)["revision"] == 1
 
