@@ -4,7 +4,8 @@ import server/access_test { Customer }
 import server/scenarios { TestClient, anonymous }
 import server/two_worlds
 import ./account { joined, signed_in }
-import ./helpers { open_for_votes, spring, walls_of }
+import ./examples { plan_with, spring }
+import ./helpers { set_up }
 import ./main { play }
 import ./paintings { Details }
 import ./people { invited }
@@ -63,7 +64,7 @@ test "nobody else can tell how a member has voted, not even the secretary" with 
   )
 
   two_worlds.run(play, worlds => {
-    (show, di) = (open_for_votes(), joined("di"))
+    (show, di) = (set_up(spring, :opened), joined("di"))
     (one_way, another) = (show.casting(["Boats", "Drums", "Hills"]), show.casting(dissent))
     _ = worlds.secretly_either(
       owner: show.ann,
@@ -79,7 +80,7 @@ test "nobody else can tell how a member has voted, not even the secretary" with 
 
     // The test can't make up a swap or an upload, so this shows it one of each.
     swap_in_new_exhibition(show.secretary, [show.ann, show.bo, show.cy, di, show.secretary])
-    next_id = show.secretary.send(Server.exhibitions.create(spring))
+    next_id = show.secretary.send(Server.exhibitions.create(spring.plan))
     painting_id = show.bo.send(Server.paintings.enter(next_id, Details { title: "Sky", width: 50 }))
     show.bo.send(Server.photos.set(painting_id, picture(), thumbnail()))
   })
@@ -90,7 +91,7 @@ test "only a secretary can tell who has voted, unless five ballots have been cou
   set_time_limit(5m)
   is_closed = each(false, true)
   two_worlds.run(play, worlds => {
-    (show, di, eve) = (open_for_votes(), joined("di"), joined("eve"))
+    (show, di, eve) = (set_up(spring, :opened), joined("di"), joined("eve"))
     ballot = show.casting(["Sea", "Market", "Boats", "Drums", "Hills"])
     _ = worlds.secretly_either(
       owner: show.secretary,
@@ -104,7 +105,7 @@ test "only a secretary can tell who has voted, unless five ballots have been cou
         show.secretary.send(show.withdrawing_for(title, "Sold"))
       }
 
-      show.secretary.send(show.closing_vote())
+      show.close()
     } else {
       joined("fay").send(ballot)
     }
@@ -153,13 +154,13 @@ fn take_part(name: Str, member: TestClient, secretary: TestClient) {
     judge.send(Server.voting.cast(closed_id, ranking, Seen.of(0)))
   }
 
-  secretary.send(Server.closing.close(closed_id, Seen.of(spring.layout)))
+  secretary.send(Server.closing.close(closed_id, Seen.of(spring.plan.layout)))
   swap_in_new_exhibition(secretary, judges + [member])
 
-  open_id = secretary.send(Server.exhibitions.create(spring))
-  _ = secretary.send(Server.exhibitions.change(open_id, Edit.of(spring, spring)))
-  dated = Plan { ..spring, opening_day: time.Date.parse("2028-01-01") }
-  _ = secretary.send(Server.exhibitions.change(open_id, Edit.of(spring, dated)))
+  open_id = secretary.send(Server.exhibitions.create(spring.plan))
+  _ = secretary.send(Server.exhibitions.change(open_id, Edit.of(spring.plan, spring.plan)))
+  dated = Plan { ..spring.plan, opening_day: time.Date.parse("2028-01-01") }
+  _ = secretary.send(Server.exhibitions.change(open_id, Edit.of(spring.plan, dated)))
   details = Details { title: "By {name}", width: 50 }
   (kept, removed) = (
     member.send(Server.paintings.enter(open_id, details)),
@@ -171,7 +172,7 @@ fn take_part(name: Str, member: TestClient, secretary: TestClient) {
 }
 
 fn vote_in_new_exhibition(member: TestClient, secretary: TestClient) -> Text {
-  voting_id = secretary.send(Server.exhibitions.create(spring))
+  voting_id = secretary.send(Server.exhibitions.create(spring.plan))
   rivals = [40, 60].map(width => {
     secretary.send(Server.paintings.enter(voting_id, Details { title: "Rival", width }))
   })
@@ -189,8 +190,8 @@ fn vote_in_new_exhibition(member: TestClient, secretary: TestClient) -> Text {
 
 // The first of the five judges paints both works, which fill a wall each.
 fn swap_in_new_exhibition(secretary: TestClient, judges: [TestClient]) {
-  layout = walls_of([("East", 50), ("West", 50)], 0)
-  id = secretary.send(Server.exhibitions.create(Plan { ..spring, layout }))
+  layout = plan_with([("East", 50), ("West", 50)], 0).layout
+  id = secretary.send(Server.exhibitions.create(Plan { ..spring.plan, layout }))
   picks = List.filled_by(2, wall => Pick {
     painting_id: judges[0].send(Server.paintings.enter(id, Details { title: "Twin", width: 50 })),
     wall,

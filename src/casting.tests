@@ -2,11 +2,11 @@
 import calls { Edit }
 import test_tabs { BrowserTab, css }
 import server/scenarios { becomes_true, wait }
-import ./helpers { Show }
+import ./examples { Example, plan_with }
+import ./helpers { Show, set_up }
 import ./main { play }
 import ./paintings { Details }
 import ./voting
-import ./walls { planned }
 
 with scenarios, test_tabs
 
@@ -15,7 +15,7 @@ const rain_fifth: List<Text> = ["Market", "Drums", "Boats", "Hills", "Rain", "Se
 
 // Each member's ballot starts in its own order, so the paintings are named to suit Bo's.
 fn dealt_to_bo() -> Show {
-  show = planned(10, [("Front", 900)])
+  show = set_up(Example { plan: plan_with([("Front", 900)], 10) }, :planned)
   blank = Details { title: "Untitled", width: 60 }
   for _ in dealt { _ = show.ann.send(Server.paintings.enter(show.id, blank)) }
   for at, id in show.bo.send(Server.voting.my_ballot(show.id)).ranking {
@@ -25,7 +25,7 @@ fn dealt_to_bo() -> Show {
     })))
   }
 
-  show.secretary.send(Server.voting.open(show.id))
+  show.open()
   show
 }
 

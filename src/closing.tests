@@ -2,16 +2,16 @@ import tasks
 import test_tabs { css }
 import server/scenarios { becomes_true, kill, start }
 import ./account { joined }
-import ./helpers { Show, closed, open_for_entries, open_for_votes }
+import ./examples { Example, spring }
+import ./helpers { set_up }
 import ./main { play }
 import ./paintings { Details }
-import ./voting
 
 with scenarios
 
 test "closing counts the ballots and fills the wall, and a restart changes nothing" {
   play(() => {
-    show = closed()
+    show = set_up(spring, :closed)
     expected: List<Text> = [
       "Sea first", "Market reserve", "Boats first", "Hills first", "Drums reserve",
     ]
@@ -24,7 +24,7 @@ test "closing counts the ballots and fills the wall, and a restart changes nothi
 
 test "only the secretary closes the vote, once, and not before anyone has voted" {
   play(() => {
-    show = open_for_votes()
+    show = set_up(spring, :opened)
     call = show.closing_vote()
     expect show.secretary.send(call) fails e and e.message.contains("5 more are needed")
     show.ann.send(show.casting(["Boats", "Drums", "Hills"]))
@@ -38,7 +38,7 @@ test "only the secretary closes the vote, once, and not before anyone has voted"
 
 test "a ballot that races the close is either counted or refused" {
   play(() => {
-    show = open_for_votes()
+    show = set_up(spring, :opened)
     show.ann.send(show.casting(["Hills", "Boats", "Drums"]))
     show.reach_quorum()
     racers = [
@@ -58,7 +58,7 @@ test "a ballot that races the close is either counted or refused" {
 
 test "a close that races the fifth ballot either counts it or is refused" {
   play(() => {
-    show = open_for_votes()
+    show = set_up(spring, :opened)
     show.cast_all()
     (di, ballot) = (joined("di"), show.casting(["Sea", "Market", "Boats", "Hills", "Drums"]))
     show.secretary.send(ballot)
@@ -73,9 +73,7 @@ test "a close that races the fifth ballot either counts it or is refused" {
 
 test "a crash or a failing disk never leaves the vote half closed" {
   play(() => {
-    show = open_for_votes()
-    show.cast_all()
-    show.reach_quorum()
+    show = set_up(spring, :voted)
     _ = simulate(() => show.secretary.post_call(show.closing_vote()))
     after = show.overview()
     expect (after.stage is :closed) == (after.selection is not none) and after.ballot_count == 5
@@ -86,7 +84,7 @@ test "a crash or a failing disk never leaves the vote half closed" {
 
 test "the secretary closes the vote, and a member's page draws the wall to scale" with test_tabs {
   play(() => {
-    show = open_for_votes()
+    show = set_up(spring, :opened)
     show.cast_all()
     (tab, desk) = (show.ann.open_tab(show.address()), show.secretary.open_tab(show.address()))
     expect desk.is_visible("It takes 5 ballots to close the vote, so 2 more are needed.")
@@ -117,13 +115,13 @@ test "the secretary closes the vote, and a member's page draws the wall to scale
 
 test "a member whose ballot arrives after the close is told so" with test_tabs {
   play(() => {
-    show = open_for_votes()
+    show = set_up(spring, :opened)
     show.ann.send(show.casting(["Boats", "Drums", "Hills"]))
     show.reach_quorum()
     tab = show.bo.open_tab(show.address())
     tab.set_network(:late_request(2s))
     tab.click("Cast my ballot")
-    show.secretary.send(show.closing_vote())
+    show.close()
     expect becomes_true(10s, () => tab.has_text(css("body"), "The secretary has closed the vote."))
     expect show.overview().ballot_count == 5
   })
@@ -131,13 +129,13 @@ test "a member whose ballot arrives after the close is told so" with test_tabs {
 
 test "the count lists the jury's whole order" with test_tabs {
   play(() => {
-    show = open_for_votes()
+    show = set_up(spring, :opened)
     show.cast_all()
     for member in [copy show.secretary, joined("di")] {
       member.send(show.casting(["Sea", "Market", "Boats", "Hills", "Drums"]))
     }
 
-    show.secretary.send(show.closing_vote())
+    show.close()
     tab = show.cy.open_tab(show.address())
     tab.click("The count")
     expect tab.texts(css(".stats dd")) == ["5", "10", "0"] and tab.count(css("#skipped")) == 0
@@ -151,24 +149,23 @@ test "the count lists the jury's whole order" with test_tabs {
   })
 }
 
-fn in_a_circle() -> Show {
-  show = open_for_entries()
-  _ = show.ann.send(show.entering("Sea", 100))
-  _ = show.bo.send(show.entering("Boats", 100))
-  _ = show.cy.send(show.entering("Hills", 100))
-  show.secretary.send(Server.voting.open(show.id))
-  show.cy.send(show.casting(["Sea", "Boats"]))
-  show.ann.send(show.casting(["Boats", "Hills"]))
-  show.bo.send(show.casting(["Hills", "Sea"]))
-  show
-}
-
 test "when five ballots form a circle, the count shows what was skipped" with test_tabs {
   play(() => {
-    show = in_a_circle()
-    show.secretary.send(show.casting(["Sea", "Boats", "Hills"]))
-    joined("di").send(show.casting(["Hills", "Boats", "Sea"]))
-    show.secretary.send(show.closing_vote())
+    show = set_up(
+      Example {
+        plan: spring.plan,
+        paintings: [("Sea", :ann, 100), ("Boats", :bo, 100), ("Hills", :cy, 100)],
+        ballots: [
+          (:cy, ["Sea", "Boats"]),
+          (:ann, ["Boats", "Hills"]),
+          (:bo, ["Hills", "Sea"]),
+          (:di, ["Hills", "Boats", "Sea"]),
+          (:eve, ["Sea", "Boats", "Hills"]),
+        ],
+      },
+      :closed,
+    )
+
     expect show.standings() == ["Sea first", "Boats first", "Hills reserve"]
 
     tab = show.bo.open_tab("{show.address()}?tab=count")
@@ -180,14 +177,14 @@ test "when five ballots form a circle, the count shows what was skipped" with te
 // Nobody can correct a height once the vote has opened.
 test "one painter's mistyped height doesn't squash the drawing of the wall" with test_tabs {
   play(() => {
-    show = open_for_entries()
+    show = set_up(spring, :planned)
     sea = Details { title: "Sea", width: 100, height: 8_000 }
     _ = show.ann.send(Server.paintings.enter(show.id, sea))
     _ = show.bo.send(show.entering("Boats", 90))
-    show.secretary.send(Server.voting.open(show.id))
+    show.open()
     show.cy.send(show.casting(["Sea", "Boats"]))
     show.reach_quorum()
-    show.secretary.send(show.closing_vote())
+    show.close()
 
     tab = show.bo.open_tab(show.address())
     tab.resize(1280, 800)

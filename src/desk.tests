@@ -2,7 +2,8 @@
 import test_tabs { BrowserTab, css }
 import server/scenarios { anonymous, becomes_true, checkpoint }
 import ./account { joined, mailed_code, signed_in }
-import ./helpers { Show, open_for_votes }
+import ./examples { spring }
+import ./helpers { Show, set_up }
 import ./main { play }
 import ./people { id_of }
 import ./reset
@@ -13,7 +14,7 @@ const everything: [Str; 5] = ["Sea", "Market", "Boats", "Drums", "Hills"]
 
 // Five ballots are in, which is everyone's.
 fn all_voted() -> Show {
-  show = open_for_votes()
+  show = set_up(spring, :opened)
   show.cast_all()
   for member in [copy show.secretary, joined("di")] { member.send(show.casting(everything)) }
   show

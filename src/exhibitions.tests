@@ -2,7 +2,8 @@ import test_tabs { css }
 import server/scenarios { anonymous, wait }
 import ../share/measures { one_wall }
 import ./account { joined, signed_in }
-import ./helpers { closed, open_for_entries, open_for_votes, spring }
+import ./examples { spring }
+import ./helpers { set_up }
 import ./main { play }
 
 test "the secretary plans an exhibition, and members see it" with scenarios, test_tabs {
@@ -26,7 +27,8 @@ test "the secretary plans an exhibition, and members see it" with scenarios, tes
 
 test "a member can't plan an exhibition, and a visitor can't see one" with scenarios {
   play(() => {
-    expect joined("ann").send(Server.exhibitions.create(spring)) fails e and e.kind is :forbidden
+    expect joined("ann").send(Server.exhibitions.create(spring.plan)) fails e
+      and e.kind is :forbidden
     expect anonymous().send(Server.exhibitions.list()) fails e and e.kind is :signed_out
   })
 }
@@ -34,7 +36,7 @@ test "a member can't plan an exhibition, and a visitor can't see one" with scena
 test "an opening day can't have passed, by the date in Haiti" with scenarios {
   play(() => {
     secretary = signed_in("admin")
-    plan = Plan { ..spring, opening_day: time.Date.parse("2027-03-01") }
+    plan = Plan { ..spring.plan, opening_day: time.Date.parse("2027-03-01") }
     wait(17h)  // It's now March 2 in UTC, but still the evening of March 1 in Haiti.
     _ = secretary.send(Server.exhibitions.create(plan))
     wait(4h)
@@ -46,7 +48,7 @@ test "an opening day can't have passed, by the date in Haiti" with scenarios {
 test "the secretary corrects a plan, and deletes one that nobody has entered"
     with scenarios, test_tabs {
   play(() => {
-    show = open_for_entries()
+    show = set_up(spring, :planned)
     tab = show.secretary.open_tab(show.address())
     tab.click("Edit the plan")
     tab.type("Gap between works (cm)", "25")
@@ -64,10 +66,10 @@ test "the secretary corrects a plan, and deletes one that nobody has entered"
 
 test "only the secretary changes a plan, and never so as to strand an entry" with scenarios {
   play(() => {
-    show = open_for_entries()
+    show = set_up(spring, :planned)
     for title in ["Sea", "Market"] { _ = show.ann.send(show.entering(title, 100)) }
-    narrower = Edit.of(spring, Plan { ..spring, layout: one_wall(99) })
-    stricter = Edit.of(spring, Plan { ..spring, entry_limit: 1 })
+    narrower = Edit.of(spring.plan, Plan { ..spring.plan, layout: one_wall(99) })
+    stricter = Edit.of(spring.plan, Plan { ..spring.plan, entry_limit: 1 })
     for (plan, reason) in [
       (narrower, "wider than every wall"),
       (stricter, "already entered more"),
@@ -77,7 +79,7 @@ test "only the secretary changes a plan, and never so as to strand an entry" wit
       expect show.ann.send(call) fails e and e.kind is :forbidden
     }
 
-    deleting = Server.exhibitions.delete(show.id, Seen.of(spring))
+    deleting = Server.exhibitions.delete(show.id, Seen.of(spring.plan))
     expect show.secretary.send(deleting) fails e and e.message.contains("can't be deleted")
     expect show.ann.send(deleting) fails e and e.kind is :forbidden
   })
@@ -85,8 +87,8 @@ test "only the secretary changes a plan, and never so as to strand an entry" wit
 
 test "a wall can be as narrow as the widest entry that hasn't been withdrawn" with scenarios {
   play(() => {
-    show = open_for_votes()
-    narrower = Edit.of(spring, Plan { ..spring, layout: one_wall(90) })
+    show = set_up(spring, :opened)
+    narrower = Edit.of(spring.plan, Plan { ..spring.plan, layout: one_wall(90) })
     call = Server.exhibitions.change(show.id, narrower)
     expect show.secretary.send(call) fails e and e.message.starts_with("“Sea” is entered")
     show.ann.send(show.withdrawing("Sea"))
@@ -96,9 +98,9 @@ test "a wall can be as narrow as the widest entry that hasn't been withdrawn" wi
 
 test "the vote isn't closed on a wall that has changed since the secretary saw it" with scenarios {
   play(() => {
-    show = open_for_votes()
+    show = set_up(spring, :opened)
     show.cast_all()
-    wider = Edit.of(spring, Plan { ..spring, layout: one_wall(400) })
+    wider = Edit.of(spring.plan, Plan { ..spring.plan, layout: one_wall(400) })
     _ = show.secretary.send(Server.exhibitions.change(show.id, wider))
     expect show.secretary.send(show.closing_vote()) fails e and e.code == "changed_elsewhere"
   })
@@ -106,11 +108,11 @@ test "the vote isn't closed on a wall that has changed since the secretary saw i
 
 test "after the close, the title can change but the wall can't" with scenarios {
   play(() => {
-    show = closed()
-    wider = Edit.of(spring, Plan { ..spring, layout: one_wall(400) })
+    show = set_up(spring, :closed)
+    wider = Edit.of(spring.plan, Plan { ..spring.plan, layout: one_wall(400) })
     expect show.secretary.send(Server.exhibitions.change(show.id, wider)) fails e
       and e.message.starts_with("The vote is closed")
-    renamed = Edit.of(spring, Plan { ..spring, title: "Prentan" })
+    renamed = Edit.of(spring.plan, Plan { ..spring.plan, title: "Prentan" })
     expect show.secretary.send(Server.exhibitions.change(show.id, renamed)).title == "Prentan"
   })
 }

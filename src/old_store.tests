@@ -9,13 +9,11 @@ import ../share/measures { Layout, Wall }
 import ./account { mailed_code, signed_in }
 import ./closing
 import ./exhibitions
-import ./helpers { Show }
+import ./helpers { Show, hanging_lists }
 import ./main { play_with_files }
 import ./photos { plain_jpeg }
 import ./reset
-import ./swaps { refusal }
 import ./voting
-import ./wall_pages { hanging_lists }
 
 with scenarios
 
@@ -84,7 +82,7 @@ test "a vote that an older release left open on one ballot needs five" {
     expect show.secretary.send(show.closing_vote()) fails e and e.message.contains("4 more")
     _ = back_in("admin")  // who invites the judges
     show.reach_quorum()
-    show.secretary.send(show.closing_vote())
+    show.close()
     expect show.standings() == ["Sea first", "Hills first", "Market reserve"]
   })
 }
@@ -134,8 +132,8 @@ test "a vote that was left open on one wall keeps its plan and its ballots, and 
       == show.overview().entries.map(it => it.id).reversed()
 
     annex = Wall { id: 1, name: "Annex", width: 160 }
-    saved = show.secretary.send(show.replanning(layout => layout.walls.push(annex)))
-    show.secretary.send(Server.closing.close(show.id, Seen.of(saved.layout)))
+    _ = show.secretary.send(show.replanning(layout => layout.walls.push(annex)))
+    show.close()
     expect show.standings()
       == ["Rain first on Annex", "Boats first on Main wall", "Hills first on Annex", "Sea reserve"]
   })
@@ -173,7 +171,7 @@ test "a vote that closed before there were swaps keeps its walls and its change"
 
 test "a vote that closed before there were swaps takes one after its withdrawal" with test_tabs {
   play_on_no_swaps_store(show => {
-    expect refusal(show, show.swapping("Palms", "Boats"))
+    expect show.refusal(show.swapping("Palms", "Boats"))
       == "Front would need 260 cm, and has only 250 cm."
     back_in("di").send(show.withdrawing("Rain"))
     show.secretary.send(show.swapping("Palms", "Boats"))

@@ -1,14 +1,15 @@
 import tasks
 import test_tabs { css }
 import server/scenarios { becomes_true, kill, move_clock, start, wait }
-import ./helpers { open_for_entries }
+import ./examples { spring }
+import ./helpers { set_up }
 import ./main { play }
 
 with scenarios
 
 test "a member who sends five entries at once gets only the two that are allowed" {
   play(() => {
-    show = open_for_entries()
+    show = set_up(spring, :planned)
     simulate(only: [], () => {
       replies = tasks.map_index(5, i => show.ann.post_call(show.entering("No. {i}", 50)))
       expect replies.count(reply => reply.status() == 200) == 2
@@ -22,7 +23,7 @@ test "a member who sends five entries at once gets only the two that are allowed
 
 test "a painting can be as wide as the wall, but can't be entered or made wider" {
   play(() => {
-    show = open_for_entries()
+    show = set_up(spring, :planned)
     expect show.ann.send(show.entering("Sea", 301)) fails e and e.message.contains("wider than")
     id = show.ann.send(show.entering("Sea", 300))
     wider = Edit.of(show.entry("Sea").details, Details { title: "Sea", width: 301 })
@@ -33,7 +34,7 @@ test "a painting can be as wide as the wall, but can't be entered or made wider"
 
 test "not even the secretary can change or remove someone else's painting" {
   play(() => {
-    show = open_for_entries()
+    show = set_up(spring, :planned)
     id = show.ann.send(show.entering("Sea", 80))
     seen = show.entry("Sea").details
     for other in [copy show.bo, copy show.secretary] {
@@ -46,7 +47,7 @@ test "not even the secretary can change or remove someone else's painting" {
 
 test "a painting is entered once, even if it's sent again after the server is killed" {
   play(() => {
-    show = open_for_entries()
+    show = set_up(spring, :planned)
     same_call = show.ann.with_header("idempotency-key", "k1")
     _ = same_call.send(show.entering("Sea", 80))
     kill()
@@ -58,7 +59,7 @@ test "a painting is entered once, even if it's sent again after the server is ki
 
 test "the order of entry, which settles ties, survives a clock that's set back" {
   play(() => {
-    show = open_for_entries()
+    show = set_up(spring, :planned)
     _ = show.ann.send(show.entering("Sea", 80))
     kill()
     move_clock(-2h)
@@ -72,7 +73,7 @@ test "the order of entry, which settles ties, survives a clock that's set back" 
 
 test "a member enters, corrects and removes a painting, as another watches" with test_tabs {
   play(() => {
-    show = open_for_entries()
+    show = set_up(spring, :planned)
     _ = show.bo.send(show.entering("Boats", 50))
     (ann, bo) = (show.ann.open_tab("/"), show.bo.open_tab(show.address()))
     ann.click("Spring")
@@ -99,7 +100,7 @@ test "a member enters, corrects and removes a painting, as another watches" with
 
 test "a lost reply enters one painting, and the next form is blank" with test_tabs {
   play(() => {
-    show = open_for_entries()
+    show = set_up(spring, :planned)
     tab = show.ann.open_tab(show.address())
     tab.click("Enter a painting")
     tab.type("Title", "Sea")

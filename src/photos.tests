@@ -2,7 +2,8 @@ import codec
 import crc
 import test_tabs { css }
 import server/scenarios { anonymous, becomes_true, wait }
-import ./helpers { Show, open_for_entries }
+import ./examples { spring }
+import ./helpers { Show, set_up }
 import ./main { play }
 
 with scenarios
@@ -21,7 +22,7 @@ pub fn thumbnail(bytes: [u8] = pixel) -> calls.Upload<max_thumbnail> {
 
 test "a painter adds a photo, which members can see and visitors can't" with test_tabs {
   play(() => {
-    show = open_for_entries()
+    show = set_up(spring, :planned)
     id = show.ann.send(show.entering("Sea", 80))
     tab = show.ann.open_tab(show.address())
     tab.add_file("sea.png", "image/png", pixel)
@@ -38,7 +39,7 @@ test "a painter adds a photo, which members can see and visitors can't" with tes
 
 test "a photo has to be a picture, of one's own painting" {
   play(() => {
-    show = open_for_entries()
+    show = set_up(spring, :planned)
     id = show.ann.send(show.entering("Sea", 80))
     expect show.ann.send(Server.photos.set(id, picture(bytes: "<script>"), thumbnail())) fails e
       and e.message.starts_with("Choose a JPEG")
@@ -51,7 +52,7 @@ test "a photo has to be a picture, of one's own painting" {
 
 test "a thumbnail has to be small, and goes with the photo that it was made from" {
   play(() => {
-    show = open_for_entries()
+    show = set_up(spring, :planned)
     id = show.ann.send(show.entering("Sea", 80))
     heavy = thumbnail(bytes: concat([pixel, List.filled(60_000, u8(0))]))
     expect show.ann.send(Server.photos.set(id, picture(), heavy)) fails _
@@ -66,7 +67,7 @@ test "a thumbnail has to be small, and goes with the photo that it was made from
 
 test "a hidden tab fetches no pictures until it's shown" with test_tabs {
   play(() => {
-    show = open_for_entries()
+    show = set_up(spring, :planned)
     id = show.ann.send(show.entering("Sea", 80))
     tab = show.bo.open_tab(show.address())
     tab.set_network(:late_request(10s), only: "/thumbnail")
@@ -128,7 +129,7 @@ fn thumbnail_of_sea(show: Show) -> List<u8> {
 
 test "a photo doesn't tell the other members where it was taken" with test_tabs {
   play(() => {
-    show = open_for_entries()
+    show = set_up(spring, :planned)
     _ = show.ann.send(show.entering("Sea", 80))
     expect not as_others_get_it(show, camera_jpeg()).contains(home)
     expect not thumbnail_of_sea(show).contains(home)
@@ -147,7 +148,7 @@ fn png_with(kind: Str, contents: [u8]) -> List<u8> {
 test "what members get depends on the picture alone, whatever else is in its file" with test_tabs {
   set_time_limit(2m)
   play(() => {
-    show = open_for_entries()
+    show = set_up(spring, :planned)
     _ = show.ann.send(show.entering("Sea", 80))
     as_jpeg = as_others_get_it(show, plain_jpeg)
     for file in [
@@ -186,7 +187,7 @@ fn stretched_jpeg(width: u16, height: u16) -> List<u8> {
 
 test "a photo stays the way up that it was taken, and a large one keeps its shape" with test_tabs {
   play(() => {
-    show = open_for_entries()
+    show = set_up(spring, :planned)
     _ = show.ann.send(show.entering("Sea", 80))
     expect width_and_height(as_others_get_it(show, camera_jpeg())) == (32, 16)
     expect width_and_height(as_others_get_it(show, camera_jpeg(orientation: 6))) == (16, 32)
@@ -198,7 +199,7 @@ test "a photo stays the way up that it was taken, and a large one keeps its shap
 
 test "the page says so if a file isn't a picture" with test_tabs {
   play(() => {
-    show = open_for_entries()
+    show = set_up(spring, :planned)
     _ = show.ann.send(show.entering("Sea", 80))
     tab = show.ann.open_tab(show.address())
     tab.add_file("sea.png", "image/png", "Not a picture")

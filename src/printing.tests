@@ -1,10 +1,9 @@
 // Every wall prints whole and to one scale, whatever was done to it on the screen.
 import test_tabs { BoundingBox, BrowserTab, css }
 import server/scenarios { wait }
+import ./examples { crowded, sea_by_the_door }
+import ./helpers { set_up }
 import ./main { play }
-import ./swaps { sea_by_the_door }
-import ./wall_pages { crowded }
-import ./walls { counted }
 
 with scenarios, test_tabs
 
@@ -27,7 +26,7 @@ fn drag_sideways(tab: BrowserTab, frame: Str) {
 test "a wall that's been zoomed and dragged is printed whole, at the scale of the others" {
   set_time_limit(2m)
   play(() => {
-    show = counted(sea_by_the_door())
+    show = set_up(sea_by_the_door, :closed)
     show.secretary.send(show.swapping("Sea", "Boats"))
     tab = show.bo.open_tab(show.address())
     for _ in 0..2 { tab.click(css("{first_wall} [aria-label='Zoom in']")) }
@@ -89,7 +88,7 @@ test "nothing that's done to the drawings on the screen changes what's printed" 
   set_time_limit(5m)
   (width, handling) = (each(360, 1280), each(Handling.all))
   play(() => {
-    show = crowded()
+    show = set_up(crowded, :closed)
     tab = show.ann.open_tab(show.address())
     tab.resize(width, 800)
     untouched = printout(tab)

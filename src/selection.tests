@@ -1,8 +1,9 @@
-// What withdrawals do. helpers.tests gives the jury's order.
+// What withdrawals do. examples.tests gives the jury's order.
 import tasks
 import test_tabs { css }
 import server/scenarios { becomes_true, kill, start }
-import ./helpers { closed, open_for_entries, open_for_votes }
+import ./examples { Example, spring }
+import ./helpers { set_up }
 import ./main { play }
 import ./voting
 
@@ -10,7 +11,7 @@ with scenarios
 
 test "a withdrawal brings in reserves, and everyone's wall says so" with test_tabs {
   play(() => {
-    show = closed()
+    show = set_up(spring, :closed)
     (ann, bo) = (show.ann.open_tab(show.address()), show.bo.open_tab(show.address()))
     ann.click("Paintings")
     ann.click("Withdraw Sea")
@@ -29,15 +30,16 @@ test "a withdrawal brings in reserves, and everyone's wall says so" with test_ta
 
 test "the page explains a second work's giving way, and previews only what's hung" with test_tabs {
   play(() => {
-    show = open_for_entries()
-    _ = show.ann.send(show.entering("Sea", 100))
-    _ = show.ann.send(show.entering("Market", 60))
-    _ = show.bo.send(show.entering("Boats", 100))
-    _ = show.cy.send(show.entering("Hills", 150))
-    show.secretary.send(Server.voting.open(show.id))
-    show.secretary.send(show.casting(["Sea", "Market", "Boats", "Hills"]))
-    show.reach_quorum()
-    show.secretary.send(show.closing_vote())
+    show = set_up(
+      Example {
+        plan: spring.plan,
+        paintings: [
+          ("Sea", :ann, 100), ("Market", :ann, 60), ("Boats", :bo, 100), ("Hills", :cy, 150),
+        ],
+      },
+      :closed,
+    )
+
     show.bo.send(show.withdrawing("Boats"))
 
     tab = show.ann.open_tab("/")
@@ -52,7 +54,7 @@ test "the page explains a second work's giving way, and previews only what's hun
 
 test "a painter's own reserve comes before another's second work that's ranked higher" {
   play(() => {
-    show = closed()
+    show = set_up(spring, :closed)
     show.bo.send(show.withdrawing("Boats"))
     kill()
     start([])
@@ -63,7 +65,7 @@ test "a painter's own reserve comes before another's second work that's ranked h
 
 test "withdrawals take effect in the order that they were made, and each only once" {
   play(() => {
-    show = closed()
+    show = set_up(spring, :closed)
     show.cy.send(show.withdrawing("Hills"))
     show.ann.send(show.withdrawing("Sea"))
     show.cy.send(show.withdrawing("Hills"))
@@ -78,7 +80,7 @@ test "withdrawals take effect in the order that they were made, and each only on
 
 test "two painters can withdraw at once" {
   play(() => {
-    show = closed()
+    show = set_up(spring, :closed)
     racers = [(copy show.ann, show.withdrawing("Sea")), (copy show.bo, show.withdrawing("Boats"))]
     simulate(only: [], () => {
       _ = tasks.map_index(2, i => racers[i].0.post_call(racers[i].1))
@@ -91,7 +93,7 @@ test "two painters can withdraw at once" {
 
 test "if a painter and the secretary withdraw a painting at once, the first stands" {
   play(() => {
-    show = closed()
+    show = set_up(spring, :closed)
     racers = [
       (copy show.ann, show.withdrawing("Sea")),
       (copy show.secretary, show.withdrawing_for("Sea", "Sold")),
@@ -109,20 +111,20 @@ test "if a painter and the secretary withdraw a painting at once, the first stan
 
 test "a painting that's withdrawn during the vote isn't counted, and spoils no ballot" {
   play(() => {
-    show = open_for_votes()
+    show = set_up(spring, :opened)
     show.bo.send(show.casting(["Hills", "Sea", "Market"]))
     show.ann.send(show.withdrawing("Sea"))
     show.cy.send(show.casting(["Market", "Sea", "Drums", "Boats"]))
     expect show.bo.send(Server.voting.my_ballot(show.id)).ranking.size == 2
     show.reach_quorum()
-    show.secretary.send(show.closing_vote())
+    show.close()
     expect show.standings() == ["Hills first", "Market first", "Drums first", "Boats extra"]
   })
 }
 
 test "only its painter can withdraw a painting without a reason" {
   play(() => {
-    show = closed()
+    show = set_up(spring, :closed)
     for other in [copy show.bo, copy show.secretary] {
       expect other.send(show.withdrawing("Sea")) fails e
         and e.message == "That isn't your painting."
@@ -132,7 +134,7 @@ test "only its painter can withdraw a painting without a reason" {
 
 test "a painting can't be withdrawn while it can still be removed" {
   play(() => {
-    show = open_for_entries()
+    show = set_up(spring, :planned)
     _ = show.ann.send(show.entering("Sea", 80))
     expect show.ann.send(show.withdrawing("Sea")) fails e and e.message.contains("just remove")
   })

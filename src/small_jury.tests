@@ -1,73 +1,44 @@
-// One small exhibition, which the owner worked out by hand. Its wall is 200 cm, with no gap. Ann
-// enters Sea, Bo Hills and Cy Market, each 100 cm wide. Di, Eve and the secretary Sam enter
-// nothing.
 import calls { Edit, Seen }
 import json
 import test_tabs { css }
 import server/scenarios { TestClient, becomes_true, kill, start }
-import ../share/measures { one_wall }
 import ./account { joined }
+import ./examples { room_for_two }
 import ./exhibitions { Plan }
-import ./helpers { Show }
+import ./helpers { Show, set_up }
 import ./main { play }
 import ./paintings { Details, Notice }
-import ./people { invited }
+import ./people { id_of }
 import ./voting
 import ./closing
 
 with scenarios
 
-data Jury { show: Show, di: TestClient, eve: TestClient, ann_id: Text }
-
-fn entered() -> Jury {
-  ((secretary, _), (ann, ann_id)) = (invited("sam", :secretary), invited("ann"))
-  layout = one_wall(200, gap: 0)
-  id = secretary.send(Server.exhibitions.create(Plan { title: "Small", layout }))
-  show = Show { id, secretary, ann, bo: joined("bo"), cy: joined("cy"), layout }
-  _ = show.ann.send(show.entering("Sea", 100))
-  _ = show.bo.send(show.entering("Hills", 100))
-  _ = show.cy.send(show.entering("Market", 100))
-  Jury { show, di: joined("di"), eve: joined("eve"), ann_id }
-}
-
-fn opened() -> Jury {
-  jury = entered()
-  jury.show.secretary.send(Server.voting.open(jury.show.id))
-  jury
-}
-
-type Voter = cy | ann | bo | di | eve
-
-fn Jury.cast(self, voters: [Voter]) {
-  for voter in voters {
-    match voter {
-      :cy => @show.cy.send(@show.casting(["Sea", "Hills"]))
-      :ann => @show.ann.send(@show.casting(["Market", "Hills"]))
-      :bo => @show.bo.send(@show.casting(["Market", "Sea"]))
-      :di => @di.send(@show.casting(["Market", "Sea", "Hills"]))
-      :eve => @eve.send(@show.casting(["Market", "Sea", "Hills"]))
-    }
-  }
+fn closed_without_ann() -> Show {
+  show = set_up(room_for_two, :voted)
+  show.secretary.send(Server.people.set_disabled(id_of(show.secretary, "ann"), true))
+  show.close()
+  show
 }
 
 test "a vote closes only once five different members have voted, even if one is disabled" {
   play(() => {
-    jury = opened()
-    (show, sam) = (jury.show, jury.show.secretary)
+    show = set_up(room_for_two, :opened)
+    sam = show.secretary
     for seen_revision in 0..5 {
       show.cy.send(show.casting(["Sea", "Hills"], seen_revision: seen_revision))
     }
 
     expect sam.send(show.closing_vote()) fails e and e.message.contains("4 more are needed")
-    jury.cast([:ann, :bo, :di])
+    show.cast([:ann, :bo, :di])
     expect sam.send(show.closing_vote()) fails e and e.message.contains("1 more is needed")
     expect show.overview().stage is :voting
     expect show.bo.send(Server.voting.voters(show.id)) fails e and e.kind is :forbidden
 
-    sam.send(Server.people.set_disabled(jury.ann_id, true))
-    jury.cast([:eve])
+    sam.send(Server.people.set_disabled(id_of(sam, "ann"), true))
+    show.cast([:eve])
     expect show.bo.send(Server.closing.voter_names(show.id)) is none
-    sam.send(show.closing_vote())
+    show.close()
     expect show.standings() == ["Market first", "Sea first", "Hills reserve"]
     expect show.bo.send(Server.closing.voter_names(show.id)) == ["ann", "bo", "cy", "di", "eve"]
   })
@@ -75,29 +46,20 @@ test "a vote closes only once five different members have voted, even if one is 
 
 test "members see a name for each ballot, in order whatever its case or accent" with test_tabs {
   play(() => {
-    jury = closed_without_ann()
-    show = jury.show
+    show = closed_without_ann()
     _ = show.bo.send(Server.account.rename(Edit.of("bo", "Zoé")))
     _ = show.cy.send(Server.account.rename(Edit.of("cy", "Élodie")))
-    _ = jury.di.send(Server.account.rename(Edit.of("di", "eve")))
+    _ = show.member(:di).send(Server.account.rename(Edit.of("di", "eve")))
     tab = show.bo.open_tab("{show.address()}?tab=count")
     expect tab.texts(css("#voters li")) == ["ann", "Élodie", "eve", "eve", "Zoé"]
   })
 }
 
-fn closed_without_ann() -> Jury {
-  jury = opened()
-  jury.cast(Voter.all)
-  jury.show.secretary.send(Server.people.set_disabled(jury.ann_id, true))
-  jury.show.secretary.send(jury.show.closing_vote())
-  jury
-}
-
 test "the secretary withdraws an absent painter's work, and the reserve comes in" with test_tabs {
   play(() => {
-    jury = closed_without_ann()
-    show = jury.show
-    (desk, di) = (show.secretary.open_tab(show.address()), jury.di.open_tab(show.address()))
+    show = closed_without_ann()
+    (desk, di) =
+      (show.secretary.open_tab(show.address()), show.member(:di).open_tab(show.address()))
     desk.click("Paintings")
     desk.click("Withdraw Sea")
     desk.type("Reason", "   ")
@@ -120,8 +82,8 @@ test "the secretary withdraws an absent painter's work, and the reserve comes in
 
 test "only a secretary withdraws another's painting, with a reason, and the first reason stands" {
   play(() => {
-    jury = closed_without_ann()
-    (show, sam) = (jury.show, jury.show.secretary)
+    show = closed_without_ann()
+    sam = show.secretary
     (sea, path) = (show.entry("Sea").id, "/_calls/paintings/withdraw_as_secretary")
     expect show.bo.send(show.withdrawing_for("Sea", "Mine now")) fails e and e.kind is :forbidden
     expect sam.send(show.withdrawing("Sea")) fails e and e.kind is :forbidden
@@ -134,21 +96,21 @@ test "only a secretary withdraws another's painting, with a reason, and the firs
     expect not show.entry("Sea").is_withdrawn
     sam.send(show.withdrawing_for("Sea", "Never delivered"))
     expect show.standings() == ["Market first", "Sea withdrawn", "Hills first"]
-    seen = jury.di.send(Server.exhibitions.one(show.id))
+    seen = show.member(:di).send(Server.exhibitions.one(show.id))
     expect seen.entries.map(it => it.notice)
       == [some(Notice { secretary: "sam", reason: "Never delivered" }), none, none]
 
     sam.send(show.withdrawing_for("Sea", "Sold"))
     kill()
     start([])
-    expect jury.di.send(Server.exhibitions.one(show.id)) == seen
+    expect show.member(:di).send(Server.exhibitions.one(show.id)) == seen
   })
 }
 
 test "the secretary can't touch an entry before the vote, and then withdraws it from the count" {
   play(() => {
-    jury = entered()
-    (show, sam, sea) = (jury.show, jury.show.secretary, jury.show.entry("Sea"))
+    show = set_up(room_for_two, :entered)
+    (sam, sea) = (show.secretary, show.entry("Sea"))
     narrower = Edit.of(sea.details, Details { title: "Sea", width: 10 })
     expect sam.send(show.withdrawing_for("Sea", "Early")) fails e
       and e.message.contains("still open")
@@ -156,23 +118,23 @@ test "the secretary can't touch an entry before the vote, and then withdraws it 
     expect sam.send(Server.paintings.remove(sea.id, Seen.of(sea.details))) fails e
       and e.kind is :forbidden
 
-    sam.send(Server.voting.open(show.id))
-    jury.cast(Voter.all)
+    show.open()
+    show.cast_all()
     sam.send(show.withdrawing_for("Market", "Damaged"))
-    sam.send(show.closing_vote())
+    show.close()
     expect show.overview().ballot_count == 5 and show.standings() == ["Sea first", "Hills first"]
   })
 }
 
 test "once withdrawals have left one painting, the vote closes on one ballot" {
   play(() => {
-    jury = opened()
-    (show, sam) = (jury.show, jury.show.secretary)
-    jury.cast([:cy])
+    show = set_up(room_for_two, :opened)
+    sam = show.secretary
+    show.cast([:cy])
     show.ann.send(show.withdrawing("Sea"))
     expect sam.send(show.closing_vote()) fails e and e.message.contains("4 more are needed")
     sam.send(show.withdrawing_for("Hills", "Sold"))
-    sam.send(show.closing_vote())
+    show.close()
     expect show.standings() == ["Market first"]
     expect show.bo.send(Server.closing.workings(show.id)) is none
     expect show.bo.send(Server.closing.voter_names(show.id)) is none
@@ -181,7 +143,7 @@ test "once withdrawals have left one painting, the vote closes on one ballot" {
 
 test "a reason can have 200 characters, and a second withdrawal leaves the first as it was" {
   play(() => {
-    (show, longest) = (opened().show, "é".repeat(200))
+    (show, longest) = (set_up(room_for_two, :opened), "é".repeat(200))
     show.ann.send(show.withdrawing("Sea"))
     show.secretary.send(show.withdrawing_for("Sea", "Sold"))
     show.secretary.send(show.withdrawing_for("Hills", longest))
@@ -193,18 +155,18 @@ test "a reason can have 200 characters, and a second withdrawal leaves the first
 test "members see what the secretary withdrew during the vote, then and on the wall"
     with test_tabs {
   play(() => {
-    jury = entered()
-    (show, desk) = (jury.show, jury.show.secretary.open_tab(jury.show.address()))
+    show = set_up(room_for_two, :entered)
+    desk = show.secretary.open_tab(show.address())
     expect desk.is_visible("Market") and not desk.is_visible("Withdraw Market")
-    show.secretary.send(Server.voting.open(show.id))
-    jury.cast(Voter.all)
+    show.open()
+    show.cast_all()
     show.secretary.send(show.withdrawing_for("Market", "Damaged"))
     notice = "Withdrawn by sam, as secretary: “Damaged”"
     expect show.cy.open_tab("{show.address()}?tab=paintings").texts(css("#own .withdrawn > p"))
       == [notice]
 
     show.ann.send(show.withdrawing("Sea"))
-    show.secretary.send(show.closing_vote())
+    show.close()
     expect show.bo.open_tab(show.address()).texts(css("#earlier-changes p"))
       == ["“Market” was left out of the count.", notice]
   })
@@ -212,9 +174,9 @@ test "members see what the secretary withdrew during the vote, then and on the w
 
 test "a secretary withdraws their own painting without a reason" with test_tabs {
   play(() => {
-    show = entered().show
+    show = set_up(room_for_two, :entered)
     _ = show.secretary.send(show.entering("Drums", 50))
-    show.secretary.send(Server.voting.open(show.id))
+    show.open()
     desk = show.secretary.open_tab("{show.address()}?tab=paintings")
     desk.click("Withdraw Drums")
     desk.click("Withdraw it")

@@ -1,19 +1,17 @@
-// How a secretary makes a swap on the page. swaps.tests has the exhibition.
+// How a secretary makes a swap on the page.
 import test_tabs { css }
 import server/scenarios { becomes_true, wait }
 import ./account { joined, signed_in }
-import ./helpers { closed }
+import ./examples { crowded, sea_by_the_door, spring }
+import ./helpers { hanging_lists, set_up }
 import ./main { play }
-import ./swaps { sea_by_the_door }
-import ./wall_pages { crowded, hanging_lists }
-import ./walls { counted }
 
 with scenarios, test_tabs
 
 test "the secretary picks a painting, is offered those that it can be swapped with, and confirms" {
   play(() => {
-    show = counted(sea_by_the_door())
-    (tab, di) = (show.secretary.open_tab(show.address()), signed_in("di").open_tab(show.address()))
+    show = set_up(sea_by_the_door, :closed)
+    (tab, di) = (show.secretary.open_tab(show.address()), show.member(:di).open_tab(show.address()))
     tab.click("Swap Sea")
     expect tab.texts(css("#partners cite")) == ["Boats"]
       and tab.texts(css("#partners .title > span")) == ["on Front"]
@@ -34,7 +32,7 @@ test "the secretary picks a painting, is offered those that it can be swapped wi
 
 test "the secretary is told if nothing can be swapped with a painting, until something can" {
   play(() => {
-    show = counted(sea_by_the_door())
+    show = set_up(sea_by_the_door, :closed)
     tab = show.secretary.open_tab(show.address())
     tab.click("Swap Hills")
     expect tab.is_visible("Nothing can be swapped with “Hills”.")
@@ -51,7 +49,7 @@ test "the secretary is told if nothing can be swapped with a painting, until som
 test "only a secretary is offered a swap, and only where there's more than one wall" {
   play(() => {
     has_one_wall = each(false, true)
-    show = if has_one_wall { closed() } else { counted(sea_by_the_door()) }
+    show = if has_one_wall { set_up(spring, :closed) } else { set_up(sea_by_the_door, :closed) }
     buttons = css("button", text: "Swap")
     expect show.ann.open_tab(show.address()).count(buttons) == 0
     expect show.secretary.open_tab(show.address()).count(buttons)
@@ -61,7 +59,7 @@ test "only a secretary is offered a swap, and only where there's more than one w
 
 test "a swap is made and listed once, whatever the network does" {
   play(() => {
-    show = counted(sea_by_the_door())
+    show = set_up(sea_by_the_door, :closed)
     tab = show.secretary.open_tab(show.address())
     tab.click("Swap Sea")
     tab.click("Choose Boats")
@@ -75,7 +73,7 @@ test "a swap is made and listed once, whatever the network does" {
 
 test "a swap that another secretary has just made isn't undone, though the page has caught up" {
   play(() => {
-    show = counted(sea_by_the_door())
+    show = set_up(sea_by_the_door, :closed)
     tab = show.secretary.open_tab(show.address())
     tab.click("Swap Sea")
     tab.click("Choose Boats")
@@ -96,7 +94,7 @@ test "a swap that another secretary has just made isn't undone, though the page 
 
 test "on a phone a swap needs no sideways scrolling, and its buttons aren't printed" {
   play(() => {
-    show = crowded()
+    show = set_up(crowded, :closed)
     tab = show.secretary.open_tab(show.address())
     tab.resize(360, 800)
     expect not tab.overflows_horizontally(css("html"))

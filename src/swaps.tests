@@ -1,39 +1,22 @@
-// Swaps, in an exhibition that the owner worked out by hand.
+// Which swaps are taken, and what they do. swap_pages.tests has the dialog that makes one.
 import calls { ExportCall }
 import tasks
 import test_tabs { css }
 import server/scenarios { anonymous, kill, start, wait }
 import ./account { signed_in }
+import ./examples { Example, plan_with, sea_by_the_door, spring }
 import ./exhibitions
-import ./helpers { Show, spring }
+import ./helpers { Show, hanging_lists, set_up }
 import ./main { play }
-import ./people { invited }
-import ./wall_pages { hanging_lists }
-import ./walls { counted, judged, planned }
 
 with scenarios
-
-// Its secretary is Sam. At the close, Sea is on Door and Hills on Back. Front has Boats, Market and
-// Rain, of which Market is an extra.
-pub fn sea_by_the_door() -> Show {
-  show = planned(10, [("Front", 250), ("Door", 110), ("Back", 180)])
-  judged(Show { ..show, secretary: invited("sam", :secretary).0 }, [
-    ("Sea", :ann, 100),
-    ("Hills", :bo, 120),
-    ("Boats", :cy, 90),
-    ("Market", :ann, 60),
-    ("Rain", :di, 70),
-    ("Drums", :eve, 200),
-    ("Palms", :bo, 110),
-  ])
-}
 
 test "the lists, the drawings and the count follow a swap, and members see who made it"
     with test_tabs {
   play(() => {
-    show = counted(sea_by_the_door())
+    show = set_up(sea_by_the_door, :closed)
     show.secretary.send(show.swapping("Boats", "Sea"))
-    tab = signed_in("di").open_tab(show.address())
+    tab = show.member(:di).open_tab(show.address())
     expect hanging_lists(tab) == [
       "Front: Sea 0–100 cm, Market 110–170 cm, Rain 180–250 cm",
       "Door: Boats 10–100 cm",
@@ -55,7 +38,7 @@ test "the lists, the drawings and the count follow a swap, and members see who m
 test "a later withdrawal finds a swapped painting on its new wall, and a restart changes nothing"
     with test_tabs {
   play(() => {
-    show = counted(sea_by_the_door())
+    show = set_up(sea_by_the_door, :closed)
     show.secretary.send(show.swapping("Sea", "Boats"))
     wait(1h)
     show.cy.send(show.withdrawing("Boats"))
@@ -75,21 +58,10 @@ test "a later withdrawal finds a swapped painting on its new wall, and a restart
   })
 }
 
-// What the secretary is told. A refusal has to leave everything as it was.
-pub fn refusal(show: Show, call: ExportCall<()>) -> Text {
-  before = show.overview()
-  show.secretary.send(call) catch e {
-    expect show.overview() == before
-    return e.message
-  }
-
-  panic("the swap was taken")
-}
-
 test "a withdrawal can make room for a swap, after which a first is still a first" with test_tabs {
   play(() => {
-    show = counted(sea_by_the_door())
-    expect refusal(show, show.swapping("Sea", "Market"))
+    show = set_up(sea_by_the_door, :closed)
+    expect show.refusal(show.swapping("Sea", "Market"))
       == "Front would need 280 cm, and has only 250 cm."
     show.cy.send(show.withdrawing("Boats"))
     show.secretary.send(show.swapping("Sea", "Market"))
@@ -104,33 +76,33 @@ test "a withdrawal can make room for a swap, after which a first is still a firs
 
 test "a swap needs two of the exhibition's paintings that hang on different walls, and fit" {
   play(() => {
-    show = counted(sea_by_the_door())
+    show = set_up(sea_by_the_door, :closed)
     for (one, other, reason) in [
       ("Sea", "Hills", "Door would need 120 cm, and has only 110 cm."),
       ("Boats", "Rain", "Choose two paintings that hang on different walls."),
       ("Sea", "Sea", "Choose two paintings that hang on different walls."),
       ("Sea", "Palms", "“Palms” is in reserve, so it can’t be swapped."),
     ] {
-      expect refusal(show, show.swapping(one, other)) == reason
-      expect refusal(show, show.swapping(other, one)) == reason
+      expect show.refusal(show.swapping(one, other)) == reason
+      expect show.refusal(show.swapping(other, one)) == reason
     }
 
-    elsewhere = Show { ..show, id: show.secretary.send(Server.exhibitions.create(spring)) }
+    elsewhere = Show { ..show, id: show.secretary.send(Server.exhibitions.create(spring.plan)) }
     _ = show.cy.send(elsewhere.entering("Sky", 90))
-    expect refusal(show, Server.swaps.swap(show.id, show.pick("Sea"), elsewhere.pick("Sky")))
+    expect show.refusal(Server.swaps.swap(show.id, show.pick("Sea"), elsewhere.pick("Sky")))
       == "“Sky” isn’t in this exhibition."
 
     swapping = show.swapping("Sea", "Boats")
     show.cy.send(show.withdrawing("Boats"))
-    expect refusal(show, swapping) == "“Boats” has been withdrawn, so it can’t be swapped."
+    expect show.refusal(swapping) == "“Boats” has been withdrawn, so it can’t be swapped."
   })
 }
 
 test "only a secretary swaps, and only once the vote is closed" {
   play(() => {
-    show = sea_by_the_door()
-    expect refusal(show, show.swapping("Sea", "Boats")) == "The vote is still open."
-    show.secretary.send(show.closing_vote())
+    show = set_up(sea_by_the_door, :voted)
+    expect show.refusal(show.swapping("Sea", "Boats")) == "The vote is still open."
+    show.close()
     expect show.ann.post_call(show.swapping("Sea", "Boats")).status() == 403
     expect anonymous().post_call(show.swapping("Sea", "Boats")).status() == 401
     expect show.overview().selection?.changes.size == 0
@@ -139,7 +111,7 @@ test "only a secretary swaps, and only once the vote is closed" {
 
 test "swapping the same two again puts them back, and both swaps are listed" {
   play(() => {
-    show = counted(sea_by_the_door())
+    show = set_up(sea_by_the_door, :closed)
     at_the_close = show.standings()
     for _ in 0..2 { show.secretary.send(show.swapping("Sea", "Boats")) }
     expect show.standings() == at_the_close and show.overview().selection?.changes.size == 2
@@ -148,12 +120,12 @@ test "swapping the same two again puts them back, and both swaps are listed" {
 
 test "a swap is refused if either painting has left the wall where the secretary saw it" {
   play(() => {
-    show = counted(sea_by_the_door())
+    show = set_up(sea_by_the_door, :closed)
     show.cy.send(show.withdrawing("Boats"))
     late = [show.swapping("Market", "Hills"), show.swapping("Hills", "Market")]
     show.secretary.send(show.swapping("Rain", "Hills"))
     for call in late {
-      expect refusal(show, call)
+      expect show.refusal(call)
         == "“Hills” has moved to Front since you picked it, so your swap wasn’t made."
     }
   })
@@ -162,21 +134,22 @@ test "a swap is refused if either painting has left the wall where the secretary
 // NOTES.md asks about this.
 test "a swap that would make room for a reserve is refused" {
   play(() => {
-    show = counted(judged(planned(0, [("East", 100), ("West", 100)]), [
-      ("Sea", :ann, 40),
-      ("Hills", :bo, 40),
-      ("Boats", :cy, 60),
-      ("Rain", :di, 60),
-    ]))
+    show = set_up(
+      Example {
+        plan: plan_with([("East", 100), ("West", 100)], 0),
+        paintings: [("Sea", :ann, 40), ("Hills", :bo, 40), ("Boats", :cy, 60), ("Rain", :di, 60)],
+      },
+      :closed,
+    )
 
-    expect refusal(show, show.swapping("Sea", "Boats"))
+    expect show.refusal(show.swapping("Sea", "Boats"))
       == "That swap would make room for “Rain”, which is in reserve. Works aren’t shuffled to make room."
   })
 }
 
 test "of two secretaries who swap the same two at once, just one does" {
   play(() => {
-    show = counted(sea_by_the_door())
+    show = set_up(sea_by_the_door, :closed)
     racers = [
       (copy show.secretary, show.swapping("Sea", "Boats")),
       (signed_in("admin"), show.swapping("Boats", "Sea")),
@@ -191,7 +164,7 @@ test "of two secretaries who swap the same two at once, just one does" {
 
 test "a swap that races a withdrawal is either made before it, or refused" {
   play(() => {
-    show = counted(sea_by_the_door())
+    show = set_up(sea_by_the_door, :closed)
     racers = [
       (copy show.secretary, show.swapping("Sea", "Boats")),
       (copy show.cy, show.withdrawing("Boats")),

@@ -1,7 +1,8 @@
 import test_tabs { css }
 import server/scenarios { anonymous, becomes_true, wait }
 import ./account { joined }
-import ./helpers { open_for_entries, open_for_votes }
+import ./examples { spring }
+import ./helpers { set_up }
 import ./main { play }
 import ./paintings { Details }
 import ./photos { picture }
@@ -10,7 +11,7 @@ with scenarios
 
 test "only the secretary opens the vote, once, and with something to compare" {
   play(() => {
-    show = open_for_entries()
+    show = set_up(spring, :planned)
     opening = Server.voting.open(show.id)
     _ = show.ann.send(show.entering("Sea", 80))
     expect show.secretary.send(opening) fails e and e.message.contains("at least two")
@@ -24,7 +25,7 @@ test "only the secretary opens the vote, once, and with something to compare" {
 
 test "once the vote is open, no entry can be added, changed or removed" {
   play(() => {
-    show = open_for_votes()
+    show = set_up(spring, :opened)
     sea = show.entry("Sea")
     narrower = calls.Edit.of(sea.details, Details { title: "Sea", width: 10 })
     for reply in [
@@ -40,7 +41,7 @@ test "once the vote is open, no entry can be added, changed or removed" {
 
 test "a ballot is refused if it has one's own work, a gap, a repeat or a stray" {
   play(() => {
-    show = open_for_votes()
+    show = set_up(spring, :opened)
     for call in [
       show.casting(["Sea", "Boats", "Drums", "Hills"]),
       show.casting(["Sea", "Boats", "Drums"]),
@@ -58,7 +59,7 @@ test "a ballot is refused if it has one's own work, a gap, a repeat or a stray" 
 
 test "a second ballot replaces the first, unless it comes from a page that's behind" {
   play(() => {
-    show = open_for_votes()
+    show = set_up(spring, :opened)
     first = show.casting(["Boats", "Drums", "Hills"])
     show.ann.send(first)
     show.ann.send(show.casting(["Hills", "Drums", "Boats"], seen_revision: 1))
@@ -70,7 +71,7 @@ test "a second ballot replaces the first, unless it comes from a page that's beh
 
 test "members who rank the same paintings each get their own ballot back, even after the close" {
   play(() => {
-    (show, di) = (open_for_votes(), joined("di"))
+    (show, di) = (set_up(spring, :opened), joined("di"))
     asking = Server.voting.my_ballot(show.id)
     blank = show.secretary.send(asking)
     titles: [Str; 5] = ["Hills", "Sea", "Drums", "Market", "Boats"]
@@ -80,7 +81,7 @@ test "members who rank the same paintings each get their own ballot back, even a
 
     show.secretary.send(show.casting(titles.reversed()))
     show.reach_quorum()
-    show.secretary.send(show.closing_vote())
+    show.close()
     expect di.send(asking) == BallotPaper { ranking: ids, revision: 1 }
     expect show.secretary.send(asking) == BallotPaper { ranking: ids.reversed(), revision: 1 }
     expect show.ann.send(asking).revision == 0
@@ -98,7 +99,7 @@ test "members' ballots don't all start in the same order" {
 test "a member ranks everyone else's work, and the secretary sees only that they have"
     with test_tabs {
   play(() => {
-    show = open_for_votes()
+    show = set_up(spring, :opened)
     (tab, desk) = (show.ann.open_tab("/"), show.secretary.open_tab(show.address()))
     expect tab.is_visible("You haven’t voted yet")
     tab.click("Spring")
@@ -123,7 +124,7 @@ test "a member ranks everyone else's work, and the secretary sees only that they
 
 test "a ballot is cast once, whatever the network does" with test_tabs {
   play(() => {
-    show = open_for_votes()
+    show = set_up(spring, :opened)
     tab = show.ann.open_tab(show.address())
     tab.set_network(each(:lost_request(1), :lost_reply(1), :repeat(5s)))
     tab.click("Cast my ballot")
@@ -135,7 +136,7 @@ test "a ballot is cast once, whatever the network does" with test_tabs {
 
 test "the secretary opens the vote, and a member's page turns to their ballot" with test_tabs {
   play(() => {
-    show = open_for_entries()
+    show = set_up(spring, :planned)
     _ = show.ann.send(show.entering("Sea", 80))
     _ = show.bo.send(show.entering("Boats", 45))
     (tab, desk) = (show.ann.open_tab(show.address()), show.secretary.open_tab(show.address()))
@@ -149,9 +150,9 @@ test "the secretary opens the vote, and a member's page turns to their ballot" w
 
 test "a member who painted all that's left can still cast the fifth ballot" with test_tabs {
   play(() => {
-    show = open_for_entries()
+    show = set_up(spring, :planned)
     for title in ["Sea", "Market"] { _ = show.ann.send(show.entering(title, 80)) }
-    show.secretary.send(Server.voting.open(show.id))
+    show.open()
     for member in [copy show.bo, copy show.cy, copy show.secretary, joined("di")] {
       member.send(show.casting(["Market", "Sea"]))
     }
@@ -159,14 +160,14 @@ test "a member who painted all that's left can still cast the fifth ballot" with
     tab = show.ann.open_tab(show.address())
     tab.click("Cast an empty ballot")
     expect tab.is_visible("Your ballot is in.")
-    show.secretary.send(show.closing_vote())
+    show.close()
     expect show.standings() == ["Market first", "Sea extra"]
   })
 }
 
 test "a painting that's withdrawn drops off a ballot that's being arranged" with test_tabs {
   play(() => {
-    show = open_for_votes()
+    show = set_up(spring, :opened)
     tab = show.ann.open_tab(show.address())
     tab.click("Move {tab.texts(css("#ballot cite"))[0]}")
     for key in ["down", "enter"] { tab.press(key) }
@@ -181,7 +182,7 @@ test "a painting that's withdrawn drops off a ballot that's being arranged" with
 test "a row that's moved back while the ballot is on its way stays where it was put"
     with test_tabs {
   play(() => {
-    show = open_for_votes()
+    show = set_up(spring, :opened)
     tab = show.ann.open_tab(show.address())
     dealt = tab.texts(css("#ballot cite"))
     tab.click("Move {dealt[0]}")
@@ -199,7 +200,7 @@ test "a row that's moved back while the ballot is on its way stays where it was 
 
 test "a member can leave freely once a withdrawal has undone their only change" with test_tabs {
   play(() => {
-    show = open_for_votes()
+    show = set_up(spring, :opened)
     show.ann.send(show.casting(["Hills", "Boats", "Drums"]))
     tab = show.ann.open_tab(show.address())
     tab.click("Move Hills")
@@ -226,7 +227,7 @@ test "whatever happens meanwhile, a ballot stays as it's arranged, and says if t
     each(:cast_slowly, :let_it_arrive),
   ]
   play(() => {
-    show = open_for_votes()
+    show = set_up(spring, :opened)
     var arranged: List<Text> = ["Hills", "Boats", "Drums"]
     show.ann.send(show.casting(arranged.map(title => title[..])))
     var sent = copy arranged, tab = show.ann.open_tab(show.address())

@@ -2,10 +2,10 @@
 import test_tabs { BrowserTab, css, open_blank_tab }
 import server/scenarios { becomes_true, wait }
 import ./account { signed_in }
-import ./helpers { Show }
+import ./examples { three_walls }
+import ./helpers { Show, set_up }
 import ./main { play }
 import ./people { invited }
-import ./walls { counted, seven_paintings, three_walls }
 
 with scenarios, test_tabs
 
@@ -40,7 +40,7 @@ test "a new plan starts with one wall, and takes up to twelve" {
 
 test "the secretary adds, removes, renames, resizes and reorders walls" {
   play(() => {
-    show = three_walls()
+    show = set_up(three_walls, :planned)
     tab = show.secretary.open_tab("{show.address()}/plan")
     tab.click("Add a wall")
     fill_in(tab, 4, "Stairs", "80")
@@ -59,7 +59,7 @@ test "the secretary adds, removes, renames, resizes and reorders walls" {
 
 test "a name that's refused is explained beside its wall, and what was typed stays" {
   play(() => {
-    show = three_walls()
+    show = set_up(three_walls, :planned)
     tab = show.secretary.open_tab("{show.address()}/plan")
     for (name, reason) in [
       ("  ", "Enter a name of up to 40 characters."),
@@ -77,7 +77,7 @@ test "a name that's refused is explained beside its wall, and what was typed sta
 
 test "one secretary's change to a wall follows it when another reorders the list" {
   play(() => {
-    show = three_walls()
+    show = set_up(three_walls, :planned)
     tab = invited("sam", :secretary).0.open_tab("{show.address()}/plan")
     tab.type("Width (cm) of wall 1", "210")
     _ = show.secretary.send(show.replanning(layout => layout.walls.swap(0, 2)))
@@ -91,7 +91,7 @@ test "one secretary's change to a wall follows it when another reorders the list
 
 test "a close is refused if another secretary swaps two walls while its dialog is open" {
   play(() => {
-    show = seven_paintings()
+    show = set_up(three_walls, :voted)
     desk = invited("sam", :secretary).0.open_tab(show.address())
     desk.click("Close the vote")
     expect desk.has_text(css("dialog"), "Front (200 cm), Door (100 cm), Back (160 cm)")
@@ -111,11 +111,11 @@ test "a close is refused if another secretary swaps two walls while its dialog i
 
 test "once the vote closes, the form drops unsaved changes to the walls, and saves the title" {
   play(() => {
-    show = seven_paintings()
+    show = set_up(three_walls, :voted)
     tab = invited("sam", :secretary).0.open_tab("{show.address()}/plan")
     tab.click("Add a wall")
     tab.type("Name of wall 1", "Porch")
-    _ = counted(show)
+    show.close()
     expect becomes_true(15s, () => not tab.is_visible("Add a wall"))
     expect tab.value("Name of wall 1") == "Front" and tab.count(css("#walls button")) == 0
     expect tab.count(css("#walls input:disabled")) == 6
@@ -131,7 +131,7 @@ test "once the vote closes, the form drops unsaved changes to the walls, and sav
 
 test "on a phone, the walls' fields and buttons are large enough, and a finger can move a wall" {
   play(() => {
-    show = three_walls()
+    show = set_up(three_walls, :planned)
     show.secretary.open_tab("/", browser: "phone").close()
     tab = open_blank_tab(browser: "phone")
     tab.add_touch_screen()

@@ -1,31 +1,20 @@
-// What members see of the exhibitions in walls.tests.
+// What members see of the walls, the reserves and the drawings.
 import test_tabs { BrowserTab, css }
 import server/scenarios { becomes_true }
-import ../share/measures { Length }
 import ./account { joined }
-import ./helpers { Show }
+import ./examples { crowded, palms_fits_east, palms_fits_west, three_walls, with_a_nook }
+import ./helpers { hanging_lists, set_up }
 import ./main { play }
-import ./walls { Painter, counted, east_and_west, judged, planned, seven_paintings, with_a_nook }
 
 with scenarios, test_tabs
 
-// Each wall's name and hanging list, as in "Door: Hills 0–100 cm".
-pub fn hanging_lists(tab: BrowserTab) -> List<Text> {
-  names = tab.texts(css(".one-wall h2"))
-  List.filled_by(names.size, at => {
-    wall = ".one-wall:nth-child({at + 1})"
-    (titles, spans) = (tab.texts(css("{wall} cite")), tab.texts(css("{wall} .number")))
-    "{names[at]}: {List.filled_by(titles.size, row => "{titles[row]} {spans[row]}").join(", ")}"
-  })
-}
-
 test "members see the walls' names and widths, and after the close what hangs on each" {
   play(() => {
-    show = seven_paintings()
+    show = set_up(three_walls, :voted)
     tab = show.bo.open_tab(show.address())
     expect tab.texts(css(".facts li"))[..3] == ["Front: 200 cm", "Door: 100 cm", "Back: 160 cm"]
 
-    _ = counted(show)
+    show.close()
     expect becomes_true(15s, () => tab.count(css(".one-wall")) == 3)
     expect hanging_lists(tab) == [
       "Front: Market 5–65 cm, Boats 75–145 cm, Rain 155–195 cm",
@@ -50,7 +39,7 @@ test "members see the walls' names and widths, and after the close what hangs on
 
 test "the list of changes says which wall each work left or came to" {
   play(() => {
-    show = counted(seven_paintings())
+    show = set_up(three_walls, :closed)
     show.ann.send(show.withdrawing("Sea"))
     for title in ["Boats", "Rain"] { show.secretary.send(show.withdrawing_for(title, "Sold")) }
     show.ann.send(show.withdrawing("Market"))
@@ -69,7 +58,7 @@ test "the list of changes says which wall each work left or came to" {
 
 test "a wall that a withdrawal doesn't reach is untouched, and a reserve leaves none" {
   play(() => {
-    show = counted(east_and_west(100, 120, [50, 120, 50, 50]))
+    show = set_up(palms_fits_west, :closed)
     is_hung = each(true, false)
     show.bo.send(show.withdrawing(if is_hung { "Hills" } else { "Palms" }))
     tab = show.bo.open_tab(show.address())
@@ -84,7 +73,7 @@ test "a wall that a withdrawal doesn't reach is untouched, and a reserve leaves 
 
 test "a work that changed walls is reported as moved" {
   play(() => {
-    show = counted(east_and_west(180, 60, [100, 60, 50, 80]))
+    show = set_up(palms_fits_east, :closed)
     show.bo.send(show.withdrawing("Hills"))
     tab = show.ann.open_tab(show.address())
     expect hanging_lists(tab) == ["East: Sea 0–100 cm, Palms 100–180 cm", "West: Market 5–55 cm"]
@@ -96,7 +85,7 @@ test "a work that changed walls is reported as moved" {
 
 test "an empty wall says so, and counts toward what's left over" {
   play(() => {
-    show = counted(with_a_nook())
+    show = set_up(with_a_nook, :closed)
     tab = show.cy.open_tab(show.address())
     expect hanging_lists(tab) == ["East: Sea 20–80 cm", "West: Hills 20–80 cm", "Nook: "]
     expect tab.texts(css(".one-wall:nth-child(3) > p")) == ["This wall is empty."]
@@ -121,7 +110,7 @@ fn is_near(pixels: F64, expected: F64) -> Bool { (pixels - expected).abs() < 0.5
 
 test "the walls are drawn to one scale, on a desk, on a phone and on paper" {
   play(() => {
-    show = counted(with_a_nook())
+    show = set_up(with_a_nook, :closed)
     tab = show.cy.open_tab(show.address())
     for (width, is_printing) in [(1280, false), (360, false), (720, true)] {
       tab.resize(width, 800)
@@ -137,16 +126,9 @@ test "the walls are drawn to one scale, on a desk, on a phone and on paper" {
   })
 }
 
-// Thirty paintings of 30 cm, on two walls with long names.
-pub fn crowded() -> Show {
-  names = ["N", "W"].map(letter => letter.repeat(40))
-  show = planned(5, [(names[0][..], 900), (names[1][..], 600)])
-  counted(judged(show, List.filled_by(30, at => ("Study", Painter.all[at % 3], Length(30)))))
-}
-
 test "on a phone the numbers are legible and apart, and only the drawings scroll" {
   play(() => {
-    show = crowded()
+    show = set_up(crowded, :closed)
     show.ann.send(show.withdrawing("Study"))
     tab = show.ann.open_tab(show.address())
     tab.resize(360, 800)

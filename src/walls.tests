@@ -1,85 +1,22 @@
-// Exhibitions on several walls, which the owner worked out by hand. In each, five judges who enter
-// nothing rank the paintings in the order of entry, so that's the jury's order.
+// Exhibitions on several walls.
 import calls { Edit, ExportCall, Seen }
 import json
 import tasks
 import server/scenarios { TestClient, kill, start }
 import ../share/measures { Gap, Layout, Length, Wall }
 import ./account { joined, signed_in }
+import ./examples { palms_fits_east, palms_fits_west, three_walls, with_a_nook }
 import ./exhibitions { Plan }
-import ./helpers { Show, walls_of }
+import ./helpers { set_up }
 import ./main { play }
-import ./voting
-import ./closing
 
 with scenarios
-
-pub type Painter = ann | bo | cy | di | eve
-
-pub fn planned(gap: Gap, walls: [(Str, Length)]) -> Show {
-  (secretary, layout) = (signed_in("admin"), walls_of(walls, gap))
-  id = secretary.send(Server.exhibitions.create(Plan { title: "Corners", layout, entry_limit: 10 }))
-  Show { id, secretary, ann: joined("ann"), bo: joined("bo"), cy: joined("cy"), layout }
-}
-
-pub fn judged(take show: Show, paintings: [(Str, Painter, Length)]) -> Show {
-  ids = paintings.map(((title, painter, width)) => {
-    member = match painter {
-      :ann => copy show.ann
-      :bo => copy show.bo
-      :cy => copy show.cy
-      :di | :eve => joined(painter.name)
-    }
-
-    member.send(show.entering(title, width))
-  })
-
-  show.secretary.send(Server.voting.open(show.id))
-  for number in 0..5 {
-    joined("judge{number}").send(Server.voting.cast(show.id, ids, Seen.of(0)))
-  }
-
-  show
-}
-
-pub fn counted(take show: Show) -> Show {
-  show.secretary.send(Server.closing.close(show.id, Seen.of(show.overview().plan.layout)))
-  show
-}
-
-pub fn three_walls() -> Show { planned(10, [("Front", 200), ("Door", 100), ("Back", 160)]) }
-
-pub fn seven_paintings() -> Show {
-  judged(three_walls(), [
-    ("Sea", :ann, 120),
-    ("Market", :ann, 60),
-    ("Hills", :bo, 100),
-    ("Boats", :cy, 70),
-    ("Drums", :di, 170),
-    ("Rain", :eve, 40),
-    ("Palms", :bo, 50),
-  ])
-}
-
-pub fn east_and_west(east: Length, west: Length, widths: [Length; 4]) -> Show {
-  judged(planned(0, [("East", east), ("West", west)]), [
-    ("Sea", :ann, widths[0]),
-    ("Hills", :bo, widths[1]),
-    ("Market", :ann, widths[2]),
-    ("Palms", :bo, widths[3]),
-  ])
-}
-
-pub fn with_a_nook() -> Show {
-  show = planned(0, [("East", 100), ("West", 100), ("Nook", 50)])
-  judged(show, [("Sea", :ann, 60), ("Hills", :bo, 60), ("Boats", :cy, 70)])
-}
 
 // ## The hanging
 
 test "works are hung wall by wall, and are never shuffled to make room" {
   play(() => {
-    show = counted(seven_paintings())
+    show = set_up(three_walls, :closed)
     expect show.standings() == [
       "Sea first on Back", "Market extra on Front", "Hills first on Door", "Boats first on Front",
       "Drums reserve", "Rain first on Front", "Palms reserve",
@@ -103,7 +40,7 @@ test "works are hung wall by wall, and are never shuffled to make room" {
 
 test "a first from the reserves goes on the wall just vacated" {
   play(() => {
-    show = counted(east_and_west(100, 120, [50, 120, 50, 50]))
+    show = set_up(palms_fits_west, :closed)
     expect show.standings()
       == ["Sea first on East", "Hills first on West", "Market extra on East", "Palms reserve"]
     show.bo.send(show.withdrawing("Hills"))
@@ -114,7 +51,7 @@ test "a first from the reserves goes on the wall just vacated" {
 
 test "an extra that gives way moves to a wall that it fits" {
   play(() => {
-    show = counted(east_and_west(180, 60, [100, 60, 50, 80]))
+    show = set_up(palms_fits_east, :closed)
     expect show.standings()
       == ["Sea first on East", "Hills first on West", "Market extra on East", "Palms reserve"]
     show.bo.send(show.withdrawing("Hills"))
@@ -125,14 +62,14 @@ test "an extra that gives way moves to a wall that it fits" {
 
 test "a tie goes to the wall that's listed earlier at the close" {
   play(() => {
-    (show, is_swapped) = (with_a_nook(), each(false, true))
+    (show, is_swapped) = (set_up(with_a_nook, :voted), each(false, true))
     if is_swapped {
       _ = show.secretary.send(show.replanning(layout => layout.walls.swap(0, 1)))
     }
 
     (earlier, later) = if is_swapped { ("West", "East") } else { ("East", "West") }
-    expect counted(show).standings()
-      == ["Sea first on {earlier}", "Hills first on {later}", "Boats reserve"]
+    show.close()
+    expect show.standings() == ["Sea first on {earlier}", "Hills first on {later}", "Boats reserve"]
   })
 }
 
@@ -172,7 +109,7 @@ test "a plan has 1 to 12 walls, each with a name of its own of 1 to 40 character
 
 test "an entry can be as wide as the widest wall, wherever that's listed" {
   play(() => {
-    show = three_walls()
+    show = set_up(three_walls, :planned)
     _ = show.secretary.send(show.replanning(layout => layout.walls.swap(0, each(0..3))))
     expect show.ann.send(show.entering("Sea", 201)) fails e
       and e.message == "That's wider than the widest wall."
@@ -182,7 +119,7 @@ test "an entry can be as wide as the widest wall, wherever that's listed" {
 
 test "a change of plan leaves each entry a wall that's wide enough, and each wall its own name" {
   play(() => {
-    show = three_walls()
+    show = set_up(three_walls, :planned)
     _ = show.cy.send(show.entering("Drums", 170))
     for call in [
       show.replanning(layout => { _ = layout.walls.remove(0) }),
@@ -221,7 +158,7 @@ fn Replanning.apply(self, edit layout: Layout) {
 
 test "only a secretary changes the walls, which stops a close that hasn't seen that" {
   play(() => {
-    (show, change) = (seven_paintings(), each(Replanning.all))
+    (show, change) = (set_up(three_walls, :voted), each(Replanning.all))
     call = show.replanning(layout => change.apply(edit layout))
     expect show.ann.send(call) fails e and e.kind is :forbidden
     expect show.secretary.send(call).layout != show.layout
@@ -232,7 +169,7 @@ test "only a secretary changes the walls, which stops a close that hasn't seen t
 
 test "after the close the walls can't change in any way, but the title can" {
   play(() => {
-    show = counted(seven_paintings())
+    show = set_up(three_walls, :closed)
     for change in Replanning.all {
       expect show.secretary.send(show.replanning(layout => change.apply(edit layout))) fails e
         and e.message.starts_with("The vote is closed")
@@ -246,7 +183,7 @@ test "after the close the walls can't change in any way, but the title can" {
 
 test "of a close and a change of the walls that race, just one succeeds" {
   play(() => {
-    show = seven_paintings()
+    show = set_up(three_walls, :voted)
     swapping = show.replanning(layout => layout.walls.swap(0, 2))
     simulate(only: [], () => {
       statuses = tasks.map_index(2, i => {

@@ -6,7 +6,8 @@ import random
 import server/scenarios { TestClient, kill, start }
 import ../share/measures { Wall }
 import ./account { joined }
-import ./helpers { Show, open_for_entries }
+import ./examples { spring }
+import ./helpers { Show, set_up }
 import ./jury/hanging { Work }
 import ./jury/slow_hanging { ModelWalls }
 import ./main { play }
@@ -90,7 +91,7 @@ fn try_swaps(show: Show, model: ModelWalls, one: Work, remaining: [Work]) -> Mod
 test "a whole exhibition agrees with a slow model" (seed: u32) with scenarios {
   set_time_limit(2m)
   play(() => {
-    var show = open_for_entries(), rng = random.new(seed)
+    var show = set_up(spring, :planned), rng = random.new(seed)
     walls = List.filled_by(1 + rng.below(3), id => Wall {
       id,
       name: "Wall {id}",
@@ -119,7 +120,7 @@ test "a whole exhibition agrees with a slow model" (seed: u32) with scenarios {
     }
 
     // Some members vote twice and some never, and a painting may be withdrawn between ballots.
-    show.secretary.send(Server.voting.open(show.id))
+    show.open()
     turnout = 5 + rng.below(2)
     while ballots.size < turnout {
       if ballots.size < 5 and pieces.size > 1 {
@@ -141,7 +142,7 @@ test "a whole exhibition agrees with a slow model" (seed: u32) with scenarios {
       }
     }
 
-    show.secretary.send(show.closing_vote())
+    show.close()
     order = jury_order(pieces, ballots.values()).map(it => it.work())
     var remaining = copy order, model = ModelWalls { layout: show.layout }.rehung(order)
     expect show.overview().selection?.placings == placings(model, order, remaining)
