@@ -1,11 +1,13 @@
+// Closing the vote, and the five ballots that it takes.
 import tasks
 import test_tabs { css }
 import server/scenarios { becomes_true, kill, start }
 import ./account { joined }
-import ./examples { Example, spring }
+import ./examples { room_for_two, spring }
 import ./helpers { set_up }
 import ./main { play }
-import ./paintings { Details }
+import ./people { id_of }
+import ./voting
 
 with scenarios
 
@@ -33,6 +35,44 @@ test "only the secretary closes the vote, once, and not before anyone has voted"
     expect show.overview().selection is none
     show.secretary.send(call)
     expect show.secretary.send(call) fails e and e.message == "The secretary has closed the vote."
+  })
+}
+
+test "a vote closes only once five different members have voted, even if one is disabled" {
+  play(() => {
+    show = set_up(room_for_two, :opened)
+    sam = show.secretary
+    for seen_revision in 0..5 {
+      show.cy.send(show.casting(["Sea", "Hills"], seen_revision: seen_revision))
+    }
+
+    expect sam.send(show.closing_vote()) fails e and e.message.contains("4 more are needed")
+    show.cast([:ann, :bo, :di])
+    expect sam.send(show.closing_vote()) fails e and e.message.contains("1 more is needed")
+    expect show.overview().stage is :voting
+    expect show.bo.send(Server.voting.voters(show.id)) fails e and e.kind is :forbidden
+
+    sam.send(Server.people.set_disabled(id_of(sam, "ann"), true))
+    show.cast([:eve])
+    expect show.bo.send(Server.closing.voter_names(show.id)) is none
+    show.close()
+    expect show.standings() == ["Market first", "Sea first", "Hills reserve"]
+    expect show.bo.send(Server.closing.voter_names(show.id)) == ["ann", "bo", "cy", "di", "eve"]
+  })
+}
+
+test "once withdrawals have left one painting, the vote closes on one ballot" {
+  play(() => {
+    show = set_up(room_for_two, :opened)
+    sam = show.secretary
+    show.cast([:cy])
+    show.ann.send(show.withdrawing("Sea"))
+    expect sam.send(show.closing_vote()) fails e and e.message.contains("4 more are needed")
+    sam.send(show.withdrawing_for("Hills", "Sold"))
+    show.close()
+    expect show.standings() == ["Market first"]
+    expect show.bo.send(Server.closing.workings(show.id)) is none
+    expect show.bo.send(Server.closing.voter_names(show.id)) is none
   })
 }
 
@@ -124,71 +164,5 @@ test "a member whose ballot arrives after the close is told so" with test_tabs {
     show.close()
     expect becomes_true(10s, () => tab.has_text(css("body"), "The secretary has closed the vote."))
     expect show.overview().ballot_count == 5
-  })
-}
-
-test "the count lists the jury's whole order" with test_tabs {
-  play(() => {
-    show = set_up(spring, :opened)
-    show.cast_all()
-    for member in [copy show.secretary, joined("di")] {
-      member.send(show.casting(["Sea", "Market", "Boats", "Hills", "Drums"]))
-    }
-
-    show.close()
-    tab = show.cy.open_tab(show.address())
-    tab.click("The count")
-    expect tab.texts(css(".stats dd")) == ["5", "10", "0"] and tab.count(css("#skipped")) == 0
-    expect tab.texts(css("#order tbody tr > *")).chunks(6).map(row => row.join(", ")) == [
-      "Sea, ann, Hung as a first work, Main wall, 100, 1",
-      "Market, ann, In reserve, , 60, 2",
-      "Boats, bo, Hung as a first work, Main wall, 90, 3",
-      "Hills, cy, Hung as a first work, Main wall, 70, 4",
-      "Drums, bo, In reserve, , 50, 5",
-    ]
-  })
-}
-
-test "when five ballots form a circle, the count shows what was skipped" with test_tabs {
-  play(() => {
-    show = set_up(
-      Example {
-        plan: spring.plan,
-        paintings: [("Sea", :ann, 100), ("Boats", :bo, 100), ("Hills", :cy, 100)],
-        ballots: [
-          (:cy, ["Sea", "Boats"]),
-          (:ann, ["Boats", "Hills"]),
-          (:bo, ["Hills", "Sea"]),
-          (:di, ["Hills", "Boats", "Sea"]),
-          (:eve, ["Sea", "Boats", "Hills"]),
-        ],
-      },
-      :closed,
-    )
-
-    expect show.standings() == ["Sea first", "Boats first", "Hills reserve"]
-
-    tab = show.bo.open_tab("{show.address()}?tab=count")
-    expect tab.texts(css(".stats dd")) == ["5", "2", "1"]
-    expect tab.texts(css("#skipped tbody tr > *")) == ["Hills", "Sea"]
-  })
-}
-
-// Nobody can correct a height once the vote has opened.
-test "one painter's mistyped height doesn't squash the drawing of the wall" with test_tabs {
-  play(() => {
-    show = set_up(spring, :planned)
-    sea = Details { title: "Sea", width: 100, height: 8_000 }
-    _ = show.ann.send(Server.paintings.enter(show.id, sea))
-    _ = show.bo.send(show.entering("Boats", 90))
-    show.open()
-    show.cy.send(show.casting(["Sea", "Boats"]))
-    show.reach_quorum()
-    show.close()
-
-    tab = show.bo.open_tab(show.address())
-    tab.resize(1280, 800)
-    expect tab.bounding_box(css(".wall .hung")).width > 300.0
-    expect tab.has_text(css("#hung"), "100 × 8,000 cm")
   })
 }

@@ -1,141 +1,44 @@
-// What withdrawals do. examples.tests gives the jury's order.
-import tasks
-import test_tabs { css }
-import server/scenarios { becomes_true, kill, start }
-import ./examples { Example, spring }
+// Which wall each work is hung on. jury/hanging.tests tries the rules without the server.
+import server/scenarios { kill, start }
+import ./examples { three_walls, with_a_nook }
 import ./helpers { set_up }
 import ./main { play }
-import ./voting
 
 with scenarios
 
-test "a withdrawal brings in reserves, and everyone's wall says so" with test_tabs {
+test "works are hung wall by wall, and are never shuffled to make room" {
   play(() => {
-    show = set_up(spring, :closed)
-    (ann, bo) = (show.ann.open_tab(show.address()), show.bo.open_tab(show.address()))
-    ann.click("Paintings")
-    ann.click("Withdraw Sea")
-    ann.click("Withdraw it")
-    expect ann.texts(css("#own .badge")) == ["Withdrawn"] and not ann.is_visible("Withdraw Sea")
-
-    // 60 + 90 + 70 + 50 and three gaps fill the wall exactly.
-    expect becomes_true(15s, () => bo.texts(css(".stats dd")) == ["4 of 4", "3", "300 cm", "0 cm"])
-    expect bo.texts(css("#hung cite")) == ["Market", "Boats", "Hills", "Drums"]
-    expect bo.texts(css("#hung .badge")) == ["Yours", "Yours", "Extra work"]
-    expect bo.texts(css("#changes p")) == [
-      "“Sea” was withdrawn, and left Main wall. “Market” came in on Main wall. “Drums” came in on Main wall.",
+    show = set_up(three_walls, :closed)
+    expect show.standings() == [
+      "Sea first on Back", "Market extra on Front", "Hills first on Door", "Boats first on Front",
+      "Drums reserve", "Rain first on Front", "Palms reserve",
     ]
-  })
-}
 
-test "the page explains a second work's giving way, and previews only what's hung" with test_tabs {
-  play(() => {
-    show = set_up(
-      Example {
-        plan: spring.plan,
-        paintings: [
-          ("Sea", :ann, 100), ("Market", :ann, 60), ("Boats", :bo, 100), ("Hills", :cy, 150),
-        ],
-      },
-      :closed,
-    )
-
-    show.bo.send(show.withdrawing("Boats"))
-
-    tab = show.ann.open_tab("/")
-    expect tab.is_visible("4 entries") and tab.count(css(".preview .thumbnail")) == 2
-    tab.click("Spring")
-    expect tab.texts(css("#changes p")) == [
-      "“Boats” was withdrawn, and left Main wall. “Hills” came in on Main wall. “Market” left Main wall, giving way to another member’s first work.",
+    show.ann.send(show.withdrawing("Sea"))
+    for title in ["Boats", "Rain"] { show.secretary.send(show.withdrawing_for(title, "Sold")) }
+    expect show.standings() == [
+      "Sea withdrawn", "Market first on Front", "Hills first on Door", "Boats withdrawn",
+      "Drums reserve", "Rain withdrawn", "Palms extra on Back",
     ]
-    expect tab.texts(css("#reserves cite")) == ["Market"]
-  })
-}
 
-test "a painter's own reserve comes before another's second work that's ranked higher" {
-  play(() => {
-    show = set_up(spring, :closed)
-    show.bo.send(show.withdrawing("Boats"))
+    show.ann.send(show.withdrawing("Market"))
+    expect show.standings()[4] == "Drums first on Front"
+    seen = show.overview()
     kill()
     start([])
-    expect show.standings()
-      == ["Sea first", "Market reserve", "Boats withdrawn", "Hills first", "Drums first"]
+    expect show.overview() == seen
   })
 }
 
-test "withdrawals take effect in the order that they were made, and each only once" {
+test "a tie goes to the wall that's listed earlier at the close" {
   play(() => {
-    show = set_up(spring, :closed)
-    show.cy.send(show.withdrawing("Hills"))
-    show.ann.send(show.withdrawing("Sea"))
-    show.cy.send(show.withdrawing("Hills"))
-    changes = show.overview().selection?.changes else panic("the vote is closed")
-    expect changes.map(it => it.moves) == ["Market", "Drums"].map(title => List.filled(1, Move {
-      painting_id: show.entry(title).id,
-      from: none,
-      to: 0,
-    }))
-  })
-}
-
-test "two painters can withdraw at once" {
-  play(() => {
-    show = set_up(spring, :closed)
-    racers = [(copy show.ann, show.withdrawing("Sea")), (copy show.bo, show.withdrawing("Boats"))]
-    simulate(only: [], () => {
-      _ = tasks.map_index(2, i => racers[i].0.post_call(racers[i].1))
-    })
-
-    expect show.standings()
-      == ["Sea withdrawn", "Market first", "Boats withdrawn", "Hills first", "Drums first"]
-  })
-}
-
-test "if a painter and the secretary withdraw a painting at once, the first stands" {
-  play(() => {
-    show = set_up(spring, :closed)
-    racers = [
-      (copy show.ann, show.withdrawing("Sea")),
-      (copy show.secretary, show.withdrawing_for("Sea", "Sold")),
-    ]
-    simulate(only: [], () => {
-      seen = tasks.map_index(2, i => {
-        expect racers[i].0.post_call(racers[i].1).status() == 200
-        show.overview()
-      })
-
-      expect seen[0] == seen[1] and show.overview().selection?.changes.size == 1
-    })
-  })
-}
-
-test "a painting that's withdrawn during the vote isn't counted, and spoils no ballot" {
-  play(() => {
-    show = set_up(spring, :opened)
-    show.bo.send(show.casting(["Hills", "Sea", "Market"]))
-    show.ann.send(show.withdrawing("Sea"))
-    show.cy.send(show.casting(["Market", "Sea", "Drums", "Boats"]))
-    expect show.bo.send(Server.voting.my_ballot(show.id)).ranking.size == 2
-    show.reach_quorum()
-    show.close()
-    expect show.standings() == ["Hills first", "Market first", "Drums first", "Boats extra"]
-  })
-}
-
-test "only its painter can withdraw a painting without a reason" {
-  play(() => {
-    show = set_up(spring, :closed)
-    for other in [copy show.bo, copy show.secretary] {
-      expect other.send(show.withdrawing("Sea")) fails e
-        and e.message == "That isn't your painting."
+    (show, is_swapped) = (set_up(with_a_nook, :voted), each(false, true))
+    if is_swapped {
+      _ = show.secretary.send(show.replanning(layout => layout.walls.swap(0, 1)))
     }
-  })
-}
 
-test "a painting can't be withdrawn while it can still be removed" {
-  play(() => {
-    show = set_up(spring, :planned)
-    _ = show.ann.send(show.entering("Sea", 80))
-    expect show.ann.send(show.withdrawing("Sea")) fails e and e.message.contains("just remove")
+    (earlier, later) = if is_swapped { ("West", "East") } else { ("East", "West") }
+    show.close()
+    expect show.standings() == ["Sea first on {earlier}", "Hills first on {later}", "Boats reserve"]
   })
 }

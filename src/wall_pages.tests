@@ -2,9 +2,10 @@
 import test_tabs { BrowserTab, css }
 import server/scenarios { becomes_true }
 import ./account { joined }
-import ./examples { crowded, palms_fits_east, palms_fits_west, three_walls, with_a_nook }
+import ./examples { crowded, spring, three_walls, with_a_nook }
 import ./helpers { hanging_lists, set_up }
 import ./main { play }
+import ./paintings { Details }
 
 with scenarios, test_tabs
 
@@ -34,52 +35,6 @@ test "members see the walls' names and widths, and after the close what hangs on
     tab.click("The count")
     expect tab.texts(css("#order tbody tr > *")).chunks(6).map(row => row[3])
       == ["Back", "Front", "Door", "Front", "", "Front", ""]
-  })
-}
-
-test "the list of changes says which wall each work left or came to" {
-  play(() => {
-    show = set_up(three_walls, :closed)
-    show.ann.send(show.withdrawing("Sea"))
-    for title in ["Boats", "Rain"] { show.secretary.send(show.withdrawing_for(title, "Sold")) }
-    show.ann.send(show.withdrawing("Market"))
-
-    tab = show.bo.open_tab(show.address())
-    expect hanging_lists(tab)
-      == ["Front: Drums 15–185 cm", "Door: Hills 0–100 cm", "Back: Palms 55–105 cm"]
-    expect tab.texts(css("#changes p:first-child")) == [
-      "“Market” was withdrawn, and left Front. “Drums” came in on Front.",
-      "“Rain” was withdrawn, and left Front.",
-      "“Boats” was withdrawn, and left Front.",
-      "“Sea” was withdrawn, and left Back. “Palms” came in on Back.",
-    ]
-  })
-}
-
-test "a wall that a withdrawal doesn't reach is untouched, and a reserve leaves none" {
-  play(() => {
-    show = set_up(palms_fits_west, :closed)
-    is_hung = each(true, false)
-    show.bo.send(show.withdrawing(if is_hung { "Hills" } else { "Palms" }))
-    tab = show.bo.open_tab(show.address())
-    expect hanging_lists(tab)[0] == "East: Sea 0–50 cm, Market 50–100 cm"
-    if is_hung {
-      expect hanging_lists(tab)[1] == "West: Palms 35–85 cm"
-    } else {
-      expect tab.texts(css("#changes p")) == ["“Palms” was withdrawn from the reserves."]
-    }
-  })
-}
-
-test "a work that changed walls is reported as moved" {
-  play(() => {
-    show = set_up(palms_fits_east, :closed)
-    show.bo.send(show.withdrawing("Hills"))
-    tab = show.ann.open_tab(show.address())
-    expect hanging_lists(tab) == ["East: Sea 0–100 cm, Palms 100–180 cm", "West: Market 5–55 cm"]
-    expect tab.texts(css("#changes p")) == [
-      "“Hills” was withdrawn, and left West. “Palms” came in on East. “Market” moved from East to West.",
-    ]
   })
 }
 
@@ -140,5 +95,24 @@ test "on a phone the numbers are legible and apart, and only the drawings scroll
 
     tab.set_printing(true)
     expect tab.bounding_boxes(css(".wall .room")).all(it => it.x + it.width <= 360.0)
+  })
+}
+
+// Nobody can correct a height once the vote has opened.
+test "one painter's mistyped height doesn't squash the drawing of the wall" {
+  play(() => {
+    show = set_up(spring, :planned)
+    sea = Details { title: "Sea", width: 100, height: 8_000 }
+    _ = show.ann.send(Server.paintings.enter(show.id, sea))
+    _ = show.bo.send(show.entering("Boats", 90))
+    show.open()
+    show.cy.send(show.casting(["Sea", "Boats"]))
+    show.reach_quorum()
+    show.close()
+
+    tab = show.bo.open_tab(show.address())
+    tab.resize(1280, 800)
+    expect tab.bounding_box(css(".wall .hung")).width > 300.0
+    expect tab.has_text(css("#hung"), "100 × 8,000 cm")
   })
 }

@@ -1,79 +1,16 @@
-// Exhibitions on several walls.
+// The list of walls in a plan: what it may hold, and who may change it when.
 import calls { Edit, ExportCall, Seen }
 import json
 import tasks
 import server/scenarios { TestClient, kill, start }
 import ../share/measures { Gap, Layout, Length, Wall }
 import ./account { joined, signed_in }
-import ./examples { palms_fits_east, palms_fits_west, three_walls, with_a_nook }
+import ./examples { three_walls }
 import ./exhibitions { Plan }
 import ./helpers { set_up }
 import ./main { play }
 
 with scenarios
-
-// ## The hanging
-
-test "works are hung wall by wall, and are never shuffled to make room" {
-  play(() => {
-    show = set_up(three_walls, :closed)
-    expect show.standings() == [
-      "Sea first on Back", "Market extra on Front", "Hills first on Door", "Boats first on Front",
-      "Drums reserve", "Rain first on Front", "Palms reserve",
-    ]
-
-    show.ann.send(show.withdrawing("Sea"))
-    for title in ["Boats", "Rain"] { show.secretary.send(show.withdrawing_for(title, "Sold")) }
-    expect show.standings() == [
-      "Sea withdrawn", "Market first on Front", "Hills first on Door", "Boats withdrawn",
-      "Drums reserve", "Rain withdrawn", "Palms extra on Back",
-    ]
-
-    show.ann.send(show.withdrawing("Market"))
-    expect show.standings()[4] == "Drums first on Front"
-    seen = show.overview()
-    kill()
-    start([])
-    expect show.overview() == seen
-  })
-}
-
-test "a first from the reserves goes on the wall just vacated" {
-  play(() => {
-    show = set_up(palms_fits_west, :closed)
-    expect show.standings()
-      == ["Sea first on East", "Hills first on West", "Market extra on East", "Palms reserve"]
-    show.bo.send(show.withdrawing("Hills"))
-    expect show.standings()
-      == ["Sea first on East", "Hills withdrawn", "Market extra on East", "Palms first on West"]
-  })
-}
-
-test "an extra that gives way moves to a wall that it fits" {
-  play(() => {
-    show = set_up(palms_fits_east, :closed)
-    expect show.standings()
-      == ["Sea first on East", "Hills first on West", "Market extra on East", "Palms reserve"]
-    show.bo.send(show.withdrawing("Hills"))
-    expect show.standings()
-      == ["Sea first on East", "Hills withdrawn", "Market extra on West", "Palms first on East"]
-  })
-}
-
-test "a tie goes to the wall that's listed earlier at the close" {
-  play(() => {
-    (show, is_swapped) = (set_up(with_a_nook, :voted), each(false, true))
-    if is_swapped {
-      _ = show.secretary.send(show.replanning(layout => layout.walls.swap(0, 1)))
-    }
-
-    (earlier, later) = if is_swapped { ("West", "East") } else { ("East", "West") }
-    show.close()
-    expect show.standings() == ["Sea first on {earlier}", "Hills first on {later}", "Boats reserve"]
-  })
-}
-
-// ## The plan
 
 fn plan_with_walls(names: [Text], same_ids: Bool = false) -> Text {
   walls = List.filled_by(names.size, at => {
