@@ -5,11 +5,11 @@ import server/scenarios { TestClient, anonymous }
 import server/two_worlds
 import ./account { joined, signed_in }
 import ./examples { plan_with, spring }
-import ./helpers { set_up }
+import ./helpers { picture, set_up, thumbnail }
 import ./main { play }
 import ./paintings { Details }
 import ./people { invited }
-import ./photos { picture, thumbnail }
+import ./photos
 import ./swaps { Pick }
 import ./voting
 import ./closing

@@ -1,9 +1,11 @@
 // What the scenes share. Each gets its exhibition from `set_up`, as in `set_up(spring, :opened)`,
 // and examples.tests has the exhibitions. account.tests and people.tests give it anyone else.
 import calls { Edit, ExportCall, Seen }
+import codec
 import test_tabs { BrowserTab, css }
 import server/scenarios { TestClient }
 import ../share/measures { Layout, Length }
+import ../share/thumbnails { max_thumbnail }
 import ./account { joined, signed_in }
 import ./closing
 import ./examples { Example, Member }
@@ -203,4 +205,21 @@ pub fn hanging_lists(tab: BrowserTab) -> List<Text> {
     (titles, spans) = (tab.texts(css("{wall} cite")), tab.texts(css("{wall} .number")))
     "{names[at]}: {List.filled_by(titles.size, row => "{titles[row]} {spans[row]}").join(", ")}"
   })
+}
+
+// ## Pictures
+
+pub const pixel = codec.from_base64(
+  "iVBORw0KGgoAAAANSUhEUgAAAAEAAAABCAYAAAAfFcSJAAAADUlEQVR42mP8z8DwHwAFBQIAX8jx0gAAAABJRU5ErkJggg=="
+) else panic("that's base64")
+
+// 32 pixels wide and 16 high, with nothing in it but the picture.
+pub const plain_jpeg: [u8] = embed "golden/red_and_blue.jpg"
+
+pub fn picture(bytes: [u8] = pixel) -> calls.Upload<8_000_000> {
+  calls.Upload { client_file_name: "a.png", client_content_type: "image/png", bytes }
+}
+
+pub fn thumbnail(bytes: [u8] = pixel) -> calls.Upload<max_thumbnail> {
+  calls.Upload { client_file_name: "a.png", client_content_type: "image/png", bytes }
 }

@@ -9,9 +9,8 @@ import ../share/measures { Layout, Wall }
 import ./account { mailed_code, signed_in }
 import ./closing
 import ./exhibitions
-import ./helpers { Show, hanging_lists }
+import ./helpers { Show, hanging_lists, plain_jpeg }
 import ./main { play_with_files }
-import ./photos { plain_jpeg }
 import ./reset
 import ./voting
 

@@ -1,24 +1,11 @@
-import codec
 import crc
 import test_tabs { css }
 import server/scenarios { anonymous, becomes_true, wait }
 import ./examples { spring }
-import ./helpers { Show, set_up }
+import ./helpers { Show, picture, plain_jpeg, pixel, set_up, thumbnail }
 import ./main { play }
 
 with scenarios
-
-const pixel = codec.from_base64(
-  "iVBORw0KGgoAAAANSUhEUgAAAAEAAAABCAYAAAAfFcSJAAAADUlEQVR42mP8z8DwHwAFBQIAX8jx0gAAAABJRU5ErkJggg=="
-) else panic("that's base64")
-
-pub fn picture(bytes: [u8] = pixel) -> calls.Upload<8_000_000> {
-  calls.Upload { client_file_name: "a.png", client_content_type: "image/png", bytes }
-}
-
-pub fn thumbnail(bytes: [u8] = pixel) -> calls.Upload<max_thumbnail> {
-  calls.Upload { client_file_name: "a.png", client_content_type: "image/png", bytes }
-}
 
 test "a painter adds a photo, which members can see and visitors can't" with test_tabs {
   play(() => {
@@ -83,8 +70,6 @@ test "a hidden tab fetches no pictures until it's shown" with test_tabs {
 
 // ## What a camera adds
 
-// 32 pixels wide and 16 high, with nothing in it but the picture.
-pub const plain_jpeg: [u8] = embed "golden/red_and_blue.jpg"
 const home = "12 rue du Commerce, Jacmel"
 
 fn jpeg_with(marker: u8, contents: [u8]) -> List<u8> {
