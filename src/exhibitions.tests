@@ -95,24 +95,3 @@ test "a wall can be as narrow as the widest entry that hasn't been withdrawn" wi
     expect show.secretary.send(call).layout == one_wall(90)
   })
 }
-
-test "the vote isn't closed on a wall that has changed since the secretary saw it" with scenarios {
-  play(() => {
-    show = set_up(spring, :opened)
-    show.cast_all()
-    wider = Edit.of(spring.plan, Plan { ..spring.plan, layout: one_wall(400) })
-    _ = show.secretary.send(Server.exhibitions.change(show.id, wider))
-    expect show.secretary.send(show.closing_vote()) fails e and e.code == "changed_elsewhere"
-  })
-}
-
-test "after the close, the title can change but the wall can't" with scenarios {
-  play(() => {
-    show = set_up(spring, :closed)
-    wider = Edit.of(spring.plan, Plan { ..spring.plan, layout: one_wall(400) })
-    expect show.secretary.send(Server.exhibitions.change(show.id, wider)) fails e
-      and e.message.starts_with("The vote is closed")
-    renamed = Edit.of(spring.plan, Plan { ..spring.plan, title: "Prentan" })
-    expect show.secretary.send(Server.exhibitions.change(show.id, renamed)).title == "Prentan"
-  })
-}

@@ -95,7 +95,7 @@ fn Replanning.apply(self, edit layout: Layout) {
 
 test "only a secretary changes the walls, which stops a close that hasn't seen that" {
   play(() => {
-    (show, change) = (set_up(three_walls, :voted), each(Replanning.all))
+    (show, change) = (set_up(three_walls, each(:opened, :voted)), each(Replanning.all))
     call = show.replanning(layout => change.apply(edit layout))
     expect show.ann.send(call) fails e and e.kind is :forbidden
     expect show.secretary.send(call).layout != show.layout
