@@ -1,7 +1,4 @@
-// golden/old_store was saved by the last release that closed a vote on any number of ballots. Its
-// members are Ann, Bo, Cy, Di, Eve and the secretary Sam. Each of its exhibitions has 200 cm with
-// no gaps, and Ann's Sea, Bo's Hills and Cy's Market, entered in that order and each 100 cm wide.
-import calls { Seen }
+// Opens the data that four earlier releases saved. Each store is a folder in golden/.
 import test_tabs { css }
 import time
 import server/scenarios { TestClient, anonymous, becomes_true, checkpoint }
@@ -16,22 +13,17 @@ import ./voting
 
 with scenarios
 
-const state_0: [u8] = embed "golden/old_store/state.0"
-const state_1: [u8] = embed "golden/old_store/state.1"
-const state_end: [u8] = embed "golden/old_store/state.end"
+const golden = embed "golden/"
 
-fn play_on_old_store(title: Str, scene: fn(Show)) {
-  files: [(Str, [u8])] = [
-    ("data/state.0", state_0),
-    ("data/state.1", state_1),
-    ("data/state.end", state_end),
-  ]
-
-  play_on(files, title, scene)
+// Starts the server with that store as its data.
+fn play_on(store: Str, scene: fn()) {
+  files = golden.filter_map(((path, bytes)) => ("data/{try path.strip_prefix("{store}/")}", bytes))
+  play_with_files(files.map(((path, bytes)) => (path[..], bytes)), scene)
 }
 
-fn play_on(files: [(Str, [u8])], title: Str, scene: fn(Show)) {
-  play_with_files(files, () => {
+// The scene gets the store's exhibition that has this title.
+fn play_in(store: Str, title: Str, scene: fn(Show)) {
+  play_on(store, () => {
     (secretary, ann, bo, cy) = (back_in("sam"), back_in("ann"), back_in("bo"), back_in("cy"))
     shows = secretary.send(Server.exhibitions.list())
     saved = shows.first_where(it => it.plan.title == title) else panic("it isn't in the old store")
@@ -47,10 +39,15 @@ fn back_in(name: Str) -> TestClient {
   signed_in(name)
 }
 
+// ## Any number of ballots
+// golden/old_store was saved by the last release that closed a vote on any number of ballots. Its
+// members are Ann, Bo, Cy, Di, Eve and the secretary Sam. Each of its exhibitions has 200 cm with
+// no gaps, and Ann's Sea, Bo's Hills and Cy's Market, entered in that order and each 100 cm wide.
+
 // Cy ranked Sea above Hills, the vote closed, and Ann withdrew Sea.
 test "a vote that an older release closed on one ballot keeps its order and its wall"
     with test_tabs {
-  play_on_old_store("One ballot", show => {
+  play_in("old_store", "One ballot", show => {
     expect show.standings() == ["Sea withdrawn", "Hills first", "Market first"]
     expect show.entry("Sea").is_withdrawn and show.entry("Sea").notice is none
     expect show.bo.send(Server.closing.workings(show.id)) is none
@@ -66,7 +63,7 @@ test "a vote that an older release closed on one ballot keeps its order and its 
 
 // Only Bo has ranked both Market and Sea, so "a majority preferred Market over Sea" is his ballot.
 test "the count doesn't report what one member alone preferred" with test_tabs {
-  play_on_old_store("Three in a circle", show => {
+  play_in("old_store", "Three in a circle", show => {
     tab = show.ann.open_tab("{show.address()}?tab=count")
     expect tab.count(css("#order tbody tr")) == 3 and tab.count(css("#skipped")) == 0
     expect tab.count(css("#voters")) == 0
@@ -77,7 +74,7 @@ test "the count doesn't report what one member alone preferred" with test_tabs {
 }
 
 test "a vote that an older release left open on one ballot needs five" {
-  play_on_old_store("Still open", show => {
+  play_in("old_store", "Still open", show => {
     expect show.secretary.send(show.closing_vote()) fails e and e.message.contains("4 more")
     _ = back_in("admin")  // who invites the judges
     show.reach_quorum()
@@ -90,23 +87,9 @@ test "a vote that an older release left open on one ballot needs five" {
 // golden/one_wall_store was saved by the last release whose exhibitions had just one wall. Each of
 // them has 200 cm, and Ann's Sea of 150, Bo's Hills of 50, Cy's Boats of 200 and Di's Rain of 100.
 
-const one_wall_0: [u8] = embed "golden/one_wall_store/state.0"
-const one_wall_1: [u8] = embed "golden/one_wall_store/state.1"
-const one_wall_end: [u8] = embed "golden/one_wall_store/state.end"
-
-fn play_on_one_wall_store(title: Str, scene: fn(Show)) {
-  files: [(Str, [u8])] = [
-    ("data/state.0", one_wall_0),
-    ("data/state.1", one_wall_1),
-    ("data/state.end", one_wall_end),
-  ]
-
-  play_on(files, title, scene)
-}
-
 // It has no gap. Five judges ranked them as entered. Then Ann withdrew Sea, and Sam withdrew Hills.
 test "a vote that closed on one wall keeps its order, its hanging and its changes" with test_tabs {
-  play_on_one_wall_store("Two withdrawals", show => {
+  play_in("one_wall_store", "Two withdrawals", show => {
     expect show.layout == Layout { walls: [Wall { id: 0, name: "Main wall", width: 200 }], gap: 0 }
     expect show.standings() == ["Sea withdrawn", "Hills withdrawn", "Boats reserve", "Rain first"]
     tab = show.bo.open_tab(show.address())
@@ -123,7 +106,7 @@ test "a vote that closed on one wall keeps its order, its hanging and its change
 
 // It has a gap of 5. Five judges ranked them the other way round.
 test "a vote that was left open on one wall keeps its plan and its ballots, and can gain a wall" {
-  play_on_one_wall_store("Five ballots in", show => {
+  play_in("one_wall_store", "Five ballots in", show => {
     plan = show.overview().plan
     expect plan.note == "Bring your own hooks." and plan.entry_limit == 2 and plan.layout.gap == 5
     expect plan.opening_day == time.Date.parse("2028-01-01")
@@ -143,22 +126,8 @@ test "a vote that was left open on one wall keeps its plan and its ballots, and 
 // and its walls are Front of 250, Door of 110 and Back of 180. The vote closed, and Ann withdrew
 // Sea.
 
-const no_swaps_0: [u8] = embed "golden/no_swaps_store/state.0"
-const no_swaps_1: [u8] = embed "golden/no_swaps_store/state.1"
-const no_swaps_end: [u8] = embed "golden/no_swaps_store/state.end"
-
-fn play_on_no_swaps_store(scene: fn(Show)) {
-  files: [(Str, [u8])] = [
-    ("data/state.0", no_swaps_0),
-    ("data/state.1", no_swaps_1),
-    ("data/state.end", no_swaps_end),
-  ]
-
-  play_on(files, "Sea withdrawn", scene)
-}
-
 test "a vote that closed before there were swaps keeps its walls and its change" with test_tabs {
-  play_on_no_swaps_store(show => {
+  play_in("no_swaps_store", "Sea withdrawn", show => {
     expect show.standings() == [
       "Sea withdrawn", "Hills first on Back", "Boats first on Front", "Market first on Front",
       "Rain first on Front", "Drums reserve", "Palms extra on Door",
@@ -169,7 +138,7 @@ test "a vote that closed before there were swaps keeps its walls and its change"
 }
 
 test "a vote that closed before there were swaps takes one after its withdrawal" with test_tabs {
-  play_on_no_swaps_store(show => {
+  play_in("no_swaps_store", "Sea withdrawn", show => {
     expect show.refusal(show.swapping("Palms", "Boats"))
       == "Front would need 260 cm, and has only 250 cm."
     back_in("di").send(show.withdrawing("Rain"))
@@ -183,20 +152,8 @@ test "a vote that closed before there were swaps takes one after its withdrawal"
 // golden/one_photo_store was saved by the last release that kept one copy of each photo. The admin
 // has entered Sea, whose photo is golden/red_and_blue.jpg, and Hills, which has none.
 
-const one_photo_0: [u8] = embed "golden/one_photo_store/state.0"
-const one_photo_1: [u8] = embed "golden/one_photo_store/state.1"
-const one_photo_end: [u8] = embed "golden/one_photo_store/state.end"
-const one_photo_blob: [u8] = embed "golden/one_photo_store/photo.blob"
-
 test "a photo that was saved before there were thumbnails is still shown" with test_tabs {
-  files: [(Str, [u8])] = [
-    ("data/state.0", one_photo_0),
-    ("data/state.1", one_photo_1),
-    ("data/state.end", one_photo_end),
-    ("data/blobs/d8704adf4a2b08f536430bf3dadd106d", one_photo_blob),
-  ]
-
-  play_with_files(files, () => {
+  play_on("one_photo_store", () => {
     admin = back_in("admin")
     [sea, hills] = admin.send(Server.exhibitions.list())[0].entries else panic("it has two")
     expect admin.get("/photos/{sea.id}").bytes() == plain_jpeg and hills.photo_version is none
