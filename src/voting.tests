@@ -1,5 +1,4 @@
 // Opening the vote, and which ballots the server takes. ballot_page.tests has the page.
-import test_tabs { css }
 import server/scenarios { anonymous, becomes_true, wait }
 import ./account { joined }
 import ./examples { spring }

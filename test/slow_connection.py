@@ -7,8 +7,7 @@ import urllib.error
 
 from chromium import Tab, chromium, within
 from cooperative import URL, Client, admin_of_a_new_server, invited
-
-LAYOUT = {"walls": [{"id": id, "name": f"Wall {id}", "width": 900} for id in range(3)], "gap": 10}
+from photo_exhibition import close_vote, enter_36_paintings, entries, open_vote_with_old_photos
 
 # 4,000 by 3,000 pixels, with enough brushwork that it's saved as about 1 MB.
 TAKE_PHOTO = """(async () => {
@@ -63,13 +62,6 @@ class SlowTab(Tab):
         super().close()
 
 
-def enter_36_paintings(secretary, painters):
-    show_id = secretary.call("exhibitions/create", plan={"title": "Photos", "layout": LAYOUT, "entry_limit": 6})
-    for number, painter in enumerate(painters * 6):
-        painter.call("paintings/enter", exhibition_id=show_id, details={"title": f"No. {number}", "width": 60})
-    return show_id
-
-
 def add_photos_by_page(browser, painter, show_id):
     tab = Tab(browser, painter)
     tab.visit(f"/exhibitions/{show_id}")
@@ -79,10 +71,6 @@ def add_photos_by_page(browser, painter, show_id):
         tab.send("DOM.setFileInputFiles", objectId=field["result"]["objectId"], files=[os.path.abspath("camera.jpg")])
     within(60, "the photos are saved", lambda: all(it.get("photo_version") for it in entries(painter, show_id) if it["is_mine"]))
     tab.close()
-
-
-def entries(member, show_id):
-    return member.call("exhibitions/one", id=show_id)["entries"]
 
 
 def rearranges_and_casts(tab, judge, show_id):
@@ -116,13 +104,6 @@ def visitor_gets_no_picture(browser):
             assert not Client().opener.open(address), f"a visitor got {address}"
         except urllib.error.HTTPError as refusal:
             assert refusal.code == 401
-
-
-def close_vote(secretary, judges, show_id):
-    ids = [it["id"] for it in entries(secretary, show_id)]
-    for judge in judges:
-        judge.call("voting/cast", exhibition_id=show_id, ranking=ids, seen_revision=0)
-    secretary.call("closing/close", exhibition_id=show_id, seen_layout=LAYOUT)
 
 
 def reads_the_lists(browser, member, show_id):
@@ -169,17 +150,6 @@ def judges_new_photos(browser, secretary, painters, judges):
     return secretary.opener.open(f"{URL}/photos/{entries(secretary, show_id)[0]['id']}").read()
 
 
-def open_vote_with_old_photos(secretary, painters, photo):
-    """The last release saved each photo alone, as this does."""
-    show_id = enter_36_paintings(secretary, painters)
-    for painter in painters:
-        for entry in entries(painter, show_id):
-            if entry["is_mine"]:
-                painter.set_photo(entry["id"], photo)
-    secretary.call("voting/open", exhibition_id=show_id)
-    return show_id
-
-
 def judges_old_photos(browser, secretary, painters, judges, photo):
     show_id = open_vote_with_old_photos(secretary, painters, photo)
     tab = SlowTab(browser, judges[0], f"/exhibitions/{show_id}")
@@ -194,11 +164,10 @@ def judges_old_photos(browser, secretary, painters, judges, photo):
     reads_the_lists(browser, painters[0], show_id)
 
 
-if __name__ == "__main__":
-    with admin_of_a_new_server() as admin, chromium() as browser:
-        members = [invited(admin, number) for number in range(11)]
-        with open("camera.jpg", "wb") as file:
-            file.write(base64.b64decode(Tab(browser).value(TAKE_PHOTO)))
-        saved_photo = judges_new_photos(browser, admin, members[:6], members[6:])
-        assert len(saved_photo) > 1_000_000
-        judges_old_photos(browser, admin, members[:6], members[6:], saved_photo)
+with admin_of_a_new_server() as admin, chromium() as browser:
+    members = [invited(admin, number) for number in range(11)]
+    with open("camera.jpg", "wb") as file:
+        file.write(base64.b64decode(Tab(browser).value(TAKE_PHOTO)))
+    saved_photo = judges_new_photos(browser, admin, members[:6], members[6:])
+    assert len(saved_photo) > 1_000_000
+    judges_old_photos(browser, admin, members[:6], members[6:], saved_photo)

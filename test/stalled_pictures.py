@@ -14,7 +14,7 @@ import threading
 
 from chromium import Tab, chromium, within
 from cooperative import admin_of_a_new_server, invited
-from slow_connection import close_vote, open_vote_with_old_photos
+from photo_exhibition import close_vote, open_vote_with_old_photos
 
 PORT = int(os.environ["PORT"])
 JPEG = (pathlib.Path(__file__).resolve().parent.parent / "src/golden/red_and_blue.jpg").read_bytes()
