@@ -1,7 +1,7 @@
 // Scenes get their users from `joined`, `signed_in` and `join_by_form`, and from people.tests.
-import test_tabs { BrowserTab, open_tab }
+import test_tabs { BrowserTab, css, open_tab }
 import server/scenarios {
-  Checkpoint, Reply, TestClient, anonymous, as_user, becomes_true, checkpoint, last_as_reply,
+  Checkpoint, Reply, TestClient, anonymous, as_user, becomes_true, checkpoint, last_as_reply, wait,
 }
 import ./main { play }
 import ./people { invited }
@@ -70,14 +70,22 @@ test "signing in takes the right password, which its owner can change" with scen
   })
 }
 
-test "nobody joins without the code that was mailed to their address" with scenarios {
+test "nobody joins without an invitation, by the page or without it" with scenarios, test_tabs {
   play(() => {
+    tab = open_tab("/")
+    expect tab.texts(css("button")) == ["Sign in"]
+      and tab.texts(css("a")) == ["Forgot your password?"]
+
     since = checkpoint()
-    _ = post_join("ann", none)
-    code = if anyone_may_join { mailed_code("ann", since) } else { "" }
-    refusal = if anyone_may_join { "That code is wrong" } else { "You need an invitation" }
-    expect post_join("bo", code).contains(refusal)
-    expect anonymous().send(Server.account.sign_in("bo@example.com", "a-password")) fails _
+    for code in [none, some(Text("")), some(Text("k7qm-2x9d-ht4b"))] {
+      reply =
+        anonymous().post_call(Server.account.join("Gus", "gus@example.com", "a-password", code))
+      expect reply.status() == 403 and reply.contains("You need an invitation to join.")
+    }
+
+    wait(1m)
+    expect since.outgoing_calls("MAIL gus@example.com").is_empty()
+    expect anonymous().send(Server.account.sign_in("gus@example.com", "a-password")) fails _
   })
 }
 

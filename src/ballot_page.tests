@@ -2,11 +2,12 @@
 import calls { Edit }
 import test_tabs { BrowserTab, css }
 import server/scenarios { becomes_true, wait }
-import ./account { joined }
-import ./examples { Example, plan_with, spring }
+import ./account { joined, signed_in }
+import ./examples { Example, plan_with, spring, two_untitled }
 import ./helpers { Show, set_up }
 import ./main { play }
 import ./paintings { Details }
+import ./swaps { Pick }
 import ./voting
 
 with scenarios, test_tabs
@@ -123,6 +124,27 @@ test "a member can leave freely once a withdrawal has undone their only change" 
     expect tab.has_text(css("#ballot"), "This ballot is cast.")
     tab.click("How it works")
     expect tab.address() == "/how-it-works"
+  })
+}
+
+test "after the close a judge sees how they ranked what's left, and Di that she didn't vote" {
+  play(() => {
+    show = set_up(two_untitled, :closed)
+    ids = show.overview().entries.map(it => it.id)
+    (anns, cys) = (Pick { painting_id: ids[0], wall: 1 }, Pick { painting_id: ids[2], wall: 0 })
+    show.secretary.send(Server.swaps.swap(show.id, anns, cys))
+    show.secretary.send(Server.paintings.withdraw_as_secretary(cys.painting_id, "Damaged"))
+
+    di = show.member(:di).open_tab("{show.address()}?tab=ballot")
+    expect di.texts(css("#ballot p")) == ["You didn’t cast a ballot before the vote closed."]
+    expect di.texts(css("#aside h3, #aside cite")) == ["You stand aside from", "Rain"]
+
+    judge = signed_in("judge0").open_tab("{show.address()}?tab=ballot")
+    expect judge.is_visible("How you ranked them")
+    expect judge.texts(css("#ballot .place")) == ["1", "2", "3", "4", "5", "6"]
+    expect judge.texts(css("#ballot cite"))
+      == ["Untitled", "Hills", "Market", "Rain", "Drums", "Palms"]
+    expect judge.texts(css("#ballot .words > small > :first-child"))[0] == "ann"
   })
 }
 

@@ -34,21 +34,19 @@ test "the count lists the jury's whole order" {
 
 test "when five ballots form a circle, the count shows what was skipped" {
   play(() => {
-    show = set_up(
-      Example {
-        plan: spring.plan,
-        paintings: [("Sea", :ann, 100), ("Boats", :bo, 100), ("Hills", :cy, 100)],
-        ballots: [
-          (:cy, ["Sea", "Boats"]),
-          (:ann, ["Boats", "Hills"]),
-          (:bo, ["Hills", "Sea"]),
-          (:di, ["Hills", "Boats", "Sea"]),
-          (:eve, ["Sea", "Boats", "Hills"]),
-        ],
-      },
-      :closed,
-    )
+    example = Example {
+      plan: spring.plan,
+      paintings: [("Sea", :ann, 100), ("Boats", :bo, 100), ("Hills", :cy, 100)],
+      ballots: [
+        (:cy, ["Sea", "Boats"]),
+        (:ann, ["Boats", "Hills"]),
+        (:bo, ["Hills", "Sea"]),
+        (:di, ["Hills", "Boats", "Sea"]),
+        (:eve, ["Sea", "Boats", "Hills"]),
+      ],
+    }
 
+    show = set_up(example, :closed)
     expect show.standings() == ["Sea first", "Boats first", "Hills reserve"]
 
     tab = show.bo.open_tab("{show.address()}?tab=count")

@@ -84,6 +84,14 @@ pub const sea_by_the_door = Example {
   secretary: :sam,
 }
 
+// The same, but Ann's Sea and Cy's Boats have one title.
+pub const two_untitled = Example {
+  ..sea_by_the_door,
+  paintings: sea_by_the_door.paintings.map(((title, painter, width)) => {
+    (if title is "Sea" | "Boats" { Text("Untitled") } else { title }, painter, width)
+  }),
+}
+
 // East has Sea and Market, and West has Hills. Palms would fit West, but not East beside Market.
 pub const palms_fits_west = Example {
   plan: plan_with([("East", 100), ("West", 120)], 0),

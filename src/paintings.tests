@@ -1,9 +1,10 @@
 import tasks
 import test_tabs { css }
 import server/scenarios { becomes_true, kill, move_clock, start, wait }
-import ./examples { spring }
-import ./helpers { set_up }
+import ./examples { Example, plan_with, spring }
+import ./helpers { hanging_lists, set_up }
 import ./main { play }
+import ./closing
 
 with scenarios
 
@@ -66,6 +67,33 @@ test "the order of entry, which settles ties, survives a clock that's set back" 
     start([])
     _ = show.bo.send(show.entering("Boats", 80))
     expect show.overview().entries.map(entry => entry.details.title) == ["Sea", "Boats"]
+  })
+}
+
+// README.md warns of this.
+test "a changed entry keeps its turn, and so wins a tie" with test_tabs {
+  play(() => {
+    example = Example {
+      plan: plan_with([("Front", 105)], 10),
+      paintings: [("Sketch", :ann, 20), ("Hills", :bo, 100)],
+      ballots: [(:ann, ["Hills"])],
+      secretary: :sam,
+    }
+
+    show = set_up(example, :entered)
+    sketch = show.entry("Sketch")
+    sea = Edit.of(sketch.details, Details { title: "Sea", width: 100 })
+    _ = show.ann.send(Server.paintings.change(sketch.id, sea))
+    show.open()
+    show.cast_all()
+    show.reach_quorum()  // Two judges rank Sea first, and two Hills.
+    show.close()
+
+    expect show.bo.send(Server.closing.workings(show.id))?.locked_count == 0
+    tab = show.bo.open_tab(show.address())
+    expect hanging_lists(tab) == ["Front: Sea 2–102 cm"]
+      and tab.texts(css("#reserves cite")) == ["Hills"]
+    expect tab.texts(css(".one-wall hgroup p")) == ["100 cm of 105 cm used, 5 cm left over"]
   })
 }
 

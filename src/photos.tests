@@ -1,9 +1,10 @@
 import crc
 import test_tabs { css }
 import server/scenarios { anonymous, becomes_true, wait }
-import ./examples { spring }
+import ./examples { Example, sea_by_the_door, spring }
 import ./helpers { Show, picture, plain_jpeg, pixel, set_up, thumbnail }
 import ./main { play }
+import ./paintings
 
 with scenarios
 
@@ -49,6 +50,35 @@ test "a thumbnail has to be small, and goes with the photo that it was made from
     show.ann.send(Server.photos.set(id, picture()))
     expect not show.entry("Sea").has_thumbnail
     expect show.bo.get("/photos/{id}/thumbnail").status() == 404
+  })
+}
+
+test "a withdrawn painting keeps its photo and its thumbnail, and a removed one doesn't"
+    with test_tabs {
+  play(() => {
+    example = Example {
+      ..sea_by_the_door,
+      paintings: [("Sea", :ann, 100), ("Market", :ann, 60), ("Hills", :bo, 120)],
+    }
+
+    show = set_up(example, :entered)
+    [sea, market, hills] = show.overview().entries else panic("it has three")
+    tab = show.ann.open_tab(show.address())
+    tab.add_file("a.png", "image/png", pixel)
+    for row in 1..=2 {
+      tab.type(css("#own li:nth-child({row}) input[type=file]"), "a.png")
+    }
+
+    expect becomes_true(5s, () => show.overview().entries.count(it => it.has_thumbnail) == 2)
+    show.ann.send(Server.paintings.remove(market.id, calls.Seen.of(market.details)))
+    show.open()
+    show.ann.send(show.withdrawing("Sea"))
+
+    for (id, status) in [(sea.id, 200), (market.id, 404), (hills.id, 404)] {
+      for address in ["/photos/{id}", "/photos/{id}/thumbnail"] {
+        expect show.bo.get(address).status() == status and anonymous().get(address).status() == 401
+      }
+    }
   })
 }
 

@@ -1,13 +1,14 @@
 // Which swaps are taken, and what they do. swap_pages.tests has the dialog that makes one.
-import calls { ExportCall }
+import calls { Edit }
 import tasks
 import test_tabs { css }
 import server/scenarios { anonymous, kill, start, wait }
 import ./account { signed_in }
-import ./examples { Example, plan_with, sea_by_the_door, spring }
+import ./examples { Example, plan_with, sea_by_the_door, spring, two_untitled }
 import ./exhibitions
 import ./helpers { Show, hanging_lists, set_up }
 import ./main { play }
+import ./paintings
 
 with scenarios
 
@@ -55,6 +56,40 @@ test "a later withdrawal finds a swapped painting on its new wall, and a restart
       "Swapped by sam, as secretary.",
     ]
     expect tab.texts(css("#changes small")) == ["Mar 1, 2027, 10:00 AM", "Mar 1, 2027, 9:00 AM"]
+  })
+}
+
+// README.md warns that the record doesn't tell the two apart.
+test "two paintings with one title are swapped and withdrawn as themselves" with test_tabs {
+  play(() => {
+    show = set_up(two_untitled, :closed)
+    (sam, ids) = (show.secretary, show.overview().entries.map(it => it.id))
+    (anns, cys) = (Pick { painting_id: ids[0], wall: 1 }, Pick { painting_id: ids[2], wall: 0 })
+    sam.send(Server.swaps.swap(show.id, anns, cys))
+    wait(1h)
+    sam.send(Server.paintings.withdraw_as_secretary(cys.painting_id, "Damaged"))
+    _ = sam.send(Server.account.rename(Edit.of("sam", "Samuel")))
+
+    di = show.member(:di).open_tab(show.address())
+    expect hanging_lists(di) == [
+      "Front: Untitled 0–100 cm, Market 110–170 cm, Rain 180–250 cm",
+      "Door: Palms 0–110 cm",
+      "Back: Hills 30–150 cm",
+    ]
+    expect di.texts(css("#hung .words > small > :first-child"))[0] == "ann"
+    expect di.texts(css("#changes h2, #changes p, #changes small")) == [
+      "Since the vote closed",
+      "“Untitled” was withdrawn, and left Door. “Palms” came in on Door.",
+      "Withdrawn by Samuel, as secretary: “Damaged”",
+      "Mar 1, 2027, 10:00 AM",
+      "“Untitled” moved from Door to Front. “Untitled” moved from Front to Door.",
+      "Swapped by Samuel, as secretary.",
+      "Mar 1, 2027, 9:00 AM",
+    ]
+
+    di.click("Paintings")
+    expect di.texts(css(".withdrawn .caption > :not(small), .badge"))
+      == ["Untitled", "cy", "Withdrawn"]
   })
 }
 
@@ -134,16 +169,33 @@ test "a swap is refused if either painting has left the wall where the secretary
 // NOTES.md asks about this.
 test "a swap that would make room for a reserve is refused" {
   play(() => {
-    show = set_up(
-      Example {
-        plan: plan_with([("East", 100), ("West", 100)], 0),
-        paintings: [("Sea", :ann, 40), ("Hills", :bo, 40), ("Boats", :cy, 60), ("Rain", :di, 60)],
-      },
-      :closed,
-    )
+    example = Example {
+      plan: plan_with([("East", 100), ("West", 100)], 0),
+      paintings: [("Sea", :ann, 40), ("Hills", :bo, 40), ("Boats", :cy, 60), ("Rain", :di, 60)],
+    }
 
+    show = set_up(example, :closed)
     expect show.refusal(show.swapping("Sea", "Boats"))
       == "That swap would make room for “Rain”, which is in reserve. Works aren’t shuffled to make room."
+  })
+}
+
+// README.md warns of this.
+test "a swap of equal widths is refused for a reserve that fits only with an extra down"
+    with test_tabs {
+  play(() => {
+    example = Example {
+      plan: plan_with([("East", 80), ("West", 100)], 0),
+      paintings: [("Sea", :ann, 50), ("Hills", :bo, 50), ("Drums", :cy, 70), ("Market", :ann, 50)],
+      secretary: :sam,
+    }
+
+    show = set_up(example, :closed)
+    expect show.refusal(show.swapping("Sea", "Market"))
+      == "That swap would make room for “Drums”, which is in reserve. Works aren’t shuffled to make room."
+    expect show.standings()[3] == "Market extra on West"
+    expect hanging_lists(show.bo.open_tab(show.address()))
+      == ["East: Sea 15–65 cm", "West: Hills 0–50 cm, Market 50–100 cm"]
   })
 }
 

@@ -4,7 +4,9 @@ import json
 import tasks
 import test_tabs { css }
 import server/scenarios { becomes_true, kill, start }
-import ./examples { Example, palms_fits_east, palms_fits_west, room_for_two, spring, three_walls }
+import ./examples {
+  Example, palms_fits_east, palms_fits_west, room_for_two, sea_by_the_door, spring, three_walls,
+}
 import ./helpers { hanging_lists, set_up }
 import ./main { play }
 import ./paintings { Details, Notice }
@@ -158,6 +160,27 @@ test "members see what the secretary withdrew during the vote, then and on the w
   })
 }
 
+test "if every painting is withdrawn, the vote closes on no ballots, and the walls are empty"
+    with test_tabs {
+  play(() => {
+    example = Example { ..sea_by_the_door, paintings: [("Sea", :ann, 100), ("Hills", :bo, 120)] }
+    show = set_up(example, :opened)
+    show.ann.send(show.withdrawing("Sea"))
+    show.secretary.send(show.withdrawing_for("Hills", "Sold"))
+    show.close()
+
+    tab = show.bo.open_tab(show.address())
+    expect tab.texts(css(".stats dd")) == ["0 of 0", "0", "0 cm", "540 cm"]
+    expect tab.texts(css(".one-wall > p")) == List.filled(3, Text("This wall is empty."))
+    expect tab.texts(css("#reserves > p")) == ["No painting is waiting."]
+    expect tab.texts(css("aside h2, aside p")) == [
+      "During the vote",
+      "“Hills” was left out of the count.",
+      "Withdrawn by sam, as secretary: “Sold”",
+    ]
+  })
+}
+
 // ## After the close
 
 test "a painter's own reserve comes before another's second work that's ranked higher" {
@@ -270,16 +293,14 @@ test "the secretary withdraws an absent painter's work, and the reserve comes in
 
 test "the page explains a second work's giving way, and previews only what's hung" with test_tabs {
   play(() => {
-    show = set_up(
-      Example {
-        plan: spring.plan,
-        paintings: [
-          ("Sea", :ann, 100), ("Market", :ann, 60), ("Boats", :bo, 100), ("Hills", :cy, 150),
-        ],
-      },
-      :closed,
-    )
+    example = Example {
+      plan: spring.plan,
+      paintings: [
+        ("Sea", :ann, 100), ("Market", :ann, 60), ("Boats", :bo, 100), ("Hills", :cy, 150),
+      ],
+    }
 
+    show = set_up(example, :closed)
     show.bo.send(show.withdrawing("Boats"))
 
     tab = show.ann.open_tab("/")
