@@ -49,4 +49,3 @@ dialog.close-up { width: min(52rem, 94vw); max-width: none }
 .sign-in-again[open] { display: grid; gap: 1rem }
 .sign-in-again > .row { order: -1 }
 .sign-in-again::backdrop { background: var(--background) }
-fieldset[name=code] { display: contents }

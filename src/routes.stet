@@ -35,7 +35,6 @@ pub fn add(edit router: backend.Router) {
   router.stream("GET /photos/:id", photos.send)
   router.stream("GET /photos/:id/thumbnail", photos.send_thumbnail)
   backend.add_sign_out(edit router, database)
-  router.background(() => account_mail.send_codes(database))
   router.background(() => account_mail.send_links(database))
 }
 
