@@ -7,7 +7,8 @@ import ../../share/quorum { quorum }
 import ../../src/exhibitions { Overview }
 import ../../src/paintings { Entry }
 import ../../src/voting { BallotPaper }
-import ./entry_rows { EntryLine, with_ids }
+import ./catalog { Catalog }
+import ./entry_rows { EntryLine }
 
 // The order on the screen. A painting may be withdrawn while the member is still arranging the
 // rest.
@@ -38,9 +39,10 @@ fn moved(take ranking: List<Text>, move: sortable.Move<Text>) -> List<Text> {
 }
 
 view OpenBallot(show: Overview, paper: BallotPaper, edit arranged: List<Text>?) {
+  live catalog = Catalog.of(show.entries)
   live ranking = shown_ranking(paper, @arranged)
   live board = sortable.board(
-    [with_ids(show.entries, @ranking)],
+    [@catalog.with_ids(@ranking)],
     entry => entry.id,
     entry => entry.details.title,
     on.move: @arranged = moved(@ranking, value),
@@ -122,7 +124,7 @@ view PastBallot(show: Overview, paper: BallotPaper) {
   } else {
     <h2>"How you ranked them"</h2>
     <ol class="list">
-      for at, entry in with_ids(show.entries, paper.ranking) {
+      for at, entry in Catalog.of(show.entries).with_ids(paper.ranking) {
         <li><EntryLine entry={entry} place={at + 1}/></li>
       }
     </ol>

@@ -8,6 +8,7 @@ import ../../share/standing { Standing }
 import ../../src/closing { Workings }
 import ../../src/exhibitions { Overview }
 import ../../src/selection { Selection }
+import ./catalog { Catalog }
 import ./wall_plan { ranked }
 
 pub view CountPane(show: Overview, chosen: Selection) {
@@ -87,11 +88,11 @@ data SkippedRow { id: Text, winner: Text, loser: Text }
 SkippedRow is fields.Fields
 
 view SkippedPairs(show: Overview, workings: Workings) {
-  live titles = Map.of(show.entries, entry => (entry.id, entry.details.title))
+  live catalog = Catalog.of(show.entries)
   live rows = workings.skipped.map(pair => SkippedRow {
     id: "{pair.winner_id} {pair.loser_id}",
-    winner: @titles.get(pair.winner_id) else panic("only entries are counted"),
-    loser: @titles.get(pair.loser_id) else panic("only entries are counted"),
+    winner: @catalog.entry(pair.winner_id).details.title,
+    loser: @catalog.entry(pair.loser_id).details.title,
   })
 
   live columns = [

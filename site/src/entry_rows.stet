@@ -2,11 +2,6 @@
 import ../../src/paintings { Entry, Notice }
 import ./artwork { Enlargeable, size_text }
 
-// The entries that have these ids, in the same order.
-pub fn with_ids(entries: [Entry], ids: [Text]) -> List<Entry> {
-  ids.filter_map(id => entries.first_where(entry => entry.id == id).map(entry => copy entry))
-}
-
 pub view EntryLine(entry: Entry, place: Int? = none, children: view()) {
   <div class="entry-line">
     if place is some(number) { <span class="place">"{number}"</span> }

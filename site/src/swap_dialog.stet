@@ -3,6 +3,7 @@ import widgets/dialog
 import widgets/toasts
 import ../../src/exhibitions { Overview }
 import ../../src/swaps { Pick }
+import ./catalog { quoted_title }
 import ./entry_rows { EntryLine }
 import ./wall_plan { Ranked }
 
@@ -11,18 +12,21 @@ import ./wall_plan { Ranked }
 pub view SwapDialog(show: Overview, works: List<Ranked>, picked: Ranked, on.close) {
   var partner: Ranked? = none
 
+  title = quoted_title(picked.entry)
+
   <dialog.Dialog aria-label="Swap two paintings" on.close={on.close()}>
     if @partner is some(other) {
+      other_title = quoted_title(other.entry)
       <form
         on.submit={
           await Server.swaps.swap(show.id, as_pick(picked), as_pick(other))
-          toasts.show("{quoted(picked)} and {quoted(other)} have been swapped.")
+          toasts.show("{title} and {other_title} have been swapped.")
           on.close()
         }
       >
-        <h2>"Swap {quoted(picked)} and {quoted(other)}?"</h2>
+        <h2>"Swap {title} and {other_title}?"</h2>
         <p>
-          "{quoted(picked)} moves from {wall_name(show, picked)} to {wall_name(show, other)}, and {quoted(other)} from {wall_name(show, other)} to {wall_name(show, picked)}. Every member will see that you swapped them."
+          "{title} moves from {wall_name(show, picked)} to {wall_name(show, other)}, and {other_title} from {wall_name(show, other)} to {wall_name(show, picked)}. Every member will see that you swapped them."
         </p>
         <footer>
           <button type="button" autofocus on.click={@partner = none}>"Back"</button>
@@ -32,13 +36,13 @@ pub view SwapDialog(show: Overview, works: List<Ranked>, picked: Ranked, on.clos
     } else {
       <div class="stack">
         <header>
-          <h2>"Swap {quoted(picked)} with…"</h2>
+          <h2>"Swap {title} with…"</h2>
           <button on.click={on.close()}>"Cancel"</button>
         </header>
         if works.any(it => it.id == picked.id and it.standing.wall() == picked.standing.wall()) {
           <Partners show={show} works={works} picked={picked} on.choose={@partner = value}/>
         } else {
-          <p>"{quoted(picked)} is no longer on {wall_name(show, picked)}."</p>
+          <p>"{title} is no longer on {wall_name(show, picked)}."</p>
         }
       </div>
     }
@@ -51,7 +55,7 @@ view Partners(show: Overview, works: List<Ranked>, picked: Ranked, on.choose: Ra
   ids = @reply else return
   offered = works.filter(it => ids.has(it.id) and it.standing.wall() is not none)
 
-  if offered.is_empty() { <p>"Nothing can be swapped with {quoted(picked)}."</p> }
+  if offered.is_empty() { <p>"Nothing can be swapped with {quoted_title(picked.entry)}."</p> }
   <p class="muted">
     "It hangs on {wall_name(show, picked)}. Two paintings can be swapped if each fits the other’s wall, and that makes no room for a reserve."
   </p>
@@ -78,5 +82,3 @@ fn as_pick(work: Ranked) -> Pick {
 fn wall_name(show: Overview, work: Ranked) -> Text {
   show.plan.layout.walls[as_pick(work).wall].name
 }
-
-fn quoted(work: Ranked) -> Text { "“{work.entry.details.title}”" }

@@ -1,4 +1,3 @@
-#changes p { overflow-wrap: anywhere }
 .row-end { display: flex; flex: none; align-items: center; gap: .25rem 1rem }
 @media screen and (max-width: 30rem) { .row-end { flex-direction: column; align-items: end } }
 

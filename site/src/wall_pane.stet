@@ -1,10 +1,10 @@
 // The result: each wall with a list to hang it from, and the reserves.
 import icons { Icon }
-import locale
-import ../../share/measures { Gap, Wall }
+import ../../share/measures { Gap }
 import ../../src/exhibitions { Overview }
-import ../../src/selection { Change, Move, Selection }
-import ./entry_rows { EntryLine, WithdrawalNotice }
+import ../../src/selection { Selection }
+import ./change_lists { ChangeLists }
+import ./entry_rows { EntryLine }
 import ./plan_parts { cm }
 import ./swap_dialog { SwapDialog }
 import ./wall_drawing { Scale, WallDrawing }
@@ -39,10 +39,7 @@ pub view WallPane(show: Overview, chosen: Selection, is_secretary: Bool) {
     </div>
     <div class="with-aside">
       <Reserves reserves={@reserves} gap={show.plan.layout.gap}/>
-      <aside class="sections">
-        if not chosen.changes.is_empty() { <Changes show={show} changes={chosen.changes}/> }
-        <EarlierChanges show={show} changes={chosen.changes}/>
-      </aside>
+      <ChangeLists show={show} changes={chosen.changes}/>
     </div>
   </div>
   if @picked is some(work) {
@@ -126,86 +123,4 @@ view Reserves(reserves: List<Ranked>, gap: Gap) {
       }
     </ol>
   </section>
-}
-
-view Changes(show: Overview, changes: List<Change>) {
-  <section class="stack" id="changes">
-    <h2>"Since the vote closed"</h2>
-    <ol class="list">
-      for change in changes.reversed() key change.event.id {
-        <li>
-          <div>
-            match change.event.act {
-              :withdrawal(id) => {
-                <p>{describe_withdrawal(show, id, change)}</p>
-                if show.entries.first_where(it => it.id == id)?.notice is some(notice) {
-                  <WithdrawalNotice notice={notice}/>
-                }
-              }
-              :swap(_, _, secretary) => {
-                <p>{describe_moves(show, change.moves)}</p>
-                <p>"Swapped by " <bdi>{secretary}</bdi> ", as secretary."</p>
-              }
-            }
-            <small>{locale.date_time(change.event.at)}</small>
-          </div>
-        </li>
-      }
-    </ol>
-  </section>
-}
-
-// What a secretary withdrew before the count never reached the wall, but may have changed who did.
-view EarlierChanges(show: Overview, changes: List<Change>) {
-  live left_out = show.entries.filter(entry => {
-    entry.notice is not none and not changes.any(it => it.event.act == :withdrawal(entry.id))
-  })
-
-  if not @left_out.is_empty() {
-    <section class="stack" id="earlier-changes">
-      <h2>"During the vote"</h2>
-      <ul class="list">
-        for entry in @left_out {
-          <li>
-            <div>
-              <p>"“{entry.details.title}” was left out of the count."</p>
-              if entry.notice is some(notice) { <WithdrawalNotice notice={notice}/> }
-            </div>
-          </li>
-        }
-      </ul>
-    </section>
-  }
-}
-
-fn describe_withdrawal(show: Overview, id: Str, change: Change) -> Text {
-  withdrawn = quoted_title(show, id)
-  text = match change.vacated {
-    some(wall) => "{withdrawn} was withdrawn, and left {show.plan.layout.walls[wall].name}."
-    none => "{withdrawn} was withdrawn from the reserves."
-  }
-
-  if change.moves.is_empty() { text } else { "{text} {describe_moves(show, change.moves)}" }
-}
-
-// What came in is told first, since it's why anything else had to go.
-fn describe_moves(show: Overview, moves: [Move]) -> Text {
-  moves
-    .sorted_by(move => move.from is not none)
-    .map(move => "{quoted_title(show, move.painting_id)} {journey(show.plan.layout.walls, move)}.")
-    .join(" ")
-}
-
-fn journey(walls: [Wall], move: Move) -> Text {
-  match (move.from, move.to) {
-    (none, some(to)) => "came in on {walls[to].name}"
-    (some(from), some(to)) => "moved from {walls[from].name} to {walls[to].name}"
-    (some(from), none) => "left {walls[from].name}, giving way to another member’s first work"
-    (none, none) => panic("a move is to or from a wall")
-  }
-}
-
-fn quoted_title(show: Overview, id: Str) -> Text {
-  entry = show.entries.first_where(it => it.id == id) else panic("only entries are hung")
-  "“{entry.details.title}”"
 }

@@ -3,6 +3,7 @@ import ../../share/measures { Layout, Wall }
 import ../../share/standing { Standing }
 import ../../src/paintings { Entry }
 import ../../src/selection { Selection }
+import ./catalog { Catalog }
 
 // `place` is in the jury's order, and counts from 1.
 pub data Ranked { key id: Text, entry: Entry, place: Int, standing: Standing }
@@ -14,10 +15,10 @@ pub data Spot { work: Ranked, left: Int }
 pub data WallPlan { wall: Wall, spots: List<Spot>, used: Int }
 
 pub fn ranked(entries: [Entry], chosen: Selection) -> List<Ranked> {
+  catalog = Catalog.of(entries)
   var works = List<Ranked>()
   for at, placing in chosen.placings {
-    entry =
-      entries.first_where(it => it.id == placing.painting_id) else panic("only entries are ranked")
+    entry = catalog.entry(placing.painting_id)
     works.push(Ranked { id: entry.id, entry, place: at + 1, standing: placing.standing })
   }
 

@@ -1,0 +1,2 @@
+#changes p { overflow-wrap: anywhere }
+@media print { li { break-inside: avoid } }
