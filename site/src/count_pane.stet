@@ -9,7 +9,7 @@ import ../../src/closing { Workings }
 import ../../src/exhibitions { Overview }
 import ../../src/selection { Selection }
 import ./catalog { Catalog }
-import ./wall_plan { ranked }
+import ./hung_walls { ranked }
 
 pub view CountPane(show: Overview, chosen: Selection) {
   live reply = Server.closing.workings(show.id)

@@ -4,9 +4,9 @@ import ../../src/account
 import ../../src/exhibitions { Overview }
 import ../../src/paintings { Entry }
 import ./artwork { Thumbnail }
+import ./hung_walls { ranked }
 import ./layout { Shell }
 import ./plan_parts { PlanFacts, StageBadge }
-import ./wall_plan { ranked }
 
 view Home() at "/" in Shell {
   live shows = await Server.exhibitions.list()

@@ -5,7 +5,7 @@ import ../../src/exhibitions { Overview }
 import ../../src/swaps { Pick }
 import ./catalog { quoted_title }
 import ./entry_rows { EntryLine }
-import ./wall_plan { Ranked }
+import ./hung_walls { Ranked }
 
 // `works` follows what others do meanwhile. `picked` and `partner` stay as the secretary saw them,
 // so that the server can refuse the swap if either has moved.

@@ -2,21 +2,21 @@
 // large that is on the screen or on paper.
 import extra/zoomable { Zoom, Zoomable }
 import ./artwork { Canvas, drawn_height }
+import ./hung_walls { HungWall, Spot }
 import ./plan_parts { cm }
-import ./wall_plan { Spot, WallPlan }
 
 // What decides an exhibition's scale, which is the same for all of its walls. `lettering` is the
 // size, in centimeters, above which some paintings' numbers would run together.
 pub data Scale { widest: Int, tallest: Int, lettering: F64 }
 
-pub fn Scale.of(plans: [WallPlan]) -> Scale {
+pub fn Scale.of(walls: [HungWall]) -> Scale {
   var scale = Scale { widest: 1, tallest: 1, lettering: 100_000.0 }
-  for plan in plans {
-    scale.widest = max(scale.widest, plan.wall.width)
-    for at, spot in plan.spots {
+  for hung in walls {
+    scale.widest = max(scale.widest, hung.wall.width)
+    for at, spot in hung.spots {
       scale.tallest = max(scale.tallest, drawn_height(spot.work.entry.details))
       if at > 0 {
-        scale.lettering = min(scale.lettering, lettering_between(plan.spots[at - 1], spot))
+        scale.lettering = min(scale.lettering, lettering_between(hung.spots[at - 1], spot))
       }
     }
   }
@@ -32,21 +32,21 @@ fn lettering_between(left: Spot, right: Spot) -> F64 {
 
 fn middle(spot: Spot) -> F64 { F64(spot.left) + F64(spot.work.entry.details.width) / 2.0 }
 
-pub view WallDrawing(plan: WallPlan, scale: Scale) {
+pub view WallDrawing(hung: HungWall, scale: Scale) {
   var zoom = Zoom.new()
   live is_zoomed = @zoom.scale > 1.0
 
   <div class="wall">
     <div
       class="scaled"
-      style.--length={plan.wall.width}
+      style.--length={hung.wall.width}
       style.--widest={scale.widest}
       style.--tallest={scale.tallest}
       style.--lettering={scale.lettering}
     >
       <div class="scroller">
-        <Zoomable class="viewer" label="{plan.wall.name}, to scale" zoom={edit @zoom}>
-          <Room plan={plan} height={scale.tallest} is_zoomed={@is_zoomed}/>
+        <Zoomable class="viewer" label="{hung.wall.name}, to scale" zoom={edit @zoom}>
+          <Room hung={hung} height={scale.tallest} is_zoomed={@is_zoomed}/>
         </Zoomable>
       </div>
       <small class="hint muted screen-only" aria-hidden="true">
@@ -56,24 +56,24 @@ pub view WallDrawing(plan: WallPlan, scale: Scale) {
   </div>
 }
 
-view Room(plan: WallPlan, height: Int, is_zoomed: Bool) {
-  (width, eye_level) = (plan.wall.width, F64(height) / 2.0)
+view Room(hung: HungWall, height: Int, is_zoomed: Bool) {
+  (width, eye_level) = (hung.wall.width, F64(height) / 2.0)
 
   <div
     class="room"
     role="img"
-    aria-label="{plan.spots.size.with_noun("painting", "paintings")} on {cm(width)} of wall"
+    aria-label="{hung.spots.size.with_noun("painting", "paintings")} on {cm(width)} of wall"
   >
     <div class="plaster">
       <div class="hung">
         <svg viewBox="0 0 {width} {height}">
-          for spot in plan.spots key spot.work.id {
+          for spot in hung.spots key spot.work.id {
             <HungWork spot={spot} eye_level={eye_level} is_zoomed={is_zoomed}/>
           }
         </svg>
 
         // The numbers are outside the drawing, so that they don't shrink with it.
-        for spot in plan.spots key spot.work.id {
+        for spot in hung.spots key spot.work.id {
           bottom = eye_level + F64(drawn_height(spot.work.entry.details)) / 2.0
           <span
             class="place"

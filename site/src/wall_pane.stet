@@ -5,15 +5,15 @@ import ../../src/exhibitions { Overview }
 import ../../src/selection { Selection }
 import ./change_lists { ChangeLists }
 import ./entry_rows { EntryLine }
+import ./hung_walls { HungWall, Ranked, hung_walls, ranked }
 import ./plan_parts { cm }
 import ./swap_dialog { SwapDialog }
 import ./wall_drawing { Scale, WallDrawing }
-import ./wall_plan { Ranked, WallPlan, ranked, wall_plans }
 
 pub view WallPane(show: Overview, chosen: Selection, is_secretary: Bool) {
   live works = ranked(show.entries, chosen)
-  live plans = wall_plans(show.plan.layout, @works)
-  live scale = Scale.of(@plans)
+  live walls = hung_walls(show.plan.layout, @works)
+  live scale = Scale.of(@walls)
   live reserves = @works.filter(work => work.standing is :reserve)
   live can_swap = is_secretary and show.plan.layout.walls.size > 1
 
@@ -22,7 +22,7 @@ pub view WallPane(show: Overview, chosen: Selection, is_secretary: Bool) {
 
   <div class="sections">
     <div class="stack">
-      <Totals plans={@plans} reserve_count={@reserves.size}/>
+      <Totals walls={@walls} reserve_count={@reserves.size}/>
       <div class="row">
         <p class="muted">
           "Paintings are numbered by the jury’s order, and measured from their own wall’s left end."
@@ -33,8 +33,8 @@ pub view WallPane(show: Overview, chosen: Selection, is_secretary: Bool) {
       </div>
     </div>
     <div class="sections" id="hung">
-      for plan in @plans key plan.wall.id {
-        <OneWall plan={plan} scale={@scale} can_swap={@can_swap} on.pick={@picked = value}/>
+      for hung in @walls key hung.wall.id {
+        <OneWall hung={hung} scale={@scale} can_swap={@can_swap} on.pick={@picked = value}/>
       }
     </div>
     <div class="with-aside">
@@ -47,38 +47,38 @@ pub view WallPane(show: Overview, chosen: Selection, is_secretary: Bool) {
   }
 }
 
-view Totals(plans: List<WallPlan>, reserve_count: Int) {
-  hung = plans.sum(plan => plan.spots.size)
-  painters = plans.sum(plan => plan.spots.count(it => it.work.standing is :first(_)))
+view Totals(walls: List<HungWall>, reserve_count: Int) {
+  hung_count = walls.sum(hung => hung.spots.size)
+  painters = walls.sum(hung => hung.spots.count(it => it.work.standing is :first(_)))
 
   <dl class="stats">
-    <div><dt>"Paintings hung"</dt><dd>"{hung} of {hung + reserve_count}"</dd></div>
+    <div><dt>"Paintings hung"</dt><dd>"{hung_count} of {hung_count + reserve_count}"</dd></div>
     <div><dt>"Painters shown"</dt><dd>"{painters}"</dd></div>
-    <div><dt>"Wall used, with gaps"</dt><dd>{cm(plans.sum(plan => plan.used))}</dd></div>
-    <div><dt>"Left over"</dt><dd>{cm(plans.sum(plan => plan.wall.width - plan.used))}</dd></div>
+    <div><dt>"Wall used, with gaps"</dt><dd>{cm(walls.sum(hung => hung.used))}</dd></div>
+    <div><dt>"Left over"</dt><dd>{cm(walls.sum(hung => hung.wall.width - hung.used))}</dd></div>
   </dl>
 }
 
-view OneWall(plan: WallPlan, scale: Scale, can_swap: Bool, on.pick: Ranked) {
+view OneWall(hung: HungWall, scale: Scale, can_swap: Bool, on.pick: Ranked) {
   <section class="stack one-wall">
     <hgroup>
-      <h2>{plan.wall.name}</h2>
+      <h2>{hung.wall.name}</h2>
       <p>
-        "{cm(plan.used)} of {cm(plan.wall.width)} used, {cm(plan.wall.width - plan.used)} left over"
+        "{cm(hung.used)} of {cm(hung.wall.width)} used, {cm(hung.wall.width - hung.used)} left over"
       </p>
     </hgroup>
-    <WallDrawing plan={plan} scale={scale}/>
-    if plan.spots.is_empty() {
+    <WallDrawing hung={hung} scale={scale}/>
+    if hung.spots.is_empty() {
       <p class="muted">"This wall is empty."</p>
     } else {
-      <HangingList plan={plan} can_swap={can_swap} on.pick={on.pick(value)}/>
+      <HangingList hung={hung} can_swap={can_swap} on.pick={on.pick(value)}/>
     }
   </section>
 }
 
-view HangingList(plan: WallPlan, can_swap: Bool, on.pick: Ranked) {
-  <ol class="list" aria-label="{plan.wall.name}, from left to right">
-    for spot in plan.spots key spot.work.id {
+view HangingList(hung: HungWall, can_swap: Bool, on.pick: Ranked) {
+  <ol class="list" aria-label="{hung.wall.name}, from left to right">
+    for spot in hung.spots key spot.work.id {
       entry = spot.work.entry
       <li>
         <EntryLine entry={entry} place={spot.work.place}>

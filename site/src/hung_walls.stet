@@ -12,7 +12,7 @@ pub data Ranked { key id: Text, entry: Entry, place: Int, standing: Standing }
 pub data Spot { work: Ranked, left: Int }
 
 // `used` includes the gaps between the paintings.
-pub data WallPlan { wall: Wall, spots: List<Spot>, used: Int }
+pub data HungWall { wall: Wall, spots: List<Spot>, used: Int }
 
 pub fn ranked(entries: [Entry], chosen: Selection) -> List<Ranked> {
   catalog = Catalog.of(entries)
@@ -26,14 +26,14 @@ pub fn ranked(entries: [Entry], chosen: Selection) -> List<Ranked> {
 }
 
 // In the order that the walls are listed.
-pub fn wall_plans(layout: Layout, works: [Ranked]) -> List<WallPlan> {
+pub fn hung_walls(layout: Layout, works: [Ranked]) -> List<HungWall> {
   claim result.size == layout.walls.size
-  claim every at, plan in result { plan == WallPlan(layout, at, works) }
+  claim every at, hung in result { hung == HungWall(layout, at, works) }
 
-  List.filled_by(layout.walls.size, at => WallPlan(layout, at, works))
+  List.filled_by(layout.walls.size, at => HungWall(layout, at, works))
 }
 
-fn WallPlan.new(layout: Layout, position: Size, works: [Ranked]) -> WallPlan {
+fn HungWall.new(layout: Layout, position: Size, works: [Ranked]) -> HungWall {
   require position < layout.walls.size
 
   // It draws just the works that were chosen for it, a gap apart, and inside it if they fit.
@@ -50,15 +50,15 @@ fn WallPlan.new(layout: Layout, position: Size, works: [Ranked]) -> WallPlan {
   }
 
   (wall, gap) = (layout.walls[position], layout.gap)
-  hung = works.filter(work => work.standing.wall() == position)
-  used = hung.sum(work => Int(work.entry.details.width)) + gap * max(0, hung.size - 1)
+  row = works.filter(work => work.standing.wall() == position)
+  used = row.sum(work => Int(work.entry.details.width)) + gap * max(0, row.size - 1)
   var spots = List<Spot>(), left = (wall.width - used) / 2
   spec start = left
-  prove hung.sum(work => work.entry.details.width + gap)
-    == hung.sum(work => Int(work.entry.details.width)) + gap * hung.size
-  for at, work in hung {
-    invariant spots.map(spot => spot.work) == hung[..at]
-    invariant left == start + hung[..at].sum(it => it.entry.details.width + gap)
+  prove row.sum(work => work.entry.details.width + gap)
+    == row.sum(work => Int(work.entry.details.width)) + gap * row.size
+  for at, work in row {
+    invariant spots.map(spot => spot.work) == row[..at]
+    invariant left == start + row[..at].sum(it => it.entry.details.width + gap)
     invariant left == start + spots.sum(spot => spot.work.entry.details.width + gap)
     invariant every spot in spots { start <= spot.left and spot.right() + gap <= left }
     invariant if spots.last() is some(last) { left == last.right() + gap }
@@ -67,7 +67,7 @@ fn WallPlan.new(layout: Layout, position: Size, works: [Ranked]) -> WallPlan {
     left += work.entry.details.width + gap
   }
 
-  WallPlan { wall, spots, used }
+  HungWall { wall, spots, used }
 }
 
 spec fn Spot.right(self) -> Int { @left + @work.entry.details.width }
