@@ -5,7 +5,7 @@ import codec
 import test_tabs { BrowserTab, css }
 import server/scenarios { TestClient }
 import ../share/measures { Layout, Length }
-import ../share/thumbnails { max_thumbnail }
+import ../share/pictures { max_photo, max_thumbnail }
 import ./account { joined, signed_in }
 import ./closing
 import ./examples { Example, Member }
@@ -216,7 +216,7 @@ pub const pixel = codec.from_base64(
 // 32 pixels wide and 16 high, with nothing in it but the picture.
 pub const plain_jpeg: [u8] = embed "golden/red_and_blue.jpg"
 
-pub fn picture(bytes: [u8] = pixel) -> calls.Upload<8_000_000> {
+pub fn picture(bytes: [u8] = pixel) -> calls.Upload<max_photo> {
   calls.Upload { client_file_name: "a.png", client_content_type: "image/png", bytes }
 }
 

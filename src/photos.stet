@@ -3,13 +3,13 @@ import calls
 import server/backend { After, Request, Tx, User }
 import server/backend_uploads { SavedFile }
 import server/http
-import ../share/thumbnails { max_thumbnail }
+import ../share/pictures { Kind, max_photo, max_thumbnail }
 import ./access
 import ./state { database, Photo, State }
 
 data NewPhoto {
   painting_id: Text,
-  photo: calls.Upload<8_000_000>,
+  photo: calls.Upload<max_photo>,
   thumbnail: calls.Upload<max_thumbnail>?,
 }
 
@@ -30,7 +30,7 @@ NewPhoto is backend_uploads.Change {
 export mutation set(
   _user: User,
   painting_id: Text,
-  photo: calls.Upload<8_000_000>,
+  photo: calls.Upload<max_photo>,
   thumbnail: calls.Upload<max_thumbnail>? = none,
 ) -> After<NewPhoto, ()> {
   run in background
@@ -38,21 +38,23 @@ export mutation set(
   After(NewPhoto { painting_id, photo, thumbnail })
 }
 
-pub fn send(caller: http.SignedIn<Text>, edit out: http.Stream, request: Request, id: Str) {
-  folder = database.upload_folder()
-  backend_uploads.send(request, caller, database.state(), folder, edit out, (db, _) => {
-    access.painting(db, id).photo?.file else fail calls.not_found()
-  })
+type Caller = http.SignedIn<Text>
+
+pub fn send_photo(caller: Caller, edit out: http.Stream, request: Request, id: Str) {
+  send(:photo, caller, edit out, request, id)
 }
 
-pub fn send_thumbnail(
-  caller: http.SignedIn<Text>,
-  edit out: http.Stream,
-  request: Request,
-  id: Str,
-) {
+pub fn send_thumbnail(caller: Caller, edit out: http.Stream, request: Request, id: Str) {
+  send(:thumbnail, caller, edit out, request, id)
+}
+
+fn send(kind: Kind, caller: Caller, edit out: http.Stream, request: Request, id: Str) {
   folder = database.upload_folder()
   backend_uploads.send(request, caller, database.state(), folder, edit out, (db, _) => {
-    access.painting(db, id).photo?.thumbnail else fail calls.not_found()
+    photo = access.painting(db, id).photo else fail calls.not_found()
+    match kind {
+      :photo => photo.file
+      :thumbnail => photo.thumbnail else fail calls.not_found()
+    }
   })
 }

@@ -32,7 +32,7 @@ pub fn add(edit router: backend.Router) {
   reset.add_routes(edit router)
   swaps.add_routes(edit router)
   voting.add_routes(edit router)
-  router.stream("GET /photos/:id", photos.send)
+  router.stream("GET /photos/:id", photos.send_photo)
   router.stream("GET /photos/:id/thumbnail", photos.send_thumbnail)
   backend.add_sign_out(edit router, database)
   router.background(() => account_mail.send_links(database))

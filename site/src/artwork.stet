@@ -4,6 +4,7 @@ import browser
 import sha256
 import extra/zoomable { Zoomable }
 import widgets/dialog
+import ../../share/pictures { Kind }
 import ../../src/paintings { Details, Entry }
 import ./photo_queue { Awaited }
 import ./plan_parts { cm }
@@ -26,23 +27,22 @@ pub fn drawn_height(details: Details) -> Int {
   min(details.height else (details.width * 3 / 4).clamp(1, 100), 400)
 }
 
-fn photo_address(entry: Entry) -> Url? {
+// This is none if the painting has no such picture.
+fn address_of(entry: Entry, kind: Kind) -> Url? {
   version = try entry.photo_version
-  address: Url = "/photos/{entry.id}?version={version}"
-  address
-}
+  address: Url = match kind {
+    :photo => "/photos/{entry.id}?version={version}"
+    :thumbnail if entry.has_thumbnail => "/photos/{entry.id}/thumbnail?version={version}"
+    :thumbnail => return none
+  }
 
-fn thumbnail_address(entry: Entry) -> Url? {
-  if not entry.has_thumbnail { return none }
-  version = try entry.photo_version
-  address: Url = "/photos/{entry.id}/thumbnail?version={version}"
   address
 }
 
 // The thumbnail, unless there's none or `needs_detail`. It's empty until a picture has come.
 view Photo(entry: Entry, needs_detail: Bool = false) {
-  small = thumbnail_address(entry)
-  whole = if needs_detail or small is none { photo_address(entry) } else { none }
+  small = address_of(entry, :thumbnail)
+  whole = if needs_detail or small is none { address_of(entry, :photo) } else { none }
 
   if small is some(address) { <Awaited address={address} kind={:thumbnail}/> }
   if whole is some(address) { <Awaited address={address} kind={:photo}/> }
@@ -83,7 +83,7 @@ pub view Enlargeable(entry: Entry) {
           <hgroup><h2>{@title}</h2><p>"{entry.painter} · {size_text(entry.details)}"</p></hgroup>
           <button type="button" class="end" on.click={@is_open = false}>"Close"</button>
         </div>
-        if photo_address(entry) is some(address) {
+        if address_of(entry, :photo) is some(address) {
           <Zoomable label={@title}>
             <img src={address} alt={@title} on.mount={await cancel_when_gone(element)}/>
           </Zoomable>

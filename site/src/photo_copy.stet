@@ -2,7 +2,7 @@
 // the picture afresh, and sends only that.
 import browser
 import calls
-import ../../share/thumbnails { max_thumbnail }
+import ../../share/pictures { max_thumbnail }
 
 // In pixels. The first is enough to look closely, and the second for a list or a drawing.
 const photo_side = 2_048

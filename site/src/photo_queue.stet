@@ -3,9 +3,7 @@
 import browser
 import tab
 import web
-
-// Each has a queue of its own, so that a thumbnail never waits for a whole photo.
-pub type Kind = thumbnail | photo
+import ../../share/pictures { Kind }
 
 // A place on the page that's waiting for a picture.
 data Wish { address: Url, kind: Kind, place: Element, failures: Int = 0 }
@@ -23,6 +21,7 @@ pub view Awaited(address: Url, kind: Kind) {
   }
 }
 
+// Each kind has a queue of its own, so that a thumbnail never waits for a whole photo.
 task fetch_all {
   run while tab.visible  // since all of a browser's tabs share its connections
 
