@@ -1,6 +1,7 @@
 // A painting as one line of a list.
 import ../../src/paintings { Entry, Notice }
-import ./artwork { Enlargeable, size_text }
+import ./close_up { Enlargeable }
+import ./painting_size { size_text }
 
 pub view EntryLine(entry: Entry, place: Int? = none, children: view()) {
   <div class="entry-line">

@@ -5,11 +5,12 @@ import uploads
 import widgets/dialog
 import ../../src/exhibitions { Overview }
 import ../../src/paintings { Entry }
-import ./artwork { Enlargeable, size_text }
+import ../../src/photos
+import ./close_up { Enlargeable }
 import ./entry_forms { EntryEditor, NewEntry, SecretaryWithdrawal }
 import ./entry_rows { WithdrawalNotice }
+import ./painting_size { size_text }
 import ./photo_copy { redrawn }
-import ../../src/photos
 
 pub view Gallery(show: Overview, is_secretary: Bool) {
   live others = show.entries.filter(entry => not entry.is_mine)

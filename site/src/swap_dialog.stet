@@ -55,7 +55,9 @@ view Partners(show: Overview, works: List<Ranked>, picked: Ranked, on.choose: Ra
   ids = @reply else return
   offered = works.filter(it => ids.has(it.id) and it.standing.wall() is not none)
 
-  if offered.is_empty() { <p>"Nothing can be swapped with {quoted_title(picked.entry)}."</p> }
+  if offered.is_empty() {
+    <p>"Nothing can be swapped with {quoted_title(picked.entry)}."</p>
+  }
   <p class="muted">
     "It hangs on {wall_name(show, picked)}. Two paintings can be swapped if each fits the other’s wall, and that makes no room for a reserve."
   </p>

@@ -1,8 +1,9 @@
 // A wall, drawn to scale. The drawing's unit is a centimeter, and wall_drawing.css works out how
 // large that is on the screen or on paper.
 import extra/zoomable { Zoom, Zoomable }
-import ./artwork { Canvas, drawn_height }
+import ./artwork { Canvas }
 import ./hung_walls { HungWall, Spot }
+import ./painting_size { drawn_height }
 import ./plan_parts { cm }
 
 // What decides an exhibition's scale, which is the same for all of its walls. `lettering` is the

@@ -1,6 +1,6 @@
 // What a visitor sees in place of any screen.
-import ./artwork { StandIn }
 import ./sign_in { SignInForm }
+import ./stand_in { StandIn }
 
 pub view Welcome() {
   <div class="welcome">
