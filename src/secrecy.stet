@@ -12,14 +12,18 @@ import ./swaps
 import ./voting
 
 // Any other ballot, in place of one that has been cast.
-pub data Swap { exhibition_id: Text, voter_id: Text, ballot: Ballot }
+pub data Substitute { exhibition_id: Text, voter_id: Text, ballot: Ballot }
 
-pub fn my_ballot_shows_no_other(edit db: State, user: User, id: Text, swap: Swap) -> ProofOnly<Bool>
-    fails nothing {
+pub fn my_ballot_shows_no_other(
+  edit db: State,
+  user: User,
+  id: Text,
+  substitute: Substitute,
+) -> ProofOnly<Bool> fails nothing {
   claim result
 
   before = outcome(() => voting.my_ballot(user, db, id))
-  if swap.voter_id == user.id or not swap.apply(edit db) { return proof_only(true) }
+  if substitute.voter_id == user.id or not substitute.apply(edit db) { return proof_only(true) }
   after = outcome(() => voting.my_ballot(user, db, id))
   proof_only(identical(before, after))
 }
@@ -28,38 +32,46 @@ pub fn voters_shows_no_ballot(
   edit db: State,
   secretary: Staff,
   id: Text,
-  swap: Swap,
+  substitute: Substitute,
 ) -> ProofOnly<Bool> fails nothing {
   claim result
 
   spec was = db
   before = outcome(() => voting.voters(secretary, db, id))
-  if not swap.apply(edit db) { return proof_only(true) }
+  if not substitute.apply(edit db) { return proof_only(true) }
   proof same_voters(was, db, id)
   after = outcome(() => voting.voters(secretary, db, id))
   proof_only(identical(before, after))
 }
 
 // `exhibitions.list` claims that it sends nothing but these.
-pub fn one_shows_no_ballot(edit db: State, user: User, id: Text, swap: Swap) -> ProofOnly<Bool>
-    fails nothing {
+pub fn one_shows_no_ballot(
+  edit db: State,
+  user: User,
+  id: Text,
+  substitute: Substitute,
+) -> ProofOnly<Bool> fails nothing {
   claim result
 
   spec was = db
   before = outcome(() => exhibitions.one(user, db, id))
-  if not swap.apply(edit db) { return proof_only(true) }
+  if not substitute.apply(edit db) { return proof_only(true) }
   proof same_voters(was, db, id)
   after = outcome(() => exhibitions.one(user, db, id))
   proof_only(identical(before, after))
 }
 
-pub fn workings_shows_no_ballot(edit db: State, user: User, id: Text, swap: Swap) -> ProofOnly<Bool>
-    fails nothing {
+pub fn workings_shows_no_ballot(
+  edit db: State,
+  user: User,
+  id: Text,
+  substitute: Substitute,
+) -> ProofOnly<Bool> fails nothing {
   claim result
 
   spec was = db
   before = outcome(() => closing.workings(user, db, id))
-  if not swap.apply(edit db) { return proof_only(true) }
+  if not substitute.apply(edit db) { return proof_only(true) }
   proof same_voters(was, db, id)
   after = outcome(() => closing.workings(user, db, id))
   proof_only(identical(before, after))
@@ -69,13 +81,13 @@ pub fn voter_names_shows_no_ballot(
   edit db: State,
   user: User,
   id: Text,
-  swap: Swap,
+  substitute: Substitute,
 ) -> ProofOnly<Bool> fails nothing {
   claim result
 
   spec was = db
   before = outcome(() => closing.voter_names(user, db, id))
-  if not swap.apply(edit db) { return proof_only(true) }
+  if not substitute.apply(edit db) { return proof_only(true) }
   proof same_voters(was, db, id)
   after = outcome(() => closing.voter_names(user, db, id))
   proof_only(identical(before, after))
@@ -86,18 +98,18 @@ pub fn partners_shows_no_ballot(
   secretary: Staff,
   id: Text,
   painting_id: Text,
-  swap: Swap,
+  substitute: Substitute,
 ) -> ProofOnly<Bool> fails nothing {
   claim result
 
   before = outcome(() => swaps.partners(secretary, db, id, painting_id))
-  if not swap.apply(edit db) { return proof_only(true) }
+  if not substitute.apply(edit db) { return proof_only(true) }
   after = outcome(() => swaps.partners(secretary, db, id, painting_id))
   proof_only(identical(before, after))
 }
 
 // Returns false if that member hasn't voted. Whether they have is no secret from the secretary.
-fn Swap.apply(self, edit db: State) -> Bool {
+fn Substitute.apply(self, edit db: State) -> Bool {
   if not db.ballots.has((@exhibition_id, @voter_id)) { return false }
   db.ballots.put((@exhibition_id, @voter_id), Private(@voter_id, @ballot))
   true

@@ -166,7 +166,6 @@ test "a swap is refused if either painting has left the wall where the secretary
   })
 }
 
-// NOTES.md asks about this.
 test "a swap that would make room for a reserve is refused" {
   play(() => {
     example = Example {

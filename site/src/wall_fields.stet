@@ -5,13 +5,14 @@ import extra/sortable { Sortable }
 import ../../share/measures { Layout, max_walls }
 import ./layout { Field }
 
-data WallRow { id: Int, at: Size, name: Text }
+// `label` is what the row's controls are called by, as in "wall 3".
+data WallRow { id: Int, at: Size, label: Text }
 
 pub view WallFields(edit layout: Draft<Layout>, is_fixed: Bool) {
   live rows = List.filled_by(@layout.walls.size, at => WallRow {
     id: @layout.walls[at].id.value() else panic("a wall is given its id as it's added"),
     at,
-    name: "wall {at + 1}",
+    label: "wall {at + 1}",
   })
 
   <div class="stack" id="walls" role="group" aria-label="Walls">
@@ -34,7 +35,7 @@ pub view WallFields(edit layout: Draft<Layout>, is_fixed: Bool) {
         class="sortable-walls"
         items={@rows}
         id={row => row.id}
-        name={row => row.name}
+        name={row => row.label}
         label="The walls, in order"
         by_handle_only
         on.move={
@@ -64,14 +65,14 @@ view OneWallsFields(edit layout: Draft<Layout>, row: WallRow, is_fixed: Bool = f
   <div class="wall-fields" class.movable={not is_fixed}>
     <Field
       label="Name"
-      aria-label="Name of {row.name}"
+      aria-label="Name of {row.label}"
       value={edit @layout.walls[row.at].name}
       required
       disabled={is_fixed}
     />
     <Field
       label="Width (cm)"
-      aria-label="Width (cm) of {row.name}"
+      aria-label="Width (cm) of {row.label}"
       inputmode="numeric"
       value={edit @layout.walls[row.at].width}
       required
@@ -81,7 +82,7 @@ view OneWallsFields(edit layout: Draft<Layout>, row: WallRow, is_fixed: Bool = f
       <button
         type="button"
         class="ghost icon"
-        aria-label="Remove {row.name}"
+        aria-label="Remove {row.label}"
         disabled={@layout.walls.size == 1}
         on.click={_ = @layout.walls.remove(row.at)}
       >

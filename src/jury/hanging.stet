@@ -120,9 +120,9 @@ pub fn Hanging.wall_of(self, id: Str) -> Size? {
 fn exchange(edit works: List<Placed>, one_id: Str, other_id: Str) {
   one = works.find_where(it => it.work.id == one_id) else panic("it's hung")
   other = works.find_where(it => it.work.id == other_id) else panic("it's hung")
-  (first, second) = (works[one].standing, works[other].standing)
-  works[one].standing = in_place_of(first, second)
-  works[other].standing = in_place_of(second, first)
+  (one_was, other_was) = (works[one].standing, works[other].standing)
+  works[one].standing = in_place_of(one_was, other_was)
+  works[other].standing = in_place_of(other_was, one_was)
 }
 
 fn in_place_of(own: Standing, partner: Standing) -> Standing {

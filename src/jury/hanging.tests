@@ -186,7 +186,6 @@ test "a swap needs two works that hang on different walls, and room for each wit
   expect hung.without("c1").obstacle_to_swap("a1", "c1") == :not_hung("c1")
 }
 
-// NOTES.md asks about this.
 test "a swap can't leave a space that a reserve fits, even one whose painter is hung" {
   (painter, width) = (each("a2", "d1"), each(Length(60), 61))
   hung = hang(walls_of([100, 100]), works([("a1", 40), ("b1", 40), ("c1", 60), (painter, width)]))
