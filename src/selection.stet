@@ -41,8 +41,16 @@ pub fn of(db: State, exhibition_id: Str) -> Selection? {
       and chosen.is_right_for(db, exhibition_id, layout, ids)
   }
 
-  verdict = try access.verdict(db, exhibition_id)
-  select(db, exhibition_id, access.exhibition(db, exhibition_id).plan.layout, verdict.order)
+  (hung, changes) = try work_out(db, exhibition_id)
+  placings = hung.works.map(it => Placing { painting_id: it.work.id, standing: it.standing })
+  chosen = Selection { placings, changes }
+  spec ids = db.verdicts.row(exhibition_id)?.order else []
+  spec order = ids.map(id => saved_work(db, id))
+  proof always_fair(hung.layout, order, chosen.changes.map(it => it.event))
+  prove identical(chosen.works(db), hung.works)
+  proof history_has_every_withdrawal(chosen.changes.map(it => it.event), db, exhibition_id, ids)
+  prove if ids.all_distinct(id => id) { order.all_distinct(work => work.id) }
+  chosen
 }
 
 // The same walls, for deciding on a swap. This refuses an exhibition whose vote isn't closed.
@@ -56,26 +64,15 @@ pub fn hanging_of(db: State, exhibition_id: Str) -> Hanging {
       and every it in result.works { db.paintings.row(it.work.id)?.exhibition_id == exhibition_id }
   }
 
-  layout = access.exhibition_at(db, exhibition_id, :closed).plan.layout
-  ids = (access.verdict(db, exhibition_id) else panic("a closed vote has its verdict")).order
-  replay(layout, ids.map(id => work_for(db, id)), history(db, exhibition_id, ids)).0
+  _ = access.exhibition_at(db, exhibition_id, :closed)
+  (work_out(db, exhibition_id) else panic("a closed vote has its verdict")).0
 }
 
-fn select(db: State, exhibition_id: Str, layout: Layout, ids: [Text]) -> Selection {
-  claim if every id in ids { db.paintings.row(id) is not none } { succeeds }
-  claim if succeeds and ids.all_distinct(id => id) {
-    result.is_right_for(db, exhibition_id, layout, ids)
-  }
-
-  order = ids.map(id => work_for(db, id))
-  (hung, changes) = replay(layout, order, history(db, exhibition_id, ids))
-  placings = hung.works.map(it => Placing { painting_id: it.work.id, standing: it.standing })
-  chosen = Selection { placings, changes }
-  proof always_fair(layout, order, chosen.changes.map(it => it.event))
-  prove identical(chosen.works(db), hung.works)
-  proof history_has_every_withdrawal(chosen.changes.map(it => it.event), db, exhibition_id, ids)
-  prove if ids.all_distinct(id => id) { order.all_distinct(work => work.id) }
-  chosen
+// The walls as they are now, and the changes that led there. This is none until there's a verdict.
+fn work_out(db: State, exhibition_id: Str) -> (Hanging, List<Change>)? {
+  ids = (try access.verdict(db, exhibition_id)).order
+  layout = access.exhibition(db, exhibition_id).plan.layout
+  replay(layout, ids.map(id => work_for(db, id)), history(db, exhibition_id, ids))
 }
 
 // Hangs the walls, and then takes each event in turn.
