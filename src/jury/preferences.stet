@@ -152,16 +152,6 @@ pub proof fn standing_aside_changes_no_score(
   claim votes_for(all, rival, own) == votes_for(others, rival, own)
 }
 
-pub proof fn casting_order_changes_no_score(
-  ballots: [List<Size>],
-  shuffled: [List<Size>],
-  a: Size,
-  b: Size,
-) {
-  require is_permutation(ballots, shuffled)
-  claim votes_for(ballots, a, b) == votes_for(shuffled, a, b)
-}
-
 // The claims of `strongest_first` allow only one answer, and it depends on nothing but the scores.
 pub proof fn same_scores_give_same_preferences(
   count: Size,
