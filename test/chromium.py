@@ -104,6 +104,10 @@ class Tab:
     def shows(self, text):
         return self.value(f"!!document.body?.checkVisibility() && document.body.innerText.includes({json.dumps(text)})")
 
+    def texts(self, selector):
+        return self.value(f"""[...document.querySelectorAll("{selector}")]
+            .filter(it => it.checkVisibility({{visibilityProperty: true}})).map(it => it.textContent)""") or []
+
     def picture_sizes(self, selector):
         return self.value(f"""[...document.querySelectorAll("{selector} img")]
             .filter(it => it.complete && it.naturalWidth).map(it => [it.naturalWidth, it.naturalHeight])""") or []
@@ -131,9 +135,10 @@ class Tab:
         for kind in "keyDown", "keyUp":
             self.send("Input.dispatchKeyEvent", type=kind, key=key, text=key if len(key) == 1 else "")
 
-    def type(self, field, text):
-        finding = f"document.querySelector('[name={field}]')"
-        within(30, f"the field {field} is there", lambda: self.value(f"{finding}?.checkVisibility()"))
+    def type(self, label, text):
+        finding = f"""[...document.querySelectorAll("input")].find(it => it.checkVisibility()
+            && (it.ariaLabel ?? it.labels?.[0]?.innerText.trim()) == {json.dumps(label)})"""
+        within(30, f"the field “{label}” is there", lambda: self.value(f"!!{finding}"))
         self.value(f"{finding}.focus()")
         self.send("Input.insertText", text=text)
 

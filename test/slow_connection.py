@@ -53,10 +53,6 @@ class SlowTab(Tab):
         within(seconds, what, condition, since=self.opened)
         print(f"{time.monotonic() - self.opened:4.1f} s: {what}")
 
-    def titles(self, selector):
-        return self.value(f"""[...document.querySelectorAll("{selector}")]
-            .filter(it => it.checkVisibility({{visibilityProperty: true}})).map(it => it.textContent)""") or []
-
     def close(self):
         assert (mishaps := self.value("[...mishaps]")) == [], mishaps
         super().close()
@@ -84,7 +80,7 @@ def rearranges_and_casts(tab, judge, show_id):
             time.sleep(0.2)
 
     tab.by(5, "a row of the ballot is lifted", lifts_a_row)
-    dealt = tab.titles("#ballot cite")
+    dealt = tab.texts("#ballot cite")
     tab.press("ArrowDown")
     tab.press(" ")
     tab.value("scrollTo(0, document.body.scrollHeight)")
@@ -109,7 +105,7 @@ def visitor_gets_no_picture(browser):
 def reads_the_lists(browser, member, show_id):
     for pane, selector in ("wall", "#hung cite"), ("paintings", ".painting h3"):
         tab = SlowTab(browser, member, f"/exhibitions/{show_id}?tab={pane}")
-        tab.by(5, f"the tab “{pane}” lists all 36", lambda: len(tab.titles(selector)) == 36)
+        tab.by(5, f"the tab “{pane}” lists all 36", lambda: len(tab.texts(selector)) == 36)
         tab.click("The count")
         within(5, "another tab opens", lambda: tab.shows("Painter 6"))
         tab.close()
