@@ -18,8 +18,8 @@
   jury's order then never change.
 
 ### Paintings
-- Only its painter enters, changes or removes a painting, and only until the vote opens. After that
-  it can only be withdrawn, which is final. Withdrawing it again changes nothing.
+- Only its painter enters, changes or removes a painting, and only until the vote opens. From then
+  on, and not before, it can be withdrawn, which is final. Withdrawing it again changes nothing.
 - It's withdrawn by its painter, who gives no reason, or by a secretary whose name and reason every
   member can see. The effect is the same.
 - Nobody has more entries than the exhibition allows, or one that's wider than every wall, unless
@@ -37,8 +37,8 @@
 - A vote closes only on the ballots of five different members, unless withdrawals have left one
   painting or none. A disabled member's ballot is one of the five, and so is the empty one of a
   member who painted all that's left. A vote that an earlier release closed on fewer keeps its result.
-- Members see who voted, the skipped preferences and the number of locks only once a vote has closed
-  on five ballots or more. Head-to-head scores are never shown.
+- Members see who voted, the skipped preferences and the number of locks if, and only if, the vote
+  has closed on five ballots or more. Head-to-head scores are never shown.
 - The secretary's desk names everyone who's still to vote and isn't disabled, and says which of them
   haven't accepted their invitation, even one that has expired. Only if there are none does it say
   that everyone has voted. None of them prevents the close.

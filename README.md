@@ -40,15 +40,15 @@ Market and Drums are in reserve. The jury preferred Market to Hills, but Market 
 
 A rule that's proved holds for every input. The proofs are nearly all about the server, and `stet prove` checks them.
 
-**The count.** It's proved that a vote closes with the ranked-pairs count of its saved ballots, each taken once, and that the order of casting makes no difference. It takes five ballots, so that three members have ranked each pair, unless one painting or none is left. The jury's order then never changes. A painting's scores are the same with or without its painter's ballot, and one that loses to none is above all that it beats. That the count is quick is only tested.
+**The count.** It's proved that a vote closes with the ranked-pairs count of its saved ballots, each taken once, and that the order of casting makes no difference. It takes five ballots, so that at least three members have ranked each pair, unless one painting or none is left. The jury's order then never changes. A painting's scores are the same with or without its painter's ballot, and one that loses to none is above all that it beats. That the count is quick is only tested.
 
-**Ballots.** It's proved that only its member can change a ballot, and only during the vote. It ranks each of the others' paintings that are still in, and it's saved and sent back in the order that was cast. What's on it changes nothing that anyone else is sent about an exhibition, apart from the result. The voters' names and the skipped majorities are sent only once five ballots have been counted. That no other request gives a ballot or a voter away is only tested, and nothing checks how long a reply takes.
+**Ballots.** It's proved that only its member can change a ballot, and only during the vote. It ranks just the others' paintings that haven't been withdrawn, each once, and it's saved and sent back in the order that was cast. What's on it changes nothing that anyone else is sent when they look at an exhibition, apart from the result. Members are sent the voters' names and the skipped majorities only once five ballots or more have been counted. That no other request gives a ballot or a voter away is only tested, and nothing checks how long a reply takes.
 
 **The walls.** It's proved that members are sent the one hanging that the rules in NOTES.md give, after any withdrawals and swaps. No wall is overfilled, no withdrawn work is hung, and no reserve would fit. A painter who's left out has nothing that would fit even with every extra taken down. The page places the works that it's given a gap apart and inside their wall. Centering them and drawing them to scale are only tested.
 
 **Withdrawals and swaps.** It's proved that a withdrawal leaves every other first on its wall, and that a swap only trades two paintings' walls. A secretary's swap is taken if, and only if, the rules allow it, and the server offers just the partners that it would take. Only a secretary can swap, or withdraw someone else's painting, and members are sent their name, and their reason for a withdrawal. Those records never change. What the list of changes says was moved is only tested.
 
-**Plans and entries.** It's proved that only a secretary changes an exhibition, that it never skips a stage or goes back, and that its walls have different names and are fixed at the close. Only its painter changes a painting, and once the vote opens it can only be withdrawn. Nobody enters too many paintings or one that's wider than every wall, and no change of plan strands an entry.
+**Plans and entries.** It's proved that only a secretary changes an exhibition, that it never skips a stage or goes back, and that its walls have different names and are fixed at the close. Only its painter changes a painting, and once the vote opens it can only be withdrawn. Nobody enters too many paintings or one that's wider than every wall, and no change of plan gets around that. An exhibition that has 1,000 paintings takes no more.
 
 **Everything else is only tested.** That includes accounts, photos, the wording of refusals and the rest of the page, such as its casting a ballot in the order that it shows. Apart from swaps, it's only tested that a fair request succeeds, and mostly that it saves just what was asked. The same goes for a repeated request's being done once, for refusing a close on walls that have changed, and for ids' sorting in the order that things were done. The page is tested in Chromium and no other real browser, and keeping a wall on one sheet of paper was only checked by eye.
 
@@ -60,8 +60,8 @@ The proofs assume that the store gives back what was saved, and that what an ear
 
 ### Trust
 - An invitation still works after its sender is disabled, even one for an admin.
-- Admins can demote or disable each other.
-- A member's name can be another member's or invisible, and a reason for a withdrawal can be invisible too. Records show the name that an account has now.
+- A secretary is trusted to invite voters and to withdraw any painting, and admins can demote or disable each other.
+- A member's name can be another member's or invisible, and a reason for a withdrawal can be invisible too. Paintings and records are shown under the name that an account has now.
 - A secretary who invites addresses of their own can read a lone voter's ballot from the result.
 - The result can give votes away even with five honest ballots, and more so if an earlier release closed on fewer. Whoever has the server's files can read every ballot.
 - The page removes a photo's location and makes its thumbnail, since this copy of Stet can do neither on the server. So a photo from an earlier release, or one sent without the page, may keep its location, and have no thumbnail or a false one.
