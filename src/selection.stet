@@ -44,6 +44,7 @@ pub fn of(db: State, exhibition_id: Str) -> Selection? {
   (hung, changes) = try work_out(db, exhibition_id)
   placings = hung.works.map(it => Placing { painting_id: it.work.id, standing: it.standing })
   chosen = Selection { placings, changes }
+
   spec ids = db.verdicts.row(exhibition_id)?.order else []
   spec order = ids.map(id => saved_work(db, id))
   proof always_fair(hung.layout, order, chosen.changes.map(it => it.event))

@@ -1,5 +1,5 @@
 // Opening the vote, and which ballots the server takes. ballot_page.tests has the page.
-import server/scenarios { anonymous, becomes_true, wait }
+import server/scenarios { anonymous }
 import ./account { joined }
 import ./examples { spring }
 import ./helpers { picture, set_up }

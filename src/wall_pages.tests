@@ -1,5 +1,5 @@
 // What members see of the walls, the reserves and the drawings.
-import test_tabs { BrowserTab, css }
+import test_tabs { css }
 import server/scenarios { becomes_true }
 import ./account { joined }
 import ./examples { crowded, spring, three_walls, with_a_nook }

@@ -1,10 +1,10 @@
 // The list of walls in a plan: what it may hold, and who may change it when.
-import calls { Edit, ExportCall, Seen }
+import calls { Edit }
 import json
 import tasks
-import server/scenarios { TestClient, kill, start }
-import ../share/measures { Gap, Layout, Length, Wall }
-import ./account { joined, signed_in }
+import server/scenarios
+import ../share/measures { Layout, Wall }
+import ./account { signed_in }
 import ./examples { three_walls }
 import ./exhibitions { Plan }
 import ./helpers { set_up }
